@@ -1,0 +1,18 @@
+// A directory remembers the newest record that it has been told of. It never sees any video.
+import ./protocol { DirectoryReply, DirectoryRequest, Record }
+
+// The record is on disk, so it survives a crash.
+pub type Directory { pub readonly record: Record = Record.blank() }
+
+pub fn Directory.answer(edit self, request: DirectoryRequest) -> DirectoryReply {
+  // A directory never goes back to an older version, however late a message is.
+  claim @record.tag() >= (old @record).tag()
+
+  match request {
+    :ask => :current(@record)
+    :advertise(record) => {
+      if record.tag() > @record.tag() { @record = record }
+      :noted(record.tag())
+    }
+  }
+}

@@ -1,0 +1,65 @@
+// The words that all nodes share: versions, the records that describe them, and messages.
+//
+// There are three kinds of node. Directories and holders only answer. A client, which is one read
+// or one write, does all the asking. Each kind is numbered from 0.
+
+// How many nodes there are, and how many holders may fail without losing the video.
+pub data Layout { directories: Size, holders: Size, failures: Size }
+  where directories >= 1, failures < holders
+
+pub fn Layout.copies(self) -> Size { @failures + 1 }
+
+pub fn Layout.majority(self) -> Size { @directories / 2 + 1 }
+
+// Orders the versions. Two writers may pick the same number, so the client's own number breaks
+// ties.
+pub data Tag { number: Size, writer: Size }
+
+pub Tag is Ordered
+
+pub Tag is Shown {
+  fn text(self) -> Text { "v{@number}.{@writer}" }
+}
+
+pub data Version { tag: Tag, piece_count: Size }
+
+// All that a directory knows: which version is current, and who has it.
+pub data Record { version: Version, holders: List<Size> }
+
+pub fn Record.tag(self) -> Tag { @version.tag }
+
+// What every node starts with. It's older than anything that a writer makes.
+pub const no_version = Version { tag: Tag { number: 0, writer: 0 }, piece_count: 0 }
+
+pub fn Record.blank() -> Record { Record { version: no_version, holders: [] } }
+
+// A slice of a video. The fingerprint stands in for its bytes, so that gigabytes can be simulated.
+pub data Piece { size: Size, fingerprint: u64 }
+
+pub type DirectoryRequest =
+  | ask                // Which version is current?
+  | advertise(Record)  // This one is, unless you know of a newer one.
+
+pub type DirectoryReply =
+  | current(Record)
+  | noted(Tag)  // My record is now at least this new.
+
+pub type HolderRequest =
+  | store(Version, Size, Piece)  // Here's the piece at this index.
+  | fetch(Version, Size)         // Send me the piece at this index.
+  | published(Record)            // A majority of directories have noted this record.
+
+pub type HolderReply =
+  | stored(Version, Size)        // I have this many pieces, counting from the first.
+  | piece(Version, Size, Piece)  // Here's the piece at this index.
+  | superseded(Record)           // I hold this newer version, which is published.
+
+// A message between a client and the directory or holder with this number.
+pub type Message =
+  | to_directory(Size, DirectoryRequest)
+  | from_directory(Size, DirectoryReply)
+  | to_holder(Size, HolderRequest)
+  | from_holder(Size, HolderReply)
+
+expect Tag { number: 1, writer: 9 } < Tag { number: 2, writer: 0 }
+expect Tag { number: 2, writer: 0 } < Tag { number: 2, writer: 1 }

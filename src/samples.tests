@@ -1,0 +1,11 @@
+// Small values that several modules' tests share.
+import ./protocol { Piece, Record, Tag, Version }
+
+// A version of two pieces.
+pub fn version(number: Size) -> Version {
+  Version { tag: Tag { number, writer: 0 }, piece_count: 2 }
+}
+
+pub fn record(number: Size) -> Record { Record { version: version(number), holders: [0, 1] } }
+
+pub fn piece(fingerprint: u64) -> Piece { Piece { size: 10, fingerprint } }
