@@ -1,0 +1,57 @@
+// A holder keeps copies of the video. It takes them and hands them out a piece at a time.
+import ./protocol { HolderReply, HolderRequest, Piece, Record, Version }
+
+// All of this is on disk, so an upload or a cleanup carries on after a crash.
+pub type Holder {
+  // The pieces that have arrived of each version, from the first on.
+  pub readonly copies: Map<Version, List<Piece>> = Map(),
+  // The newest version that it has all of, and knows to be published.
+  pub readonly published: Record = Record.blank(),
+  // The versions that someone has fetched from since the last cleanup.
+  in_use: Set<Version> = Set(),
+}
+
+pub fn Holder.has_all_of(self, version: Version) -> Bool {
+  @copies.get(version) is some(pieces) and pieces.size == version.piece_count
+}
+
+fn Holder.is_superseded(self, version: Version) -> Bool { version.tag < @published.tag() }
+
+pub fn Holder.answer(edit self, request: HolderRequest) -> HolderReply? {
+  match request {
+    :store(version, index, piece) => @store(version, index, piece)
+    :fetch(version, index) => @fetch(version, index)
+    :published(record) => {
+      if record.tag() > @published.tag() and @has_all_of(record.version) { @published = record }
+      none
+    }
+  }
+}
+
+// Keeps the piece only if it's the next one, so a repeated or early piece does no harm.
+fn Holder.store(edit self, version: Version, index: Size, piece: Piece) -> HolderReply {
+  if @is_superseded(version) { return :superseded(@published) }
+  edit pieces = @copies.get_or_insert(version, [])
+  if index == pieces.size and index < version.piece_count { pieces.push(piece) }
+  :stored(version, pieces.size)
+}
+
+fn Holder.fetch(edit self, version: Version, index: Size) -> HolderReply? {
+  if @copies.get(version)?.get(index) is some(piece) {
+    @in_use.add(version)
+    return :piece(version, index, piece)
+  }
+
+  if @is_superseded(version) { :superseded(@published) } else { none }
+}
+
+pub fn Holder.needs_cleanup(self) -> Bool { @copies.any((version, _) => @is_superseded(version)) }
+
+// Discards the superseded versions, and returns them. One that's being read is spared until the
+// next cleanup, or else a slow reader would have to start again after every edit.
+pub fn Holder.clean_up(edit self) -> List<Version> {
+  discarded = @copies.keys().filter(version => @is_superseded(version) and not @in_use.has(version))
+  @copies.retain((version, _) => not discarded.has(version))
+  @in_use.clear()
+  discarded
+}

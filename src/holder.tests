@@ -1,0 +1,61 @@
+import ./samples { piece, record, version }
+
+fn holder_of(numbers: [Size]) -> Holder {
+  var holder = Holder {}
+  for number in numbers {
+    for index in 0..2 {
+      _ = holder.answer(:store(version(number), index, piece(u64(index))))
+    }
+  }
+
+  holder
+}
+
+test "pieces are kept once each, and in order" {
+  var holder = Holder {}
+  expect holder.answer(:store(version(1), 1, piece(1))) == :stored(version(1), 0)
+  expect holder.answer(:store(version(1), 0, piece(0))) == :stored(version(1), 1)
+  expect holder.answer(:store(version(1), 0, piece(0))) == :stored(version(1), 1)
+  expect not holder.has_all_of(version(1))
+  expect holder.answer(:store(version(1), 1, piece(1))) == :stored(version(1), 2)
+  expect holder.answer(:store(version(1), 2, piece(2))) == :stored(version(1), 2)
+  expect holder.has_all_of(version(1))
+  expect holder.answer(:fetch(version(1), 1)) == :piece(version(1), 1, piece(1))
+}
+
+test "a newer version that isn't known to be published discards nothing" {
+  var holder = holder_of([1, 2])
+  _ = holder.answer(:published(record(1)))
+  expect not holder.needs_cleanup()
+  expect holder.clean_up().is_empty()
+}
+
+test "a published version that it has only part of discards nothing" {
+  var holder = holder_of([1])
+  _ = holder.answer(:store(version(2), 0, piece(0)))
+  _ = holder.answer(:published(record(2)))
+  _ = holder.answer(:published(record(3)))
+  expect holder.clean_up().is_empty()
+}
+
+test "a published version replaces older ones, but not a newer one" {
+  var holder = holder_of([1, 2, 3])
+  _ = holder.answer(:published(record(2)))
+  _ = holder.answer(:published(record(1)))
+  expect holder.needs_cleanup()
+  expect holder.clean_up() == [version(1)]
+  expect holder.copies.keys() == [version(2), version(3)]
+  expect holder.answer(:fetch(version(1), 0)) == :superseded(record(2))
+  expect holder.answer(:store(version(1), 0, piece(0))) == :superseded(record(2))
+}
+
+test "a version is spared for as long as someone keeps fetching it" {
+  var holder = holder_of([1, 2])
+  _ = holder.answer(:published(record(2)))
+  for index in 0..2 {
+    expect holder.answer(:fetch(version(1), index)) == :piece(version(1), index, piece(u64(index)))
+    expect holder.clean_up().is_empty()
+  }
+
+  expect holder.clean_up() == [version(1)]
+}
