@@ -1,0 +1,74 @@
+// Copies one version to just enough holders, with one piece on its way to each at a time.
+import ./protocol { Layout, Message, Piece, Record, Version }
+
+// A spare has to be sent the video from the start, so a few lost messages mustn't cause a switch.
+const timeouts_before_switch = 10
+
+type Target { holder: Size, timeouts: Size = 0 }
+
+pub type Upload {
+  pub readonly version: Version,
+  // How many pieces each holder has said that it has.
+  stored: List<Size>,
+  // The holders that have said that they have them all.
+  pub readonly complete: List<Size> = [],
+  // The holders that are being sent pieces, and those next in line if one goes silent.
+  targets: List<Target>,
+  spares: List<Size>,
+}
+
+// The `preferred` holders are tried first.
+pub fn Upload.new(layout: Layout, version: Version, preferred: [Size]) -> Upload {
+  var holders = List.filled_by(layout.holders, holder => Size(holder))
+  holders.sort_by(holder => not preferred.has(holder))
+  spares = holders.split_off(layout.copies())
+  Upload {
+    version,
+    stored: List.filled(layout.holders, Size(0)),
+    targets: holders.map(holder => Target { holder }),
+    spares,
+  }
+}
+
+// The record to advertise, once enough holders have the whole version.
+pub fn Upload.record(self, layout: Layout) -> Record? {
+  if @complete.size < layout.copies() { return none }
+  Record { version: @version, holders: @complete }
+}
+
+// Notes that a holder has `count` pieces, and returns whether that's news. Only news may be
+// answered with a piece, or one duplicated message would double the rest of the upload.
+pub fn Upload.note_stored(edit self, holder: Size, count: Size) -> Bool {
+  if count <= @stored[holder] { return false }
+  @stored[holder] = count
+  if count == @version.piece_count {
+    @complete.push(holder)
+    @targets.retain(target => target.holder != holder)
+    @spares.retain(spare => spare != holder)
+  }
+
+  for edit target in @targets {
+    if target.holder == holder { target.timeouts = 0 }
+  }
+
+  true
+}
+
+// A target that has been silent for too long goes to the back of the line.
+pub fn Upload.note_timeout(edit self) {
+  for edit target in @targets {
+    target.timeouts += 1
+    if target.timeouts >= timeouts_before_switch {
+      @spares.push(target.holder)
+      target = Target { holder: @spares.remove(0) }
+    }
+  }
+}
+
+// The piece that each target needs next, or just the one for the holder `only`.
+pub fn Upload.requests(self, video: [Piece], only: Size? = none) -> List<Message> {
+  @targets.filter(target => only is none or only == target.holder).map(target => {
+    index = @stored[target.holder]
+    Message.to_holder(target.holder, :store(@version, index, video[index]))
+  })
+}

@@ -1,0 +1,34 @@
+import ./samples { piece, version }
+
+const layout = Layout { directories: 3, holders: 4, failures: 1 }
+const video = [piece(0), piece(1)]
+
+fn store(holder: Size, index: Size) -> Message {
+  :to_holder(holder, :store(version(1), index, video[index]))
+}
+
+test "it starts with just enough holders, the preferred ones first" {
+  expect Upload(layout, version(1), []).requests(video) == [store(0, 0), store(1, 0)]
+  expect Upload(layout, version(1), [3]).requests(video) == [store(3, 0), store(0, 0)]
+}
+
+test "there's no record until enough different holders have every piece" {
+  var upload = Upload(layout, version(1), [])
+  expect upload.note_stored(0, 2) and upload.note_stored(1, 1)
+  expect not upload.note_stored(0, 2) and not upload.note_stored(1, 0)
+  expect upload.record(layout) is none
+  expect upload.requests(video) == [store(1, 1)]
+  expect upload.note_stored(1, 2)
+  expect upload.record(layout) == Record { version: version(1), holders: [0, 1] }
+}
+
+test "a silent holder is replaced, and carries on where it was when its turn comes again" {
+  var upload = Upload(layout, version(1), [])
+  expect upload.note_stored(0, 2) and upload.note_stored(1, 1)
+  for expected in [store(1, 1), store(2, 0), store(3, 0), store(1, 1)] {
+    for _ in 0..timeouts_before_switch {
+      expect upload.requests(video) == [expected]
+      upload.note_timeout()
+    }
+  }
+}
