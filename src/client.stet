@@ -1,0 +1,154 @@
+// A client carries out one write or one read. Each method returns the messages to send.
+//
+// A write asks the directories for the newest record, uploads a version with a higher tag, and
+// advertises it. A read asks too, but advertises the record that it found, since that one's writer
+// may have told only a minority. Then it downloads. Both tell the holders once a majority has noted
+// the record, which lets them clean up.
+import ./download { Download }
+import ./protocol { DirectoryReply, HolderReply, Layout, Message, Piece, Record, Tag, Version }
+import ./upload { Upload }
+import ./votes { Votes }
+
+pub type Video = List<Piece> where it.size > 0
+
+pub type Job =
+  | write(Video)
+  | read(Size?)  // from this holder, if it has the version
+
+pub type Outcome =
+  | wrote(Record)
+  | overtaken(Version, Tag)  // A newer version was published first, so this one isn't needed.
+  | read(Version, List<Piece>)
+  | abandoned
+
+pub type Phase =
+  | asking(Votes, Record)  // with the newest record so far
+  | uploading(Upload)
+  | advertising(Votes, Record)
+  | downloading(Download)
+  | ended(Outcome)
+
+// None of this is on disk, so a crash abandons the job.
+pub type Client {
+  pub readonly id: Size,
+  pub readonly layout: Layout,
+  pub readonly job: Job,
+  pub readonly phase: Phase,
+  // How many timeouts there have been since it last got anywhere.
+  pub readonly timeouts: Size = 0,
+}
+
+// No two clients may ever have the same `id`.
+pub fn Client.new(id: Size, layout: Layout, job: Job) -> Client {
+  Client { id, layout, job, phase: :asking(Votes(layout), Record.blank()) }
+}
+
+pub fn Client.outcome(self) -> Outcome? {
+  if @phase is :ended(outcome) { outcome } else { none }
+}
+
+// The requests that it's waiting to have answered.
+pub fn Client.requests(self) -> List<Message> {
+  match @phase {
+    :asking(votes, _) => votes.requests(:ask)
+    :uploading(upload) => upload.requests(video_of(@job))
+    :advertising(votes, record) => votes.requests(:advertise(record))
+    :downloading(download) => [download.request()]
+    :ended(_) => []
+  }
+}
+
+pub fn video_of(job: Job) -> [Piece] {
+  match job {
+    :write(video) => video[..]
+    :read(_) => []
+  }
+}
+
+pub fn Client.hear_directory(edit self, directory: Size, reply: DirectoryReply) -> List<Message> {
+  match reply {
+    :current(record) => if edit @phase is :asking(votes, newest) and votes.add(directory) {
+      @timeouts = 0
+      if record.tag() > newest.tag() { newest = record }
+      if votes.is_majority() { return @enter(@after_asking(newest)) }
+    }
+    :noted(tag) => if edit @phase is :advertising(votes, record) and tag == record.tag() {
+      if votes.add(directory) { @timeouts = 0 }
+      if votes.is_majority() {
+        notices = record.holders.map(holder => Message.to_holder(holder, :published(record)))
+        return notices + @enter(@after_advertising(record))
+      }
+    }
+  }
+
+  []
+}
+
+pub fn Client.hear_holder(edit self, holder: Size, reply: HolderReply) -> List<Message> {
+  match reply {
+    :stored(version, count) => if edit @phase is :uploading(upload) {
+      if version != upload.version or not upload.note_stored(holder, count) { return [] }
+      @timeouts = 0
+      if upload.record(@layout) is some(record) {
+        return @enter(:advertising(Votes(@layout), record))
+      }
+
+      return upload.requests(video_of(@job), only: holder)
+    }
+    :piece(version, index, piece) => if edit @phase is :downloading(download) {
+      if not download.note_piece(version, index, piece) { return [] }
+      @timeouts = 0
+      if download.is_complete() { return @enter(:ended(:read(version, download.pieces))) }
+      return [download.request()]
+    }
+    // The newer record is published already, so it needn't be advertised again.
+    :superseded(newer) => match @phase {
+      :uploading(upload) if newer.tag() > upload.version.tag =>
+        return @enter(:ended(:overtaken(upload.version, newer.tag())))
+      :downloading(download) if newer.tag() > download.record.tag() =>
+        return @enter(:downloading(Download(newer, holder)))
+      else => {}
+    }
+  }
+
+  []
+}
+
+// Nothing has been heard for a while, so it asks again. It's safe to call this at any time.
+pub fn Client.time_out(edit self) -> List<Message> {
+  @timeouts += 1
+  if edit @phase is :uploading(upload) { upload.note_timeout() }
+  if edit @phase is :downloading(download) { download.note_timeout() }
+  @requests()
+}
+
+// An abandoned write still takes effect if a directory has its record, and a reader finds it there.
+pub fn Client.abandon(edit self) {
+  if @phase is not :ended(_) { @phase = :ended(:abandoned) }
+}
+
+fn Client.enter(edit self, take phase: Phase) -> List<Message> {
+  @phase = phase
+  @timeouts = 0
+  @requests()
+}
+
+fn Client.after_asking(self, newest: Record) -> Phase {
+  match @job {
+    :write(video) => {
+      tag = Tag { number: newest.tag().number + 1, writer: @id }
+
+      // The last version's holders come first, since only they can discard it.
+      :uploading(Upload(@layout, Version { tag, piece_count: video.size }, newest.holders))
+    }
+    :read(_) => :advertising(Votes(@layout), newest)
+  }
+}
+
+fn Client.after_advertising(self, record: Record) -> Phase {
+  match @job {
+    :write(_) => :ended(:wrote(record))
+    :read(_) if record.version.piece_count == 0 => :ended(:read(record.version, []))
+    :read(nearby) => :downloading(Download(record, nearby))
+  }
+}

@@ -1,0 +1,79 @@
+import ./protocol { DirectoryRequest, no_version }
+import ./samples { piece, record, version }
+
+const layout = Layout { directories: 3, holders: 3, failures: 1 }
+
+fn to_directories(request: DirectoryRequest) -> List<Message> {
+  List.filled_by(3, directory => Message.to_directory(directory, request))
+}
+
+fn notices(published: Record) -> List<Message> {
+  [:to_holder(0, :published(published)), :to_holder(1, :published(published))]
+}
+
+// Has directories 0 and 1 give the same reply, and returns what the client then sends.
+fn Client.hear_majority(edit self, reply: DirectoryReply) -> List<Message> {
+  expect @hear_directory(0, reply).is_empty()
+  @hear_directory(1, reply)
+}
+
+test "a write uploads, then advertises, and only then tells the holders" {
+  var client = Client(0, layout, :write([piece(0), piece(1)]))
+  expect client.requests() == to_directories(:ask)
+  expect client.hear_majority(:current(record(4))) == [
+    :to_holder(0, :store(version(5), 0, piece(0))),
+    :to_holder(1, :store(version(5), 0, piece(0))),
+  ]
+  expect client.hear_holder(0, :stored(version(5), 1))
+    == [:to_holder(0, :store(version(5), 1, piece(1)))]
+  expect client.hear_holder(0, :stored(version(5), 2)).is_empty()
+  expect client.hear_holder(1, :stored(version(5), 2)) == to_directories(:advertise(record(5)))
+  expect client.hear_majority(:noted(version(5).tag)) == notices(record(5))
+  expect client.outcome() == :wrote(record(5))
+}
+
+test "a read confirms the newest record before it fetches" {
+  var client = Client(0, layout, :read(none))
+  expect client.hear_directory(2, :current(record(2))).is_empty()
+  expect client.hear_directory(0, :current(record(1))) == to_directories(:advertise(record(2)))
+  expect client.hear_majority(:noted(version(2).tag))
+    == notices(record(2)) + [:to_holder(0, :fetch(version(2), 0))]
+  expect client.hear_holder(0, :piece(version(2), 0, piece(0)))
+    == [:to_holder(0, :fetch(version(2), 1))]
+  expect client.hear_holder(0, :piece(version(2), 1, piece(1))).is_empty()
+  expect client.outcome() == :read(version(2), [piece(0), piece(1)])
+}
+
+test "a read before any write finds nothing" {
+  var client = Client(0, layout, :read(none))
+  _ = client.hear_majority(:current(Record.blank()))
+  expect client.hear_majority(:noted(no_version.tag)).is_empty()
+  expect client.outcome() == :read(no_version, [])
+}
+
+test "a read whose version is discarded starts again on the newer one" {
+  var client = Client(0, layout, :read(none))
+  _ = client.hear_majority(:current(record(1)))
+  _ = client.hear_majority(:noted(version(1).tag))
+  _ = client.hear_holder(0, :piece(version(1), 0, piece(0)))
+  expect client.hear_holder(1, :superseded(record(2))) == [:to_holder(1, :fetch(version(2), 0))]
+  expect client.hear_holder(1, :superseded(record(2))).is_empty()
+  expect client.hear_holder(0, :piece(version(1), 1, piece(1))).is_empty()
+  expect client.outcome() is none
+}
+
+test "a write stops uploading once a newer version is published" {
+  var client = Client(0, layout, :write([piece(0), piece(1)]))
+  _ = client.hear_majority(:current(Record.blank()))
+  expect client.hear_holder(0, :superseded(record(2))).is_empty()
+  expect client.outcome() == :overtaken(version(1), version(2).tag)
+}
+
+test "a timeout repeats just the unanswered requests, until the job is abandoned" {
+  var client = Client(0, layout, :read(none))
+  _ = client.hear_directory(1, :current(record(1)))
+  expect client.time_out() == [:to_directory(0, :ask), :to_directory(2, :ask)]
+  client.abandon()
+  expect client.time_out().is_empty() and client.hear_directory(0, :current(record(1))).is_empty()
+  expect client.outcome() == :abandoned
+}
