@@ -4,6 +4,8 @@ import ./protocol { DirectoryReply, DirectoryRequest, Record }
 // The record is on disk, so it survives a crash.
 pub type Directory { pub readonly record: Record = Record.blank() }
 
+pub fn Directory.new() -> Directory { Directory {} }
+
 pub fn Directory.answer(edit self, request: DirectoryRequest) -> DirectoryReply {
   // A directory never goes back to an older version, however late a message is.
   claim @record.tag() >= (old @record).tag()

@@ -11,6 +11,8 @@ pub type Holder {
   in_use: Set<Version> = Set(),
 }
 
+pub fn Holder.new() -> Holder { Holder {} }
+
 pub fn Holder.has_all_of(self, version: Version) -> Bool {
   @copies.get(version) is some(pieces) and pieces.size == version.piece_count
 }

@@ -1,0 +1,160 @@
+// An adversary schedules the cluster, and a watcher checks the rules in NOTES.md after every step.
+// The watcher looks only at what the nodes have and send, and calls none of their rules.
+import random
+import ./protocol { Piece, Record, Tag, no_version }
+
+type Watched {
+  cluster: Cluster,
+  // Each holder that has ever had all of a version.
+  had_all: Set<(Size, Tag)> = Set(),
+  // The newest tag that any job has ended with, and what that was when each client started.
+  newest_result: Tag = no_version.tag,
+  newest_at_start: List<Tag> = [],
+}
+
+fn Watched.new(layout: Layout) -> Watched { Watched { cluster: Cluster(layout) } }
+
+// Each client writes a video of its own, of one to three pieces.
+fn video(writer: Size) -> List<Piece> {
+  List.filled_by(1 + writer % 3, index => Piece { size: 1, fingerprint: u64(writer * 10 + index) })
+}
+
+fn Watched.start(edit self, writes: Bool) -> Size {
+  @newest_at_start.push(@newest_result)
+  @cluster.start(if writes { :write(video(@cluster.clients.size)) } else { :read(none) })
+}
+
+fn Watched.is_published(self, tag: Tag) -> Bool {
+  2 * @cluster.directories.count(each => each.record.version.tag >= tag) > @cluster.directories.size
+}
+
+fn Watched.check_advertised(self, record: Record) {
+  if record.version == no_version { return }
+  expect Set.of(record.holders).size > @cluster.layout.failures
+  expect record.holders.all(holder => @had_all.has((holder, record.version.tag)))
+}
+
+fn Watched.check(edit self) {
+  for at, holder in @cluster.holders {
+    for version, pieces in holder.copies {
+      if pieces == video(version.tag.writer) { @had_all.add((at, version.tag)) }
+    }
+  }
+
+  for directory in @cluster.directories { @check_advertised(directory.record) }
+  for _, letter in @cluster.letters {
+    if letter.message is :to_directory(_, :advertise(record)) { @check_advertised(record) }
+  }
+
+  for id, client in @cluster.clients {
+    match client.phase {
+      :ended(:read(version, pieces)) => {
+        expect version.tag >= @newest_at_start[id]
+        expect pieces == if version == no_version { [] } else { video(version.tag.writer) }
+        @newest_result = max(@newest_result, version.tag)
+      }
+      :ended(:wrote(Record { version, .. })) | :ended(:overtaken(version, _)) => {
+        expect version.tag > @newest_at_start[id]
+        @newest_result = max(@newest_result, version.tag)
+      }
+      else => {}
+    }
+  }
+}
+
+fn Watched.clean_up(edit self, holder: Size) {
+  before = @cluster.holders[holder].copies.keys()
+  _ = @cluster.clean_up(holder)
+  after = @cluster.holders[holder].copies
+  for version in before.filter(version => not after.has(version)) {
+    expect after.any((kept, pieces) => {
+      kept.tag > version.tag and pieces == video(kept.tag.writer) and @is_published(kept.tag)
+    })
+  }
+}
+
+// Delivers letters in order until there are none, and loses those that `gets_through` refuses.
+fn Watched.settle(edit self, gets_through: fn(Message) -> Bool) {
+  while @cluster.letters.keys().min() is some(number) {
+    if gets_through(@cluster.letters[number].message) { @cluster.deliver(number) }
+    @cluster.forget(number)
+    @check()
+  }
+}
+
+fn Watched.read_tag(self, client: Size) -> Tag? {
+  if @cluster.clients[client].phase is :ended(:read(version, _)) { version.tag } else { none }
+}
+
+fn Watched.take_random_step(edit self, edit rng: random.Rng) {
+  roll = rng.below(100)
+  busy = @cluster.clients.filter(client => client.phase is not :ended(_)).map(client => client.id)
+  if roll < 5 and busy.size < 4 {
+    _ = @start(writes: rng.chance(0.4))
+  } else if roll < 12 {
+    @clean_up(Size(rng.below(@cluster.holders.size)))
+  } else if roll < 18 and rng.choice(busy) is some(client) {
+    if rng.chance(0.1) { @cluster.abandon(client) } else { @cluster.time_out(client) }
+  } else if rng.choice(@cluster.letters.keys()) is some(number) {
+    if rng.chance(0.85) { @cluster.deliver(number) }
+    if rng.chance(0.9) { @cluster.forget(number) }
+  }
+
+  @check()
+}
+
+test "the rules hold under any schedule, and the video can then be read despite failures" (
+  seed: u32,
+) {
+  var rng = random.new(seed)
+  holders = Size(rng.between(1, 5))
+  layout = Layout { directories: rng.between(1, 5), holders, failures: rng.below(holders) }
+  var watched = Watched(layout)
+  for _ in 0..1000 { watched.take_random_step(edit rng) }
+
+  dead_holders = rng.sample(List.filled_by(holders, at => at), layout.failures)
+  dead_directories =
+    rng.sample(List.filled_by(layout.directories, at => at), (layout.directories - 1) / 2)
+  reader = watched.start(writes: false)
+  for _ in 0..100 {
+    watched.settle(message => match message {
+      :to_holder(at, _) | :from_holder(at, _) => not dead_holders.has(at)
+      :to_directory(at, _) | :from_directory(at, _) => not dead_directories.has(at)
+    })
+
+    watched.cluster.time_out(reader)
+  }
+
+  expect watched.read_tag(reader) is not none
+}
+
+test "once a read has seen a half-advertised version, every later read sees it" {
+  var watched = Watched(Layout { directories: 3, holders: 2, failures: 1 })
+  writer = watched.start(writes: true)
+  watched.settle(message => message is not :to_directory(1 | 2, :advertise(_)))
+  watched.cluster.abandon(writer)
+
+  missed = watched.start(writes: false)
+  watched.settle(message => message is not :to_directory(0, _))
+  expect watched.read_tag(missed) == no_version.tag
+
+  found = watched.start(writes: false)
+  watched.settle(message => message is not :to_directory(2, _))
+  expect watched.read_tag(found) == Tag { number: 1, writer }
+
+  later = watched.start(writes: false)
+  watched.settle(message => message is not :to_directory(0, _))
+  expect watched.read_tag(later) == Tag { number: 1, writer }
+}
+
+test "two writers that pick the same number leave one version" {
+  var watched = Watched(Layout { directories: 3, holders: 2, failures: 1 })
+  _ = watched.start(writes: true)
+  second = watched.start(writes: true)
+  watched.settle(_ => true)
+  for holder in 0..2 {
+    watched.clean_up(holder)
+    expect watched.cluster.holders[holder].copies.keys().map(version => version.tag)
+      == [Tag { number: 1, writer: second }]
+  }
+}
