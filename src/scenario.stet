@@ -1,0 +1,153 @@
+// A scenario says which machines there are, and what happens to them when. README.md has the
+// format.
+import settings
+import time
+import ./protocol { Layout }
+
+// These ranges keep a run's memory modest, and its clock far from the end of a Duration's range.
+pub type VideoSize = Int where 1 <= it <= 1_000_000_000_000
+pub type Speed = Int where it >= 1000  // bytes a second, in each direction
+const longest_time = 3650 * 24h
+const longest_patience = 7 * 24h
+
+pub data Machine { name: Text, speed: Speed }
+
+// The moments at which a crash can be made to strike.
+pub type Stage = upload | advertising | download | cleanup
+
+// With no stage it strikes at once, and with no downtime the machine never comes back.
+pub data Crash { stage: Stage? = none, downtime: Duration? = none }
+
+pub type Action = write(Text, VideoSize) | read | crash(Crash)
+
+pub data Step { time: Duration, machine: Size, action: Action }
+
+pub data Conditions {
+  latency: Duration = 50ms,
+  loss: F64 = 0.0,
+  repeats: F64 = 0.0,
+  seed: Int = 0,
+  // A job gives up when it has waited this long without getting anywhere.
+  patience: Duration = 1h,
+}
+
+pub type Scenario {
+  pub readonly machines: List<Machine> = [],
+  // The machine that each directory is on, and each holder.
+  pub readonly directories: List<Size> = [],
+  pub readonly holders: List<Size> = [],
+  pub readonly failures: Size = 1,
+  pub readonly conditions: Conditions = Conditions {},
+  pub readonly steps: List<Step> = [],
+}
+
+pub data Mistake { message: Text }
+
+pub fn Scenario.layout(self) -> Layout {
+  Layout { directories: @directories.size, holders: @holders.size, failures: @failures }
+}
+
+pub fn parse(text: Str) -> Scenario {
+  var scenario = Scenario {}
+  for index, line in text.lines() {
+    scenario.add_line(line.cut('#').0.words().list()) catch e {
+      fail Mistake { message: "line {index + 1}: {e.message}" }
+    }
+  }
+
+  if scenario.directories.is_empty() { fail Mistake { message: "no machine is a directory" } }
+  if scenario.holders.size <= scenario.failures {
+    fail Mistake {
+      message: "to survive {scenario.failures.with_noun("failure", "failures")} takes "
+        + "{(scenario.failures + 1).with_noun("holder", "holders")}, not {scenario.holders.size}",
+    }
+  }
+
+  scenario
+}
+
+fn Scenario.add_line(edit self, words: [Str]) {
+  match words {
+    [] => {}
+    ["machine", name, speed, ..] => @add_machine(name, speed, roles: words[3..])
+    ["at", when, name, ..] => @steps.push(Step {
+      time: parse_time(when, longest_time),
+      machine: @machines.find_where(each => each.name == name)
+        else fail expected("a machine from an earlier line", name),
+      action: parse_action(words[3..]),
+    })
+    ["survive", count] => {
+      @failures =
+        Size(u32.of(count.to_int() else -1) else fail expected("a count of failures", count))
+    }
+    ["latency", word] => @conditions.latency = parse_time(word, longest_time)
+    ["patience", word] => @conditions.patience = parse_time(word, longest_patience)
+    ["loss", word] => @conditions.loss = parse_percentage(word)
+    ["repeats", word] => @conditions.repeats = parse_percentage(word)
+    ["seed", word] => @conditions.seed = word.to_int() else fail expected("a whole number", word)
+    else => fail expected(
+      "machine NAME SPEED, at TIME NAME ACTION, or a setting and its value",
+      words.join(" "),
+    )
+  }
+}
+
+fn Scenario.add_machine(edit self, name: Str, speed: Str, roles: [Str]) {
+  if @machines.any(each => each.name == name) { fail expected("a new machine's name", name) }
+  if roles.first_where(role => role != "directory" and role != "holder") is some(role) {
+    fail expected("directory or holder", role)
+  }
+
+  if roles.has("directory") { @directories.push(@machines.size) }
+  if roles.has("holder") { @holders.push(@machines.size) }
+  @machines.push(Machine {
+    name,
+    speed: parse_speed(speed) else fail expected("a speed of at least 1kB/s", speed),
+  })
+}
+
+fn parse_action(words: [Str]) -> Action {
+  match words {
+    ["reads"] => :read
+    ["writes", title, size] =>
+      :write(title, parse_size(size) else fail expected("a size from 1B to 1TB", size))
+    ["crashes"] => :crash(Crash {})
+    ["crashes", "for", downtime] => :crash(Crash { downtime: parse_time(downtime, longest_time) })
+    ["crashes", "during", stage] => :crash(Crash { stage: parse_stage(stage) })
+    ["crashes", "during", stage, "for", downtime] =>
+      :crash(Crash { stage: parse_stage(stage), downtime: parse_time(downtime, longest_time) })
+    else => fail expected(
+      "reads, writes TITLE SIZE, or crashes [during STAGE] [for TIME]",
+      words.join(" "),
+    )
+  }
+}
+
+fn parse_stage(word: Str) -> Stage {
+  Stage.from_name(word) else fail expected("upload, advertising, download or cleanup", word)
+}
+
+fn parse_size(word: Str) -> VideoSize? {
+  VideoSize.of(try settings.SizeBase.decimal.parse_size(word))
+}
+
+fn parse_speed(word: Str) -> Speed? {
+  Speed.of(try settings.SizeBase.decimal.parse_size(try word.strip_suffix("/s")))
+}
+
+fn parse_time(word: Str, longest: Duration) -> Duration {
+  if time.parse_duration(word) is some(length) and 0s <= length <= longest { return length }
+  fail expected("a time from 0s to {longest / 24h}d", word)
+}
+
+fn parse_percentage(word: Str) -> F64 {
+  if word.strip_suffix("%")?.to_float() is some(percent) and 0.0 <= percent <= 100.0 {
+    return percent / 100.0
+  }
+
+  fail expected("a percentage from 0% to 100%", word)
+}
+
+fn expected(what: Str, found: Str) -> Mistake {
+  Mistake { message: "expected {what}, but found \"{found}\"" }
+}

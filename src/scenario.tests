@@ -1,0 +1,74 @@
+const machines = "machine ann 2MB/s directory holder\nmachine bob 500kB/s holder\n"
+
+fn mistake_in(text: Str) -> Text {
+  _ = parse(text) catch e { return e.message }
+  "no mistake"
+}
+
+test "every kind of line is read" {
+  scenario = parse("""
+    survive 0  # Living dangerously.
+    latency 1s
+    loss 25%
+    repeats 50%
+    patience 1h30m
+    seed -4
+
+    machine ann 2MB/s holder directory
+    machine bob 500kB/s
+    machine cat 1kB/s holder
+    at 2d bob writes picnic 1.5GB
+    at 0s cat reads
+    at 1m ann crashes
+    at 1m ann crashes for 5m
+    at 1m ann crashes during upload
+    at 1m ann crashes during cleanup for 1h
+    """)
+
+  expect scenario.layout() == Layout { directories: 1, holders: 2, failures: 0 }
+  expect scenario.directories == [0] and scenario.holders == [0, 2]
+  expect scenario.machines[1] == Machine { name: "bob", speed: 500_000 }
+  expect scenario.conditions
+    == Conditions { latency: 1s, loss: 0.25, repeats: 0.5, seed: -4, patience: 90m }
+  expect scenario.steps[0]
+    == Step { time: 48h, machine: 1, action: :write("picnic", 1_500_000_000) }
+  expect scenario.steps[1..].map(step => step.action) == [
+    :read,
+    :crash(Crash {}),
+    :crash(Crash { downtime: 5m }),
+    :crash(Crash { stage: :upload }),
+    :crash(Crash { stage: :cleanup, downtime: 1h }),
+  ]
+}
+
+test "a bad line is refused, with its number and the word at fault" {
+  (line, word) = each(
+    ("machine ann 1MB/s", "ann"),
+    ("machine cat 999B/s", "999B/s"),
+    ("machine cat 1MB", "1MB"),
+    ("machine cat 1MB/s reader", "reader"),
+    ("at 1h cat reads", "cat"),
+    ("at -1s ann reads", "-1s"),
+    ("at 3651d ann reads", "3651d"),
+    ("at 1h ann dances", "dances"),
+    ("at 1h ann writes x 0B", "0B"),
+    ("at 1h ann writes x 1001GB", "1001GB"),
+    ("at 1h ann crashes during lunch", "lunch"),
+    ("survive -1", "-1"),
+    ("survive many", "many"),
+    ("loss 101%", "101%"),
+    ("repeats nan%", "nan%"),
+    ("patience 8d", "8d"),
+    ("seed x", "x"),
+    ("latency", "latency"),
+  )
+
+  message = mistake_in(machines + line)
+  expect message.starts_with("line 3: expected ") and message.ends_with(", but found \"{word}\"")
+}
+
+test "there have to be enough nodes" {
+  expect mistake_in("") == "no machine is a directory"
+  expect mistake_in(machines + "survive 2") == "to survive 2 failures takes 3 holders, not 2"
+  expect mistake_in(machines) == "no mistake"
+}
