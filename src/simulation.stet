@@ -1,0 +1,192 @@
+// Plays a scenario. It keeps the clock, carries the cluster's letters over the network, and writes
+// down what happens. The same scenario always plays out the same way.
+import random
+import ./client { Job, Phase, Video }
+import ./cluster { Cluster, Letter }
+import ./network { Network, Trip }
+import ./protocol { Piece, Version }
+import ./scenario { Scenario, Step, VideoSize }
+
+const piece_bytes = 1_000_000
+
+// A client times out this long after its last letter has arrived or been lost.
+const timeout = 10s
+
+// A holder cleans up this long after it learns that it can.
+const cleanup_delay = 5m
+
+// What's known of a client, beyond the protocol. Only a write has a title.
+pub data Errand {
+  machine: Size,
+  title: Text?,
+  started: Duration,
+  ended: Duration? = none,
+  video_moved: Int = 0,
+  letters_on_the_way: Size = 0,
+}
+
+// A number is a client's, unless it's said to be a machine's.
+pub type Event =
+  | started(Size)
+  | finished(Size)
+  | gave_up(Size, Phase)
+  | discarded(Size, Version)  // by this machine
+
+pub data Entry { time: Duration, event: Event }
+
+data Delivery { letter: Size, trip: Trip, is_repeat: Bool }
+
+type Task =
+  | take_step(Step)
+  | deliver(Delivery)
+  | time_out(Size)  // this client
+  | clean_up(Size)  // this holder
+
+// Tasks that are due at the same time run in the order that they were planned.
+data Plan { time: Duration, order: Size, task: Task }
+
+fn is_sooner(a: Plan, b: Plan) -> Bool { (a.time, a.order) < (b.time, b.order) }
+
+pub type Simulation {
+  pub readonly scenario: Scenario,
+  pub readonly cluster: Cluster,
+  pub readonly network: Network,
+  // One for each of the cluster's clients.
+  pub readonly errands: List<Errand> = [],
+  pub readonly history: List<Entry> = [],
+  now: Duration = 0s,
+  plans: Heap<Plan> = Heap(),
+  plans_made: Size = 0,
+  letters_posted: Size = 0,
+  // The holders that have a cleanup planned.
+  cleaning: Set<Size> = Set(),
+}
+
+// Runs until nothing is left to happen.
+pub fn run(scenario: Scenario) -> Simulation {
+  var simulation = Simulation {
+    scenario,
+    cluster: Cluster(scenario.layout()),
+    network: Network(scenario.machines, scenario.conditions),
+  }
+
+  for step in scenario.steps { simulation.plan(step.time, :take_step(step)) }
+  while simulation.plans.pop(is_sooner) is some(plan) {
+    simulation.now = plan.time
+    match plan.task {
+      :take_step(step) => simulation.take_step(step)
+      :deliver(delivery) => simulation.deliver(delivery)
+      :time_out(client) => simulation.time_out(client)
+      :clean_up(holder) => simulation.clean_up(holder)
+    }
+  }
+
+  simulation
+}
+
+fn Simulation.plan(edit self, time: Duration, take task: Task) {
+  @plans.push(Plan { time, order: @plans_made, task }, is_sooner)
+  @plans_made += 1
+}
+
+fn Simulation.note(edit self, take event: Event) { @history.push(Entry { time: @now, event }) }
+
+fn Simulation.take_step(edit self, step: Step) {
+  match step.action {
+    :write(title, size) => @start(step.machine, title, :write(make_video(@errands.size, size)))
+    :read => @start(step.machine, none, :read(@scenario.holders.find(step.machine)))
+    :crash(_) => {}
+  }
+}
+
+// Each client's video has different contents.
+fn make_video(client: Size, size: VideoSize) -> Video {
+  var rng = random.new(client)
+  List.filled_by(size.ceil_div(piece_bytes), index => {
+    Piece { size: min(piece_bytes, size - index * piece_bytes), fingerprint: rng.next() }
+  })
+}
+
+fn Simulation.start(edit self, machine: Size, title: Text?, job: Job) {
+  client = @cluster.start(job)
+  @errands.push(Errand { machine, title, started: @now })
+  @note(:started(client))
+  @follow_up(client)
+}
+
+// After each step that concerns a client: posts the new letters, and sees if it's done or stuck.
+fn Simulation.follow_up(edit self, client: Size) {
+  for letter in @letters_posted..@cluster.letters_sent { @post(letter, is_repeat: false) }
+  @letters_posted = @cluster.letters_sent
+  if @errands[client].ended is not none { return }
+  if @cluster.clients[client].phase is :ended(_) {
+    @errands[client].ended = @now
+    @note(:finished(client))
+  } else if @errands[client].letters_on_the_way == 0 {
+    @plan(@now + timeout, :time_out(client))
+  }
+}
+
+fn Simulation.post(edit self, number: Size, is_repeat: Bool) {
+  letter = @cluster.letters[number]
+  (from, to) = @route(letter)
+  trip = @network.send(@now, from, to, letter.message)
+  @errands[letter.client].letters_on_the_way += 1
+  @plan(trip.arrives, :deliver(Delivery { letter: number, trip, is_repeat }))
+}
+
+// The machines that a letter goes from and to.
+fn Simulation.route(self, letter: Letter) -> (Size, Size) {
+  home = @errands[letter.client].machine
+  match letter.message {
+    :to_directory(at, _) => (home, @scenario.directories[at])
+    :from_directory(at, _) => (@scenario.directories[at], home)
+    :to_holder(at, _) => (home, @scenario.holders[at])
+    :from_holder(at, _) => (@scenario.holders[at], home)
+  }
+}
+
+fn Simulation.deliver(edit self, delivery: Delivery) {
+  trip = delivery.trip
+  letter = @cluster.letters[delivery.letter]
+  @errands[letter.client].letters_on_the_way -= 1
+  if trip.cargo is :upload | :download { @errands[letter.client].video_moved += trip.bytes }
+  got_there = @network.arrive(trip)
+  if got_there { @cluster.deliver(delivery.letter) }
+  if got_there and not delivery.is_repeat and @network.repeats(trip) {
+    @post(delivery.letter, is_repeat: true)
+  } else {
+    @cluster.forget(delivery.letter)
+  }
+
+  @follow_up(letter.client)
+  if letter.message is :to_holder(holder, :published(_)) { @plan_cleanup(holder) }
+}
+
+fn Simulation.time_out(edit self, client: Size) {
+  if timeout * (@cluster.clients[client].timeouts + 1) > @scenario.conditions.patience {
+    @abandon(client, :gave_up(client, @cluster.clients[client].phase))
+  } else {
+    @cluster.time_out(client)
+    @follow_up(client)
+  }
+}
+
+fn Simulation.abandon(edit self, client: Size, event: Event) {
+  @cluster.abandon(client)
+  @errands[client].ended = @now
+  @note(event)
+}
+
+fn Simulation.plan_cleanup(edit self, holder: Size) {
+  if @cleaning.has(holder) or not @cluster.holders[holder].needs_cleanup() { return }
+  @cleaning.add(holder)
+  @plan(@now + cleanup_delay, :clean_up(holder))
+}
+
+fn Simulation.clean_up(edit self, holder: Size) {
+  _ = @cleaning.swap_remove(holder)
+  machine = @scenario.holders[holder]
+  for version in @cluster.clean_up(holder) { @note(:discarded(machine, version)) }
+  @plan_cleanup(holder)
+}
