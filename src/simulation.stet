@@ -4,8 +4,8 @@ import random
 import ./client { Job, Phase, Video }
 import ./cluster { Cluster, Letter }
 import ./network { Network, Trip }
-import ./protocol { Piece, Version }
-import ./scenario { Scenario, Step, VideoSize }
+import ./protocol { Message, Piece, Version }
+import ./scenario { Crash, Scenario, Stage, Step, VideoSize }
 
 const piece_bytes = 1_000_000
 
@@ -25,14 +25,22 @@ pub data Errand {
   letters_on_the_way: Size = 0,
 }
 
-// A number is a client's, unless it's said to be a machine's.
 pub type Event =
+  // These name a client.
   | started(Size)
   | finished(Size)
   | gave_up(Size, Phase)
-  | discarded(Size, Version)  // by this machine
+  | interrupted(Size, Phase)
+  // These name a machine.
+  | could_not_start(Size, Text?)  // a read, or a write with this title
+  | crashed(Size, Crash)
+  | restarted(Size)
+  | discarded(Size, Version)
 
 pub data Entry { time: Duration, event: Event }
+
+// A crash that's waiting for its machine to reach a stage.
+pub data Trap { machine: Size, crash: Crash }
 
 data Delivery { letter: Size, trip: Trip, is_repeat: Bool }
 
@@ -41,6 +49,7 @@ type Task =
   | deliver(Delivery)
   | time_out(Size)  // this client
   | clean_up(Size)  // this holder
+  | restart(Size)   // this machine
 
 // Tasks that are due at the same time run in the order that they were planned.
 data Plan { time: Duration, order: Size, task: Task }
@@ -54,6 +63,7 @@ pub type Simulation {
   // One for each of the cluster's clients.
   pub readonly errands: List<Errand> = [],
   pub readonly history: List<Entry> = [],
+  pub readonly traps: List<Trap> = [],
   now: Duration = 0s,
   plans: Heap<Plan> = Heap(),
   plans_made: Size = 0,
@@ -78,6 +88,7 @@ pub fn run(scenario: Scenario) -> Simulation {
       :deliver(delivery) => simulation.deliver(delivery)
       :time_out(client) => simulation.time_out(client)
       :clean_up(holder) => simulation.clean_up(holder)
+      :restart(machine) => simulation.restart(machine)
     }
   }
 
@@ -95,7 +106,8 @@ fn Simulation.take_step(edit self, step: Step) {
   match step.action {
     :write(title, size) => @start(step.machine, title, :write(make_video(@errands.size, size)))
     :read => @start(step.machine, none, :read(@scenario.holders.find(step.machine)))
-    :crash(_) => {}
+    :crash(crash) if crash.stage is none => @crash(step.machine, crash)
+    :crash(crash) => @traps.push(Trap { machine: step.machine, crash })
   }
 }
 
@@ -108,6 +120,7 @@ fn make_video(client: Size, size: VideoSize) -> Video {
 }
 
 fn Simulation.start(edit self, machine: Size, title: Text?, job: Job) {
+  if not @network.is_up(machine) { return @note(:could_not_start(machine, title)) }
   client = @cluster.start(job)
   @errands.push(Errand { machine, title, started: @now })
   @note(:started(client))
@@ -161,9 +174,51 @@ fn Simulation.deliver(edit self, delivery: Delivery) {
 
   @follow_up(letter.client)
   if letter.message is :to_holder(holder, :published(_)) { @plan_cleanup(holder) }
+  if got_there and stage_of(letter.message) is some(stage) {
+    for machine in [trip.from, trip.to] { @spring_trap(machine, stage) }
+  }
+}
+
+// The stage that both ends are in the middle of, just after this message has arrived.
+fn stage_of(message: Message) -> Stage? {
+  match message {
+    :to_holder(_, :store(version, index, _)) if index >= version.piece_count / 2 => :upload
+    :to_directory(_, :advertise(_)) => :advertising
+    :from_holder(_, :piece(version, index, _)) if index >= version.piece_count / 2 => :download
+    :to_holder(_, :published(_)) => :cleanup
+    else => none
+  }
+}
+
+fn Simulation.spring_trap(edit self, machine: Size, stage: Stage) {
+  if not @network.is_up(machine) { return }
+  if @traps.find_where(trap => trap.machine == machine and trap.crash.stage == stage) is some(at) {
+    @crash(machine, @traps.remove(at).crash)
+  }
+}
+
+// A crash loses the machine's clients, and the letters to and from it. Its disk is kept.
+fn Simulation.crash(edit self, machine: Size, crash: Crash) {
+  @network.crash(machine)
+  @note(:crashed(machine, crash))
+  for client in 0..@errands.size {
+    if @errands[client].machine == machine and @errands[client].ended is none {
+      @abandon(client, :interrupted(client, @cluster.clients[client].phase))
+    }
+  }
+
+  if crash.downtime is some(downtime) { @plan(@now + downtime, :restart(machine)) }
+}
+
+fn Simulation.restart(edit self, machine: Size) {
+  @network.restart(machine)
+  if not @network.is_up(machine) { return }
+  @note(:restarted(machine))
+  if @scenario.holders.find(machine) is some(holder) { @plan_cleanup(holder) }
 }
 
 fn Simulation.time_out(edit self, client: Size) {
+  if @errands[client].ended is not none { return }
   if timeout * (@cluster.clients[client].timeouts + 1) > @scenario.conditions.patience {
     @abandon(client, :gave_up(client, @cluster.clients[client].phase))
   } else {
@@ -187,6 +242,7 @@ fn Simulation.plan_cleanup(edit self, holder: Size) {
 fn Simulation.clean_up(edit self, holder: Size) {
   _ = @cleaning.swap_remove(holder)
   machine = @scenario.holders[holder]
+  if not @network.is_up(machine) { return }
   for version in @cluster.clean_up(holder) { @note(:discarded(machine, version)) }
   @plan_cleanup(holder)
 }

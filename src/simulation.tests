@@ -101,3 +101,78 @@ test "a job gives up when its patience runs out" {
   expect simulation.history.last() is some(Entry { time, event: :gave_up(0, _) })
     and 1m <= time < 71s
 }
+
+// Version a is in place, and b is written at 1h, as these other steps happen.
+fn play_edit(lines: [Str]) -> Simulation {
+  play([
+    lines.join("\n")[..],
+    "at 0s ann writes a 10MB",
+    "at 1h ann writes b 10MB",
+    "at 3h bob reads",
+  ])
+}
+
+test "an interrupted upload is never read, and the next version clears it away" {
+  crash = "at 1h ann crashes during upload for 1h"
+  interrupted = play_edit([crash])
+  expect interrupted.reads() == ["a"] and interrupted.shelves() == ["a b?", "a b?", ""]
+  expect play_edit([crash, "at 4h ann writes c 1MB"]).shelves() == ["c", "c", ""]
+}
+
+test "an upload carries on where it was if the holder is soon back" {
+  simulation = play_edit(["at 1h h1 crashes during upload for 30s"])
+  expect simulation.reads() == ["b"] and simulation.shelves() == ["b", "b", ""]
+  expect simulation.sent(:upload) == 41_000_000  // One piece is sent twice, as its answer was lost.
+}
+
+test "an upload moves to a spare if the holder stays down, which keeps its old version" {
+  simulation = play_edit(["at 1h h1 crashes during upload for 1h"])
+  expect simulation.reads() == ["b"] and simulation.shelves() == ["a b?", "b", "b"]
+}
+
+test "a write with too few holders is never advertised" {
+  simulation = play_edit(["at 1h h1 crashes", "at 1h h3 crashes"])
+  expect simulation.history.any(entry => entry.event is :gave_up(1, :uploading(_)))
+  expect simulation.reads() == ["a"] and simulation.shelves() == ["a", "a b", ""]
+}
+
+test "a half-advertised version may or may not be read, but reads never go back" (seed: Int) {
+  rereads = List.filled_by(9, minute => "at 2h{minute}m bob reads").join("\n")
+  simulation = play_edit(["seed {seed}", "at 1h ann crashes during advertising", rereads])
+  expect simulation.cluster.clients[1].phase is :ended(:abandoned)
+  expect simulation.reads().is_sorted() and simulation.reads().all(title => title != "failed")
+}
+
+test "a reader finishes the cleanup that a crashed writer began" {
+  crash = "at 1h ann crashes during cleanup"
+  expect play_edit([crash, "at 2h bob crashes"]).shelves().sorted() == ["", "a b", "b"]
+  expect play_edit([crash]).shelves() == ["b", "b", ""]
+}
+
+test "a holder finishes its cleanup when it restarts" {
+  expect play_edit(["at 1h h1 crashes during cleanup"]).shelves() == ["a b", "b", ""]
+  expect play_edit(["at 1h h1 crashes during cleanup for 9h"]).shelves() == ["b", "b", ""]
+}
+
+test "a download moves to the other holder without starting again" {
+  simulation = play_edit(["at 2h h1 crashes during download", "at 2h d2 crashes"])
+  expect simulation.reads() == ["b"] and simulation.sent(:download) == 10_000_000
+}
+
+test "a read waits for a majority of directories" {
+  expect play_edit(["at 2h d1 crashes", "at 2h d2 crashes for 90m"]).reads() == ["b"]
+  expect play_edit(["at 2h d1 crashes", "at 2h d2 crashes"]).reads() == ["failed"]
+}
+
+test "a machine is down until the last of its outages ends" {
+  simulation = play(["at 0s bob crashes for 2h", "at 1m bob crashes for 1m", "at 1h bob reads"])
+  expect simulation.history[2..] == [
+    Entry { time: 1h, event: :could_not_start(7, none) },
+    Entry { time: 2h, event: :restarted(7) },
+  ]
+}
+
+test "a crash while a client waits for its timeout ends it just once" {
+  simulation = play(["loss 100%", "patience 0s", "at 0s bob reads", "at 5s bob crashes"])
+  expect simulation.history.last()?.event is some(:interrupted(0, :asking(_, _)))
+}
