@@ -2,16 +2,24 @@
 import cli
 import io
 import system
+import ./invent { Edits, Failures }
 import ./report
 import ./scenario
 import ./simulation
 
 // Simulates a family that keeps a long video on a few slow machines.
 type Command =
-  // play a scenario, and report the versions read and the bytes moved
-  | run(scenario: cli.FileOrDash)
+  | run(scenario: cli.FileOrDash)  // play a scenario: report the versions read and the bytes moved
+  | invent(Invention)              // print a random scenario
+
+data Invention {
+  seed: Int = 1,          // the same seed gives the same scenario
+  survive: Failures = 1,  // how many holders may fail
+  edits: Edits = 5,       // how many times the video is edited
+}
 
 Command is cli.Cli
+Invention is cli.Cli
 
 // The ways that a command can fail. Each one holds the message for the user.
 type Failure = bad_scenario(Text) | read_failed(Text) | write_failed(Text)
@@ -26,6 +34,7 @@ fn play(file: cli.FileOrDash) -> Text {
 fn obey(command: Command) {
   output = match command {
     :run(file) => play(file)
+    :invent(options) => invent.invent(options.seed, options.survive, options.edits)
   }
 
   io.with_stdout(add => add(output)) catch e {

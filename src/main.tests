@@ -70,3 +70,13 @@ test "each kind of mistake has its exit code" with scenarios {
     expect run_command("--help").stdout.contains("usage")
   })
 }
+
+test "an invented scenario depends on just its options, and can be played" with scenarios {
+  with_tool(() => {
+    invented = run_command("invent --seed 7 --edits 1").stdout
+    expect run_command("invent --seed 7 --edits 1").stdout == invented
+    expect run_command("invent --seed 8 --edits 1").stdout != invented
+    expect run_command("run -", input: invented).stdout.contains("visitor  has read")
+    expect run_command("invent --survive 6").exit_code == 2
+  })
+}

@@ -29,3 +29,7 @@ at 3650d bob reads
 END
 expect_line 'has read everything'
 expect_line 'video downloaded +1,000,000,000,000 +0$'
+
+"$PROGRAM" invent --survive 5 --edits 1000 > scenario
+"$PROGRAM" run scenario > out
+expect_line 'visitor +has read (edit|rival)-'
