@@ -1,5 +1,5 @@
 // A holder keeps copies of the video. It takes them and hands them out a piece at a time.
-import ./protocol { HolderReply, HolderRequest, Piece, Record, Version }
+import ./protocol { HolderReply, HolderRequest, Piece, Record, Version, no_version }
 
 // All of this is on disk, so an upload or a cleanup carries on after a crash.
 pub type Holder {
@@ -10,6 +10,9 @@ pub type Holder {
   // The versions that someone has fetched from since the last cleanup.
   in_use: Set<Version> = Set(),
 }
+  claim @published.version == no_version
+    or (@copies.get(@published.version) is some(pieces)
+      and pieces.size == @published.version.piece_count)
 
 pub fn Holder.new() -> Holder { Holder {} }
 
@@ -19,7 +22,27 @@ pub fn Holder.has_all_of(self, version: Version) -> Bool {
 
 fn Holder.is_superseded(self, version: Version) -> Bool { version.tag < @published.tag() }
 
+// It has all of this version, or of a newer one to send readers on to. That stays true for good.
+pub spec fn Holder.covers(self, version: Version) -> Bool {
+  @has_all_of(version) or version.tag < @published.tag()
+}
+
 pub fn Holder.answer(edit self, request: HolderRequest) -> HolderReply? {
+  claim every version: Version {
+    if (old self).covers(version) { @covers(version) }
+  }
+
+  // No request makes it lose a piece.
+  claim every version, pieces in old @copies {
+    @copies.get(version) is some(now) and pieces.is_prefix_of(now)
+  }
+
+  // A reader of a version that it covers gets the piece, or is sent on to a newer version.
+  claim if request is :fetch(version, index) and @covers(version) and index < version.piece_count {
+    result is some(:piece(_, _, _))
+      or (result is some(:superseded(newer)) and newer.tag() > version.tag)
+  }
+
   match request {
     :store(version, index, piece) => @store(version, index, piece)
     :fetch(version, index) => @fetch(version, index)
@@ -52,6 +75,13 @@ pub fn Holder.needs_cleanup(self) -> Bool { @copies.any((version, _) => @is_supe
 // Discards the superseded versions, and returns them. One that's being read is spared until the
 // next cleanup, or else a slow reader would have to start again after every edit.
 pub fn Holder.clean_up(edit self) -> List<Version> {
+  claim @published == old @published
+  claim every version: Version {
+    @copies.get(version) == if result.has(version) { none } else { (old @copies).get(version) }
+  }
+
+  claim every version in result { version.tag < @published.tag() }
+
   discarded = @copies.keys().filter(version => @is_superseded(version) and not @in_use.has(version))
   @copies.retain((version, _) => not discarded.has(version))
   @in_use.clear()

@@ -16,6 +16,11 @@ pub type Upload {
   targets: List<Target>,
   spares: List<Size>,
 }
+  // No holder is counted twice.
+  claim @complete.all_distinct(holder => holder)
+  claim every holder in @complete {
+    @stored.get(holder) is some(count) and count >= @version.piece_count
+  }
 
 // The `preferred` holders are tried first.
 pub fn Upload.new(layout: Layout, version: Version, preferred: [Size]) -> Upload {
