@@ -5,6 +5,7 @@
 // may have told only a minority. Then it downloads. Both tell the holders once a majority has noted
 // the record, which lets them clean up.
 import ./download { Download }
+import ./facts { Start, World }
 import ./protocol { DirectoryReply, HolderReply, Layout, Message, Piece, Record, Tag, Version }
 import ./upload { Upload }
 import ./votes { Votes }
@@ -49,6 +50,10 @@ pub fn Client.outcome(self) -> Outcome? {
 
 // The requests that it's waiting to have answered.
 pub fn Client.requests(self) -> List<Message> {
+  claim every world: World {
+    if facts.client_is_sound(world, self) { facts.are_true(world, @id, result) }
+  }
+
   match @phase {
     :asking(votes, _) => votes.requests(:ask)
     :uploading(upload) => upload.requests(video_of(@job))
@@ -66,11 +71,32 @@ pub fn video_of(job: Job) -> [Piece] {
 }
 
 pub fn Client.hear_directory(edit self, directory: Size, reply: DirectoryReply) -> List<Message> {
+  claim @id == old @id
+  claim every world: World {
+    if facts.client_is_sound(world, old self)
+        and facts.is_true(world, @id, :from_directory(directory, reply)) {
+      facts.client_is_sound(world, self) and facts.are_true(world, @id, result)
+    }
+  }
+
   match reply {
     :current(record) => if edit @phase is :asking(votes, newest) and votes.add(directory) {
       @timeouts = 0
       if record.tag() > newest.tag() { newest = record }
-      if votes.is_majority() { return @enter(@after_asking(newest)) }
+      if votes.is_majority() {
+        prove every start: Start {
+          every tag: Tag {
+            if facts.voters_had_at_most(votes, start.directories, newest.tag())
+                and facts.may_follow(start.job, newest.tag(), tag) {
+              facts.is_fresh(start, tag)
+            }
+          }
+        } by {
+          facts.majority_had(votes, start, newest.tag(), tag)
+        }
+
+        return @enter(@after_asking(newest))
+      }
     }
     :noted(tag) => if edit @phase is :advertising(votes, record) and tag == record.tag() {
       if votes.add(directory) { @timeouts = 0 }
@@ -85,6 +111,14 @@ pub fn Client.hear_directory(edit self, directory: Size, reply: DirectoryReply) 
 }
 
 pub fn Client.hear_holder(edit self, holder: Size, reply: HolderReply) -> List<Message> {
+  claim @id == old @id
+  claim every world: World {
+    if facts.client_is_sound(world, old self)
+        and facts.is_true(world, @id, :from_holder(holder, reply)) {
+      facts.client_is_sound(world, self) and facts.are_true(world, @id, result)
+    }
+  }
+
   match reply {
     :stored(version, count) => if edit @phase is :uploading(upload) {
       if version != upload.version or not upload.note_stored(holder, count) { return [] }
@@ -116,6 +150,13 @@ pub fn Client.hear_holder(edit self, holder: Size, reply: HolderReply) -> List<M
 
 // Nothing has been heard for a while, so it asks again. It's safe to call this at any time.
 pub fn Client.time_out(edit self) -> List<Message> {
+  claim @id == old @id
+  claim every world: World {
+    if facts.client_is_sound(world, old self) {
+      facts.client_is_sound(world, self) and facts.are_true(world, @id, result)
+    }
+  }
+
   @timeouts += 1
   if edit @phase is :uploading(upload) { upload.note_timeout() }
   if edit @phase is :downloading(download) { download.note_timeout() }

@@ -5,7 +5,8 @@
 import ./client { Client, Job }
 import ./directory { Directory }
 import ./holder { Holder }
-import ./protocol { Layout, Message, Version }
+import ./facts { Start, World }
+import ./protocol { DirectoryRequest, HolderRequest, Layout, Message, Version }
 
 // A message to or from this client.
 pub data Letter { client: Size, message: Message }
@@ -18,6 +19,47 @@ pub type Cluster {
   // Letters are numbered from 0, in the order that they were sent.
   pub readonly letters: Map<Size, Letter> = Map(),
   pub readonly letters_sent: Size = 0,
+  // How things stood when each client began.
+  pub readonly starts: ProofOnly<List<Start>> = proof_only([]),
+}
+  claim @starts.size == @clients.size
+  claim facts.world_is_sound(world_of(@layout, @directories, @holders, @starts))
+  claim clients_are_sound(world_of(@layout, @directories, @holders, @starts), @clients)
+  claim letters_are_true(world_of(@layout, @directories, @holders, @starts), @letters)
+
+spec fn world_of(
+  layout: Layout,
+  directories: [Directory],
+  holders: [Holder],
+  starts: [Start],
+) -> World {
+  World { layout, directories, holders, starts }
+}
+
+spec fn clients_are_sound(world: World, clients: [Client]) -> Bool {
+  every id, client in clients { client.id == id and facts.client_is_sound(world, client) }
+}
+
+spec fn letters_are_true(world: World, letters: Map<Size, Letter>) -> Bool {
+  every _, letter in letters { facts.is_true(world, letter.client, letter.message) }
+}
+
+proof fn the_rest_stays_sound(
+  was: World,
+  now: World,
+  clients: [Client],
+  letters: Map<Size, Letter>,
+) {
+  require facts.grows(was, now), clients_are_sound(was, clients), letters_are_true(was, letters)
+  claim clients_are_sound(now, clients)
+  claim letters_are_true(now, letters)
+  prove every client in clients { facts.client_is_sound(now, client) } by {
+    facts.client_stays_sound(was, now, client)
+  }
+
+  prove every _, letter in letters { facts.is_true(now, letter.client, letter.message) } by {
+    facts.message_stays_true(was, now, letter.client, letter.message)
+  }
 }
 
 pub fn Cluster.new(layout: Layout) -> Cluster {
@@ -30,7 +72,12 @@ pub fn Cluster.new(layout: Layout) -> Cluster {
 
 // Starts a read or a write, and returns its client's number.
 pub fn Cluster.start(edit self, job: Job) -> Size {
+  spec was = world_of(@layout, @directories, @holders, @starts)
   id = @clients.size
+  @starts = proof_only(@starts + [Start { job, directories: @directories, clients: @clients }])
+  spec now = world_of(@layout, @directories, @holders, @starts)
+  proof facts.all_stay_sound(was, now)
+  proof the_rest_stays_sound(was, now, @clients, @letters)
   @clients.push(Client(id, @layout, job))
   @send(id, @clients[id].requests())
   id
@@ -39,18 +86,53 @@ pub fn Cluster.start(edit self, job: Job) -> Size {
 // The letter stays until it's forgotten, so it can be delivered again.
 pub fn Cluster.deliver(edit self, number: Size) {
   letter = @letters[number]
-  messages: List<Message> = match letter.message {
-    :to_directory(at, request) => [:from_directory(at, @directories[at].answer(request))]
-    :to_holder(at, request) => if @holders[at].answer(request) is some(reply) {
-      [:from_holder(at, reply)]
-    } else {
-      []
-    }
-    :from_directory(at, reply) => @clients[letter.client].hear_directory(at, reply)
-    :from_holder(at, reply) => @clients[letter.client].hear_holder(at, reply)
+  client = letter.client
+  messages = match letter.message {
+    :to_directory(at, request) => @ask_directory(client, at, request)
+    :to_holder(at, request) => @ask_holder(client, at, request)
+    :from_directory(at, reply) => @clients[client].hear_directory(at, reply)
+    :from_holder(at, reply) => @clients[client].hear_holder(at, reply)
   }
 
-  @send(letter.client, messages)
+  @send(client, messages)
+}
+
+fn Cluster.ask_directory(
+  edit self,
+  client: Size,
+  at: Size,
+  request: DirectoryRequest,
+) -> List<Message> {
+  proved require facts.is_true(
+    world_of(@layout, @directories, @holders, @starts),
+    client,
+    :to_directory(at, request),
+  )
+  claim facts.are_true(world_of(@layout, @directories, @holders, @starts), client, result)
+
+  spec was = world_of(@layout, @directories, @holders, @starts)
+  reply = @directories[at].answer(request)
+  spec now = world_of(@layout, @directories, @holders, @starts)
+  proof facts.all_stay_sound(was, now)
+  proof the_rest_stays_sound(was, now, @clients, @letters)
+  [:from_directory(at, reply)]
+}
+
+fn Cluster.ask_holder(edit self, client: Size, at: Size, request: HolderRequest) -> List<Message> {
+  proved require facts.is_true(
+    world_of(@layout, @directories, @holders, @starts),
+    client,
+    :to_holder(at, request),
+  )
+  claim facts.are_true(world_of(@layout, @directories, @holders, @starts), client, result)
+
+  spec was = world_of(@layout, @directories, @holders, @starts)
+  reply = @holders[at].answer(request)
+  spec now = world_of(@layout, @directories, @holders, @starts)
+  proof facts.all_stay_sound(was, now)
+  proof the_rest_stays_sound(was, now, @clients, @letters)
+  proof facts.message_stays_true(was, now, client, :to_holder(at, request))
+  if reply is some(answer) { [:from_holder(at, answer)] } else { [] }
 }
 
 pub fn Cluster.forget(edit self, number: Size) { _ = @letters.swap_remove(number) }
@@ -62,9 +144,22 @@ pub fn Cluster.time_out(edit self, client: Size) {
 
 pub fn Cluster.abandon(edit self, client: Size) { @clients[client].abandon() }
 
-pub fn Cluster.clean_up(edit self, holder: Size) -> List<Version> { @holders[holder].clean_up() }
+pub fn Cluster.clean_up(edit self, holder: Size) -> List<Version> {
+  spec was = world_of(@layout, @directories, @holders, @starts)
+  discarded = @holders[holder].clean_up()
+  spec now = world_of(@layout, @directories, @holders, @starts)
+  proof facts.all_stay_sound(was, now)
+  proof the_rest_stays_sound(was, now, @clients, @letters)
+  discarded
+}
 
 fn Cluster.send(edit self, client: Size, messages: [Message]) {
+  proved require facts.are_true(
+    world_of(@layout, @directories, @holders, @starts),
+    client,
+    messages,
+  )
+
   for message in messages {
     @letters[@letters_sent] = Letter { client, message }
     @letters_sent += 1

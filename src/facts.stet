@@ -1,0 +1,288 @@
+// What's true of every node and every letter, at every step. None of this is built.
+//
+// Each fact here stays true as the world grows, which is why a letter can be late or repeated.
+import ./client { Client, Job, Outcome, video_of }
+import ./directory { Directory }
+import ./holder { Holder }
+import ./protocol { Layout, Message, Piece, Record, Tag, Version, no_version }
+import ./votes { Votes }
+
+// A client's job, and how things stood when it began.
+pub spec data Start { job: Job, directories: List<Directory>, clients: List<Client> }
+
+pub spec data World {
+  layout: Layout,
+  directories: List<Directory>,
+  holders: List<Holder>,
+  starts: List<Start>,
+}
+
+// The tag of the version that a client wrote or read, once it has ended with one.
+pub spec fn result_of(client: Client) -> Tag? {
+  match client.phase {
+    :ended(:wrote(record)) => record.version.tag
+    :ended(:overtaken(version, _)) | :ended(:read(version, _)) => version.tag
+    else => none
+  }
+}
+
+// A majority of directories have this tag or a newer one.
+pub spec fn is_published(directories: [Directory], tag: Tag) -> Bool {
+  2 * directories.count(directory => tag <= directory.record.version.tag) > directories.size
+}
+
+// A read may return the version that it finds, but a write has to go past it.
+pub spec fn may_follow(job: Job, found: Tag, tag: Tag) -> Bool {
+  if job is :write(_) { found < tag } else { found <= tag }
+}
+
+// The tag may follow those that a majority of directories had when the client began.
+pub spec fn is_fresh(start: Start, tag: Tag) -> Bool {
+  2 * start.directories.count(directory => may_follow(start.job, directory.record.version.tag, tag))
+    > start.directories.size
+}
+
+// The version's writer was given a video of this many pieces.
+pub spec fn is_written(starts: [Start], version: Version) -> Bool {
+  version.tag.writer < starts.size
+    and starts[version.tag.writer].job is :write(video)
+    and video.size == version.piece_count
+}
+
+// The version's writer was given this piece, at this index.
+pub spec fn is_genuine(starts: [Start], version: Version, index: Int, piece: Piece) -> Bool {
+  version.tag.writer < starts.size
+    and starts[version.tag.writer].job is :write(video)
+    and 0 <= index < video.size
+    and video[index] == piece
+}
+
+pub spec fn are_genuine(starts: [Start], version: Version, pieces: [Piece]) -> Bool {
+  every index, piece in pieces { is_genuine(starts, version, index, piece) }
+}
+
+pub spec fn all_cover(holders: [Holder], listed: [Size], version: Version) -> Bool {
+  every at in listed { at < holders.size and holders[at].covers(version) }
+}
+
+// Enough different holders cover the record's version.
+pub spec fn is_stored(world: World, record: Record) -> Bool {
+  record.version == no_version
+    or (is_written(world.starts, record.version)
+      and record.holders.size > world.layout.failures
+      and record.holders.all_distinct(at => at)
+      and all_cover(world.holders, record.holders, record.version))
+}
+
+pub spec fn is_settled(world: World, record: Record) -> Bool {
+  is_stored(world, record) and is_published(world.directories, record.version.tag)
+}
+
+pub spec fn holder_is_sound(world: World, holder: Holder) -> Bool {
+  is_settled(world, holder.published)
+    and every version, pieces in holder.copies { are_genuine(world.starts, version, pieces) }
+}
+
+// No directory is behind where it was.
+pub spec fn have_advanced(was: [Directory], now: [Directory]) -> Bool {
+  was.size == now.size
+    and every at in 0..was.size { was[at].record.version.tag <= now[at].record.version.tag }
+}
+
+pub spec fn start_is_sound(world: World, start: Start) -> Bool {
+  have_advanced(start.directories, world.directories) and every earlier in start.clients {
+    if result_of(earlier) is some(tag) { is_published(start.directories, tag) }
+  }
+}
+
+// What a message to or from this client says is true.
+pub spec fn is_true(world: World, client: Size, message: Message) -> Bool {
+  client < world.starts.size and match message {
+    :to_directory(_, :ask) | :to_holder(_, :fetch(_, _)) => true
+    :to_directory(_, :advertise(record)) => is_stored(world, record)
+    :from_directory(at, :current(record)) => is_stored(world, record)
+      and world.starts[client].directories.get(at) is some(was)
+      and was.record.version.tag <= record.version.tag
+    :from_directory(at, :noted(tag)) =>
+      at < world.directories.size and tag <= world.directories[at].record.version.tag
+    :to_holder(_, :store(version, index, piece)) | :from_holder(_, :piece(version, index, piece)) =>
+      is_genuine(world.starts, version, index, piece)
+    :to_holder(_, :published(record)) | :from_holder(_, :superseded(record)) =>
+      is_settled(world, record)
+    :from_holder(at, :stored(version, count)) => at < world.holders.size
+      and (count != version.piece_count or world.holders[at].covers(version))
+  }
+}
+
+pub spec fn are_true(world: World, client: Size, messages: [Message]) -> Bool {
+  every message in messages { is_true(world, client, message) }
+}
+
+// The directories that have voted had no newer tag than this one.
+pub spec fn voters_had_at_most(votes: Votes, directories: [Directory], tag: Tag) -> Bool {
+  votes.heard.size == directories.size and every at, heard in votes.heard {
+    if heard { directories[at].record.version.tag <= tag }
+  }
+}
+
+pub spec fn voters_have_at_least(votes: Votes, directories: [Directory], tag: Tag) -> Bool {
+  votes.heard.size == directories.size and every at, heard in votes.heard {
+    if heard { tag <= directories[at].record.version.tag }
+  }
+}
+
+pub spec fn client_is_sound(world: World, client: Client) -> Bool {
+  start = world.starts.get(client.id) else return false
+  if world.directories.size != client.layout.directories { return false }
+  client.layout == world.layout and client.job == start.job and match client.phase {
+    :asking(votes, newest) =>
+      is_stored(world, newest) and voters_had_at_most(votes, start.directories, newest.version.tag)
+    :uploading(upload) => is_fresh(start, upload.version.tag)
+      and upload.version.tag.writer == client.id
+      and is_written(world.starts, upload.version)
+      and all_cover(world.holders, upload.complete, upload.version)
+    :advertising(votes, record) => is_fresh(start, record.version.tag)
+      and is_stored(world, record)
+      and voters_have_at_least(votes, world.directories, record.version.tag)
+    :downloading(download) => is_fresh(start, download.record.version.tag)
+      and is_settled(world, download.record)
+      and are_genuine(world.starts, download.record.version, download.pieces)
+    :ended(outcome) => (if result_of(client) is some(tag) {
+      is_fresh(start, tag) and is_published(world.directories, tag)
+    } else {
+      true
+    })
+      and if outcome is :read(version, pieces) {
+        (version == no_version or is_written(world.starts, version))
+          and pieces.size == version.piece_count
+          and are_genuine(world.starts, version, pieces)
+      } else {
+        true
+      }
+  }
+}
+
+pub spec fn world_is_sound(world: World) -> Bool {
+  world.directories.size == world.layout.directories
+    and world.holders.size == world.layout.holders
+    and (every directory in world.directories { is_stored(world, directory.record) })
+    and (every holder in world.holders { holder_is_sound(world, holder) })
+    and (every start in world.starts { start_is_sound(world, start) })
+}
+
+// Every step of the cluster changes the world only in this way.
+pub spec fn grows(was: World, now: World) -> Bool {
+  was.layout == now.layout
+    and have_advanced(was.directories, now.directories)
+    and was.starts.is_prefix_of(now.starts)
+    and was.holders.size == now.holders.size
+    and every at in 0..was.holders.size {
+      every version: Version {
+        if was.holders[at].covers(version) { now.holders[at].covers(version) }
+      }
+    }
+}
+
+proof fn count_grows<A: Exact, B: Exact>(xs: [A], ys: [B], f: fn(A) -> Bool, g: fn(B) -> Bool) {
+  require xs.size == ys.size,
+    every at in 0..xs.size {
+      if f(xs[at]) { g(ys[at]) }
+    }
+
+  claim xs.count(f) <= ys.count(g)
+}
+
+proof fn stays_published(was: [Directory], now: [Directory], tag: Tag) {
+  require have_advanced(was, now)
+  claim if is_published(was, tag) { is_published(now, tag) }
+
+  count_grows(
+    was,
+    now,
+    each => tag <= each.record.version.tag,
+    each => tag <= each.record.version.tag,
+  )
+}
+
+proof fn stays_stored(was: World, now: World, record: Record) {
+  require grows(was, now)
+  claim if is_stored(was, record) { is_stored(now, record) }
+  claim if is_settled(was, record) { is_settled(now, record) }
+
+  stays_published(was.directories, now.directories, record.version.tag)
+}
+
+pub proof fn message_stays_true(was: World, now: World, client: Size, message: Message) {
+  require grows(was, now), is_true(was, client, message)
+  claim is_true(now, client, message)
+  prove every record: Record {
+    if is_stored(was, record) { is_stored(now, record) }
+  } by {
+    stays_stored(was, now, record)
+  }
+
+  prove every record: Record {
+    if is_settled(was, record) { is_settled(now, record) }
+  } by {
+    stays_stored(was, now, record)
+  }
+}
+
+pub proof fn client_stays_sound(was: World, now: World, client: Client) {
+  require grows(was, now), client_is_sound(was, client)
+  claim client_is_sound(now, client)
+
+  match client.phase {
+    :asking(_, record) | :advertising(_, record) => stays_stored(was, now, record)
+    :uploading(_) => {}
+    :downloading(download) => stays_stored(was, now, download.record)
+    :ended(_) => if result_of(client) is some(tag) {
+      stays_published(was.directories, now.directories, tag)
+    }
+  }
+}
+
+pub proof fn holder_stays_sound(was: World, now: World, holder: Holder) {
+  require grows(was, now), holder_is_sound(was, holder)
+  claim holder_is_sound(now, holder)
+
+  stays_stored(was, now, holder.published)
+}
+
+// All but the node that has just changed, which has to be shown sound by itself.
+pub proof fn all_stay_sound(was: World, now: World) {
+  require grows(was, now), world_is_sound(was)
+  claim every directory in was.directories { is_stored(now, directory.record) } by {
+    stays_stored(was, now, directory.record)
+  }
+
+  claim every holder in was.holders { holder_is_sound(now, holder) } by {
+    holder_stays_sound(was, now, holder)
+  }
+
+  claim every start in was.starts { start_is_sound(now, start) }
+}
+
+proof fn majority_has(votes: Votes, directories: [Directory], tag: Tag) {
+  about voters_have_at_least(votes, directories, tag)
+  claim if votes.is_majority() and voters_have_at_least(votes, directories, tag) {
+    is_published(directories, tag)
+  }
+
+  if voters_have_at_least(votes, directories, tag) {
+    count_grows(votes.heard, directories, heard => heard, each => tag <= each.record.version.tag)
+  }
+}
+
+pub proof fn majority_had(votes: Votes, start: Start, newest: Tag, tag: Tag) {
+  require votes.is_majority(), voters_had_at_most(votes, start.directories, newest)
+  require may_follow(start.job, newest, tag)
+  claim is_fresh(start, tag)
+
+  count_grows(
+    votes.heard,
+    start.directories,
+    heard => heard,
+    each => may_follow(start.job, each.record.version.tag, tag),
+  )
+}
