@@ -5,7 +5,7 @@
 // may have told only a minority. Then it downloads. Both tell the holders once a majority has noted
 // the record, which lets them clean up.
 import ./download { Download }
-import ./facts { Start, World }
+import ./facts { World }
 import ./protocol { DirectoryReply, HolderReply, Layout, Message, Piece, Record, Tag, Version }
 import ./upload { Upload }
 import ./votes { Votes }
@@ -83,20 +83,7 @@ pub fn Client.hear_directory(edit self, directory: Size, reply: DirectoryReply) 
     :current(record) => if edit @phase is :asking(votes, newest) and votes.add(directory) {
       @timeouts = 0
       if record.tag() > newest.tag() { newest = record }
-      if votes.is_majority() {
-        prove every start: Start {
-          every tag: Tag {
-            if facts.voters_had_at_most(votes, start.directories, newest.tag())
-                and facts.may_follow(start.job, newest.tag(), tag) {
-              facts.is_fresh(start, tag)
-            }
-          }
-        } by {
-          facts.majority_had(votes, start, newest.tag(), tag)
-        }
-
-        return @enter(@after_asking(newest))
-      }
+      if votes.is_majority() { return @enter(@after_asking(newest)) }
     }
     :noted(tag) => if edit @phase is :advertising(votes, record) and tag == record.tag() {
       if votes.add(directory) { @timeouts = 0 }
@@ -175,6 +162,11 @@ fn Client.enter(edit self, take phase: Phase) -> List<Message> {
 }
 
 fn Client.after_asking(self, newest: Record) -> Phase {
+  proved require @phase is :asking(votes, record) and record == newest and votes.is_majority()
+  claim every world: World {
+    if facts.client_is_sound(world, self) { facts.phase_is_sound(world, @id, result) }
+  }
+
   match @job {
     :write(video) => {
       tag = Tag { number: newest.tag().number + 1, writer: @id }
@@ -187,6 +179,13 @@ fn Client.after_asking(self, newest: Record) -> Phase {
 }
 
 fn Client.after_advertising(self, record: Record) -> Phase {
+  proved require @phase is :advertising(votes, noted) and noted == record and votes.is_majority()
+  claim every world: World {
+    if facts.client_is_sound(world, self) {
+      facts.phase_is_sound(world, @id, result) and facts.is_settled(world, record)
+    }
+  }
+
   match @job {
     :write(_) => :ended(:wrote(record))
     :read(_) if record.version.piece_count == 0 => :ended(:read(record.version, []))

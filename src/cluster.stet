@@ -22,18 +22,36 @@ pub type Cluster {
   // How things stood when each client began.
   pub readonly starts: ProofOnly<List<Start>> = proof_only([]),
 }
+  // Every step keeps the facts, from which rules.stet proves the rules.
   claim @starts.size == @clients.size
-  claim facts.world_is_sound(world_of(@layout, @directories, @holders, @starts))
-  claim clients_are_sound(world_of(@layout, @directories, @holders, @starts), @clients)
-  claim letters_are_true(world_of(@layout, @directories, @holders, @starts), @letters)
+  claim facts.world_is_sound(@world())
+  claim clients_are_sound(@world(), @clients)
+  claim letters_are_true(@world(), @letters)
+  claim every method {
+    (old @starts).is_prefix_of(@starts) and @layout == old @layout
+  }
+  // An outcome never changes.
+  claim every method {
+    every id, was in old @clients {
+      @clients.get(id) is some(now) and (was.phase is not :ended(_) or now.phase == was.phase)
+    }
+  }
+  // No step takes a piece from a holder, unless it knows of a newer published version.
+  claim every method {
+    every at, was in old @holders {
+      @holders.get(at) is some(now) and keeps_what_it_must(was, now)
+    }
+  }
 
-spec fn world_of(
-  layout: Layout,
-  directories: [Directory],
-  holders: [Holder],
-  starts: [Start],
-) -> World {
-  World { layout, directories, holders, starts }
+spec fn keeps_what_it_must(was: Holder, now: Holder) -> Bool {
+  every version, pieces in was.copies {
+    version.tag < now.published.version.tag
+      or (now.copies.get(version) is some(kept) and pieces.is_prefix_of(kept))
+  }
+}
+
+spec fn Cluster.world(self) -> World {
+  World { layout: @layout, directories: @directories, holders: @holders, starts: @starts }
 }
 
 spec fn clients_are_sound(world: World, clients: [Client]) -> Bool {
@@ -63,6 +81,8 @@ proof fn the_rest_stays_sound(
 }
 
 pub fn Cluster.new(layout: Layout) -> Cluster {
+  claim result.layout == layout
+
   Cluster {
     layout,
     directories: List.filled(layout.directories, Directory()),
@@ -72,10 +92,13 @@ pub fn Cluster.new(layout: Layout) -> Cluster {
 
 // Starts a read or a write, and returns its client's number.
 pub fn Cluster.start(edit self, job: Job) -> Size {
-  spec was = world_of(@layout, @directories, @holders, @starts)
+  claim result == old @clients.size and @clients.size == result + 1 and @clients[result].job == job
+  claim @starts[result].clients == old @clients
+
+  spec was = @world()
   id = @clients.size
   @starts = proof_only(@starts + [Start { job, directories: @directories, clients: @clients }])
-  spec now = world_of(@layout, @directories, @holders, @starts)
+  spec now = @world()
   proof facts.all_stay_sound(was, now)
   proof the_rest_stays_sound(was, now, @clients, @letters)
   @clients.push(Client(id, @layout, job))
@@ -103,32 +126,24 @@ fn Cluster.ask_directory(
   at: Size,
   request: DirectoryRequest,
 ) -> List<Message> {
-  proved require facts.is_true(
-    world_of(@layout, @directories, @holders, @starts),
-    client,
-    :to_directory(at, request),
-  )
-  claim facts.are_true(world_of(@layout, @directories, @holders, @starts), client, result)
+  proved require facts.is_true(@world(), client, :to_directory(at, request))
+  claim facts.are_true(@world(), client, result)
 
-  spec was = world_of(@layout, @directories, @holders, @starts)
+  spec was = @world()
   reply = @directories[at].answer(request)
-  spec now = world_of(@layout, @directories, @holders, @starts)
+  spec now = @world()
   proof facts.all_stay_sound(was, now)
   proof the_rest_stays_sound(was, now, @clients, @letters)
   [:from_directory(at, reply)]
 }
 
 fn Cluster.ask_holder(edit self, client: Size, at: Size, request: HolderRequest) -> List<Message> {
-  proved require facts.is_true(
-    world_of(@layout, @directories, @holders, @starts),
-    client,
-    :to_holder(at, request),
-  )
-  claim facts.are_true(world_of(@layout, @directories, @holders, @starts), client, result)
+  proved require facts.is_true(@world(), client, :to_holder(at, request))
+  claim facts.are_true(@world(), client, result)
 
-  spec was = world_of(@layout, @directories, @holders, @starts)
+  spec was = @world()
   reply = @holders[at].answer(request)
-  spec now = world_of(@layout, @directories, @holders, @starts)
+  spec now = @world()
   proof facts.all_stay_sound(was, now)
   proof the_rest_stays_sound(was, now, @clients, @letters)
   proof facts.message_stays_true(was, now, client, :to_holder(at, request))
@@ -145,20 +160,16 @@ pub fn Cluster.time_out(edit self, client: Size) {
 pub fn Cluster.abandon(edit self, client: Size) { @clients[client].abandon() }
 
 pub fn Cluster.clean_up(edit self, holder: Size) -> List<Version> {
-  spec was = world_of(@layout, @directories, @holders, @starts)
+  spec was = @world()
   discarded = @holders[holder].clean_up()
-  spec now = world_of(@layout, @directories, @holders, @starts)
+  spec now = @world()
   proof facts.all_stay_sound(was, now)
   proof the_rest_stays_sound(was, now, @clients, @letters)
   discarded
 }
 
 fn Cluster.send(edit self, client: Size, messages: [Message]) {
-  proved require facts.are_true(
-    world_of(@layout, @directories, @holders, @starts),
-    client,
-    messages,
-  )
+  proved require facts.are_true(@world(), client, messages)
 
   for message in messages {
     @letters[@letters_sent] = Letter { client, message }

@@ -1,7 +1,7 @@
 // What's true of every node and every letter, at every step. None of this is built.
 //
 // Each fact here stays true as the world grows, which is why a letter can be late or repeated.
-import ./client { Client, Job, Outcome, video_of }
+import ./client { Client, Job, Phase }
 import ./directory { Directory }
 import ./holder { Holder }
 import ./protocol { Layout, Message, Piece, Record, Tag, Version, no_version }
@@ -132,13 +132,20 @@ pub spec fn voters_have_at_least(votes: Votes, directories: [Directory], tag: Ta
 }
 
 pub spec fn client_is_sound(world: World, client: Client) -> Bool {
-  start = world.starts.get(client.id) else return false
-  if world.directories.size != client.layout.directories { return false }
-  client.layout == world.layout and client.job == start.job and match client.phase {
+  world.starts.get(client.id) is some(start)
+    and client.job == start.job
+    and client.layout == world.layout
+    and world.directories.size == world.layout.directories
+    and phase_is_sound(world, client.id, client.phase)
+}
+
+pub spec fn phase_is_sound(world: World, client: Size, phase: Phase) -> Bool {
+  start = world.starts.get(client) else return false
+  match phase {
     :asking(votes, newest) =>
       is_stored(world, newest) and voters_had_at_most(votes, start.directories, newest.version.tag)
     :uploading(upload) => is_fresh(start, upload.version.tag)
-      and upload.version.tag.writer == client.id
+      and upload.version.tag.writer == client
       and is_written(world.starts, upload.version)
       and all_cover(world.holders, upload.complete, upload.version)
     :advertising(votes, record) => is_fresh(start, record.version.tag)
@@ -147,18 +154,14 @@ pub spec fn client_is_sound(world: World, client: Client) -> Bool {
     :downloading(download) => is_fresh(start, download.record.version.tag)
       and is_settled(world, download.record)
       and are_genuine(world.starts, download.record.version, download.pieces)
-    :ended(outcome) => (if result_of(client) is some(tag) {
-      is_fresh(start, tag) and is_published(world.directories, tag)
-    } else {
-      true
-    })
-      and if outcome is :read(version, pieces) {
-        (version == no_version or is_written(world.starts, version))
-          and pieces.size == version.piece_count
-          and are_genuine(world.starts, version, pieces)
-      } else {
-        true
-      }
+    :ended(:read(version, pieces)) => is_fresh(start, version.tag)
+      and is_published(world.directories, version.tag)
+      and (version == no_version or is_written(world.starts, version))
+      and pieces.size == version.piece_count
+      and are_genuine(world.starts, version, pieces)
+    :ended(:wrote(Record { version, .. })) | :ended(:overtaken(version, _)) =>
+      is_fresh(start, version.tag) and is_published(world.directories, version.tag)
+    :ended(:abandoned) => true
   }
 }
 
@@ -274,9 +277,12 @@ proof fn majority_has(votes: Votes, directories: [Directory], tag: Tag) {
   }
 }
 
-pub proof fn majority_had(votes: Votes, start: Start, newest: Tag, tag: Tag) {
+proof fn majority_had(votes: Votes, start: Start, newest: Tag, tag: Tag) {
+  about voters_had_at_most(votes, start.directories, newest), is_fresh(start, tag)
+
   require votes.is_majority(), voters_had_at_most(votes, start.directories, newest)
   require may_follow(start.job, newest, tag)
+
   claim is_fresh(start, tag)
 
   count_grows(

@@ -1,0 +1,89 @@
+// The first four rules in NOTES.md, proved for every state that a Cluster can reach. That covers
+// any number of nodes and clients, and any order of delays, losses, repeats and interruptions.
+import ./cluster { Cluster }
+import ./facts { is_published, result_of }
+import ./holder { Holder }
+import ./protocol { Piece, Record, Version, no_version }
+
+// These pieces are the whole video that the version's writer was given.
+spec fn is_whole(cluster: Cluster, version: Version, pieces: [Piece]) -> Bool {
+  cluster.clients.get(version.tag.writer) is some(writer)
+    and writer.job is :write(video)
+    and pieces == video
+}
+
+spec fn holds(cluster: Cluster, holder: Holder, version: Version) -> Bool {
+  holder.copies.get(version) is some(pieces) and is_whole(cluster, version, pieces)
+}
+
+// The holder has all of a newer version, and a majority of directories have got at least that far.
+spec fn holds_newer_published(cluster: Cluster, holder: Holder, version: Version) -> Bool {
+  newer = holder.published.version
+  version.tag < newer.tag
+    and holds(cluster, holder, newer)
+    and is_published(cluster.directories, newer.tag)
+}
+
+// More different holders than may fail each have the whole version, or a newer published one.
+spec fn is_safe(cluster: Cluster, record: Record) -> Bool {
+  record.holders.size > cluster.layout.failures
+    and record.holders.all_distinct(at => at)
+    and every at in record.holders {
+      cluster.holders.get(at) is some(holder)
+        and (holds(cluster, holder, record.version)
+          or holds_newer_published(cluster, holder, record.version))
+    }
+}
+
+// Rule 1. A version is advertised only after enough holders have all of it.
+pub proof fn advertised_versions_are_safe(cluster: Cluster) {
+  claim every directory in cluster.directories {
+    directory.record.version == no_version or is_safe(cluster, directory.record)
+  }
+
+  claim every _, letter in cluster.letters {
+    if letter.message is :to_directory(_, :advertise(record)) {
+      record.version == no_version or is_safe(cluster, record)
+    }
+  }
+}
+
+// Rule 2. A read's version is no older than that of any job that had ended when it began, and a
+// write's is newer. `earlier` is the client `other` as it was at that moment.
+pub proof fn nothing_goes_back(cluster: Cluster, client: Size, other: Size) {
+  require client < cluster.clients.size, other < cluster.starts[client].clients.size
+
+  spec earlier = cluster.starts[client].clients[other]
+  spec later = cluster.clients[client]
+  claim if result_of(earlier) is some(was) and result_of(later) is some(now) {
+    if later.job is :write(_) { was < now } else { was <= now }
+  }
+
+  // The majority that had the earlier version shares a directory with the one that was asked.
+  if result_of(earlier) is some(was) and result_of(later) is some(now) {
+    counts_overlap(
+      cluster.starts[client].directories,
+      directory => was <= directory.record.version.tag,
+      directory => facts.may_follow(cluster.starts[client].job, directory.record.version.tag, now),
+    )
+  }
+}
+
+// Rule 3. Cluster claims that no step takes a piece from a holder, unless its version is older than
+// the holder's `published`. This is what that then means.
+pub proof fn superseded_versions_are_replaced(cluster: Cluster, version: Version) {
+  claim every holder in cluster.holders {
+    if version.tag < holder.published.version.tag {
+      holds_newer_published(cluster, holder, version)
+    }
+  }
+}
+
+// Rule 4. A read returns exactly what the version's writer wrote.
+pub proof fn reads_are_whole(cluster: Cluster) {
+  claim every client in cluster.clients {
+    if client.phase is :ended(:read(version, pieces)) {
+      if version == no_version { pieces.is_empty() } else { is_whole(cluster, version, pieces) }
+    }
+  }
+}
