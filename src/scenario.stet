@@ -7,8 +7,12 @@ import ./protocol { Layout }
 // These ranges keep a run's memory modest, and its clock far from the end of a Duration's range.
 pub type VideoSize = Int where 1 <= it <= 1_000_000_000_000
 pub type Speed = Int where it >= 1000  // bytes a second, in each direction
-const longest_time = 3650 * 24h
-const longest_patience = 7 * 24h
+
+table Span | longest: Duration | words: Str {
+  any_time | 3650 * 24h        | "3650d"
+  patience | 7 * 24h           | "7d"
+  latency  | 1h                | "1h"
+}
 
 pub data Machine { name: Text, speed: Speed }
 
@@ -71,17 +75,15 @@ fn Scenario.add_line(edit self, words: [Str]) {
     [] => {}
     ["machine", name, speed, ..] => @add_machine(name, speed, roles: words[3..])
     ["at", when, name, ..] => @steps.push(Step {
-      time: parse_time(when, longest_time),
+      time: parse_time(when, :any_time),
       machine: @machines.find_where(each => each.name == name)
         else fail expected("a machine from an earlier line", name),
       action: parse_action(words[3..]),
     })
-    ["survive", count] => {
-      @failures =
-        Size(u32.of(count.to_int() else -1) else fail expected("a count of failures", count))
-    }
-    ["latency", word] => @conditions.latency = parse_time(word, longest_time)
-    ["patience", word] => @conditions.patience = parse_time(word, longest_patience)
+    ["survive", word] =>
+      @failures = parse_count(word) else fail expected("a count of failures", word)
+    ["latency", word] => @conditions.latency = parse_time(word, :latency)
+    ["patience", word] => @conditions.patience = parse_time(word, :patience)
     ["loss", word] => @conditions.loss = parse_percentage(word)
     ["repeats", word] => @conditions.repeats = parse_percentage(word)
     ["seed", word] => @conditions.seed = word.to_int() else fail expected("a whole number", word)
@@ -112,10 +114,10 @@ fn parse_action(words: [Str]) -> Action {
     ["writes", title, size] =>
       :write(title, parse_size(size) else fail expected("a size from 1B to 1TB", size))
     ["crashes"] => :crash(Crash {})
-    ["crashes", "for", downtime] => :crash(Crash { downtime: parse_time(downtime, longest_time) })
+    ["crashes", "for", downtime] => :crash(Crash { downtime: parse_time(downtime, :any_time) })
     ["crashes", "during", stage] => :crash(Crash { stage: parse_stage(stage) })
     ["crashes", "during", stage, "for", downtime] =>
-      :crash(Crash { stage: parse_stage(stage), downtime: parse_time(downtime, longest_time) })
+      :crash(Crash { stage: parse_stage(stage), downtime: parse_time(downtime, :any_time) })
     else => fail expected(
       "reads, writes TITLE SIZE, or crashes [during STAGE] [for TIME]",
       words.join(" "),
@@ -127,6 +129,8 @@ fn parse_stage(word: Str) -> Stage {
   Stage.from_name(word) else fail expected("upload, advertising, download or cleanup", word)
 }
 
+fn parse_count(word: Str) -> Size? { Size.of(try word.to_int()) }
+
 fn parse_size(word: Str) -> VideoSize? {
   VideoSize.of(try settings.SizeBase.decimal.parse_size(word))
 }
@@ -135,9 +139,9 @@ fn parse_speed(word: Str) -> Speed? {
   Speed.of(try settings.SizeBase.decimal.parse_size(try word.strip_suffix("/s")))
 }
 
-fn parse_time(word: Str, longest: Duration) -> Duration {
-  if time.parse_duration(word) is some(length) and 0s <= length <= longest { return length }
-  fail expected("a time from 0s to {longest / 24h}d", word)
+fn parse_time(word: Str, span: Span) -> Duration {
+  if time.parse_duration(word) is some(length) and 0s <= length <= span.longest { return length }
+  fail expected("a time from 0s to {span.words}", word)
 }
 
 fn parse_percentage(word: Str) -> F64 {

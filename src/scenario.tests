@@ -59,6 +59,7 @@ test "a bad line is refused, with its number and the word at fault" {
     ("loss 101%", "101%"),
     ("repeats nan%", "nan%"),
     ("patience 8d", "8d"),
+    ("latency 3650d", "3650d"),
     ("seed x", "x"),
     ("latency", "latency"),
   )

@@ -15,6 +15,9 @@ const timeout = 10s
 // A holder cleans up this long after it learns that it can.
 const cleanup_delay = 5m
 
+// Not far past this, a Duration would stop growing, and the report's times would be wrong.
+const end_of_time = 30_000 * 365 * 24h
+
 // What's known of a client, beyond the protocol. Only a write has a title.
 pub data Errand {
   machine: Size,
@@ -96,6 +99,7 @@ pub fn run(scenario: Scenario) -> Simulation {
 }
 
 fn Simulation.plan(edit self, time: Duration, take task: Task) {
+  if time > end_of_time { panic("the simulated clock has run out") }
   @plans.push(Plan { time, order: @plans_made, task }, is_sooner)
   @plans_made += 1
 }
