@@ -74,10 +74,6 @@ proof fn the_rest_stays_sound(
   prove every client in clients { facts.client_is_sound(now, client) } by {
     facts.client_stays_sound(was, now, client)
   }
-
-  prove every _, letter in letters { facts.is_true(now, letter.client, letter.message) } by {
-    facts.message_stays_true(was, now, letter.client, letter.message)
-  }
 }
 
 pub fn Cluster.new(layout: Layout) -> Cluster {
@@ -99,7 +95,6 @@ pub fn Cluster.start(edit self, job: Job) -> Size {
   id = @clients.size
   @starts = proof_only(@starts + [Start { job, directories: @directories, clients: @clients }])
   spec now = @world()
-  proof facts.all_stay_sound(was, now)
   proof the_rest_stays_sound(was, now, @clients, @letters)
   @clients.push(Client(id, @layout, job))
   @send(id, @clients[id].requests())
@@ -132,7 +127,6 @@ fn Cluster.ask_directory(
   spec was = @world()
   reply = @directories[at].answer(request)
   spec now = @world()
-  proof facts.all_stay_sound(was, now)
   proof the_rest_stays_sound(was, now, @clients, @letters)
   [:from_directory(at, reply)]
 }

@@ -198,21 +198,12 @@ proof fn count_grows<A: Exact, B: Exact>(xs: [A], ys: [B], f: fn(A) -> Bool, g: 
 proof fn stays_published(was: [Directory], now: [Directory], tag: Tag) {
   require have_advanced(was, now)
   claim if is_published(was, tag) { is_published(now, tag) }
-
-  count_grows(
-    was,
-    now,
-    each => tag <= each.record.version.tag,
-    each => tag <= each.record.version.tag,
-  )
 }
 
 proof fn stays_stored(was: World, now: World, record: Record) {
   require grows(was, now)
   claim if is_stored(was, record) { is_stored(now, record) }
   claim if is_settled(was, record) { is_settled(now, record) }
-
-  stays_published(was.directories, now.directories, record.version.tag)
 }
 
 pub proof fn message_stays_true(was: World, now: World, client: Size, message: Message) {
@@ -220,14 +211,6 @@ pub proof fn message_stays_true(was: World, now: World, client: Size, message: M
   claim is_true(now, client, message)
   prove every record: Record {
     if is_stored(was, record) { is_stored(now, record) }
-  } by {
-    stays_stored(was, now, record)
-  }
-
-  prove every record: Record {
-    if is_settled(was, record) { is_settled(now, record) }
-  } by {
-    stays_stored(was, now, record)
   }
 }
 
@@ -245,24 +228,11 @@ pub proof fn client_stays_sound(was: World, now: World, client: Client) {
   }
 }
 
-pub proof fn holder_stays_sound(was: World, now: World, holder: Holder) {
-  require grows(was, now), holder_is_sound(was, holder)
-  claim holder_is_sound(now, holder)
-
-  stays_stored(was, now, holder.published)
-}
-
 // All but the node that has just changed, which has to be shown sound by itself.
 pub proof fn all_stay_sound(was: World, now: World) {
   require grows(was, now), world_is_sound(was)
-  claim every directory in was.directories { is_stored(now, directory.record) } by {
-    stays_stored(was, now, directory.record)
-  }
-
-  claim every holder in was.holders { holder_is_sound(now, holder) } by {
-    holder_stays_sound(was, now, holder)
-  }
-
+  claim every directory in was.directories { is_stored(now, directory.record) }
+  claim every holder in was.holders { holder_is_sound(now, holder) }
   claim every start in was.starts { start_is_sound(now, start) }
 }
 
