@@ -20,3 +20,23 @@
 5. With a majority of directories up, and no more than the chosen number of holders down, the video
    can be read.
 6. When nothing fails, a write moves just enough copies, a read moves one, and directories get none.
+
+## Other rules that a user would notice
+- There's one video. A title just names a version, and `v2.4` is version number 2, made by job 4,
+  counting reads and writes from 0. Of two writes with the same number, the later job wins.
+- A write that's interrupted after one directory took its record may appear in a later read, or never.
+- A write stops early if a holder has a newer published version. It counts as written and replaced.
+- A write prefers the last version's holders, and then goes in the scenario's order. It moves to a
+  spare after 10 timeouts in a row, so it takes 2f + 1 holders for writes to outlast f failures.
+- A read prefers its own machine's copy, and moves to the next holder after 3 timeouts in a row.
+  Video goes in 1 MB pieces, and a transfer carries on from the last one that arrived.
+- A timeout comes 10 s after a job's last message has arrived or been lost. Only timeouts count
+  against `patience`.
+- A holder cleans up 5 minutes after it hears that it can, or after it restarts. It spares a version
+  that was fetched since its last cleanup. A read whose version is discarded starts on the newer one.
+- If a holder misses the news that a version is published, the next read tells it.
+- A crash loses the machine's jobs and the messages on their way to or from it, and keeps its disk.
+  A job that's due on a machine that's down doesn't start. Steps at the same time go in the file's order.
+- Each message takes from one to two times the latency, on top of its time on the slower line.
+- A piece counts as its video's bytes, and any other message as 48 bytes plus 4 for each holder that it
+  names. Lost messages count in full. Those within a machine, or to one that's down, count nothing.
