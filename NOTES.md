@@ -11,6 +11,15 @@
   failures, a version goes to f + 1 holders. Directories need a majority up, whatever f is.
 - **Is half an upload "an old version"?** We treat it as one, which is the safer reading. So a holder
   that later writers never pick keeps what it has, whole or not.
+- **Can a holder tell a slow reader from a dead one?** Rule 6 needs it to, since no fixed wait is long
+  enough for every line. We let it see which downloads have a message on the way, as it would from
+  its open connections. Rules 1 to 5 don't depend on that.
+- **Which comes first, rule 5 or `patience`?** Rule 5: a read asks each of its version's holders for the
+  piece that it needs before it gives up. But lost messages, or machines that take turns to be down,
+  can still outlast a short patience. So we take the rule to count every machine that's down at any
+  time during the read, and to need messages that get through.
+- **Should a write outlast its `patience` too, to reach a spare?** No rule says so, and a spare costs a
+  whole copy, so it doesn't. With under 100s of patience, a write never moves to a spare.
 
 ## Rules that must always hold
 1. A version is advertised only after enough holders have all of it.
@@ -33,7 +42,9 @@
 - A timeout comes 10 s after a job's last message has arrived or been lost. Only timeouts count
   against `patience`.
 - A holder cleans up 5 minutes after it hears that it can, or after it restarts. It spares a version
-  that was fetched since its last cleanup. A read whose version is discarded starts on the newer one.
+  that was being fetched at any time since its last cleanup, and looks again in 5 minutes. That counts
+  all the time that a piece, or the request for it, is on its way.
+- A read whose version is discarded starts on the newer one.
 - If a holder misses the news that a version is published, the next read tells it.
 - A crash loses the machine's jobs and the messages on their way to or from it, and keeps its disk.
   A job that's due on a machine that's down doesn't start. Steps at the same time go in the file's order.

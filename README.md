@@ -45,6 +45,7 @@ these stages:
 
 The other settings, with their defaults, are `latency 50ms`, `loss 0%`, `repeats 0%` (messages that
 arrive twice), `seed 0`, and `patience 1h` (how long a job waits without progress before it gives up).
+A read waits longer than that if it has to, until it has asked each of its version's holders.
 Videos can be up to 1TB, speeds from 1kB/s, times up to 3650d, latency up to 1h and patience up to 7d.
 
 ## What's proved, and what's tested

@@ -150,6 +150,12 @@ pub fn Client.time_out(edit self) -> List<Message> {
   @requests()
 }
 
+// However long it has waited, a read can't give up on a holder that it hasn't asked. That might be
+// the only one that's up.
+pub fn Client.may_give_up(self) -> Bool {
+  if @phase is :downloading(download) { download.has_asked_every_holder() } else { true }
+}
+
 // An abandoned write still takes effect if a directory has its record, and a reader finds it there.
 pub fn Client.abandon(edit self) {
   if @phase is not :ended(_) { @phase = :ended(:abandoned) }

@@ -155,11 +155,22 @@ pub fn Cluster.abandon(edit self, client: Size) { @clients[client].abandon() }
 
 pub fn Cluster.clean_up(edit self, holder: Size) -> List<Version> {
   spec was = @world()
-  discarded = @holders[holder].clean_up()
+  on_the_line = @versions_on_the_line(holder)
+  discarded = @holders[holder].clean_up(on_the_line)
   spec now = @world()
   proof facts.all_stay_sound(was, now)
   proof the_rest_stays_sound(was, now, @clients, @letters)
   discarded
+}
+
+// The versions that a holder is in the middle of handing out: a piece is on its way to a reader, or
+// a request for one is on its way here. This stands for the holder's open connections.
+fn Cluster.versions_on_the_line(self, holder: Size) -> List<Version> {
+  @letters.filter_map((_, letter) => match letter.message {
+    :to_holder(at, :fetch(version, _)) | :from_holder(at, :piece(version, _, _)) if at == holder =>
+      some(version)
+    else => none
+  })
 }
 
 fn Cluster.send(edit self, client: Size, messages: [Message]) {

@@ -10,6 +10,8 @@ pub type Download {
   // The position in `record.holders` of the holder that's being asked.
   source: Size,
   timeouts: Size = 0,
+  // The holders that have been asked for the next piece, and haven't sent it in time.
+  pub readonly silent: Set<Size> = Set(),
 }
 
 // It starts with the `preferred` holder, if that's one of the record's.
@@ -24,10 +26,12 @@ pub fn Download.note_piece(edit self, version: Version, index: Size, piece: Piec
   if version != @record.version or index != @pieces.size { return false }
   @pieces.push(piece)
   @timeouts = 0
+  @silent.clear()
   true
 }
 
 pub fn Download.note_timeout(edit self) {
+  @silent.add(@holder())
   @timeouts += 1
   if @timeouts >= timeouts_before_switch {
     @source = (@source + 1) % @record.holders.size
@@ -35,6 +39,13 @@ pub fn Download.note_timeout(edit self) {
   }
 }
 
+// The holder that's being asked.
+pub fn Download.holder(self) -> Size { @record.holders[@source] }
+
+pub fn Download.has_asked_every_holder(self) -> Bool {
+  @record.holders.all(holder => holder == @holder() or @silent.has(holder))
+}
+
 pub fn Download.request(self) -> Message {
-  :to_holder(@record.holders[@source], :fetch(@record.version, @pieces.size))
+  :to_holder(@holder(), :fetch(@record.version, @pieces.size))
 }

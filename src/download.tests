@@ -26,3 +26,16 @@ test "silent holders take turns, and the download doesn't start again" {
     }
   }
 }
+
+test "each new piece has to be asked of every holder afresh" {
+  var download = Download(record(1), each(0, 1))
+  for index in 0..2 {
+    for _ in 0..timeouts_before_switch {
+      expect not download.has_asked_every_holder()
+      download.note_timeout()
+    }
+
+    expect download.has_asked_every_holder()
+    expect download.note_piece(version(1), index, piece(0))
+  }
+}

@@ -7,7 +7,7 @@ pub type Holder {
   pub readonly copies: Map<Version, List<Piece>> = Map(),
   // The newest version that it has all of, and knows to be published.
   pub readonly published: Record = Record.blank(),
-  // The versions that someone has fetched from since the last cleanup.
+  // The versions that someone has been fetching at any time since the last cleanup.
   in_use: Set<Version> = Set(),
 }
   claim @published.version == no_version
@@ -73,8 +73,9 @@ fn Holder.fetch(edit self, version: Version, index: Size) -> HolderReply? {
 pub fn Holder.needs_cleanup(self) -> Bool { @copies.any((version, _) => @is_superseded(version)) }
 
 // Discards the superseded versions, and returns them. One that's being read is spared until the
-// next cleanup, or else a slow reader would have to start again after every edit.
-pub fn Holder.clean_up(edit self) -> List<Version> {
+// next cleanup, or else a slow reader would have to start again after every edit. One piece can
+// outlast many cleanups, so that includes the versions that are `on_the_line` just now.
+pub fn Holder.clean_up(edit self, on_the_line: [Version] = []) -> List<Version> {
   claim @published == old @published
   claim every version: Version {
     @copies.get(version) == if result.has(version) { none } else { (old @copies).get(version) }
@@ -82,8 +83,9 @@ pub fn Holder.clean_up(edit self) -> List<Version> {
 
   claim every version in result { version.tag < @published.tag() }
 
+  @in_use.extend(on_the_line)
   discarded = @copies.keys().filter(version => @is_superseded(version) and not @in_use.has(version))
   @copies.retain((version, _) => not discarded.has(version))
-  @in_use.clear()
+  @in_use = Set.of(on_the_line)
   discarded
 }

@@ -223,7 +223,8 @@ fn Simulation.restart(edit self, machine: Size) {
 
 fn Simulation.time_out(edit self, client: Size) {
   if @errands[client].ended is not none { return }
-  if timeout * (@cluster.clients[client].timeouts + 1) > @scenario.conditions.patience {
+  waited = timeout * (@cluster.clients[client].timeouts + 1)
+  if waited > @scenario.conditions.patience and @cluster.clients[client].may_give_up() {
     @abandon(client, :gave_up(client, @cluster.clients[client].phase))
   } else {
     @cluster.time_out(client)

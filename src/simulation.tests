@@ -80,6 +80,50 @@ test "a slow read isn't made to start again by an edit" {
   expect simulation.shelves() == ["b", "b", ""]
 }
 
+test "a read moves one copy even if each piece takes longer than a cleanup" {
+  simulation = run(scenario.parse("""
+    machine ann 1MB/s directory
+    machine h1 1MB/s holder
+    machine h2 1MB/s holder
+    machine gran 3kB/s
+    at 0s ann writes a 100MB
+    at 1h gran reads
+    at 5h ann writes b 100MB
+    """))
+
+  expect simulation.reads() == ["a"] and simulation.sent(:download) == 100_000_000
+  expect simulation.shelves() == ["b", "b"]
+}
+
+test "a read moves one copy even if its requests take longer than a cleanup" {
+  simulation =
+    play(["latency 1h", "at 0s ann writes a 30MB", "at 7d bob reads", "at 8d ann writes b 1MB"])
+  expect simulation.reads() == ["a"] and simulation.sent(:download) == 30_000_000
+  expect simulation.shelves() == ["b", "b", ""]
+}
+
+test "a read moves one copy even if it queues behind reads of the next version" {
+  rivals = List.filled(9, "at 1h2m gran reads").join("\n")
+  simulation =
+    play(["at 0s ann writes a 5MB", "at 1h gran reads", "at 1h1m ann writes b 5MB", rivals])
+  expect simulation.reads() == ["a"] + List<Text>.filled(9, "b")
+  expect simulation.sent(:download) == 50_000_000
+}
+
+test "a reader that dies doesn't keep an old version for good" {
+  simulation = play([
+    "machine snail 1kB/s",
+    "at 0s ann writes a 30MB",
+    "at 1h snail reads",
+    "at 2h ann writes b 1MB",
+    "at 3h snail crashes",
+  ])
+
+  expect simulation.history.last() is some(Entry { time, event: :discarded(3, _) })
+    and 3h < time < 3h + 30m
+  expect simulation.shelves() == ["b", "b", ""]
+}
+
 test "a slow upload stops when it's overtaken" {
   simulation = play(["at 0s gran writes a 100MB", "at 10m ann writes b 1MB", "at 9h bob reads"])
   expect simulation.cluster.clients[0].phase is :ended(:overtaken(_, _))
@@ -100,6 +144,50 @@ test "a job gives up when its patience runs out" {
   expect simulation.reads() == ["failed"]
   expect simulation.history.last() is some(Entry { time, event: :gave_up(0, _) })
     and 1m <= time < 71s
+}
+
+test "however little patience a read has, it finds the one holder that's up" {
+  patience = each("0s", "20s", "59s", "1h")
+  survivor = each(1, 2, 3)
+  crashes = [1, 2, 3].filter(at => at != survivor).map(at => "at 1h h{at} crashes").join("\n")
+  simulation =
+    play(["survive 2", "patience {patience}", "at 0s ann writes a 5MB", crashes, "at 2h bob reads"])
+
+  expect simulation.reads() == ["a"] and simulation.sent(:download) == 5_000_000
+}
+
+test "with no patience, a read goes back to a holder that was down before the last piece" {
+  simulation = play([
+    "latency 0s",
+    "patience 0s",
+    "at 0s ann writes a 10MB",
+    "at 1h h1 crashes for 1m",
+    "at 1h h2 crashes during download",
+    "at 1h gran reads",
+  ])
+
+  expect simulation.reads() == ["a"] and simulation.sent(:download) == 10_000_000
+}
+
+test "a read with no patience gives up as soon as it has asked every holder" {
+  simulation = play([
+    "latency 0s",
+    "patience 0s",
+    "at 0s ann writes a 5MB",
+    "at 1h h1 crashes",
+    "at 1h h2 crashes",
+    "at 2h bob reads",
+  ])
+
+  expect simulation.history.last() is some(Entry { time, event: :gave_up(1, :downloading(_)) })
+    and 2h + 40s <= time < 2h + 41s
+}
+
+test "a write moves to a spare only if it has the patience" {
+  (patience, read) = each(("99s", "nothing"), ("100s", "a"))
+  simulation =
+    play(["patience {patience}", "at 0s h1 crashes", "at 0s ann writes a 5MB", "at 1h bob reads"])
+  expect simulation.reads() == [read]
 }
 
 // Version a is in place, and b is written at 1h, as these other steps happen.
