@@ -127,7 +127,7 @@ pub fn Client.hear_holder(edit self, holder: Size, reply: HolderReply) -> List<M
       :uploading(upload) if newer.tag() > upload.version.tag =>
         return @enter(:ended(:overtaken(upload.version, newer.tag())))
       :downloading(download) if newer.tag() > download.record.tag() =>
-        return @enter(:downloading(Download(newer, holder)))
+        return @enter(:downloading(Download(newer, @own_holder_in(newer) else holder)))
       else => {}
     }
   }
@@ -159,6 +159,11 @@ pub fn Client.may_give_up(self) -> Bool {
 // An abandoned write still takes effect if a directory has its record, and a reader finds it there.
 pub fn Client.abandon(edit self) {
   if @phase is not :ended(_) { @phase = :ended(:abandoned) }
+}
+
+// The holder on the reader's own machine, if it's one of the record's.
+fn Client.own_holder_in(self, record: Record) -> Size? {
+  if @job is :read(some(nearby)) and record.holders.has(nearby) { nearby } else { none }
 }
 
 fn Client.enter(edit self, take phase: Phase) -> List<Message> {

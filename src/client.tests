@@ -62,6 +62,14 @@ test "a read whose version is discarded starts again on the newer one" {
   expect client.outcome() is none
 }
 
+test "a read that starts again prefers its own machine's copy, and then the holder that told it" {
+  (nearby, asked) = each((Size(0), Size(0)), (2, 1))
+  var client = Client(0, layout, :read(nearby))
+  _ = client.hear_majority(:current(record(1)))
+  _ = client.hear_majority(:noted(version(1).tag))
+  expect client.hear_holder(1, :superseded(record(2))) == [:to_holder(asked, :fetch(version(2), 0))]
+}
+
 test "a write stops uploading once a newer version is published" {
   var client = Client(0, layout, :write([piece(0), piece(1)]))
   _ = client.hear_majority(:current(Record.blank()))
