@@ -1,0 +1,95 @@
+// Draws small scenarios for tests. Unlike `invent`, it goes to the extremes: lines and latencies
+// that are slower than a cleanup, no patience, steps at the same moment, and too many failures.
+import random
+
+pub data Relative { name: Text, is_directory: Bool, is_holder: Bool }
+
+// A write has a title, which no other has.
+pub data Job { seconds: Int, machine: Text, title: Text?, size: Int }
+
+// A scenario's text, and what it says. Tests don't ask the program's own parser for that.
+pub data Story {
+  text: Text,
+  failures: Int,
+  patience: Int,
+  loses_messages: Bool,
+  relatives: List<Relative>,
+  jobs: List<Job>,
+}
+
+// In calm weather nothing fails: no machine crashes, and each message arrives once.
+pub type Weather = calm | stormy
+
+pub fn Story.directories(self) -> List<Text> {
+  @relatives.filter(each => each.is_directory).map(each => each.name)
+}
+
+pub fn Story.holders(self) -> List<Text> {
+  @relatives.filter(each => each.is_holder).map(each => each.name)
+}
+
+pub fn Story.size_of(self, title: Str) -> Int {
+  @jobs.first_where(job => job.title == title)?.size else panic("nobody wrote {title}")
+}
+
+pub fn draw(edit rng: random.Rng, weather: Weather) -> Story {
+  relatives = draw_relatives(edit rng)
+  failures = rng.below(relatives.count(each => each.is_holder))
+  patience = pick(edit rng, [0, 20, 100, 3600])
+  loss = if weather is :stormy { pick(edit rng, [0, 0, 0, 5, 30]) } else { 0 }
+  repeats = if weather is :stormy { pick(edit rng, [0, 0, 30]) } else { 0 }
+  var text = "survive {failures}\npatience {patience}s\nloss {loss}%\nrepeats {repeats}%\n"
+  text += "latency {pick(edit rng, [0, 50, 50, 10_000, 600_000, 3_600_000])}ms\n"
+  text += "seed {rng.below(1000)}\n"
+  for each in relatives {
+    text += "machine {each.name} {pick(edit rng, [1, 3, 50, 1000, 1000])}kB/s"
+    if each.is_directory { text += " directory" }
+    text += if each.is_holder { " holder\n" } else { "\n" }
+  }
+
+  // Steps fall on a coarse grid, so that some are at the same time. They're in no order.
+  tick = pick(edit rng, [1, 60, 900, 4 * 3600])
+  jobs = draw_jobs(edit rng, relatives, tick)
+  for job in jobs {
+    text += "at {job.seconds}s {job.machine} "
+    text += if job.title is some(title) { "writes {title} {job.size}B\n" } else { "reads\n" }
+  }
+
+  if weather is :stormy {
+    for _ in 0..rng.between(1, 4) { text += draw_crash(edit rng, relatives, tick) }
+  }
+
+  Story { text, failures, patience, loses_messages: loss > 0, relatives, jobs }
+}
+
+// A machine may have either role, both or neither.
+fn draw_relatives(edit rng: random.Rng) -> List<Relative> {
+  var relatives = List.filled_by(Size(rng.between(1, 8)), at => {
+    Relative { name: "m{at}", is_directory: rng.chance(0.5), is_holder: rng.chance(0.5) }
+  })
+
+  relatives[rng.below(relatives.size)].is_directory = true
+  relatives[rng.below(relatives.size)].is_holder = true
+  relatives
+}
+
+fn draw_jobs(edit rng: random.Rng, relatives: [Relative], tick: Int) -> List<Job> {
+  // A story of tiny videos lets the small messages show through the report's rounding.
+  largest = pick(edit rng, [100, 3_000_000, 12_000_000, 12_000_000])
+  List.filled_by(Size(rng.between(0, 12)), at => Job {
+    seconds: tick * rng.below(20),
+    machine: pick(edit rng, relatives).name,
+    title: if rng.chance(0.4) { some("cut-{at}") } else { none },
+    size: if rng.chance(0.2) { largest } else { rng.between(1, largest) },
+  })
+}
+
+fn draw_crash(edit rng: random.Rng, relatives: [Relative], tick: Int) -> Text {
+  var line = "at {tick * rng.below(20)}s {pick(edit rng, relatives).name} crashes"
+  stages: List<Text> = ["upload", "advertising", "download", "cleanup"]
+  if rng.chance(0.6) { line += " during {pick(edit rng, stages)}" }
+  if rng.chance(0.6) { line += " for {pick(edit rng, [0, 15, 400, 5 * tick])}s" }
+  line + "\n"
+}
+
+fn pick<T: Copy>(edit rng: random.Rng, choices: [T]) -> T { choices[rng.below(choices.size)] }
