@@ -1,17 +1,17 @@
 // Plays drawn scenarios, and checks what's printed against the scenario, against itself and against
 // the rules in NOTES.md. The checks see only the scenario and the report's text.
 import random
-import ./printed { Label, Line, Report, nothing }
+import ./printed { Amount, Label, Line, Report, nothing }
 import ./scenario
 import ./simulation
 import ./stories { Story, Weather }
 
-// If a check fails, the last scenario in the log is the one to give to `quorums run`.
+// A check that fails shows its scenario in the log, with a semicolon for each line break.
 fn for_stories(seed: u32, weather: Weather, check: fn(Story, Report)) {
   var rng = random.new(seed)
   for _ in 0..50 {
     story = stories.draw(edit rng, weather)
-    Log.line("{story.text}")
+    Log.line("{story.text.lines().join("; ")}")
     check(story, printed.parse(render(simulation.run(scenario.parse(story.text)))))
   }
 }
@@ -205,4 +205,193 @@ test "whatever fails, the versions and holders in the report keep rules 1 to 4" 
     check_discards(report)
     check_reads_are_whole(story, report)
   })
+}
+
+// The machines that were down at any time from one second to another.
+fn down_between(report: Report, from: Int, to: Int) -> Set<Text> {
+  var down = Set<Text>()
+  for line in report.timeline {
+    if line.event is :crashes and line.seconds <= to { down.add(line.machine) }
+    if line.event is :restarts and line.seconds < from { down.swap_remove(line.machine) }
+  }
+
+  down
+}
+
+fn has_majority_up(story: Story, down: Set<Text>) -> Bool {
+  2 * story.directories().count(name => not down.has(name)) > story.directories().size
+}
+
+test "rule 5: with any patience, a read finishes unless too much was down while it ran" (
+  seed: u32,
+) {
+  for_stories(seed, :stormy, (story, report) => {
+    if story.loses_messages { return }
+    for row in report.reads {
+      down = down_between(report, row.began, row.ended)
+      holders_down = story.holders().count(name => down.has(name))
+      if has_majority_up(story, down)
+          and holders_down <= story.failures
+          and not down.has(row.reader) {
+        expect row.version is not none
+      }
+    }
+  })
+}
+
+test "a patient write doesn't give up while enough machines stay up" (seed: u32) {
+  for_stories(seed, :stormy, (story, report) => {
+    if story.loses_messages or story.patience < 3600 { return }
+    for line in report.timeline {
+      down = down_between(report, 0, line.seconds)
+      holders_up = story.holders().count(name => not down.has(name))
+      if has_majority_up(story, down) and holders_up > story.failures {
+        expect line.event is not :gives_up("uploading" | "advertising" | "asking")
+      }
+    }
+  })
+}
+
+// A whole copy of a video that a write had to send from one machine to another.
+data Shipment { from: Text, to: Text, bytes: Int }
+
+fn shipments(story: Story, report: Report) -> List<Shipment> {
+  report.timeline.flat_map(line => {
+    :has_published(version, named) = line.event else return List<Shipment>()
+    named
+      .filter(name => name != line.machine)
+      .map(to => Shipment { from: line.machine, to, bytes: story.size_of(version.title) })
+  })
+}
+
+test "rule 6: when nothing fails, a read moves one copy, or none if it has its own" (seed: u32) {
+  for_stories(seed, :calm, (story, report) => {
+    var downloaded = 0
+    for row in report.reads {
+      version = row.version else panic("a read didn't finish")
+      needs_none = version == nothing or kept_from(report, row.reader, 0).has(version)
+      bytes = if needs_none { 0 } else { story.size_of(version.title) }
+      expect row.moved.allows(bytes)
+      downloaded += bytes
+    }
+
+    expect report.bytes["video downloaded"].sent == downloaded
+  })
+}
+
+test "rule 6: when nothing fails, a write moves just enough copies, and only the last is kept" (
+  seed: u32,
+) {
+  for_stories(seed, :calm, (story, report) => {
+    expect report.timeline.all(line => line.event is not :gives_up(_))
+    needed = shipments(story, report).sum(shipment => shipment.bytes)
+    cut_short = report.timeline.sum(line => {
+      if line.event is :is_replaced(version, _) { story.size_of(version.title) } else { 0 }
+    })
+
+    uploaded = report.bytes["video uploaded"].sent
+    expect needed <= uploaded <= needed + (story.failures + 1) * cut_short
+
+    newest = report.timeline.filter_map(line => result_of(line)).max() else nothing
+    expect report.machines.flat_map(each => each.holds_whole)
+      == List.filled(if newest == nothing { 0 } else { Size(story.failures + 1) }, newest)
+    expect report.machines.all(each => each.holds_part.is_empty())
+  })
+}
+
+test "rule 6: when nothing fails, a directory gets only a few small messages" (seed: u32) {
+  for_stories(seed, :calm, (story, report) => {
+    // A round is two messages, and one of them may name a holder for each copy.
+    least = 2 * 48
+    most = least + 4 * (story.failures + 1)
+    rounds = report.timeline.sum(line => {
+      // A write that's replaced asks, but never advertises.
+      count = if line.event is :is_replaced(_, _) {
+        1
+      } else if result_of(line) is none {
+        0
+      } else {
+        2
+      }
+
+      count * story.directories().count(name => name != line.machine)
+    })
+
+    expect rounds * least <= report.bytes["directory messages"].sent <= rounds * most
+    for each in story.relatives {
+      if not each.is_holder and story.jobs.all(job => job.machine != each.name) {
+        machine = report.machine(each.name)
+        expect machine.sent.least + machine.received.least <= story.jobs.size * 2 * most
+      }
+    }
+  })
+}
+
+fn add_up(amounts: [Amount]) -> Amount {
+  Amount { least: amounts.sum(each => each.least), most: amounts.sum(each => each.most) }
+}
+
+fn check_totals(story: Story, report: Report) {
+  expect report.bytes.keys() == [
+    "video uploaded",
+    "video downloaded",
+    "directory messages",
+    "other holder messages",
+    "total",
+  ]
+  kinds = report.bytes.values()[..4]
+  total = report.bytes["total"]
+  expect (kinds.sum(kind => kind.sent), kinds.sum(kind => kind.lost)) == (total.sent, total.lost)
+  expect kinds.all(kind => 0 <= kind.lost <= kind.sent)
+  if not story.loses_messages and report.timeline.all(line => line.event is not :crashes) {
+    expect total.lost == 0
+  }
+
+  expect add_up(report.machines.map(each => each.sent)).allows(total.sent)
+  expect add_up(report.machines.map(each => each.received)).allows(total.sent - total.lost)
+  expect add_up(report.reads.map(row => row.moved)).allows(report.bytes["video downloaded"].sent)
+}
+
+// The totals could agree and all be too low, so they're also held to what must have moved.
+fn check_nothing_moves_free(story: Story, report: Report) {
+  shipped = shipments(story, report)
+  uploads = report.bytes["video uploaded"]
+  expect uploads.sent - uploads.lost >= shipped.sum(shipment => shipment.bytes)
+  for machine in report.machines {
+    fetched = report.reads
+      .filter(row => row.reader == machine.name)
+      .filter_map(row => row.version)
+      .filter(version => version != nothing and not kept_from(report, machine.name, 0).has(version))
+      .sum(version => story.size_of(version.title))
+    expect machine.received.most
+      >= fetched + shipped.filter(each => each.to == machine.name).sum(each => each.bytes)
+    expect machine.sent.most
+      >= shipped.filter(each => each.from == machine.name).sum(each => each.bytes)
+    expect machine.holds_part.all(((version, part)) => part.least < story.size_of(version.title))
+  }
+}
+
+test "the byte counts agree by kind, by machine and by read" (seed: u32, weather: Weather) {
+  for_stories(seed, weather, (story, report) => {
+    check_totals(story, report)
+    check_nothing_moves_free(story, report)
+  })
+}
+
+// Or else the tests above could pass because little happens in them.
+test "the drawn scenarios reach every kind of line" {
+  var rng = random.new(0), text = ""
+  for _ in 0..1000 {
+    text += render(simulation.run(scenario.parse(stories.draw(edit rng, :stormy).text)))
+  }
+
+  for phase in ["asking", "uploading", "advertising", "confirming", "downloading"] {
+    expect text.contains("gives up {phase}") and text.contains("interrupted while {phase}")
+  }
+
+  for words in [
+    "has replaced it", "discards", "can't read", "can't write", "restarts", "B of cut",
+  ] {
+    expect text.contains(words)
+  }
 }
