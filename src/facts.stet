@@ -49,6 +49,11 @@ pub spec fn is_written(starts: [Start], version: Version) -> Bool {
     and video.size == version.piece_count
 }
 
+// This client made the version.
+pub spec fn is_own(world: World, client: Size, version: Version) -> Bool {
+  version.tag.writer == client and is_written(world.starts, version)
+}
+
 // The version's writer was given this piece, at this index.
 pub spec fn is_genuine(starts: [Start], version: Version, index: Int, piece: Piece) -> Bool {
   version.tag.writer < starts.size
@@ -145,11 +150,11 @@ pub spec fn phase_is_sound(world: World, client: Size, phase: Phase) -> Bool {
     :asking(votes, newest) =>
       is_stored(world, newest) and voters_had_at_most(votes, start.directories, newest.version.tag)
     :uploading(upload) => is_fresh(start, upload.version.tag)
-      and upload.version.tag.writer == client
-      and is_written(world.starts, upload.version)
+      and is_own(world, client, upload.version)
       and all_cover(world.holders, upload.complete, upload.version)
     :advertising(votes, record) => is_fresh(start, record.version.tag)
       and is_stored(world, record)
+      and (start.job is :read(_) or is_own(world, client, record.version))
       and voters_have_at_least(votes, world.directories, record.version.tag)
     :downloading(download) => is_fresh(start, download.record.version.tag)
       and is_settled(world, download.record)
@@ -159,8 +164,14 @@ pub spec fn phase_is_sound(world: World, client: Size, phase: Phase) -> Bool {
       and (version == no_version or is_written(world.starts, version))
       and pieces.size == version.piece_count
       and are_genuine(world.starts, version, pieces)
-    :ended(:wrote(Record { version, .. })) | :ended(:overtaken(version, _)) =>
-      is_fresh(start, version.tag) and is_published(world.directories, version.tag)
+    :ended(:wrote(record)) => is_fresh(start, record.version.tag)
+      and is_own(world, client, record.version)
+      and is_settled(world, record)
+    :ended(:overtaken(version, newer)) => is_fresh(start, version.tag)
+      and is_own(world, client, version)
+      and is_published(world.directories, version.tag)
+      and version.tag < newer
+      and is_published(world.directories, newer)
     :ended(:abandoned) => true
   }
 }
@@ -219,7 +230,12 @@ pub proof fn client_stays_sound(was: World, now: World, client: Client) {
   claim client_is_sound(now, client)
 
   match client.phase {
-    :asking(_, record) | :advertising(_, record) => stays_stored(was, now, record)
+    :asking(_, record) | :advertising(_, record) | :ended(:wrote(record)) =>
+      stays_stored(was, now, record)
+    :ended(:overtaken(version, newer)) => {
+      stays_published(was.directories, now.directories, version.tag)
+      stays_published(was.directories, now.directories, newer)
+    }
     :uploading(_) => {}
     :downloading(download) => stays_stored(was, now, download.record)
     :ended(_) => if result_of(client) is some(tag) {

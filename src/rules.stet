@@ -48,6 +48,24 @@ pub proof fn advertised_versions_are_safe(cluster: Cluster) {
   }
 }
 
+// What a write ends by telling its user is true, and stays true. The version is its own, and either
+// it's published and safe on the holders named, or a newer one is published.
+pub proof fn writes_tell_the_truth(cluster: Cluster) {
+  claim every id, client in cluster.clients {
+    if client.phase is :ended(:wrote(record)) {
+      record.version.tag.writer == id
+        and is_published(cluster.directories, record.version.tag)
+        and is_safe(cluster, record)
+    }
+  }
+
+  claim every id, client in cluster.clients {
+    if client.phase is :ended(:overtaken(version, newer)) {
+      version.tag.writer == id and version.tag < newer and is_published(cluster.directories, newer)
+    }
+  }
+}
+
 // Rule 2. A read's version is no older than that of any job that had ended when it began, and a
 // write's is newer. `earlier` is the client `other` as it was at that moment.
 pub proof fn nothing_goes_back(cluster: Cluster, client: Size, other: Size) {
