@@ -63,6 +63,15 @@ pub fn Client.requests(self) -> List<Message> {
   }
 }
 
+// In a download, the holder that counts as being asked really is sent a request.
+spec fn asks_for_next_piece(phase: Phase, messages: [Message]) -> Bool {
+  :downloading(download) = phase else return true
+  messages.last() is some(:to_holder(holder, :fetch(version, index)))
+    and holder == download.holder()
+    and version == download.record.version
+    and index == download.pieces.size
+}
+
 pub fn video_of(job: Job) -> [Piece] {
   match job {
     :write(video) => video[..]
@@ -78,6 +87,8 @@ pub fn Client.hear_directory(edit self, directory: Size, reply: DirectoryReply) 
       facts.client_is_sound(world, self) and facts.are_true(world, @id, result)
     }
   }
+
+  claim if old @phase is not :downloading(_) { asks_for_next_piece(@phase, result) }
 
   match reply {
     :current(record) => if edit @phase is :asking(votes, newest) and votes.add(directory) {
@@ -105,6 +116,8 @@ pub fn Client.hear_holder(edit self, holder: Size, reply: HolderReply) -> List<M
       facts.client_is_sound(world, self) and facts.are_true(world, @id, result)
     }
   }
+
+  claim identical(@phase, old @phase) or asks_for_next_piece(@phase, result)
 
   match reply {
     :stored(version, count) => if edit @phase is :uploading(upload) {
@@ -143,6 +156,8 @@ pub fn Client.time_out(edit self) -> List<Message> {
       facts.client_is_sound(world, self) and facts.are_true(world, @id, result)
     }
   }
+
+  claim asks_for_next_piece(@phase, result)
 
   @timeouts += 1
   if edit @phase is :uploading(upload) { upload.note_timeout() }

@@ -13,9 +13,19 @@ pub type Download {
   // The holders that have been asked for the next piece, and haven't sent it in time.
   pub readonly silent: Set<Size> = Set(),
 }
+  claim @source < @record.holders.size
+  // A holder counts as silent only if it was the one being asked, and only for that piece.
+  claim every method {
+    every holder in @silent {
+      @pieces == old @pieces and ((old @silent).has(holder) or holder == (old self).holder())
+    }
+  }
 
 // It starts with the `preferred` holder, if that's one of the record's.
 pub fn Download.new(record: Record, preferred: Size?) -> Download {
+  require record.holders.size > 0
+  claim result.silent.is_empty()
+
   Download { record, source: record.holders.find_where(holder => preferred == holder) else 0 }
 }
 

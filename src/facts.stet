@@ -158,6 +158,7 @@ pub spec fn phase_is_sound(world: World, client: Size, phase: Phase) -> Bool {
       and voters_have_at_least(votes, world.directories, record.version.tag)
     :downloading(download) => is_fresh(start, download.record.version.tag)
       and is_settled(world, download.record)
+      and download.pieces.size < download.record.version.piece_count
       and are_genuine(world.starts, download.record.version, download.pieces)
     :ended(:read(version, pieces)) => is_fresh(start, version.tag)
       and is_published(world.directories, version.tag)

@@ -1,6 +1,8 @@
-// The first four rules in NOTES.md, proved for every state that a Cluster can reach. That covers
-// any number of nodes and clients, and any order of delays, losses, repeats and interruptions.
+// The first four rules in NOTES.md and part of the fifth, proved for every state that a Cluster can
+// reach. That covers any number of nodes and clients, and any order of delays, losses, repeats and
+// interruptions.
 import ./cluster { Cluster }
+import ./download { Download }
 import ./facts { is_published, result_of }
 import ./holder { Holder }
 import ./protocol { Piece, Record, Version, no_version }
@@ -103,5 +105,33 @@ pub proof fn reads_are_whole(cluster: Cluster) {
     if client.phase is :ended(:read(version, pieces)) {
       if version == no_version { pieces.is_empty() } else { is_whole(cluster, version, pieces) }
     }
+  }
+}
+
+// The holder has been asked for the next piece, and Holder.answer claims that such a holder replies
+// with that piece or with a newer version.
+spec fn was_asked_and_can_help(cluster: Cluster, download: Download, at: Size) -> Bool {
+  (at == download.holder() or download.silent.has(at))
+    and cluster.holders.get(at) is some(holder)
+    and holder.covers(download.record.version)
+    and download.pieces.size < download.record.version.piece_count
+}
+
+// Rule 5, as far as it's about holders. Whichever of them are `down`, a download can't be given up
+// before it has asked one that's up and can help.
+pub proof fn no_download_gives_up_early(cluster: Cluster, client: Size, down: [Size]) {
+  require client < cluster.clients.size, down.size <= cluster.layout.failures
+
+  spec reader = cluster.clients[client]
+  claim if reader.phase is :downloading(download) and reader.may_give_up() {
+    any at in download.record.holders {
+      not down.has(at) and was_asked_and_can_help(cluster, download, at)
+    }
+  }
+
+  // There are more listed holders than could all be down.
+  if reader.phase is :downloading(download)
+      and every at in download.record.holders { down.has(at) } {
+    pigeonhole(download.record.holders, at => at, down)
   }
 }
