@@ -42,6 +42,25 @@ pub type Cluster {
       @holders.get(at) is some(now) and keeps_what_it_must(was, now)
     }
   }
+  // No step takes a version from a holder while someone is fetching it there.
+  claim every method {
+    every _, letter in old @letters {
+      keeps_what_is_fetched(old @holders, @holders, letter.message)
+    }
+  }
+
+spec fn keeps_what_is_fetched(was: [Holder], now: [Holder], message: Message) -> Bool {
+  match message {
+    :to_holder(at, :fetch(version, _)) | :from_holder(at, :piece(version, _, _)) => if was.get(at)
+          is some(before)
+        and before.copies.get(version) is some(pieces) {
+      now.get(at) is some(after)
+        and after.copies.get(version) is some(kept)
+        and pieces.is_prefix_of(kept)
+    }
+    else => true
+  }
+}
 
 spec fn keeps_what_it_must(was: Holder, now: Holder) -> Bool {
   every version, pieces in was.copies {

@@ -82,6 +82,7 @@ pub fn Holder.clean_up(edit self, on_the_line: [Version] = []) -> List<Version> 
   }
 
   claim every version in result { version.tag < @published.tag() }
+  claim every version in on_the_line { not result.has(version) }
 
   @in_use.extend(on_the_line)
   discarded = @copies.keys().filter(version => @is_superseded(version) and not @in_use.has(version))
