@@ -42,6 +42,10 @@ pub type Network {
   // One for each kind of Cargo.
   pub readonly traffic: List<Traffic>,
 }
+  // Each byte is counted once for its kind and once for its sender, and is received or else lost.
+  claim @lines.sum(line => line.sent) == @traffic.sum(kind => kind.sent)
+  claim @lines.sum(line => line.received) == @traffic.sum(kind => kind.sent - kind.lost)
+  claim every kind in @traffic { 0 <= kind.lost <= kind.sent }
 
 pub fn Network.new(machines: [Machine], conditions: Conditions) -> Network {
   Network {
@@ -50,6 +54,10 @@ pub fn Network.new(machines: [Machine], conditions: Conditions) -> Network {
     lines: machines.map(machine => Line { speed: machine.speed }),
     traffic: Cargo.all.map(_ => Traffic {}),
   }
+}
+
+pub spec fn Network.video_sent(self) -> Int {
+  (@traffic.get(Int(Cargo.upload))?.sent else 0) + (@traffic.get(Int(Cargo.download))?.sent else 0)
 }
 
 // Outages can overlap, and then the machine is down until the last one ends.
@@ -92,6 +100,14 @@ pub fn Network.send(edit self, now: Duration, from: Size, to: Size, message: Mes
 
 // Ends a trip, counts its bytes, and returns whether the message got there.
 pub fn Network.arrive(edit self, trip: Trip) -> Bool {
+  spec was = old @traffic[Int(trip.cargo)]
+  claim @traffic[Int(trip.cargo)].sent == was.sent + trip.bytes
+  claim @traffic[Int(trip.cargo)].lost == was.lost + if result { 0 } else { trip.bytes }
+  claim @lines[trip.from].sent == old @lines[trip.from].sent + trip.bytes
+  claim if result {
+    @lines[trip.to].received == (old @lines)[trip.to].received + trip.bytes
+  }
+
   got_there =
     not trip.is_lost and trip.crashes == @lines[trip.from].crashes + @lines[trip.to].crashes
   @lines[trip.from].sent += trip.bytes

@@ -74,6 +74,8 @@ pub type Simulation {
   // The holders that have a cleanup planned.
   cleaning: Set<Size> = Set(),
 }
+  // Each byte of video that the network counts is put down to one job.
+  claim @errands.sum(errand => errand.video_moved) == @network.video_sent()
 
 // Runs until nothing is left to happen.
 pub fn run(scenario: Scenario) -> Simulation {
