@@ -42,6 +42,12 @@ pub type Cluster {
       @holders.get(at) is some(now) and keeps_what_it_must(was, now)
     }
   }
+  // No holder forgets that a version is published.
+  claim every method {
+    every at, was in old @holders {
+      @holders.get(at) is some(now) and was.published.version.tag <= now.published.version.tag
+    }
+  }
   // No step takes a version from a holder while someone is fetching it there.
   claim every method {
     every _, letter in old @letters {
@@ -173,6 +179,8 @@ pub fn Cluster.time_out(edit self, client: Size) {
 pub fn Cluster.abandon(edit self, client: Size) { @clients[client].abandon() }
 
 pub fn Cluster.clean_up(edit self, holder: Size) -> List<Version> {
+  claim every version in result { version.tag < @holders[holder].published.version.tag }
+
   spec was = @world()
   on_the_line = @versions_on_the_line(holder)
   discarded = @holders[holder].clean_up(on_the_line)

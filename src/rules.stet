@@ -6,6 +6,7 @@ import ./download { Download }
 import ./facts { is_published, result_of }
 import ./holder { Holder }
 import ./protocol { Piece, Record, Version, no_version }
+import ./simulation { Simulation }
 
 // These pieces are the whole video that the version's writer was given.
 spec fn is_whole(cluster: Cluster, version: Version, pieces: [Piece]) -> Bool {
@@ -133,5 +134,36 @@ pub proof fn no_download_gives_up_early(cluster: Cluster, client: Size, down: [S
   if reader.phase is :downloading(download)
       and every at in download.record.holders { down.has(at) } {
     pigeonhole(download.record.holders, at => at, down)
+  }
+}
+
+// Rule 2 again, of any two lines of the history that the report prints.
+pub proof fn no_later_job_goes_back(run: Simulation, first: Size, second: Size) {
+  require first < second < run.history.size
+
+  spec clients = run.cluster.clients
+  claim if run.history[first].event is :finished(earlier)
+      and run.history[second].event is :started(later)
+      and result_of(clients[earlier]) is some(was)
+      and result_of(clients[later]) is some(now) {
+    if clients[later].job is :write(_) { was < now } else { was <= now }
+  }
+
+  if run.history[first].event is :finished(earlier)
+      and run.history[second].event is :started(later) {
+    prove run.history[..second][first] == run.history[first]
+    nothing_goes_back(run.cluster, later, earlier)
+  }
+}
+
+// Rule 3 again, of each discard in the history.
+pub proof fn discards_are_replaced(run: Simulation) {
+  claim every entry in run.history {
+    if entry.event is :discarded(machine, version) {
+      any at in 0..run.cluster.holders.size {
+        run.scenario.holders.get(at) == machine
+          and holds_newer_published(run.cluster, run.cluster.holders[at], version)
+      }
+    }
   }
 }

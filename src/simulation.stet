@@ -76,6 +76,32 @@ pub type Simulation {
 }
   // Each byte of video that the network counts is put down to one job.
   claim @errands.sum(errand => errand.video_moved) == @network.video_sent()
+  // The history is true to the cluster, so rules.stet can carry the rules over to it.
+  claim every at, entry in @history { is_true(@scenario, @cluster, @history[..at], entry.event) }
+
+// What it takes for an event to be written down after these `earlier` ones.
+spec fn is_true(scenario: Scenario, cluster: Cluster, earlier: [Entry], event: Event) -> Bool {
+  match event {
+    :started(client) => client < cluster.clients.size and every entry in earlier {
+      if entry.event is :finished(other) { had_ended(cluster, other, client) }
+    }
+    :finished(client) => cluster.clients.get(client)?.phase is some(:ended(_))
+    :gave_up(_, :downloading(download)) => download.has_asked_every_holder()
+    :discarded(machine, version) => any at in 0..cluster.holders.size {
+      scenario.holders.get(at) == machine
+        and version.tag < cluster.holders[at].published.version.tag
+    }
+    else => true
+  }
+}
+
+// The client `other` had its outcome already when `client` began.
+spec fn had_ended(cluster: Cluster, other: Size, client: Size) -> Bool {
+  cluster.starts.get(client) is some(start)
+    and start.clients.get(other) is some(was)
+    and was.phase is :ended(_)
+    and cluster.clients.get(other)?.phase == was.phase
+}
 
 // Runs until nothing is left to happen.
 pub fn run(scenario: Scenario) -> Simulation {
@@ -106,7 +132,11 @@ fn Simulation.plan(edit self, time: Duration, take task: Task) {
   @plans_made += 1
 }
 
-fn Simulation.note(edit self, take event: Event) { @history.push(Entry { time: @now, event }) }
+fn Simulation.note(edit self, take event: Event) {
+  proved require is_true(@scenario, @cluster, @history, event)
+
+  @history.push(Entry { time: @now, event })
+}
 
 fn Simulation.take_step(edit self, step: Step) {
   match step.action {
@@ -235,6 +265,9 @@ fn Simulation.time_out(edit self, client: Size) {
 }
 
 fn Simulation.abandon(edit self, client: Size, event: Event) {
+  proved require event is :gave_up(_, _) | :interrupted(_, _)
+  proved require is_true(@scenario, @cluster, @history, event)
+
   @cluster.abandon(client)
   @errands[client].ended = @now
   @note(event)
