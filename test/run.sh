@@ -30,6 +30,20 @@ END
 expect_line 'has read everything'
 expect_line 'video downloaded +1,000,000,000,000 +0$'
 
+# This read takes 32 years, and the holder spares its version at millions of cleanups.
+"$PROGRAM" run - > out <<'END'
+machine ann 1GB/s directory
+machine h1 1GB/s holder
+machine h2 1GB/s holder
+machine gran 1kB/s
+at 0s ann writes everything 1TB
+at 3d gran reads
+at 4d ann writes trailer 1MB
+END
+expect_line 'gran +has read everything'
+expect_line 'h1 +discards everything'
+expect_line 'video downloaded +1,000,000,000,000 +0$'
+
 "$PROGRAM" invent --survive 5 --edits 1000 > scenario
 "$PROGRAM" run scenario > out
 expect_line 'visitor +has read (edit|rival)-'
