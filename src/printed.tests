@@ -25,7 +25,8 @@ pub type Event =
   | restarts
   | discards(Label)
 
-pub data Line { seconds: Int, machine: Text, event: Event }
+// Only the start of a write gives a size.
+pub data Line { seconds: Int, machine: Text, event: Event, size: Amount? }
 
 // A read that didn't finish has no version.
 pub data Read { began: Int, ended: Int, reader: Text, version: Label?, moved: Amount }
@@ -61,7 +62,13 @@ pub fn parse(text: Str) -> Report {
   Report {
     heading,
     timeline: rows(timeline).filter(row => row[0] != "never").map(row => {
-      Line { seconds: seconds(row[0]), machine: row[1], event: event(row[2]) }
+      size = if row[2].starts_with("starts to write") { row[2].cut_text(", ").1 } else { none }
+      Line {
+        seconds: seconds(row[0]),
+        machine: row[1],
+        event: event(row[2]),
+        size: size.map(words => amount(words)),
+      }
     }),
     reads: rows(reads).map(row => Read {
       began: seconds(row[0]),

@@ -26,6 +26,9 @@ fn check_timeline(story: Story, report: Report) {
         expect down.has(line.machine) == (line.event is :cannot_start(_))
         due.push((line.seconds, line.machine, title))
         if line.event is :starts(_) { running.increment(line.machine) }
+        if line.event is :starts(some(written)) {
+          expect line.size is some(size) and size.allows(story.size_of(written))
+        }
       }
       :has_read(_)
           | :has_published(_, _)
@@ -145,6 +148,10 @@ fn check_nothing_goes_back(report: Report) {
     if result_of(line) is some(version) {
       expect is_published(report, version)
       newest = max(newest, version)
+    }
+
+    if line.event is :is_replaced(version, newer) {
+      expect newer > version and is_published(report, newer)
     }
 
     :starts(title) = line.event else continue
@@ -367,14 +374,36 @@ fn check_nothing_moves_free(story: Story, report: Report) {
       >= fetched + shipped.filter(each => each.to == machine.name).sum(each => each.bytes)
     expect machine.sent.most
       >= shipped.filter(each => each.from == machine.name).sum(each => each.bytes)
-    expect machine.holds_part.all(((version, part)) => part.least < story.size_of(version.title))
   }
+}
+
+// All that a holder shows was sent to it, unless it wrote that itself. A part is whole megabytes.
+fn check_shelves(story: Story, report: Report) {
+  starts = starts_in(report)
+  var all_held = 0
+  for machine in report.machines {
+    var held = machine.holds_whole.map(version => (version, story.size_of(version.title)))
+    for (version, part) in machine.holds_part {
+      bytes = part.least.round_up(1_000_000)
+      expect part.allows(bytes) and 0 < bytes < story.size_of(version.title)
+      held.push((version, bytes))
+    }
+
+    held.retain(((version, _)) => report.timeline[starts[version.job]].machine != machine.name)
+    sent_here = held.sum(((_, bytes)) => bytes)
+    expect machine.received.most >= sent_here
+    all_held += sent_here
+  }
+
+  uploads = report.bytes["video uploaded"]
+  expect uploads.sent - uploads.lost >= all_held
 }
 
 test "the byte counts agree by kind, by machine and by read" (seed: u32, weather: Weather) {
   for_stories(seed, weather, (story, report) => {
     check_totals(story, report)
     check_nothing_moves_free(story, report)
+    check_shelves(story, report)
   })
 }
 
