@@ -233,10 +233,6 @@ pub proof fn client_stays_sound(was: World, now: World, client: Client) {
   match client.phase {
     :asking(_, record) | :advertising(_, record) | :ended(:wrote(record)) =>
       stays_stored(was, now, record)
-    :ended(:overtaken(version, newer)) => {
-      stays_published(was.directories, now.directories, version.tag)
-      stays_published(was.directories, now.directories, newer)
-    }
     :uploading(_) => {}
     :downloading(download) => stays_stored(was, now, download.record)
     :ended(_) => if result_of(client) is some(tag) {

@@ -151,7 +151,6 @@ pub proof fn no_later_job_goes_back(run: Simulation, first: Size, second: Size) 
 
   if run.history[first].event is :finished(earlier)
       and run.history[second].event is :started(later) {
-    prove run.history[..second][first] == run.history[first]
     nothing_goes_back(run.cluster, later, earlier)
   }
 }
