@@ -50,8 +50,9 @@ Videos can be up to 1TB, speeds from 1kB/s, times up to 3650d, latency up to 1h 
 
 ## What's proved, and what's tested
 
-These are proved of the nodes' real code (src/rules.stet), for any number of nodes, readers and
-writers, however messages are delayed, reordered, repeated or lost, and wherever a job is cut off:
+These are proved of the nodes' real code (src/rules.stet and src/cluster.stet), for any number of
+nodes, readers and writers, however messages are delayed, reordered, repeated or lost, and wherever a
+job is cut off:
 
 1. Whenever a version is advertised, more holders than may fail each have all of it, or all of a newer
    published version.
@@ -61,12 +62,33 @@ writers, however messages are delayed, reordered, repeated or lost, and wherever
    that a majority of directories are at that version or past it.
 4. A read returns exactly the pieces that its version's writer wrote, or nothing, which counts as the
    oldest version.
+5. A write that ends as published has published its own version, and the holders that it names are as
+   in 1. If it ends as replaced, a newer version is published.
+6. Whichever f holders are down, a download isn't given up until it has asked one of the others for
+   the piece that it needs. That holder answers with the piece, or sends it on to a newer version.
+7. A holder loses no piece of a version while a piece of it, or a request for one, is on its way
+   between that holder and a reader.
+
+These are proved of the simulator (src/simulation.stet, src/network.stet and src/rules.stet):
+
+8. In the history that the timeline is printed from, a job's version is no older than that of any job
+   that finished on a line before its start. Whoever discards a version has all of a newer published
+   one at the end of the run.
+9. The bytes that the machines sent add up to the totals by kind, and what they received adds up to
+   that less what was lost. The video moved by all jobs adds up to what was uploaded and downloaded.
 
 The proofs assume that disks survive crashes. A piece of video is a size and a fingerprint, not real
-bytes. They don't say that a job ever finishes, or that the program never panics.
+bytes. They don't say that a job ever finishes, or that the program never panics: indexes and sums
+that aren't proved safe are checked as it runs. They stop at the history and the counts, before those
+are put into words.
 
-Only tested: that reads and writes finish despite the failures allowed, that old versions do get
-discarded, that just enough copies move, and the network, scenario reader, byte counts and report.
+Only tested:
+- That reads and writes finish despite the failures allowed, and that old versions do get discarded.
+- That just enough copies move when nothing fails. 7 is only one part of the reason.
+- The clock, the scenario reader, each message's size and route, and which job its bytes count for.
+- The printed report. src/report.tests draws scenarios, with extreme speeds, latencies and patience,
+  and checks the text against the scenario, against all six rules in NOTES.md, and its byte totals
+  against each other. Rounded sizes are checked as far as their rounding allows.
 
 ## The code
 
@@ -76,3 +98,4 @@ discarded, that just enough copies move, and the network, scenario reader, byte 
 | cluster | all the nodes and the messages between them, with no clock |
 | facts, rules | the proof |
 | scenario, network, simulation, report, invent, main | the simulator and its command |
+| stories, printed (.tests) | draw scenarios and read reports back, for the report's tests |
