@@ -66,6 +66,7 @@ job is cut off:
    in 1. If it ends as replaced, a newer version is published.
 6. Whichever f holders are down, a download isn't given up until it has asked one of the others for
    the piece that it needs. That holder answers with the piece, or sends it on to a newer version.
+   Carrying the request there and the answer back is only tested.
 7. A holder loses no piece of a version while a piece of it, or a request for one, is on its way
    between that holder and a reader.
 
@@ -85,6 +86,7 @@ are put into words.
 Only tested:
 - That reads and writes finish despite the failures allowed, and that old versions do get discarded.
 - That just enough copies move when nothing fails. 7 is only one part of the reason.
+- That the history leaves out no event.
 - The clock, the scenario reader, each message's size and route, and which job its bytes count for.
 - The printed report. src/report.tests draws scenarios, with extreme speeds, latencies and patience,
   and checks the text against the scenario, against all six rules in NOTES.md, and its byte totals

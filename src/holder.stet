@@ -39,7 +39,9 @@ pub fn Holder.answer(edit self, request: HolderRequest) -> HolderReply? {
 
   // A reader of a version that it covers gets the piece, or is sent on to a newer version.
   claim if request is :fetch(version, index) and @covers(version) and index < version.piece_count {
-    result is some(:piece(_, _, _))
+    (result is some(:piece(sent_version, sent_index, _))
+        and sent_version == version
+        and sent_index == index)
       or (result is some(:superseded(newer)) and newer.tag() > version.tag)
   }
 
