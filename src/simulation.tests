@@ -231,6 +231,22 @@ test "a half-advertised version may or may not be read, but reads never go back"
   expect simulation.reads().is_sorted() and simulation.reads().all(title => title != "failed")
 }
 
+test "an edit isn't undone by writes that crashed before it began" {
+  simulation = play([
+    "seed {each(0..100)}",
+    "at 0s ann crashes during advertising for 1m",
+    "at 0s ann writes draft 5MB",
+    "at 1h ann crashes during advertising",
+    "at 1h ann writes retry 5MB",
+    "at 2h bob writes final 5MB",
+    "at 3h bob reads",
+    "at 4h bob reads",
+  ])
+
+  expect simulation.reads() == ["final", "final"]
+  expect simulation.shelves() == ["final", "final", ""]
+}
+
 test "a reader finishes the cleanup that a crashed writer began" {
   crash = "at 1h ann crashes during cleanup"
   expect play_edit([crash, "at 2h bob crashes"]).shelves().sorted() == ["", "a b", "b"]
