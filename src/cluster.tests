@@ -10,6 +10,9 @@ type Watched {
   // The newest tag that any job has ended with, and what that was when each client started.
   newest_result: Tag = no_version.tag,
   newest_at_start: List<Tag> = [],
+  // The same for the tags that any write has begun to upload, whatever became of it.
+  newest_made: Tag = no_version.tag,
+  made_at_start: List<Tag> = [],
 }
 
 fn Watched.new(layout: Layout) -> Watched { Watched { cluster: Cluster(layout) } }
@@ -21,6 +24,7 @@ fn video(writer: Size) -> List<Piece> {
 
 fn Watched.start(edit self, writes: Bool) -> Size {
   @newest_at_start.push(@newest_result)
+  @made_at_start.push(@newest_made)
   @cluster.start(if writes { :write(video(@cluster.clients.size)) } else { :read(none) })
 }
 
@@ -44,6 +48,10 @@ fn Watched.check(edit self) {
   for directory in @cluster.directories { @check_advertised(directory.record) }
   for _, letter in @cluster.letters {
     if letter.message is :to_directory(_, :advertise(record)) { @check_advertised(record) }
+    if letter.message is :to_holder(_, :store(version, _, _)) {
+      expect version.tag > @made_at_start[letter.client]
+      @newest_made = max(@newest_made, version.tag)
+    }
   }
 
   for id, client in @cluster.clients {
@@ -126,6 +134,33 @@ test "the rules hold under any schedule, and the video can then be read despite 
   }
 
   expect watched.read_tag(reader) is not none
+}
+
+// The schedules above seldom cut off several jobs in a row. Here no two jobs overlap, so the order
+// of the edits is plain without looking at their numbers.
+test "when jobs take turns and many are cut off, a read never goes back to an earlier edit" (
+  seed: u32,
+) {
+  var rng = random.new(seed)
+  var watched = Watched(Layout { directories: rng.between(1, 5), holders: 2, failures: 1 })
+  var latest_edit = 0
+  for _ in 0..30 {
+    job = watched.start(writes: rng.chance(0.7))
+    is_asked = List.filled_by(watched.cluster.layout.directories, _ => rng.chance(0.7))
+    is_told = List.filled_by(watched.cluster.layout.directories, _ => rng.chance(0.5))
+    watched.settle(message => match message {
+      :to_directory(at, :ask) => is_asked[at]
+      :to_directory(at, :advertise(_)) => is_told[at]
+      else => true
+    })
+
+    watched.cluster.abandon(job)
+    if watched.cluster.clients[job].phase
+        is :ended(:wrote(Record { version, .. }) | :overtaken(version, _) | :read(version, _)) {
+      expect version.tag.writer >= latest_edit
+      latest_edit = version.tag.writer
+    }
+  }
 }
 
 test "once a read has seen a half-advertised version, every later read sees it" {

@@ -26,6 +26,11 @@ pub spec fn result_of(client: Client) -> Tag? {
   }
 }
 
+// The client `other` was over by this start, whether it finished, gave up or was interrupted.
+pub spec fn had_stopped(start: Start, other: Size) -> Bool {
+  start.clients.get(other) is some(was) and was.phase is :ended(_)
+}
+
 // A majority of directories have this tag or a newer one.
 pub spec fn is_published(directories: [Directory], tag: Tag) -> Bool {
   2 * directories.count(directory => tag <= directory.record.version.tag) > directories.size

@@ -3,9 +3,9 @@
 // interruptions.
 import ./cluster { Cluster }
 import ./download { Download }
-import ./facts { is_published, result_of }
+import ./facts { had_stopped, is_published, result_of }
 import ./holder { Holder }
-import ./protocol { Piece, Record, Version, no_version }
+import ./protocol { Piece, Record, Tag, Version, no_version }
 import ./simulation { Simulation }
 
 // These pieces are the whole video that the version's writer was given.
@@ -87,6 +87,27 @@ pub proof fn nothing_goes_back(cluster: Cluster, client: Size, other: Size) {
       directory => was <= directory.record.version.tag,
       directory => facts.may_follow(cluster.starts[client].job, directory.record.version.tag, now),
     )
+  }
+}
+
+// A directory advertises this version, a holder discards others for it, or a job has ended with it.
+spec fn has_come_out(cluster: Cluster, tag: Tag) -> Bool {
+  (any directory in cluster.directories { directory.record.version.tag == tag })
+    or (any holder in cluster.holders { holder.published.version.tag == tag })
+    or (any client in cluster.clients { result_of(client) == tag })
+}
+
+// What "older" means in rules 2 and 3. A write can't be undone by one that was over before it
+// began, even if that one was cut off and its version only comes out later.
+pub proof fn earlier_writes_are_older(cluster: Cluster, client: Size, earlier: Tag) {
+  require client < cluster.clients.size
+
+  spec later = cluster.clients[client]
+  claim if later.job is :write(_)
+      and result_of(later) is some(now)
+      and had_stopped(cluster.starts[client], earlier.writer)
+      and has_come_out(cluster, earlier) {
+    earlier < now
   }
 }
 
