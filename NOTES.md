@@ -4,6 +4,10 @@
 - **What is "an earlier completed read"?** We take it to be one that ended before this read began. Of two
   reads that overlap, the slow one may end later with the older version. No protocol can rule that
   out, since the last piece of a download can always be delayed.
+- **Is a version that was made earlier always "older"?** We say so, or a crashed write could come back
+  and replace a later edit. That costs a write one more round of small messages if the directories
+  disagree. It also needs job numbers that rise with time, which real machines would take from their
+  clocks. The other way is for every write to reserve its number with a majority first.
 - **Must the holders still have a version when it's advertised?** Each of them has had all of it by
   then. But with two writers at once, a holder may already have swapped it for a newer published
   version, as the spec's third rule allows. It then sends readers on to that one.
@@ -23,7 +27,8 @@
 
 ## Rules that must always hold
 1. A version is advertised only after enough holders have all of it.
-2. No read returns an older version than a read or a write that ended before it began.
+2. No read returns an older version than a read or a write that finished before it began. A write is
+   newer than every write that was over before it began, even one that didn't finish.
 3. A holder discards a version only when it holds all of a newer one that it knows is published.
 4. A read returns exactly what one writer wrote: never part of a video, or a mix of two.
 5. With a majority of directories up, and no more than the chosen number of holders down, the video
@@ -34,6 +39,7 @@
 - There's one video. A title just names a version, and `v2.4` is version number 2, made by job 4,
   counting reads and writes from 0. Of two writes with the same number, the later job wins.
 - A write that's interrupted after one directory took its record may appear in a later read, or never.
+  It can't once a write that began after the interruption has finished.
 - A write stops early if a holder has a newer published version. It counts as written and replaced.
 - A write prefers the last version's holders, and then goes in the scenario's order. It moves to a
   spare after 10 timeouts in a row, so it takes 2f + 1 holders for writes to outlast f failures.

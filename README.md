@@ -4,8 +4,9 @@ A simulator of a family that keeps re-editing a long video on a few slow machine
 *directories* agree on which version is current and who has it. The video itself goes to just enough
 *holders* to survive the chosen number of failures, and a reader fetches one copy.
 
-- **A write** asks a majority of directories for the newest tag, uploads a version with a higher one
-  to f + 1 holders, records the tag and holders with a majority, and tells those holders.
+- **A write** asks a majority of directories for the newest record, and confirms it with a majority if
+  they disagree. It uploads a version with a higher tag to f + 1 holders, records the tag and holders
+  with a majority, and tells those holders.
 - **A read** asks a majority for the newest record, confirms it with a majority, tells its holders
   too, and downloads from one of them.
 - **A holder** that has all of a version and hears that it's published discards older ones.
@@ -40,7 +41,7 @@ these stages:
 | Stage | It crashes just after |
 |-|-|
 | `upload`, `download` | a piece from the second half of the video arrives |
-| `advertising` | one directory takes the record from a writer or a reader |
+| `advertising` | one directory takes a writer's own record, or the one that a reader confirms |
 | `cleanup` | one holder hears that the version is published, and before it discards anything |
 
 The other settings, with their defaults, are `latency 50ms`, `loss 0%`, `repeats 0%` (messages that
@@ -56,8 +57,8 @@ job is cut off:
 
 1. Whenever a version is advertised, more holders than may fail each have all of it, or all of a newer
    published version.
-2. No read returns an older version than a read or write that ended before it began, and a write's
-   version is newer than those.
+2. No read returns an older version than a read or write that finished before it began. A write's
+   version is newer than those, and than that of any write that gave up or crashed before it began.
 3. A holder loses no piece of a version unless it has all of a newer one that's published, which means
    that a majority of directories are at that version or past it.
 4. A read returns exactly the pieces that its version's writer wrote, or nothing, which counts as the

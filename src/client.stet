@@ -1,9 +1,9 @@
 // A client carries out one write or one read. Each method returns the messages to send.
 //
-// A write asks the directories for the newest record, uploads a version with a higher tag, and
-// advertises it. A read asks too, but advertises the record that it found, since that one's writer
-// may have told only a minority. Then it downloads. Both tell the holders once a majority has noted
-// the record, which lets them clean up.
+// Each asks the directories for the newest record, and confirms it with a majority, since its
+// writer may have told only a minority. A read then downloads it. A write uploads a version with
+// the next number, and advertises that. Both tell their version's holders once a majority has noted
+// it, which lets them clean up.
 import ./download { Download }
 import ./facts { World }
 import ./protocol { DirectoryReply, HolderReply, Layout, Message, Piece, Record, Tag, Version }
@@ -23,7 +23,8 @@ pub type Outcome =
   | abandoned
 
 pub type Phase =
-  | asking(Votes, Record)  // with the newest record so far
+  | asking(Votes, Record, Votes)  // with the newest record so far, and who answered with it
+  | confirming(Votes, Record)
   | uploading(Upload)
   | advertising(Votes, Record)
   | downloading(Download)
@@ -39,9 +40,9 @@ pub type Client {
   pub readonly timeouts: Size = 0,
 }
 
-// No two clients may ever have the same `id`.
+// A client's `id` has to be higher than that of any that began before it.
 pub fn Client.new(id: Size, layout: Layout, job: Job) -> Client {
-  Client { id, layout, job, phase: :asking(Votes(layout), Record.blank()) }
+  Client { id, layout, job, phase: :asking(Votes(layout), Record.blank(), Votes(layout)) }
 }
 
 pub fn Client.outcome(self) -> Outcome? {
@@ -55,9 +56,9 @@ pub fn Client.requests(self) -> List<Message> {
   }
 
   match @phase {
-    :asking(votes, _) => votes.requests(:ask)
+    :asking(votes, _, _) => votes.requests(:ask)
     :uploading(upload) => upload.requests(video_of(@job))
-    :advertising(votes, record) => votes.requests(:advertise(record))
+    :confirming(votes, record) | :advertising(votes, record) => votes.requests(:advertise(record))
     :downloading(download) => [download.request()]
     :ended(_) => []
   }
@@ -83,6 +84,7 @@ pub fn Client.hear_directory(edit self, directory: Size, reply: DirectoryReply) 
   claim @id == old @id
   claim every world: World {
     if facts.client_is_sound(world, old self)
+        and facts.stays_stopped(world.starts, old self)
         and facts.is_true(world, @id, :from_directory(directory, reply)) {
       facts.client_is_sound(world, self) and facts.are_true(world, @id, result)
     }
@@ -91,16 +93,25 @@ pub fn Client.hear_directory(edit self, directory: Size, reply: DirectoryReply) 
   claim if old @phase is not :downloading(_) { asks_for_next_piece(@phase, result) }
 
   match reply {
-    :current(record) => if edit @phase is :asking(votes, newest) and votes.add(directory) {
+    :current(record) => if edit @phase is :asking(votes, newest, backers) and votes.add(directory) {
       @timeouts = 0
-      if record.tag() > newest.tag() { newest = record }
-      if votes.is_majority() { return @enter(@after_asking(newest)) }
+      if record.tag() > newest.tag() {
+        newest = record
+        backers = Votes(@layout)
+      }
+
+      if record.tag() == newest.tag() { _ = backers.add(directory) }
+      if votes.is_majority() { return @enter(@after_asking(newest, backers)) }
     }
-    :noted(tag) => if edit @phase is :advertising(votes, record) and tag == record.tag() {
+    :noted(tag) => if edit @phase is :confirming(votes, record) | :advertising(votes, record)
+        and tag == record.tag() {
       if votes.add(directory) { @timeouts = 0 }
       if votes.is_majority() {
+        // A write leaves the cleanup until its own version is published.
+        if @job is :write(_) and @phase is :confirming(_, _) { return @enter(@after_noted(record)) }
+
         notices = record.holders.map(holder => Message.to_holder(holder, :published(record)))
-        return notices + @enter(@after_advertising(record))
+        return notices + @enter(@after_noted(record))
       }
     }
   }
@@ -187,33 +198,54 @@ fn Client.enter(edit self, take phase: Phase) -> List<Message> {
   @requests()
 }
 
-fn Client.after_asking(self, newest: Record) -> Phase {
-  proved require @phase is :asking(votes, record) and record == newest and votes.is_majority()
+// A write that numbered itself from a record that only a minority has could outrank a later write,
+// which missed them both. So it skips confirming only if a majority answered with that record.
+fn Client.after_asking(self, newest: Record, backers: Votes) -> Phase {
+  proved require @phase is :asking(votes, record, heard)
+    and record == newest
+    and heard == backers
+    and votes.is_majority()
   claim every world: World {
-    if facts.client_is_sound(world, self) { facts.phase_is_sound(world, @id, result) }
-  }
-
-  match @job {
-    :write(video) => {
-      tag = Tag { number: newest.tag().number + 1, writer: @id }
-
-      // The last version's holders come first, since only they can discard it.
-      :uploading(Upload(@layout, Version { tag, piece_count: video.size }, newest.holders))
+    if facts.client_is_sound(world, self) and facts.stays_stopped(world.starts, self) {
+      facts.phase_is_sound(world, @id, result)
     }
-    :read(_) => :advertising(Votes(@layout), newest)
   }
+
+  if @job is :write(_) and backers.is_majority() { return @after_confirming(newest) }
+  :confirming(Votes(@layout), newest)
 }
 
-fn Client.after_advertising(self, record: Record) -> Phase {
-  proved require @phase is :advertising(votes, noted) and noted == record and votes.is_majority()
+fn Client.after_noted(self, record: Record) -> Phase {
+  proved require @phase is :confirming(votes, noted) | :advertising(votes, noted)
+    and noted == record
+    and votes.is_majority()
   claim every world: World {
-    if facts.client_is_sound(world, self) {
+    if facts.client_is_sound(world, self) and facts.stays_stopped(world.starts, self) {
       facts.phase_is_sound(world, @id, result) and facts.is_settled(world, record)
     }
   }
 
+  if @phase is :confirming(_, _) { @after_confirming(record) } else { :ended(:wrote(record)) }
+}
+
+fn Client.after_confirming(self, record: Record) -> Phase {
+  proved require @phase is :asking(_, _, _) | :confirming(_, _)
+  claim every world: World {
+    if facts.client_is_sound(world, self)
+        and facts.stays_stopped(world.starts, self)
+        and facts.is_settled(world, record)
+        and facts.is_newest(world.starts[@id], record.version.tag) {
+      facts.phase_is_sound(world, @id, result)
+    }
+  }
+
   match @job {
-    :write(_) => :ended(:wrote(record))
+    :write(video) => {
+      tag = Tag { number: record.tag().number + 1, writer: @id }
+
+      // The last version's holders come first, since only they can discard it.
+      :uploading(Upload(@layout, Version { tag, piece_count: video.size }, record.holders))
+    }
     :read(_) if record.version.piece_count == 0 => :ended(:read(record.version, []))
     :read(nearby) => :downloading(Download(record, nearby))
   }

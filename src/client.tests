@@ -32,6 +32,16 @@ test "a write uploads, then advertises, and only then tells the holders" {
   expect client.outcome() == :wrote(record(5))
 }
 
+test "a write confirms a record that only a minority answered with, before it uploads" {
+  (first, second) = each((Size(3), Size(4)), (4, 3))
+  var client = Client(1, layout, :write([piece(0), piece(1)]))
+  expect client.hear_directory(0, :current(record(first))).is_empty()
+  expect client.hear_directory(1, :current(record(second))) == to_directories(:advertise(record(4)))
+  own = Version { tag: Tag { number: 5, writer: 1 }, piece_count: 2 }
+  expect client.hear_majority(:noted(version(4).tag))
+    == [:to_holder(0, :store(own, 0, piece(0))), :to_holder(1, :store(own, 0, piece(0)))]
+}
+
 test "a read confirms the newest record before it fetches" {
   var client = Client(0, layout, :read(none))
   expect client.hear_directory(2, :current(record(2))).is_empty()

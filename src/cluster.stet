@@ -27,6 +27,8 @@ pub type Cluster {
   claim facts.world_is_sound(@world())
   claim clients_are_sound(@world(), @clients)
   claim letters_are_true(@world(), @letters)
+  claim every id, start in @starts { start.clients.size == id }
+  claim every client in @clients { facts.stays_stopped(@starts, client) }
   claim every method {
     (old @starts).is_prefix_of(@starts) and @layout == old @layout
   }

@@ -31,14 +31,39 @@ pub spec fn had_stopped(start: Start, other: Size) -> Bool {
   start.clients.get(other) is some(was) and was.phase is :ended(_)
 }
 
+// A client that was over at some start is over still.
+pub spec fn stays_stopped(starts: [Start], client: Client) -> Bool {
+  client.phase is :ended(_) or every start in starts { not had_stopped(start, client.id) }
+}
+
 // A majority of directories have this tag or a newer one.
 pub spec fn is_published(directories: [Directory], tag: Tag) -> Bool {
   2 * directories.count(directory => tag <= directory.record.version.tag) > directories.size
 }
 
-// A read may return the version that it finds, but a write has to go past it.
+// A majority of directories have reached the number before this tag's. So a write that asks them
+// gets at least this number.
+pub spec fn is_within_reach(directories: [Directory], tag: Tag) -> Bool {
+  2 * directories.count(directory => tag.number <= directory.record.version.tag.number + 1)
+    > directories.size
+}
+
+// The tag is within reach, and was whenever a client began after its writer had stopped.
+pub spec fn is_grounded(world: World, tag: Tag) -> Bool {
+  is_within_reach(world.directories, tag) and every start in world.starts {
+    if had_stopped(start, tag.writer) { is_within_reach(start.directories, tag) }
+  }
+}
+
+// A majority of directories had no newer tag than this one when the client began.
+pub spec fn is_newest(start: Start, tag: Tag) -> Bool {
+  2 * start.directories.count(directory => directory.record.version.tag <= tag)
+    > start.directories.size
+}
+
+// A read may return the version that it finds, but a write has to go past its number.
 pub spec fn may_follow(job: Job, found: Tag, tag: Tag) -> Bool {
-  if job is :write(_) { found < tag } else { found <= tag }
+  if job is :write(_) { found.number < tag.number } else { found <= tag }
 }
 
 // The tag may follow those that a majority of directories had when the client began.
@@ -56,7 +81,9 @@ pub spec fn is_written(starts: [Start], version: Version) -> Bool {
 
 // This client made the version.
 pub spec fn is_own(world: World, client: Size, version: Version) -> Bool {
-  version.tag.writer == client and is_written(world.starts, version)
+  version.tag.writer == client
+    and is_written(world.starts, version)
+    and is_grounded(world, version.tag)
 }
 
 // The version's writer was given this piece, at this index.
@@ -79,6 +106,7 @@ pub spec fn all_cover(holders: [Holder], listed: [Size], version: Version) -> Bo
 pub spec fn is_stored(world: World, record: Record) -> Bool {
   record.version == no_version
     or (is_written(world.starts, record.version)
+      and is_grounded(world, record.version.tag)
       and record.holders.size > world.layout.failures
       and record.holders.all_distinct(at => at)
       and all_cover(world.holders, record.holders, record.version))
@@ -113,6 +141,8 @@ pub spec fn is_true(world: World, client: Size, message: Message) -> Bool {
     :from_directory(at, :current(record)) => is_stored(world, record)
       and world.starts[client].directories.get(at) is some(was)
       and was.record.version.tag <= record.version.tag
+      and at < world.directories.size
+      and record.version.tag <= world.directories[at].record.version.tag
     :from_directory(at, :noted(tag)) =>
       at < world.directories.size and tag <= world.directories[at].record.version.tag
     :to_holder(_, :store(version, index, piece)) | :from_holder(_, :piece(version, index, piece)) =>
@@ -152,22 +182,29 @@ pub spec fn client_is_sound(world: World, client: Client) -> Bool {
 pub spec fn phase_is_sound(world: World, client: Size, phase: Phase) -> Bool {
   start = world.starts.get(client) else return false
   match phase {
-    :asking(votes, newest) =>
-      is_stored(world, newest) and voters_had_at_most(votes, start.directories, newest.version.tag)
+    :asking(votes, newest, backers) => is_stored(world, newest)
+      and voters_had_at_most(votes, start.directories, newest.version.tag)
+      and voters_have_at_least(backers, world.directories, newest.version.tag)
+    :confirming(votes, record) => is_newest(start, record.version.tag)
+      and is_stored(world, record)
+      and voters_have_at_least(votes, world.directories, record.version.tag)
     :uploading(upload) => is_fresh(start, upload.version.tag)
       and is_own(world, client, upload.version)
       and all_cover(world.holders, upload.complete, upload.version)
     :advertising(votes, record) => is_fresh(start, record.version.tag)
       and is_stored(world, record)
-      and (start.job is :read(_) or is_own(world, client, record.version))
+      and is_own(world, client, record.version)
       and voters_have_at_least(votes, world.directories, record.version.tag)
-    :downloading(download) => is_fresh(start, download.record.version.tag)
+    :downloading(download) => start.job is :read(_)
+      and is_fresh(start, download.record.version.tag)
       and is_settled(world, download.record)
       and download.pieces.size < download.record.version.piece_count
       and are_genuine(world.starts, download.record.version, download.pieces)
-    :ended(:read(version, pieces)) => is_fresh(start, version.tag)
+    :ended(:read(version, pieces)) => start.job is :read(_)
+      and is_fresh(start, version.tag)
       and is_published(world.directories, version.tag)
-      and (version == no_version or is_written(world.starts, version))
+      and (version == no_version
+        or (is_written(world.starts, version) and is_grounded(world, version.tag)))
       and pieces.size == version.piece_count
       and are_genuine(world.starts, version, pieces)
     :ended(:wrote(record)) => is_fresh(start, record.version.tag)
@@ -195,6 +232,9 @@ pub spec fn grows(was: World, now: World) -> Bool {
   was.layout == now.layout
     and have_advanced(was.directories, now.directories)
     and was.starts.is_prefix_of(now.starts)
+    and (every at in was.starts.size..now.starts.size {
+      have_advanced(was.directories, now.starts[at].directories)
+    })
     and was.holders.size == now.holders.size
     and every at in 0..was.holders.size {
       every version: Version {
@@ -217,6 +257,34 @@ proof fn stays_published(was: [Directory], now: [Directory], tag: Tag) {
   claim if is_published(was, tag) { is_published(now, tag) }
 }
 
+proof fn stays_within_reach(was: [Directory], now: [Directory], tag: Tag) {
+  require have_advanced(was, now), is_within_reach(was, tag)
+  claim is_within_reach(now, tag)
+}
+
+proof fn stays_grounded(was: World, now: World, tag: Tag) {
+  about grows(was, now), is_grounded(was, tag)
+
+  require grows(was, now), is_grounded(was, tag)
+
+  claim is_grounded(now, tag)
+
+  stays_within_reach(was.directories, now.directories, tag)
+  prove every at in was.starts.size..now.starts.size {
+    is_within_reach(now.starts[at].directories, tag)
+  } by {
+    stays_within_reach(was.directories, now.starts[at].directories, tag)
+  }
+}
+
+proof fn next_is_within_reach(directories: [Directory], found: Tag, tag: Tag) {
+  about is_published(directories, found), is_within_reach(directories, tag)
+
+  require is_published(directories, found), tag.number == found.number + 1
+
+  claim is_within_reach(directories, tag)
+}
+
 proof fn stays_stored(was: World, now: World, record: Record) {
   require grows(was, now)
   claim if is_stored(was, record) { is_stored(now, record) }
@@ -236,8 +304,10 @@ pub proof fn client_stays_sound(was: World, now: World, client: Client) {
   claim client_is_sound(now, client)
 
   match client.phase {
-    :asking(_, record) | :advertising(_, record) | :ended(:wrote(record)) =>
-      stays_stored(was, now, record)
+    :asking(_, record, _)
+      | :confirming(_, record)
+      | :advertising(_, record)
+      | :ended(:wrote(record)) => stays_stored(was, now, record)
     :uploading(_) => {}
     :downloading(download) => stays_stored(was, now, download.record)
     :ended(_) => if result_of(client) is some(tag) {
@@ -252,6 +322,10 @@ pub proof fn all_stay_sound(was: World, now: World) {
   claim every directory in was.directories { is_stored(now, directory.record) }
   claim every holder in was.holders { holder_is_sound(now, holder) }
   claim every start in was.starts { start_is_sound(now, start) }
+
+  prove every holder in was.holders { is_settled(now, holder.published) } by {
+    stays_stored(was, now, holder.published)
+  }
 }
 
 proof fn majority_has(votes: Votes, directories: [Directory], tag: Tag) {
@@ -265,18 +339,32 @@ proof fn majority_has(votes: Votes, directories: [Directory], tag: Tag) {
   }
 }
 
-proof fn majority_had(votes: Votes, start: Start, newest: Tag, tag: Tag) {
-  about voters_had_at_most(votes, start.directories, newest), is_fresh(start, tag)
+proof fn majority_had(votes: Votes, start: Start, newest: Tag) {
+  about voters_had_at_most(votes, start.directories, newest), is_newest(start, newest)
 
   require votes.is_majority(), voters_had_at_most(votes, start.directories, newest)
-  require may_follow(start.job, newest, tag)
 
-  claim is_fresh(start, tag)
+  claim is_newest(start, newest)
 
   count_grows(
     votes.heard,
     start.directories,
     heard => heard,
+    each => each.record.version.tag <= newest,
+  )
+}
+
+proof fn follows_the_newest(start: Start, newest: Tag, tag: Tag) {
+  about is_newest(start, newest), is_fresh(start, tag)
+
+  require is_newest(start, newest), may_follow(start.job, newest, tag)
+
+  claim is_fresh(start, tag)
+
+  count_grows(
+    start.directories,
+    start.directories,
+    each => each.record.version.tag <= newest,
     each => may_follow(start.job, each.record.version.tag, tag),
   )
 }

@@ -48,9 +48,9 @@ fn describe(run: Simulation, event: Event) -> (Size, Text) {
   match event {
     :started(client) => (run.errands[client].machine, describe_start(run, client))
     :finished(client) => (run.errands[client].machine, describe_finish(run, client))
-    :gave_up(client, phase) => (run.errands[client].machine, "gives up {doing(run, client, phase)}")
+    :gave_up(client, phase) => (run.errands[client].machine, "gives up {doing(run, phase)}")
     :interrupted(client, phase) =>
-      (run.errands[client].machine, "is interrupted while {doing(run, client, phase)}")
+      (run.errands[client].machine, "is interrupted while {doing(run, phase)}")
     :could_not_start(machine, some(title)) => (machine, "is down, and can't write {title}")
     :could_not_start(machine, none) => (machine, "is down, and can't read")
     :crashed(machine, crash) => (machine, describe_crash(crash))
@@ -77,12 +77,11 @@ fn describe_finish(run: Simulation, client: Size) -> Text {
   }
 }
 
-fn doing(run: Simulation, client: Size, phase: Phase) -> Text {
+fn doing(run: Simulation, phase: Phase) -> Text {
   match phase {
-    :asking(_, _) => "asking the directories"
+    :asking(_, _, _) => "asking the directories"
+    :confirming(_, record) => "confirming {label(run, record.tag())}"
     :uploading(upload) => "uploading {label(run, upload.version.tag)}"
-    :advertising(_, record) if run.cluster.clients[client].job is :read(_) =>
-      "confirming {label(run, record.tag())}"
     :advertising(_, record) => "advertising {label(run, record.tag())}"
     :downloading(download) => "downloading {label(run, download.record.tag())}"
     :ended(_) => panic("a client that has ended can't be stopped")

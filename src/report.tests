@@ -253,7 +253,7 @@ test "a patient write doesn't give up while enough machines stay up" (seed: u32)
       down = down_between(report, 0, line.seconds)
       holders_up = story.holders().count(name => not down.has(name))
       if has_majority_up(story, down) and holders_up > story.failures {
-        expect line.event is not :gives_up("uploading" | "advertising" | "asking")
+        expect line.event is not :gives_up("asking" | "confirming" | "uploading" | "advertising")
       }
     }
   })
@@ -324,11 +324,15 @@ test "rule 6: when nothing fails, a directory gets only a few small messages" (s
       count * story.directories().count(name => name != line.machine)
     })
 
-    expect rounds * least <= report.bytes["directory messages"].sent <= rounds * most
+    // Each write but the first may catch another's record on its way, and have to confirm it.
+    confirmations = max(story.jobs.count(job => job.title is not none) - 1, 0)
+    most_rounds = rounds + confirmations * story.directories().size
+    expect rounds * least <= report.bytes["directory messages"].sent <= most_rounds * most
     for each in story.relatives {
       if not each.is_holder and story.jobs.all(job => job.machine != each.name) {
         machine = report.machine(each.name)
-        expect machine.sent.least + machine.received.least <= story.jobs.size * 2 * most
+        expect machine.sent.least + machine.received.least
+          <= (story.jobs.size * 2 + confirmations) * most
       }
     }
   })

@@ -109,6 +109,19 @@ pub proof fn earlier_writes_are_older(cluster: Cluster, client: Size, earlier: T
       and has_come_out(cluster, earlier) {
     earlier < now
   }
+
+  // The majority that was one number short of the earlier tag shares a directory with the one that
+  // was asked. So the later write gets at least the same number, and it wins a tie.
+  if result_of(later) is some(now) {
+    spec start = cluster.starts[client]
+    if facts.is_within_reach(start.directories, earlier) {
+      counts_overlap(
+        start.directories,
+        directory => earlier.number <= directory.record.version.tag.number + 1,
+        directory => facts.may_follow(start.job, directory.record.version.tag, now),
+      )
+    }
+  }
 }
 
 // Rule 3. Cluster claims that no step takes a piece from a holder, unless its version is older than

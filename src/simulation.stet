@@ -4,7 +4,7 @@ import random
 import ./client { Job, Phase, Video }
 import ./cluster { Cluster, Letter }
 import ./network { Network, Trip }
-import ./protocol { Message, Piece, Version }
+import ./protocol { Piece, Version }
 import ./scenario { Crash, Scenario, Stage, Step, VideoSize }
 
 const piece_bytes = 1_000_000
@@ -210,16 +210,19 @@ fn Simulation.deliver(edit self, delivery: Delivery) {
 
   @follow_up(letter.client)
   if letter.message is :to_holder(holder, :published(_)) { @plan_cleanup(holder) }
-  if got_there and stage_of(letter.message) is some(stage) {
+  if got_there and @stage_of(letter) is some(stage) {
     for machine in [trip.from, trip.to] { @spring_trap(machine, stage) }
   }
 }
 
-// The stage that both ends are in the middle of, just after this message has arrived.
-fn stage_of(message: Message) -> Stage? {
-  match message {
+// The stage that both ends are in the middle of, just after this letter has arrived.
+fn Simulation.stage_of(self, letter: Letter) -> Stage? {
+  match letter.message {
     :to_holder(_, :store(version, index, _)) if index >= version.piece_count / 2 => :upload
-    :to_directory(_, :advertise(_)) => :advertising
+    // A write that's still confirming the version before its own hasn't got that far.
+    :to_directory(_, :advertise(record))
+      if record.tag().writer == letter.client or @cluster.clients[letter.client].job is :read(_) =>
+        :advertising
     :from_holder(_, :piece(version, index, _)) if index >= version.piece_count / 2 => :download
     :to_holder(_, :published(_)) => :cleanup
     else => none

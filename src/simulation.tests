@@ -247,6 +247,20 @@ test "an edit isn't undone by writes that crashed before it began" {
   expect simulation.shelves() == ["final", "final", ""]
 }
 
+test "a crash during advertising waits for a write's own version" {
+  // The quickest directory misses version a, so the second write has to confirm that first.
+  simulation = play([
+    "machine d4 1GB/s directory",
+    "latency 0s",
+    "at 0s d4 crashes for 30m",
+    "at 0s ann writes a 1MB",
+    "at 1h d4 crashes during advertising",
+    "at 1h d4 writes b 1MB",
+  ])
+
+  expect simulation.history.last()?.event is some(:interrupted(1, :advertising(_, _)))
+}
+
 test "a reader finishes the cleanup that a crashed writer began" {
   crash = "at 1h ann crashes during cleanup"
   expect play_edit([crash, "at 2h bob crashes"]).shelves().sorted() == ["", "a b", "b"]
@@ -278,5 +292,5 @@ test "a machine is down until the last of its outages ends" {
 
 test "a crash while a client waits for its timeout ends it just once" {
   simulation = play(["loss 100%", "patience 0s", "at 0s bob reads", "at 5s bob crashes"])
-  expect simulation.history.last()?.event is some(:interrupted(0, :asking(_, _)))
+  expect simulation.history.last()?.event is some(:interrupted(0, :asking(_, _, _)))
 }
