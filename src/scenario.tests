@@ -46,6 +46,7 @@ test "a bad line is refused, with its number and the word at fault" {
     ("machine ann 1MB/s", "ann"),
     ("machine cat 999B/s", "999B/s"),
     ("machine cat 1MB", "1MB"),
+    ("machine cat 8Mb/s", "8Mb/s"),
     ("machine cat 1MB/s reader", "reader"),
     ("at 1h cat reads", "cat"),
     ("at -1s ann reads", "-1s"),
