@@ -69,6 +69,27 @@ test "a bad line is refused, with its number and the word at fault" {
   expect message.starts_with("line 3: expected ") and message.ends_with(", but found \"{word}\"")
 }
 
+test "a speed means what it says, or else is refused" {
+  (prefix, scale) = each(
+    ("", 1),
+    ("k", 1000),
+    ("K", 1000),
+    ("Ki", 1024),
+    ("m", 1_000_000),
+    ("M", 1_000_000),
+    ("Mi", 1024 * 1024),
+    ("G", 1_000_000_000),
+  )
+
+  (unit, bits) = each(("B/s", 8), ("Bps", 8), ("b/s", 1), ("bit/s", 1), ("bps", 1))
+  scenario = parse("{machines}machine cat 8000{prefix}{unit}") catch _ {
+    expect unit != "B/s"
+    return
+  }
+
+  expect 8 * scenario.machines[2].speed == 8000 * scale * bits
+}
+
 test "there have to be enough nodes" {
   expect mistake_in("") == "no machine is a directory"
   expect mistake_in(machines + "survive 2") == "to survive 2 failures takes 3 holders, not 2"
