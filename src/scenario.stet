@@ -105,7 +105,7 @@ fn Scenario.add_machine(edit self, name: Str, speed: Str, roles: [Str]) {
   if roles.has("holder") { @holders.push(@machines.size) }
   @machines.push(Machine {
     name,
-    speed: parse_speed(speed) else fail expected("a speed of at least 1kB/s", speed),
+    speed: parse_speed(speed) else fail expected("a speed in bytes (B), of at least 1kB/s", speed),
   })
 }
 
@@ -137,6 +137,8 @@ fn parse_size(word: Str) -> VideoSize? {
 }
 
 fn parse_speed(word: Str) -> Speed? {
+  // Lines are sold in bits, as in 8Mb/s, which parse_size would take for bytes.
+  if word.ends_with("b/s") { return none }
   Speed.of(try settings.SizeBase.decimal.parse_size(try word.strip_suffix("/s")))
 }
 
