@@ -290,6 +290,18 @@ test "a machine is down until the last of its outages ends" {
   ]
 }
 
+test "a write after a restart doesn't wait for pieces that the crash lost" {
+  simulation = play([
+    "machine snail 1kB/s",
+    "at 0s snail writes a 1MB",
+    "at 10s snail crashes for 1m",
+    "at 2m snail writes b 1MB",
+  ])
+
+  // Each of the two copies takes 1000s.
+  expect simulation.errands[1].ended is some(time) and 2000s < time - 2m < 2002s
+}
+
 test "a crash while a client waits for its timeout ends it just once" {
   simulation = play(["loss 100%", "patience 0s", "at 0s bob reads", "at 5s bob crashes"])
   expect simulation.history.last()?.event is some(:interrupted(0, :asking(_, _, _)))
