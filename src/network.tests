@@ -33,6 +33,28 @@ test "a crash at either end loses what's on its way, even after a restart" {
   expect network.lines[0].sent == 8000 and network.lines[1].received == 4000
 }
 
+type End = Size where it < 3
+
+test "whatever was on the lines, a crash clears its own machine's, and no other" (
+  earlier: List<(End, End)>,
+  crashed: End,
+  machine: End,
+) {
+  // Machine 3 is fast and idle, so a piece to or from it waits only for the other end.
+  machines = [4000, 2000, 1000, 1_000_000].map(speed => Machine { name: "", speed })
+  var network = Network(machines, Conditions { latency: 0s })
+  for (from, to) in earlier { _ = network.send(0s, from, to, upload) }
+  network.crash(crashed)
+  network.restart(crashed)
+
+  kept = earlier.filter(((from, to)) => from != to and machine != crashed)
+  each_piece = 1s * (4000 / machines[machine].speed)
+  expect network.send(0s, machine, 3, upload).arrives
+    == each_piece * (kept.count(((from, _)) => from == machine) + 1)
+  expect network.send(0s, 3, machine, upload).arrives
+    == each_piece * (kept.count(((_, to)) => to == machine) + 1)
+}
+
 test "no bytes move within a machine, or to one that's down" {
   var network = network_with(Conditions { loss: 1.0 })
   network.crash(1)
