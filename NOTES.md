@@ -18,6 +18,9 @@
 - **Can a holder tell a slow reader from a dead one?** Rule 6 needs it to, since no fixed wait is long
   enough for every line. We let it see which downloads have a message on the way, as it would from
   its open connections. Rules 1 to 5 don't depend on that.
+- **When does the other end learn that a crash has lost a message?** Only when it would have arrived, as
+  with any loss. Until then it takes up that end's line, and the job waits for it. At 1kB/s that's
+  17 minutes for each piece. The alternative is for a crash to break its connections at once.
 - **Which comes first, rule 5 or `patience`?** Rule 5: a read asks each of its version's holders for the
   piece that it needs before it gives up. But lost messages, or machines that take turns to be down,
   can still outlast a short patience. So we take the rule to count every machine that's down at any
@@ -53,6 +56,7 @@
 - A read whose version is discarded starts on the newer one.
 - If a holder misses the news that a version is published, the next read tells it.
 - A crash loses the machine's jobs and the messages on their way to or from it, and keeps its disk.
+  It restarts with nothing queued on its line.
   A job that's due on a machine that's down doesn't start. Steps at the same time go in the file's order.
 - Each message takes from one to two times the latency, on top of its time on the slower line.
 - A piece counts as its video's bytes, and any other message as 48 bytes plus 4 for each holder that it

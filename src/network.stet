@@ -65,7 +65,13 @@ pub fn Network.is_up(self, machine: Size) -> Bool {
   @lines[machine].crashes == @lines[machine].restarts
 }
 
-pub fn Network.crash(edit self, machine: Size) { @lines[machine].crashes += 1 }
+// The video that was queued on its line is lost. The other ends can't tell, so their queues stay.
+pub fn Network.crash(edit self, machine: Size) {
+  edit line = @lines[machine]
+  line.crashes += 1
+  line.sending_until = 0s
+  line.receiving_until = 0s
+}
 
 pub fn Network.restart(edit self, machine: Size) { @lines[machine].restarts += 1 }
 
