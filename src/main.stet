@@ -27,8 +27,8 @@ type Failure = bad_scenario(Text) | read_failed(Text) | write_failed(Text)
 fn play(file: cli.FileOrDash) -> Text {
   bytes = io.reader_or_stdin(file.path()).read_all() catch e { fail Failure.read_failed("{e}") }
   text = bytes.utf8() else fail Failure.bad_scenario("the scenario isn't UTF-8")
-  parsed = scenario.parse(text) catch e { fail Failure.bad_scenario(e.message) }
-  report.render(simulation.run(parsed))
+  run = simulation.run(scenario.parse(text)) catch e { fail Failure.bad_scenario(e.message) }
+  report.render(run)
 }
 
 fn obey(command: Command) {

@@ -5,7 +5,7 @@ import ./client { Job, Phase, Video }
 import ./cluster { Cluster, Letter }
 import ./network { Network, Trip }
 import ./protocol { Piece, Version }
-import ./scenario { Crash, Scenario, Stage, Step, VideoSize }
+import ./scenario { Crash, Mistake, Scenario, Stage, Step, VideoSize }
 
 const piece_bytes = 1_000_000
 
@@ -104,7 +104,7 @@ spec fn had_ended(cluster: Cluster, other: Size, client: Size) -> Bool {
 }
 
 // Runs until nothing is left to happen.
-pub fn run(scenario: Scenario) -> Simulation {
+pub fn run(scenario: Scenario, max_time: Duration = end_of_time) -> Simulation fails Mistake {
   var simulation = Simulation {
     scenario,
     cluster: Cluster(scenario.layout()),
@@ -113,6 +113,7 @@ pub fn run(scenario: Scenario) -> Simulation {
 
   for step in scenario.steps { simulation.plan(step.time, :take_step(step)) }
   while simulation.plans.pop(is_sooner) is some(plan) {
+    if plan.time > max_time { panic("the simulated clock has run out") }
     simulation.now = plan.time
     match plan.task {
       :take_step(step) => simulation.take_step(step)
@@ -127,7 +128,6 @@ pub fn run(scenario: Scenario) -> Simulation {
 }
 
 fn Simulation.plan(edit self, time: Duration, take task: Task) {
-  if time > end_of_time { panic("the simulated clock has run out") }
   @plans.push(Plan { time, order: @plans_made, task }, is_sooner)
   @plans_made += 1
 }

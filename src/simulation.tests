@@ -1,6 +1,8 @@
+import random
 import ./client { video_of }
 import ./network { Cargo }
 import ./scenario
+import ./stories
 
 const family = """
   machine d1 1MB/s directory
@@ -305,4 +307,15 @@ test "a write after a restart doesn't wait for pieces that the crash lost" {
 test "a crash while a client waits for its timeout ends it just once" {
   simulation = play(["loss 100%", "patience 0s", "at 0s bob reads", "at 5s bob crashes"])
   expect simulation.history.last()?.event is some(:interrupted(0, :asking(_, _, _)))
+}
+
+test "a scenario is played in full if the clock lasts, and is refused if not" (seed: u32) {
+  var rng = random.new(seed)
+  parsed = scenario.parse(stories.draw(edit rng, :stormy).text)
+  whole = run(parsed)
+  expect run(parsed, max_time: whole.now).history == whole.history
+  if whole.now > 0s {
+    short = each(0s, whole.now / 2, whole.now - 1us)
+    expect run(parsed, max_time: short) fails Mistake { .. }
+  }
 }
