@@ -48,7 +48,8 @@ The other settings, with their defaults, are `latency 50ms`, `loss 0%`, `repeats
 arrive twice), `seed 0`, and `patience 1h` (how long a job waits without progress before it gives up).
 A read waits longer than that if it has to, until it has asked each of its version's holders.
 Videos can be up to 1TB, speeds from 1kB/s, times up to 3650d, latency up to 1h and patience up to 7d.
-Speeds are in bytes, so an 8 megabit line is `1MB/s`, and `8Mb/s` is refused.
+Speeds are in bytes, so an 8 megabit line is `1MB/s`, and `8Mb/s` is refused. So is a scenario that
+would run for more than 30,000 years.
 
 ## What's proved, and what's tested
 

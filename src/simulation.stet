@@ -15,8 +15,10 @@ const timeout = 10s
 // A holder cleans up this long after it learns that it can.
 const cleanup_delay = 5m
 
+const year = 365 * 24h
+
 // Not far past this, a Duration would stop growing, and the report's times would be wrong.
-const end_of_time = 30_000 * 365 * 24h
+const end_of_time = 30_000 * year
 
 // What's known of a client, beyond the protocol. Only a write has a title.
 pub data Errand {
@@ -104,7 +106,7 @@ spec fn had_ended(cluster: Cluster, other: Size, client: Size) -> Bool {
 }
 
 // Runs until nothing is left to happen.
-pub fn run(scenario: Scenario, max_time: Duration = end_of_time) -> Simulation fails Mistake {
+pub fn run(scenario: Scenario, max_time: Duration = end_of_time) -> Simulation {
   var simulation = Simulation {
     scenario,
     cluster: Cluster(scenario.layout()),
@@ -113,7 +115,11 @@ pub fn run(scenario: Scenario, max_time: Duration = end_of_time) -> Simulation f
 
   for step in scenario.steps { simulation.plan(step.time, :take_step(step)) }
   while simulation.plans.pop(is_sooner) is some(plan) {
-    if plan.time > max_time { panic("the simulated clock has run out") }
+    if plan.time > max_time {
+      years = max_time.seconds() / year.seconds()
+      fail Mistake { message: "the scenario would run for more than {years.with_commas()} years" }
+    }
+
     simulation.now = plan.time
     match plan.task {
       :take_step(step) => simulation.take_step(step)
