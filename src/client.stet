@@ -90,7 +90,7 @@ pub fn Client.hear_directory(edit self, directory: Size, reply: DirectoryReply) 
     }
   }
 
-  claim if old @phase is not :downloading(_) { asks_for_next_piece(@phase, result) }
+  claim identical(@phase, old @phase) or asks_for_next_piece(@phase, result)
 
   match reply {
     :current(record) => if edit @phase is :asking(votes, newest, backers) and votes.add(directory) {
