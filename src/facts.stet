@@ -270,11 +270,6 @@ proof fn stays_grounded(was: World, now: World, tag: Tag) {
   claim is_grounded(now, tag)
 
   stays_within_reach(was.directories, now.directories, tag)
-  prove every at in was.starts.size..now.starts.size {
-    is_within_reach(now.starts[at].directories, tag)
-  } by {
-    stays_within_reach(was.directories, now.starts[at].directories, tag)
-  }
 }
 
 proof fn next_is_within_reach(directories: [Directory], found: Tag, tag: Tag) {
@@ -360,11 +355,4 @@ proof fn follows_the_newest(start: Start, newest: Tag, tag: Tag) {
   require is_newest(start, newest), may_follow(start.job, newest, tag)
 
   claim is_fresh(start, tag)
-
-  count_grows(
-    start.directories,
-    start.directories,
-    each => each.record.version.tag <= newest,
-    each => may_follow(start.job, each.record.version.tag, tag),
-  )
 }
