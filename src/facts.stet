@@ -272,14 +272,6 @@ proof fn stays_grounded(was: World, now: World, tag: Tag) {
   stays_within_reach(was.directories, now.directories, tag)
 }
 
-proof fn next_is_within_reach(directories: [Directory], found: Tag, tag: Tag) {
-  about is_published(directories, found), is_within_reach(directories, tag)
-
-  require is_published(directories, found), tag.number == found.number + 1
-
-  claim is_within_reach(directories, tag)
-}
-
 proof fn stays_stored(was: World, now: World, record: Record) {
   require grows(was, now)
   claim if is_stored(was, record) { is_stored(now, record) }
@@ -347,12 +339,4 @@ proof fn majority_had(votes: Votes, start: Start, newest: Tag) {
     heard => heard,
     each => each.record.version.tag <= newest,
   )
-}
-
-proof fn follows_the_newest(start: Start, newest: Tag, tag: Tag) {
-  about is_newest(start, newest), is_fresh(start, tag)
-
-  require is_newest(start, newest), may_follow(start.job, newest, tag)
-
-  claim is_fresh(start, tag)
 }
