@@ -26,7 +26,13 @@
   can still outlast a short patience. So we take the rule to count every machine that's down at any
   time during the read, and to need messages that get through.
 - **Should a write outlast its `patience` too, to reach a spare?** No rule says so, and a spare costs a
-  whole copy, so it doesn't. With under 100s of patience, a write never moves to a spare.
+  whole copy, so it doesn't. With under 100s of patience, a write usually gives up first.
+- **Should a dead holder's copy be replaced?** Only the next edit does that. So with `survive 1`, two
+  holders that die a month apart lose the video, even with a spare standing idle.
+- **Should a read set off a crash `during cleanup`?** It does, since it tells the holders too, even if they
+  have nothing to discard. The crash is then used up. It could wait for a real cleanup instead.
+- **Is a machine up at the very moment that its outage ends?** Not yet: after `at 1h ann crashes for 1h`,
+  her job at 2h doesn't start. The alternative is for restarts to come before steps.
 
 ## Rules that must always hold
 1. A version is advertised only after enough holders have all of it.
@@ -50,14 +56,14 @@
   Video goes in 1 MB pieces, and a transfer carries on from the last one that arrived.
 - A timeout comes 10 s after a job's last message has arrived or been lost. Only timeouts count
   against `patience`.
-- A holder cleans up 5 minutes after it hears that it can, or after it restarts. It spares a version
-  that was being fetched at any time since its last cleanup, and looks again in 5 minutes. That counts
-  all the time that a piece, or the request for it, is on its way.
+- A holder cleans up 5 minutes after it hears that it can, or after it restarts, unless a cleanup is
+  due sooner. It spares a version that was being fetched at any time since its last cleanup, and looks
+  again in 5 minutes. That counts all the time that a piece, or the request for it, is on its way.
 - A read whose version is discarded starts on the newer one.
 - If a holder misses the news that a version is published, the next read tells it.
 - A crash loses the machine's jobs and the messages on their way to or from it, and keeps its disk.
-  It restarts with nothing queued on its line.
-  A job that's due on a machine that's down doesn't start. Steps at the same time go in the file's order.
+  It restarts with nothing queued on its line. A job that's due on a machine that's down doesn't start.
+- Steps at the same time go in the file's order. If a setting is given twice, the last one counts.
 - Each message takes from one to two times the latency, on top of its time on the slower line.
 - A piece counts as its video's bytes, and any other message as 48 bytes plus 4 for each holder that it
   names. Lost messages count in full. Those within a machine, or to one that's down, count nothing.

@@ -49,7 +49,8 @@ arrive twice), `seed 0`, and `patience 1h` (how long a job waits without progres
 A read waits longer than that if it has to, until it has asked each of its version's holders.
 Videos can be up to 1TB, speeds from 1kB/s, times up to 3650d, latency up to 1h and patience up to 7d.
 Speeds are in bytes, so an 8 megabit line is `1MB/s`, and `8Mb/s` is refused. So is a scenario that
-would run for more than 30,000 years.
+would run for more than 30,000 years. Most runs take a few seconds at most, but one where hundreds of
+reads of different versions pile up on a very slow line can take minutes.
 
 ## What's proved, and what's tested
 
@@ -60,7 +61,7 @@ job is cut off:
 1. Whenever a version is advertised, more holders than may fail each have all of it, or all of a newer
    published version.
 2. No read returns an older version than a read or write that finished before it began. A write's
-   version is newer than those, and than that of any write that gave up or crashed before it began.
+   version is newer than those, and than any from a write that gave up or crashed before it began.
 3. A holder loses no piece of a version unless it has all of a newer one that's published, which means
    that a majority of directories are at that version or past it.
 4. A read returns exactly the pieces that its version's writer wrote, or nothing, which counts as the
@@ -68,28 +69,29 @@ job is cut off:
 5. A write that ends as published has published its own version, and the holders that it names are as
    in 1. If it ends as replaced, a newer version is published.
 6. Whichever f holders are down, a download isn't given up until it has asked one of the others for
-   the piece that it needs. That holder answers with the piece, or sends it on to a newer version.
-   Carrying the request there and the answer back is only tested.
+   the piece that it needs. That holder answers with the piece, or names a newer version.
+   Carrying the request there and the answer back, and acting on it, are only tested.
 7. A holder loses no piece of a version while a piece of it, or a request for one, is on its way
    between that holder and a reader.
 
 These are proved of the simulator (src/simulation.stet, src/network.stet and src/rules.stet):
 
-8. In the history that the timeline is printed from, a job's version is no older than that of any job
-   that finished on a line before its start. Whoever discards a version has all of a newer published
-   one at the end of the run.
+8. In the history that the timeline is printed from, if one job finishes before another starts, the
+   second one's version is no older. Whoever discards a version has all of a newer published one at
+   the end of the run.
 9. The bytes that the machines sent add up to the totals by kind, and what they received adds up to
    that less what was lost. The video moved by all jobs adds up to what was uploaded and downloaded.
 
-The proofs assume that disks survive crashes. A piece of video is a size and a fingerprint, not real
-bytes. They don't say that a job ever finishes, or that the program never panics: indexes and sums
-that aren't proved safe are checked as it runs. They stop at the history and the counts, before those
-are put into words.
+The proofs assume that disks survive crashes, and that jobs are numbered in the order that they begin.
+A piece of video is a size and a fingerprint, not real bytes. They don't say that a job ever finishes,
+or that the program never panics: indexes and sums that aren't proved safe are checked as it runs.
+They stop at the history and the counts, before those are put into words.
 
 Only tested:
 - That reads and writes finish despite the failures allowed, and that old versions do get discarded.
 - That just enough copies move when nothing fails. 7 is only one part of the reason.
-- That the history leaves out no event.
+- That each holder that a record names once had that very version. 1 would also allow a newer one.
+- That a crash stops its machine's jobs, and that the history leaves out no event.
 - The clock, the scenario reader, each message's size and route, and which job its bytes count for.
 - The printed report. src/report.tests draws scenarios, with extreme speeds, latencies and patience,
   and checks the text against the scenario, against all six rules in NOTES.md, and its byte totals
