@@ -1,3 +1,4 @@
+import random
 import ./protocol { DirectoryRequest, no_version }
 import ./samples { piece, record, version }
 
@@ -94,4 +95,33 @@ test "a timeout repeats just the unanswered requests, until the job is abandoned
   client.abandon()
   expect client.time_out().is_empty() and client.hear_directory(0, :current(record(1))).is_empty()
   expect client.outcome() == :abandoned
+}
+
+// The model knows only which pieces were sent where, and how many each holder has said that it has.
+test "an upload may be given up just when each holder lacking it was sent the piece that it needs" (
+  seed: u32,
+) {
+  var rng = random.new(seed)
+  holders = Size(rng.between(1, 6))
+  drawn = Layout { directories: 3, holders, failures: rng.below(holders) }
+  var client = Client(0, drawn, :write([piece(0), piece(1)]))
+  var sent = client.hear_majority(:current(Record.blank()))
+  var stored = List.filled(holders, Size(0))
+  for _ in 0..200 {
+    if client.phase is not :uploading(_) { break }
+    has_asked_all = List.filled_by(holders, at => Size(at)).all(at => {
+      next = stored[at]
+      next == 2 or sent.has(:to_holder(at, :store(version(1), next, piece(u64(next)))))
+    })
+
+    expect client.may_give_up() == has_asked_all
+
+    // Any request may be answered, however late, and more than once.
+    if rng.chance(0.15) and rng.choice(sent) is some(:to_holder(at, :store(_, index, _))) {
+      stored[at] = max(stored[at], index + 1)
+      sent += client.hear_holder(at, :stored(version(1), index + 1))
+    } else {
+      sent += client.time_out()
+    }
+  }
 }

@@ -246,14 +246,33 @@ test "rule 5: with any patience, a read finishes unless too much was down while 
   })
 }
 
-test "a patient write doesn't give up while enough machines stay up" (seed: u32) {
+// When the first of a machine's jobs began, of those that never finished.
+fn first_failure_began(report: Report, machine: Str) -> Int {
+  finished = report.timeline.filter_map(line => match line.event {
+    :has_published(version, _) | :is_replaced(version, _) => some(version.title)
+    else => none
+  })
+
+  writes = report.timeline.filter(line => {
+    line.machine == machine and line.event is :starts(some(title)) and not finished.has(title)
+  })
+
+  reads = report.reads.filter(row => row.reader == machine and row.version is none)
+  (writes.map(line => line.seconds) + reads.map(row => row.began)).min()
+    else panic("every job on {machine} finished")
+}
+
+test "rule 7: with any patience, a write doesn't give up while enough machines stay up" (
+  seed: u32,
+) {
   for_stories(seed, :stormy, (story, report) => {
-    if story.loses_messages or story.patience < 3600 { return }
+    if story.loses_messages { return }
     for line in report.timeline {
-      down = down_between(report, 0, line.seconds)
+      :gives_up(phase) = line.event else continue
+      down = down_between(report, first_failure_began(report, line.machine), line.seconds)
       holders_up = story.holders().count(name => not down.has(name))
       if has_majority_up(story, down) and holders_up > story.failures {
-        expect line.event is not :gives_up("asking" | "confirming" | "uploading" | "advertising")
+        expect phase == "downloading"
       }
     }
   })
