@@ -25,8 +25,6 @@
   piece that it needs before it gives up. But lost messages, or machines that take turns to be down,
   can still outlast a short patience. So we take the rule to count every machine that's down at any
   time during the read, and to need messages that get through.
-- **Should a write outlast its `patience` too, to reach a spare?** No rule says so, and a spare costs a
-  whole copy, so it doesn't. With under 100s of patience, a write usually gives up first.
 - **Should a dead holder's copy be replaced?** Only the next edit does that. So with `survive 1`, two
   holders that die a month apart lose the video, even with a spare standing idle.
 - **Should a read set off a crash `during cleanup`?** It does, since it tells the holders too, even if they
@@ -43,6 +41,8 @@
 5. With a majority of directories up, and no more than the chosen number of holders down, the video
    can be read.
 6. When nothing fails, a write moves just enough copies, a read moves one, and directories get none.
+7. If a majority of directories, enough holders for all the copies, and the writer stay up, and no
+   message is lost, a write finishes, whatever its patience.
 
 ## Other rules that a user would notice
 - There's one video. A title just names a version, and `v2.4` is version number 2, made by job 4,

@@ -46,7 +46,9 @@ these stages:
 
 The other settings, with their defaults, are `latency 50ms`, `loss 0%`, `repeats 0%` (messages that
 arrive twice), `seed 0`, and `patience 1h` (how long a job waits without progress before it gives up).
-A read waits longer than that if it has to, until it has asked each of its version's holders.
+A job waits longer than that if it has to: a read until it has asked each of its version's holders, and
+an upload until each holder without a whole copy has been sent the piece that it needs, and hasn't
+answered.
 Videos can be up to 1TB, speeds from 1kB/s, times up to 3650d, latency up to 1h and patience up to 7d.
 Speeds are in bytes, so an 8 megabit line is `1MB/s`, and `8Mb/s` is refused. So is a scenario that
 would run for more than 30,000 years. Most runs take a few seconds at most, but one where hundreds of
@@ -94,7 +96,7 @@ Only tested:
 - That a crash stops its machine's jobs, and that the history leaves out no event.
 - The clock, the scenario reader, each message's size and route, and which job its bytes count for.
 - The printed report. src/report.tests draws scenarios, with extreme speeds, latencies and patience,
-  and checks the text against the scenario, against all six rules in NOTES.md, and its byte totals
+  and checks the text against the scenario, against all the rules in NOTES.md, and its byte totals
   against each other. Rounded sizes are checked as far as their rounding allows.
 
 ## The code

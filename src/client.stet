@@ -176,10 +176,14 @@ pub fn Client.time_out(edit self) -> List<Message> {
   @requests()
 }
 
-// However long it has waited, a read can't give up on a holder that it hasn't asked. That might be
-// the only one that's up.
+// However long it has waited, a job can't give up on a holder that it hasn't asked. That might be
+// the one that it needs.
 pub fn Client.may_give_up(self) -> Bool {
-  if @phase is :downloading(download) { download.has_asked_every_holder() } else { true }
+  match @phase {
+    :uploading(upload) => upload.has_asked_every_holder()
+    :downloading(download) => download.has_asked_every_holder()
+    :asking(_, _, _) | :confirming(_, _) | :advertising(_, _) | :ended(_) => true
+  }
 }
 
 // An abandoned write still takes effect if a directory has its record, and a reader finds it there.

@@ -31,8 +31,8 @@ pub data Conditions {
   loss: F64 = 0.0,
   repeats: F64 = 0.0,
   seed: Int = 0,
-  // A job gives up when it has waited this long without getting anywhere. A read asks all
-  // of its version's holders first.
+  // A job gives up when it has waited this long without getting anywhere. It first asks every
+  // holder that could help.
   patience: Duration = 1h,
 }
 

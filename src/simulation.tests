@@ -185,11 +185,26 @@ test "a read with no patience gives up as soon as it has asked every holder" {
     and 2h + 40s <= time < 2h + 41s
 }
 
-test "a write moves to a spare only if it has the patience" {
-  (patience, read) = each(("99s", "nothing"), ("100s", "a"))
+test "however little patience a write has, it moves to a spare" {
+  patience = each("0s", "99s", "100s")
   simulation =
     play(["patience {patience}", "at 0s h1 crashes", "at 0s ann writes a 5MB", "at 1h bob reads"])
-  expect simulation.reads() == [read]
+  expect simulation.reads() == ["a"]
+}
+
+test "with too few holders, a write waits for its patience and for the last spare" {
+  (patience, waited) = each(("0s", 110s), ("109s", 110s), ("110s", 120s), ("1h", 3610s))
+  simulation = play([
+    "latency 0s",
+    "patience {patience}",
+    "at 0s h1 crashes",
+    "at 0s h3 crashes",
+    "at 0s ann writes a 5MB",
+  ])
+
+  // The copy on h2 takes 5s.
+  expect simulation.history.last() is some(Entry { time, event: :gave_up(0, :uploading(_)) })
+    and waited + 5s <= time < waited + 6s
 }
 
 // Version a is in place, and b is written at 1h, as these other steps happen.

@@ -15,6 +15,8 @@ pub type Upload {
   // The holders that are being sent pieces, and those next in line if one goes silent.
   targets: List<Target>,
   spares: List<Size>,
+  // The holders that have been sent the piece that they need, and haven't answered in time.
+  pub readonly silent: Set<Size> = Set(),
 }
   // No holder is counted twice.
   claim @complete.all_distinct(holder => holder)
@@ -46,6 +48,7 @@ pub fn Upload.record(self, layout: Layout) -> Record? {
 pub fn Upload.note_stored(edit self, holder: Size, count: Size) -> Bool {
   if count <= @stored[holder] { return false }
   @stored[holder] = count
+  @silent.swap_remove(holder)
   if count == @version.piece_count {
     @complete.push(holder)
     @targets.retain(target => target.holder != holder)
@@ -62,12 +65,28 @@ pub fn Upload.note_stored(edit self, holder: Size, count: Size) -> Bool {
 // A target that has been silent for too long goes to the back of the line.
 pub fn Upload.note_timeout(edit self) {
   for edit target in @targets {
+    @silent.add(target.holder)
     target.timeouts += 1
     if target.timeouts >= timeouts_before_switch {
       @spares.push(target.holder)
       target = Target { holder: @spares.remove(0) }
     }
   }
+}
+
+pub fn Upload.is_target(self, holder: Size) -> Bool {
+  @targets.any(target => target.holder == holder)
+}
+
+// Each holder that lacks a whole copy has been sent the piece that it needs.
+pub fn Upload.has_asked_every_holder(self) -> Bool {
+  for holder, count in @stored {
+    if count != @version.piece_count and not @silent.has(holder) and not @is_target(holder) {
+      return false
+    }
+  }
+
+  true
 }
 
 // The piece that each target needs next, or just the one for the holder `only`.
