@@ -100,3 +100,138 @@ test "a write gives up once the last spare hasn't answered" {
 
     """
 }
+
+test "a read with nothing to clean up doesn't use up a crash during cleanup" {
+  printed = play("""
+    survive 0
+    latency 0s
+    machine ann 1MB/s directory
+    machine attic 1MB/s holder
+    at 0h ann writes rough 5MB
+    at 1h attic crashes during cleanup for 30m
+    at 2h ann reads
+    at 4h ann writes final 5MB
+    """)
+
+  expect printed == """
+    Directories: 1 of 1 must agree. Holders: each version goes to 1 of 1.
+
+    What happened
+         time  machine  event
+      0:00:00  ann      starts to write rough, 5.0 MB
+      0:00:05  ann      has published rough (v1.0), held by attic
+      2:00:00  ann      starts to read
+      2:00:05  ann      has read rough (v1.0)
+      4:00:00  ann      starts to write final, 5.0 MB
+      4:00:05  ann      has published final (v2.2), held by attic
+      4:00:05  attic    crashes during cleanup for 30m
+      4:30:05  attic    restarts
+      4:40:05  attic    discards rough (v1.0)
+
+    Versions read
+        began    ended  reader  version        moved
+      2:00:00  2:00:05  ann     rough (v1.0)  5.0 MB
+
+    Bytes moved
+      kind                         sent  of which lost
+      video uploaded         10,000,000              0
+      video downloaded        5,000,000              0
+      directory messages              0              0
+      other holder messages         876              0
+      total                  15,000,876              0
+
+    Machines at the end
+      machine  state     sent  received  advertises    holds
+      ann      up     10.0 MB    5.0 MB  final (v2.2)  -
+      attic    up      5.0 MB   10.0 MB  -             final (v2.2)
+
+    """
+}
+
+test "a crash during cleanup never strikes if there's only ever one version" {
+  printed = play("""
+    survive 0
+    latency 0s
+    machine ann 1MB/s directory
+    machine attic 1MB/s holder
+    at 0h ann crashes during cleanup for 30m
+    at 1h ann writes rough 5MB
+    at 2h ann reads
+    """)
+
+  expect printed == """
+    Directories: 1 of 1 must agree. Holders: each version goes to 1 of 1.
+
+    What happened
+         time  machine  event
+      1:00:00  ann      starts to write rough, 5.0 MB
+      1:00:05  ann      has published rough (v1.0), held by attic
+      2:00:00  ann      starts to read
+      2:00:05  ann      has read rough (v1.0)
+        never  ann      crashes during cleanup for 30m
+
+    Versions read
+        began    ended  reader  version        moved
+      2:00:00  2:00:05  ann     rough (v1.0)  5.0 MB
+
+    Bytes moved
+      kind                         sent  of which lost
+      video uploaded          5,000,000              0
+      video downloaded        5,000,000              0
+      directory messages              0              0
+      other holder messages         584              0
+      total                  10,000,584              0
+
+    Machines at the end
+      machine  state    sent  received  advertises    holds
+      ann      up     5.0 MB    5.0 MB  rough (v1.0)  -
+      attic    up     5.0 MB    5.0 MB  -             rough (v1.0)
+
+    """
+}
+
+test "part of an older version is something to clean up" {
+  printed = play("""
+    survive 0
+    latency 0s
+    machine ann 1MB/s directory
+    machine attic 1MB/s holder
+    at 0h attic crashes during cleanup for 30m
+    at 0h ann crashes during upload for 10m
+    at 1h ann writes rough 5MB
+    at 2h ann writes final 5MB
+    """)
+
+  expect printed == """
+    Directories: 1 of 1 must agree. Holders: each version goes to 1 of 1.
+
+    What happened
+         time  machine  event
+      1:00:00  ann      starts to write rough, 5.0 MB
+      1:00:03  ann      crashes during upload for 10m
+      1:00:03  ann      is interrupted while uploading rough (v1.0)
+      1:10:03  ann      restarts
+      2:00:00  ann      starts to write final, 5.0 MB
+      2:00:05  ann      has published final (v1.1), held by attic
+      2:00:05  attic    crashes during cleanup for 30m
+      2:30:05  attic    restarts
+      2:35:05  attic    discards rough (v1.0)
+
+    Versions read
+      none
+
+    Bytes moved
+      kind                        sent  of which lost
+      video uploaded         8,000,000              0
+      video downloaded               0              0
+      directory messages             0              0
+      other holder messages        436             48
+      total                  8,000,436             48
+
+    Machines at the end
+      machine  state    sent  received  advertises    holds
+      ann      up     8.0 MB     336 B  final (v1.1)  -
+      attic    up      384 B    8.0 MB  -             final (v1.1)
+
+    """
+}
