@@ -21,7 +21,7 @@ pub type Event =
   | is_replaced(Label, Label)         // by the second
   | gives_up(Text)                    // in this phase
   | is_interrupted(Text)
-  | crashes
+  | crashes(Text?)  // during this stage
   | restarts
   | discards(Label)
 
@@ -107,7 +107,8 @@ fn event(text: Str) -> Event {
       :is_replaced(label("{title} {tag}"), label("{new_title} {new_tag}"))
     ["gives", "up", phase, ..] => :gives_up(phase)
     ["is", "interrupted", "while", phase, ..] => :is_interrupted(phase)
-    ["crashes", ..] => :crashes
+    ["crashes", "during", stage, ..] => :crashes(copy stage)
+    ["crashes", ..] => :crashes(none)
     ["restarts"] => :restarts
     ["discards", title, tag] => :discards(label("{title} {tag}"))
     else => panic("not an event: {text}")

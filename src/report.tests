@@ -39,7 +39,7 @@ fn check_timeline(story: Story, report: Report) {
         running[line.machine] -= 1
         expect running[line.machine] >= 0
       }
-      :crashes => down.add(line.machine)
+      :crashes(_) => down.add(line.machine)
       :restarts => expect down.swap_remove(line.machine)
       :discards(_) => expect not down.has(line.machine)
     }
@@ -218,7 +218,7 @@ test "whatever fails, the versions and holders in the report keep rules 1 to 4" 
 fn down_between(report: Report, from: Int, to: Int) -> Set<Text> {
   var down = Set<Text>()
   for line in report.timeline {
-    if line.event is :crashes and line.seconds <= to { down.add(line.machine) }
+    if line.event is :crashes(_) and line.seconds <= to { down.add(line.machine) }
     if line.event is :restarts and line.seconds < from { down.swap_remove(line.machine) }
   }
 
@@ -274,6 +274,30 @@ test "rule 7: with any patience, a write doesn't give up while enough machines s
       if has_majority_up(story, down) and holders_up > story.failures {
         expect phase == "downloading"
       }
+    }
+  })
+}
+
+// At this line, the holder had some of one version, and came to have all of a newer published one
+// that had been begun by then.
+fn had_something_to_discard(report: Report, holder: Str, at: Int) -> Bool {
+  starts = starts_in(report)
+  had = (
+    kept_from(report, holder, at) + report.machine(holder).holds_part.map(((part, _)) => part)
+  ).filter(version => starts[version.job] < at)
+  had.any(newer => is_published(report, newer) and had.any(older => older < newer))
+}
+
+test "rule 8: a crash during cleanup strikes only when there's something to discard" (seed: u32) {
+  for_stories(seed, :stormy, (story, report) => {
+    for at, line in report.timeline {
+      if line.event != :crashes("cleanup") { continue }
+
+      // A machine that has started a job may be bringing the news to any holder.
+      has_job =
+        report.timeline[..at].any(each => each.machine == line.machine and each.event is :starts(_))
+      concerned = story.holders().filter(name => has_job or name == line.machine)
+      expect concerned.any(name => had_something_to_discard(report, name, at))
     }
   })
 }
@@ -373,7 +397,7 @@ fn check_totals(story: Story, report: Report) {
   total = report.bytes["total"]
   expect (kinds.sum(kind => kind.sent), kinds.sum(kind => kind.lost)) == (total.sent, total.lost)
   expect kinds.all(kind => 0 <= kind.lost <= kind.sent)
-  if not story.loses_messages and report.timeline.all(line => line.event is not :crashes) {
+  if not story.loses_messages and report.timeline.all(line => line.event is not :crashes(_)) {
     expect total.lost == 0
   }
 

@@ -289,6 +289,44 @@ test "a holder finishes its cleanup when it restarts" {
   expect play_edit(["at 1h h1 crashes during cleanup for 9h"]).shelves() == ["b", "b", ""]
 }
 
+type Turn = read | write | half_a_write
+
+test "a crash during cleanup waits for the first job that leaves something to discard" (
+  turns: List<Turn>,
+) {
+  victim = each("ann", "h1")
+  var lines: List<Text> = ["at 0s {victim} crashes during cleanup"]
+  var due: Int? = none, has_something = false
+  for hour, turn in turns {
+    if turn is :half_a_write { lines.push("at {hour}h ann crashes during upload for 1m") }
+    lines.push(if turn is :read { "at {hour}h ann reads" } else { "at {hour}h ann writes v 4MB" })
+    if due is none and turn is :write and has_something { due = hour }
+    if turn is not :read { has_something = true }
+  }
+
+  simulation = play([lines.join("\n")[..]])
+  struck = simulation.history.first_where(entry => {
+    entry.event is :crashed(_, crash) and crash.stage == :cleanup
+  })
+
+  expect struck.map(entry => entry.time.seconds() / 3600) == due
+}
+
+test "a reader's news sets off a crash during cleanup, even if the old version is being spared" {
+  (victim, machine) = each(("h1", Size(3)), ("bob", 7))
+  simulation = play([
+    "at 0s ann writes a 100MB",
+    "at 1h gran reads",
+    "at 1h5m ann writes b 1MB",
+    "at 90m {victim} crashes during cleanup for 1s",
+    "at 2h bob reads",
+  ])
+
+  expect simulation.history.any(entry => {
+    entry.event is :crashed(crashed, _) and crashed == machine and 2h < entry.time < 2h + 1s
+  })
+}
+
 test "a download moves to the other holder without starting again" {
   simulation = play_edit(["at 2h h1 crashes during download", "at 2h d2 crashes"])
   expect simulation.reads() == ["b"] and simulation.sent(:download) == 10_000_000
