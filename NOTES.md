@@ -27,8 +27,6 @@
   time during the read, and to need messages that get through.
 - **Should a dead holder's copy be replaced?** Only the next edit does that. So with `survive 1`, two
   holders that die a month apart lose the video, even with a spare standing idle.
-- **Should a read set off a crash `during cleanup`?** It does, since it tells the holders too, even if they
-  have nothing to discard. The crash is then used up. It could wait for a real cleanup instead.
 - **Is a machine up at the very moment that its outage ends?** Not yet: after `at 1h ann crashes for 1h`,
   her job at 2h doesn't start. The alternative is for restarts to come before steps.
 
@@ -43,6 +41,7 @@
 6. When nothing fails, a write moves just enough copies, a read moves one, and directories get none.
 7. If a majority of directories, enough holders for all the copies, and the writer stay up, and no
    message is lost, a write finishes, whatever its patience.
+8. A crash reported "during cleanup" happened while the holder concerned had something older to discard.
 
 ## Other rules that a user would notice
 - There's one video. A title just names a version, and `v2.4` is version number 2, made by job 4,

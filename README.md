@@ -42,7 +42,10 @@ these stages:
 |-|-|
 | `upload`, `download` | a piece from the second half of the video arrives |
 | `advertising` | one directory takes a writer's own record, or the one that a reader confirms |
-| `cleanup` | one holder hears that the version is published, and before it discards anything |
+| `cleanup` | a holder hears that a version is published, if it has all of that and any of an older one |
+
+A writer or a reader may bring the news that sets off `cleanup`, and it counts even if the older version
+is being spared for a reader. A crash that's never set off is listed as `never`.
 
 The other settings, with their defaults, are `latency 50ms`, `loss 0%`, `repeats 0%` (messages that
 arrive twice), `seed 0`, and `patience 1h` (how long a job waits without progress before it gives up).

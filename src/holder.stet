@@ -20,6 +20,11 @@ pub fn Holder.has_all_of(self, version: Version) -> Bool {
   @copies.get(version) is some(pieces) and pieces.size == version.piece_count
 }
 
+// It has all of this version, and some or all of an older one.
+pub fn Holder.can_replace_with(self, version: Version) -> Bool {
+  @has_all_of(version) and @copies.any((other, _) => other.tag < version.tag)
+}
+
 fn Holder.is_superseded(self, version: Version) -> Bool { version.tag < @published.tag() }
 
 // It has all of this version, or of a newer one to send readers on to. That stays true for good.

@@ -49,6 +49,13 @@ test "a published version replaces older ones, but not a newer one" {
   expect holder.answer(:store(version(1), 0, piece(0))) == :superseded(record(2))
 }
 
+test "only a whole version can replace another, and only an older one" {
+  var holder = holder_of([1, 2])
+  _ = holder.answer(:store(version(3), 0, piece(0)))
+  _ = holder.answer(:published(record(2)))
+  expect [1, 2, 3, 4].filter(number => holder.can_replace_with(version(number))) == [2]
+}
+
 test "a version is spared for as long as someone keeps fetching it" {
   var holder = holder_of([1, 2])
   _ = holder.answer(:published(record(2)))

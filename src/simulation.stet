@@ -230,7 +230,8 @@ fn Simulation.stage_of(self, letter: Letter) -> Stage? {
       if record.tag().writer == letter.client or @cluster.clients[letter.client].job is :read(_) =>
         :advertising
     :from_holder(_, :piece(version, index, _)) if index >= version.piece_count / 2 => :download
-    :to_holder(_, :published(_)) => :cleanup
+    :to_holder(at, :published(record)) if @cluster.holders[at].can_replace_with(record.version) =>
+      :cleanup
     else => none
   }
 }
