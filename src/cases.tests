@@ -235,3 +235,98 @@ test "part of an older version is something to clean up" {
 
     """
 }
+
+test "a job starts at the moment that its machine's outage ends" {
+  printed = play("""
+    survive 0
+    latency 0s
+    machine ann 1MB/s directory
+    machine attic 1MB/s holder
+    at 1h ann crashes for 1h
+    at 2h ann writes picnic 5MB
+    at 3h ann reads
+    """)
+
+  expect printed == """
+    Directories: 1 of 1 must agree. Holders: each version goes to 1 of 1.
+
+    What happened
+         time  machine  event
+      1:00:00  ann      crashes for 1h
+      2:00:00  ann      restarts
+      2:00:00  ann      starts to write picnic, 5.0 MB
+      2:00:05  ann      has published picnic (v1.0), held by attic
+      3:00:00  ann      starts to read
+      3:00:05  ann      has read picnic (v1.0)
+
+    Versions read
+        began    ended  reader  version         moved
+      3:00:00  3:00:05  ann     picnic (v1.0)  5.0 MB
+
+    Bytes moved
+      kind                         sent  of which lost
+      video uploaded          5,000,000              0
+      video downloaded        5,000,000              0
+      directory messages              0              0
+      other holder messages         584              0
+      total                  10,000,584              0
+
+    Machines at the end
+      machine  state    sent  received  advertises     holds
+      ann      up     5.0 MB    5.0 MB  picnic (v1.0)  -
+      attic    up     5.0 MB    5.0 MB  -              picnic (v1.0)
+
+    """
+}
+
+test "a restart comes before another machine's step, and ends a crash for 0s at once" {
+  printed = play("""
+    survive 0
+    latency 0s
+    machine ann 1MB/s directory
+    machine attic 1MB/s holder
+    machine tim 1MB/s
+    at 0h ann writes picnic 5MB
+    at 1h ann crashes for 1h
+    at 2h tim reads
+    at 3h tim crashes for 0s
+    at 3h tim reads
+    """)
+
+  expect printed == """
+    Directories: 1 of 1 must agree. Holders: each version goes to 1 of 1.
+
+    What happened
+         time  machine  event
+      0:00:00  ann      starts to write picnic, 5.0 MB
+      0:00:05  ann      has published picnic (v1.0), held by attic
+      1:00:00  ann      crashes for 1h
+      2:00:00  ann      restarts
+      2:00:00  tim      starts to read
+      2:00:05  tim      has read picnic (v1.0)
+      3:00:00  tim      crashes for 0s
+      3:00:00  tim      restarts
+      3:00:00  tim      starts to read
+      3:00:05  tim      has read picnic (v1.0)
+
+    Versions read
+        began    ended  reader  version         moved
+      2:00:00  2:00:05  tim     picnic (v1.0)  5.0 MB
+      3:00:00  3:00:05  tim     picnic (v1.0)  5.0 MB
+
+    Bytes moved
+      kind                         sent  of which lost
+      video uploaded          5,000,000              0
+      video downloaded       10,000,000              0
+      directory messages            400              0
+      other holder messages         876              0
+      total                  15,001,276              0
+
+    Machines at the end
+      machine  state     sent  received  advertises     holds
+      ann      up      5.0 MB     440 B  picnic (v1.0)  -
+      attic    up     10.0 MB    5.0 MB  -              picnic (v1.0)
+      tim      up       784 B   10.0 MB  -              -
+
+    """
+}
