@@ -345,6 +345,75 @@ test "a machine is down until the last of its outages ends" {
   ]
 }
 
+// Goes by the outages' lengths, and checks the restarts against those.
+fn check_outages(history: [Entry]) {
+  var down_until = Map<Size, Duration>(), not_restarted = Set<Size>()
+  for Entry { time, event } in history {
+    is_step = event is :started(_) | :could_not_start(_, _) | :crashed(_, Crash { stage: none, .. })
+    if is_step {
+      expect not_restarted.all(machine => down_until[machine] > time)
+    }
+
+    match event {
+      :could_not_start(machine, _) => expect down_until[machine] > time
+      :crashed(machine, crash) => {
+        edit until = down_until.get_or_insert(machine, time)
+        until = max(until, time + (crash.downtime else end_of_time))
+        not_restarted.add(machine)
+      }
+      :restarted(machine) =>
+        expect not_restarted.swap_remove(machine) and down_until[machine] == time
+      else => {}
+    }
+  }
+}
+
+test "rule 9: no step finds a machine down whose outages have ended" (seed: u32) {
+  var rng = random.new(seed)
+  for _ in 0..20 {
+    check_outages(run(scenario.parse(stories.draw(edit rng, :stormy).text)).history)
+  }
+}
+
+type Hours = Size where it < 4
+
+test "steps keep the file's order when outages end among them" (
+  steps: List<(Hours, Bool, Hours?)>,
+) {
+  lines = steps.map(((hour, is_ann, downtime)) => {
+    action = if downtime is some(hours) { "crashes for {hours}h" } else { "reads" }
+    "at {hour}h {if is_ann { "ann" } else { "bob" }} {action}"
+  })
+
+  simulation = play([lines.join("\n")[..]])
+  check_outages(simulation.history)
+  taken: List<(Duration, Size, Duration?)> = simulation.history.filter_map(
+    entry => match entry.event {
+      :started(client) => some((entry.time, simulation.errands[client].machine, none))
+      :could_not_start(machine, _) => some((entry.time, machine, none))
+      :crashed(machine, crash) => some((entry.time, machine, crash.downtime))
+      else => none
+    }
+  )
+
+  expect taken == steps.sorted_by(step => step.0).map(((hour, is_ann, downtime)) => {
+    (1h * hour, Size(if is_ann { 6 } else { 7 }), downtime.map(hours => 1h * hours))
+  })
+}
+
+test "with no step at that moment, a restart doesn't go ahead of a cleanup that was due" {
+  simulation = run(scenario.parse("""
+    survive 0
+    machine ann 1MB/s directory holder
+    at 0s ann writes a 1MB
+    at 1h ann writes b 1MB
+    at 1h4m ann crashes for 1m
+    """))
+
+  expect simulation.history.last() is some(Entry { time, event: :discarded(_, _) })
+    and time == 1h + 10m
+}
+
 test "a write after a restart doesn't wait for pieces that the crash lost" {
   simulation = play([
     "machine snail 1kB/s",
