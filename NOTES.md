@@ -27,8 +27,6 @@
   time during the read, and to need messages that get through.
 - **Should a dead holder's copy be replaced?** Only the next edit does that. So with `survive 1`, two
   holders that die a month apart lose the video, even with a spare standing idle.
-- **Is a machine up at the very moment that its outage ends?** Not yet: after `at 1h ann crashes for 1h`,
-  her job at 2h doesn't start. The alternative is for restarts to come before steps.
 
 ## Rules that must always hold
 1. A version is advertised only after enough holders have all of it.
@@ -42,6 +40,7 @@
 7. If a majority of directories, enough holders for all the copies, and the writer stay up, and no
    message is lost, a write finishes, whatever its patience.
 8. A crash reported "during cleanup" happened while the holder concerned had something older to discard.
+9. No job is turned away by an outage that has ended.
 
 ## Other rules that a user would notice
 - There's one video. A title just names a version, and `v2.4` is version number 2, made by job 4,
@@ -62,7 +61,11 @@
 - If a holder misses the news that a version is published, the next read tells it.
 - A crash loses the machine's jobs and the messages on their way to or from it, and keeps its disk.
   It restarts with nothing queued on its line. A job that's due on a machine that's down doesn't start.
-- Steps at the same time go in the file's order. If a setting is given twice, the last one counts.
+- Steps at the same time go in the file's order. A restart comes before any step that's still to be taken
+  at that moment, on any machine, so a crash `for 0s` is over before the next step. With no step left,
+  it waits its turn behind any message, timeout or cleanup that was set for that moment before the crash.
+- A machine with overlapping outages is down until the last one ends.
+- If a setting is given twice, the last one counts.
 - Each message takes from one to two times the latency, on top of its time on the slower line.
 - A piece counts as its video's bytes, and any other message as 48 bytes plus 4 for each holder that it
   names. Lost messages count in full. Those within a machine, or to one that's down, count nothing.

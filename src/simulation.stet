@@ -56,10 +56,13 @@ type Task =
   | clean_up(Size)  // this holder
   | restart(Size)   // this machine
 
-// Tasks that are due at the same time run in the order that they were planned.
-data Plan { time: Duration, order: Size, task: Task }
+// Tasks that are due at the same time run in the order that they were planned, which puts the
+// scenario's steps first. Only a restart may go ahead of those.
+data Plan { time: Duration, goes_ahead: Bool, order: Size, task: Task }
 
-fn is_sooner(a: Plan, b: Plan) -> Bool { (a.time, a.order) < (b.time, b.order) }
+fn is_sooner(a: Plan, b: Plan) -> Bool {
+  (a.time, not a.goes_ahead, a.order) < (b.time, not b.goes_ahead, b.order)
+}
 
 pub type Simulation {
   pub readonly scenario: Scenario,
@@ -72,6 +75,8 @@ pub type Simulation {
   now: Duration = 0s,
   plans: Heap<Plan> = Heap(),
   plans_made: Size = 0,
+  // How many steps are still to be taken at each moment.
+  steps_left: Map<Duration, Int> = Map(),
   letters_posted: Size = 0,
   // The holders that have a cleanup planned.
   cleaning: Set<Size> = Set(),
@@ -134,7 +139,9 @@ pub fn run(scenario: Scenario, max_time: Duration = end_of_time) -> Simulation {
 }
 
 fn Simulation.plan(edit self, time: Duration, take task: Task) {
-  @plans.push(Plan { time, order: @plans_made, task }, is_sooner)
+  if task is :take_step(_) { @steps_left.increment(time) }
+  goes_ahead = task is :restart(_) and @steps_left.get(time) is some(count) and count > 0
+  @plans.push(Plan { time, goes_ahead, order: @plans_made, task }, is_sooner)
   @plans_made += 1
 }
 
@@ -145,6 +152,7 @@ fn Simulation.note(edit self, take event: Event) {
 }
 
 fn Simulation.take_step(edit self, step: Step) {
+  @steps_left[step.time] -= 1
   match step.action {
     :write(title, size) => @start(step.machine, title, :write(make_video(@errands.size, size)))
     :read => @start(step.machine, none, :read(@scenario.holders.find(step.machine)))
