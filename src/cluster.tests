@@ -13,6 +13,8 @@ type Watched {
   // The same for the tags that any write has begun to upload, whatever became of it.
   newest_made: Tag = no_version.tag,
   made_at_start: List<Tag> = [],
+  // The versions that each holder had on the line at its last cleanup, or has been asked for since.
+  in_use: Set<(Size, Version)> = Set(),
 }
 
 fn Watched.new(layout: Layout) -> Watched { Watched { cluster: Cluster(layout) } }
@@ -70,10 +72,37 @@ fn Watched.check(edit self) {
   }
 }
 
+fn Watched.deliver(edit self, number: Size) {
+  if @cluster.letters[number].message is :to_holder(at, :fetch(version, _)) {
+    @in_use.add((at, version))
+  }
+
+  @cluster.deliver(number)
+}
+
+// What a cleanup has to discard, found by looking at every letter and every copy.
+fn Watched.model_cleanup(edit self, holder: Size) -> List<Version> {
+  on_the_line = @cluster.letters.filter_map((_, letter) => match letter.message {
+    :to_holder(at, :fetch(version, _)) | :from_holder(at, :piece(version, _, _)) if at == holder =>
+      some((at, version))
+    else => none
+  })
+
+  unused = @cluster.holders[holder].copies.keys().filter(version => {
+    not @in_use.has((holder, version)) and not on_the_line.has((holder, version))
+  })
+
+  @in_use.retain(((at, _)) => at != holder)
+  @in_use.extend(on_the_line)
+  unused.filter(version => version.tag < @cluster.holders[holder].published.version.tag)
+}
+
 fn Watched.clean_up(edit self, holder: Size) {
   before = @cluster.holders[holder].copies.keys()
-  _ = @cluster.clean_up(holder)
+  expected = @model_cleanup(holder)
+  expect @cluster.clean_up(holder) == expected
   after = @cluster.holders[holder].copies
+  expect after.keys() == before.filter(version => not expected.has(version))
   for version in before.filter(version => not after.has(version)) {
     expect after.any((kept, pieces) => {
       kept.tag > version.tag and pieces == video(kept.tag.writer) and @is_published(kept.tag)
@@ -84,7 +113,7 @@ fn Watched.clean_up(edit self, holder: Size) {
 // Delivers letters in order until there are none, and loses those that `gets_through` refuses.
 fn Watched.settle(edit self, gets_through: fn(Message) -> Bool) {
   while @cluster.letters.keys().min() is some(number) {
-    if gets_through(@cluster.letters[number].message) { @cluster.deliver(number) }
+    if gets_through(@cluster.letters[number].message) { @deliver(number) }
     @cluster.forget(number)
     @check()
   }
@@ -104,7 +133,7 @@ fn Watched.take_random_step(edit self, edit rng: random.Rng) {
   } else if roll < 18 and rng.choice(busy) is some(client) {
     if rng.chance(0.1) { @cluster.abandon(client) } else { @cluster.time_out(client) }
   } else if rng.choice(@cluster.letters.keys()) is some(number) {
-    if rng.chance(0.85) { @cluster.deliver(number) }
+    if rng.chance(0.85) { @deliver(number) }
     if rng.chance(0.9) { @cluster.forget(number) }
   }
 
