@@ -54,8 +54,8 @@ an upload until each holder without a whole copy has been sent the piece that it
 answered.
 Videos can be up to 1TB, speeds from 1kB/s, times up to 3650d, latency up to 1h and patience up to 7d.
 Speeds are in bytes, so an 8 megabit line is `1MB/s`, and `8Mb/s` is refused. So is a scenario that
-would run for more than 30,000 years. Most runs take a few seconds at most, but one where hundreds of
-reads of different versions pile up on a very slow line can take minutes.
+would run for more than 30,000 years. A run's time grows with the video that moves and the years
+that pass: two years of daily 2GB edits, all read at 1kB/s, take about 3 seconds.
 
 ## What's proved, and what's tested
 

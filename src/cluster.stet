@@ -171,7 +171,10 @@ fn Cluster.ask_holder(edit self, client: Size, at: Size, request: HolderRequest)
   if reply is some(answer) { [:from_holder(at, answer)] } else { [] }
 }
 
-pub fn Cluster.forget(edit self, number: Size) { _ = @letters.swap_remove(number) }
+pub fn Cluster.forget(edit self, number: Size) {
+  letter = @letters.swap_remove(number) else return
+  if fetch_in(letter.message) is some((at, version)) { @holders[at].take_off_the_line(version) }
+}
 
 pub fn Cluster.time_out(edit self, client: Size) {
   messages = @clients[client].time_out()
@@ -184,22 +187,19 @@ pub fn Cluster.clean_up(edit self, holder: Size) -> List<Version> {
   claim every version in result { version.tag < @holders[holder].published.version.tag }
 
   spec was = @world()
-  on_the_line = @versions_on_the_line(holder)
-  discarded = @holders[holder].clean_up(on_the_line)
+  discarded = @holders[holder].clean_up()
   spec now = @world()
   proof facts.all_stay_sound(was, now)
   proof the_rest_stays_sound(was, now, @clients, @letters)
   discarded
 }
 
-// The versions that a holder is in the middle of handing out: a piece is on its way to a reader, or
-// a request for one is on its way here. This stands for the holder's open connections.
-fn Cluster.versions_on_the_line(self, holder: Size) -> List<Version> {
-  @letters.filter_map((_, letter) => match letter.message {
-    :to_holder(at, :fetch(version, _)) | :from_holder(at, :piece(version, _, _)) if at == holder =>
-      some(version)
+// The holder and the version, if this is a piece for a reader, or a request for one.
+fn fetch_in(message: Message) -> (Size, Version)? {
+  match message {
+    :to_holder(at, :fetch(version, _)) | :from_holder(at, :piece(version, _, _)) => (at, version)
     else => none
-  })
+  }
 }
 
 fn Cluster.send(edit self, client: Size, messages: [Message]) {
@@ -208,5 +208,6 @@ fn Cluster.send(edit self, client: Size, messages: [Message]) {
   for message in messages {
     @letters[@letters_sent] = Letter { client, message }
     @letters_sent += 1
+    if fetch_in(message) is some((at, version)) { @holders[at].put_on_the_line(version) }
   }
 }

@@ -1,14 +1,23 @@
 // A holder keeps copies of the video. It takes them and hands them out a piece at a time.
 import ./protocol { HolderReply, HolderRequest, Piece, Record, Version, no_version }
 
-// All of this is on disk, so an upload or a cleanup carries on after a crash.
+// Its copies and its record are on disk, so an upload or a cleanup carries on after a crash.
 pub type Holder {
   // The pieces that have arrived of each version, from the first on.
   pub readonly copies: Map<Version, List<Piece>> = Map(),
   // The newest version that it has all of, and knows to be published.
   pub readonly published: Record = Record.blank(),
-  // The versions that someone has been fetching at any time since the last cleanup.
+  // For each version that it's in the middle of handing out, how many pieces are on their way to
+  // readers, and requests on their way here. This stands for its open connections.
+  pub readonly on_the_line: Map<Version, Int> = Map(),
+  // The versions that have come on the line since the last cleanup.
+  newly_on_the_line: Set<Version> = Set(),
+  // Those that have been fetched since the last cleanup, or were on the line then and have come
+  // off.
   in_use: Set<Version> = Set(),
+  // What the next cleanup has to look at. One piece can outlast many cleanups, and thousands of
+  // versions can be waiting on a slow line, so those are left out until they come off it.
+  to_check: Set<Version> = Set(),
 }
   claim @published.version == no_version
     or (@copies.get(@published.version) is some(pieces)
@@ -54,7 +63,11 @@ pub fn Holder.answer(edit self, request: HolderRequest) -> HolderReply? {
     :store(version, index, piece) => @store(version, index, piece)
     :fetch(version, index) => @fetch(version, index)
     :published(record) => {
-      if record.tag() > @published.tag() and @has_all_of(record.version) { @published = record }
+      if record.tag() > @published.tag() and @has_all_of(record.version) {
+        @published = record
+        @to_check = Set.of(@copies.keys())
+      }
+
       none
     }
   }
@@ -77,23 +90,44 @@ fn Holder.fetch(edit self, version: Version, index: Size) -> HolderReply? {
   if @is_superseded(version) { :superseded(@published) } else { none }
 }
 
+// A piece of this version, or a request for one, has set out.
+pub fn Holder.put_on_the_line(edit self, version: Version) {
+  edit count = @on_the_line.get_or_insert(version, 0)
+  count += 1
+  if count == 1 { @newly_on_the_line.add(version) }
+}
+
+// It has arrived, or been lost.
+pub fn Holder.take_off_the_line(edit self, version: Version) {
+  edit count = @on_the_line[version]
+  count -= 1
+  if count > 0 { return }
+  @on_the_line.swap_remove(version)
+  @to_check.add(version)
+  if not @newly_on_the_line.has(version) { @in_use.add(version) }
+}
+
 pub fn Holder.needs_cleanup(self) -> Bool { @copies.any((version, _) => @is_superseded(version)) }
 
 // Discards the superseded versions, and returns them. One that's being read is spared until the
-// next cleanup, or else a slow reader would have to start again after every edit. One piece can
-// outlast many cleanups, so that includes the versions that are `on_the_line` just now.
-pub fn Holder.clean_up(edit self, on_the_line: [Version] = []) -> List<Version> {
+// next cleanup, or else a slow reader would have to start again after every edit.
+pub fn Holder.clean_up(edit self) -> List<Version> {
   claim @published == old @published
   claim every version: Version {
     @copies.get(version) == if result.has(version) { none } else { (old @copies).get(version) }
   }
 
   claim every version in result { version.tag < @published.tag() }
-  claim every version in on_the_line { not result.has(version) }
+  claim every version in result { not @on_the_line.has(version) }
 
-  @in_use.extend(on_the_line)
-  discarded = @copies.keys().filter(version => @is_superseded(version) and not @in_use.has(version))
-  @copies.retain((version, _) => not discarded.has(version))
-  @in_use = Set.of(on_the_line)
+  idle = @to_check.filter(version => @is_superseded(version) and not @on_the_line.has(version))
+  unused = idle.difference(@in_use)
+  @to_check = idle.intersection(@in_use)
+  @in_use = Set()
+  @newly_on_the_line = Set()
+  if unused.is_empty() { return [] }
+
+  discarded = @copies.keys().filter(version => unused.has(version))
+  @copies.retain((version, _) => not unused.has(version))
   discarded
 }

@@ -70,8 +70,18 @@ test "a version is spared for as long as someone keeps fetching it" {
 test "a version is spared while it's on the line, and at the cleanup after that" {
   var holder = holder_of([1, 2, 3])
   _ = holder.answer(:published(record(3)))
-  expect holder.clean_up(on_the_line: [version(1)]) == [version(2)]
-  expect holder.clean_up(on_the_line: [version(1)]).is_empty()
+  holder.put_on_the_line(version(1))
+  expect holder.clean_up() == [version(2)]
   expect holder.clean_up().is_empty()
+  holder.take_off_the_line(version(1))
+  expect holder.clean_up().is_empty()
+  expect holder.clean_up() == [version(1)]
+}
+
+test "a request that sets out and is lost between two cleanups spares nothing" {
+  var holder = holder_of([1, 2])
+  _ = holder.answer(:published(record(2)))
+  holder.put_on_the_line(version(1))
+  holder.take_off_the_line(version(1))
   expect holder.clean_up() == [version(1)]
 }
