@@ -77,7 +77,8 @@ job is cut off:
    the piece that it needs. That holder answers with the piece, or names a newer version.
    Carrying the request there and the answer back, and acting on it, are only tested.
 7. A holder loses no piece of a version while a piece of it, or a request for one, is on its way
-   between that holder and a reader.
+   between that holder and a reader. A cleanup leaves no superseded version but those, and those that
+   the holder has marked as in use since the last one. When it marks them is only tested.
 
 These are proved of the simulator (src/simulation.stet, src/network.stet and src/rules.stet):
 

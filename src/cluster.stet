@@ -29,6 +29,13 @@ pub type Cluster {
   claim letters_are_true(@world(), @letters)
   claim every id, start in @starts { start.clients.size == id }
   claim every client in @clients { facts.stays_stopped(@starts, client) }
+  // Each holder's count of what's on its line is true to the letters.
+  claim every number, _ in @letters { number < @letters_sent }
+  claim every at, holder in @holders {
+    every version: Version {
+      (holder.on_the_line.get(version) else 0) == fetches(@letters, at, version)
+    }
+  }
   claim every method {
     (old @starts).is_prefix_of(@starts) and @layout == old @layout
   }
@@ -56,6 +63,12 @@ pub type Cluster {
       keeps_what_is_fetched(old @holders, @holders, letter.message)
     }
   }
+
+spec fn fetches(letters: Map<Size, Letter>, holder: Int, version: Version) -> Int {
+  letters.values().count(letter => {
+    fetch_in(letter.message) is some((at, fetched)) and at == holder and fetched == version
+  })
+}
 
 spec fn keeps_what_is_fetched(was: [Holder], now: [Holder], message: Message) -> Bool {
   match message {

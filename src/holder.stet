@@ -22,6 +22,11 @@ pub type Holder {
   claim @published.version == no_version
     or (@copies.get(@published.version) is some(pieces)
       and pieces.size == @published.version.piece_count)
+  claim every _, count in @on_the_line { count > 0 }
+  // No superseded version is overlooked for good.
+  claim every version, _ in @copies {
+    if version.tag < @published.tag() { @to_check.has(version) or @on_the_line.has(version) }
+  }
 
 pub fn Holder.new() -> Holder { Holder {} }
 
@@ -119,6 +124,9 @@ pub fn Holder.clean_up(edit self) -> List<Version> {
 
   claim every version in result { version.tag < @published.tag() }
   claim every version in result { not @on_the_line.has(version) }
+  claim every version, _ in @copies {
+    if version.tag < @published.tag() { @on_the_line.has(version) or (old @in_use).has(version) }
+  }
 
   idle = @to_check.filter(version => @is_superseded(version) and not @on_the_line.has(version))
   unused = idle.difference(@in_use)
