@@ -75,7 +75,9 @@ job is cut off:
    in 1. If it ends as replaced, a newer version is published.
 6. Whichever f holders are down, a download isn't given up until it has asked one of the others for
    the piece that it needs. That holder answers with the piece, or names a newer version.
-   Carrying the request there and the answer back, and acting on it, are only tested.
+   Likewise, if f + 1 holders are up, an upload isn't given up unless one of those has been sent the
+   piece that it needs, and hasn't been heard to have it. Carrying the request there and the answer
+   back, waiting for it and acting on it are only tested.
 7. A holder loses no piece of a version while a piece of it, or a request for one, is on its way
    between that holder and a reader. A cleanup leaves no superseded version but those, and those that
    the holder has marked as in use since the last one. When it marks them is only tested.
@@ -98,9 +100,12 @@ Only tested:
 - That just enough copies move when nothing fails. 7 is only one part of the reason.
 - That each holder that a record names once had that very version. 1 would also allow a newer one.
 - That a crash stops its machine's jobs, and that the history leaves out no event.
+- That a crash during cleanup strikes just when there's something to discard, and that no step finds a
+  machine down after its outages have ended.
+- That run time grows in step with a backlog of reads.
 - The clock, the scenario reader, each message's size and route, and which job its bytes count for.
 - The printed report. src/report.tests draws scenarios, with extreme speeds, latencies and patience,
-  and checks the text against the scenario, against all the rules in NOTES.md, and its byte totals
+  and checks the text against the scenario, against rules 1 to 8 in NOTES.md, and its byte totals
   against each other. Rounded sizes are checked as far as their rounding allows.
 
 ## The code
@@ -112,3 +117,4 @@ Only tested:
 | facts, rules | the proof |
 | scenario, network, simulation, report, invent, main | the simulator and its command |
 | stories, printed (.tests) | draw scenarios and read reports back, for the report's tests |
+| cases (.tests) | whole reports that the owner has given |

@@ -64,6 +64,25 @@ pub fn Client.requests(self) -> List<Message> {
   }
 }
 
+// In an upload, a holder that counts as being sent the piece that it needs really is.
+spec fn sends_next_piece(phase: Phase, holder: Size, messages: [Message]) -> Bool {
+  :uploading(upload) = phase else return true
+  not upload.is_target(holder) or any message in messages {
+    message is :to_holder(at, :store(version, index, _))
+      and at == holder
+      and version == upload.version
+      and upload.stored.get(holder) == index
+  }
+}
+
+// The holder was being sent the same piece before, so it needn't be sent it again.
+spec fn awaits_same_piece(was: Phase, now: Phase, holder: Size) -> Bool {
+  was is :uploading(before)
+    and now is :uploading(after)
+    and before.is_target(holder)
+    and before.stored.get(holder) == after.stored.get(holder)
+}
+
 // In a download, the holder that counts as being asked really is sent a request.
 spec fn asks_for_next_piece(phase: Phase, messages: [Message]) -> Bool {
   :downloading(download) = phase else return true
@@ -91,6 +110,9 @@ pub fn Client.hear_directory(edit self, directory: Size, reply: DirectoryReply) 
   }
 
   claim identical(@phase, old @phase) or asks_for_next_piece(@phase, result)
+  claim every at: Size {
+    awaits_same_piece(old @phase, @phase, at) or sends_next_piece(@phase, at, result)
+  }
 
   match reply {
     :current(record) => if edit @phase is :asking(votes, newest, backers) and votes.add(directory) {
@@ -129,6 +151,9 @@ pub fn Client.hear_holder(edit self, holder: Size, reply: HolderReply) -> List<M
   }
 
   claim identical(@phase, old @phase) or asks_for_next_piece(@phase, result)
+  claim every at: Size {
+    awaits_same_piece(old @phase, @phase, at) or sends_next_piece(@phase, at, result)
+  }
 
   match reply {
     :stored(version, count) => if edit @phase is :uploading(upload) {
@@ -169,6 +194,7 @@ pub fn Client.time_out(edit self) -> List<Message> {
   }
 
   claim asks_for_next_piece(@phase, result)
+  claim every at: Size { sends_next_piece(@phase, at, result) }
 
   @timeouts += 1
   if edit @phase is :uploading(upload) { upload.note_timeout() }

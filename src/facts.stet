@@ -191,6 +191,8 @@ pub spec fn phase_is_sound(world: World, client: Size, phase: Phase) -> Bool {
     :uploading(upload) => is_fresh(start, upload.version.tag)
       and is_own(world, client, upload.version)
       and all_cover(world.holders, upload.complete, upload.version)
+      and upload.stored.size == world.layout.holders
+      and upload.complete.size <= world.layout.failures
     :advertising(votes, record) => is_fresh(start, record.version.tag)
       and is_stored(world, record)
       and is_own(world, client, record.version)

@@ -64,6 +64,9 @@ pub fn Holder.answer(edit self, request: HolderRequest) -> HolderReply? {
       or (result is some(:superseded(newer)) and newer.tag() > version.tag)
   }
 
+  // News that could set off a crash during cleanup leaves it something to discard.
+  claim if request is :published(record) and @can_replace_with(record.version) { @needs_cleanup() }
+
   match request {
     :store(version, index, piece) => @store(version, index, piece)
     :fetch(version, index) => @fetch(version, index)

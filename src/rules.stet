@@ -1,4 +1,4 @@
-// The first four rules in NOTES.md and part of the fifth, proved for every state that a Cluster can
+// Rules 1 to 4 in NOTES.md and parts of 5 and 7, proved for every state that a Cluster can
 // reach. That covers any number of nodes and clients, and any order of delays, losses, repeats and
 // interruptions.
 import ./cluster { Cluster }
@@ -168,6 +168,25 @@ pub proof fn no_download_gives_up_early(cluster: Cluster, client: Size, down: [S
   if reader.phase is :downloading(download)
       and every at in download.record.holders { down.has(at) } {
     pigeonhole(download.record.holders, at => at, down)
+  }
+}
+
+// Rule 7, as far as it's about holders. If enough of them are `up`, an upload can't be given up
+// unless one of those has been sent the piece that it needs, and hasn't been heard to have it.
+pub proof fn no_upload_gives_up_early(cluster: Cluster, client: Size, up: [Size]) {
+  require client < cluster.clients.size, up.size > cluster.layout.failures
+  require up.all_distinct(at => at), every at in up { at < cluster.holders.size }
+
+  spec writer = cluster.clients[client]
+  claim if writer.phase is :uploading(upload) and writer.may_give_up() {
+    any at in up {
+      not upload.complete.has(at) and (upload.is_target(at) or upload.silent.has(at))
+    }
+  }
+
+  // If they all had the whole version, the upload would be over.
+  if writer.phase is :uploading(upload) and every at in up { upload.complete.has(at) } {
+    pigeonhole(up, at => at, upload.complete)
   }
 }
 

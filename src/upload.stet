@@ -9,7 +9,7 @@ type Target { holder: Size, timeouts: Size = 0 }
 pub type Upload {
   pub readonly version: Version,
   // How many pieces each holder has said that it has.
-  stored: List<Size>,
+  pub readonly stored: List<Size>,
   // The holders that have said that they have them all.
   pub readonly complete: List<Size> = [],
   // The holders that are being sent pieces, and those next in line if one goes silent.
@@ -23,9 +23,21 @@ pub type Upload {
   claim every holder in @complete {
     @stored.get(holder) is some(count) and count >= @version.piece_count
   }
+  claim every holder, count in @stored {
+    if count == @version.piece_count and count > 0 { @complete.has(holder) }
+  }
+  // A holder counts as silent only if it was being sent a piece, and only for that piece.
+  claim every method {
+    every holder in @silent {
+      @stored.get(holder) == (old @stored).get(holder)
+        and ((old @silent).has(holder) or (old self).is_target(holder))
+    }
+  }
 
 // The `preferred` holders are tried first.
 pub fn Upload.new(layout: Layout, version: Version, preferred: [Size]) -> Upload {
+  claim result.silent.is_empty()
+
   var holders = List.filled_by(layout.holders, holder => Size(holder))
   holders.sort_by(holder => not preferred.has(holder))
   spares = holders.split_off(layout.copies())
