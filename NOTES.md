@@ -1,41 +1,20 @@
 # Notes
 
 ## Open questions about the spec
-- **What is "an earlier completed read"?** We take it to be one that ended before this read began. Of two
-  reads that overlap, the slow one may end later with the older version. No protocol can rule that
-  out, since the last piece of a download can always be delayed.
-- **Is a version that was made earlier always "older"?** We say so, or a crashed write could come back
-  and replace a later edit. That costs a write one more round of small messages if the directories
-  disagree. It also needs job numbers that rise with time, which real machines would take from their
-  clocks. The other way is for every write to reserve its number with a majority first.
-- **Must the holders still have a version when it's advertised?** Each of them has had all of it by
-  then. But with two writers at once, a holder may already have swapped it for a newer published
-  version, as the spec's third rule allows. It then sends readers on to that one.
-- **Do the "chosen number of failures" include directories?** We count holders only: to survive f
-  failures, a version goes to f + 1 holders. Directories need a majority up, whatever f is.
-- **Is half an upload "an old version"?** We treat it as one, which is the safer reading. So a holder
-  that later writers never pick keeps what it has, whole or not.
-- **Can a holder tell a slow reader from a dead one?** Rule 6 needs it to, since no fixed wait is long
-  enough for every line. We let it see which downloads have a message on the way, as it would from
-  its open connections. Rules 1 to 5 don't depend on that.
-- **When does the other end learn that a crash has lost a message?** Only when it would have arrived, as
-  with any loss. Until then it takes up that end's line, and the job waits for it. At 1kB/s that's
-  17 minutes for each piece. The alternative is for a crash to break its connections at once.
-- **Which comes first, rule 5 or `patience`?** Rule 5: a read asks each of its version's holders for the
-  piece that it needs before it gives up. But lost messages, or machines that take turns to be down,
-  can still outlast a short patience. So we take the rule to count every machine that's down at any
-  time during the read, and to need messages that get through.
-- **Should a dead holder's copy be replaced?** Only the next edit does that. So with `survive 1`, two
-  holders that die a month apart lose the video, even with a spare standing idle.
+- **Should a restart also come before a timeout or a cleanup at the same moment?** The ticket names only
+  steps, so we left the rest as it was, and take rule 9 to be about jobs that start. So if an outage of
+  10 s or less ends just as a job asks again, that one request can still find the machine down.
 
 ## Rules that must always hold
-1. A version is advertised only after enough holders have all of it.
+1. A version is advertised only after enough holders have all of it. To survive f failures, that's f + 1.
+   One of them may have swapped it for a newer published version by then, and sends readers on to that.
 2. No read returns an older version than a read or a write that finished before it began. A write is
    newer than every write that was over before it began, even one that didn't finish.
-3. A holder discards a version only when it holds all of a newer one that it knows is published.
+3. A holder discards a version, whole or in part, only when it holds all of a newer one that it knows is published.
 4. A read returns exactly what one writer wrote: never part of a video, or a mix of two.
 5. With a majority of directories up, and no more than the chosen number of holders down, the video
-   can be read.
+   can be read. That counts every machine that's down at any time during the read, and needs messages
+   that get through. Lost ones, or machines that take turns to be down, can outlast a short patience.
 6. When nothing fails, a write moves just enough copies, a read moves one, and directories get none.
 7. If a majority of directories, enough holders for all the copies, and the writer stay up, and no
    message is lost, a write finishes, whatever its patience.
@@ -45,6 +24,11 @@
 ## Other rules that a user would notice
 - There's one video. A title just names a version, and `v2.4` is version number 2, made by job 4,
   counting reads and writes from 0. Of two writes with the same number, the later job wins.
+- Of two reads that overlap, the slow one may end later with the older version.
+- `survive` counts holders only. Directories need a majority up, whatever it's set to.
+- Only the next edit replaces a dead holder's copy. So with `survive 1`, two holders that die a month
+  apart lose the video, even with a spare standing idle.
+- A holder that later writers never pick keeps what it has, whole or not.
 - A write that's interrupted after one directory took its record may appear in a later read, or never.
   It can't once a write that began after the interruption has finished.
 - A write stops early if a holder has a newer published version. It counts as written and replaced.
@@ -56,11 +40,14 @@
   against `patience`.
 - A holder cleans up 5 minutes after it hears that it can, or after it restarts, unless a cleanup is
   due sooner. It spares a version that was being fetched at any time since its last cleanup, and looks
-  again in 5 minutes. That counts all the time that a piece, or the request for it, is on its way.
+  again in 5 minutes. A version is being fetched if a request for it arrives, or if a piece or a request
+  is on its way at this cleanup or was at the last. So a slow reader keeps it, and a dead one doesn't.
 - A read whose version is discarded starts on the newer one.
 - If a holder misses the news that a version is published, the next read tells it.
 - A crash loses the machine's jobs and the messages on their way to or from it, and keeps its disk.
   It restarts with nothing queued on its line. A job that's due on a machine that's down doesn't start.
+- The other end learns that a crash has lost a message only when it would have arrived. Until then it
+  takes up that end's line, and the job waits for it. At 1kB/s that's 17 minutes for each piece.
 - Steps at the same time go in the file's order. A restart comes before any step that's still to be taken
   at that moment, on any machine, so a crash `for 0s` is over before the next step. With no step left,
   it waits its turn behind any message, timeout or cleanup that was set for that moment before the crash.
