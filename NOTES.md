@@ -10,7 +10,8 @@
    One of them may have swapped it for a newer published version by then, and sends readers on to that.
 2. No read returns an older version than a read or a write that finished before it began. A write is
    newer than every write that was over before it began, even one that didn't finish.
-3. A holder discards a version, whole or in part, only when it holds all of a newer one that it knows is published.
+3. A holder discards a version, whole or in part, only when it holds all of a newer one that it knows
+   is published.
 4. A read returns exactly what one writer wrote: never part of a video, or a mix of two.
 5. With a majority of directories up, and no more than the chosen number of holders down, the video
    can be read. That counts every machine that's down at any time during the read, and needs messages

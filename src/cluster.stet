@@ -66,7 +66,9 @@ pub type Cluster {
 
 spec fn fetches(letters: Map<Size, Letter>, holder: Int, version: Version) -> Int {
   letters.values().count(letter => {
-    fetch_in(letter.message) is some((at, fetched)) and at == holder and fetched == version
+    letter.message is :to_holder(at, :fetch(wanted, _)) | :from_holder(at, :piece(wanted, _, _))
+      and at == holder
+      and wanted == version
   })
 }
 
