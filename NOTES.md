@@ -1,9 +1,9 @@
 # Notes
 
 ## Open questions about the spec
-- **Should a restart also come before a timeout or a cleanup at the same moment?** The ticket names only
-  steps, so we left the rest as it was, and take rule 9 to be about jobs that start. So if an outage of
-  10 s or less ends just as a job asks again, that one request can still find the machine down.
+- **Should a repair look again at the copies that it found, before it names them?** The ticket has it ask
+  once, in step 2, so we take rule 10's "f more failures" to count from each holder's answer. A holder
+  that dies during a long upload is still named, and the next repair makes up for it.
 
 ## Rules that must always hold
 1. A version is advertised only after enough holders have all of it. To survive f failures, that's f + 1.
@@ -21,20 +21,24 @@
    message is lost, a write finishes, whatever its patience.
 8. A crash reported "during cleanup" happened while the holder concerned had something older to discard.
 9. No job is turned away by an outage that has ended.
+10. Each holder that a repair names had all of that version, and every read that begins afterwards and
+    finds that version knows of it, even when repairs overlap. So the version outlives f more failures.
+11. A repair never undoes an edit or brings back an older version, however it overlaps other jobs or is
+    cut off.
+12. A repair that finds enough whole copies moves no video.
 
 ## Other rules that a user would notice
 - There's one video. A title just names a version, and `v2.4` is version number 2, made by job 4,
-  counting reads and writes from 0. Of two writes with the same number, the later job wins.
+  counting reads, writes and repairs from 0. Of two writes with the same number, the later job wins.
 - Of two reads that overlap, the slow one may end later with the older version.
 - `survive` counts holders only. Directories need a majority up, whatever it's set to.
-- Only the next edit replaces a dead holder's copy. So with `survive 1`, two holders that die a month
-  apart lose the video, even with a spare standing idle.
-- A holder that later writers never pick keeps what it has, whole or not.
+- Only an edit or a repair replaces a dead holder's copy, and no repair runs unless the scenario has it.
+- A holder that later writes and repairs never pick keeps what it has, whole or not.
 - A write that's interrupted after one directory took its record may appear in a later read, or never.
   It can't once a write that began after the interruption has finished.
 - A write stops early if a holder has a newer published version. It counts as written and replaced.
-- A write prefers the last version's holders, and then goes in the scenario's order. It moves to a
-  spare after 10 timeouts in a row, so it takes 2f + 1 holders for writes to outlast f failures.
+- A write prefers the last version's holders, dead or not, and otherwise goes in the scenario's order. It
+  moves to a spare after 10 timeouts in a row, so it takes 2f + 1 holders for writes to outlast f failures.
 - A read prefers its own machine's copy, and moves to the next holder after 3 timeouts in a row.
   Video goes in 1 MB pieces, and a transfer carries on from the last one that arrived.
 - A timeout comes 10 s after a job's last message has arrived or been lost. Only timeouts count
@@ -44,7 +48,20 @@
   again in 5 minutes. A version is being fetched if a request for it arrives, or if a piece or a request
   is on its way at this cleanup or was at the last. So a slow reader keeps it, and a dead one doesn't.
 - A read whose version is discarded starts on the newer one.
-- If a holder misses the news that a version is published, the next read tells it.
+- If a holder misses the news that a version is published, the next read or repair tells it.
+- A repair asks the silent holders until its tenth timeout in all, even if it has heard enough, and
+  whatever its patience. So with any holder down, it takes at least 100 s.
+- A repair downloads from its own machine's copy, or else goes through the whole copies in the record's
+  order, and then those that aren't on it. It uploads to the holders that answered, in the scenario's
+  order, from the pieces that they have. Its spares are the rest of those, and then the silent ones.
+- A repair adds to the record every whole copy that it found, in the scenario's order, and then those
+  that it made, as they were finished. Its line in the report names them in the scenario's order.
+- A version's record never loses a holder. Whoever hears of two records of one version keeps the holders
+  of both, in the order that it heard of them.
+- A repair stops as soon as a holder answers with a newer published version. If none does, it may end
+  `has repaired` for a version that was replaced meanwhile. The newer one stays current.
+- A repair that's due on a machine that's down, or is still repairing, is dropped and takes no number.
+- Each step that `repairs every` stands for has that line's place in the file's order.
 - A crash loses the machine's jobs and the messages on their way to or from it, and keeps its disk.
   It restarts with nothing queued on its line. A job that's due on a machine that's down doesn't start.
 - The other end learns that a crash has lost a message only when it would have arrived. Until then it
@@ -52,8 +69,10 @@
 - Steps at the same time go in the file's order. A restart comes before any step that's still to be taken
   at that moment, on any machine, so a crash `for 0s` is over before the next step. With no step left,
   it waits its turn behind any message, timeout or cleanup that was set for that moment before the crash.
+  So if an outage of 10 s or less ends just as a job asks again, that request can find the machine down.
 - A machine with overlapping outages is down until the last one ends.
 - If a setting is given twice, the last one counts.
 - Each message takes from one to two times the latency, on top of its time on the slower line.
 - A piece counts as its video's bytes, and any other message as 48 bytes plus 4 for each holder that it
-  names. Lost messages count in full. Those within a machine, or to one that's down, count nothing.
+  names. A directory's acknowledgement names none. Lost messages count in full. Those within a machine,
+  or to one that's down, count nothing.
