@@ -23,7 +23,7 @@ pub type Outcome =
   | abandoned
 
 pub type Phase =
-  | asking(Votes, Record, Votes)  // with the newest record so far, and who answered with it
+  | asking(Votes, Record, Votes)  // with the newest record so far, and who answered with its tag
   | confirming(Votes, Record)
   | uploading(Upload)
   | advertising(Votes, Record)
@@ -117,16 +117,14 @@ pub fn Client.hear_directory(edit self, directory: Size, reply: DirectoryReply) 
   match reply {
     :current(record) => if edit @phase is :asking(votes, newest, backers) and votes.add(directory) {
       @timeouts = 0
-      if record.tag() > newest.tag() {
-        newest = record
-        backers = Votes(@layout)
-      }
-
+      if record.tag() > newest.tag() { backers = Votes(@layout) }
+      newest.merge(record)
       if record.tag() == newest.tag() { _ = backers.add(directory) }
       if votes.is_majority() { return @enter(@after_asking(newest, backers)) }
     }
-    :noted(tag) => if edit @phase is :confirming(votes, record) | :advertising(votes, record)
-        and tag == record.tag() {
+    // The tag isn't enough, as a late answer may be about a record with fewer holders.
+    :noted(noted) => if edit @phase is :confirming(votes, record) | :advertising(votes, record)
+        and noted == record {
       if votes.add(directory) { @timeouts = 0 }
       if votes.is_majority() {
         // A write leaves the cleanup until its own version is published.

@@ -1,6 +1,6 @@
 import random
 import ./protocol { DirectoryRequest, no_version }
-import ./samples { piece, record, version }
+import ./samples { held_by, piece, record, version }
 
 const layout = Layout { directories: 3, holders: 3, failures: 1 }
 
@@ -29,7 +29,7 @@ test "a write uploads, then advertises, and only then tells the holders" {
     == [:to_holder(0, :store(version(5), 1, piece(1)))]
   expect client.hear_holder(0, :stored(version(5), 2)).is_empty()
   expect client.hear_holder(1, :stored(version(5), 2)) == to_directories(:advertise(record(5)))
-  expect client.hear_majority(:noted(version(5).tag)) == notices(record(5))
+  expect client.hear_majority(:noted(record(5))) == notices(record(5))
   expect client.outcome() == :wrote(record(5))
 }
 
@@ -39,7 +39,7 @@ test "a write confirms a record that only a minority answered with, before it up
   expect client.hear_directory(0, :current(record(first))).is_empty()
   expect client.hear_directory(1, :current(record(second))) == to_directories(:advertise(record(4)))
   own = Version { tag: Tag { number: 5, writer: 1 }, piece_count: 2 }
-  expect client.hear_majority(:noted(version(4).tag))
+  expect client.hear_majority(:noted(record(4)))
     == [:to_holder(0, :store(own, 0, piece(0))), :to_holder(1, :store(own, 0, piece(0)))]
 }
 
@@ -47,7 +47,7 @@ test "a read confirms the newest record before it fetches" {
   var client = Client(0, layout, :read(none))
   expect client.hear_directory(2, :current(record(2))).is_empty()
   expect client.hear_directory(0, :current(record(1))) == to_directories(:advertise(record(2)))
-  expect client.hear_majority(:noted(version(2).tag))
+  expect client.hear_majority(:noted(record(2)))
     == notices(record(2)) + [:to_holder(0, :fetch(version(2), 0))]
   expect client.hear_holder(0, :piece(version(2), 0, piece(0)))
     == [:to_holder(0, :fetch(version(2), 1))]
@@ -55,17 +55,27 @@ test "a read confirms the newest record before it fetches" {
   expect client.outcome() == :read(version(2), [piece(0), piece(1)])
 }
 
+test "a read confirms the holders that any directory gave for the newest version" {
+  var client = Client(0, layout, :read(none))
+  both = held_by(1, [0, 1, 2, 3])
+  expect client.hear_directory(0, :current(held_by(1, [0, 1, 2]))).is_empty()
+  expect client.hear_directory(1, :current(held_by(1, [0, 1, 3])))
+    == to_directories(:advertise(both))
+  expect client.hear_majority(:noted(record(1))).is_empty()
+  expect client.hear_majority(:noted(both)).last() == :to_holder(0, :fetch(version(1), 0))
+}
+
 test "a read before any write finds nothing" {
   var client = Client(0, layout, :read(none))
   _ = client.hear_majority(:current(Record.blank()))
-  expect client.hear_majority(:noted(no_version.tag)).is_empty()
+  expect client.hear_majority(:noted(Record.blank())).is_empty()
   expect client.outcome() == :read(no_version, [])
 }
 
 test "a read whose version is discarded starts again on the newer one" {
   var client = Client(0, layout, :read(none))
   _ = client.hear_majority(:current(record(1)))
-  _ = client.hear_majority(:noted(version(1).tag))
+  _ = client.hear_majority(:noted(record(1)))
   _ = client.hear_holder(0, :piece(version(1), 0, piece(0)))
   expect client.hear_holder(1, :superseded(record(2))) == [:to_holder(1, :fetch(version(2), 0))]
   expect client.hear_holder(1, :superseded(record(2))).is_empty()
@@ -77,7 +87,7 @@ test "a read that starts again prefers its own machine's copy, and then the hold
   (nearby, asked) = each((Size(0), Size(0)), (2, 1))
   var client = Client(0, layout, :read(nearby))
   _ = client.hear_majority(:current(record(1)))
-  _ = client.hear_majority(:noted(version(1).tag))
+  _ = client.hear_majority(:noted(record(1)))
   expect client.hear_holder(1, :superseded(record(2))) == [:to_holder(asked, :fetch(version(2), 0))]
 }
 

@@ -13,8 +13,8 @@ pub fn Directory.answer(edit self, request: DirectoryRequest) -> DirectoryReply 
   match request {
     :ask => :current(@record)
     :advertise(record) => {
-      if record.tag() > @record.tag() { @record = record }
-      :noted(record.tag())
+      @record.merge(record)
+      :noted(record)
     }
   }
 }

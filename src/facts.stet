@@ -143,8 +143,8 @@ pub spec fn is_true(world: World, client: Size, message: Message) -> Bool {
       and was.record.version.tag <= record.version.tag
       and at < world.directories.size
       and record.version.tag <= world.directories[at].record.version.tag
-    :from_directory(at, :noted(tag)) =>
-      at < world.directories.size and tag <= world.directories[at].record.version.tag
+    :from_directory(at, :noted(record)) =>
+      at < world.directories.size and record.version.tag <= world.directories[at].record.version.tag
     :to_holder(_, :store(version, index, piece)) | :from_holder(_, :piece(version, index, piece)) =>
       is_genuine(world.starts, version, index, piece)
     :to_holder(_, :published(record)) | :from_holder(_, :superseded(record)) =>

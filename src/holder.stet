@@ -71,9 +71,9 @@ pub fn Holder.answer(edit self, request: HolderRequest) -> HolderReply? {
     :store(version, index, piece) => @store(version, index, piece)
     :fetch(version, index) => @fetch(version, index)
     :published(record) => {
-      if record.tag() > @published.tag() and @has_all_of(record.version) {
-        @published = record
-        @to_check = Set.of(@copies.keys())
+      if @has_all_of(record.version) {
+        if record.tag() > @published.tag() { @to_check = Set.of(@copies.keys()) }
+        @published.merge(record)
       }
 
       none

@@ -1,4 +1,4 @@
-import ./samples { piece, record, version }
+import ./samples { held_by, piece, record, version }
 
 fn holder_of(numbers: [Size]) -> Holder {
   var holder = Holder {}
@@ -84,4 +84,13 @@ test "a request that sets out and is lost between two cleanups spares nothing" {
   holder.put_on_the_line(version(1))
   holder.take_off_the_line(version(1))
   expect holder.clean_up() == [version(1)]
+}
+
+test "it sends readers on to every holder that it has heard of" {
+  var holder = holder_of([2])
+  for news in [record(2), held_by(2, [0, 1, 3]), record(2), held_by(1, [0, 4])] {
+    _ = holder.answer(:published(news))
+  }
+
+  expect holder.answer(:fetch(version(1), 0)) == :superseded(held_by(2, [0, 1, 3]))
 }

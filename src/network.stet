@@ -142,6 +142,7 @@ fn weigh(message: Message) -> (Cargo, Size) {
   match message {
     :to_holder(_, :store(_, _, piece)) => (:upload, piece.size)
     :from_holder(_, :piece(_, _, piece)) => (:download, piece.size)
+    // An acknowledgement only has to say which request it's for, so it needn't name the holders.
     :to_directory(_, :ask) | :from_directory(_, :noted(_)) => (:directory, header_bytes)
     :to_directory(_, :advertise(record)) | :from_directory(_, :current(record)) =>
       (:directory, record_bytes(record))

@@ -28,6 +28,16 @@ pub data Record { version: Version, holders: List<Size> }
 
 pub fn Record.tag(self) -> Tag { @version.tag }
 
+// The newer version wins. Two records of one version may each have holders that the other lacks, as
+// repairs can overlap, so it keeps those of both.
+pub fn Record.merge(edit self, other: Record) {
+  if other.tag() > @tag() {
+    self = other
+  } else if other.tag() == @tag() and other.holders != @holders {
+    for holder in other.holders { @holders.push_unique(holder) }
+  }
+}
+
 // What every node starts with. It's older than anything that a writer makes.
 pub const no_version = Version { tag: Tag { number: 0, writer: 0 }, piece_count: 0 }
 
@@ -42,7 +52,7 @@ pub type DirectoryRequest =
 
 pub type DirectoryReply =
   | current(Record)
-  | noted(Tag)  // My record is now at least this new.
+  | noted(Record)  // I've merged this one into mine.
 
 pub type HolderRequest =
   | store(Version, Size, Piece)  // Here's the piece at this index.

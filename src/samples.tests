@@ -6,6 +6,10 @@ pub fn version(number: Size) -> Version {
   Version { tag: Tag { number, writer: 0 }, piece_count: 2 }
 }
 
-pub fn record(number: Size) -> Record { Record { version: version(number), holders: [0, 1] } }
+pub fn record(number: Size) -> Record { held_by(number, [0, 1]) }
+
+pub fn held_by(number: Size, holders: List<Size>) -> Record {
+  Record { version: version(number), holders }
+}
 
 pub fn piece(fingerprint: u64) -> Piece { Piece { size: 10, fingerprint } }
