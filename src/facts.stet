@@ -136,7 +136,7 @@ pub spec fn start_is_sound(world: World, start: Start) -> Bool {
 // What a message to or from this client says is true.
 pub spec fn is_true(world: World, client: Size, message: Message) -> Bool {
   client < world.starts.size and match message {
-    :to_directory(_, :ask) | :to_holder(_, :fetch(_, _)) => true
+    :to_directory(_, :ask) | :to_holder(_, :fetch(_, _) | :check(_)) => true
     :to_directory(_, :advertise(record)) => is_stored(world, record)
     :from_directory(at, :current(record)) => is_stored(world, record)
       and world.starts[client].directories.get(at) is some(was)

@@ -70,6 +70,7 @@ pub fn Holder.answer(edit self, request: HolderRequest) -> HolderReply? {
   match request {
     :store(version, index, piece) => @store(version, index, piece)
     :fetch(version, index) => @fetch(version, index)
+    :check(version) => @check(version)
     :published(record) => {
       if @has_all_of(record.version) {
         if record.tag() > @published.tag() { @to_check = Set.of(@copies.keys()) }
@@ -96,6 +97,12 @@ fn Holder.fetch(edit self, version: Version, index: Size) -> HolderReply? {
   }
 
   if @is_superseded(version) { :superseded(@published) } else { none }
+}
+
+// A version that it only spares for a reader isn't worth repairing, so it names the newer one.
+fn Holder.check(self, version: Version) -> HolderReply {
+  if @is_superseded(version) { return :superseded(@published) }
+  :stored(version, @copies.get(version)?.size else 0)
 }
 
 // A piece of this version, or a request for one, has set out.

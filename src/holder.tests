@@ -94,3 +94,18 @@ test "it sends readers on to every holder that it has heard of" {
 
   expect holder.answer(:fetch(version(1), 0)) == :superseded(held_by(2, [0, 1, 3]))
 }
+
+test "it says how much it has of a version, unless a newer one is published" {
+  var holder = holder_of([1, 2])
+  _ = holder.answer(:store(version(3), 0, piece(0)))
+  for (number, count) in [(Size(1), Size(2)), (3, 1), (4, 0)] {
+    expect holder.answer(:check(version(number))) == :stored(version(number), count)
+  }
+
+  _ = holder.answer(:published(record(2)))
+  expect holder.answer(:check(version(1))) == :superseded(record(2))
+
+  // Being asked neither spares a version nor starts a copy.
+  expect holder.clean_up() == [version(1)]
+  expect holder.copies.keys() == [version(2), version(3)]
+}

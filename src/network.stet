@@ -146,7 +146,8 @@ fn weigh(message: Message) -> (Cargo, Size) {
     :to_directory(_, :ask) | :from_directory(_, :noted(_)) => (:directory, header_bytes)
     :to_directory(_, :advertise(record)) | :from_directory(_, :current(record)) =>
       (:directory, record_bytes(record))
-    :to_holder(_, :fetch(_, _)) | :from_holder(_, :stored(_, _)) => (:holder, header_bytes)
+    :to_holder(_, :fetch(_, _) | :check(_)) | :from_holder(_, :stored(_, _)) =>
+      (:holder, header_bytes)
     :to_holder(_, :published(record)) | :from_holder(_, :superseded(record)) =>
       (:holder, record_bytes(record))
   }

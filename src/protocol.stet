@@ -57,6 +57,7 @@ pub type DirectoryReply =
 pub type HolderRequest =
   | store(Version, Size, Piece)  // Here's the piece at this index.
   | fetch(Version, Size)         // Send me the piece at this index.
+  | check(Version)               // How many pieces do you have?
   | published(Record)            // A majority of directories have noted this record.
 
 pub type HolderReply =

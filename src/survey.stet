@@ -1,0 +1,62 @@
+// Asks every holder how much it has of one version, so that a repair knows what's left to do.
+import ./protocol { Layout, Message, Record, Version }
+
+// These are counted in all, and not in a row. The job's patience has no say.
+const max_timeouts = 10
+
+pub type Survey {
+  pub readonly record: Record,
+  // How many pieces each holder has said that it has, if it has answered.
+  pub readonly stored: List<Size?>,
+  timeouts: Size = 0,
+}
+
+pub fn Survey.new(layout: Layout, record: Record) -> Survey {
+  Survey { record, stored: List<Size?>.filled(layout.holders, none) }
+}
+
+// A repeated request can be answered twice, and in either order, so it keeps the higher count.
+pub fn Survey.note_stored(edit self, holder: Size, version: Version, count: Size) {
+  if version != @record.version { return }
+  if @stored[holder] is some(before) and before >= count { return }
+  @stored[holder] = count
+}
+
+pub fn Survey.note_timeout(edit self) { @timeouts += 1 }
+
+pub fn Survey.is_over(self) -> Bool {
+  @timeouts >= max_timeouts or @stored.all(count => count is not none)
+}
+
+// The request for each holder that hasn't answered yet.
+pub fn Survey.requests(self) -> List<Message> {
+  var messages = List<Message>()
+  for holder, count in @stored {
+    if count is none { messages.push(:to_holder(holder, :check(@record.version))) }
+  }
+
+  messages
+}
+
+pub fn Survey.has_answered(self, holder: Size) -> Bool { @stored[holder] is not none }
+
+pub fn Survey.answer_count(self) -> Int { @stored.count(count => count is not none) }
+
+pub fn Survey.is_whole(self, holder: Size) -> Bool {
+  @stored[holder] == @record.version.piece_count
+}
+
+// The record's holders that answered with a whole copy.
+pub fn Survey.whole_on_record(self) -> List<Size> {
+  @record.holders.filter(holder => @is_whole(holder))
+}
+
+// Those, and then any others that did. A repair that was cut off may have left some.
+pub fn Survey.whole_copies(self) -> List<Size> {
+  var found = @whole_on_record()
+  for holder in 0..@stored.size {
+    if @is_whole(holder) { found.push_unique(holder) }
+  }
+
+  found
+}
