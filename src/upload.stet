@@ -1,5 +1,6 @@
 // Copies one version to just enough holders, with one piece on its way to each at a time.
 import ./protocol { Layout, Message, Piece, Record, Version }
+import ./survey { Survey }
 
 // A spare has to be sent the video from the start, so a few lost messages mustn't cause a switch.
 const timeouts_before_switch = 10
@@ -44,6 +45,25 @@ pub fn Upload.new(layout: Layout, version: Version, preferred: [Size]) -> Upload
   Upload {
     version,
     stored: List.filled(layout.holders, Size(0)),
+    targets: holders.map(holder => Target { holder }),
+    spares,
+  }
+}
+
+// Makes the copies that a survey found to be missing. The holders that answered are tried first,
+// each from the pieces that it has.
+pub fn Upload.resume(layout: Layout, survey: Survey) -> Upload {
+  claim result.silent.is_empty()
+
+  complete = survey.whole_copies()
+  var holders = List.filled_by(layout.holders, holder => Size(holder))
+  holders.retain(holder => not survey.is_whole(holder))
+  holders.sort_by(holder => not survey.has_answered(holder))
+  spares = holders.split_off(layout.copies() - complete.size)
+  Upload {
+    version: survey.record.version,
+    stored: survey.stored.map(count => count else 0),
+    complete,
     targets: holders.map(holder => Target { holder }),
     spares,
   }

@@ -1,4 +1,4 @@
-import ./samples { piece, version }
+import ./samples { piece, record, version }
 
 const layout = Layout { directories: 3, holders: 4, failures: 1 }
 const video = [piece(0), piece(1)]
@@ -31,4 +31,21 @@ test "a silent holder is replaced, and carries on where it was when its turn com
       upload.note_timeout()
     }
   }
+}
+
+test "after a survey, it carries on with those that answered, and only then tries the silent" {
+  var survey = Survey(layout, record(1))
+  survey.note_stored(3, version(1), 1)
+  survey.note_stored(2, version(1), 0)
+  survey.note_stored(1, version(1), 2)
+  var upload = Upload.resume(layout, survey)
+  for expected in [store(2, 0), store(3, 1), store(0, 0)] {
+    for _ in 0..timeouts_before_switch {
+      expect upload.requests(video) == [expected] and upload.record(layout) is none
+      upload.note_timeout()
+    }
+  }
+
+  expect upload.note_stored(3, 2)
+  expect upload.record(layout) == Record { version: version(1), holders: [1, 3] }
 }
