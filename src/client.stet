@@ -1,12 +1,16 @@
-// A client carries out one write or one read. Each method returns the messages to send.
+// A client carries out one write, read or repair. Each method returns the messages to send.
 //
 // Each asks the directories for the newest record, and confirms it with a majority, since its
 // writer may have told only a minority. A read then downloads it. A write uploads a version with
 // the next number, and advertises that. Both tell their version's holders once a majority has noted
 // it, which lets them clean up.
+//
+// A repair begins as a read does, and then checks who has the version. If too few have, it fetches
+// it, copies it to others, and extends its record with those. It never makes a tag.
 import ./download { Download }
 import ./facts { World }
 import ./protocol { DirectoryReply, HolderReply, Layout, Message, Piece, Record, Tag, Version }
+import ./survey { Survey }
 import ./upload { Upload }
 import ./votes { Votes }
 
@@ -14,12 +18,23 @@ pub type Video = List<Piece> where it.size > 0
 
 pub type Job =
   | write(Video)
-  | read(Size?)  // from this holder, if it has the version
+  | read(Size?)    // from this holder, if it has the version
+  | repair(Size?)  // likewise
+
+// How a repair ends.
+pub type Verdict =
+  | nothing_written
+  | safe(List<Size>)  // on these holders
+  | repaired(List<Size>)
+  | no_whole_copy
+  | too_few_holders
+  | replaced(Tag)  // by this newer version
 
 pub type Outcome =
   | wrote(Record)
   | overtaken(Version, Tag)  // A newer version was published first, so this one isn't needed.
   | read(Version, List<Piece>)
+  | checked(Version, Verdict)
   | abandoned
 
 pub type Phase =
@@ -28,6 +43,11 @@ pub type Phase =
   | uploading(Upload)
   | advertising(Votes, Record)
   | downloading(Download)
+  // Only a repair has these four.
+  | checking(Survey)
+  | fetching(Download, Survey)
+  | copying(Upload, Record, List<Piece>)  // with the record that it confirmed, and the video
+  | extending(Votes, Record, List<Size>)  // with the whole copies that it found or made
   | ended(Outcome)
 
 // None of this is on disk, so a crash abandons the job.
@@ -58,8 +78,11 @@ pub fn Client.requests(self) -> List<Message> {
   match @phase {
     :asking(votes, _, _) => votes.requests(:ask)
     :uploading(upload) => upload.requests(video_of(@job))
-    :confirming(votes, record) | :advertising(votes, record) => votes.requests(:advertise(record))
-    :downloading(download) => [download.request()]
+    :copying(upload, _, video) => upload.requests(video)
+    :confirming(votes, record) | :advertising(votes, record) | :extending(votes, record, _) =>
+      votes.requests(:advertise(record))
+    :checking(survey) => survey.requests()
+    :downloading(download) | :fetching(download, _) => [download.request()]
     :ended(_) => []
   }
 }
@@ -95,7 +118,7 @@ spec fn asks_for_next_piece(phase: Phase, messages: [Message]) -> Bool {
 pub fn video_of(job: Job) -> [Piece] {
   match job {
     :write(video) => video[..]
-    :read(_) => []
+    :read(_) | :repair(_) => []
   }
 }
 
@@ -123,7 +146,9 @@ pub fn Client.hear_directory(edit self, directory: Size, reply: DirectoryReply) 
       if votes.is_majority() { return @enter(@after_asking(newest, backers)) }
     }
     // The tag isn't enough, as a late answer may be about a record with fewer holders.
-    :noted(noted) => if edit @phase is :confirming(votes, record) | :advertising(votes, record)
+    :noted(noted) => if edit @phase is :confirming(votes, record)
+          | :advertising(votes, record)
+          | :extending(votes, record, _)
         and noted == record {
       if votes.add(directory) { @timeouts = 0 }
       if votes.is_majority() {
@@ -153,6 +178,7 @@ pub fn Client.hear_holder(edit self, holder: Size, reply: HolderReply) -> List<M
     awaits_same_piece(old @phase, @phase, at) or sends_next_piece(@phase, at, result)
   }
 
+  if @job is :repair(_) { return @hear_holder_in_repair(holder, reply) }
   match reply {
     :stored(version, count) => if edit @phase is :uploading(upload) {
       if version != upload.version or not upload.note_stored(holder, count) { return [] }
@@ -182,6 +208,35 @@ pub fn Client.hear_holder(edit self, holder: Size, reply: HolderReply) -> List<M
   []
 }
 
+fn Client.hear_holder_in_repair(edit self, holder: Size, reply: HolderReply) -> List<Message> {
+  match reply {
+    :stored(version, count) => if edit @phase is :checking(survey) {
+      survey.note_stored(holder, version, count)
+      if survey.is_over() { return @enter(@after_checking(survey)) }
+    } else if edit @phase is :copying(upload, record, video) {
+      if version != upload.version or not upload.note_stored(holder, count) { return [] }
+      @timeouts = 0
+      if upload.record(@layout) is some(whole) { return @enter(extend(@layout, record, whole)) }
+      return upload.requests(video, only: holder)
+    }
+    :piece(version, index, piece) => if edit @phase is :fetching(download, survey) {
+      if not download.note_piece(version, index, piece) { return [] }
+      @timeouts = 0
+      if not download.is_complete() { return [download.request()] }
+      return @enter(:copying(Upload.resume(@layout, survey), survey.record, download.pieces))
+    }
+    :superseded(newer) => if @phase is :checking(Survey { record, .. })
+          | :fetching(_, Survey { record, .. })
+          | :copying(_, record, _)
+          | :extending(_, record, _)
+        and newer.tag() > record.tag() {
+      return @enter(:ended(:checked(record.version, :replaced(newer.tag()))))
+    }
+  }
+
+  []
+}
+
 // Nothing has been heard for a while, so it asks again. It's safe to call this at any time.
 pub fn Client.time_out(edit self) -> List<Message> {
   claim @id == old @id
@@ -195,8 +250,13 @@ pub fn Client.time_out(edit self) -> List<Message> {
   claim every at: Size { sends_next_piece(@phase, at, result) }
 
   @timeouts += 1
-  if edit @phase is :uploading(upload) { upload.note_timeout() }
-  if edit @phase is :downloading(download) { download.note_timeout() }
+  if edit @phase is :uploading(upload) | :copying(upload, _, _) { upload.note_timeout() }
+  if edit @phase is :downloading(download) | :fetching(download, _) { download.note_timeout() }
+  if edit @phase is :checking(survey) {
+    survey.note_timeout()
+    if survey.is_over() { return @enter(@after_checking(survey)) }
+  }
+
   @requests()
 }
 
@@ -204,9 +264,11 @@ pub fn Client.time_out(edit self) -> List<Message> {
 // the one that it needs.
 pub fn Client.may_give_up(self) -> Bool {
   match @phase {
-    :uploading(upload) => upload.has_asked_every_holder()
-    :downloading(download) => download.has_asked_every_holder()
-    :asking(_, _, _) | :confirming(_, _) | :advertising(_, _) | :ended(_) => true
+    :uploading(upload) | :copying(upload, _, _) => upload.has_asked_every_holder()
+    :downloading(download) | :fetching(download, _) => download.has_asked_every_holder()
+    :checking(_) => false  // A survey ends by itself.
+    :asking(_, _, _) | :confirming(_, _) | :advertising(_, _) | :extending(_, _, _) | :ended(_) =>
+      true
   }
 }
 
@@ -215,9 +277,13 @@ pub fn Client.abandon(edit self) {
   if @phase is not :ended(_) { @phase = :ended(:abandoned) }
 }
 
-// The holder on the reader's own machine, if it's one of the record's.
+// The holder on the job's own machine, if it's one of the record's.
 fn Client.own_holder_in(self, record: Record) -> Size? {
-  if @job is :read(some(nearby)) and record.holders.has(nearby) { nearby } else { none }
+  if @job is :read(some(nearby)) | :repair(some(nearby)) and record.holders.has(nearby) {
+    nearby
+  } else {
+    none
+  }
 }
 
 fn Client.enter(edit self, take phase: Phase) -> List<Message> {
@@ -244,7 +310,9 @@ fn Client.after_asking(self, newest: Record, backers: Votes) -> Phase {
 }
 
 fn Client.after_noted(self, record: Record) -> Phase {
-  proved require @phase is :confirming(votes, noted) | :advertising(votes, noted)
+  proved require @phase is :confirming(votes, noted)
+      | :advertising(votes, noted)
+      | :extending(votes, noted, _)
     and noted == record
     and votes.is_majority()
   claim every world: World {
@@ -253,7 +321,11 @@ fn Client.after_noted(self, record: Record) -> Phase {
     }
   }
 
-  if @phase is :confirming(_, _) { @after_confirming(record) } else { :ended(:wrote(record)) }
+  match @phase {
+    :confirming(_, _) => @after_confirming(record)
+    :extending(_, _, whole) => :ended(:checked(record.version, :repaired(whole)))
+    else => :ended(:wrote(record))
+  }
 }
 
 fn Client.after_confirming(self, record: Record) -> Phase {
@@ -276,5 +348,29 @@ fn Client.after_confirming(self, record: Record) -> Phase {
     }
     :read(_) if record.version.piece_count == 0 => :ended(:read(record.version, []))
     :read(nearby) => :downloading(Download(record, nearby))
+    :repair(_) if record.version.piece_count == 0 =>
+      :ended(:checked(record.version, :nothing_written))
+    :repair(_) => :checking(Survey(@layout, record))
   }
+}
+
+fn Client.after_checking(self, survey: Survey) -> Phase {
+  version = survey.record.version
+  on_record = survey.whole_on_record()
+  if on_record.size > @layout.failures { return :ended(:checked(version, :safe(on_record))) }
+
+  whole = Record { version, holders: survey.whole_copies() }
+  if whole.holders.is_empty() { return :ended(:checked(version, :no_whole_copy)) }
+  if survey.answer_count() <= @layout.failures {
+    return :ended(:checked(version, :too_few_holders))
+  }
+
+  if whole.holders.size > @layout.failures { return extend(@layout, survey.record, whole) }
+  :fetching(Download(whole, @own_holder_in(whole)), survey)
+}
+
+// The record keeps its silent holders, which may only be switched off.
+fn extend(layout: Layout, take record: Record, whole: Record) -> Phase {
+  record.merge(whole)
+  :extending(Votes(layout), record, whole.holders)
 }

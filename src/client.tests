@@ -135,3 +135,72 @@ test "an upload may be given up just when each holder lacking it was sent the pi
     }
   }
 }
+
+fn checks(holders: [Size]) -> List<Message> {
+  holders.map(holder => Message.to_holder(holder, :check(version(1))))
+}
+
+// A repair of version 1, which is on record with holders 0 and 1. It has heard these counts from
+// the holders, and waited for the silent ones.
+fn repair_that_hears(counts: [Size?], nearby: Size? = none) -> Client {
+  var client = Client(1, Layout { ..layout, holders: counts.size }, :repair(nearby))
+  expect client.hear_majority(:current(record(1))) == to_directories(:advertise(record(1)))
+  expect client.hear_majority(:noted(record(1)))
+    == notices(record(1)) + checks(List.filled_by(counts.size, holder => Size(holder)))
+  for holder, count in counts {
+    if count is some(pieces) { _ = client.hear_holder(holder, :stored(version(1), pieces)) }
+  }
+
+  while client.phase is :checking(_) {
+    expect not client.may_give_up()
+    _ = client.time_out()
+  }
+
+  client
+}
+
+test "a repair ends after its survey if it needn't do more, or can't" {
+  expect repair_that_hears([2, 2, 2]).outcome() == :checked(version(1), :safe([0, 1]))
+  expect repair_that_hears([none, none, 1]).outcome() == :checked(version(1), :no_whole_copy)
+  expect repair_that_hears([none, none, none]).outcome() == :checked(version(1), :no_whole_copy)
+  expect repair_that_hears([none, none, 2]).outcome() == :checked(version(1), :too_few_holders)
+}
+
+test "a repair fetches, copies, extends the record, and only then tells the holders" {
+  var client = repair_that_hears([none, 2, 1])
+  extended = held_by(1, [0, 1, 2])
+  expect client.requests() == [:to_holder(1, :fetch(version(1), 0))]
+  _ = client.hear_holder(1, :piece(version(1), 0, piece(0)))
+  expect client.hear_holder(1, :piece(version(1), 1, piece(1)))
+    == [:to_holder(2, :store(version(1), 1, piece(1)))]
+  expect client.hear_holder(2, :stored(version(1), 2)) == to_directories(:advertise(extended))
+
+  // These are late answers to the record that it confirmed.
+  expect client.hear_majority(:noted(record(1))).is_empty()
+  expect client.hear_majority(:noted(extended))
+    == notices(extended) + [:to_holder(2, :published(extended))]
+  expect client.outcome() == :checked(version(1), :repaired([1, 2]))
+}
+
+test "a repair that finds enough copies off the record just adds them all" {
+  expect repair_that_hears([none, 2, 0, 2, 2]).requests()
+    == to_directories(:advertise(held_by(1, [0, 1, 3, 4])))
+}
+
+test "a repair fetches from a copy that isn't on the record" {
+  expect repair_that_hears([none, none, 0, 2], nearby: each(2, 3)).requests()
+    == [:to_holder(3, :fetch(version(1), 0))]
+}
+
+test "news of a newer version ends a repair at any step" {
+  var client = repair_that_hears([none, 2, 0])
+  replies: List<(Size, HolderReply)> = [
+    (1, :piece(version(1), 0, piece(0))),
+    (1, :piece(version(1), 1, piece(1))),
+    (2, :stored(version(1), 2)),
+  ]
+
+  for (holder, reply) in replies[..each(0, 2, 3)] { _ = client.hear_holder(holder, reply) }
+  expect client.hear_holder(0, :superseded(record(2))).is_empty()
+  expect client.outcome() == :checked(version(1), :replaced(version(2).tag))
+}

@@ -218,6 +218,11 @@ pub spec fn phase_is_sound(world: World, client: Size, phase: Phase) -> Bool {
       and version.tag < newer
       and is_published(world.directories, newer)
     :ended(:abandoned) => true
+    :checking(_)
+      | :fetching(_, _)
+      | :copying(_, _, _)
+      | :extending(_, _, _)
+      | :ended(:checked(_, _)) => start.job is :repair(_)
   }
 }
 
@@ -297,7 +302,7 @@ pub proof fn client_stays_sound(was: World, now: World, client: Client) {
       | :confirming(_, record)
       | :advertising(_, record)
       | :ended(:wrote(record)) => stays_stored(was, now, record)
-    :uploading(_) => {}
+    :uploading(_) | :checking(_) | :fetching(_, _) | :copying(_, _, _) | :extending(_, _, _) => {}
     :downloading(download) => stays_stored(was, now, download.record)
     :ended(_) => if result_of(client) is some(tag) {
       stays_published(was.directories, now.directories, tag)

@@ -1,7 +1,7 @@
 // The words that all nodes share: versions, the records that describe them, and messages.
 //
-// There are three kinds of node. Directories and holders only answer. A client, which is one read
-// or one write, does all the asking. Each kind is numbered from 0.
+// There are three kinds of node. Directories and holders only answer. A client, which is one read,
+// write or repair, does all the asking. Each kind is numbered from 0.
 
 // How many nodes there are, and how many holders may fail without losing the video.
 pub data Layout { directories: Size, holders: Size, failures: Size }

@@ -2,7 +2,7 @@
 import printf
 import time
 import unicode { Align }
-import ./client { Phase, video_of }
+import ./client { Phase, Verdict, video_of }
 import ./network { Cargo }
 import ./protocol { Piece, Tag, Version, no_version }
 import ./scenario { Crash }
@@ -66,24 +66,40 @@ fn describe_start(run: Simulation, client: Size) -> Text {
 
 fn describe_finish(run: Simulation, client: Size) -> Text {
   match run.cluster.clients[client].outcome() {
-    some(:wrote(record)) => {
-      holders = record.holders.sorted().map(holder => name(run, run.scenario.holders[holder]))
-      "has published {label(run, record.tag())}, held by {holders.join(", ")}"
-    }
+    some(:wrote(record)) =>
+      "has published {label(run, record.tag())}, {held_by(run, record.holders)}"
     some(:overtaken(version, newer)) =>
       "stops uploading {label(run, version.tag)}, as {label(run, newer)} has replaced it"
     some(:read(version, _)) => "has read {label(run, version.tag)}"
+    some(:checked(version, verdict)) => describe_verdict(run, label(run, version.tag), verdict)
     some(:abandoned) | none => panic("a client that finished has a result")
   }
+}
+
+fn describe_verdict(run: Simulation, version: Str, verdict: Verdict) -> Text {
+  match verdict {
+    :nothing_written => "has nothing to repair"
+    :safe(holders) => "finds {version} safe, {held_by(run, holders)}"
+    :repaired(holders) => "has repaired {version}, {held_by(run, holders)}"
+    :no_whole_copy => "can't repair {version}, as no whole copy answers"
+    :too_few_holders => "can't repair {version}, as too few holders answer"
+    :replaced(newer) => "stops repairing {version}, as {label(run, newer)} has replaced it"
+  }
+}
+
+fn held_by(run: Simulation, holders: [Size]) -> Text {
+  "held by " + holders.sorted().map(holder => name(run, run.scenario.holders[holder])).join(", ")
 }
 
 fn doing(run: Simulation, phase: Phase) -> Text {
   match phase {
     :asking(_, _, _) => "asking the directories"
     :confirming(_, record) => "confirming {label(run, record.tag())}"
-    :uploading(upload) => "uploading {label(run, upload.version.tag)}"
-    :advertising(_, record) => "advertising {label(run, record.tag())}"
-    :downloading(download) => "downloading {label(run, download.record.tag())}"
+    :uploading(upload) | :copying(upload, _, _) => "uploading {label(run, upload.version.tag)}"
+    :advertising(_, record) | :extending(_, record, _) => "advertising {label(run, record.tag())}"
+    :checking(survey) => "checking {label(run, survey.record.tag())}"
+    :downloading(download) | :fetching(download, _) =>
+      "downloading {label(run, download.record.tag())}"
     :ended(_) => panic("a client that has ended can't be stopped")
   }
 }
