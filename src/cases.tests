@@ -330,3 +330,268 @@ test "a restart comes before another machine's step, and ends a crash for 0s at 
 
     """
 }
+
+test "a repair lets a video outlive a second holder, and only one runs on a machine at a time" {
+  printed = play("""
+    survive 1
+    latency 0s
+    machine ann 1MB/s directory
+    machine attic 1MB/s holder
+    machine garage 1MB/s holder
+    machine cousin 1MB/s holder
+    at 0h ann writes picnic 5MB
+    at 1h attic crashes
+    at 2h ann repairs
+    at 2h1m ann repairs
+    at 3h garage crashes
+    at 4h ann reads
+    """)
+
+  expect printed == """
+    Directories: 1 of 1 must agree. Holders: each version goes to 2 of 3.
+
+    What happened
+         time  machine  event
+      0:00:00  ann      starts to write picnic, 5.0 MB
+      0:00:10  ann      has published picnic (v1.0), held by attic, garage
+      1:00:00  attic    crashes for good
+      2:00:00  ann      starts to repair
+      2:01:00  ann      is still repairing
+      2:01:50  ann      has repaired picnic (v1.0), held by garage, cousin
+      3:00:00  garage   crashes for good
+      4:00:00  ann      starts to read
+      4:01:05  ann      has read picnic (v1.0)
+
+    Versions read
+        began    ended  reader  version         moved
+      4:00:00  4:01:05  ann     picnic (v1.0)  5.0 MB
+
+    Bytes moved
+      kind                         sent  of which lost
+      video uploaded         15,000,000              0
+      video downloaded       10,000,000              0
+      directory messages              0              0
+      other holder messages       1,740              0
+      total                  25,001,740              0
+
+    Machines at the end
+      machine  state     sent  received  advertises     holds
+      ann      up     15.0 MB   10.0 MB  picnic (v1.0)  -
+      attic    down     240 B    5.0 MB  -              picnic (v1.0)
+      garage   down    5.0 MB    5.0 MB  -              picnic (v1.0)
+      cousin   up      5.0 MB    5.0 MB  -              picnic (v1.0)
+
+    """
+}
+
+test "a repair fails if too few holders answer, or no whole copy does" {
+  printed = play("""
+    survive 1
+    latency 0s
+    machine ann 1MB/s directory
+    machine attic 1MB/s holder
+    machine garage 1MB/s holder
+    machine cousin 1MB/s holder
+    patience 20s
+    at 0h ann writes picnic 5MB
+    at 1h attic crashes
+    at 1h cousin crashes for 2h
+    at 2h ann repairs
+    at 4h garage crashes
+    at 5h ann repairs
+    """)
+
+  expect printed == """
+    Directories: 1 of 1 must agree. Holders: each version goes to 2 of 3.
+
+    What happened
+         time  machine  event
+      0:00:00  ann      starts to write picnic, 5.0 MB
+      0:00:10  ann      has published picnic (v1.0), held by attic, garage
+      1:00:00  attic    crashes for good
+      1:00:00  cousin   crashes for 2h
+      2:00:00  ann      starts to repair
+      2:01:40  ann      can't repair picnic (v1.0), as too few holders answer
+      3:00:00  cousin   restarts
+      4:00:00  garage   crashes for good
+      5:00:00  ann      starts to repair
+      5:01:40  ann      can't repair picnic (v1.0), as no whole copy answers
+
+    Versions read
+      none
+
+    Bytes moved
+      kind                         sent  of which lost
+      video uploaded         10,000,000              0
+      video downloaded                0              0
+      directory messages              0              0
+      other holder messages         840              0
+      total                  10,000,840              0
+
+    Machines at the end
+      machine  state     sent  received  advertises     holds
+      ann      up     10.0 MB     576 B  picnic (v1.0)  -
+      attic    down     240 B    5.0 MB  -              picnic (v1.0)
+      garage   down     288 B    5.0 MB  -              picnic (v1.0)
+      cousin   up        48 B      48 B  -              nothing
+
+    """
+}
+
+test "a repaired record keeps a holder that was only switched off" {
+  printed = play("""
+    survive 1
+    latency 0s
+    machine ann 1MB/s directory
+    machine attic 1MB/s holder
+    machine garage 1MB/s holder
+    machine cousin 1MB/s holder
+    at 0h ann writes picnic 5MB
+    at 1h attic crashes for 3h
+    at 2h cousin repairs
+    at 3h garage crashes
+    at 3h cousin crashes
+    at 5h ann reads
+    """)
+
+  expect printed == """
+    Directories: 1 of 1 must agree. Holders: each version goes to 2 of 3.
+
+    What happened
+         time  machine  event
+      0:00:00  ann      starts to write picnic, 5.0 MB
+      0:00:10  ann      has published picnic (v1.0), held by attic, garage
+      1:00:00  attic    crashes for 3h
+      2:00:00  cousin   starts to repair
+      2:01:45  cousin   has repaired picnic (v1.0), held by garage, cousin
+      3:00:00  garage   crashes for good
+      3:00:00  cousin   crashes for good
+      4:00:00  attic    restarts
+      5:00:00  ann      starts to read
+      5:00:05  ann      has read picnic (v1.0)
+
+    Versions read
+        began    ended  reader  version         moved
+      5:00:00  5:00:05  ann     picnic (v1.0)  5.0 MB
+
+    Bytes moved
+      kind                         sent  of which lost
+      video uploaded         10,000,000              0
+      video downloaded       10,000,000              0
+      directory messages            316              0
+      other holder messages       1,344              0
+      total                  20,001,660              0
+
+    Machines at the end
+      machine  state     sent  received  advertises     holds
+      ann      up     10.0 MB    5.0 MB  picnic (v1.0)  -
+      attic    up      5.0 MB    5.0 MB  -              picnic (v1.0)
+      garage   down    5.0 MB    5.0 MB  -              picnic (v1.0)
+      cousin   down     568 B    5.0 MB  -              picnic (v1.0)
+
+    """
+}
+
+test "a repair puts a whole copy that an interrupted one left on the record" {
+  printed = play("""
+    survive 1
+    latency 0s
+    machine ann 1MB/s directory
+    machine attic 1MB/s holder
+    machine garage 1MB/s holder
+    machine cousin 1MB/s holder
+    at 0h ann writes picnic 1MB
+    at 1h attic crashes
+    at 2h ann crashes during upload for 10m
+    at 2h ann repairs
+    at 3h ann repairs
+    """)
+
+  expect printed == """
+    Directories: 1 of 1 must agree. Holders: each version goes to 2 of 3.
+
+    What happened
+         time  machine  event
+      0:00:00  ann      starts to write picnic, 1.0 MB
+      0:00:02  ann      has published picnic (v1.0), held by attic, garage
+      1:00:00  attic    crashes for good
+      2:00:00  ann      starts to repair
+      2:01:42  ann      crashes during upload for 10m
+      2:01:42  ann      is interrupted while uploading picnic (v1.0)
+      2:11:42  ann      restarts
+      3:00:00  ann      starts to repair
+      3:01:40  ann      has repaired picnic (v1.0), held by garage, cousin
+
+    Versions read
+      none
+
+    Bytes moved
+      kind                        sent  of which lost
+      video uploaded         3,000,000              0
+      video downloaded       1,000,000              0
+      directory messages             0              0
+      other holder messages        920             48
+      total                  4,000,920             48
+
+    Machines at the end
+      machine  state    sent  received  advertises     holds
+      ann      up     3.0 MB    1.0 MB  picnic (v1.0)  -
+      attic    down     48 B    1.0 MB  -              picnic (v1.0)
+      garage   up     1.0 MB    1.0 MB  -              picnic (v1.0)
+      cousin   up      144 B    1.0 MB  -              picnic (v1.0)
+
+    """
+}
+
+test "a repair stops when an edit replaces its version" {
+  printed = play("""
+    survive 1
+    latency 0s
+    machine ann 1MB/s directory
+    machine attic 1MB/s holder
+    machine garage 1MB/s holder
+    machine cousin 1MB/s holder
+    at 0h ann writes picnic 5MB
+    at 1h attic crashes
+    at 1h59m ann writes final 1MB
+    at 2h ann repairs
+    at 4h ann reads
+    """)
+
+  expect printed == """
+    Directories: 1 of 1 must agree. Holders: each version goes to 2 of 3.
+
+    What happened
+         time  machine  event
+      0:00:00  ann      starts to write picnic, 5.0 MB
+      0:00:10  ann      has published picnic (v1.0), held by attic, garage
+      1:00:00  attic    crashes for good
+      1:59:00  ann      starts to write final, 1.0 MB
+      2:00:00  ann      starts to repair
+      2:00:42  ann      has published final (v2.1), held by garage, cousin
+      2:01:46  ann      stops repairing picnic (v1.0), as final (v2.1) has replaced it
+      2:10:42  garage   discards picnic (v1.0)
+      4:00:00  ann      starts to read
+      4:00:01  ann      has read final (v2.1)
+
+    Versions read
+        began    ended  reader  version        moved
+      4:00:00  4:00:01  ann     final (v2.1)  1.0 MB
+
+    Bytes moved
+      kind                         sent  of which lost
+      video uploaded         13,000,000              0
+      video downloaded        6,000,000              0
+      directory messages              0              0
+      other holder messages       1,504              0
+      total                  19,001,504              0
+
+    Machines at the end
+      machine  state     sent  received  advertises    holds
+      ann      up     13.0 MB    6.0 MB  final (v2.1)  -
+      attic    down     240 B    5.0 MB  -             picnic (v1.0)
+      garage   up      6.0 MB    6.0 MB  -             final (v2.1)
+      cousin   up       152 B    2.0 MB  -             final (v2.1)
+
+    """
+}

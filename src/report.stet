@@ -53,6 +53,8 @@ fn describe(run: Simulation, event: Event) -> (Size, Text) {
       (run.errands[client].machine, "is interrupted while {doing(run, phase)}")
     :could_not_start(machine, some(title)) => (machine, "is down, and can't write {title}")
     :could_not_start(machine, none) => (machine, "is down, and can't read")
+    :could_not_repair(machine) => (machine, "is down, and can't repair")
+    :still_repairing(machine) => (machine, "is still repairing")
     :crashed(machine, crash) => (machine, describe_crash(crash))
     :restarted(machine) => (machine, "restarts")
     :discarded(machine, version) => (machine, "discards {label(run, version.tag)}")
@@ -60,6 +62,7 @@ fn describe(run: Simulation, event: Event) -> (Size, Text) {
 }
 
 fn describe_start(run: Simulation, client: Size) -> Text {
+  if run.cluster.clients[client].job is :repair(_) { return "starts to repair" }
   title = run.errands[client].title else return "starts to read"
   "starts to write {title}, {size(bytes_in(video_of(run.cluster.clients[client].job)))}"
 }
@@ -113,7 +116,7 @@ fn describe_crash(crash: Crash) -> Text {
 fn reads(run: Simulation) -> List<Row> {
   var rows: List<Row> = [["began", "ended", "reader", "version", "moved"]]
   for client, errand in run.errands {
-    if run.cluster.clients[client].job is :write(_) { continue }
+    if run.cluster.clients[client].job is not :read(_) { continue }
     rows.push([
       clock(errand.started),
       clock(errand.ended else panic("every client ends before the run does")),

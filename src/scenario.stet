@@ -22,7 +22,7 @@ pub type Stage = upload | advertising | download | cleanup
 // With no stage it strikes at once, and with no downtime the machine never comes back.
 pub data Crash { stage: Stage? = none, downtime: Duration? = none }
 
-pub type Action = write(Text, VideoSize) | read | crash(Crash)
+pub type Action = write(Text, VideoSize) | read | repair | crash(Crash)
 
 pub data Step { time: Duration, machine: Size, action: Action }
 
@@ -112,6 +112,7 @@ fn Scenario.add_machine(edit self, name: Str, speed: Str, roles: [Str]) {
 fn parse_action(words: [Str]) -> Action {
   match words {
     ["reads"] => :read
+    ["repairs"] => :repair
     ["writes", title, size] =>
       :write(title, parse_size(size) else fail expected("a size from 1B to 1TB", size))
     ["crashes"] => :crash(Crash {})
@@ -120,7 +121,7 @@ fn parse_action(words: [Str]) -> Action {
     ["crashes", "during", stage, "for", downtime] =>
       :crash(Crash { stage: parse_stage(stage), downtime: parse_time(downtime, :any_time) })
     else => fail expected(
-      "reads, writes TITLE SIZE, or crashes [during STAGE] [for TIME]",
+      "reads, writes TITLE SIZE, repairs, or crashes [during STAGE] [for TIME]",
       words.join(" "),
     )
   }

@@ -19,6 +19,7 @@ test "every kind of line is read" {
     machine cat 1kB/s holder
     at 2d bob writes picnic 1.5GB
     at 0s cat reads
+    at 0s cat repairs
     at 1m ann crashes
     at 1m ann crashes for 5m
     at 1m ann crashes during upload
@@ -34,6 +35,7 @@ test "every kind of line is read" {
     == Step { time: 48h, machine: 1, action: :write("picnic", 1_500_000_000) }
   expect scenario.steps[1..].map(step => step.action) == [
     :read,
+    :repair,
     :crash(Crash {}),
     :crash(Crash { downtime: 5m }),
     :crash(Crash { stage: :upload }),

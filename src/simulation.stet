@@ -38,6 +38,8 @@ pub type Event =
   | interrupted(Size, Phase)
   // These name a machine.
   | could_not_start(Size, Text?)  // a read, or a write with this title
+  | could_not_repair(Size)
+  | still_repairing(Size)
   | crashed(Size, Crash)
   | restarted(Size)
   | discarded(Size, Version)
@@ -80,6 +82,8 @@ pub type Simulation {
   letters_posted: Size = 0,
   // The holders that have a cleanup planned.
   cleaning: Set<Size> = Set(),
+  // The client of each machine's latest repair.
+  last_repair: Map<Size, Size> = Map(),
 }
   // Each byte of video that the network counts is put down to one job.
   claim @errands.sum(errand => errand.video_moved) == @network.video_sent()
@@ -157,6 +161,7 @@ fn Simulation.take_step(edit self, step: Step) {
   match step.action {
     :write(title, size) => @start(step.machine, title, :write(make_video(@errands.size, size)))
     :read => @start(step.machine, none, :read(@scenario.holders.find(step.machine)))
+    :repair => @start_repair(step.machine)
     :crash(crash) if crash.stage is none => @crash(step.machine, crash)
     :crash(crash) => @traps.push(Trap { machine: step.machine, crash })
   }
@@ -176,6 +181,16 @@ fn Simulation.start(edit self, machine: Size, title: Text?, job: Job) {
   @errands.push(Errand { machine, title, started: @now })
   @note(:started(client))
   @follow_up(client)
+}
+
+fn Simulation.start_repair(edit self, machine: Size) {
+  if not @network.is_up(machine) { return @note(:could_not_repair(machine)) }
+  if @last_repair.get(machine) is some(client) and @errands[client].ended is none {
+    return @note(:still_repairing(machine))
+  }
+
+  @last_repair[machine] = @errands.size
+  @start(machine, none, :repair(@scenario.holders.find(machine)))
 }
 
 // After each step that concerns a client: posts the new letters, and sees if it's done or stuck.
