@@ -595,3 +595,115 @@ test "a repair stops when an edit replaces its version" {
 
     """
 }
+
+test "repairs recur, and find nothing written, a safe video or their machine down" {
+  printed = play("""
+    survive 1
+    latency 0s
+    machine ann 1MB/s directory
+    machine attic 1MB/s holder
+    machine garage 1MB/s holder
+    machine cousin 1MB/s holder
+    at 0h ann repairs every 2h until 6h
+    at 1h ann writes picnic 5MB
+    at 3h ann crashes for 2h
+    at 7h ann writes final 1MB
+    """)
+
+  expect printed == """
+    Directories: 1 of 1 must agree. Holders: each version goes to 2 of 3.
+
+    What happened
+         time  machine  event
+      0:00:00  ann      starts to repair
+      0:00:00  ann      has nothing to repair
+      1:00:00  ann      starts to write picnic, 5.0 MB
+      1:00:10  ann      has published picnic (v1.1), held by attic, garage
+      2:00:00  ann      starts to repair
+      2:00:00  ann      finds picnic (v1.1) safe, held by attic, garage
+      3:00:00  ann      crashes for 2h
+      4:00:00  ann      is down, and can't repair
+      5:00:00  ann      restarts
+      6:00:00  ann      starts to repair
+      6:00:00  ann      finds picnic (v1.1) safe, held by attic, garage
+      7:00:00  ann      starts to write final, 1.0 MB
+      7:00:02  ann      has published final (v2.4), held by attic, garage
+      7:05:02  attic    discards picnic (v1.1)
+      7:05:02  garage   discards picnic (v1.1)
+
+    Versions read
+      none
+
+    Bytes moved
+      kind                         sent  of which lost
+      video uploaded         12,000,000              0
+      video downloaded                0              0
+      directory messages              0              0
+      other holder messages       1,600              0
+      total                  12,001,600              0
+
+    Machines at the end
+      machine  state     sent  received  advertises    holds
+      ann      up     12.0 MB     864 B  final (v2.4)  -
+      attic    up       384 B    6.0 MB  -             final (v2.4)
+      garage   up       384 B    6.0 MB  -             final (v2.4)
+      cousin   up        96 B      96 B  -             nothing
+
+    """
+}
+
+test "a repair carries on from the pieces that an interrupted one left" {
+  printed = play("""
+    survive 1
+    latency 0s
+    machine ann 1MB/s directory
+    machine attic 1MB/s holder
+    machine garage 1MB/s holder
+    machine cousin 1MB/s holder
+    machine shed 1MB/s holder
+    at 0h ann writes picnic 5MB
+    at 1h attic crashes
+    at 1h cousin crashes
+    at 2h ann crashes during upload for 10m
+    at 2h ann repairs every 1h until 4h30m
+    """)
+
+  expect printed == """
+    Directories: 1 of 1 must agree. Holders: each version goes to 2 of 4.
+
+    What happened
+         time  machine  event
+      0:00:00  ann      starts to write picnic, 5.0 MB
+      0:00:10  ann      has published picnic (v1.0), held by attic, garage
+      1:00:00  attic    crashes for good
+      1:00:00  cousin   crashes for good
+      2:00:00  ann      starts to repair
+      2:01:48  ann      crashes during upload for 10m
+      2:01:48  ann      is interrupted while uploading picnic (v1.0)
+      2:11:48  ann      restarts
+      3:00:00  ann      starts to repair
+      3:01:47  ann      has repaired picnic (v1.0), held by garage, shed
+      4:00:00  ann      starts to repair
+      4:01:40  ann      finds picnic (v1.0) safe, held by garage, shed
+
+    Versions read
+      none
+
+    Bytes moved
+      kind                         sent  of which lost
+      video uploaded         15,000,000              0
+      video downloaded       10,000,000              0
+      directory messages              0              0
+      other holder messages       2,240             48
+      total                  25,002,240             48
+
+    Machines at the end
+      machine  state     sent  received  advertises     holds
+      ann      up     15.0 MB   10.0 MB  picnic (v1.0)  -
+      attic    down     240 B    5.0 MB  -              picnic (v1.0)
+      garage   up     10.0 MB    5.0 MB  -              picnic (v1.0)
+      cousin   down       0 B       0 B  -              nothing
+      shed     up       384 B    5.0 MB  -              picnic (v1.0)
+
+    """
+}

@@ -71,6 +71,26 @@ test "each kind of mistake has its exit code" with scenarios {
   })
 }
 
+test "a repair more often than hourly is a mistake in the scenario" with scenarios {
+  input = """
+    survive 1
+    latency 0s
+    machine ann 1MB/s directory
+    machine attic 1MB/s holder
+    machine garage 1MB/s holder
+    machine cousin 1MB/s holder
+    at 0h ann writes picnic 5MB
+    at 1h ann repairs every 59m until 9h
+    """
+
+  with_tool(() => {
+    expect run_command("run -", input: input) == CommandResult {
+      exit_code: 1,
+      stderr: "quorums: line 8: expected a time from 1h to 3650d, but found \"59m\"\n",
+    }
+  })
+}
+
 test "an invented scenario depends on just its options, and can be played" with scenarios {
   with_tool(() => {
     invented = run_command("invent --seed 7 --edits 1").stdout

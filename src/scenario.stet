@@ -8,10 +8,11 @@ import ./protocol { Layout }
 pub type VideoSize = Int where 1 <= it <= 1_000_000_000_000
 pub type Speed = Int where it >= 1000  // bytes a second, in each direction
 
-table Span | longest: Duration | words: Str {
-  any_time | 3650 * 24h        | "3650d"
-  patience | 7 * 24h           | "7d"
-  latency  | 1h                | "1h"
+table Span | shortest: Duration | longest: Duration | words: Str {
+  any_time | 0s                 | 3650 * 24h        | "0s to 3650d"
+  period   | 1h                 | 3650 * 24h        | "1h to 3650d"
+  patience | 0s                 | 7 * 24h           | "0s to 7d"
+  latency  | 0s                 | 1h                | "0s to 1h"
 }
 
 pub data Machine { name: Text, speed: Speed }
@@ -75,12 +76,7 @@ fn Scenario.add_line(edit self, words: [Str]) {
   match words {
     [] => {}
     ["machine", name, speed, ..] => @add_machine(name, speed, roles: words[3..])
-    ["at", when, name, ..] => @steps.push(Step {
-      time: parse_time(when, :any_time),
-      machine: @machines.find_where(each => each.name == name)
-        else fail expected("a machine from an earlier line", name),
-      action: parse_action(words[3..]),
-    })
+    ["at", when, name, ..] => @add_steps(when, name, words[3..])
     ["survive", word] =>
       @failures = parse_count(word) else fail expected("a count of failures", word)
     ["latency", word] => @conditions.latency = parse_time(word, :latency)
@@ -109,6 +105,22 @@ fn Scenario.add_machine(edit self, name: Str, speed: Str, roles: [Str]) {
   })
 }
 
+fn Scenario.add_steps(edit self, when: Str, name: Str, action: [Str]) {
+  var due = parse_time(when, :any_time)
+  machine = @machines.find_where(each => each.name == name)
+    else fail expected("a machine from an earlier line", name)
+  ["repairs", "every", how_often, "until", how_long] =
+    action else return @steps.push(Step { time: due, machine, action: parse_action(action) })
+
+  period = parse_time(how_often, :period)
+  end = parse_time(how_long, :any_time)
+  if end < due { fail expected("an end no earlier than {when}", how_long) }
+  while due <= end {
+    @steps.push(Step { time: due, machine, action: :repair })
+    due += period
+  }
+}
+
 fn parse_action(words: [Str]) -> Action {
   match words {
     ["reads"] => :read
@@ -121,7 +133,8 @@ fn parse_action(words: [Str]) -> Action {
     ["crashes", "during", stage, "for", downtime] =>
       :crash(Crash { stage: parse_stage(stage), downtime: parse_time(downtime, :any_time) })
     else => fail expected(
-      "reads, writes TITLE SIZE, repairs, or crashes [during STAGE] [for TIME]",
+      "reads, writes TITLE SIZE, repairs [every PERIOD until END], "
+        + "or crashes [during STAGE] [for TIME]",
       words.join(" "),
     )
   }
@@ -144,8 +157,11 @@ fn parse_speed(word: Str) -> Speed? {
 }
 
 fn parse_time(word: Str, span: Span) -> Duration {
-  if time.parse_duration(word) is some(length) and 0s <= length <= span.longest { return length }
-  fail expected("a time from 0s to {span.words}", word)
+  if time.parse_duration(word) is some(length) and span.shortest <= length <= span.longest {
+    return length
+  }
+
+  fail expected("a time from {span.words}", word)
 }
 
 fn parse_percentage(word: Str) -> F64 {

@@ -43,6 +43,14 @@ test "every kind of line is read" {
   ]
 }
 
+test "a recurring repair stands for its steps, up to and including its end" {
+  (end, times) =
+    each(("1h", ["1h"][..]), ("3h59m", ["1h", "2h30m"][..]), ("4h", ["1h", "2h30m", "4h"][..]))
+  later = "at 1h ann reads"
+  expect parse("{machines}at 1h bob repairs every 90m until {end}\n{later}").steps
+    == parse(machines + times.map(when => "at {when} bob repairs\n").join("") + later).steps
+}
+
 test "a bad line is refused, with its number and the word at fault" {
   (line, word) = each(
     ("machine ann 1MB/s", "ann"),
@@ -57,6 +65,12 @@ test "a bad line is refused, with its number and the word at fault" {
     ("at 1h ann writes x 0B", "0B"),
     ("at 1h ann writes x 1001GB", "1001GB"),
     ("at 1h ann crashes during lunch", "lunch"),
+    ("at 1h ann repairs every 59m until 9h", "59m"),
+    ("at 1h ann repairs every 0s until 1h", "0s"),
+    ("at 1h ann repairs every 1h until 59m", "59m"),
+    ("at 1h ann repairs every 1h until 3651d", "3651d"),
+    ("at 1h ann repairs every 1h", "repairs every 1h"),
+    ("at 1h ann reads every 1h until 2h", "reads every 1h until 2h"),
     ("survive -1", "-1"),
     ("survive many", "many"),
     ("loss 101%", "101%"),
