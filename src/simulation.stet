@@ -4,7 +4,7 @@ import random
 import ./client { Job, Phase, Video }
 import ./cluster { Cluster, Letter }
 import ./network { Network, Trip }
-import ./protocol { Piece, Version }
+import ./protocol { Piece, Record, Version }
 import ./scenario { Crash, Mistake, Scenario, Stage, Step, VideoSize }
 
 const piece_bytes = 1_000_000
@@ -28,6 +28,8 @@ pub data Errand {
   ended: Duration? = none,
   video_moved: Int = 0,
   letters_on_the_way: Size = 0,
+  // The number of a repair's first letter since it began to extend the record.
+  extends_from: Size? = none,
 }
 
 pub type Event =
@@ -195,6 +197,11 @@ fn Simulation.start_repair(edit self, machine: Size) {
 
 // After each step that concerns a client: posts the new letters, and sees if it's done or stuck.
 fn Simulation.follow_up(edit self, client: Size) {
+  if @cluster.clients[client].phase is :extending(_, _, _)
+      and @errands[client].extends_from is none {
+    @errands[client].extends_from = @letters_posted
+  }
+
   for letter in @letters_posted..@cluster.letters_sent { @post(letter, is_repeat: false) }
   @letters_posted = @cluster.letters_sent
   if @errands[client].ended is not none { return }
@@ -240,23 +247,31 @@ fn Simulation.deliver(edit self, delivery: Delivery) {
 
   @follow_up(letter.client)
   if letter.message is :to_holder(holder, :published(_)) { @plan_cleanup(holder) }
-  if got_there and @stage_of(letter) is some(stage) {
+  if got_there and @stage_of(delivery.letter, letter) is some(stage) {
     for machine in [trip.from, trip.to] { @spring_trap(machine, stage) }
   }
 }
 
 // The stage that both ends are in the middle of, just after this letter has arrived.
-fn Simulation.stage_of(self, letter: Letter) -> Stage? {
+fn Simulation.stage_of(self, number: Size, letter: Letter) -> Stage? {
   match letter.message {
     :to_holder(_, :store(version, index, _)) if index >= version.piece_count / 2 => :upload
-    // A write that's still confirming the version before its own hasn't got that far.
-    :to_directory(_, :advertise(record))
-      if record.tag().writer == letter.client or @cluster.clients[letter.client].job is :read(_) =>
-        :advertising
+    :to_directory(_, :advertise(record)) if @is_advertising(letter.client, number, record) =>
+      :advertising
     :from_holder(_, :piece(version, index, _)) if index >= version.piece_count / 2 => :download
     :to_holder(at, :published(record)) if @cluster.holders[at].can_replace_with(record.version) =>
       :cleanup
     else => none
+  }
+}
+
+// A write or a repair that's only confirming what it found hasn't got that far. The client's phase
+// can't tell, as the letter may arrive after it has moved on.
+fn Simulation.is_advertising(self, client: Size, letter: Size, record: Record) -> Bool {
+  match @cluster.clients[client].job {
+    :read(_) => true
+    :write(_) => record.tag().writer == client
+    :repair(_) => @errands[client].extends_from is some(first) and letter >= first
   }
 }
 

@@ -1,5 +1,5 @@
 import random
-import ./client { video_of }
+import ./client { Verdict, video_of }
 import ./network { Cargo }
 import ./scenario
 import ./stories
@@ -440,4 +440,125 @@ test "a scenario is played in full if the clock lasts, and is refused if not" (s
     short = each(0s, whole.now / 2, whole.now - 1us)
     expect run(parsed, max_time: short) fails Mistake { .. }
   }
+}
+
+// Version a is on h1 and h2, h1 dies, and bob repairs at 2h, as these other steps happen.
+fn play_repair(lines: [Str]) -> Simulation {
+  play([lines.join("\n")[..], "at 0s ann writes a 10MB", "at 1h h1 crashes", "at 2h bob repairs"])
+}
+
+fn Simulation.verdicts(self) -> List<Verdict> {
+  @cluster.clients.filter_map(client => {
+    if client.phase is :ended(:checked(_, verdict)) { some(verdict) } else { none }
+  })
+}
+
+test "a crash at any stage interrupts a repair there, and the next one finishes the job" {
+  stage = each(Stage.download, :upload, :advertising)
+  simulation = play_repair([
+    "at 2h bob crashes during {stage.name} for 1m",
+    "at 3h bob repairs",
+    "at 4h h2 crashes",
+    "at 5h ann reads",
+  ])
+
+  expect simulation.history.any(entry => {
+    (stage, entry.event) is (:download, :interrupted(1, :fetching(_, _)))
+      | (:upload, :interrupted(1, :copying(_, _, _)))
+      | (:advertising, :interrupted(1, :extending(_, _, _)))
+  })
+
+  expect simulation.verdicts() is [:safe([1, 2]) | :repaired([1, 2])]
+  expect simulation.reads() == ["a"] and simulation.sent(:upload) == 30_000_000
+}
+
+test "a repair that only confirms the record sets off no crash during advertising" {
+  victim = each("bob", "d1")
+  simulation = play([
+    "at 0s ann writes a 1MB",
+    "at 1h {victim} crashes during advertising",
+    "at 2h bob repairs",
+  ])
+  expect simulation.verdicts() == [:safe([0, 1])] and simulation.traps.size == 1
+}
+
+test "a slow directory crashes during advertising at a repair's new record, and not before" {
+  // The others are a majority, so the repair has ended by the time that its record reaches slow.
+  simulation = run(scenario.parse("""
+    latency 0s
+    machine ann 1GB/s directory
+    machine bob 1GB/s directory
+    machine slow 1kB/s directory
+    machine h1 1GB/s holder
+    machine h2 1GB/s holder
+    machine h3 1GB/s holder
+    at 0s ann writes a 1MB
+    at 1h h1 crashes for 2h
+    at 2h slow crashes during advertising
+    at 2h ann repairs
+    """))
+
+  expect simulation.verdicts() == [:repaired([1, 2])] and simulation.traps.is_empty()
+  expect simulation.cluster.directories[2].record.holders == [0, 1, 2]
+}
+
+test "a repair's news sets off a crash during cleanup" {
+  simulation = play([
+    "at 0s ann writes a 1MB",
+    "at 1h h2 crashes for 30m",
+    "at 1h ann writes b 1MB",
+    "at 2h h1 crashes",
+    "at 2h h2 crashes during cleanup for 1h",
+    "at 2h bob repairs",
+  ])
+
+  expect simulation.verdicts() == [:repaired([2, 1])] and simulation.traps.is_empty()
+  expect simulation.shelves() == ["b", "b", "b"]
+}
+
+test "a repair checks for ten timeouts whatever its patience, and then needs patience as others do" {
+  (patience, waited) = each(("0s", 110s), ("1h", 3710s))
+  simulation = play_repair(["latency 0s", "patience {patience}", "at 2h1m h2 crashes"])
+  expect simulation.history.last() is some(Entry { time, event: :gave_up(1, :fetching(_, _)) })
+    and waited <= time - 2h < waited + 1s
+}
+
+test "a repair moves to a silent holder of the record, which turns out to have it all" {
+  simulation = play([
+    "patience 0s",
+    "at 0s ann writes a 10MB",
+    "at 1h h1 crashes for 1h2m",
+    "at 2h bob repairs",
+    "at 2h1m h3 crashes",
+  ])
+
+  expect simulation.verdicts() == [:repaired([1, 0])] and simulation.sent(:upload) == 21_000_000
+  expect simulation.cluster.directories.all(directory => directory.record.holders == [0, 1])
+}
+
+test "two repairs at once that pick different holders both count" (seed: Int) {
+  // Bob hears from h3, and d1 doesn't.
+  simulation = play_repair([
+    "seed {seed}",
+    "machine h4 1MB/s holder",
+    "machine d4 1MB/s directory",
+    "at 2h1s h3 crashes for 101s",
+    "at 2h1500ms d1 repairs",
+    "at 3h h2 crashes",
+    "at 3h {each("h3", "h4")} crashes",
+    "at 4h ann reads",
+  ])
+
+  expect simulation.verdicts() == [:repaired([1, 2]), :repaired([1, 3])]
+  expect simulation.reads() == ["a"]
+}
+
+test "a repair that overlaps an edit never undoes it" {
+  simulation = play_repair([
+    "at {7080 + each(0..40) * 4}s ann writes b 1MB",
+    "at 3h bob repairs",
+    "at 4h bob reads",
+  ])
+
+  expect simulation.reads() == ["b"] and simulation.shelves() == ["a", "b", "b"]
 }
