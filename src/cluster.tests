@@ -15,6 +15,11 @@ type Watched {
   made_at_start: List<Tag> = [],
   // The versions that each holder had on the line at its last cleanup, or has been asked for since.
   in_use: Set<(Size, Version)> = Set(),
+  // The copies that repairs have named, and what those were when each client started.
+  named: Set<(Size, Tag)> = Set(),
+  named_at_start: List<Set<(Size, Tag)>> = [],
+  // The holders that have told each repair of a whole copy, while it was checking.
+  found: Map<Size, Set<Size>> = Map(),
 }
 
 fn Watched.new(layout: Layout) -> Watched { Watched { cluster: Cluster(layout) } }
@@ -25,9 +30,14 @@ fn video(writer: Size) -> List<Piece> {
 }
 
 fn Watched.start(edit self, writes: Bool) -> Size {
+  @start_job(if writes { :write(video(@cluster.clients.size)) } else { :read(none) })
+}
+
+fn Watched.start_job(edit self, job: Job) -> Size {
   @newest_at_start.push(@newest_result)
   @made_at_start.push(@newest_made)
-  @cluster.start(if writes { :write(video(@cluster.clients.size)) } else { :read(none) })
+  @named_at_start.push(@named)
+  @cluster.start(job)
 }
 
 fn Watched.is_published(self, tag: Tag) -> Bool {
@@ -50,7 +60,11 @@ fn Watched.check(edit self) {
   for directory in @cluster.directories { @check_advertised(directory.record) }
   for _, letter in @cluster.letters {
     if letter.message is :to_directory(_, :advertise(record)) { @check_advertised(record) }
-    if letter.message is :to_holder(_, :store(version, _, _)) {
+    if @cluster.clients[letter.client].job is :repair(_) {
+      if letter.message is :to_holder(_, :store(_, _, _) | :fetch(_, _)) {
+        expect 0 < @found[letter.client].size <= @cluster.layout.failures
+      }
+    } else if letter.message is :to_holder(_, :store(version, _, _)) {
       expect version.tag > @made_at_start[letter.client]
       @newest_made = max(@newest_made, version.tag)
     }
@@ -67,6 +81,24 @@ fn Watched.check(edit self) {
         expect version.tag > @newest_at_start[id]
         @newest_result = max(@newest_result, version.tag)
       }
+      :ended(:checked(version, verdict)) => {
+        expect version.tag >= @newest_at_start[id]
+        @newest_result = max(@newest_result, version.tag)
+        if verdict is :safe(holders) | :repaired(holders) {
+          @check_advertised(Record { version, holders })
+          for holder in holders { @named.add((holder, version.tag)) }
+          informed = @cluster.directories.count(each => {
+            each.record.version.tag > version.tag
+              or (each.record.version == version
+                and Set.of(each.record.holders).has_all(Set.of(holders)))
+          })
+
+          expect 2 * informed > @cluster.directories.size
+        }
+      }
+      :downloading(download) => for (holder, tag) in @named_at_start[id] {
+        if tag == download.record.version.tag { expect download.record.holders.has(holder) }
+      }
       else => {}
     }
   }
@@ -75,6 +107,13 @@ fn Watched.check(edit self) {
 fn Watched.deliver(edit self, number: Size) {
   if @cluster.letters[number].message is :to_holder(at, :fetch(version, _)) {
     @in_use.add((at, version))
+  }
+
+  letter = @cluster.letters[number]
+  if letter.message is :from_holder(at, :stored(version, count))
+      and count == version.piece_count
+      and @cluster.clients[letter.client].phase is :checking(_) {
+    @found.get_or_insert(letter.client, Set()).add(at)
   }
 
   @cluster.deliver(number)
@@ -148,21 +187,77 @@ test "the rules hold under any schedule, and the video can then be read despite 
   layout = Layout { directories: rng.between(1, 5), holders, failures: rng.below(holders) }
   var watched = Watched(layout)
   for _ in 0..1000 { watched.take_random_step(edit rng) }
+  watched.read_despite_failures(edit rng)
+}
 
-  dead_holders = rng.sample(List.filled_by(holders, at => at), layout.failures)
+fn Watched.read_despite_failures(edit self, edit rng: random.Rng) {
+  layout = @cluster.layout
+  dead_holders = rng.sample(List.filled_by(layout.holders, at => at), layout.failures)
   dead_directories =
     rng.sample(List.filled_by(layout.directories, at => at), (layout.directories - 1) / 2)
-  reader = watched.start(writes: false)
+  reader = @start(writes: false)
   for _ in 0..100 {
-    watched.settle(message => match message {
+    @settle(message => match message {
       :to_holder(at, _) | :from_holder(at, _) => not dead_holders.has(at)
       :to_directory(at, _) | :from_directory(at, _) => not dead_directories.has(at)
     })
 
-    watched.cluster.time_out(reader)
+    @cluster.time_out(reader)
   }
 
-  expect watched.read_tag(reader) is not none
+  expect @read_tag(reader) is not none
+}
+
+// Each repair is cut off from holders of its own, so that those that overlap make different copies.
+fn play_with_repairs(seed: u32) -> Watched {
+  var rng = random.new(seed)
+  holders = Size(rng.between(4, 6))
+  layout = Layout { directories: rng.between(1, 5), holders, failures: rng.below(3) }
+  var watched = Watched(layout), cut_off = Set<(Size, Size)>()
+  _ = watched.start(writes: true)
+  watched.settle(_ => true)
+  for _ in 0..2000 {
+    busy = watched.cluster.clients.filter(each => each.phase is not :ended(_)).map(each => each.id)
+    if busy.size < 3 and rng.chance(0.2) {
+      repair = watched.start_job(:repair(none))
+      for holder in 0..holders {
+        if rng.chance(0.3) { cut_off.add((repair, holder)) }
+      }
+    }
+
+    for number in watched.cluster.letters.keys() {
+      letter = watched.cluster.letters[number]
+      if letter.message is :to_holder(at, _) and cut_off.has((letter.client, at)) {
+        watched.cluster.forget(number)
+      }
+    }
+
+    for client in busy {
+      if not watched.cluster.letters.any((_, letter) => letter.client == client) {
+        watched.cluster.time_out(client)
+      }
+    }
+
+    watched.take_random_step(edit rng)
+  }
+
+  watched.read_despite_failures(edit rng)
+  watched
+}
+
+test "the rules hold under any schedule with repairs in it" (seed: u32) {
+  _ = play_with_repairs(seed)
+}
+
+test "those schedules have repairs that end in every way" {
+  phases = List
+    .filled_by(40, seed => play_with_repairs(u32(seed)))
+    .flat_map(watched => watched.cluster.clients.map(client => client.phase))
+  expect phases.count(phase => phase is :ended(:checked(_, :repaired(_)))) > 40
+  expect phases.any(phase => phase is :ended(:checked(_, :safe(_))))
+  expect phases.any(phase => phase is :ended(:checked(_, :no_whole_copy)))
+  expect phases.any(phase => phase is :ended(:checked(_, :too_few_holders)))
+  expect phases.any(phase => phase is :ended(:checked(_, :replaced(_))))
 }
 
 // The schedules above seldom cut off several jobs in a row. Here no two jobs overlap, so the order
