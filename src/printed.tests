@@ -19,7 +19,14 @@ pub type Event =
   | has_read(Label)
   | has_published(Label, List<Text>)  // on these holders
   | is_replaced(Label, Label)         // by the second
-  | gives_up(Text)                    // in this phase
+  | starts_repair
+  | cannot_start_repair
+  | is_still_repairing
+  | finds_safe(Label, List<Text>)  // "nothing" is on no holders
+  | has_repaired(Label, List<Text>)
+  | cannot_repair(Label)
+  | stops_repairing(Label, Label)
+  | gives_up(Text)  // in this phase
   | is_interrupted(Text)
   | crashes(Text?)  // during this stage
   | restarts
@@ -99,12 +106,21 @@ fn event(text: Str) -> Event {
     ["is", "down,", "and", "can't", "read"] => :cannot_start(none)
     ["is", "down,", "and", "can't", "write", title] => :cannot_start(copy title)
     ["has", "read", ..] => :has_read(label(text.trim_prefix("has read ")))
-    ["has", "published", title, tag, "held", "by", ..] => {
-      holders = text.split_text("held by ")[1].split_text(", ").map(name => copy name)
-      :has_published(label("{title} {tag}"), holders)
-    }
+    ["has", "published", title, tag, "held", "by", ..] =>
+      :has_published(label("{title} {tag}"), holders(text))
     ["stops", "uploading", title, tag, "as", new_title, new_tag, "has", "replaced", "it"] =>
       :is_replaced(label("{title} {tag}"), label("{new_title} {new_tag}"))
+    ["starts", "to", "repair"] => :starts_repair
+    ["is", "down,", "and", "can't", "repair"] => :cannot_start_repair
+    ["is", "still", "repairing"] => :is_still_repairing
+    ["has", "nothing", "to", "repair"] => :finds_safe(nothing, [])
+    ["finds", title, tag, "safe,", "held", "by", ..] =>
+      :finds_safe(label("{title} {tag}"), holders(text))
+    ["has", "repaired", title, tag, "held", "by", ..] =>
+      :has_repaired(label("{title} {tag}"), holders(text))
+    ["can't", "repair", title, tag, "as", ..] => :cannot_repair(label("{title} {tag}"))
+    ["stops", "repairing", title, tag, "as", new_title, new_tag, "has", "replaced", "it"] =>
+      :stops_repairing(label("{title} {tag}"), label("{new_title} {new_tag}"))
     ["gives", "up", phase, ..] => :gives_up(phase)
     ["is", "interrupted", "while", phase, ..] => :is_interrupted(phase)
     ["crashes", "during", stage, ..] => :crashes(copy stage)
@@ -113,6 +129,10 @@ fn event(text: Str) -> Event {
     ["discards", title, tag] => :discards(label("{title} {tag}"))
     else => panic("not an event: {text}")
   }
+}
+
+fn holders(event: Str) -> List<Text> {
+  event.split_text("held by ")[1].split_text(", ").map(name => copy name)
 }
 
 fn machine(row: [Text]) -> Machine {

@@ -16,10 +16,21 @@ fn for_stories(seed: u32, weather: Weather, check: fn(Story, Report)) {
   }
 }
 
+fn for_stories_with_repairs(seed: u32, weather: Weather, check: fn(Story, Report)) {
+  var rng = random.new(seed)
+  for _ in 0..50 {
+    var story = stories.draw(edit rng, weather)
+    story.add_repairs(edit rng, weather)
+    Log.line("{story.text.lines().join("; ")}")
+    check(story, printed.parse(render(simulation.run(scenario.parse(story.text)))))
+  }
+}
+
 // Each job starts on time unless its machine is down, and ends once.
 fn check_timeline(story: Story, report: Report) {
   expect report.timeline.map(line => line.seconds).is_sorted()
   var due = List<(Int, Text, Text?)>(), down = Set<Text>(), running = Map<Text, Int>()
+  var repairs_due = List<(Int, Text)>()
   for line in report.timeline {
     match line.event {
       :starts(title) | :cannot_start(title) => {
@@ -30,8 +41,18 @@ fn check_timeline(story: Story, report: Report) {
           expect line.size is some(size) and size.allows(story.size_of(written))
         }
       }
+      :starts_repair | :cannot_start_repair | :is_still_repairing => {
+        expect down.has(line.machine) == (line.event is :cannot_start_repair)
+        repairs_due.push((line.seconds, line.machine))
+        if line.event is :starts_repair { running.increment(line.machine) }
+        if line.event is :is_still_repairing { expect running[line.machine] > 0 }
+      }
       :has_read(_)
           | :has_published(_, _)
+          | :finds_safe(_, _)
+          | :has_repaired(_, _)
+          | :cannot_repair(_)
+          | :stops_repairing(_, _)
           | :is_replaced(_, _)
           | :gives_up(_)
           | :is_interrupted(_) => {
@@ -47,6 +68,7 @@ fn check_timeline(story: Story, report: Report) {
 
   expect due
     == story.jobs.sorted_by(job => job.seconds).map(job => (job.seconds, job.machine, job.title))
+  expect repairs_due == story.repairs.sorted_by(repair => repair.0)
   expect running.values().all(count => count == 0)
   expect report.machines.map(each => (each.name, each.is_up, each.advertises is not none))
     == story.relatives.map(each => (each.name, not down.has(each.name), each.is_directory))
@@ -101,7 +123,7 @@ fn result_of(line: Line) -> Label? {
 fn starts_in(report: Report) -> List<Int> {
   List
     .filled_by(report.timeline.size, at => at)
-    .filter(at => report.timeline[at].event is :starts(_))
+    .filter(at => report.timeline[at].event is :starts(_) | :starts_repair)
 }
 
 fn advertised(report: Report) -> List<Label> { report.machines.filter_map(each => each.advertises) }
@@ -150,10 +172,16 @@ fn check_nothing_goes_back(report: Report) {
       newest = max(newest, version)
     }
 
-    if line.event is :is_replaced(version, newer) {
+    if line.event is :is_replaced(version, newer) | :stops_repairing(version, newer) {
       expect newer > version and is_published(report, newer)
     }
 
+    if line.event is :finds_safe(version, _) | :has_repaired(version, _) | :cannot_repair(version) {
+      expect is_published(report, version)
+      newest = max(newest, version)
+    }
+
+    if line.event is :starts_repair { jobs_begun += 1 }
     :starts(title) = line.event else continue
     if title is none {
       if report.reads[reads_begun].version is some(version) { expect version >= newest }
@@ -454,6 +482,55 @@ test "the byte counts agree by kind, by machine and by read" (seed: u32, weather
   })
 }
 
+test "rule 11: repairs leave the report in order, and keep rules 1 to 4" (
+  seed: u32,
+  weather: Weather,
+) {
+  for_stories_with_repairs(seed, weather, (story, report) => {
+    check_timeline(story, report)
+    check_table_of_reads(report)
+    check_enough_copies(story, report)
+    check_nothing_goes_back(report)
+    check_discards(report)
+    check_reads_are_whole(story, report)
+  })
+}
+
+test "rule 10: a repair names enough holders, and a later read needs just one of them" (seed: u32) {
+  for_stories_with_repairs(seed, :stormy, (story, report) => {
+    for line in report.timeline {
+      (:finds_safe(version, named) | :has_repaired(version, named)) = line.event else continue
+      if version == nothing { continue }
+      expect story.holders().filter(name => named.has(name)) == named
+      expect named.size > story.failures
+      expect named.all(name => kept_from(report, name, 0).has(version))
+
+      // Otherwise a read might find a newer version, with other holders.
+      if story.loses_messages or advertised(report).max() != version { continue }
+      for row in report.reads.filter(row => row.began > line.seconds) {
+        down = down_between(report, row.began, row.ended)
+        if has_majority_up(story, down)
+            and named.any(name => not down.has(name))
+            and not down.has(row.reader) {
+          expect row.version == version
+        }
+      }
+    }
+  })
+}
+
+test "rule 12: when nothing fails, repairs move no video" (seed: u32) {
+  for_stories_with_repairs(seed, :calm, (story, report) => {
+    expect report.timeline.all(
+      line => line.event is not :has_repaired(_, _) | :cannot_repair(_) | :gives_up(_)
+    )
+    check_totals(story, report)
+    newest = report.timeline.filter_map(line => result_of(line)).max() else nothing
+    expect report.machines.flat_map(each => each.holds_whole)
+      == List.filled(if newest == nothing { 0 } else { Size(story.failures + 1) }, newest)
+  })
+}
+
 // Or else the tests above could pass because little happens in them.
 test "the drawn scenarios reach every kind of line" {
   var rng = random.new(0), text = ""
@@ -470,4 +547,29 @@ test "the drawn scenarios reach every kind of line" {
   ] {
     expect text.contains(words)
   }
+}
+
+test "the drawn repairs reach every kind of line" {
+  var rng = random.new(0), text = ""
+  for _ in 0..1000 {
+    var story = stories.draw(edit rng, :stormy)
+    story.add_repairs(edit rng, :stormy)
+    text += render(simulation.run(scenario.parse(story.text)))
+  }
+
+  for words in [
+    "and can't repair",
+    "is still repairing",
+    "has nothing to repair",
+    "safe, held by",
+    "has repaired",
+    "no whole copy answers",
+    "too few holders answer",
+    "stops repairing",
+    "interrupted while checking cut",
+  ] {
+    expect text.contains(words)
+  }
+
+  expect not text.contains("gives up checking")
 }

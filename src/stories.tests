@@ -15,6 +15,8 @@ pub data Story {
   loses_messages: Bool,
   relatives: List<Relative>,
   jobs: List<Job>,
+  // When each repair is due, and on which machine.
+  repairs: List<(Int, Text)> = [],
 }
 
 // In calm weather nothing fails: no machine crashes, and each message arrives once.
@@ -60,6 +62,30 @@ pub fn draw(edit rng: random.Rng, weather: Weather) -> Story {
   }
 
   Story { text, failures, patience, loses_messages: loss > 0, relatives, jobs }
+}
+
+// Adds repairs to a story, some of which recur. In stormy weather, more holders fail too.
+pub fn Story.add_repairs(edit self, edit rng: random.Rng, weather: Weather) {
+  tick = (@jobs.map(job => job.seconds).max() else 0) / 10 + pick(edit rng, [1, 60, 900])
+  for _ in 0..rng.between(1, 4) {
+    machine = pick(edit rng, @relatives).name
+    first = tick * rng.below(20)
+    period = pick(edit rng, [3600, 4 * 3600])
+    count = rng.between(1, 4)
+    @text += "at {first}s {machine} repairs"
+    @text += if count == 1 {
+      "\n"
+    } else {
+      " every {period}s until {first + (count - 1) * period}s\n"
+    }
+
+    for turn in 0..count { @repairs.push((first + turn * period, machine)) }
+  }
+
+  if weather is :calm { return }
+  for _ in 0..rng.below(3) {
+    @text += "at {tick * rng.below(20)}s {pick(edit rng, @holders())} crashes\n"
+  }
 }
 
 // A machine may have either role, both or neither.
