@@ -89,7 +89,7 @@ pub fn Client.requests(self) -> List<Message> {
 
 // In an upload, a holder that counts as being sent the piece that it needs really is.
 spec fn sends_next_piece(phase: Phase, holder: Size, messages: [Message]) -> Bool {
-  :uploading(upload) = phase else return true
+  (:uploading(upload) | :copying(upload, _, _)) = phase else return true
   not upload.is_target(holder) or any message in messages {
     message is :to_holder(at, :store(version, index, _))
       and at == holder
@@ -100,15 +100,15 @@ spec fn sends_next_piece(phase: Phase, holder: Size, messages: [Message]) -> Boo
 
 // The holder was being sent the same piece before, so it needn't be sent it again.
 spec fn awaits_same_piece(was: Phase, now: Phase, holder: Size) -> Bool {
-  was is :uploading(before)
-    and now is :uploading(after)
+  was is :uploading(before) | :copying(before, _, _)
+    and now is :uploading(after) | :copying(after, _, _)
     and before.is_target(holder)
     and before.stored.get(holder) == after.stored.get(holder)
 }
 
 // In a download, the holder that counts as being asked really is sent a request.
 spec fn asks_for_next_piece(phase: Phase, messages: [Message]) -> Bool {
-  :downloading(download) = phase else return true
+  (:downloading(download) | :fetching(download, _)) = phase else return true
   messages.last() is some(:to_holder(holder, :fetch(version, index)))
     and holder == download.holder()
     and version == download.record.version
@@ -209,6 +209,19 @@ pub fn Client.hear_holder(edit self, holder: Size, reply: HolderReply) -> List<M
 }
 
 fn Client.hear_holder_in_repair(edit self, holder: Size, reply: HolderReply) -> List<Message> {
+  claim @id == old @id
+  claim every world: World {
+    if facts.client_is_sound(world, old self)
+        and facts.is_true(world, @id, :from_holder(holder, reply)) {
+      facts.client_is_sound(world, self) and facts.are_true(world, @id, result)
+    }
+  }
+
+  claim identical(@phase, old @phase) or asks_for_next_piece(@phase, result)
+  claim every at: Size {
+    awaits_same_piece(old @phase, @phase, at) or sends_next_piece(@phase, at, result)
+  }
+
   match reply {
     :stored(version, count) => if edit @phase is :checking(survey) {
       survey.note_stored(holder, version, count)
@@ -355,6 +368,12 @@ fn Client.after_confirming(self, record: Record) -> Phase {
 }
 
 fn Client.after_checking(self, survey: Survey) -> Phase {
+  claim every world: World {
+    if facts.client_is_sound(world, self) and facts.phase_is_sound(world, @id, :checking(survey)) {
+      facts.phase_is_sound(world, @id, result)
+    }
+  }
+
   version = survey.record.version
   on_record = survey.whole_on_record()
   if on_record.size > @layout.failures { return :ended(:checked(version, :safe(on_record))) }

@@ -1,10 +1,11 @@
 // What's true of every node and every letter, at every step. None of this is built.
 //
 // Each fact here stays true as the world grows, which is why a letter can be late or repeated.
-import ./client { Client, Job, Phase }
+import ./client { Client, Job, Phase, Verdict }
 import ./directory { Directory }
 import ./holder { Holder }
 import ./protocol { Layout, Message, Piece, Record, Tag, Version, no_version }
+import ./survey { Survey }
 import ./votes { Votes }
 
 // A client's job, and how things stood when it began.
@@ -17,11 +18,11 @@ pub spec data World {
   starts: List<Start>,
 }
 
-// The tag of the version that a client wrote or read, once it has ended with one.
+// The tag of the version that a client wrote, read or repaired, once it has ended with one.
 pub spec fn result_of(client: Client) -> Tag? {
   match client.phase {
     :ended(:wrote(record)) => record.version.tag
-    :ended(:overtaken(version, _)) | :ended(:read(version, _)) => version.tag
+    :ended(:overtaken(version, _) | :read(version, _) | :checked(version, _)) => version.tag
     else => none
   }
 }
@@ -61,7 +62,7 @@ pub spec fn is_newest(start: Start, tag: Tag) -> Bool {
     > start.directories.size
 }
 
-// A read may return the version that it finds, but a write has to go past its number.
+// A read or a repair keeps to the version that it finds, but a write has to go past its number.
 pub spec fn may_follow(job: Job, found: Tag, tag: Tag) -> Bool {
   if job is :write(_) { found.number < tag.number } else { found <= tag }
 }
@@ -77,6 +78,7 @@ pub spec fn is_written(starts: [Start], version: Version) -> Bool {
   version.tag.writer < starts.size
     and starts[version.tag.writer].job is :write(video)
     and video.size == version.piece_count
+    and version.tag.number > 0
 }
 
 // This client made the version.
@@ -102,14 +104,19 @@ pub spec fn all_cover(holders: [Holder], listed: [Size], version: Version) -> Bo
   every at in listed { at < holders.size and holders[at].covers(version) }
 }
 
+// These are enough different holders, and they cover the version.
+pub spec fn are_enough(world: World, listed: [Size], version: Version) -> Bool {
+  listed.size > world.layout.failures
+    and listed.all_distinct(at => at)
+    and all_cover(world.holders, listed, version)
+}
+
 // Enough different holders cover the record's version.
 pub spec fn is_stored(world: World, record: Record) -> Bool {
   record.version == no_version
     or (is_written(world.starts, record.version)
       and is_grounded(world, record.version.tag)
-      and record.holders.size > world.layout.failures
-      and record.holders.all_distinct(at => at)
-      and all_cover(world.holders, record.holders, record.version))
+      and are_enough(world, record.holders, record.version))
 }
 
 pub spec fn is_settled(world: World, record: Record) -> Bool {
@@ -150,7 +157,7 @@ pub spec fn is_true(world: World, client: Size, message: Message) -> Bool {
     :to_holder(_, :published(record)) | :from_holder(_, :superseded(record)) =>
       is_settled(world, record)
     :from_holder(at, :stored(version, count)) => at < world.holders.size
-      and (count != version.piece_count or world.holders[at].covers(version))
+      and (count == 0 or count != version.piece_count or world.holders[at].covers(version))
   }
 }
 
@@ -168,6 +175,31 @@ pub spec fn voters_had_at_most(votes: Votes, directories: [Directory], tag: Tag)
 pub spec fn voters_have_at_least(votes: Votes, directories: [Directory], tag: Tag) -> Bool {
   votes.heard.size == directories.size and every at, heard in votes.heard {
     if heard { tag <= directories[at].record.version.tag }
+  }
+}
+
+// A repair has confirmed this record.
+pub spec fn is_under_repair(world: World, start: Start, record: Record) -> Bool {
+  start.job is :repair(_)
+    and is_fresh(start, record.version.tag)
+    and record.version != no_version
+    and is_settled(world, record)
+}
+
+pub spec fn survey_is_true(world: World, survey: Survey) -> Bool {
+  survey.stored.size == world.layout.holders and every at, count in survey.stored {
+    if count == survey.record.version.piece_count {
+      at < world.holders.size and world.holders[at].covers(survey.record.version)
+    }
+  }
+}
+
+pub spec fn verdict_is_true(world: World, version: Version, verdict: Verdict) -> Bool {
+  match verdict {
+    :nothing_written => version == no_version
+    :safe(named) | :repaired(named) => version != no_version and are_enough(world, named, version)
+    :replaced(newer) => version.tag < newer and is_published(world.directories, newer)
+    :no_whole_copy | :too_few_holders => true
   }
 }
 
@@ -218,11 +250,29 @@ pub spec fn phase_is_sound(world: World, client: Size, phase: Phase) -> Bool {
       and version.tag < newer
       and is_published(world.directories, newer)
     :ended(:abandoned) => true
-    :checking(_)
-      | :fetching(_, _)
-      | :copying(_, _, _)
-      | :extending(_, _, _)
-      | :ended(:checked(_, _)) => start.job is :repair(_)
+    :checking(survey) =>
+      is_under_repair(world, start, survey.record) and survey_is_true(world, survey)
+    :fetching(download, survey) => is_under_repair(world, start, survey.record)
+      and survey_is_true(world, survey)
+      and download.record.version == survey.record.version
+      and download.record.holders.size <= world.layout.failures
+      and survey.found_only(download.record.holders)
+      and are_genuine(world.starts, download.record.version, download.pieces)
+    :copying(upload, record, video) => is_under_repair(world, start, record)
+      and upload.version == record.version
+      and all_cover(world.holders, upload.complete, upload.version)
+      and upload.stored.size == world.layout.holders
+      and upload.complete.size <= world.layout.failures
+      and are_genuine(world.starts, record.version, video)
+    :extending(votes, record, whole) => is_under_repair(world, start, record)
+      and are_enough(world, whole, record.version)
+      and voters_have_at_least(votes, world.directories, record.version.tag)
+    :ended(:checked(version, verdict)) => start.job is :repair(_)
+      and is_fresh(start, version.tag)
+      and is_published(world.directories, version.tag)
+      and (version == no_version
+        or (is_written(world.starts, version) and is_grounded(world, version.tag)))
+      and verdict_is_true(world, version, verdict)
   }
 }
 
@@ -279,6 +329,17 @@ proof fn stays_grounded(was: World, now: World, tag: Tag) {
   stays_within_reach(was.directories, now.directories, tag)
 }
 
+// Two records with one tag are of one version, so their holders can be pooled.
+pub proof fn merged_is_stored(world: World, first: Record, second: Record, merged: Record) {
+  about is_stored(world, first), is_stored(world, second), protocol.is_merger(first, second, merged)
+
+  require is_stored(world, first),
+    is_stored(world, second),
+    protocol.is_merger(first, second, merged)
+
+  claim is_stored(world, merged)
+}
+
 proof fn stays_stored(was: World, now: World, record: Record) {
   require grows(was, now)
   claim if is_stored(was, record) { is_stored(now, record) }
@@ -301,8 +362,12 @@ pub proof fn client_stays_sound(was: World, now: World, client: Client) {
     :asking(_, record, _)
       | :confirming(_, record)
       | :advertising(_, record)
+      | :checking(Survey { record, .. })
+      | :fetching(_, Survey { record, .. })
+      | :copying(_, record, _)
+      | :extending(_, record, _)
       | :ended(:wrote(record)) => stays_stored(was, now, record)
-    :uploading(_) | :checking(_) | :fetching(_, _) | :copying(_, _, _) | :extending(_, _, _) => {}
+    :uploading(_) => {}
     :downloading(download) => stays_stored(was, now, download.record)
     :ended(_) => if result_of(client) is some(tag) {
       stays_published(was.directories, now.directories, tag)

@@ -28,9 +28,22 @@ pub data Record { version: Version, holders: List<Size> }
 
 pub fn Record.tag(self) -> Tag { @version.tag }
 
+pub spec fn is_merger(first: Record, second: Record, merged: Record) -> Bool {
+  if second.version.tag > first.version.tag { return merged == second }
+  if second.version.tag < first.version.tag { return merged == first }
+  merged.version == first.version
+    and merged.holders.size >= first.holders.size
+    and (every at in first.holders { merged.holders.has(at) })
+    and (every at in second.holders { merged.holders.has(at) })
+    and (every at in merged.holders { first.holders.has(at) or second.holders.has(at) })
+    and (not first.holders.all_distinct(at => at) or merged.holders.all_distinct(at => at))
+}
+
 // The newer version wins. Two records of one version may each have holders that the other lacks, as
 // repairs can overlap, so it keeps those of both.
 pub fn Record.merge(edit self, other: Record) {
+  claim is_merger(old self, other, self)
+
   if other.tag() > @tag() {
     self = other
   } else if other.tag() == @tag() and other.holders != @holders {

@@ -99,8 +99,10 @@ spec fn is_true(scenario: Scenario, cluster: Cluster, earlier: [Entry], event: E
       if entry.event is :finished(other) { had_ended(cluster, other, client) }
     }
     :finished(client) => cluster.clients.get(client)?.phase is some(:ended(_))
-    :gave_up(_, :uploading(upload)) => upload.has_asked_every_holder()
-    :gave_up(_, :downloading(download)) => download.has_asked_every_holder()
+    :gave_up(_, :uploading(upload) | :copying(upload, _, _)) => upload.has_asked_every_holder()
+    :gave_up(_, :downloading(download) | :fetching(download, _)) =>
+      download.has_asked_every_holder()
+    :gave_up(_, :checking(_)) => false
     :discarded(machine, version) => any at in 0..cluster.holders.size {
       scenario.holders.get(at) == machine
         and version.tag < cluster.holders[at].published.version.tag

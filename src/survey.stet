@@ -46,17 +46,43 @@ pub fn Survey.is_whole(self, holder: Size) -> Bool {
   @stored[holder] == @record.version.piece_count
 }
 
-// The record's holders that answered with a whole copy.
-pub fn Survey.whole_on_record(self) -> List<Size> {
-  @record.holders.filter(holder => @is_whole(holder))
+// No holder but these answered with a whole copy.
+pub spec fn Survey.found_only(self, holders: [Size]) -> Bool {
+  every holder, count in @stored {
+    if count == @record.version.piece_count { holders.has(holder) }
+  }
 }
 
-// Those, and then any others that did. A repair that was cut off may have left some.
+// The holders that answered with a whole copy: first the record's, and then any others, which a
+// repair that was cut off may have left.
 pub fn Survey.whole_copies(self) -> List<Size> {
-  var found = @whole_on_record()
+  claim every holder in result {
+    holder < @stored.size and @stored[holder] == @record.version.piece_count
+  }
+
+  claim @found_only(result)
+  claim result.all_distinct(holder => holder)
+
+  var found = List<Size>()
+  for holder in @record.holders {
+    if @is_whole(holder) { found.push_unique(holder) }
+  }
+
   for holder in 0..@stored.size {
     if @is_whole(holder) { found.push_unique(holder) }
   }
 
   found
+}
+
+pub fn Survey.whole_on_record(self) -> List<Size> {
+  claim every holder in result {
+    @record.holders.has(holder)
+      and holder < @stored.size
+      and @stored[holder] == @record.version.piece_count
+  }
+
+  claim if @record.holders.all_distinct(holder => holder) { result.all_distinct(holder => holder) }
+
+  @record.holders.filter(holder => @is_whole(holder))
 }

@@ -54,8 +54,22 @@ pub fn Upload.new(layout: Layout, version: Version, preferred: [Size]) -> Upload
 // each from the pieces that it has.
 pub fn Upload.resume(layout: Layout, survey: Survey) -> Upload {
   claim result.silent.is_empty()
+  claim result.version == survey.record.version and result.stored.size == survey.stored.size
+  claim every holder in result.complete {
+    holder < survey.stored.size and survey.stored[holder] == result.version.piece_count
+  }
+
+  claim every found: List<Size> {
+    if survey.found_only(found) { result.complete.size <= found.size }
+  }
 
   complete = survey.whole_copies()
+  prove every found: List<Size> {
+    if survey.found_only(found) { complete.size <= found.size }
+  } by {
+    pigeonhole(complete, holder => holder, found)
+  }
+
   var holders = List.filled_by(layout.holders, holder => Size(holder))
   holders.retain(holder => not survey.is_whole(holder))
   holders.sort_by(holder => not survey.has_answered(holder))
