@@ -347,7 +347,10 @@ fn Client.after_confirming(self, record: Record) -> Phase {
     if facts.client_is_sound(world, self)
         and facts.stays_stopped(world.starts, self)
         and facts.is_settled(world, record)
-        and facts.is_newest(world.starts[@id], record.version.tag) {
+        and facts.is_newest(world.starts[@id], record.version.tag)
+        and facts.is_informed(world.starts[@id], record)
+        and (@job is :write(_)
+          or facts.are_listed(world.directories, record.version.tag, record.holders)) {
       facts.phase_is_sound(world, @id, result)
     }
   }

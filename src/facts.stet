@@ -42,6 +42,40 @@ pub spec fn is_published(directories: [Directory], tag: Tag) -> Bool {
   2 * directories.count(directory => tag <= directory.record.version.tag) > directories.size
 }
 
+// The record lists this holder for the version with this tag, or else is of a newer version.
+pub spec fn lists(record: Record, tag: Tag, holder: Size) -> Bool {
+  tag < record.version.tag or (tag == record.version.tag and record.holders.has(holder))
+}
+
+// The record is newer than the other, or is of the same version and has all of its holders.
+pub spec fn includes(record: Record, other: Record) -> Bool {
+  other.version.tag <= record.version.tag
+    and every holder in other.holders { lists(record, other.version.tag, holder) }
+}
+
+pub spec fn is_listed(directories: [Directory], tag: Tag, holder: Size) -> Bool {
+  2 * directories.count(directory => lists(directory.record, tag, holder)) > directories.size
+}
+
+pub spec fn are_listed(directories: [Directory], tag: Tag, holders: [Size]) -> Bool {
+  every holder in holders { is_listed(directories, tag, holder) }
+}
+
+// The record lacks no holder that a majority of directories listed when the client began.
+pub spec fn is_informed(start: Start, record: Record) -> Bool {
+  every tag: Tag {
+    every holder: Size {
+      if is_listed(start.directories, tag, holder) { lists(record, tag, holder) }
+    }
+  }
+}
+
+// If the client is a repair that has named holders, a majority of directories list each of them.
+pub spec fn named_are_listed(directories: [Directory], client: Client) -> Bool {
+  :ended(:checked(version, :safe(named) | :repaired(named))) = client.phase else return true
+  are_listed(directories, version.tag, named)
+}
+
 // A majority of directories have reached the number before this tag's. So a write that asks them
 // gets at least this number.
 pub spec fn is_within_reach(directories: [Directory], tag: Tag) -> Bool {
@@ -128,16 +162,17 @@ pub spec fn holder_is_sound(world: World, holder: Holder) -> Bool {
     and every version, pieces in holder.copies { are_genuine(world.starts, version, pieces) }
 }
 
-// No directory is behind where it was.
+// No directory is behind where it was, or has forgotten a holder.
 pub spec fn have_advanced(was: [Directory], now: [Directory]) -> Bool {
-  was.size == now.size
-    and every at in 0..was.size { was[at].record.version.tag <= now[at].record.version.tag }
+  was.size == now.size and every at in 0..was.size { includes(now[at].record, was[at].record) }
 }
 
 pub spec fn start_is_sound(world: World, start: Start) -> Bool {
-  have_advanced(start.directories, world.directories) and every earlier in start.clients {
-    if result_of(earlier) is some(tag) { is_published(start.directories, tag) }
-  }
+  have_advanced(start.directories, world.directories)
+    and (every earlier in start.clients {
+      if result_of(earlier) is some(tag) { is_published(start.directories, tag) }
+    })
+    and every earlier in start.clients { named_are_listed(start.directories, earlier) }
 }
 
 // What a message to or from this client says is true.
@@ -147,11 +182,11 @@ pub spec fn is_true(world: World, client: Size, message: Message) -> Bool {
     :to_directory(_, :advertise(record)) => is_stored(world, record)
     :from_directory(at, :current(record)) => is_stored(world, record)
       and world.starts[client].directories.get(at) is some(was)
-      and was.record.version.tag <= record.version.tag
+      and includes(record, was.record)
       and at < world.directories.size
       and record.version.tag <= world.directories[at].record.version.tag
     :from_directory(at, :noted(record)) =>
-      at < world.directories.size and record.version.tag <= world.directories[at].record.version.tag
+      at < world.directories.size and includes(world.directories[at].record, record)
     :to_holder(_, :store(version, index, piece)) | :from_holder(_, :piece(version, index, piece)) =>
       is_genuine(world.starts, version, index, piece)
     :to_holder(_, :published(record)) | :from_holder(_, :superseded(record)) =>
@@ -178,6 +213,19 @@ pub spec fn voters_have_at_least(votes: Votes, directories: [Directory], tag: Ta
   }
 }
 
+// The record includes what each directory that has voted had.
+pub spec fn voters_are_included(votes: Votes, directories: [Directory], record: Record) -> Bool {
+  votes.heard.size == directories.size and every at, heard in votes.heard {
+    if heard { includes(record, directories[at].record) }
+  }
+}
+
+pub spec fn voters_include(votes: Votes, directories: [Directory], record: Record) -> Bool {
+  votes.heard.size == directories.size and every at, heard in votes.heard {
+    if heard { includes(directories[at].record, record) }
+  }
+}
+
 // A repair has confirmed this record.
 pub spec fn is_under_repair(world: World, start: Start, record: Record) -> Bool {
   start.job is :repair(_)
@@ -197,7 +245,9 @@ pub spec fn survey_is_true(world: World, survey: Survey) -> Bool {
 pub spec fn verdict_is_true(world: World, version: Version, verdict: Verdict) -> Bool {
   match verdict {
     :nothing_written => version == no_version
-    :safe(named) | :repaired(named) => version != no_version and are_enough(world, named, version)
+    :safe(named) | :repaired(named) => version != no_version
+      and are_enough(world, named, version)
+      and are_listed(world.directories, version.tag, named)
     :replaced(newer) => version.tag < newer and is_published(world.directories, newer)
     :no_whole_copy | :too_few_holders => true
   }
@@ -216,10 +266,13 @@ pub spec fn phase_is_sound(world: World, client: Size, phase: Phase) -> Bool {
   match phase {
     :asking(votes, newest, backers) => is_stored(world, newest)
       and voters_had_at_most(votes, start.directories, newest.version.tag)
+      and voters_are_included(votes, start.directories, newest)
       and voters_have_at_least(backers, world.directories, newest.version.tag)
     :confirming(votes, record) => is_newest(start, record.version.tag)
+      and is_informed(start, record)
       and is_stored(world, record)
       and voters_have_at_least(votes, world.directories, record.version.tag)
+      and voters_include(votes, world.directories, record)
     :uploading(upload) => is_fresh(start, upload.version.tag)
       and is_own(world, client, upload.version)
       and all_cover(world.holders, upload.complete, upload.version)
@@ -231,6 +284,7 @@ pub spec fn phase_is_sound(world: World, client: Size, phase: Phase) -> Bool {
       and voters_have_at_least(votes, world.directories, record.version.tag)
     :downloading(download) => start.job is :read(_)
       and is_fresh(start, download.record.version.tag)
+      and is_informed(start, download.record)
       and is_settled(world, download.record)
       and download.pieces.size < download.record.version.piece_count
       and are_genuine(world.starts, download.record.version, download.pieces)
@@ -250,8 +304,9 @@ pub spec fn phase_is_sound(world: World, client: Size, phase: Phase) -> Bool {
       and version.tag < newer
       and is_published(world.directories, newer)
     :ended(:abandoned) => true
-    :checking(survey) =>
-      is_under_repair(world, start, survey.record) and survey_is_true(world, survey)
+    :checking(survey) => is_under_repair(world, start, survey.record)
+      and survey_is_true(world, survey)
+      and are_listed(world.directories, survey.record.version.tag, survey.record.holders)
     :fetching(download, survey) => is_under_repair(world, start, survey.record)
       and survey_is_true(world, survey)
       and download.record.version == survey.record.version
@@ -266,7 +321,8 @@ pub spec fn phase_is_sound(world: World, client: Size, phase: Phase) -> Bool {
       and are_genuine(world.starts, record.version, video)
     :extending(votes, record, whole) => is_under_repair(world, start, record)
       and are_enough(world, whole, record.version)
-      and voters_have_at_least(votes, world.directories, record.version.tag)
+      and (every holder in whole { record.holders.has(holder) })
+      and voters_include(votes, world.directories, record)
     :ended(:checked(version, verdict)) => start.job is :repair(_)
       and is_fresh(start, version.tag)
       and is_published(world.directories, version.tag)
@@ -312,6 +368,21 @@ proof fn count_grows<A: Exact, B: Exact>(xs: [A], ys: [B], f: fn(A) -> Bool, g: 
 proof fn stays_published(was: [Directory], now: [Directory], tag: Tag) {
   require have_advanced(was, now)
   claim if is_published(was, tag) { is_published(now, tag) }
+}
+
+proof fn stays_listed(was: [Directory], now: [Directory], tag: Tag, holder: Size) {
+  about have_advanced(was, now), is_listed(was, tag, holder)
+
+  require have_advanced(was, now), is_listed(was, tag, holder)
+
+  claim is_listed(now, tag, holder)
+
+  count_grows(
+    was,
+    now,
+    each => lists(each.record, tag, holder),
+    each => lists(each.record, tag, holder),
+  )
 }
 
 proof fn stays_within_reach(was: [Directory], now: [Directory], tag: Tag) {
@@ -411,4 +482,43 @@ proof fn majority_had(votes: Votes, start: Start, newest: Tag) {
     heard => heard,
     each => each.record.version.tag <= newest,
   )
+}
+
+proof fn majority_lists(votes: Votes, directories: [Directory], record: Record) {
+  about voters_include(votes, directories, record)
+
+  require votes.is_majority(), voters_include(votes, directories, record)
+
+  claim are_listed(directories, record.version.tag, record.holders)
+
+  prove every holder in record.holders { is_listed(directories, record.version.tag, holder) } by {
+    count_grows(
+      votes.heard,
+      directories,
+      heard => heard,
+      each => lists(each.record, record.version.tag, holder),
+    )
+  }
+}
+
+// The majority that lists a holder shares a directory with the one that answered.
+proof fn majority_informs(votes: Votes, start: Start, record: Record) {
+  about voters_are_included(votes, start.directories, record), is_informed(start, record)
+
+  require votes.is_majority(), voters_are_included(votes, start.directories, record)
+
+  claim is_informed(start, record)
+
+  count_grows(votes.heard, start.directories, heard => heard, each => includes(record, each.record))
+  prove every tag: Tag {
+    every holder: Size {
+      if is_listed(start.directories, tag, holder) { lists(record, tag, holder) }
+    }
+  } by {
+    counts_overlap(
+      start.directories,
+      each => includes(record, each.record),
+      each => lists(each.record, tag, holder),
+    )
+  }
 }

@@ -1,6 +1,6 @@
-// Rules 1 to 4 in NOTES.md and parts of 5 and 7, proved for every state that a Cluster can
-// reach. That covers any number of nodes and clients, and any order of delays, losses, repeats and
-// interruptions.
+// Rules 1 to 4, 10 and 11 in NOTES.md and parts of 5 and 7, proved for every state that a Cluster
+// can reach. That covers any number of nodes and clients, and any order of delays, losses, repeats
+// and interruptions.
 import ./cluster { Cluster }
 import ./download { Download }
 import ./facts { had_stopped, is_published, result_of }
@@ -69,8 +69,8 @@ pub proof fn writes_tell_the_truth(cluster: Cluster) {
   }
 }
 
-// Rule 2. A read's version is no older than that of any job that had ended when it began, and a
-// write's is newer. `earlier` is the client `other` as it was at that moment.
+// Rules 2 and 11. A read's or a repair's version is no older than that of any job that had ended
+// when it began, and a write's is newer. `earlier` is the client `other` as it was at that moment.
 pub proof fn nothing_goes_back(cluster: Cluster, client: Size, other: Size) {
   require client < cluster.clients.size, other < cluster.starts[client].clients.size
 
@@ -187,6 +187,45 @@ pub proof fn no_upload_gives_up_early(cluster: Cluster, client: Size, up: [Size]
   // If they all had the whole version, the upload would be over.
   if writer.phase is :uploading(upload) and every at in up { upload.complete.has(at) } {
     pigeonhole(up, at => at, upload.complete)
+  }
+}
+
+// Rule 10. What a repair ends by telling its user is true, and stays true.
+pub proof fn repairs_tell_the_truth(cluster: Cluster) {
+  claim every client in cluster.clients {
+    if client.phase is :ended(:checked(version, :safe(named) | :repaired(named))) {
+      is_published(cluster.directories, version.tag)
+        and is_safe(cluster, Record { version, holders: named })
+    }
+  }
+
+  claim every client in cluster.clients {
+    if client.phase is :ended(:checked(version, :replaced(newer))) {
+      version.tag < newer and is_published(cluster.directories, newer)
+    }
+  }
+}
+
+// Rule 10. A read that begins after a repair has ended downloads a newer version, or knows of each
+// holder that the repair named. So it needs just one of those, whatever has become of the others.
+pub proof fn later_reads_know_of_repairs(cluster: Cluster, client: Size, other: Size) {
+  require client < cluster.clients.size, other < cluster.starts[client].clients.size
+
+  spec repair = cluster.starts[client].clients[other]
+  spec reader = cluster.clients[client]
+  claim if repair.phase is :ended(:checked(version, :safe(named) | :repaired(named)))
+      and reader.phase is :downloading(download) {
+    every at in named {
+      version.tag < download.record.version.tag
+        or (version.tag == download.record.version.tag and download.record.holders.has(at))
+    }
+  }
+
+  claim if repair.phase is :ended(:checked(version, :safe(named) | :repaired(named)))
+      and reader.phase is :downloading(download)
+      and download.record.version == version
+      and reader.may_give_up() {
+    every at in named { was_asked_and_can_help(cluster, download, at) }
   }
 }
 
