@@ -10,6 +10,11 @@ pub fn Directory.answer(edit self, request: DirectoryRequest) -> DirectoryReply 
   // A directory never goes back to an older version, however late a message is.
   claim @record.tag() >= (old @record).tag()
 
+  // Nor does it forget a holder of the version that it's at.
+  claim if @record.tag() == (old @record).tag() {
+    every holder in old @record.holders { @record.holders.has(holder) }
+  }
+
   match request {
     :ask => :current(@record)
     :advertise(record) => {

@@ -134,8 +134,13 @@ pub spec fn are_genuine(starts: [Start], version: Version, pieces: [Piece]) -> B
   every index, piece in pieces { is_genuine(starts, version, index, piece) }
 }
 
+// The holder once had all of this very version, and covers it.
+pub spec fn has_had(holder: Holder, version: Version) -> Bool {
+  holder.had_all.has(version) and holder.covers(version)
+}
+
 pub spec fn all_cover(holders: [Holder], listed: [Size], version: Version) -> Bool {
-  every at in listed { at < holders.size and holders[at].covers(version) }
+  every at in listed { at < holders.size and has_had(holders[at], version) }
 }
 
 // These are enough different holders, and they cover the version.
@@ -192,7 +197,7 @@ pub spec fn is_true(world: World, client: Size, message: Message) -> Bool {
     :to_holder(_, :published(record)) | :from_holder(_, :superseded(record)) =>
       is_settled(world, record)
     :from_holder(at, :stored(version, count)) => at < world.holders.size
-      and (count == 0 or count != version.piece_count or world.holders[at].covers(version))
+      and (count == 0 or count != version.piece_count or has_had(world.holders[at], version))
   }
 }
 
@@ -237,7 +242,7 @@ pub spec fn is_under_repair(world: World, start: Start, record: Record) -> Bool 
 pub spec fn survey_is_true(world: World, survey: Survey) -> Bool {
   survey.stored.size == world.layout.holders and every at, count in survey.stored {
     if count == survey.record.version.piece_count {
-      at < world.holders.size and world.holders[at].covers(survey.record.version)
+      at < world.holders.size and has_had(world.holders[at], survey.record.version)
     }
   }
 }
@@ -351,7 +356,7 @@ pub spec fn grows(was: World, now: World) -> Bool {
     and was.holders.size == now.holders.size
     and every at in 0..was.holders.size {
       every version: Version {
-        if was.holders[at].covers(version) { now.holders[at].covers(version) }
+        if has_had(was.holders[at], version) { has_had(now.holders[at], version) }
       }
     }
 }

@@ -18,7 +18,17 @@ pub type Holder {
   // What the next cleanup has to look at. One piece can outlast many cleanups, and thousands of
   // versions can be waiting on a slow line, so those are left out until they come off it.
   to_check: Set<Version> = Set(),
+  // Each version that it has ever had all of, even if it has been discarded since.
+  pub readonly had_all: ProofOnly<List<Version>> = proof_only([]),
 }
+  claim every version, pieces in @copies {
+    if pieces.size == version.piece_count { @had_all.has(version) }
+  }
+  claim every method {
+    every version: Version {
+      @had_all.has(version) == ((old @had_all).has(version) or @has_all_of(version))
+    }
+  }
   claim @published.version == no_version
     or (@copies.get(@published.version) is some(pieces)
       and pieces.size == @published.version.piece_count)
@@ -87,7 +97,9 @@ fn Holder.store(edit self, version: Version, index: Size, piece: Piece) -> Holde
   if @is_superseded(version) { return :superseded(@published) }
   edit pieces = @copies.get_or_insert(version, [])
   if index == pieces.size and index < version.piece_count { pieces.push(piece) }
-  :stored(version, pieces.size)
+  count = pieces.size
+  if count == version.piece_count { @had_all = proof_only(@had_all + [version]) }
+  :stored(version, count)
 }
 
 fn Holder.fetch(edit self, version: Version, index: Size) -> HolderReply? {

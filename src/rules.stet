@@ -1,6 +1,6 @@
-// Rules 1 to 4, 10 and 11 in NOTES.md and parts of 5 and 7, proved for every state that a Cluster
-// can reach. That covers any number of nodes and clients, and any order of delays, losses, repeats
-// and interruptions.
+// Rules 1 to 4, 10 and 11 in NOTES.md and parts of 5, 7 and 12, proved for every state that a
+// Cluster can reach. That covers any number of nodes and clients, and any order of delays, losses,
+// repeats and interruptions.
 import ./cluster { Cluster }
 import ./download { Download }
 import ./facts { had_stopped, is_published, result_of }
@@ -27,12 +27,14 @@ spec fn holds_newer_published(cluster: Cluster, holder: Holder, version: Version
     and is_published(cluster.directories, newer.tag)
 }
 
-// More different holders than may fail each have the whole version, or a newer published one.
+// More different holders than may fail each had the whole version, and have it still, or else a
+// newer published one.
 spec fn is_safe(cluster: Cluster, record: Record) -> Bool {
   record.holders.size > cluster.layout.failures
     and record.holders.all_distinct(at => at)
     and every at in record.holders {
       cluster.holders.get(at) is some(holder)
+        and holder.had_all.has(record.version)
         and (holds(cluster, holder, record.version)
           or holds_newer_published(cluster, holder, record.version))
     }
@@ -178,14 +180,15 @@ pub proof fn no_upload_gives_up_early(cluster: Cluster, client: Size, up: [Size]
   require up.all_distinct(at => at), every at in up { at < cluster.holders.size }
 
   spec writer = cluster.clients[client]
-  claim if writer.phase is :uploading(upload) and writer.may_give_up() {
+  claim if writer.phase is :uploading(upload) | :copying(upload, _, _) and writer.may_give_up() {
     any at in up {
       not upload.complete.has(at) and (upload.is_target(at) or upload.silent.has(at))
     }
   }
 
   // If they all had the whole version, the upload would be over.
-  if writer.phase is :uploading(upload) and every at in up { upload.complete.has(at) } {
+  if writer.phase is :uploading(upload) | :copying(upload, _, _)
+      and every at in up { upload.complete.has(at) } {
     pigeonhole(up, at => at, upload.complete)
   }
 }
@@ -226,6 +229,24 @@ pub proof fn later_reads_know_of_repairs(cluster: Cluster, client: Size, other: 
       and download.record.version == version
       and reader.may_give_up() {
     every at in named { was_asked_and_can_help(cluster, download, at) }
+  }
+}
+
+// Rule 12. Take any holders that would be `enough`. If a repair is downloading, one of them didn't
+// answer with a whole copy.
+pub proof fn repairs_download_only_if_needed(cluster: Cluster, client: Size, enough: [Size]) {
+  require client < cluster.clients.size, enough.size > cluster.layout.failures
+  require enough.all_distinct(at => at), every at in enough { at < cluster.holders.size }
+
+  spec repair = cluster.clients[client]
+  claim if repair.phase is :fetching(download, survey) {
+    any at in enough { survey.stored[at] != download.record.version.piece_count }
+  }
+
+  // It's downloading from all that did, and those are too few.
+  if repair.phase is :fetching(download, _)
+      and every at in enough { download.record.holders.has(at) } {
+    pigeonhole(enough, at => at, download.record.holders)
   }
 }
 
