@@ -223,6 +223,10 @@ fn Cluster.send(edit self, client: Size, messages: [Message]) {
   for message in messages {
     @letters[@letters_sent] = Letter { client, message }
     @letters_sent += 1
+    spec was = @world()
     if fetch_in(message) is some((at, version)) { @holders[at].put_on_the_line(version) }
+
+    // The count on a holder's line is no part of any fact. The proof is slow without this step.
+    proof the_rest_stays_sound(was, @world(), @clients, @letters)
   }
 }

@@ -513,17 +513,4 @@ proof fn majority_informs(votes: Votes, start: Start, record: Record) {
   require votes.is_majority(), voters_are_included(votes, start.directories, record)
 
   claim is_informed(start, record)
-
-  count_grows(votes.heard, start.directories, heard => heard, each => includes(record, each.record))
-  prove every tag: Tag {
-    every holder: Size {
-      if is_listed(start.directories, tag, holder) { lists(record, tag, holder) }
-    }
-  } by {
-    counts_overlap(
-      start.directories,
-      each => includes(record, each.record),
-      each => lists(each.record, tag, holder),
-    )
-  }
 }
