@@ -9,6 +9,9 @@ A simulator of a family that keeps re-editing a long video on a few slow machine
   with a majority, and tells those holders.
 - **A read** asks a majority for the newest record, confirms it with a majority, tells its holders
   too, and downloads from one of them.
+- **A repair** begins as a read does, and asks every holder how much of that version it has. If f or
+  fewer have it all, it downloads it and uploads it to just enough others. It adds the new holders to
+  the record, with a majority. The version keeps its tag, and the record keeps its silent holders.
 - **A holder** that has all of a version and hears that it's published discards older ones.
 
 ## Running it
@@ -20,7 +23,7 @@ A simulator of a family that keeps re-editing a long video on a few slow machine
 `run` prints what happened, the versions read, the bytes moved and what each machine ends up with, as
 in [examples/wedding.report](examples/wedding.report). `invent` prints a random scenario. The exit code
 is 1 for a mistake in the scenario, 2 for a bad command line or an unreadable file, and 3 for lost
-output. A read or write that fails inside the simulation is just reported.
+output. A job that fails inside the simulation is just reported.
 
 ## Scenarios
 
@@ -34,6 +37,21 @@ output. A read or write that fails inside the simulation is just reported.
     at 1h tim writes picnic-2 900MB
     at 2h ann crashes                    # for good
     at 3h gran reads
+    at 4h tim repairs
+    at 1d tim repairs every 1d until 365d
+
+A period is at least 1h, and the last repair may fall on the end itself. A machine runs one repair at a
+time. A repair's video counts as downloaded and uploaded, but isn't listed under "Versions read". Unless
+it gives up or is interrupted, it ends in one of these ways:
+
+| It prints | When |
+|-|-|
+| `has nothing to repair` | no version has been written |
+| `finds … safe, held by …` | more than f of the record's holders answered with a whole copy |
+| `can't repair …, as no whole copy answers` | no holder did, on the record or off it |
+| `can't repair …, as too few holders answer` | one did, but f or fewer answered at all |
+| `has repaired …, held by …` | the record now has the whole copies that it found or made |
+| `stops repairing …, as … has replaced it` | a holder answered with a newer published version |
 
 `crashes` strikes at once, or with `during`, the next time that the machine is at either end of one of
 these stages:
@@ -41,54 +59,62 @@ these stages:
 | Stage | It crashes just after |
 |-|-|
 | `upload`, `download` | a piece from the second half of the video arrives |
-| `advertising` | one directory takes a writer's own record, or the one that a reader confirms |
+| `advertising` | one directory takes a writer's own record, the one that a reader confirms, or the one that a repair ends with |
 | `cleanup` | a holder hears that a version is published, if it has all of that and any of an older one |
 
-A writer or a reader may bring the news that sets off `cleanup`, and it counts even if the older version
+Any job may bring the news that sets off `cleanup`, and it counts even if the older version
 is being spared for a reader. A crash that's never set off is listed as `never`.
 
 The other settings, with their defaults, are `latency 50ms`, `loss 0%`, `repeats 0%` (messages that
 arrive twice), `seed 0`, and `patience 1h` (how long a job waits without progress before it gives up).
 A job waits longer than that if it has to: a read until it has asked each of its version's holders, and
 an upload until each holder without a whole copy has been sent the piece that it needs, and hasn't
-answered.
+answered. A repair does both, but first waits up to ten timeouts for the holders to say what they have,
+whatever its patience.
 Videos can be up to 1TB, speeds from 1kB/s, times up to 3650d, latency up to 1h and patience up to 7d.
 Speeds are in bytes, so an 8 megabit line is `1MB/s`, and `8Mb/s` is refused. So is a scenario that
 would run for more than 30,000 years. A run's time grows with the video that moves and the years
-that pass: two years of daily 2GB edits, all read at 1kB/s, take about 3 seconds.
+that pass: two years of daily 2GB edits, all read at 1kB/s, take about 3 seconds, and ten
+years of daily repairs take under one.
 
 ## What's proved, and what's tested
 
 These are proved of the nodes' real code (src/rules.stet and src/cluster.stet), for any number of
-nodes, readers and writers, however messages are delayed, reordered, repeated or lost, and wherever a
-job is cut off:
+nodes, reads, writes and repairs, however messages are delayed, reordered, repeated or lost, and wherever
+a job is cut off:
 
-1. Whenever a version is advertised, more holders than may fail each have all of it, or all of a newer
-   published version.
-2. No read returns an older version than a read or write that finished before it began. A write's
-   version is newer than those, and than any from a write that gave up or crashed before it began.
+1. Whenever a version is advertised, its record names more holders than may fail. Each has had all of
+   it, and has that still, or else all of a newer published version.
+2. No read returns, and no repair ends with, an older version than a job that finished before it began.
+   A write's version is newer than those, and than any from a write that gave up or crashed before it
+   began. No directory goes back to an older version. So a repair can't undo an edit.
 3. A holder loses no piece of a version unless it has all of a newer one that's published, which means
    that a majority of directories are at that version or past it.
 4. A read returns exactly the pieces that its version's writer wrote, or nothing, which counts as the
    oldest version.
 5. A write that ends as published has published its own version, and the holders that it names are as
    in 1. If it ends as replaced, a newer version is published.
-6. Whichever f holders are down, a download isn't given up until it has asked one of the others for
+6. Whichever f holders are down, a read's download isn't given up until it has asked one of the others for
    the piece that it needs. That holder answers with the piece, or names a newer version.
-   Likewise, if f + 1 holders are up, an upload isn't given up unless one of those has been sent the
-   piece that it needs, and hasn't been heard to have it. Carrying the request there and the answer
-   back, waiting for it and acting on it are only tested.
+   Likewise, if f + 1 holders are up, no upload, a write's or a repair's, is given up unless one of
+   those has been sent the piece that it needs, and hasn't been heard to have it. Carrying the request
+   there and the answer back, waiting for it and acting on it are only tested.
 7. A holder loses no piece of a version while a piece of it, or a request for one, is on its way
    between that holder and a reader. A cleanup leaves no superseded version but those, and those that
    the holder has marked as in use since the last one. When it marks them is only tested.
+8. A repair that ends as safe or repaired names holders that are as in 1, for a published version. A read
+   that begins afterwards and downloads that version knows of each of them, and doesn't give up before
+   it has asked them all. If a repair ends as replaced, a newer version is published.
+9. A repair downloads only if it has noted f or fewer whole copies. That it notes every answer, and
+   uploads only after a download, is only tested.
 
 These are proved of the simulator (src/simulation.stet, src/network.stet and src/rules.stet):
 
-8. In the history that the timeline is printed from, if one job finishes before another starts, the
-   second one's version is no older. Whoever discards a version has all of a newer published one at
-   the end of the run.
-9. The bytes that the machines sent add up to the totals by kind, and what they received adds up to
-   that less what was lost. The video moved by all jobs adds up to what was uploaded and downloaded.
+10. In the history that the timeline is printed from, if one job finishes before another starts, the
+    second one's version is no older. Whoever discards a version has all of a newer published one at
+    the end of the run.
+11. The bytes that the machines sent add up to the totals by kind, and what they received adds up to
+    that less what was lost. The video moved by all jobs adds up to what was uploaded and downloaded.
 
 The proofs assume that disks survive crashes, and that jobs are numbered in the order that they begin.
 A piece of video is a size and a fingerprint, not real bytes. They don't say that a job ever finishes,
@@ -96,23 +122,24 @@ or that the program never panics: indexes and sums that aren't proved safe are c
 They stop at the history and the counts, before those are put into words.
 
 Only tested:
-- That reads and writes finish despite the failures allowed, and that old versions do get discarded.
+- That jobs finish despite the failures allowed, and that old versions do get discarded.
 - That just enough copies move when nothing fails. 7 is only one part of the reason.
-- That each holder that a record names once had that very version. 1 would also allow a newer one.
+- Which holders a repair picks, how long it waits for them, and when it says that it can't repair.
 - That a crash stops its machine's jobs, and that the history leaves out no event.
 - That a crash during cleanup strikes just when there's something to discard, and that no step finds a
   machine down after its outages have ended.
-- That run time grows in step with a backlog of reads.
+- That run time grows in step with a backlog of reads, and that ten years of repairs are quick.
 - The clock, the scenario reader, each message's size and route, and which job its bytes count for.
 - The printed report. src/report.tests draws scenarios, with extreme speeds, latencies and patience,
   and checks the text against the scenario, against rules 1 to 8 in NOTES.md, and its byte totals
-  against each other. Rounded sizes are checked as far as their rounding allows.
+  against each other. Rounded sizes are checked as far as their rounding allows. Scenarios with repairs
+  are checked against rules 1 to 4 and 10 to 12.
 
 ## The code
 
 | In src/ | |
 |-|-|
-| protocol, directory, holder, client (with votes, upload, download) | the rules that each node follows |
+| protocol, directory, holder, client (with votes, survey, upload, download) | the rules that each node follows |
 | cluster | all the nodes and the messages between them, with no clock |
 | facts, rules | the proof |
 | scenario, network, simulation, report, invent, main | the simulator and its command |
