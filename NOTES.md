@@ -1,9 +1,14 @@
 # Notes
 
 ## Open questions about the spec
-- **Should a repair look again at the copies that it found, before it names them?** The ticket has it ask
-  once, in step 2, so we take rule 10's "f more failures" to count from each holder's answer. A holder
-  that dies during a long upload is still named, and the next repair makes up for it.
+- **May a holder that needs room discard just any older version?** The ticket says "older versions", but
+  doesn't lift rule 3 or rule 6, so we keep both. A holder discards only versions older than one that it
+  has all of and knows is published, and none that's on its way to a reader. That has a price:
+  - A holder needs room for an edit beside the current version. With `space 8MB` and a 5MB video, it
+    turns every 5MB edit away.
+  - An upload that was cut off keeps its full size until that holder has a newer published version. If
+    none fits beside it, that's for good.
+  - A write can give up while a slow reader keeps the room that it needs.
 
 ## Rules that must always hold
 1. A version is advertised only after enough holders have all of it. To survive f failures, that's f + 1.
@@ -17,8 +22,9 @@
    can be read. That counts every machine that's down at any time during the read, and needs messages
    that get through. Lost ones, or machines that take turns to be down, can outlast a short patience.
 6. When nothing fails, a write moves just enough copies, a read moves one, and directories get none.
+   A holder that has no room counts as a failure for the job that it turns away, but not for a read.
 7. If a majority of directories, enough holders for all the copies, and the writer stay up, and no
-   message is lost, a write finishes, whatever its patience.
+   message is lost, a write finishes, whatever its patience. A holder that has no room for it counts as down.
 8. A crash reported "during cleanup" happened while the holder concerned had something older to discard.
 9. No job is turned away by an outage that has ended.
 10. Each holder that a repair names had all of that version, and every read that begins afterwards and
@@ -26,6 +32,10 @@
 11. A repair never undoes an edit or brings back an older version, however it overlaps other jobs or is
     cut off.
 12. A repair that finds enough whole copies moves no video.
+13. A holder's versions never take up more than its space. Each takes up its full size, rounded up to
+    whole megabytes, from its first piece until it's discarded.
+14. A holder with enough free space never turns a version away, and one that has taken a first piece has
+    room for the rest.
 
 ## Other rules that a user would notice
 - There's one video. A title just names a version, and `v2.4` is version number 2, made by job 4,
@@ -47,6 +57,12 @@
   due sooner. It spares a version that was being fetched at any time since its last cleanup, and looks
   again in 5 minutes. A version is being fetched if a request for it arrives, or if a piece or a request
   is on its way at this cleanup or was at the last. So a slow reader keeps it, and a dead one doesn't.
+- To make room, a holder passes over a version only while a piece of it, or a request for one, is on its
+  way, for a read or a repair. So a reader that's waiting for a timeout just then can lose its version.
+- "Oldest first" goes by the tags, and not by when the versions arrived.
+- A holder prints `has no room` once for each version, even if it restarts or another job brings it.
+- A piece that's turned away has still arrived. So a video of one piece can set off a crash `during upload`
+  at a holder that has no room for it.
 - A read whose version is discarded starts on the newer one.
 - If a holder misses the news that a version is published, the next read or repair tells it.
 - A repair asks the silent holders until its tenth timeout in all, even if it has heard enough, and
@@ -54,6 +70,8 @@
 - A repair downloads from its own machine's copy, or else goes through the whole copies in the record's
   order, and then those that aren't on it. It uploads to the holders that answered, in the scenario's
   order, from the pieces that they have. Its spares are the rest of those, and then the silent ones.
+- A repair doesn't look again at the copies that it found, so rule 10's "f more failures" count from each
+  holder's answer. A holder that dies during a long upload is still named, until the next repair.
 - A repair adds to the record every whole copy that it found, in the scenario's order, and then those
   that it made, as they were finished. Its line in the report names them in the scenario's order.
 - A version's record never loses a holder. Whoever hears of two records of one version keeps the holders
