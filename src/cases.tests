@@ -707,3 +707,143 @@ test "a repair carries on from the pieces that an interrupted one left" {
 
     """
 }
+
+test "a write moves to a spare when a holder has no room" {
+  printed = play("""
+    survive 1
+    latency 0s
+    machine ann 1MB/s directory
+    machine attic 1MB/s holder space 4500kB
+    machine garage 1MB/s holder space 5MB
+    machine cousin 1MB/s holder space 100TB
+    at 0h ann writes picnic 4200kB
+    at 1h ann reads
+    """)
+
+  expect printed == """
+    Directories: 1 of 1 must agree. Holders: each version goes to 2 of 3.
+
+    What happened
+         time  machine  event
+      0:00:00  ann      starts to write picnic, 4.2 MB
+      0:00:01  attic    has no room for picnic (v1.0)
+      0:01:58  ann      has published picnic (v1.0), held by garage, cousin
+      1:00:00  ann      starts to read
+      1:00:04  ann      has read picnic (v1.0)
+
+    Versions read
+        began    ended  reader  version         moved
+      1:00:00  1:00:04  ann     picnic (v1.0)  4.2 MB
+
+    Bytes moved
+      kind                         sent  of which lost
+      video uploaded         18,400,000              0
+      video downloaded        4,200,000              0
+      directory messages              0              0
+      other holder messages         944              0
+      total                  22,600,944              0
+
+    Machines at the end
+      machine  state     sent  received  advertises     holds
+      ann      up     18.4 MB    4.2 MB  picnic (v1.0)  -
+      attic    up         0 B   10.0 MB  -              nothing
+      garage   up      4.2 MB    4.2 MB  -              picnic (v1.0)
+      cousin   up       240 B    4.2 MB  -              picnic (v1.0)
+
+    """
+}
+
+test "a repair moves to a spare when a holder has no room" {
+  printed = play("""
+    survive 1
+    latency 0s
+    machine ann 1MB/s directory
+    machine attic 1MB/s holder
+    machine garage 1MB/s holder
+    machine stick 1MB/s holder space 2MB
+    machine cousin 1MB/s holder space 5MB
+    at 0h ann writes picnic 5MB
+    at 1h attic crashes
+    at 2h ann repairs
+    at 3h ann repairs
+    """)
+
+  expect printed == """
+    Directories: 1 of 1 must agree. Holders: each version goes to 2 of 4.
+
+    What happened
+         time  machine  event
+      0:00:00  ann      starts to write picnic, 5.0 MB
+      0:00:10  ann      has published picnic (v1.0), held by attic, garage
+      1:00:00  attic    crashes for good
+      2:00:00  ann      starts to repair
+      2:01:46  stick    has no room for picnic (v1.0)
+      2:03:40  ann      has repaired picnic (v1.0), held by garage, cousin
+      3:00:00  ann      starts to repair
+      3:01:40  ann      finds picnic (v1.0) safe, held by garage, cousin
+
+    Versions read
+      none
+
+    Bytes moved
+      kind                         sent  of which lost
+      video uploaded         25,000,000              0
+      video downloaded        5,000,000              0
+      directory messages              0              0
+      other holder messages       1,944              0
+      total                  30,001,944              0
+
+    Machines at the end
+      machine  state     sent  received  advertises     holds
+      ann      up     25.0 MB    5.0 MB  picnic (v1.0)  -
+      attic    down     240 B    5.0 MB  -              picnic (v1.0)
+      garage   up      5.0 MB    5.0 MB  -              picnic (v1.0)
+      stick    up        96 B   10.0 MB  -              nothing
+      cousin   up       336 B    5.0 MB  -              picnic (v1.0)
+
+    """
+}
+
+test "cleanups free the room for later edits, which may fit exactly" {
+  printed = play("""
+    survive 0
+    latency 0s
+    machine ann 1MB/s directory
+    machine attic 1MB/s holder space 8MB
+    at 0h ann writes picnic 5MB
+    at 1h ann writes shorter 3MB
+    at 2h ann writes final 5MB
+    """)
+
+  expect printed == """
+    Directories: 1 of 1 must agree. Holders: each version goes to 1 of 1.
+
+    What happened
+         time  machine  event
+      0:00:00  ann      starts to write picnic, 5.0 MB
+      0:00:05  ann      has published picnic (v1.0), held by attic
+      1:00:00  ann      starts to write shorter, 3.0 MB
+      1:00:03  ann      has published shorter (v2.1), held by attic
+      1:05:03  attic    discards picnic (v1.0)
+      2:00:00  ann      starts to write final, 5.0 MB
+      2:00:05  ann      has published final (v3.2), held by attic
+      2:05:05  attic    discards shorter (v2.1)
+
+    Versions read
+      none
+
+    Bytes moved
+      kind                         sent  of which lost
+      video uploaded         13,000,000              0
+      video downloaded                0              0
+      directory messages              0              0
+      other holder messages         780              0
+      total                  13,000,780              0
+
+    Machines at the end
+      machine  state     sent  received  advertises    holds
+      ann      up     13.0 MB     624 B  final (v3.2)  -
+      attic    up       624 B   13.0 MB  -             final (v3.2)
+
+    """
+}

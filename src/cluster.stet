@@ -118,13 +118,15 @@ proof fn the_rest_stays_sound(
   }
 }
 
-pub fn Cluster.new(layout: Layout) -> Cluster {
+// `spaces` has each holder's limit, in pieces.
+pub fn Cluster.new(layout: Layout, spaces: [Size?]) -> Cluster {
+  require spaces.size == layout.holders
   claim result.layout == layout
 
   Cluster {
     layout,
     directories: List.filled(layout.directories, Directory()),
-    holders: List.filled(layout.holders, Holder()),
+    holders: spaces.map(space => Holder(space)),
   }
 }
 

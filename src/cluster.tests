@@ -22,7 +22,9 @@ type Watched {
   found: Map<Size, Set<Size>> = Map(),
 }
 
-fn Watched.new(layout: Layout) -> Watched { Watched { cluster: Cluster(layout) } }
+fn Watched.new(layout: Layout) -> Watched {
+  Watched { cluster: Cluster(layout, List<Size?>.filled(layout.holders, none)) }
+}
 
 // Each client writes a video of its own, of one to three pieces.
 fn video(writer: Size) -> List<Piece> {

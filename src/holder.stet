@@ -3,6 +3,10 @@ import ./protocol { HolderReply, HolderRequest, Piece, Record, Version, no_versi
 
 // Its copies and its record are on disk, so an upload or a cleanup carries on after a crash.
 pub type Holder {
+  // How many pieces its disk has room for, if there's a limit.
+  pub readonly space: Size? = none,
+  // How many are spoken for. A version takes up room for all of its pieces, from the first on.
+  used: Size = 0,
   // The pieces that have arrived of each version, from the first on.
   pub readonly copies: Map<Version, List<Piece>> = Map(),
   // The newest version that it has all of, and knows to be published.
@@ -38,7 +42,7 @@ pub type Holder {
     if version.tag < @published.tag() { @to_check.has(version) or @on_the_line.has(version) }
   }
 
-pub fn Holder.new() -> Holder { Holder {} }
+pub fn Holder.new(space: Size?) -> Holder { Holder { space } }
 
 pub fn Holder.has_all_of(self, version: Version) -> Bool {
   @copies.get(version) is some(pieces) and pieces.size == version.piece_count
@@ -50,6 +54,14 @@ pub fn Holder.can_replace_with(self, version: Version) -> Bool {
 }
 
 fn Holder.is_superseded(self, version: Version) -> Bool { version.tag < @published.tag() }
+
+// It would begin a copy of this version, but has too little free space.
+pub fn Holder.lacks_room_for(self, version: Version) -> Bool {
+  @space is some(space)
+    and version.piece_count > space - @used
+    and not @copies.has(version)
+    and not @is_superseded(version)
+}
 
 // It has all of this version, or of a newer one to send readers on to. That stays true for good.
 pub spec fn Holder.covers(self, version: Version) -> Bool {
@@ -93,9 +105,15 @@ pub fn Holder.answer(edit self, request: HolderRequest) -> HolderReply? {
 }
 
 // Keeps the piece only if it's the next one, so a repeated or early piece does no harm.
-fn Holder.store(edit self, version: Version, index: Size, piece: Piece) -> HolderReply {
+fn Holder.store(edit self, version: Version, index: Size, piece: Piece) -> HolderReply? {
   if @is_superseded(version) { return :superseded(@published) }
-  edit pieces = @copies.get_or_insert(version, [])
+  if index == 0 and not @copies.has(version) {
+    if @lacks_room_for(version) { return none }
+    @copies[version] = []
+    @used += version.piece_count
+  }
+
+  edit pieces = @copies.get(version) else return :stored(version, 0)
   if index == pieces.size and index < version.piece_count { pieces.push(piece) }
   count = pieces.size
   if count == version.piece_count { @had_all = proof_only(@had_all + [version]) }
@@ -159,5 +177,6 @@ pub fn Holder.clean_up(edit self) -> List<Version> {
 
   discarded = @copies.keys().filter(version => unused.has(version))
   @copies.retain((version, _) => not unused.has(version))
+  @used -= discarded.sum(version => version.piece_count)
   discarded
 }

@@ -1,7 +1,7 @@
 import ./samples { held_by, piece, record, version }
 
-fn holder_of(numbers: [Size]) -> Holder {
-  var holder = Holder {}
+fn holder_of(numbers: [Size], space: Size? = none) -> Holder {
+  var holder = Holder(space)
   for number in numbers {
     for index in 0..2 {
       _ = holder.answer(:store(version(number), index, piece(u64(index))))
@@ -108,4 +108,35 @@ test "it says how much it has of a version, unless a newer one is published" {
   // Being asked neither spares a version nor starts a copy.
   expect holder.clean_up() == [version(1)]
   expect holder.copies.keys() == [version(2), version(3)]
+}
+
+test "a version takes up its full size from its first piece, and an exact fit is allowed" {
+  var holder = holder_of([1], space: each(Size(4), 5))
+  expect holder.answer(:store(version(2), 0, piece(0))) == :stored(version(2), 1)
+  expect holder.answer(:store(version(3), 0, piece(0))) is none
+  expect holder.answer(:store(version(2), 0, piece(0))) == :stored(version(2), 1)
+  expect holder.answer(:store(version(2), 1, piece(1))) == :stored(version(2), 2)
+  expect holder.copies.keys() == [version(1), version(2)]
+}
+
+test "a piece that comes before the first takes up no room" {
+  var holder = holder_of([], space: 2)
+  expect holder.answer(:store(version(1), 1, piece(1))) == :stored(version(1), 0)
+  expect holder.answer(:store(version(2), 0, piece(0))) == :stored(version(2), 1)
+}
+
+test "a full holder still answers readers and repairs, and names a newer version" {
+  var holder = holder_of([2], space: 2)
+  _ = holder.answer(:published(record(2)))
+  expect holder.answer(:fetch(version(2), 0)) == :piece(version(2), 0, piece(0))
+  expect holder.answer(:check(version(3))) == :stored(version(3), 0)
+  expect holder.answer(:store(version(1), 0, piece(0))) == :superseded(record(2))
+}
+
+test "a cleanup frees the room of what it discards" {
+  var holder = holder_of([1, 2], space: 4)
+  expect holder.answer(:store(version(3), 0, piece(0))) is none
+  _ = holder.answer(:published(record(2)))
+  expect holder.clean_up() == [version(1)]
+  expect holder.answer(:store(version(3), 0, piece(0))) == :stored(version(3), 1)
 }

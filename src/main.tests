@@ -91,6 +91,25 @@ test "a repair more often than hourly is a mistake in the scenario" with scenari
   })
 }
 
+test "space on a machine that isn't a holder, or too little of it, is a mistake" with scenarios {
+  (input, mistake) = each(
+    (
+      "survive 0\nmachine attic 1MB/s holder space 1MB\nmachine ann 1MB/s directory space 20GB\n",
+      "a holder, as only those have space, but found \"ann\"",
+    ),
+    (
+      "survive 0\nmachine ann 1MB/s holder directory space 20GB\n"
+        + "machine attic 1MB/s holder space 999kB\n",
+      "a size from 1MB to 100TB, but found \"999kB\"",
+    ),
+  )
+
+  with_tool(() => {
+    expect run_command("run -", input: input)
+      == CommandResult { exit_code: 1, stderr: "quorums: line 3: expected {mistake}\n" }
+  })
+}
+
 test "an invented scenario depends on just its options, and can be played" with scenarios {
   with_tool(() => {
     invented = run_command("invent --seed 7 --edits 1").stdout

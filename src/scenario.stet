@@ -6,6 +6,7 @@ import ./protocol { Layout }
 
 // These ranges keep a run's memory modest, and its clock far from the end of a Duration's range.
 pub type VideoSize = Int where 1 <= it <= 1_000_000_000_000
+pub type Space = Int where 1_000_000 <= it <= 100_000_000_000_000
 pub type Speed = Int where it >= 1000  // bytes a second, in each direction
 
 table Span | shortest: Duration | longest: Duration | words: Str {
@@ -15,7 +16,8 @@ table Span | shortest: Duration | longest: Duration | words: Str {
   latency  | 0s                 | 1h                | "0s to 1h"
 }
 
-pub data Machine { name: Text, speed: Speed }
+// Only a holder can have a limit on its space.
+pub data Machine { name: Text, speed: Speed, space: Space? = none }
 
 // The moments at which a crash can be made to strike.
 pub type Stage = upload | advertising | download | cleanup
@@ -75,7 +77,9 @@ pub fn parse(text: Str) -> Scenario {
 fn Scenario.add_line(edit self, words: [Str]) {
   match words {
     [] => {}
-    ["machine", name, speed, ..] => @add_machine(name, speed, roles: words[3..])
+    ["machine", name, speed, .., "space", size] =>
+      @add_machine(name, speed, roles: words[3..words.size - 2], space: parse_space(size))
+    ["machine", name, speed, ..] => @add_machine(name, speed, roles: words[3..], space: none)
     ["at", when, name, ..] => @add_steps(when, name, words[3..])
     ["survive", word] =>
       @failures = parse_count(word) else fail expected("a count of failures", word)
@@ -91,10 +95,14 @@ fn Scenario.add_line(edit self, words: [Str]) {
   }
 }
 
-fn Scenario.add_machine(edit self, name: Str, speed: Str, roles: [Str]) {
+fn Scenario.add_machine(edit self, name: Str, speed: Str, roles: [Str], space: Space?) {
   if @machines.any(each => each.name == name) { fail expected("a new machine's name", name) }
   if roles.first_where(role => role != "directory" and role != "holder") is some(role) {
     fail expected("directory or holder", role)
+  }
+
+  if space is not none and not roles.has("holder") {
+    fail expected("a holder, as only those have space", name)
   }
 
   if roles.has("directory") { @directories.push(@machines.size) }
@@ -102,6 +110,7 @@ fn Scenario.add_machine(edit self, name: Str, speed: Str, roles: [Str]) {
   @machines.push(Machine {
     name,
     speed: parse_speed(speed) else fail expected("a speed in bytes (B), of at least 1kB/s", speed),
+    space,
   })
 }
 
@@ -148,6 +157,14 @@ fn parse_count(word: Str) -> Size? { Size.of(try word.to_int()) }
 
 fn parse_size(word: Str) -> VideoSize? {
   VideoSize.of(try settings.SizeBase.decimal.parse_size(word))
+}
+
+fn parse_space(word: Str) -> Space {
+  if settings.SizeBase.decimal.parse_size(word) is some(bytes) and Space.of(bytes) is some(space) {
+    return space
+  }
+
+  fail expected("a size from 1MB to 100TB", word)
 }
 
 fn parse_speed(word: Str) -> Speed? {

@@ -43,6 +43,13 @@ test "every kind of line is read" {
   ]
 }
 
+test "a holder's line may end with its space" {
+  (word, bytes) = each(("1MB", 1_000_000), ("4500kB", 4_500_000), ("100TB", 100_000_000_000_000))
+  scenario = parse("{machines}machine space 1MB/s holder directory space {word}")
+  expect scenario.machines.map(machine => machine.space) == [none, none, Space(bytes)]
+  expect scenario.directories == [0, 2] and scenario.holders == [0, 1, 2]
+}
+
 test "a recurring repair stands for its steps, up to and including its end" {
   (end, times) =
     each(("1h", ["1h"][..]), ("3h59m", ["1h", "2h30m"][..]), ("4h", ["1h", "2h30m", "4h"][..]))
@@ -58,6 +65,14 @@ test "a bad line is refused, with its number and the word at fault" {
     ("machine cat 1MB", "1MB"),
     ("machine cat 8Mb/s", "8Mb/s"),
     ("machine cat 1MB/s reader", "reader"),
+    ("machine cat 1MB/s holder space 999kB", "999kB"),
+    ("machine cat 1MB/s holder space 100000000000001B", "100000000000001B"),
+    ("machine cat 1MB/s holder space lots", "lots"),
+    ("machine cat 1MB/s holder space", "space"),
+    ("machine cat 1MB/s space 20GB holder", "space"),
+    ("machine cat 1MB/s holder space 1GB space 2GB", "space"),
+    ("machine cat 1MB/s directory space 20GB", "cat"),
+    ("machine cat 1MB/s space 20GB", "cat"),
     ("at 1h cat reads", "cat"),
     ("at -1s ann reads", "-1s"),
     ("at 3651d ann reads", "3651d"),

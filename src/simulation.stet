@@ -45,6 +45,7 @@ pub type Event =
   | crashed(Size, Crash)
   | restarted(Size)
   | discarded(Size, Version)
+  | had_no_room(Size, Version)
 
 pub data Entry { time: Duration, event: Event }
 
@@ -86,6 +87,8 @@ pub type Simulation {
   cleaning: Set<Size> = Set(),
   // The client of each machine's latest repair.
   last_repair: Map<Size, Size> = Map(),
+  // The versions that each holder has been reported to have no room for.
+  turned_away: Set<(Size, Version)> = Set(),
 }
   // Each byte of video that the network counts is put down to one job.
   claim @errands.sum(errand => errand.video_moved) == @network.video_sent()
@@ -123,7 +126,7 @@ spec fn had_ended(cluster: Cluster, other: Size, client: Size) -> Bool {
 pub fn run(scenario: Scenario, max_time: Duration = end_of_time) -> Simulation {
   var simulation = Simulation {
     scenario,
-    cluster: Cluster(scenario.layout()),
+    cluster: Cluster(scenario.layout(), spaces_in_pieces(scenario)),
     network: Network(scenario.machines, scenario.conditions),
   }
 
@@ -145,6 +148,13 @@ pub fn run(scenario: Scenario, max_time: Duration = end_of_time) -> Simulation {
   }
 
   simulation
+}
+
+// A version takes up whole pieces, so a holder's last fraction of one is no use.
+fn spaces_in_pieces(scenario: Scenario) -> List<Size?> {
+  scenario.holders.map(
+    machine => scenario.machines[machine].space.map(bytes => Size(bytes / piece_bytes))
+  )
 }
 
 fn Simulation.plan(edit self, time: Duration, take task: Task) {
@@ -240,7 +250,7 @@ fn Simulation.deliver(edit self, delivery: Delivery) {
   @errands[letter.client].letters_on_the_way -= 1
   if trip.cargo is :upload | :download { @errands[letter.client].video_moved += trip.bytes }
   got_there = @network.arrive(trip)
-  if got_there { @cluster.deliver(delivery.letter) }
+  if got_there { @hand_over(delivery.letter, letter) }
   if got_there and not delivery.is_repeat and @network.repeats(trip) {
     @post(delivery.letter, is_repeat: true)
   } else {
@@ -251,6 +261,16 @@ fn Simulation.deliver(edit self, delivery: Delivery) {
   if letter.message is :to_holder(holder, :published(_)) { @plan_cleanup(holder) }
   if got_there and @stage_of(delivery.letter, letter) is some(stage) {
     for machine in [trip.from, trip.to] { @spring_trap(machine, stage) }
+  }
+}
+
+// Gives a letter to its node, and writes down what a first piece means for a holder's space.
+fn Simulation.hand_over(edit self, number: Size, letter: Letter) {
+  @cluster.deliver(number)
+  :to_holder(holder, :store(version, 0, _)) = letter.message else return
+  if @cluster.holders[holder].lacks_room_for(version) and not @turned_away.has((holder, version)) {
+    @turned_away.add((holder, version))
+    @note(:had_no_room(@scenario.holders[holder], version))
   }
 }
 
