@@ -847,3 +847,157 @@ test "cleanups free the room for later edits, which may fit exactly" {
 
     """
 }
+
+test "a holder makes room without waiting for its cleanup" {
+  printed = play("""
+    survive 1
+    latency 0s
+    machine ann 1MB/s directory
+    machine attic 1MB/s holder space 9MB
+    machine garage 1MB/s holder
+    at 0m ann writes picnic 3MB
+    at 1m ann writes second 3MB
+    at 2m ann writes third 2MB
+    at 3m ann writes final 4MB
+    at 1h ann reads
+    """)
+
+  expect printed == """
+    Directories: 1 of 1 must agree. Holders: each version goes to 2 of 2.
+
+    What happened
+         time  machine  event
+      0:00:00  ann      starts to write picnic, 3.0 MB
+      0:00:06  ann      has published picnic (v1.0), held by attic, garage
+      0:01:00  ann      starts to write second, 3.0 MB
+      0:01:06  ann      has published second (v2.1), held by attic, garage
+      0:02:00  ann      starts to write third, 2.0 MB
+      0:02:04  ann      has published third (v3.2), held by attic, garage
+      0:03:00  ann      starts to write final, 4.0 MB
+      0:03:01  attic    discards picnic (v1.0) to make room
+      0:03:08  ann      has published final (v4.3), held by attic, garage
+      0:06:06  attic    discards second (v2.1)
+      0:06:06  attic    discards third (v3.2)
+      0:06:06  garage   discards picnic (v1.0)
+      0:06:06  garage   discards second (v2.1)
+      0:06:06  garage   discards third (v3.2)
+      1:00:00  ann      starts to read
+      1:00:04  ann      has read final (v4.3)
+
+    Versions read
+        began    ended  reader  version        moved
+      1:00:00  1:00:04  ann     final (v4.3)  4.0 MB
+
+    Bytes moved
+      kind                         sent  of which lost
+      video uploaded         24,000,000              0
+      video downloaded        4,000,000              0
+      directory messages              0              0
+      other holder messages       1,904              0
+      total                  28,001,904              0
+
+    Machines at the end
+      machine  state     sent  received  advertises    holds
+      ann      up     24.0 MB    4.0 MB  final (v4.3)  -
+      attic    up      4.0 MB   12.0 MB  -             final (v4.3)
+      garage   up       576 B   12.0 MB  -             final (v4.3)
+
+    """
+}
+
+test "a holder discards as many versions as it takes to make room" {
+  printed = play("""
+    survive 0
+    latency 0s
+    machine ann 1MB/s directory
+    machine attic 1MB/s holder space 8MB
+    at 0m ann writes picnic 3MB
+    at 1m ann writes second 3MB
+    at 2m ann writes third 1MB
+    at 3m ann writes final 7MB
+    """)
+
+  expect printed == """
+    Directories: 1 of 1 must agree. Holders: each version goes to 1 of 1.
+
+    What happened
+         time  machine  event
+      0:00:00  ann      starts to write picnic, 3.0 MB
+      0:00:03  ann      has published picnic (v1.0), held by attic
+      0:01:00  ann      starts to write second, 3.0 MB
+      0:01:03  ann      has published second (v2.1), held by attic
+      0:02:00  ann      starts to write third, 1.0 MB
+      0:02:01  ann      has published third (v3.2), held by attic
+      0:03:00  ann      starts to write final, 7.0 MB
+      0:03:01  attic    discards picnic (v1.0) to make room
+      0:03:01  attic    discards second (v2.1) to make room
+      0:03:07  ann      has published final (v4.3), held by attic
+      0:06:03  attic    discards third (v3.2)
+
+    Versions read
+      none
+
+    Bytes moved
+      kind                         sent  of which lost
+      video uploaded         14,000,000              0
+      video downloaded                0              0
+      directory messages              0              0
+      other holder messages         880              0
+      total                  14,000,880              0
+
+    Machines at the end
+      machine  state     sent  received  advertises    holds
+      ann      up     14.0 MB     672 B  final (v4.3)  -
+      attic    up       672 B   14.0 MB  -             final (v4.3)
+
+    """
+}
+
+test "a holder that can't make enough room discards nothing" {
+  printed = play("""
+    survive 0
+    patience 20s
+    latency 0s
+    machine ann 1MB/s directory
+    machine attic 1MB/s holder space 8MB
+    at 0m ann writes picnic 3MB
+    at 1m ann writes shorter 2MB
+    at 2m ann writes epic 9MB
+    at 1h ann reads
+    """)
+
+  expect printed == """
+    Directories: 1 of 1 must agree. Holders: each version goes to 1 of 1.
+
+    What happened
+         time  machine  event
+      0:00:00  ann      starts to write picnic, 3.0 MB
+      0:00:03  ann      has published picnic (v1.0), held by attic
+      0:01:00  ann      starts to write shorter, 2.0 MB
+      0:01:02  ann      has published shorter (v2.1), held by attic
+      0:02:00  ann      starts to write epic, 9.0 MB
+      0:02:01  attic    has no room for epic (v3.2)
+      0:02:33  ann      gives up uploading epic (v3.2)
+      0:06:02  attic    discards picnic (v1.0)
+      1:00:00  ann      starts to read
+      1:00:02  ann      has read shorter (v2.1)
+
+    Versions read
+        began    ended  reader  version          moved
+      1:00:00  1:00:02  ann     shorter (v2.1)  2.0 MB
+
+    Bytes moved
+      kind                         sent  of which lost
+      video uploaded          8,000,000              0
+      video downloaded        2,000,000              0
+      directory messages              0              0
+      other holder messages         492              0
+      total                  10,000,492              0
+
+    Machines at the end
+      machine  state    sent  received  advertises      holds
+      ann      up     8.0 MB    2.0 MB  shorter (v2.1)  -
+      attic    up     2.0 MB    8.0 MB  -               shorter (v2.1)
+
+    """
+}

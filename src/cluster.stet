@@ -145,10 +145,16 @@ pub fn Cluster.start(edit self, job: Job) -> Size {
   id
 }
 
-// The letter stays until it's forgotten, so it can be delivered again.
-pub fn Cluster.deliver(edit self, number: Size) {
+// The letter stays until it's forgotten, so it can be delivered again. If it's a first piece, this
+// returns the versions that its holder discarded to make room.
+pub fn Cluster.deliver(edit self, number: Size) -> List<Version> {
   letter = @letters[number]
   client = letter.client
+  discarded = match letter.message {
+    :to_holder(at, :store(version, 0, _)) => @make_room(at, version)
+    else => []
+  }
+
   messages = match letter.message {
     :to_directory(at, request) => @ask_directory(client, at, request)
     :to_holder(at, request) => @ask_holder(client, at, request)
@@ -157,6 +163,11 @@ pub fn Cluster.deliver(edit self, number: Size) {
   }
 
   @send(client, messages)
+  discarded
+}
+
+fn Cluster.make_room(edit self, holder: Size, version: Version) -> List<Version> {
+  @holders[holder].make_room(version)
 }
 
 fn Cluster.ask_directory(

@@ -118,7 +118,7 @@ fn Watched.deliver(edit self, number: Size) {
     @found.get_or_insert(letter.client, Set()).add(at)
   }
 
-  @cluster.deliver(number)
+  _ = @cluster.deliver(number)
 }
 
 // What a cleanup has to discard, found by looking at every letter and every copy.

@@ -55,12 +55,14 @@ pub fn Holder.can_replace_with(self, version: Version) -> Bool {
 
 fn Holder.is_superseded(self, version: Version) -> Bool { version.tag < @published.tag() }
 
+// How many pieces have to go before this many more would fit.
+fn Holder.shortfall(self, piece_count: Size) -> Int {
+  if @space is some(space) { @used + piece_count - space } else { 0 }
+}
+
 // It would begin a copy of this version, but has too little free space.
 pub fn Holder.lacks_room_for(self, version: Version) -> Bool {
-  @space is some(space)
-    and version.piece_count > space - @used
-    and not @copies.has(version)
-    and not @is_superseded(version)
+  @shortfall(version.piece_count) > 0 and not @copies.has(version) and not @is_superseded(version)
 }
 
 // It has all of this version, or of a newer one to send readers on to. That stays true for good.
@@ -168,15 +170,45 @@ pub fn Holder.clean_up(edit self) -> List<Version> {
     if version.tag < @published.tag() { @on_the_line.has(version) or (old @in_use).has(version) }
   }
 
-  idle = @to_check.filter(version => @is_superseded(version) and not @on_the_line.has(version))
-  unused = idle.difference(@in_use)
+  idle = @idle_versions()
+  discarded = @discard(idle.difference(@in_use))
   @to_check = idle.intersection(@in_use)
   @in_use = Set()
   @newly_on_the_line = Set()
-  if unused.is_empty() { return [] }
+  discarded
+}
 
-  discarded = @copies.keys().filter(version => unused.has(version))
-  @copies.retain((version, _) => not unused.has(version))
+// Discards just enough versions for this one to fit, oldest first, and returns them. If all that
+// may go aren't enough, none does. A disk that's full is no reason to drop the current version, or
+// to make a reader start again.
+pub fn Holder.make_room(edit self, version: Version) -> List<Version> {
+  if not @lacks_room_for(version) { return [] }
+  idle = @idle_versions().keys().filter(other => @copies.has(other))
+  var chosen = List<Version>(), shortfall = @shortfall(version.piece_count)
+  for other in idle.sorted_by(other => other.tag) {
+    chosen.push(other)
+    shortfall -= other.piece_count
+    if shortfall <= 0 {
+      _ = @discard(Set.of(chosen))
+      return chosen
+    }
+  }
+
+  []
+}
+
+// The superseded versions that aren't on the line. Some of them may be gone already.
+fn Holder.idle_versions(self) -> Set<Version> {
+  @to_check.filter(version => @is_superseded(version) and not @on_the_line.has(version))
+}
+
+// Returns those of them that it had, in the order that they arrived.
+fn Holder.discard(edit self, unwanted: Set<Version>) -> List<Version> {
+  proved require every version in unwanted { @is_superseded(version) }
+
+  if unwanted.is_empty() { return [] }
+  discarded = @copies.keys().filter(version => unwanted.has(version))
+  @copies.retain((version, _) => not unwanted.has(version))
   @used -= discarded.sum(version => version.piece_count)
   discarded
 }

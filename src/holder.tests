@@ -140,3 +140,42 @@ test "a cleanup frees the room of what it discards" {
   expect holder.clean_up() == [version(1)]
   expect holder.answer(:store(version(3), 0, piece(0))) == :stored(version(3), 1)
 }
+
+fn sized(number: Size, piece_count: Size) -> Version { Version { ..version(number), piece_count } }
+
+test "it makes room oldest first, whichever arrived first, and stops as soon as there's enough" {
+  (size, numbers) =
+    each((Size(1), List<Size>()), (2, [1]), (3, [1]), (4, [1, 2]), (7, [1, 2, 3]), (8, []))
+  var holder = holder_of([3, 1, 4, 2], space: 9)
+  _ = holder.answer(:published(record(4)))
+  expect holder.make_room(sized(5, size)) == numbers.map(number => version(number))
+  expect holder.copies.size == 4 - numbers.size
+  expect (holder.answer(:store(sized(5, size), 0, piece(0))) is none) == (size == 8)
+}
+
+test "it makes no room from a version, whole or not, that isn't known to be replaced" {
+  var holder = holder_of([1, 2], space: 6)
+  _ = holder.answer(:store(version(3), 0, piece(0)))
+  _ = holder.answer(:published(record(each(Size(1), 3))))
+  expect holder.make_room(version(4)).is_empty()
+}
+
+test "it makes no room for a version that it has begun, or that's replaced" {
+  var holder = holder_of([1, 3], space: 6)
+  _ = holder.answer(:store(version(4), 0, piece(0)))
+  _ = holder.answer(:published(record(3)))
+  expect holder.make_room(version(each(Size(2), 3, 4))).is_empty()
+}
+
+test "to make room, it passes over a version only while that's on the line" {
+  var holder = holder_of([1, 2, 3], space: 6)
+  _ = holder.answer(:published(record(3)))
+  holder.put_on_the_line(version(1))
+  _ = holder.answer(:fetch(version(1), 0))
+  expect holder.make_room(sized(4, 4)).is_empty()
+  expect holder.make_room(version(4)) == [version(2)]
+  expect holder.make_room(sized(4, 4)).is_empty()
+  holder.take_off_the_line(version(1))
+  expect holder.make_room(sized(4, 4)) == [version(1)]
+  expect holder.clean_up().is_empty()
+}

@@ -58,6 +58,7 @@ fn describe(run: Simulation, event: Event) -> (Size, Text) {
     :crashed(machine, crash) => (machine, describe_crash(crash))
     :restarted(machine) => (machine, "restarts")
     :discarded(machine, version) => (machine, "discards {label(run, version.tag)}")
+    :made_room(machine, version) => (machine, "discards {label(run, version.tag)} to make room")
     :had_no_room(machine, version) => (machine, "has no room for {label(run, version.tag)}")
   }
 }

@@ -45,6 +45,7 @@ pub type Event =
   | crashed(Size, Crash)
   | restarted(Size)
   | discarded(Size, Version)
+  | made_room(Size, Version)  // by discarding this version
   | had_no_room(Size, Version)
 
 pub data Entry { time: Duration, event: Event }
@@ -266,11 +267,13 @@ fn Simulation.deliver(edit self, delivery: Delivery) {
 
 // Gives a letter to its node, and writes down what a first piece means for a holder's space.
 fn Simulation.hand_over(edit self, number: Size, letter: Letter) {
-  @cluster.deliver(number)
+  discarded = @cluster.deliver(number)
   :to_holder(holder, :store(version, 0, _)) = letter.message else return
+  machine = @scenario.holders[holder]
+  for older in discarded { @note(:made_room(machine, older)) }
   if @cluster.holders[holder].lacks_room_for(version) and not @turned_away.has((holder, version)) {
     @turned_away.add((holder, version))
-    @note(:had_no_room(@scenario.holders[holder], version))
+    @note(:had_no_room(machine, version))
   }
 }
 

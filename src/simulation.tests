@@ -562,3 +562,93 @@ test "a repair that overlaps an edit never undoes it" {
 
   expect simulation.reads() == ["b"] and simulation.shelves() == ["a", "b", "b"]
 }
+
+// Ann's videos go to one holder with this much space.
+fn play_with_space(space: Str, lines: [Str]) -> Simulation {
+  run(scenario.parse("""
+    survive 0
+    latency 0s
+    machine ann 1MB/s directory
+    machine attic 1MB/s holder space {space}
+    machine gran 10kB/s
+    {lines.join("\n")}
+    """))
+}
+
+// What the holders did about their space, in order.
+fn Simulation.room_events(self) -> List<Text> {
+  @history.filter_map(entry => match entry.event {
+    :made_room(_, version) => some("discards {@title_of(version)}")
+    :had_no_room(_, version) => some("no room for {@title_of(version)}")
+    else => none
+  })
+}
+
+test "a version is rounded up to whole megabytes, and the space isn't" {
+  (space, size, shelf) = each(
+    ("1MB", "1B", "a"),
+    ("2MB", "2MB", "a"),
+    ("2MB", "2000001B", ""),
+    ("2999999B", "2000001B", ""),
+    ("3MB", "2000001B", "a"),
+  )
+
+  expect play_with_space(space, ["at 0s ann writes a {size}"]).shelves() == [shelf]
+}
+
+test "an edit that doesn't fit beside the current version never costs the video" {
+  simulation =
+    play_with_space("8MB", ["at 0s ann writes a 5MB", "at 1h ann writes b 5MB", "at 3h ann reads"])
+  expect simulation.room_events() == ["no room for b"] and simulation.reads() == ["a"]
+}
+
+test "an upload that was cut off keeps its room until a newer version is published" {
+  simulation = play_with_space("8MB", [
+    "at 0s ann crashes during upload for 1m",
+    "at 0s ann writes a 6MB",
+    "at 1h ann writes b 3MB",
+    "at 3h ann writes c 2MB",
+    "at 3h1m ann writes d 3MB",
+  ])
+
+  expect simulation.room_events() == ["no room for b", "discards a"]
+  expect simulation.shelves() == ["d"]
+}
+
+test "a write waits for the room that a slow reader keeps, and the read moves one copy" {
+  simulation = play_with_space("10MB", [
+    "at 0s ann writes a 5MB",
+    "at 1m gran reads",
+    "at 2m ann writes b 5MB",
+    "at 3m ann writes c 5MB",
+  ])
+
+  expect simulation.reads() == ["a"] and simulation.sent(:download) == 5_000_000
+  expect simulation.room_events() == ["no room for c", "discards a"]
+  expect simulation.shelves() == ["c"]
+}
+
+test "two writers at once don't share the room that one needs" {
+  simulation = play_with_space("9MB", ["at 0s gran writes a 5MB", "at 2m ann writes b 5MB"])
+  expect simulation.room_events() == ["no room for b"] and simulation.shelves() == ["a"]
+}
+
+test "a holder says just once that it has no room for a version, even if it restarts" {
+  simulation = play_with_space("1MB", [
+    "at 0s ann writes a 2MB",
+    "at 1m attic crashes for 1m",
+    "at 2h ann writes b 2MB",
+  ])
+
+  expect simulation.room_events() == ["no room for a", "no room for b"]
+}
+
+test "a piece that's turned away can set off a crash during upload" {
+  simulation = play_with_space("1MB", [
+    "at 0s ann writes a 1MB",
+    "at 1h attic crashes during upload",
+    "at 1h ann writes b 1MB",
+  ])
+
+  expect simulation.room_events() == ["no room for b"] and simulation.traps.is_empty()
+}
