@@ -20,11 +20,21 @@ type Watched {
   named_at_start: List<Set<(Size, Tag)>> = [],
   // The holders that have told each repair of a whole copy, while it was checking.
   found: Map<Size, Set<Size>> = Map(),
+  // Each holder's limit, and how often a holder has made room or turned a piece away.
+  spaces: List<Size?>,
+  times_room_was_made: Int = 0,
+  times_turned_away: Int = 0,
 }
 
 fn Watched.new(layout: Layout) -> Watched {
-  Watched { cluster: Cluster(layout, List<Size?>.filled(layout.holders, none)) }
+  Watched.with_spaces(layout, List<Size?>.filled(layout.holders, none))
 }
+
+fn Watched.with_spaces(layout: Layout, spaces: List<Size?>) -> Watched {
+  Watched { cluster: Cluster(layout, spaces), spaces }
+}
+
+fn room_for(versions: [Version]) -> Int { versions.sum(version => video(version.tag.writer).size) }
 
 // Each client writes a video of its own, of one to three pieces.
 fn video(writer: Size) -> List<Piece> {
@@ -54,6 +64,7 @@ fn Watched.check_advertised(self, record: Record) {
 
 fn Watched.check(edit self) {
   for at, holder in @cluster.holders {
+    if @spaces[at] is some(space) { expect room_for(holder.copies.keys()) <= space }
     for version, pieces in holder.copies {
       if pieces == video(version.tag.writer) { @had_all.add((at, version.tag)) }
     }
@@ -118,17 +129,66 @@ fn Watched.deliver(edit self, number: Size) {
     @found.get_or_insert(letter.client, Set()).add(at)
   }
 
-  _ = @cluster.deliver(number)
+  if letter.message is :to_holder(at, :store(version, _, _)) {
+    @deliver_piece(number, at, version)
+  } else {
+    expect @cluster.deliver(number).is_empty()
+  }
 }
 
-// What a cleanup has to discard, found by looking at every letter and every copy.
-fn Watched.model_cleanup(edit self, holder: Size) -> List<Version> {
-  on_the_line = @cluster.letters.filter_map((_, letter) => match letter.message {
+// The holder answers unless it has no room, and discards just what the model does.
+fn Watched.deliver_piece(edit self, number: Size, holder: Size, version: Version) {
+  before = @cluster.holders[holder].copies.keys()
+  sent = @cluster.letters_sent
+  room = @model_room(holder, version)
+  expected = room else []
+  expect @cluster.deliver(number) == expected
+  expect @cluster.letters_sent - sent == if room is none { 0 } else { 1 }
+
+  after = @cluster.holders[holder].copies.keys()
+  expect after.filter(kept => before.has(kept)) == before.filter(had => not expected.has(had))
+  if room is none {
+    expect after == before
+    @times_turned_away += 1
+  }
+
+  if not expected.is_empty() {
+    expect after.has(version)
+    @times_room_was_made += 1
+  }
+
+  for discarded in expected { @check_replaced(holder, discarded) }
+}
+
+// What has to go for a piece of this version to be answered, or none if there can't be room for it.
+fn Watched.model_room(self, holder: Size, version: Version) -> List<Version>? {
+  held = @cluster.holders[holder].copies.keys()
+  published = @cluster.holders[holder].published.version.tag
+  space = @spaces[holder] else return List<Version>()
+  if held.has(version) or version.tag < published { return List<Version>() }
+
+  may_go = held
+    .filter(other => other.tag < published and not @on_the_line(holder).has((holder, other)))
+    .sorted_by(other => other.tag)
+  for count in 0..=may_go.size {
+    kept = held.filter(other => not may_go[..count].has(other))
+    if room_for(kept + [version]) <= space { return copy may_go[..count] }
+  }
+
+  none
+}
+
+fn Watched.on_the_line(self, holder: Size) -> List<(Size, Version)> {
+  @cluster.letters.filter_map((_, letter) => match letter.message {
     :to_holder(at, :fetch(version, _)) | :from_holder(at, :piece(version, _, _)) if at == holder =>
       some((at, version))
     else => none
   })
+}
 
+// What a cleanup has to discard, found by looking at every letter and every copy.
+fn Watched.model_cleanup(edit self, holder: Size) -> List<Version> {
+  on_the_line = @on_the_line(holder)
   unused = @cluster.holders[holder].copies.keys().filter(version => {
     not @in_use.has((holder, version)) and not on_the_line.has((holder, version))
   })
@@ -145,10 +205,14 @@ fn Watched.clean_up(edit self, holder: Size) {
   after = @cluster.holders[holder].copies
   expect after.keys() == before.filter(version => not expected.has(version))
   for version in before.filter(version => not after.has(version)) {
-    expect after.any((kept, pieces) => {
-      kept.tag > version.tag and pieces == video(kept.tag.writer) and @is_published(kept.tag)
-    })
+    @check_replaced(holder, version)
   }
+}
+
+fn Watched.check_replaced(self, holder: Size, version: Version) {
+  expect @cluster.holders[holder].copies.any((kept, pieces) => {
+    kept.tag > version.tag and pieces == video(kept.tag.writer) and @is_published(kept.tag)
+  })
 }
 
 // Delivers letters in order until there are none, and loses those that `gets_through` refuses.
@@ -260,6 +324,43 @@ test "those schedules have repairs that end in every way" {
   expect phases.any(phase => phase is :ended(:checked(_, :no_whole_copy)))
   expect phases.any(phase => phase is :ended(:checked(_, :too_few_holders)))
   expect phases.any(phase => phase is :ended(:checked(_, :replaced(_))))
+}
+
+// Most holders have room for just a few versions. Jobs often run to their end between two
+// cleanups, so that the disks fill up.
+fn play_with_space(seed: u32) -> Watched {
+  var rng = random.new(seed)
+  holders = Size(rng.between(1, 5))
+  layout = Layout { directories: rng.between(1, 3), holders, failures: rng.below(min(holders, 2)) }
+  spaces = List<Size?>.filled_by(holders, _ => {
+    if rng.chance(0.9) { some(Size(rng.between(1, 10))) } else { none }
+  })
+
+  var watched = Watched.with_spaces(layout, spaces)
+  for _ in 0..50 {
+    job = if rng.chance(0.2) {
+      watched.start_job(:repair(none))
+    } else {
+      watched.start(writes: true)
+    }
+
+    for _ in 0..rng.below(40) { watched.take_random_step(edit rng) }
+    if rng.chance(0.7) { watched.settle(_ => true) }
+    if rng.chance(0.5) { watched.cluster.abandon(job) }
+  }
+
+  watched.read_despite_failures(edit rng)
+  watched
+}
+
+test "the rules hold under any schedule when holders have little space" (seed: u32) {
+  _ = play_with_space(seed)
+}
+
+test "those schedules often have a holder make room, or turn a piece away" {
+  runs = List.filled_by(40, seed => play_with_space(u32(seed)))
+  expect runs.sum(watched => watched.times_room_was_made) > 100
+  expect runs.sum(watched => watched.times_turned_away) > 100
 }
 
 // The schedules above seldom cut off several jobs in a row. Here no two jobs overlap, so the order
