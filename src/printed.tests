@@ -30,7 +30,8 @@ pub type Event =
   | is_interrupted(Text)
   | crashes(Text?)  // during this stage
   | restarts
-  | discards(Label)
+  | discards(Label)  // in a cleanup, or to make room
+  | has_no_room(Label)
 
 // Only the start of a write gives a size.
 pub data Line { seconds: Int, machine: Text, event: Event, size: Amount? }
@@ -126,7 +127,9 @@ fn event(text: Str) -> Event {
     ["crashes", "during", stage, ..] => :crashes(copy stage)
     ["crashes", ..] => :crashes(none)
     ["restarts"] => :restarts
-    ["discards", title, tag] => :discards(label("{title} {tag}"))
+    ["discards", title, tag] | ["discards", title, tag, "to", "make", "room"] =>
+      :discards(label("{title} {tag}"))
+    ["has", "no", "room", "for", title, tag] => :has_no_room(label("{title} {tag}"))
     else => panic("not an event: {text}")
   }
 }

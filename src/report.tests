@@ -26,6 +26,17 @@ fn for_stories_with_repairs(seed: u32, weather: Weather, check: fn(Story, Report
   }
 }
 
+fn for_stories_with_space(seed: u32, weather: Weather, check: fn(Story, Report)) {
+  var rng = random.new(seed)
+  for _ in 0..50 {
+    var story = stories.draw(edit rng, weather)
+    if rng.chance(0.5) { story.add_repairs(edit rng, weather) }
+    story.add_spaces(edit rng)
+    Log.line("{story.text.lines().join("; ")}")
+    check(story, printed.parse(render(simulation.run(scenario.parse(story.text)))))
+  }
+}
+
 // Each job starts on time unless its machine is down, and ends once.
 fn check_timeline(story: Story, report: Report) {
   expect report.timeline.map(line => line.seconds).is_sorted()
@@ -62,7 +73,7 @@ fn check_timeline(story: Story, report: Report) {
       }
       :crashes(_) => down.add(line.machine)
       :restarts => expect down.swap_remove(line.machine)
-      :discards(_) => expect not down.has(line.machine)
+      :discards(_) | :has_no_room(_) => expect not down.has(line.machine)
     }
   }
 
@@ -257,21 +268,23 @@ fn has_majority_up(story: Story, down: Set<Text>) -> Bool {
   2 * story.directories().count(name => not down.has(name)) > story.directories().size
 }
 
+fn check_reads_finish(story: Story, report: Report) {
+  if story.loses_messages { return }
+  for row in report.reads {
+    down = down_between(report, row.began, row.ended)
+    holders_down = story.holders().count(name => down.has(name))
+    if has_majority_up(story, down)
+        and holders_down <= story.failures
+        and not down.has(row.reader) {
+      expect row.version is not none
+    }
+  }
+}
+
 test "rule 5: with any patience, a read finishes unless too much was down while it ran" (
   seed: u32,
 ) {
-  for_stories(seed, :stormy, (story, report) => {
-    if story.loses_messages { return }
-    for row in report.reads {
-      down = down_between(report, row.began, row.ended)
-      holders_down = story.holders().count(name => down.has(name))
-      if has_majority_up(story, down)
-          and holders_down <= story.failures
-          and not down.has(row.reader) {
-        expect row.version is not none
-      }
-    }
-  })
+  for_stories(seed, :stormy, check_reads_finish)
 }
 
 // When the first of a machine's jobs began, of those that never finished.
@@ -531,6 +544,86 @@ test "rule 12: when nothing fails, repairs move no video" (seed: u32) {
   })
 }
 
+test "holders with little space leave the report in order, and keep rules 1 to 5" (
+  seed: u32,
+  weather: Weather,
+) {
+  for_stories_with_space(seed, weather, (story, report) => {
+    check_timeline(story, report)
+    check_table_of_reads(report)
+    check_enough_copies(story, report)
+    check_nothing_goes_back(report)
+    check_discards(report)
+    check_reads_are_whole(story, report)
+    check_reads_finish(story, report)
+  })
+}
+
+test "rule 6: when nothing fails, a read moves at most one copy, however full the holders are" (
+  seed: u32,
+) {
+  for_stories_with_space(seed, :calm, (story, report) => {
+    for row in report.reads {
+      version = row.version else panic("a read didn't finish")
+      expect row.moved.allows(0) or row.moved.allows(story.size_of(version.title))
+    }
+  })
+}
+
+fn room_for(story: Story, versions: [Label]) -> Int {
+  Set.of(versions).keys().sum(version => story.size_of(version.title).round_up(1_000_000))
+}
+
+// What a holder still has any of at the end, and what it discards from this line on.
+fn had_from(report: Report, holder: Str, from: Int) -> List<Label> {
+  kept_from(report, holder, from) + report.machine(holder).holds_part.map(((part, _)) => part)
+}
+
+// The report doesn't say when a first piece arrives. But a holder that a job has named has had
+// its version since then, and no holder has one whose write hasn't begun.
+test "rules 13 and 14: what a holder has fits, and what it turns away might not" (
+  seed: u32,
+  weather: Weather,
+) {
+  for_stories_with_space(seed, weather, (story, report) => {
+    starts = starts_in(report)
+    var named = Set<(Text, Label)>(), turned_away = Set<(Text, Label)>()
+    for at, line in report.timeline {
+      if line.event is :has_published(version, holders) | :has_repaired(version, holders) {
+        for name in holders { named.add((name, version)) }
+      }
+
+      for name, space in story.spaces {
+        at_least = had_from(report, name, at).filter(version => named.has((name, version)))
+        expect room_for(story, at_least) <= space
+      }
+
+      :has_no_room(version) = line.event else continue
+      at_most = had_from(report, line.machine, at).filter(other => starts[other.job] < at)
+      expect room_for(story, at_most + [version]) > story.spaces[line.machine]
+      expect not named.has((line.machine, version))
+      expect not turned_away.has((line.machine, version))
+      turned_away.add((line.machine, version))
+    }
+
+    for name, space in story.spaces {
+      expect room_for(story, had_from(report, name, report.timeline.size)) <= space
+    }
+  })
+}
+
+test "space that's never used up changes nothing in the report" (seed: u32, weather: Weather) {
+  var rng = random.new(seed)
+  for _ in 0..20 {
+    var story = stories.draw(edit rng, weather)
+    story.add_repairs(edit rng, weather)
+    enough = max(story.jobs.sum(job => job.size.round_up(1_000_000)), 1_000_000)
+    limited = story.text.replace(" holder\n", " holder space {enough}B\n")
+    expect render(simulation.run(scenario.parse(limited)))
+      == render(simulation.run(scenario.parse(story.text)))
+  }
+}
+
 // Or else the tests above could pass because little happens in them.
 test "the drawn scenarios reach every kind of line" {
   var rng = random.new(0), text = ""
@@ -572,4 +665,15 @@ test "the drawn repairs reach every kind of line" {
   }
 
   expect not text.contains("gives up checking")
+}
+
+test "the drawn spaces often have a holder make room, or have none" {
+  var rng = random.new(0), text = ""
+  for _ in 0..1000 {
+    var story = stories.draw(edit rng, :calm)
+    story.add_spaces(edit rng)
+    text += render(simulation.run(scenario.parse(story.text)))
+  }
+
+  expect text.count("to make room") > 20 and text.count("has no room") > 20
 }

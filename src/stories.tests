@@ -17,6 +17,8 @@ pub data Story {
   jobs: List<Job>,
   // When each repair is due, and on which machine.
   repairs: List<(Int, Text)> = [],
+  // The bytes of space on each holder that has a limit.
+  spaces: Map<Text, Int> = Map(),
 }
 
 // In calm weather nothing fails: no machine crashes, and each message arrives once.
@@ -86,6 +88,24 @@ pub fn Story.add_repairs(edit self, edit rng: random.Rng, weather: Weather) {
   for _ in 0..rng.below(3) {
     @text += "at {tick * rng.below(20)}s {pick(edit rng, @holders())} crashes\n"
   }
+}
+
+// Limits most of the holders, to anything from no room for a video to room for a few.
+pub fn Story.add_spaces(edit self, edit rng: random.Rng) {
+  largest = (@jobs.map(job => job.size).max() else 1).round_up(1_000_000)
+  var text = ""
+  for line in @text.lines() {
+    text += line
+    if line.words().list() is ["machine", name, .., "holder"] and rng.chance(0.8) {
+      space = 500_000 * rng.between(2, 3 * largest / 500_000)
+      @spaces[name] = space
+      text += " space {space}B"
+    }
+
+    text += "\n"
+  }
+
+  @text = text
 }
 
 // A machine may have either role, both or neither.
