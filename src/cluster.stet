@@ -148,6 +148,11 @@ pub fn Cluster.start(edit self, job: Job) -> Size {
 // The letter stays until it's forgotten, so it can be delivered again. If it's a first piece, this
 // returns the versions that its holder discarded to make room.
 pub fn Cluster.deliver(edit self, number: Size) -> List<Version> {
+  claim every version in result {
+    (old @letters)[number].message is :to_holder(at, _)
+      and version.tag < @holders[at].published.version.tag
+  }
+
   letter = @letters[number]
   client = letter.client
   discarded = match letter.message {
@@ -167,7 +172,14 @@ pub fn Cluster.deliver(edit self, number: Size) -> List<Version> {
 }
 
 fn Cluster.make_room(edit self, holder: Size, version: Version) -> List<Version> {
-  @holders[holder].make_room(version)
+  claim every older in result { older.tag < @holders[holder].published.version.tag }
+
+  spec was = @world()
+  discarded = @holders[holder].make_room(version)
+  spec now = @world()
+  proof facts.all_stay_sound(was, now)
+  proof the_rest_stays_sound(was, now, @clients, @letters)
+  discarded
 }
 
 fn Cluster.ask_directory(

@@ -36,11 +36,15 @@ pub type Holder {
   claim @published.version == no_version
     or (@copies.get(@published.version) is some(pieces)
       and pieces.size == @published.version.piece_count)
+  claim @used == @room_taken()
   claim every _, count in @on_the_line { count > 0 }
   // No superseded version is overlooked for good.
   claim every version, _ in @copies {
     if version.tag < @published.tag() { @to_check.has(version) or @on_the_line.has(version) }
   }
+
+// What its versions take up, in pieces, counting those that haven't arrived yet.
+pub spec fn Holder.room_taken(self) -> Int { @copies.keys().sum(version => version.piece_count) }
 
 pub fn Holder.new(space: Size?) -> Holder { Holder { space } }
 
@@ -182,10 +186,20 @@ pub fn Holder.clean_up(edit self) -> List<Version> {
 // may go aren't enough, none does. A disk that's full is no reason to drop the current version, or
 // to make a reader start again.
 pub fn Holder.make_room(edit self, version: Version) -> List<Version> {
+  claim @published == old @published and @on_the_line == old @on_the_line
+  claim every other: Version {
+    @copies.get(other) == if result.has(other) { none } else { (old @copies).get(other) }
+  }
+
+  claim every other in result { other.tag < @published.tag() and other.tag < version.tag }
+  claim every other in result { not @on_the_line.has(other) }
+
   if not @lacks_room_for(version) { return [] }
-  idle = @idle_versions().keys().filter(other => @copies.has(other))
+  idle = @idle_versions().keys().filter(other => @copies.has(other)).sorted_by(other => other.tag)
   var chosen = List<Version>(), shortfall = @shortfall(version.piece_count)
-  for other in idle.sorted_by(other => other.tag) {
+  for other in idle {
+    invariant every each in chosen { idle.has(each) }
+
     chosen.push(other)
     shortfall -= other.piece_count
     if shortfall <= 0 {

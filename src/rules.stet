@@ -271,7 +271,7 @@ pub proof fn no_later_job_goes_back(run: Simulation, first: Size, second: Size) 
 // Rule 3 again, of each discard in the history.
 pub proof fn discards_are_replaced(run: Simulation) {
   claim every entry in run.history {
-    if entry.event is :discarded(machine, version) {
+    if entry.event is :discarded(machine, version) | :made_room(machine, version) {
       any at in 0..run.cluster.holders.size {
         run.scenario.holders.get(at) == machine
           and holds_newer_published(run.cluster, run.cluster.holders[at], version)

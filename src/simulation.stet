@@ -107,10 +107,11 @@ spec fn is_true(scenario: Scenario, cluster: Cluster, earlier: [Entry], event: E
     :gave_up(_, :downloading(download) | :fetching(download, _)) =>
       download.has_asked_every_holder()
     :gave_up(_, :checking(_)) => false
-    :discarded(machine, version) => any at in 0..cluster.holders.size {
-      scenario.holders.get(at) == machine
-        and version.tag < cluster.holders[at].published.version.tag
-    }
+    :discarded(machine, version)
+      | :made_room(machine, version) => any at in 0..cluster.holders.size {
+        scenario.holders.get(at) == machine
+          and version.tag < cluster.holders[at].published.version.tag
+      }
     else => true
   }
 }
@@ -267,6 +268,8 @@ fn Simulation.deliver(edit self, delivery: Delivery) {
 
 // Gives a letter to its node, and writes down what a first piece means for a holder's space.
 fn Simulation.hand_over(edit self, number: Size, letter: Letter) {
+  proved require @cluster.letters.get(number) == letter
+
   discarded = @cluster.deliver(number)
   :to_holder(holder, :store(version, 0, _)) = letter.message else return
   machine = @scenario.holders[holder]
