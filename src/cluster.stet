@@ -57,6 +57,10 @@ pub type Cluster {
       @holders.get(at) is some(now) and was.published.version.tag <= now.published.version.tag
     }
   }
+  // No holder's space changes.
+  claim every method {
+    every at, was in old @holders { @holders.get(at) is some(now) and now.space == was.space }
+  }
   // No step takes a version from a holder while someone is fetching it there.
   claim every method {
     every _, letter in old @letters {
@@ -122,6 +126,7 @@ proof fn the_rest_stays_sound(
 pub fn Cluster.new(layout: Layout, spaces: [Size?]) -> Cluster {
   require spaces.size == layout.holders
   claim result.layout == layout
+  claim every at, holder in result.holders { holder.space == spaces[at] }
 
   Cluster {
     layout,

@@ -37,14 +37,24 @@ pub type Holder {
     or (@copies.get(@published.version) is some(pieces)
       and pieces.size == @published.version.piece_count)
   claim @used == @room_taken()
+  // Its versions fit in its space, and none has more pieces than it took up room for.
+  claim if @space is some(space) { @room_taken() <= space }
+  claim every version, pieces in @copies { pieces.size <= version.piece_count }
+  claim every method { @space == old @space }
   claim every _, count in @on_the_line { count > 0 }
   // No superseded version is overlooked for good.
   claim every version, _ in @copies {
     if version.tag < @published.tag() { @to_check.has(version) or @on_the_line.has(version) }
   }
 
-// What its versions take up, in pieces, counting those that haven't arrived yet.
-pub spec fn Holder.room_taken(self) -> Int { @copies.keys().sum(version => version.piece_count) }
+// What versions take up, in pieces, counting those that haven't arrived yet.
+spec fn room_for(versions: [Version]) -> Int { versions.sum(version => version.piece_count) }
+
+spec fn Holder.room_taken(self) -> Int { room_for(@copies.keys()) }
+
+spec fn Holder.has_free(self, pieces: Int) -> Bool {
+  if @space is some(space) { @room_taken() + pieces <= space } else { true }
+}
 
 pub fn Holder.new(space: Size?) -> Holder { Holder { space } }
 
@@ -90,6 +100,27 @@ pub fn Holder.answer(edit self, request: HolderRequest) -> HolderReply? {
         and sent_version == version
         and sent_index == index)
       or (result is some(:superseded(newer)) and newer.tag() > version.tag)
+  }
+
+  // It takes a first piece if it has the free space, and then each next one whatever has come
+  // since.
+  claim if request is :store(version, index, piece)
+      and version.tag >= @published.tag()
+      and index < version.piece_count
+      and index == ((old @copies).get(version)?.size else 0)
+      and (index > 0 or (old self).has_free(version.piece_count)) {
+    result is some(:stored(stored, count))
+      and stored == version
+      and count == index + 1
+      and @copies.get(version)?.get(index) == piece
+  }
+
+  // It leaves a piece unanswered only if that would begin a copy that doesn't fit.
+  claim if request is :store(version, _, _) and result is none {
+    identical(self, old self)
+      and not @has_free(version.piece_count)
+      and not @copies.has(version)
+      and version.tag >= @published.tag()
   }
 
   // News that could set off a crash during cleanup leaves it something to discard.
@@ -194,21 +225,87 @@ pub fn Holder.make_room(edit self, version: Version) -> List<Version> {
   claim every other in result { other.tag < @published.tag() and other.tag < version.tag }
   claim every other in result { not @on_the_line.has(other) }
 
-  if not @lacks_room_for(version) { return [] }
-  idle = @idle_versions().keys().filter(other => @copies.has(other)).sorted_by(other => other.tag)
-  var chosen = List<Version>(), shortfall = @shortfall(version.piece_count)
-  for other in idle {
-    invariant every each in chosen { idle.has(each) }
-
-    chosen.push(other)
-    shortfall -= other.piece_count
-    if shortfall <= 0 {
-      _ = @discard(Set.of(chosen))
-      return chosen
-    }
+  // It discards nothing without need, and nothing in vain.
+  claim if not result.is_empty() {
+    not (old self).has_free(version.piece_count)
+      and not @copies.has(version)
+      and @has_free(version.piece_count)
   }
 
-  []
+  // It goes oldest first, and couldn't have done without the last that it discards.
+  claim every gone in result {
+    every kept, _ in @copies { gone.tag <= kept.tag or @on_the_line.has(kept) }
+  }
+
+  claim if result.last() is some(last) { not @has_free(version.piece_count + last.piece_count) }
+
+  // It's left without room only if all that may go wouldn't be enough.
+  spec may_go = (old @copies).keys()
+    .filter(other => other.tag < (old @published).tag() and not (old @on_the_line).has(other))
+  claim if not @copies.has(version)
+      and version.tag >= @published.tag()
+      and (old self).has_free(version.piece_count - room_for(may_go)) {
+    @has_free(version.piece_count)
+  }
+
+  if not @lacks_room_for(version) { return [] }
+  candidates = @discardable()
+  proof same_versions_take_same_room(may_go, candidates)
+  count = count_to_free(candidates, @shortfall(version.piece_count)) else return []
+  chosen = candidates[..count]
+  prove every each in chosen { candidates.has(each) }
+  unwanted = Set.of(chosen)
+  proof same_versions_take_same_room(@copies.keys().filter(each => unwanted.has(each)), chosen)
+  prove every each: Version { unwanted.has(each) == chosen.has(each) }
+  _ = @discard(unwanted)
+  prove @used == old @used - room_for(chosen)
+  prove every kept, _ in @copies { not chosen.has(kept) and (old @copies).has(kept) }
+  prove every gone in chosen {
+    every other in candidates { chosen.has(other) or gone.tag <= other.tag }
+  }
+
+  chosen
+}
+
+// The versions that may go to make room, oldest first.
+fn Holder.discardable(self) -> List<Version> {
+  claim every version in result {
+    @copies.has(version) and @is_superseded(version) and not @on_the_line.has(version)
+  }
+
+  claim every version, _ in @copies {
+    if @is_superseded(version) and not @on_the_line.has(version) { result.has(version) }
+  }
+
+  claim result.all_distinct(version => version)
+  claim every later in 0..result.size {
+    every earlier in 0..later { result[earlier].tag <= result[later].tag }
+  }
+
+  @idle_versions().keys().filter(version => @copies.has(version)).sorted_by(version => version.tag)
+}
+
+// How many of these versions, from the first on, it takes to free this many pieces.
+fn count_to_free(versions: [Version], pieces: Int) -> Size? {
+  require pieces > 0
+  claim if result is some(count) {
+    0 < count <= versions.size
+      and room_for(versions[..count]) - versions[count - 1].piece_count
+        < pieces
+        <= room_for(versions[..count])
+  } else {
+    room_for(versions) < pieces
+  }
+
+  var freed = 0
+  for at, version in versions {
+    invariant freed == room_for(versions[..at]) and freed < pieces
+
+    freed += version.piece_count
+    if freed >= pieces { return at + 1 }
+  }
+
+  none
 }
 
 // The superseded versions that aren't on the line. Some of them may be gone already.
@@ -219,10 +316,27 @@ fn Holder.idle_versions(self) -> Set<Version> {
 // Returns those of them that it had, in the order that they arrived.
 fn Holder.discard(edit self, unwanted: Set<Version>) -> List<Version> {
   proved require every version in unwanted { @is_superseded(version) }
+  claim identical(self, Holder { ..old self, copies: @copies, used: @used })
+  claim result == (old @copies).keys().filter(version => unwanted.has(version))
+  claim @used == old @used - room_for(result)
+  claim every version: Version {
+    @copies.get(version) == if unwanted.has(version) { none } else { (old @copies).get(version) }
+  }
 
   if unwanted.is_empty() { return [] }
   discarded = @copies.keys().filter(version => unwanted.has(version))
   @copies.retain((version, _) => not unwanted.has(version))
   @used -= discarded.sum(version => version.piece_count)
   discarded
+}
+
+proof fn same_versions_take_same_room(these: [Version], those: [Version]) {
+  require these.all_distinct(version => version), those.all_distinct(version => version)
+  require every version in these { those.has(version) }
+  require every version in those { these.has(version) }
+  claim room_for(these) == room_for(those)
+
+  if these.last() is some(last) and those.find(last) is some(at) {
+    same_versions_take_same_room(these[..these.size - 1], those.without(at))
+  }
 }

@@ -1,4 +1,4 @@
-// Rules 1 to 4, 10 and 11 in NOTES.md and parts of 5, 7 and 12, proved for every state that a
+// Rules 1 to 4, 10, 11 and 13 in NOTES.md and parts of 5, 7 and 12, proved for every state that a
 // Cluster can reach. That covers any number of nodes and clients, and any order of delays, losses,
 // repeats and interruptions.
 import ./cluster { Cluster }
@@ -276,6 +276,16 @@ pub proof fn discards_are_replaced(run: Simulation) {
         run.scenario.holders.get(at) == machine
           and holds_newer_published(run.cluster, run.cluster.holders[at], version)
       }
+    }
+  }
+}
+
+// Rule 13, in the scenario's own bytes. A megabyte for each piece of each version fits in the
+// space.
+pub proof fn versions_fit_their_space(run: Simulation) {
+  claim every at, holder in run.cluster.holders {
+    if run.scenario.machines[run.scenario.holders[at]].space is some(bytes) {
+      1_000_000 * holder.copies.keys().sum(version => version.piece_count) <= bytes
     }
   }
 }

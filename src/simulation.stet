@@ -5,7 +5,7 @@ import ./client { Job, Phase, Video }
 import ./cluster { Cluster, Letter }
 import ./network { Network, Trip }
 import ./protocol { Piece, Record, Version }
-import ./scenario { Crash, Mistake, Scenario, Stage, Step, VideoSize }
+import ./scenario { Crash, Machine, Mistake, Scenario, Stage, Step, VideoSize }
 
 const piece_bytes = 1_000_000
 
@@ -93,8 +93,20 @@ pub type Simulation {
 }
   // Each byte of video that the network counts is put down to one job.
   claim @errands.sum(errand => errand.video_moved) == @network.video_sent()
+  // Each holder has the space that the scenario gives it.
+  claim every at, holder in @cluster.holders {
+    @scenario.holders.get(at) is some(machine)
+      and @scenario.machines.get(machine) is some(given)
+      and is_space_of(given, holder.space)
+  }
   // The history is true to the cluster, so rules.stet can carry the rules over to it.
   claim every at, entry in @history { is_true(@scenario, @cluster, @history[..at], entry.event) }
+
+// This is the most pieces that fit in the machine's space, or else it has no limit.
+spec fn is_space_of(machine: Machine, pieces: Size?) -> Bool {
+  bytes = machine.space else return pieces is none
+  pieces is some(count) and count * piece_bytes <= bytes < (count + 1) * piece_bytes
+}
 
 // What it takes for an event to be written down after these `earlier` ones.
 spec fn is_true(scenario: Scenario, cluster: Cluster, earlier: [Entry], event: Event) -> Bool {
