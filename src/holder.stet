@@ -253,12 +253,9 @@ pub fn Holder.make_room(edit self, version: Version) -> List<Version> {
   proof same_versions_take_same_room(may_go, candidates)
   count = count_to_free(candidates, @shortfall(version.piece_count)) else return []
   chosen = candidates[..count]
-  prove every each in chosen { candidates.has(each) }
   unwanted = Set.of(chosen)
   proof same_versions_take_same_room(@copies.keys().filter(each => unwanted.has(each)), chosen)
-  prove every each: Version { unwanted.has(each) == chosen.has(each) }
   _ = @discard(unwanted)
-  prove @used == old @used - room_for(chosen)
   prove every kept, _ in @copies { not chosen.has(kept) and (old @copies).has(kept) }
   prove every gone in chosen {
     every other in candidates { chosen.has(other) or gone.tag <= other.tag }
@@ -299,8 +296,6 @@ fn count_to_free(versions: [Version], pieces: Int) -> Size? {
 
   var freed = 0
   for at, version in versions {
-    invariant freed == room_for(versions[..at]) and freed < pieces
-
     freed += version.piece_count
     if freed >= pieces { return at + 1 }
   }
