@@ -12,7 +12,8 @@ A simulator of a family that keeps re-editing a long video on a few slow machine
 - **A repair** begins as a read does, and asks every holder how much of that version it has. If f or
   fewer have it all, it downloads it and uploads it to just enough others. It adds the new holders to
   the record, with a majority. The version keeps its tag, and the record keeps its silent holders.
-- **A holder** that has all of a version and hears that it's published discards older ones.
+- **A holder** that has all of a version and hears that it's published discards older ones. If its
+  space is limited, it does so early to make room, and turns away a version that still wouldn't fit.
 
 ## Running it
 
@@ -29,7 +30,7 @@ output. A job that fails inside the simulation is just reported.
 
     survive 1                            # how many holders may fail
     machine ann 2MB/s directory holder   # either role, both or neither
-    machine tim 500kB/s directory holder
+    machine tim 500kB/s directory holder space 20GB
     machine gran 100kB/s directory
 
     at 0s ann writes picnic 800MB
@@ -52,6 +53,19 @@ it gives up or is interrupted, it ends in one of these ways:
 | `can't repair …, as too few holders answer` | one did, but f or fewer answered at all |
 | `has repaired …, held by …` | the record now has the whole copies that it found or made |
 | `stops repairing …, as … has replaced it` | a holder answered with a newer published version |
+
+A holder's line may end with `space SIZE`, from 1MB to 100TB. Without it, there's no limit. A version
+takes up its full size, rounded up to whole megabytes, from its first piece until it's discarded. When
+the first piece of one that doesn't fit arrives, the holder does one of two things:
+
+| It prints | When |
+|-|-|
+| `discards … to make room` | it can free enough. It goes oldest first, and stops as soon as the new one fits |
+| `has no room for …`, once for each version | it can't. It discards nothing and doesn't answer, so the job treats it as down. It decides afresh each time that it's asked |
+
+A version may go only if the holder has all of a newer one that it knows is published, and no piece of
+it, or request for one, is on its way. So leave room for an edit beside the current version, and beside
+any upload that was cut off since.
 
 `crashes` strikes at once, or with `during`, the next time that the machine is at either end of one of
 these stages:
@@ -79,9 +93,9 @@ years of daily repairs take under one.
 
 ## What's proved, and what's tested
 
-These are proved of the nodes' real code (src/rules.stet and src/cluster.stet), for any number of
-nodes, reads, writes and repairs, however messages are delayed, reordered, repeated or lost, and wherever
-a job is cut off:
+These are proved of the nodes' real code (src/rules.stet, src/cluster.stet and src/holder.stet), for any
+number of nodes, reads, writes and repairs, however messages are delayed, reordered, repeated or lost,
+and wherever a job is cut off:
 
 1. Whenever a version is advertised, its record names more holders than may fail. Each has had all of
    it, and has that still, or else all of a newer published version.
@@ -107,14 +121,22 @@ a job is cut off:
    it has asked them all. If a repair ends as replaced, a newer version is published.
 9. A repair downloads only if it has noted f or fewer whole copies. That it notes every answer, and
    uploads only after a download, is only tested.
+10. A holder's versions, each counted with all of its pieces, never take up more than its space. Unless
+    it knows of a newer published version, it takes a first piece if it has the free space, and then
+    each next piece. It leaves a piece unanswered only if that would begin a copy that doesn't fit.
+11. Making room keeps 3 and 7. It discards only if the version doesn't fit and then does, goes oldest
+    first, and stops as soon as it can. It fails only if all that may go wouldn't be enough. That a first
+    piece sets it off is only tested.
 
 These are proved of the simulator (src/simulation.stet, src/network.stet and src/rules.stet):
 
-10. In the history that the timeline is printed from, if one job finishes before another starts, the
+12. In the history that the timeline is printed from, if one job finishes before another starts, the
     second one's version is no older. Whoever discards a version has all of a newer published one at
     the end of the run.
-11. The bytes that the machines sent add up to the totals by kind, and what they received adds up to
+13. The bytes that the machines sent add up to the totals by kind, and what they received adds up to
     that less what was lost. The video moved by all jobs adds up to what was uploaded and downloaded.
+14. Each holder's limit is the scenario's `space`, in whole megabytes, or else it has none. That a video
+    has one piece for each megabyte, rounded up, is only tested.
 
 The proofs assume that disks survive crashes, and that jobs are numbered in the order that they begin.
 A piece of video is a size and a fingerprint, not real bytes. They don't say that a job ever finishes,
@@ -125,6 +147,8 @@ Only tested:
 - That jobs finish despite the failures allowed, and that old versions do get discarded.
 - That just enough copies move when nothing fails. 7 is only one part of the reason.
 - Which holders a repair picks, how long it waits for them, and when it says that it can't repair.
+- That a job moves on from a holder that has no room, that this is printed once for each version, and
+  that space which is never used up changes nothing in the report.
 - That a crash stops its machine's jobs, and that the history leaves out no event.
 - That a crash during cleanup strikes just when there's something to discard, and that no step finds a
   machine down after its outages have ended.
@@ -133,7 +157,8 @@ Only tested:
 - The printed report. src/report.tests draws scenarios, with extreme speeds, latencies and patience,
   and checks the text against the scenario, against rules 1 to 8 in NOTES.md, and its byte totals
   against each other. Rounded sizes are checked as far as their rounding allows. Scenarios with repairs
-  are checked against rules 1 to 4 and 10 to 12.
+  are checked against rules 1 to 4 and 10 to 12. Those with limited space are checked against rules
+  1 to 5, the reads' part of 6, and as much of 13 and 14 as the report shows.
 
 ## The code
 
