@@ -264,7 +264,13 @@ fn Simulation.deliver(edit self, delivery: Delivery) {
   @errands[letter.client].letters_on_the_way -= 1
   if trip.cargo is :upload | :download { @errands[letter.client].video_moved += trip.bytes }
   got_there = @network.arrive(trip)
-  if got_there { @hand_over(delivery.letter, letter) }
+  if got_there {
+    match letter.message {
+      :to_holder(holder, :store(version, 0, _)) => @offer(delivery.letter, holder, version)
+      else => _ = @cluster.deliver(delivery.letter)
+    }
+  }
+
   if got_there and not delivery.is_repeat and @network.repeats(trip) {
     @post(delivery.letter, is_repeat: true)
   } else {
@@ -278,14 +284,12 @@ fn Simulation.deliver(edit self, delivery: Delivery) {
   }
 }
 
-// Gives a letter to its node, and writes down what a first piece means for a holder's space.
-fn Simulation.hand_over(edit self, number: Size, letter: Letter) {
-  proved require @cluster.letters.get(number) == letter
+// Hands a version's first piece to a holder, and writes down what that means for its space.
+fn Simulation.offer(edit self, number: Size, holder: Size, version: Version) {
+  proved require @cluster.letters.get(number)?.message is some(:to_holder(at, _)) and at == holder
 
-  discarded = @cluster.deliver(number)
-  :to_holder(holder, :store(version, 0, _)) = letter.message else return
   machine = @scenario.holders[holder]
-  for older in discarded { @note(:made_room(machine, older)) }
+  for older in @cluster.deliver(number) { @note(:made_room(machine, older)) }
   if @cluster.holders[holder].lacks_room_for(version) and not @turned_away.has((holder, version)) {
     @turned_away.add((holder, version))
     @note(:had_no_room(machine, version))
