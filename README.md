@@ -93,40 +93,44 @@ years of daily repairs take under one.
 
 ## What's proved, and what's tested
 
+Here f is the `survive` number. A version is *published* once a majority of directories are at it or past
+it. A holder *knows that a version is replaced* once it has all of a newer one, and has heard that the newer
+one is published.
+
 These are proved of the nodes' real code (src/rules.stet, src/cluster.stet and src/holder.stet), for any
 number of nodes, reads, writes and repairs, however messages are delayed, reordered, repeated or lost,
 and wherever a job is cut off:
 
-1. Whenever a version is advertised, its record names more holders than may fail. Each has had all of
-   it, and has that still, or else all of a newer published version.
+1. An advertised version's record names more holders than may fail. Each has all of that version, or
+   had it and now has all of a newer published one.
 2. No read returns, and no repair ends with, an older version than a job that finished before it began.
-   A write's version is newer than those, and than any from a write that gave up or crashed before it
-   began. No directory goes back to an older version. So a repair can't undo an edit.
-3. A holder loses no piece of a version unless it has all of a newer one that's published, which means
-   that a majority of directories are at that version or past it.
+   A write's version is newer than those. Nor can it be replaced by a write that gave up or crashed
+   before it began. No directory goes back to an older version. So a repair can't undo an edit.
+3. A holder loses no piece of a version unless it has all of a newer published one.
 4. A read returns exactly the pieces that its version's writer wrote, or nothing, which counts as the
    oldest version.
 5. A write that ends as published has published its own version, and the holders that it names are as
    in 1. If it ends as replaced, a newer version is published.
-6. Whichever f holders are down, a read's download isn't given up until it has asked one of the others for
+6. With up to f holders down, a read doesn't give up its download until it has asked a live holder for
    the piece that it needs. That holder answers with the piece, or names a newer version.
-   Likewise, if f + 1 holders are up, no upload, a write's or a repair's, is given up unless one of
-   those has been sent the piece that it needs, and hasn't been heard to have it. Carrying the request
-   there and the answer back, waiting for it and acting on it are only tested.
-7. A holder loses no piece of a version while a piece of it, or a request for one, is on its way
-   between that holder and a reader. A cleanup leaves no superseded version but those, and those that
-   the holder has marked as in use since the last one. When it marks them is only tested.
+   With f + 1 holders up, a write or a repair doesn't give up its upload unless one of them has been
+   sent its next piece, and hasn't been heard to have it. So a live holder with no room can make it fail.
+   Carrying the request there and the answer back, waiting for it and acting on it are only tested.
+7. A holder keeps a version while a piece of it, or a request for one, is on its way between that holder
+   and a reader. A cleanup discards every other version that the holder knows is replaced, except those
+   that it has marked as in use since the last cleanup. When it marks them is only tested.
 8. A repair that ends as safe or repaired names holders that are as in 1, for a published version. A read
    that begins afterwards and downloads that version knows of each of them, and doesn't give up before
    it has asked them all. If a repair ends as replaced, a newer version is published.
 9. A repair downloads only if it has noted f or fewer whole copies. That it notes every answer, and
    uploads only after a download, is only tested.
-10. A holder's versions, each counted with all of its pieces, never take up more than its space. Unless
-    it knows of a newer published version, it takes a first piece if it has the free space, and then
-    each next piece. It leaves a piece unanswered only if that would begin a copy that doesn't fit.
-11. Making room keeps 3 and 7. It discards only if the version doesn't fit and then does, goes oldest
-    first, and stops as soon as it can. It fails only if all that may go wouldn't be enough. That a first
-    piece sets it off is only tested.
+10. A holder's versions, each counted at its full size, never take up more than its space. It takes a
+    first piece if it has the free space, and then each next piece, unless it knows that the version is
+    replaced. It leaves a piece unanswered only if that would begin a copy that doesn't fit.
+11. To make room, a holder may discard only versions that it knows are replaced, and none with a piece or
+    a request on its way. If the new version doesn't fit and those would free enough, it discards them
+    oldest first, and stops as soon as it fits. Otherwise it discards none. That a first piece sets this
+    off, and the order in which the discards are printed, are only tested.
 
 These are proved of the simulator (src/simulation.stet, src/network.stet and src/rules.stet):
 
@@ -135,13 +139,19 @@ These are proved of the simulator (src/simulation.stet, src/network.stet and src
     the end of the run.
 13. The bytes that the machines sent add up to the totals by kind, and what they received adds up to
     that less what was lost. The video moved by all jobs adds up to what was uploaded and downloaded.
-14. Each holder's limit is the scenario's `space`, in whole megabytes, or else it has none. That a video
-    has one piece for each megabyte, rounded up, is only tested.
+14. Each holder's limit is the scenario's `space`, rounded down to whole megabytes, or else it has none.
+    That a video has one piece for each megabyte, rounded up, is only tested.
 
-The proofs assume that disks survive crashes, and that jobs are numbered in the order that they begin.
-A piece of video is a size and a fingerprint, not real bytes. They don't say that a job ever finishes,
-or that the program never panics: indexes and sums that aren't proved safe are checked as it runs.
-They stop at the history and the counts, before those are put into words.
+Where the proofs stop:
+- They assume that disks survive crashes, so a holder "has" its copy even if it's down for good. A write
+  or a repair can name a holder that died while the job ran.
+- They don't say that a holder ever learns that a version is replaced. One that misses the news keeps
+  its old versions, and can stay full for good. [REVIEWS.md](REVIEWS.md) has an example.
+- They don't say that a job ever finishes, or that the program never panics: indexes and sums that
+  aren't proved safe are checked as it runs.
+- They assume that jobs are numbered in the order that they begin.
+- A piece of video is a size and a fingerprint, not real bytes.
+- They cover the history and the counts, but not the words that those are put into.
 
 Only tested:
 - That jobs finish despite the failures allowed, and that old versions do get discarded.
