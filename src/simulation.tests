@@ -652,3 +652,60 @@ test "a piece that's turned away can set off a crash during upload" {
 
   expect simulation.room_events() == ["no room for b"] and simulation.traps.is_empty()
 }
+
+// Only Ann's own directory takes the record of two. She's away while its holders die, and one is
+// repaired after each death.
+fn play_unfinished_edit(lines: [Str]) -> Simulation {
+  run(scenario.parse("""
+    machine ann 1MB/s directory
+    machine tim 1MB/s directory
+    machine gran 1MB/s directory
+    machine attic 1MB/s holder
+    machine garage 1MB/s holder
+    machine cousin 1MB/s holder
+    machine shed 1MB/s holder
+    at 0d ann writes one 500MB
+    at 1d ann crashes during advertising for 7d
+    at 1d ann writes two 500MB
+    at 2d attic crashes
+    at 3d tim repairs
+    at 5d tim repairs
+    at 9d ann repairs
+    at 10d gran reads
+    {lines.join("\n")}
+    """))
+}
+
+test "an interrupted edit that comes back with no copies left doesn't cost the video" {
+  meanwhile = each(
+    "",
+    "at 200h tim crashes for 24h",
+    "at 200h ann crashes during upload for 1m\nat 200h ann writes three 500MB",
+  )
+
+  simulation = play_unfinished_edit(["seed {each(0..10)}", "at 4d garage crashes", meanwhile])
+  expect simulation.reads() == ["one"]
+}
+
+test "a read doesn't trade the video for an interrupted edit that has one copy left" {
+  simulation =
+    play_unfinished_edit(["seed {each(0..10)}", "at 200h ann reads", "at 210h garage crashes"])
+  expect simulation.reads() == ["one", "one"]
+}
+
+test "two interrupted edits on two of three directories don't cost the video" {
+  // The shed is off, so three goes to the cousin and the loft.
+  simulation = play_unfinished_edit([
+    "machine loft 1MB/s holder",
+    "at 4d garage crashes",
+    "at 220h shed crashes for 5h",
+    "at 220h tim crashes during advertising for 1m",
+    "at 220h tim writes three 500MB",
+    "at 230h cousin crashes",
+    "at 230h loft crashes",
+  ])
+
+  expect simulation.cluster.directories.map(each => simulation.title_of(each.record.version))
+    == ["two", "three", "one"]
+  expect simulation.reads() == ["one"]
+}
