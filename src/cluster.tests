@@ -20,6 +20,10 @@ type Watched {
   named_at_start: List<Set<(Size, Tag)>> = [],
   // The holders that have told each repair of a whole copy, while it was checking.
   found: Map<Size, Set<Size>> = Map(),
+  // The versions whose records have reached each directory.
+  taken: Set<(Size, Tag)> = Set(),
+  // The holders that each version's writer named.
+  first_holders: Map<Tag, List<Size>> = Map(),
   // Each holder's limit, and how often a holder has made room or turned a piece away.
   spaces: List<Size?>,
   times_room_was_made: Int = 0,
@@ -123,6 +127,11 @@ fn Watched.deliver(edit self, number: Size) {
   }
 
   letter = @cluster.letters[number]
+  if letter.message is :to_directory(at, :advertise(record)) {
+    @taken.add((at, record.tag()))
+    _ = @first_holders.get_or_insert(record.tag(), record.holders)
+  }
+
   if letter.message is :from_holder(at, :stored(version, count))
       and count == version.piece_count
       and @cluster.clients[letter.client].phase is :checking(_) {
@@ -388,6 +397,102 @@ test "when jobs take turns and many are cut off, a read never goes back to an ea
       latest_edit = version.tag.writer
     }
   }
+}
+
+fn Watched.lack(self, tag: Tag, directories: [Size]) -> Int {
+  directories.count(at => not @taken.has((at, tag)))
+}
+
+// The newest version whose record has reached a majority of directories.
+fn Watched.the_video(self) -> Tag {
+  all = numbers_below(@cluster.directories.size)
+  tags = @taken.keys().map(((_, tag)) => tag)
+  tags.filter(tag => 2 * @lack(tag, all) < all.size).max() else no_version.tag
+}
+
+fn Watched.copies_on(self, tag: Tag, holders: [Size]) -> Int {
+  holders.count(at => @had_all.has((at, tag)))
+}
+
+fn numbers_below(count: Size) -> List<Size> { List.filled_by(count, at => Size(at)) }
+
+// Runs a job that hears from just these nodes, in any order, until it ends or has waited long
+// enough. If it's a write, its own record reaches only the directories that are `told`.
+fn Watched.run_job(
+  edit self,
+  edit rng: random.Rng,
+  job: Size,
+  directories: [Size],
+  holders: [Size],
+  told: [Size],
+) {
+  for _ in 0..60 {
+    while rng.choice(@cluster.letters.keys()) is some(number) {
+      gets_through = match @cluster.letters[number].message {
+        :to_directory(at, :advertise(record)) if record.tag().writer == job => told.has(at)
+        :to_directory(at, _) | :from_directory(at, _) => directories.has(at)
+        :to_holder(at, _) | :from_holder(at, _) => holders.has(at)
+      }
+
+      if gets_through { @deliver(number) }
+      @cluster.forget(number)
+    }
+
+    @check()
+    if @cluster.clients[job].phase is :ended(_) { return }
+    @cluster.time_out(job)
+  }
+
+  @cluster.abandon(job)
+  @settle(_ => false)
+}
+
+// Most edits are cut off while they're advertised, and each job finds other holders switched off.
+// Returns how many jobs had to leave an edit alone.
+fn play_with_unfinished_edits(seed: u32) -> Int {
+  var rng = random.new(seed)
+  layout = Layout { directories: rng.between(2, 5), holders: 5, failures: rng.below(3) }
+  var watched = Watched(layout), left_alone = 0
+  _ = watched.start(writes: true)
+  watched.settle(_ => true)
+  for _ in 0..30 {
+    directories = numbers_below(layout.directories).filter(_ => rng.chance(0.9))
+    holders = numbers_below(layout.holders).filter(_ => rng.chance(0.7))
+    was = watched.the_video()
+    unfit = Set.of(watched.taken.keys().map(((_, tag)) => tag)).keys().filter(tag => {
+      tag > was
+        and watched.copies_on(tag, holders) <= layout.failures
+        and 2 * watched.lack(tag, directories) > layout.directories
+    })
+
+    job = watched.start_job(match rng.below(3) {
+      0 => :write(video(watched.cluster.clients.size))
+      1 => :read(none)
+      else => :repair(none)
+    })
+
+    told = directories.filter(_ => rng.chance(0.3))
+    watched.run_job(edit rng, job, directories, holders, told)
+    expect not unfit.has(watched.the_video())
+    if not unfit.is_empty() { left_alone += 1 }
+
+    // Doing nothing would pass that, so a read also has to get the video.
+    if watched.cluster.clients[job].job is :read(_)
+        and directories.size == layout.directories
+        and holders.any(at => watched.first_holders[was].has(at)) {
+      expect watched.read_tag(job) is some(tag) and tag >= was
+    }
+  }
+
+  left_alone
+}
+
+test "an unfinished edit with too few live copies never displaces the video" (seed: u32) {
+  _ = play_with_unfinished_edits(seed)
+}
+
+test "those schedules often have such an edit" {
+  expect List.filled_by(20, seed => play_with_unfinished_edits(u32(seed))).sum() > 50
 }
 
 test "once a read has seen a half-advertised version, every later read sees it" {
