@@ -36,6 +36,8 @@
     whole megabytes, from its first piece until it's discarded.
 14. A holder with enough free space never turns a version away, and one that has taken a first piece has
     room for the rest.
+15. An unfinished edit with f or fewer live copies never displaces the video while a majority of
+    directories that lack it keep answering. A directory that has only a newer one lacks it.
 
 ## Other rules that a user would notice
 - There's one video. A title just names a version, and `v2.4` is version number 2, made by job 4,
@@ -45,7 +47,12 @@
 - Only an edit or a repair replaces a dead holder's copy, and no repair runs unless the scenario has it.
 - A holder that later writes and repairs never pick keeps what it has, whole or not.
 - A write that's interrupted after one directory took its record may appear in a later read, or never.
-  It can't once a write that began after the interruption has finished.
+  It can't once a write that began after the interruption has finished. Passing it over doesn't erase it:
+  its directory still advertises it, and a later job takes it up if enough of its holders are back.
+- If the directories disagree, a job asks the newest record's holders once every directory has answered,
+  or at its first timeout. It passes over an edit at its third timeout since it heard anything new, and
+  stops waiting for a silent directory at its tenth, whatever its patience. All of that is reported as
+  `asking the directories`.
 - A write stops early if a holder has a newer published version. It counts as written and replaced.
 - A write prefers the last version's holders, dead or not, and otherwise goes in the scenario's order. It
   moves to a spare after 10 timeouts in a row, so it takes 2f + 1 holders for writes to outlast f failures.

@@ -15,6 +15,27 @@ A simulator of a family that keeps re-editing a long video on a few slow machine
 - **A holder** that has all of a version and hears that it's published discards older ones. If its
   space is limited, it does so early to make room, and turns away a version that still wouldn't fit.
 
+### Unfinished edits
+
+A write that's cut off while it advertises can leave its record on just a few directories, and its holders
+can die before anyone hears of it. So if the directories disagree, a job asks the rest of them, and the
+newest record's holders, before it confirms anything:
+
+| What it hears of the newest version | What it does |
+|-|-|
+| a majority of directories have it, more than f holders have all of it, or it's been replaced | goes on with it |
+| or else, half of the directories or more have never had it | passes over it, and asks what came before |
+| neither, as a directory is silent | waits ten timeouts, and goes on with it if any holder has all of it |
+
+In the last case the job can't tell whether anyone has read the edit, and reads mustn't go back. So
+**while a directory is down, the video can still be lost:**
+- An edit with just one live copy becomes current. If that holder dies before a repair has copied it,
+  nothing can be read until the next edit, even if the older version is whole elsewhere.
+- With no live copy, a read or a repair changes nothing, and gives up when its patience runs out. So the
+  older version is neither read nor repaired until that directory is back, and its holders may die first.
+- A write needs no copy, so it makes the edit current even then. If that write fails too, nothing can be
+  read until one succeeds.
+
 ## Running it
 
     stet build -o tmp/quorums
@@ -174,7 +195,7 @@ Only tested:
 
 | In src/ | |
 |-|-|
-| protocol, directory, holder, client (with votes, survey, upload, download) | the rules that each node follows |
+| protocol, directory, holder, client (with votes, poll, survey, upload, download) | the rules that each node follows |
 | cluster | all the nodes and the messages between them, with no clock |
 | facts, rules | the proof |
 | scenario, network, simulation, report, invent, main | the simulator and its command |

@@ -1,7 +1,8 @@
 // A client carries out one write, read or repair. Each method returns the messages to send.
 //
 // Each asks the directories for the newest record, and confirms it with a majority, since its
-// writer may have told only a minority. A read then downloads it. A write uploads a version with
+// writer may have told only a minority. It passes over an unfinished edit that has too few copies
+// left. A read then downloads the record's version. A write uploads a version with
 // the next number, and advertises that. Both tell their version's holders once a majority has noted
 // it, which lets them clean up.
 //
@@ -9,6 +10,7 @@
 // it, copies it to others, and extends its record with those. It never makes a tag.
 import ./download { Download }
 import ./facts { World }
+import ./poll { Poll }
 import ./protocol { DirectoryReply, HolderReply, Layout, Message, Piece, Record, Tag, Version }
 import ./survey { Survey }
 import ./upload { Upload }
@@ -38,7 +40,7 @@ pub type Outcome =
   | abandoned
 
 pub type Phase =
-  | asking(Votes, Record, Votes)  // with the newest record so far, and who answered with its tag
+  | asking(Poll)
   | confirming(Votes, Record)
   | uploading(Upload)
   | advertising(Votes, Record)
@@ -62,7 +64,7 @@ pub type Client {
 
 // A client's `id` has to be higher than that of any that began before it.
 pub fn Client.new(id: Size, layout: Layout, job: Job) -> Client {
-  Client { id, layout, job, phase: :asking(Votes(layout), Record.blank(), Votes(layout)) }
+  Client { id, layout, job, phase: :asking(Poll(layout, before: none)) }
 }
 
 pub fn Client.outcome(self) -> Outcome? {
@@ -76,7 +78,7 @@ pub fn Client.requests(self) -> List<Message> {
   }
 
   match @phase {
-    :asking(votes, _, _) => votes.requests(:ask)
+    :asking(poll) => poll.requests()
     :uploading(upload) => upload.requests(video_of(@job))
     :copying(upload, _, video) => upload.requests(video)
     :confirming(votes, record) | :advertising(votes, record) | :extending(votes, record, _) =>
@@ -138,13 +140,8 @@ pub fn Client.hear_directory(edit self, directory: Size, reply: DirectoryReply) 
   }
 
   match reply {
-    :current(record) => if edit @phase is :asking(votes, newest, backers) and votes.add(directory) {
-      @timeouts = 0
-      if record.tag() > newest.tag() { backers = Votes(@layout) }
-      newest.merge(record)
-      if record.tag() == newest.tag() { _ = backers.add(directory) }
-      if votes.is_majority() { return @enter(@after_asking(newest, backers)) }
-    }
+    :current(record) => return @hear_record(directory, none, record)
+    :earlier(before, record) => return @hear_record(directory, before, record)
     // The tag isn't enough, as a late answer may be about a record with fewer holders.
     :noted(noted) => if edit @phase is :confirming(votes, record)
           | :advertising(votes, record)
@@ -164,6 +161,18 @@ pub fn Client.hear_directory(edit self, directory: Size, reply: DirectoryReply) 
   []
 }
 
+fn Client.hear_record(edit self, directory: Size, before: Tag?, record: Record) -> List<Message> {
+  :asking(poll) = edit @phase else return []
+  if not poll.note_record(directory, before, record) { return [] }
+  @timeouts = 0
+  has_heard_all = poll.votes.count() == @layout.directories
+  if @after_asking(poll) is some(next) { return @enter(next) }
+
+  // Another directory's answer may settle it, so the holders are asked after the last, or a
+  // timeout.
+  if has_heard_all { @requests() } else { [] }
+}
+
 pub fn Client.hear_holder(edit self, holder: Size, reply: HolderReply) -> List<Message> {
   claim @id == old @id
   claim every world: World {
@@ -176,6 +185,11 @@ pub fn Client.hear_holder(edit self, holder: Size, reply: HolderReply) -> List<M
   claim identical(@phase, old @phase) or asks_for_next_piece(@phase, result)
   claim every at: Size {
     awaits_same_piece(old @phase, @phase, at) or sends_next_piece(@phase, at, result)
+  }
+
+  if edit @phase is :asking(poll) and poll.note_holder(holder, reply) {
+    @timeouts = 0
+    return if @after_asking(poll) is some(next) { @enter(next) } else { [] }
   }
 
   if @job is :repair(_) { return @hear_holder_in_repair(holder, reply) }
@@ -263,6 +277,11 @@ pub fn Client.time_out(edit self) -> List<Message> {
   claim every at: Size { sends_next_piece(@phase, at, result) }
 
   @timeouts += 1
+  if edit @phase is :asking(poll) {
+    poll.note_timeout()
+    if @after_asking(poll) is some(next) { return @enter(next) }
+  }
+
   if edit @phase is :uploading(upload) | :copying(upload, _, _) { upload.note_timeout() }
   if edit @phase is :downloading(download) | :fetching(download, _) { download.note_timeout() }
   if edit @phase is :checking(survey) {
@@ -277,11 +296,11 @@ pub fn Client.time_out(edit self) -> List<Message> {
 // the one that it needs.
 pub fn Client.may_give_up(self) -> Bool {
   match @phase {
+    :asking(poll) => poll.may_give_up()
     :uploading(upload) | :copying(upload, _, _) => upload.has_asked_every_holder()
     :downloading(download) | :fetching(download, _) => download.has_asked_every_holder()
     :checking(_) => false  // A survey ends by itself.
-    :asking(_, _, _) | :confirming(_, _) | :advertising(_, _) | :extending(_, _, _) | :ended(_) =>
-      true
+    :confirming(_, _) | :advertising(_, _) | :extending(_, _, _) | :ended(_) => true
   }
 }
 
@@ -305,21 +324,25 @@ fn Client.enter(edit self, take phase: Phase) -> List<Message> {
   @requests()
 }
 
+// The next phase, if the poll has come to a finding.
+//
 // A write that numbered itself from a record that only a minority has could outrank a later write,
-// which missed them both. So it skips confirming only if a majority answered with that record.
-fn Client.after_asking(self, newest: Record, backers: Votes) -> Phase {
-  proved require @phase is :asking(votes, record, heard)
-    and record == newest
-    and heard == backers
-    and votes.is_majority()
+// which missed them both. So it skips confirming only if a majority all answered with that record.
+fn Client.after_asking(self, poll: Poll) -> Phase? {
   claim every world: World {
-    if facts.client_is_sound(world, self) and facts.stays_stopped(world.starts, self) {
-      facts.phase_is_sound(world, @id, result)
+    if facts.client_is_sound(world, self)
+        and facts.stays_stopped(world.starts, self)
+        and result is some(phase) {
+      facts.phase_is_sound(world, @id, phase)
     }
   }
 
-  if @job is :write(_) and backers.is_majority() { return @after_confirming(newest) }
-  :confirming(Votes(@layout), newest)
+  match poll.finding(needs_copy: @job is not :write(_)) {
+    :go_on if @job is :write(_) and poll.is_unanimous() => @after_confirming(poll.newest)
+    :go_on => :confirming(Votes(@layout), poll.newest)
+    :pass_over => :asking(Poll(@layout, before: poll.newest.tag()))
+    :wait => none
+  }
 }
 
 fn Client.after_noted(self, record: Record) -> Phase {
@@ -342,7 +365,7 @@ fn Client.after_noted(self, record: Record) -> Phase {
 }
 
 fn Client.after_confirming(self, record: Record) -> Phase {
-  proved require @phase is :asking(_, _, _) | :confirming(_, _)
+  proved require @phase is :asking(_) | :confirming(_, _)
   claim every world: World {
     if facts.client_is_sound(world, self)
         and facts.stays_stopped(world.starts, self)

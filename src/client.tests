@@ -33,11 +33,12 @@ test "a write uploads, then advertises, and only then tells the holders" {
   expect client.outcome() == :wrote(record(5))
 }
 
-test "a write confirms a record that only a minority answered with, before it uploads" {
+test "a write confirms a record that the directories disagreed on, before it uploads" {
   (first, second) = each((Size(3), Size(4)), (4, 3))
   var client = Client(1, layout, :write([piece(0), piece(1)]))
   expect client.hear_directory(0, :current(record(first))).is_empty()
-  expect client.hear_directory(1, :current(record(second))) == to_directories(:advertise(record(4)))
+  expect client.hear_directory(1, :current(record(second))).is_empty()
+  expect client.hear_directory(2, :current(record(4))) == to_directories(:advertise(record(4)))
   own = Version { tag: Tag { number: 5, writer: 1 }, piece_count: 2 }
   expect client.hear_majority(:noted(record(4)))
     == [:to_holder(0, :store(own, 0, piece(0))), :to_holder(1, :store(own, 0, piece(0)))]
@@ -46,13 +47,28 @@ test "a write confirms a record that only a minority answered with, before it up
 test "a read confirms the newest record before it fetches" {
   var client = Client(0, layout, :read(none))
   expect client.hear_directory(2, :current(record(2))).is_empty()
-  expect client.hear_directory(0, :current(record(1))) == to_directories(:advertise(record(2)))
+  expect client.hear_directory(0, :current(record(1))).is_empty()
+  expect client.hear_directory(1, :current(record(1)))
+    == [:to_holder(0, :check(version(2))), :to_holder(1, :check(version(2)))]
+  expect client.hear_holder(0, :stored(version(2), 2)).is_empty()
+  expect client.hear_holder(1, :stored(version(2), 2)) == to_directories(:advertise(record(2)))
   expect client.hear_majority(:noted(record(2)))
     == notices(record(2)) + [:to_holder(0, :fetch(version(2), 0))]
   expect client.hear_holder(0, :piece(version(2), 0, piece(0)))
     == [:to_holder(0, :fetch(version(2), 1))]
   expect client.hear_holder(0, :piece(version(2), 1, piece(1))).is_empty()
   expect client.outcome() == :read(version(2), [piece(0), piece(1)])
+}
+
+test "a job that passes over an edit asks the directories what came before it" {
+  var client = Client(0, layout, :read(none))
+  _ = client.hear_directory(2, :current(record(2)))
+  _ = client.hear_majority(:current(record(1)))
+  for _ in 0..2 { expect client.time_out().size == 2 }
+  expect client.time_out() == to_directories(:ask_before(version(2).tag))
+  expect client.hear_directory(2, :current(record(2))).is_empty()
+  expect client.hear_majority(:earlier(version(2).tag, record(1)))
+    == to_directories(:advertise(record(1)))
 }
 
 test "a read confirms the holders that any directory gave for the newest version" {

@@ -384,11 +384,16 @@ test "when jobs take turns and many are cut off, a read never goes back to an ea
     job = watched.start(writes: rng.chance(0.7))
     is_asked = List.filled_by(watched.cluster.layout.directories, _ => rng.chance(0.7))
     is_told = List.filled_by(watched.cluster.layout.directories, _ => rng.chance(0.5))
-    watched.settle(message => match message {
-      :to_directory(at, :ask) => is_asked[at]
-      :to_directory(at, :advertise(_)) => is_told[at]
-      else => true
-    })
+
+    // If the directories disagree, it takes a timeout to get past a silent one.
+    for round in 0..2 {
+      if round > 0 { watched.cluster.time_out(job) }
+      watched.settle(message => match message {
+        :to_directory(at, :ask | :ask_before(_)) => is_asked[at]
+        :to_directory(at, :advertise(_)) => is_told[at]
+        else => true
+      })
+    }
 
     watched.cluster.abandon(job)
     if watched.cluster.clients[job].phase
@@ -495,6 +500,14 @@ test "those schedules often have such an edit" {
   expect List.filled_by(20, seed => play_with_unfinished_edits(u32(seed))).sum() > 50
 }
 
+// The other directories disagree, so it takes a timeout.
+fn Watched.finish_without(edit self, job: Size, directory: Size) {
+  for _ in 0..2 {
+    @settle(message => not (message is :to_directory(at, _) and at == directory))
+    @cluster.time_out(job)
+  }
+}
+
 test "once a read has seen a half-advertised version, every later read sees it" {
   var watched = Watched(Layout { directories: 3, holders: 2, failures: 1 })
   writer = watched.start(writes: true)
@@ -506,11 +519,11 @@ test "once a read has seen a half-advertised version, every later read sees it" 
   expect watched.read_tag(missed) == no_version.tag
 
   found = watched.start(writes: false)
-  watched.settle(message => message is not :to_directory(2, _))
+  watched.finish_without(found, directory: 2)
   expect watched.read_tag(found) == Tag { number: 1, writer }
 
   later = watched.start(writes: false)
-  watched.settle(message => message is not :to_directory(0, _))
+  watched.finish_without(later, directory: 0)
   expect watched.read_tag(later) == Tag { number: 1, writer }
 }
 

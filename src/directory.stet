@@ -1,8 +1,14 @@
-// A directory remembers the newest record that it has been told of. It never sees any video.
-import ./protocol { DirectoryReply, DirectoryRequest, Record }
+// A directory remembers the records that it has been told of. It never sees any video.
+import ./protocol { DirectoryReply, DirectoryRequest, Record, Tag, no_version }
 
-// The record is on disk, so it survives a crash.
-pub type Directory { pub readonly record: Record = Record.blank() }
+// The records are on disk, so they survive a crash.
+pub type Directory {
+  // The newest.
+  pub readonly record: Record = Record.blank(),
+  // Each version's. The newest may be an unfinished edit, and then a job has to know what else this
+  // directory has noted, and what it hasn't.
+  pub readonly noted: Map<Tag, Record> = Map.of_pairs([(no_version.tag, Record.blank())]),
+}
 
 pub fn Directory.new() -> Directory { Directory {} }
 
@@ -17,9 +23,20 @@ pub fn Directory.answer(edit self, request: DirectoryRequest) -> DirectoryReply 
 
   match request {
     :ask => :current(@record)
+    :ask_before(tag) => :earlier(tag, @noted[@last_before(tag)])
     :advertise(record) => {
       @record.merge(record)
+      @noted.get_or_insert(record.tag(), record).merge(record)
       :noted(record)
     }
   }
+}
+
+fn Directory.last_before(self, limit: Tag) -> Tag {
+  var last = no_version.tag
+  for tag, _ in @noted {
+    if last < tag < limit { last = tag }
+  }
+
+  last
 }

@@ -4,6 +4,7 @@
 import ./client { Client, Job, Phase, Verdict }
 import ./directory { Directory }
 import ./holder { Holder }
+import ./poll { Poll }
 import ./protocol { Layout, Message, Piece, Record, Tag, Version, no_version }
 import ./survey { Survey }
 import ./votes { Votes }
@@ -183,13 +184,14 @@ pub spec fn start_is_sound(world: World, start: Start) -> Bool {
 // What a message to or from this client says is true.
 pub spec fn is_true(world: World, client: Size, message: Message) -> Bool {
   client < world.starts.size and match message {
-    :to_directory(_, :ask) | :to_holder(_, :fetch(_, _) | :check(_)) => true
+    :to_directory(_, :ask | :ask_before(_)) | :to_holder(_, :fetch(_, _) | :check(_)) => true
     :to_directory(_, :advertise(record)) => is_stored(world, record)
     :from_directory(at, :current(record)) => is_stored(world, record)
       and world.starts[client].directories.get(at) is some(was)
       and includes(record, was.record)
       and at < world.directories.size
       and record.version.tag <= world.directories[at].record.version.tag
+    :from_directory(_, :earlier(_, record)) => is_stored(world, record)
     :from_directory(at, :noted(record)) =>
       at < world.directories.size and includes(world.directories[at].record, record)
     :to_holder(_, :store(version, index, piece)) | :from_holder(_, :piece(version, index, piece)) =>
@@ -269,7 +271,7 @@ pub spec fn client_is_sound(world: World, client: Client) -> Bool {
 pub spec fn phase_is_sound(world: World, client: Size, phase: Phase) -> Bool {
   start = world.starts.get(client) else return false
   match phase {
-    :asking(votes, newest, backers) => is_stored(world, newest)
+    :asking(Poll { votes, newest, backers, .. }) => is_stored(world, newest)
       and voters_had_at_most(votes, start.directories, newest.version.tag)
       and voters_are_included(votes, start.directories, newest)
       and voters_have_at_least(backers, world.directories, newest.version.tag)
@@ -435,7 +437,7 @@ pub proof fn client_stays_sound(was: World, now: World, client: Client) {
   claim client_is_sound(now, client)
 
   match client.phase {
-    :asking(_, record, _)
+    :asking(Poll { newest: record, .. })
       | :confirming(_, record)
       | :advertising(_, record)
       | :checking(Survey { record, .. })

@@ -143,9 +143,11 @@ fn weigh(message: Message) -> (Cargo, Size) {
     :to_holder(_, :store(_, _, piece)) => (:upload, piece.size)
     :from_holder(_, :piece(_, _, piece)) => (:download, piece.size)
     // An acknowledgement only has to say which request it's for, so it needn't name the holders.
-    :to_directory(_, :ask) | :from_directory(_, :noted(_)) => (:directory, header_bytes)
-    :to_directory(_, :advertise(record)) | :from_directory(_, :current(record)) =>
-      (:directory, record_bytes(record))
+    :to_directory(_, :ask | :ask_before(_)) | :from_directory(_, :noted(_)) =>
+      (:directory, header_bytes)
+    :to_directory(_, :advertise(record))
+      | :from_directory(_, :current(record) | :earlier(_, record)) =>
+        (:directory, record_bytes(record))
     :to_holder(_, :fetch(_, _) | :check(_)) | :from_holder(_, :stored(_, _)) =>
       (:holder, header_bytes)
     :to_holder(_, :published(record)) | :from_holder(_, :superseded(record)) =>

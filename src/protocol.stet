@@ -23,7 +23,7 @@ pub Tag is Shown {
 
 pub data Version { tag: Tag, piece_count: Size }
 
-// All that a directory knows: which version is current, and who has it.
+// All that a directory knows of a version: what it's called, and who has it.
 pub data Record { version: Version, holders: List<Size> }
 
 pub fn Record.tag(self) -> Tag { @version.tag }
@@ -61,11 +61,13 @@ pub data Piece { size: Size, fingerprint: u64 }
 
 pub type DirectoryRequest =
   | ask                // Which version is current?
-  | advertise(Record)  // This one is, unless you know of a newer one.
+  | ask_before(Tag)    // Which is the newest that you've noted before this one?
+  | advertise(Record)  // This one is current, unless you know of a newer one.
 
 pub type DirectoryReply =
   | current(Record)
-  | noted(Record)  // I've merged this one into mine.
+  | earlier(Tag, Record)  // This is the newest that I've noted before that tag.
+  | noted(Record)         // I'll remember this one.
 
 pub type HolderRequest =
   | store(Version, Size, Piece)  // Here's the piece at this index.

@@ -98,7 +98,7 @@ fn held_by(run: Simulation, holders: [Size]) -> Text {
 
 fn doing(run: Simulation, phase: Phase) -> Text {
   match phase {
-    :asking(_, _, _) => "asking the directories"
+    :asking(_) => "asking the directories"
     :confirming(_, record) => "confirming {label(run, record.tag())}"
     :uploading(upload) | :copying(upload, _, _) => "uploading {label(run, upload.version.tag)}"
     :advertising(_, record) | :extending(_, record, _) => "advertising {label(run, record.tag())}"

@@ -428,7 +428,7 @@ test "a write after a restart doesn't wait for pieces that the crash lost" {
 
 test "a crash while a client waits for its timeout ends it just once" {
   simulation = play(["loss 100%", "patience 0s", "at 0s bob reads", "at 5s bob crashes"])
-  expect simulation.history.last()?.event is some(:interrupted(0, :asking(_, _, _)))
+  expect simulation.history.last()?.event is some(:interrupted(0, :asking(_)))
 }
 
 test "a scenario is played in full if the clock lasts, and is refused if not" (seed: u32) {

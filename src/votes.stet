@@ -10,7 +10,9 @@ pub fn Votes.new(layout: Layout) -> Votes {
 // Returns whether this is the directory's first answer.
 pub fn Votes.add(edit self, directory: Size) -> Bool { not replace(edit @heard[directory], true) }
 
-pub fn Votes.is_majority(self) -> Bool { 2 * @heard.count(heard => heard) > @heard.size }
+pub fn Votes.count(self) -> Int { @heard.count(heard => heard) }
+
+pub fn Votes.is_majority(self) -> Bool { 2 * @count() > @heard.size }
 
 // The request for each directory that hasn't answered yet.
 pub fn Votes.requests(self, request: DirectoryRequest) -> List<Message> {
