@@ -1001,3 +1001,175 @@ test "a holder that can't make enough room discards nothing" {
 
     """
 }
+
+test "a holder that was off when a version was published still makes room for an edit" {
+  printed = play("""
+    survive 1
+    latency 0s
+    machine ann 1MB/s directory
+    machine attic 1MB/s holder space 10MB
+    machine garage 1MB/s holder
+    machine cousin 1MB/s holder
+    at 0h ann writes one 5MB
+    at 30m garage crashes
+    at 1h ann writes two 5MB
+    at 61m attic crashes for 10m
+    at 2h ann writes three 5MB
+    at 4h ann reads
+    """)
+
+  expect printed == """
+    Directories: 1 of 1 must agree. Holders: each version goes to 2 of 3.
+
+    What happened
+         time  machine  event
+      0:00:00  ann      starts to write one, 5.0 MB
+      0:00:10  ann      has published one (v1.0), held by attic, garage
+      0:30:00  garage   crashes for good
+      1:00:00  ann      starts to write two, 5.0 MB
+      1:01:00  attic    crashes for 10m
+      1:01:50  ann      has published two (v2.1), held by attic, cousin
+      1:11:00  attic    restarts
+      2:00:00  ann      starts to write three, 5.0 MB
+      2:00:01  attic    discards one (v1.0) to make room
+      2:00:10  ann      has published three (v3.2), held by attic, cousin
+      2:05:10  attic    discards two (v2.1)
+      2:05:10  cousin   discards two (v2.1)
+      4:00:00  ann      starts to read
+      4:00:05  ann      has read three (v3.2)
+
+    Versions read
+        began    ended  reader  version        moved
+      4:00:00  4:00:05  ann     three (v3.2)  5.0 MB
+
+    Bytes moved
+      kind                         sent  of which lost
+      video uploaded         30,000,000              0
+      video downloaded        5,000,000              0
+      directory messages              0              0
+      other holder messages       2,072              0
+      total                  35,002,072              0
+
+    Machines at the end
+      machine  state     sent  received  advertises    holds
+      ann      up     30.0 MB    5.0 MB  three (v3.2)  -
+      attic    up      5.0 MB   15.0 MB  -             three (v3.2)
+      garage   down     240 B    5.0 MB  -             one (v1.0)
+      cousin   up       480 B   10.0 MB  -             three (v3.2)
+
+    """
+}
+
+test "a holder that was off when a version was published still makes room for a repair" {
+  printed = play("""
+    survive 1
+    latency 0s
+    machine ann 1MB/s directory
+    machine attic 1MB/s holder space 10MB
+    machine garage 1MB/s holder
+    machine cousin 1MB/s holder
+    machine shed 1MB/s holder
+    at 0h ann writes one 5MB
+    at 30m garage crashes
+    at 1h ann writes two 5MB
+    at 61m attic crashes for 2h
+    at 2h ann writes three 5MB
+    at 4h shed crashes
+    at 5h ann repairs
+    """)
+
+  expect printed == """
+    Directories: 1 of 1 must agree. Holders: each version goes to 2 of 4.
+
+    What happened
+         time  machine  event
+      0:00:00  ann      starts to write one, 5.0 MB
+      0:00:10  ann      has published one (v1.0), held by attic, garage
+      0:30:00  garage   crashes for good
+      1:00:00  ann      starts to write two, 5.0 MB
+      1:01:00  attic    crashes for 2h
+      1:01:50  ann      has published two (v2.1), held by attic, cousin
+      2:00:00  ann      starts to write three, 5.0 MB
+      2:03:30  ann      has published three (v3.2), held by cousin, shed
+      2:08:30  cousin   discards two (v2.1)
+      3:01:00  attic    restarts
+      4:00:00  shed     crashes for good
+      5:00:00  ann      starts to repair
+      5:01:46  attic    discards one (v1.0) to make room
+      5:01:50  ann      has repaired three (v3.2), held by attic, cousin
+      5:06:50  attic    discards two (v2.1)
+
+    Versions read
+      none
+
+    Bytes moved
+      kind                         sent  of which lost
+      video uploaded         35,000,000              0
+      video downloaded        5,000,000              0
+      directory messages              0              0
+      other holder messages       2,568              0
+      total                  40,002,568              0
+
+    Machines at the end
+      machine  state     sent  received  advertises    holds
+      ann      up     35.0 MB    5.0 MB  three (v3.2)  -
+      attic    up       768 B   15.0 MB  -             three (v3.2)
+      garage   down     240 B    5.0 MB  -             one (v1.0)
+      cousin   up      5.0 MB   10.0 MB  -             three (v3.2)
+      shed     down     240 B    5.0 MB  -             three (v3.2)
+
+    """
+}
+
+test "a holder makes no room on account of an edit that was never published" {
+  printed = play("""
+    survive 1
+    latency 0s
+    machine ann 1MB/s directory
+    patience 1m
+    machine attic 1MB/s holder space 10MB
+    machine garage 1MB/s holder
+    at 0h ann writes one 5MB
+    at 30m garage crashes for 1h
+    at 1h ann writes two 5MB
+    at 2h ann writes three 5MB
+    at 3h ann reads
+    """)
+
+  expect printed == """
+    Directories: 1 of 1 must agree. Holders: each version goes to 2 of 2.
+
+    What happened
+         time  machine  event
+      0:00:00  ann      starts to write one, 5.0 MB
+      0:00:10  ann      has published one (v1.0), held by attic, garage
+      0:30:00  garage   crashes for 1h
+      1:00:00  ann      starts to write two, 5.0 MB
+      1:01:15  ann      gives up uploading two (v2.1)
+      1:30:00  garage   restarts
+      2:00:00  ann      starts to write three, 5.0 MB
+      2:00:01  attic    has no room for three (v2.2)
+      2:01:22  ann      gives up uploading three (v2.2)
+      3:00:00  ann      starts to read
+      3:00:05  ann      has read one (v1.0)
+
+    Versions read
+        began    ended  reader  version      moved
+      3:00:00  3:00:05  ann     one (v1.0)  5.0 MB
+
+    Bytes moved
+      kind                         sent  of which lost
+      video uploaded         27,000,000              0
+      video downloaded        5,000,000              0
+      directory messages              0              0
+      other holder messages       1,424              0
+      total                  32,001,424              0
+
+    Machines at the end
+      machine  state     sent  received  advertises  holds
+      ann      up     27.0 MB    5.0 MB  one (v1.0)  -
+      attic    up      5.0 MB   17.0 MB  -           one (v1.0), two (v2.1)
+      garage   up       480 B   10.0 MB  -           one (v1.0), three (v2.2)
+
+    """
+}
