@@ -24,6 +24,8 @@ type Watched {
   taken: Set<(Size, Tag)> = Set(),
   // The holders that each version's writer named.
   first_holders: Map<Tag, List<Size>> = Map(),
+  // The newest version that was published when each client started.
+  video_at_start: List<Tag> = [],
   // Each holder's limit, and how often a holder has made room or turned a piece away.
   spaces: List<Size?>,
   times_room_was_made: Int = 0,
@@ -53,6 +55,7 @@ fn Watched.start_job(edit self, job: Job) -> Size {
   @newest_at_start.push(@newest_result)
   @made_at_start.push(@newest_made)
   @named_at_start.push(@named)
+  @video_at_start.push(@the_video())
   @cluster.start(job)
 }
 
@@ -158,6 +161,7 @@ fn Watched.deliver_piece(edit self, number: Size, holder: Size, version: Version
   expect after.filter(kept => before.has(kept)) == before.filter(had => not expected.has(had))
   if room is none {
     expect after == before
+    @check_is_full(holder, version, @video_at_start[@cluster.letters[number].client])
     @times_turned_away += 1
   }
 
@@ -167,6 +171,18 @@ fn Watched.deliver_piece(edit self, number: Size, holder: Size, version: Version
   }
 
   for discarded in expected { @check_replaced(holder, discarded) }
+}
+
+// Whatever the holder has heard, there'd be no room even if it knew that this tag is published.
+fn Watched.check_is_full(self, holder: Size, version: Version, published: Tag) {
+  held = @cluster.holders[holder].copies.keys()
+  needed = held.filter(older => {
+    @on_the_line(holder).has((holder, older)) or not held.any(newer => {
+      older.tag < newer.tag <= published and @had_all.has((holder, newer.tag))
+    })
+  })
+
+  expect @spaces[holder] is some(space) and room_for(needed + [version]) > space
 }
 
 // What has to go for a piece of this version to be answered, or none if there can't be room for it.
