@@ -38,6 +38,7 @@
     room for the rest.
 15. An unfinished edit with f or fewer live copies never displaces the video while a majority of
     directories that lack it keep answering. A directory that has only a newer one lacks it.
+16. No holder turns a version away just because it missed earlier news.
 
 ## Other rules that a user would notice
 - There's one video. A title just names a version, and `v2.4` is version number 2, made by job 4,
@@ -71,7 +72,9 @@
 - A piece that's turned away has still arrived. So a video of one piece can set off a crash `during upload`
   at a holder that has no room for it.
 - A read whose version is discarded starts on the newer one.
-- If a holder misses the news that a version is published, the next read or repair tells it.
+- If a holder misses the news that a version is published, the next read or repair of that version
+  tells it. So does a first piece that doesn't fit. That sets off no cleanup, and no crash `during cleanup`,
+  but the holder remembers it for its next cleanup, even if it couldn't make room.
 - A repair asks the silent holders until its tenth timeout in all, even if it has heard enough, and
   whatever its patience. So with any holder down, it takes at least 100 s.
 - A repair downloads from its own machine's copy, or else goes through the whole copies in the record's

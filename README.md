@@ -85,7 +85,8 @@ the first piece of one that doesn't fit arrives, the holder does one of two thin
 | `has no room for …`, once for each version | it can't. It discards nothing and doesn't answer, so the job treats it as down. It decides afresh each time that it's asked |
 
 A version may go only if the holder has all of a newer one that it knows is published, and no piece of
-it, or request for one, is on its way. So leave room for an edit beside the current version, and beside
+it, or request for one, is on its way. The first piece brings it any news that it has missed, at no cost
+in time or bytes. So leave room for an edit beside the current version, and beside
 any upload that was cut off since.
 
 `crashes` strikes at once, or with `during`, the next time that the machine is at either end of one of

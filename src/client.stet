@@ -93,7 +93,7 @@ pub fn Client.requests(self) -> List<Message> {
 spec fn sends_next_piece(phase: Phase, holder: Size, messages: [Message]) -> Bool {
   (:uploading(upload) | :copying(upload, _, _)) = phase else return true
   not upload.is_target(holder) or any message in messages {
-    message is :to_holder(at, :store(version, index, _))
+    message is :to_holder(at, :store(version, index, _, _))
       and at == holder
       and version == upload.version
       and upload.stored.get(holder) == index
@@ -381,9 +381,7 @@ fn Client.after_confirming(self, record: Record) -> Phase {
   match @job {
     :write(video) => {
       tag = Tag { number: record.tag().number + 1, writer: @id }
-
-      // The last version's holders come first, since only they can discard it.
-      :uploading(Upload(@layout, Version { tag, piece_count: video.size }, record.holders))
+      :uploading(Upload(@layout, Version { tag, piece_count: video.size }, record))
     }
     :read(_) if record.version.piece_count == 0 => :ended(:read(record.version, []))
     :read(nearby) => :downloading(Download(record, nearby))

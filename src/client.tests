@@ -22,11 +22,11 @@ test "a write uploads, then advertises, and only then tells the holders" {
   var client = Client(0, layout, :write([piece(0), piece(1)]))
   expect client.requests() == to_directories(:ask)
   expect client.hear_majority(:current(record(4))) == [
-    :to_holder(0, :store(version(5), 0, piece(0))),
-    :to_holder(1, :store(version(5), 0, piece(0))),
+    :to_holder(0, :store(version(5), 0, piece(0), record(4))),
+    :to_holder(1, :store(version(5), 0, piece(0), record(4))),
   ]
   expect client.hear_holder(0, :stored(version(5), 1))
-    == [:to_holder(0, :store(version(5), 1, piece(1)))]
+    == [:to_holder(0, :store(version(5), 1, piece(1), none))]
   expect client.hear_holder(0, :stored(version(5), 2)).is_empty()
   expect client.hear_holder(1, :stored(version(5), 2)) == to_directories(:advertise(record(5)))
   expect client.hear_majority(:noted(record(5))) == notices(record(5))
@@ -40,8 +40,10 @@ test "a write confirms a record that the directories disagreed on, before it upl
   expect client.hear_directory(1, :current(record(second))).is_empty()
   expect client.hear_directory(2, :current(record(4))) == to_directories(:advertise(record(4)))
   own = Version { tag: Tag { number: 5, writer: 1 }, piece_count: 2 }
-  expect client.hear_majority(:noted(record(4)))
-    == [:to_holder(0, :store(own, 0, piece(0))), :to_holder(1, :store(own, 0, piece(0)))]
+  expect client.hear_majority(:noted(record(4))) == [
+    :to_holder(0, :store(own, 0, piece(0), record(4))),
+    :to_holder(1, :store(own, 0, piece(0), record(4))),
+  ]
 }
 
 test "a read confirms the newest record before it fetches" {
@@ -137,13 +139,14 @@ test "an upload may be given up just when each holder lacking it was sent the pi
     if client.phase is not :uploading(_) { break }
     has_asked_all = List.filled_by(holders, at => Size(at)).all(at => {
       next = stored[at]
-      next == 2 or sent.has(:to_holder(at, :store(version(1), next, piece(u64(next)))))
+      news = if next == 0 { some(Record.blank()) } else { none }
+      next == 2 or sent.has(:to_holder(at, :store(version(1), next, piece(u64(next)), news)))
     })
 
     expect client.may_give_up() == has_asked_all
 
     // Any request may be answered, however late, and more than once.
-    if rng.chance(0.15) and rng.choice(sent) is some(:to_holder(at, :store(_, index, _))) {
+    if rng.chance(0.15) and rng.choice(sent) is some(:to_holder(at, :store(_, index, _, _))) {
       stored[at] = max(stored[at], index + 1)
       sent += client.hear_holder(at, :stored(version(1), index + 1))
     } else {
@@ -188,7 +191,7 @@ test "a repair fetches, copies, extends the record, and only then tells the hold
   expect client.requests() == [:to_holder(1, :fetch(version(1), 0))]
   _ = client.hear_holder(1, :piece(version(1), 0, piece(0)))
   expect client.hear_holder(1, :piece(version(1), 1, piece(1)))
-    == [:to_holder(2, :store(version(1), 1, piece(1)))]
+    == [:to_holder(2, :store(version(1), 1, piece(1), none))]
   expect client.hear_holder(2, :stored(version(1), 2)) == to_directories(:advertise(extended))
 
   // These are late answers to the record that it confirmed.

@@ -6,7 +6,7 @@ import ./client { Client, Job }
 import ./directory { Directory }
 import ./holder { Holder }
 import ./facts { Start, World }
-import ./protocol { DirectoryRequest, HolderRequest, Layout, Message, Version }
+import ./protocol { DirectoryRequest, HolderRequest, Layout, Message, Record, Version }
 
 // A message to or from this client.
 pub data Letter { client: Size, message: Message }
@@ -54,7 +54,7 @@ pub type Cluster {
   // No holder forgets that a version is published.
   claim every method {
     every at, was in old @holders {
-      @holders.get(at) is some(now) and was.published.version.tag <= now.published.version.tag
+      @holders.get(at) is some(now) and was.published.tag <= now.published.tag
     }
   }
   // No holder's space changes.
@@ -91,7 +91,7 @@ spec fn keeps_what_is_fetched(was: [Holder], now: [Holder], message: Message) ->
 
 spec fn keeps_what_it_must(was: Holder, now: Holder) -> Bool {
   every version, pieces in was.copies {
-    version.tag < now.published.version.tag
+    version.tag < now.published.tag
       or (now.copies.get(version) is some(kept) and pieces.is_prefix_of(kept))
   }
 }
@@ -154,14 +154,13 @@ pub fn Cluster.start(edit self, job: Job) -> Size {
 // returns the versions that its holder discarded to make room.
 pub fn Cluster.deliver(edit self, number: Size) -> List<Version> {
   claim every version in result {
-    (old @letters)[number].message is :to_holder(at, _)
-      and version.tag < @holders[at].published.version.tag
+    (old @letters)[number].message is :to_holder(at, _) and version.tag < @holders[at].published.tag
   }
 
   letter = @letters[number]
   client = letter.client
   discarded = match letter.message {
-    :to_holder(at, :store(version, 0, _)) => @make_room(at, version)
+    :to_holder(at, :store(version, 0, _, some(news))) => @make_room(at, version, news)
     else => []
   }
 
@@ -176,10 +175,11 @@ pub fn Cluster.deliver(edit self, number: Size) -> List<Version> {
   discarded
 }
 
-fn Cluster.make_room(edit self, holder: Size, version: Version) -> List<Version> {
-  claim every older in result { older.tag < @holders[holder].published.version.tag }
+fn Cluster.make_room(edit self, holder: Size, version: Version, news: Record) -> List<Version> {
+  claim every older in result { older.tag < @holders[holder].published.tag }
 
   spec was = @world()
+  @holders[holder].catch_up(version, news)
   discarded = @holders[holder].make_room(version)
   spec now = @world()
   proof facts.all_stay_sound(was, now)
@@ -229,7 +229,7 @@ pub fn Cluster.time_out(edit self, client: Size) {
 pub fn Cluster.abandon(edit self, client: Size) { @clients[client].abandon() }
 
 pub fn Cluster.clean_up(edit self, holder: Size) -> List<Version> {
-  claim every version in result { version.tag < @holders[holder].published.version.tag }
+  claim every version in result { version.tag < @holders[holder].published.tag }
 
   spec was = @world()
   discarded = @holders[holder].clean_up()

@@ -81,10 +81,10 @@ fn Watched.check(edit self) {
   for _, letter in @cluster.letters {
     if letter.message is :to_directory(_, :advertise(record)) { @check_advertised(record) }
     if @cluster.clients[letter.client].job is :repair(_) {
-      if letter.message is :to_holder(_, :store(_, _, _) | :fetch(_, _)) {
+      if letter.message is :to_holder(_, :store(_, _, _, _) | :fetch(_, _)) {
         expect 0 < @found[letter.client].size <= @cluster.layout.failures
       }
-    } else if letter.message is :to_holder(_, :store(version, _, _)) {
+    } else if letter.message is :to_holder(_, :store(version, _, _, _)) {
       expect version.tag > @made_at_start[letter.client]
       @newest_made = max(@newest_made, version.tag)
     }
@@ -141,18 +141,18 @@ fn Watched.deliver(edit self, number: Size) {
     @found.get_or_insert(letter.client, Set()).add(at)
   }
 
-  if letter.message is :to_holder(at, :store(version, _, _)) {
-    @deliver_piece(number, at, version)
+  if letter.message is :to_holder(at, :store(version, _, _, news)) {
+    @deliver_piece(number, at, version, news?.tag() else no_version.tag)
   } else {
     expect @cluster.deliver(number).is_empty()
   }
 }
 
 // The holder answers unless it has no room, and discards just what the model does.
-fn Watched.deliver_piece(edit self, number: Size, holder: Size, version: Version) {
+fn Watched.deliver_piece(edit self, number: Size, holder: Size, version: Version, news: Tag) {
   before = @cluster.holders[holder].copies.keys()
   sent = @cluster.letters_sent
-  room = @model_room(holder, version)
+  room = @model_room(holder, version, news)
   expected = room else []
   expect @cluster.deliver(number) == expected
   expect @cluster.letters_sent - sent == if room is none { 0 } else { 1 }
@@ -186,14 +186,16 @@ fn Watched.check_is_full(self, holder: Size, version: Version, published: Tag) {
 }
 
 // What has to go for a piece of this version to be answered, or none if there can't be room for it.
-fn Watched.model_room(self, holder: Size, version: Version) -> List<Version>? {
+fn Watched.model_room(self, holder: Size, version: Version, news: Tag) -> List<Version>? {
   held = @cluster.holders[holder].copies.keys()
-  published = @cluster.holders[holder].published.version.tag
+  published = @cluster.holders[holder].published.tag
   space = @spaces[holder] else return List<Version>()
   if held.has(version) or version.tag < published { return List<Version>() }
 
+  known = held.map(other => other.tag).filter(tag => tag <= news and @had_all.has((holder, tag)))
   may_go = held
-    .filter(other => other.tag < published and not @on_the_line(holder).has((holder, other)))
+    .filter(other => other.tag < published or known.any(tag => other.tag < tag))
+    .filter(other => not @on_the_line(holder).has((holder, other)))
     .sorted_by(other => other.tag)
   for count in 0..=may_go.size {
     kept = held.filter(other => not may_go[..count].has(other))
@@ -220,7 +222,7 @@ fn Watched.model_cleanup(edit self, holder: Size) -> List<Version> {
 
   @in_use.retain(((at, _)) => at != holder)
   @in_use.extend(on_the_line)
-  unused.filter(version => version.tag < @cluster.holders[holder].published.version.tag)
+  unused.filter(version => version.tag < @cluster.holders[holder].published.tag)
 }
 
 fn Watched.clean_up(edit self, holder: Size) {

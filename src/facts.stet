@@ -164,7 +164,7 @@ pub spec fn is_settled(world: World, record: Record) -> Bool {
 }
 
 pub spec fn holder_is_sound(world: World, holder: Holder) -> Bool {
-  is_settled(world, holder.published)
+  is_settled(world, holder.referral)
     and every version, pieces in holder.copies { are_genuine(world.starts, version, pieces) }
 }
 
@@ -194,8 +194,9 @@ pub spec fn is_true(world: World, client: Size, message: Message) -> Bool {
     :from_directory(_, :earlier(_, record)) => is_stored(world, record)
     :from_directory(at, :noted(record)) =>
       at < world.directories.size and includes(world.directories[at].record, record)
-    :to_holder(_, :store(version, index, piece)) | :from_holder(_, :piece(version, index, piece)) =>
-      is_genuine(world.starts, version, index, piece)
+    :to_holder(_, :store(version, index, piece, _))
+      | :from_holder(_, :piece(version, index, piece)) =>
+        is_genuine(world.starts, version, index, piece)
     :to_holder(_, :published(record)) | :from_holder(_, :superseded(record)) =>
       is_settled(world, record)
     :from_holder(at, :stored(version, count)) => at < world.holders.size
@@ -460,8 +461,8 @@ pub proof fn all_stay_sound(was: World, now: World) {
   claim every holder in was.holders { holder_is_sound(now, holder) }
   claim every start in was.starts { start_is_sound(now, start) }
 
-  prove every holder in was.holders { is_settled(now, holder.published) } by {
-    stays_stored(was, now, holder.published)
+  prove every holder in was.holders { is_settled(now, holder.referral) } by {
+    stays_stored(was, now, holder.referral)
   }
 }
 

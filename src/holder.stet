@@ -10,7 +10,9 @@ pub type Holder {
   // The pieces that have arrived of each version, from the first on.
   pub readonly copies: Map<Version, List<Piece>> = Map(),
   // The newest version that it has all of, and knows to be published.
-  pub readonly published: Record = Record.blank(),
+  pub readonly published: Version = no_version,
+  // The published record that it sends readers on to. It's of that version, or of a newer one.
+  pub readonly referral: Record = Record.blank(),
   // For each version that it's in the middle of handing out, how many pieces are on their way to
   // readers, and requests on their way here. This stands for its open connections.
   pub readonly on_the_line: Map<Version, Int> = Map(),
@@ -33,9 +35,9 @@ pub type Holder {
       @had_all.has(version) == ((old @had_all).has(version) or @has_all_of(version))
     }
   }
-  claim @published.version == no_version
-    or (@copies.get(@published.version) is some(pieces)
-      and pieces.size == @published.version.piece_count)
+  claim @published == no_version
+    or (@copies.get(@published) is some(pieces) and pieces.size == @published.piece_count)
+  claim @published.tag <= @referral.tag()
   claim @used == @room_taken()
   // Its versions fit in its space, and none has more pieces than it took up room for.
   claim if @space is some(space) { @room_taken() <= space }
@@ -44,7 +46,7 @@ pub type Holder {
   claim every _, count in @on_the_line { count > 0 }
   // No superseded version is overlooked for good.
   claim every version, _ in @copies {
-    if version.tag < @published.tag() { @to_check.has(version) or @on_the_line.has(version) }
+    if version.tag < @published.tag { @to_check.has(version) or @on_the_line.has(version) }
   }
 
 // What versions take up, in pieces, counting those that haven't arrived yet.
@@ -67,7 +69,7 @@ pub fn Holder.can_replace_with(self, version: Version) -> Bool {
   @has_all_of(version) and @copies.any((other, _) => other.tag < version.tag)
 }
 
-fn Holder.is_superseded(self, version: Version) -> Bool { version.tag < @published.tag() }
+fn Holder.is_superseded(self, version: Version) -> Bool { version.tag < @published.tag }
 
 // How many pieces have to go before this many more would fit.
 fn Holder.shortfall(self, piece_count: Size) -> Int {
@@ -81,7 +83,7 @@ pub fn Holder.lacks_room_for(self, version: Version) -> Bool {
 
 // It has all of this version, or of a newer one to send readers on to. That stays true for good.
 pub spec fn Holder.covers(self, version: Version) -> Bool {
-  @has_all_of(version) or version.tag < @published.tag()
+  @has_all_of(version) or version.tag < @published.tag
 }
 
 pub fn Holder.answer(edit self, request: HolderRequest) -> HolderReply? {
@@ -104,8 +106,8 @@ pub fn Holder.answer(edit self, request: HolderRequest) -> HolderReply? {
 
   // It takes a first piece if it has the free space, and then each next one whatever has come
   // since.
-  claim if request is :store(version, index, piece)
-      and version.tag >= @published.tag()
+  claim if request is :store(version, index, piece, _)
+      and version.tag >= @published.tag
       and index < version.piece_count
       and index == ((old @copies).get(version)?.size else 0)
       and (index > 0 or (old self).has_free(version.piece_count)) {
@@ -116,34 +118,50 @@ pub fn Holder.answer(edit self, request: HolderRequest) -> HolderReply? {
   }
 
   // It leaves a piece unanswered only if that would begin a copy that doesn't fit.
-  claim if request is :store(version, _, _) and result is none {
+  claim if request is :store(version, _, _, _) and result is none {
     identical(self, old self)
       and not @has_free(version.piece_count)
       and not @copies.has(version)
-      and version.tag >= @published.tag()
+      and version.tag >= @published.tag
   }
 
   // News that could set off a crash during cleanup leaves it something to discard.
   claim if request is :published(record) and @can_replace_with(record.version) { @needs_cleanup() }
 
   match request {
-    :store(version, index, piece) => @store(version, index, piece)
+    :store(version, index, piece, _) => @store(version, index, piece)
     :fetch(version, index) => @fetch(version, index)
     :check(version) => @check(version)
     :published(record) => {
-      if @has_all_of(record.version) {
-        if record.tag() > @published.tag() { @to_check = Set.of(@copies.keys()) }
-        @published.merge(record)
-      }
-
+      if @has_all_of(record.version) { @note_published(record.version, record) }
       none
     }
   }
 }
 
+// It has all of this version, and the record, which is no older, is published.
+fn Holder.note_published(edit self, version: Version, record: Record) {
+  @referral.merge(record)
+  if version.tag <= @published.tag { return }
+  @published = version
+  @to_check = Set.of(@copies.keys())
+}
+
+// It may have missed some notices. So before it makes room for a version, it takes in the published
+// record that came with the first piece. All that's older than that record is published too.
+pub fn Holder.catch_up(edit self, version: Version, news: Record) {
+  if not @lacks_room_for(version) or news.tag() <= @published.tag { return }
+  var newest = @published
+  for other, pieces in @copies {
+    if newest.tag < other.tag <= news.tag() and pieces.size == other.piece_count { newest = other }
+  }
+
+  @note_published(newest, news)
+}
+
 // Keeps the piece only if it's the next one, so a repeated or early piece does no harm.
 fn Holder.store(edit self, version: Version, index: Size, piece: Piece) -> HolderReply? {
-  if @is_superseded(version) { return :superseded(@published) }
+  if @is_superseded(version) { return :superseded(@referral) }
   if index == 0 and not @copies.has(version) {
     if @lacks_room_for(version) { return none }
     @copies[version] = []
@@ -163,12 +181,12 @@ fn Holder.fetch(edit self, version: Version, index: Size) -> HolderReply? {
     return :piece(version, index, piece)
   }
 
-  if @is_superseded(version) { :superseded(@published) } else { none }
+  if @is_superseded(version) { :superseded(@referral) } else { none }
 }
 
 // A version that it only spares for a reader isn't worth repairing, so it names the newer one.
 fn Holder.check(self, version: Version) -> HolderReply {
-  if @is_superseded(version) { return :superseded(@published) }
+  if @is_superseded(version) { return :superseded(@referral) }
   :stored(version, @copies.get(version)?.size else 0)
 }
 
@@ -199,10 +217,10 @@ pub fn Holder.clean_up(edit self) -> List<Version> {
     @copies.get(version) == if result.has(version) { none } else { (old @copies).get(version) }
   }
 
-  claim every version in result { version.tag < @published.tag() }
+  claim every version in result { version.tag < @published.tag }
   claim every version in result { not @on_the_line.has(version) }
   claim every version, _ in @copies {
-    if version.tag < @published.tag() { @on_the_line.has(version) or (old @in_use).has(version) }
+    if version.tag < @published.tag { @on_the_line.has(version) or (old @in_use).has(version) }
   }
 
   idle = @idle_versions()
@@ -222,7 +240,7 @@ pub fn Holder.make_room(edit self, version: Version) -> List<Version> {
     @copies.get(other) == if result.has(other) { none } else { (old @copies).get(other) }
   }
 
-  claim every other in result { other.tag < @published.tag() and other.tag < version.tag }
+  claim every other in result { other.tag < @published.tag and other.tag < version.tag }
   claim every other in result { not @on_the_line.has(other) }
 
   // It discards nothing without need, and nothing in vain.
@@ -241,9 +259,9 @@ pub fn Holder.make_room(edit self, version: Version) -> List<Version> {
 
   // It's left without room only if all that may go wouldn't be enough.
   spec may_go = (old @copies).keys()
-    .filter(other => other.tag < (old @published).tag() and not (old @on_the_line).has(other))
+    .filter(other => other.tag < (old @published).tag and not (old @on_the_line).has(other))
   claim if not @copies.has(version)
-      and version.tag >= @published.tag()
+      and version.tag >= @published.tag
       and (old self).has_free(version.piece_count - room_for(may_go)) {
     @has_free(version.piece_count)
   }

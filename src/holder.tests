@@ -4,7 +4,7 @@ fn holder_of(numbers: [Size], space: Size? = none) -> Holder {
   var holder = Holder(space)
   for number in numbers {
     for index in 0..2 {
-      _ = holder.answer(:store(version(number), index, piece(u64(index))))
+      _ = holder.answer(:store(version(number), index, piece(u64(index)), none))
     }
   }
 
@@ -13,12 +13,12 @@ fn holder_of(numbers: [Size], space: Size? = none) -> Holder {
 
 test "pieces are kept once each, and in order" {
   var holder = Holder {}
-  expect holder.answer(:store(version(1), 1, piece(1))) == :stored(version(1), 0)
-  expect holder.answer(:store(version(1), 0, piece(0))) == :stored(version(1), 1)
-  expect holder.answer(:store(version(1), 0, piece(0))) == :stored(version(1), 1)
+  expect holder.answer(:store(version(1), 1, piece(1), none)) == :stored(version(1), 0)
+  expect holder.answer(:store(version(1), 0, piece(0), none)) == :stored(version(1), 1)
+  expect holder.answer(:store(version(1), 0, piece(0), none)) == :stored(version(1), 1)
   expect not holder.has_all_of(version(1))
-  expect holder.answer(:store(version(1), 1, piece(1))) == :stored(version(1), 2)
-  expect holder.answer(:store(version(1), 2, piece(2))) == :stored(version(1), 2)
+  expect holder.answer(:store(version(1), 1, piece(1), none)) == :stored(version(1), 2)
+  expect holder.answer(:store(version(1), 2, piece(2), none)) == :stored(version(1), 2)
   expect holder.has_all_of(version(1))
   expect holder.answer(:fetch(version(1), 1)) == :piece(version(1), 1, piece(1))
 }
@@ -32,7 +32,7 @@ test "a newer version that isn't known to be published discards nothing" {
 
 test "a published version that it has only part of discards nothing" {
   var holder = holder_of([1])
-  _ = holder.answer(:store(version(2), 0, piece(0)))
+  _ = holder.answer(:store(version(2), 0, piece(0), none))
   _ = holder.answer(:published(record(2)))
   _ = holder.answer(:published(record(3)))
   expect holder.clean_up().is_empty()
@@ -46,12 +46,12 @@ test "a published version replaces older ones, but not a newer one" {
   expect holder.clean_up() == [version(1)]
   expect holder.copies.keys() == [version(2), version(3)]
   expect holder.answer(:fetch(version(1), 0)) == :superseded(record(2))
-  expect holder.answer(:store(version(1), 0, piece(0))) == :superseded(record(2))
+  expect holder.answer(:store(version(1), 0, piece(0), none)) == :superseded(record(2))
 }
 
 test "only a whole version can replace another, and only an older one" {
   var holder = holder_of([1, 2])
-  _ = holder.answer(:store(version(3), 0, piece(0)))
+  _ = holder.answer(:store(version(3), 0, piece(0), none))
   _ = holder.answer(:published(record(2)))
   expect [1, 2, 3, 4].filter(number => holder.can_replace_with(version(number))) == [2]
 }
@@ -97,7 +97,7 @@ test "it sends readers on to every holder that it has heard of" {
 
 test "it says how much it has of a version, unless a newer one is published" {
   var holder = holder_of([1, 2])
-  _ = holder.answer(:store(version(3), 0, piece(0)))
+  _ = holder.answer(:store(version(3), 0, piece(0), none))
   for (number, count) in [(Size(1), Size(2)), (3, 1), (4, 0)] {
     expect holder.answer(:check(version(number))) == :stored(version(number), count)
   }
@@ -112,17 +112,17 @@ test "it says how much it has of a version, unless a newer one is published" {
 
 test "a version takes up its full size from its first piece, and an exact fit is allowed" {
   var holder = holder_of([1], space: each(Size(4), 5))
-  expect holder.answer(:store(version(2), 0, piece(0))) == :stored(version(2), 1)
-  expect holder.answer(:store(version(3), 0, piece(0))) is none
-  expect holder.answer(:store(version(2), 0, piece(0))) == :stored(version(2), 1)
-  expect holder.answer(:store(version(2), 1, piece(1))) == :stored(version(2), 2)
+  expect holder.answer(:store(version(2), 0, piece(0), none)) == :stored(version(2), 1)
+  expect holder.answer(:store(version(3), 0, piece(0), none)) is none
+  expect holder.answer(:store(version(2), 0, piece(0), none)) == :stored(version(2), 1)
+  expect holder.answer(:store(version(2), 1, piece(1), none)) == :stored(version(2), 2)
   expect holder.copies.keys() == [version(1), version(2)]
 }
 
 test "a piece that comes before the first takes up no room" {
   var holder = holder_of([], space: 2)
-  expect holder.answer(:store(version(1), 1, piece(1))) == :stored(version(1), 0)
-  expect holder.answer(:store(version(2), 0, piece(0))) == :stored(version(2), 1)
+  expect holder.answer(:store(version(1), 1, piece(1), none)) == :stored(version(1), 0)
+  expect holder.answer(:store(version(2), 0, piece(0), none)) == :stored(version(2), 1)
 }
 
 test "a full holder still answers readers and repairs, and names a newer version" {
@@ -130,15 +130,15 @@ test "a full holder still answers readers and repairs, and names a newer version
   _ = holder.answer(:published(record(2)))
   expect holder.answer(:fetch(version(2), 0)) == :piece(version(2), 0, piece(0))
   expect holder.answer(:check(version(3))) == :stored(version(3), 0)
-  expect holder.answer(:store(version(1), 0, piece(0))) == :superseded(record(2))
+  expect holder.answer(:store(version(1), 0, piece(0), none)) == :superseded(record(2))
 }
 
 test "a cleanup frees the room of what it discards" {
   var holder = holder_of([1, 2], space: 4)
-  expect holder.answer(:store(version(3), 0, piece(0))) is none
+  expect holder.answer(:store(version(3), 0, piece(0), none)) is none
   _ = holder.answer(:published(record(2)))
   expect holder.clean_up() == [version(1)]
-  expect holder.answer(:store(version(3), 0, piece(0))) == :stored(version(3), 1)
+  expect holder.answer(:store(version(3), 0, piece(0), none)) == :stored(version(3), 1)
 }
 
 fn sized(number: Size, piece_count: Size) -> Version { Version { ..version(number), piece_count } }
@@ -150,19 +150,19 @@ test "it makes room oldest first, whichever arrived first, and stops as soon as 
   _ = holder.answer(:published(record(4)))
   expect holder.make_room(sized(5, size)) == numbers.map(number => version(number))
   expect holder.copies.size == 4 - numbers.size
-  expect (holder.answer(:store(sized(5, size), 0, piece(0))) is none) == (size == 8)
+  expect (holder.answer(:store(sized(5, size), 0, piece(0), none)) is none) == (size == 8)
 }
 
 test "it makes no room from a version, whole or not, that isn't known to be replaced" {
   var holder = holder_of([1, 2], space: 6)
-  _ = holder.answer(:store(version(3), 0, piece(0)))
+  _ = holder.answer(:store(version(3), 0, piece(0), none))
   _ = holder.answer(:published(record(each(Size(1), 3))))
   expect holder.make_room(version(4)).is_empty()
 }
 
 test "it makes no room for a version that it has begun, or that's replaced" {
   var holder = holder_of([1, 3], space: 6)
-  _ = holder.answer(:store(version(4), 0, piece(0)))
+  _ = holder.answer(:store(version(4), 0, piece(0), none))
   _ = holder.answer(:published(record(3)))
   expect holder.make_room(version(each(Size(2), 3, 4))).is_empty()
 }
@@ -178,4 +178,25 @@ test "to make room, it passes over a version only while that's on the line" {
   holder.take_off_the_line(version(1))
   expect holder.make_room(sized(4, 4)) == [version(1)]
   expect holder.clean_up().is_empty()
+}
+
+test "a full holder catches up as far as the newest version that it has all of" {
+  (number, gone) = each((Size(1), List<Size>()), (2, [1]), (3, [1]), (4, [1, 2, 3]), (5, [1, 2, 3]))
+  var holder = holder_of([4, 1, 2, 6], space: 10)
+  _ = holder.answer(:store(version(3), 0, piece(0), none))
+  holder.catch_up(version(7), record(number))
+  expect holder.clean_up().sorted_by(each => each.tag) == gone.map(each => version(each))
+}
+
+test "it then sends readers on to the record that it was given, though it lacks that version" {
+  var holder = holder_of([1, 2], space: 4)
+  holder.catch_up(version(4), held_by(3, [5, 6]))
+  expect holder.make_room(version(4)) == [version(1)]
+  expect holder.answer(:fetch(version(1), 0)) == :superseded(held_by(3, [5, 6]))
+}
+
+test "a holder that has room takes no news from a first piece" {
+  var holder = holder_of([1, 2], space: each(none, some(Size(6))))
+  holder.catch_up(version(3), record(2))
+  expect not holder.needs_cleanup()
 }

@@ -140,7 +140,7 @@ fn record_bytes(record: Record) -> Size { header_bytes + 4 * record.holders.size
 // A piece counts as its video alone, so that the totals can be compared with the video's size.
 fn weigh(message: Message) -> (Cargo, Size) {
   match message {
-    :to_holder(_, :store(_, _, piece)) => (:upload, piece.size)
+    :to_holder(_, :store(_, _, piece, _)) => (:upload, piece.size)
     :from_holder(_, :piece(_, _, piece)) => (:download, piece.size)
     // An acknowledgement only has to say which request it's for, so it needn't name the holders.
     :to_directory(_, :ask | :ask_before(_)) | :from_directory(_, :noted(_)) =>

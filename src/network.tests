@@ -1,7 +1,8 @@
 import ./protocol { Piece }
 import ./samples { version }
 
-const upload = Message.to_holder(0, :store(version(1), 0, Piece { size: 4000, fingerprint: 0 }))
+const upload =
+  Message.to_holder(0, :store(version(1), 0, Piece { size: 4000, fingerprint: 0 }, none))
 
 // Machines 0 and 1 carry 4 kB a second, and machine 2 carries 1 kB.
 fn network_with(conditions: Conditions) -> Network {

@@ -70,15 +70,16 @@ pub type DirectoryReply =
   | noted(Record)         // I'll remember this one.
 
 pub type HolderRequest =
-  | store(Version, Size, Piece)  // Here's the piece at this index.
-  | fetch(Version, Size)         // Send me the piece at this index.
-  | check(Version)               // How many pieces do you have?
-  | published(Record)            // A majority of directories have noted this record.
+  // Here's the piece at this index. The first comes with the record that its job has confirmed.
+  | store(Version, Size, Piece, Record?)
+  | fetch(Version, Size)  // Send me the piece at this index.
+  | check(Version)        // How many pieces do you have?
+  | published(Record)     // A majority of directories have noted this record.
 
 pub type HolderReply =
   | stored(Version, Size)        // I have this many pieces, counting from the first.
   | piece(Version, Size, Piece)  // Here's the piece at this index.
-  | superseded(Record)           // I hold this newer version, which is published.
+  | superseded(Record)           // This newer version is published.
 
 // A message between a client and the directory or holder with this number.
 pub type Message =

@@ -21,7 +21,7 @@ spec fn holds(cluster: Cluster, holder: Holder, version: Version) -> Bool {
 
 // The holder has all of a newer version, and a majority of directories have got at least that far.
 spec fn holds_newer_published(cluster: Cluster, holder: Holder, version: Version) -> Bool {
-  newer = holder.published.version
+  newer = holder.published
   version.tag < newer.tag
     and holds(cluster, holder, newer)
     and is_published(cluster.directories, newer.tag)
@@ -95,7 +95,7 @@ pub proof fn nothing_goes_back(cluster: Cluster, client: Size, other: Size) {
 // A directory advertises this version, a holder discards others for it, or a job has ended with it.
 spec fn has_come_out(cluster: Cluster, tag: Tag) -> Bool {
   (any directory in cluster.directories { directory.record.version.tag == tag })
-    or (any holder in cluster.holders { holder.published.version.tag == tag })
+    or (any holder in cluster.holders { holder.published.tag == tag })
     or (any client in cluster.clients { result_of(client) == tag })
 }
 
@@ -130,9 +130,7 @@ pub proof fn earlier_writes_are_older(cluster: Cluster, client: Size, earlier: T
 // the holder's `published`. This is what that then means.
 pub proof fn superseded_versions_are_replaced(cluster: Cluster, version: Version) {
   claim every holder in cluster.holders {
-    if version.tag < holder.published.version.tag {
-      holds_newer_published(cluster, holder, version)
-    }
+    if version.tag < holder.published.tag { holds_newer_published(cluster, holder, version) }
   }
 }
 

@@ -121,8 +121,7 @@ spec fn is_true(scenario: Scenario, cluster: Cluster, earlier: [Entry], event: E
     :gave_up(_, :checking(_)) => false
     :discarded(machine, version)
       | :made_room(machine, version) => any at in 0..cluster.holders.size {
-        scenario.holders.get(at) == machine
-          and version.tag < cluster.holders[at].published.version.tag
+        scenario.holders.get(at) == machine and version.tag < cluster.holders[at].published.tag
       }
     else => true
   }
@@ -266,7 +265,7 @@ fn Simulation.deliver(edit self, delivery: Delivery) {
   got_there = @network.arrive(trip)
   if got_there {
     match letter.message {
-      :to_holder(holder, :store(version, 0, _)) => @offer(delivery.letter, holder, version)
+      :to_holder(holder, :store(version, 0, _, _)) => @offer(delivery.letter, holder, version)
       else => _ = @cluster.deliver(delivery.letter)
     }
   }
@@ -299,7 +298,7 @@ fn Simulation.offer(edit self, number: Size, holder: Size, version: Version) {
 // The stage that both ends are in the middle of, just after this letter has arrived.
 fn Simulation.stage_of(self, number: Size, letter: Letter) -> Stage? {
   match letter.message {
-    :to_holder(_, :store(version, index, _)) if index >= version.piece_count / 2 => :upload
+    :to_holder(_, :store(version, index, _, _)) if index >= version.piece_count / 2 => :upload
     :to_directory(_, :advertise(record)) if @is_advertising(letter.client, number, record) =>
       :advertising
     :from_holder(_, :piece(version, index, _)) if index >= version.piece_count / 2 => :download

@@ -9,6 +9,8 @@ type Target { holder: Size, timeouts: Size = 0 }
 
 pub type Upload {
   pub readonly version: Version,
+  // The record that the job has confirmed, for a full holder that hasn't heard of it.
+  pub readonly news: Record,
   // How many pieces each holder has said that it has.
   pub readonly stored: List<Size>,
   // The holders that have said that they have them all.
@@ -35,15 +37,16 @@ pub type Upload {
     }
   }
 
-// The `preferred` holders are tried first.
-pub fn Upload.new(layout: Layout, version: Version, preferred: [Size]) -> Upload {
+// The `last` version's holders are tried first, since only they can discard it.
+pub fn Upload.new(layout: Layout, version: Version, last: Record) -> Upload {
   claim result.silent.is_empty()
 
   var holders = List.filled_by(layout.holders, holder => Size(holder))
-  holders.sort_by(holder => not preferred.has(holder))
+  holders.sort_by(holder => not last.holders.has(holder))
   spares = holders.split_off(layout.copies())
   Upload {
     version,
+    news: last,
     stored: List.filled(layout.holders, Size(0)),
     targets: holders.map(holder => Target { holder }),
     spares,
@@ -76,6 +79,7 @@ pub fn Upload.resume(layout: Layout, survey: Survey) -> Upload {
   spares = holders.split_off(layout.copies() - complete.size)
   Upload {
     version: survey.record.version,
+    news: survey.record,
     stored: survey.stored.map(count => count else 0),
     complete,
     targets: holders.map(holder => Target { holder }),
@@ -139,6 +143,7 @@ pub fn Upload.has_asked_every_holder(self) -> Bool {
 pub fn Upload.requests(self, video: [Piece], only: Size? = none) -> List<Message> {
   @targets.filter(target => only is none or only == target.holder).map(target => {
     index = @stored[target.holder]
-    Message.to_holder(target.holder, :store(@version, index, video[index]))
+    news = if index == 0 { some(@news) } else { none }
+    Message.to_holder(target.holder, :store(@version, index, video[index], news))
   })
 }
