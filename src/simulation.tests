@@ -709,3 +709,19 @@ test "two interrupted edits on two of three directories don't cost the video" {
     == ["two", "three", "one"]
   expect simulation.reads() == ["one"]
 }
+
+test "a few lost messages don't make a slow reader throw away her download" {
+  edits = List.filled_by(10, day => "at {day}d ann writes e{day} 2GB").join("\n")
+  simulation = run(scenario.parse("""
+    seed {each(0..5)}
+    loss 5%
+    machine ann 2MB/s directory
+    machine attic 2MB/s holder
+    machine garage 2MB/s holder
+    machine gran 10kB/s
+    at 20h gran reads
+    {edits}
+    """))
+
+  expect simulation.reads() == ["e0"] and simulation.sent(:download) < 2_200_000_000
+}
