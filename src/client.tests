@@ -223,3 +223,39 @@ test "news of a newer version ends a repair at any step" {
   expect client.hear_holder(0, :superseded(record(2))).is_empty()
   expect client.outcome() == :checked(version(1), :replaced(version(2).tag))
 }
+
+// Some holders have kept version 1, and the others have swapped it for version 2. Many messages are
+// lost or repeated, but the reader never has ten timeouts between two pieces.
+test "a download under way doesn't start again while a holder has it and keeps answering" (
+  seed: u32,
+) {
+  var rng = random.new(seed)
+  holders = rng.sample([Size(0), 1, 2, 3, 4], rng.between(2, 5))
+  keepers = holders[..1] + holders[1..].filter(_ => rng.chance(0.3))
+  long = Record { version: Version { ..version(1), piece_count: 30 }, holders }
+  var client = Client(0, Layout { ..layout, holders: 5 }, :read(none))
+  _ = client.hear_majority(:current(long))
+  _ = client.hear_majority(:noted(long))
+  var sent = client.hear_holder(holders[0], :piece(long.version, 0, piece(0)))
+  var timeouts = 0, have_said_so = List<Size>()
+  while sent.last() is some(:to_holder(at, :fetch(wanted, index))) {
+    expect wanted == long.version and not have_said_so.has(at)
+    if timeouts < 9 and rng.chance(0.7) {
+      timeouts += 1
+      sent = client.time_out()
+      continue
+    }
+
+    if keepers.has(at) { timeouts = 0 } else { have_said_so.push(at) }
+    reply: HolderReply = if keepers.has(at) {
+      :piece(wanted, index, piece(0))
+    } else {
+      :superseded(held_by(2, holders))
+    }
+
+    sent = client.hear_holder(at, reply)
+    if rng.chance(0.3) { expect client.hear_holder(at, reply).is_empty() }
+  }
+
+  expect client.outcome() == :read(long.version, List.filled(30, piece(0)))
+}
