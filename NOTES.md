@@ -39,6 +39,7 @@
 15. An unfinished edit with f or fewer live copies never displaces the video while a majority of
     directories that lack it keep answering. A directory that has only a newer one lacks it.
 16. No holder turns a version away just because it missed earlier news.
+17. A download under way doesn't start again while a holder has its version and keeps answering.
 
 ## Other rules that a user would notice
 - There's one video. A title just names a version, and `v2.4` is version number 2, made by job 4,
@@ -71,7 +72,10 @@
 - A holder prints `has no room` once for each version, even if it restarts or another job brings it.
 - A piece that's turned away has still arrived. So a video of one piece can set off a crash `during upload`
   at a holder that has no room for it.
-- A read whose version is discarded starts on the newer one.
+- A read with no pieces yet starts on the newer version as soon as it hears that its own is replaced. One
+  that starts again takes the newest that any holder has named. It asks its own machine, if that's one of
+  the holders, or else the last one to name it. If its tenth timeout has passed before it hears of a newer
+  version, it asks one more holder, and starts again at the next timeout.
 - If a holder misses the news that a version is published, the next read or repair of that version
   tells it. So does a first piece that doesn't fit. That sets off no cleanup, and no crash `during cleanup`,
   but the holder remembers it for its next cleanup, even if it couldn't make room.

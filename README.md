@@ -8,7 +8,9 @@ A simulator of a family that keeps re-editing a long video on a few slow machine
   they disagree. It uploads a version with a higher tag to f + 1 holders, records the tag and holders
   with a majority, and tells those holders.
 - **A read** asks a majority for the newest record, confirms it with a majority, tells its holders
-  too, and downloads from one of them.
+  too, and downloads from one of them. If it has some pieces and hears that its version is replaced, it
+  asks only the holders that haven't said so. It starts on the newer version once they all have, or at
+  its tenth timeout since a piece arrived, or when it would otherwise give up.
 - **A repair** begins as a read does, and asks every holder how much of that version it has. If f or
   fewer have it all, it downloads it and uploads it to just enough others. It adds the new holders to
   the record, with a majority. The version keeps its tag, and the record keeps its silent holders.

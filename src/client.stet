@@ -8,13 +8,16 @@
 //
 // A repair begins as a read does, and then checks who has the version. If too few have, it fetches
 // it, copies it to others, and extends its record with those. It never makes a tag.
-import ./download { Download }
+import ./download { Download, Replacement }
 import ./facts { World }
 import ./poll { Poll }
 import ./protocol { DirectoryReply, HolderReply, Layout, Message, Piece, Record, Tag, Version }
 import ./survey { Survey }
 import ./upload { Upload }
 import ./votes { Votes }
+
+// How long a read holds out for its own version, once it knows of a newer one.
+const timeouts_before_starting_again = 10
 
 pub type Video = List<Piece> where it.size > 0
 
@@ -209,13 +212,18 @@ pub fn Client.hear_holder(edit self, holder: Size, reply: HolderReply) -> List<M
       if download.is_complete() { return @enter(:ended(:read(version, download.pieces))) }
       return [download.request()]
     }
-    // The newer record is published already, so it needn't be advertised again.
-    :superseded(newer) => match @phase {
-      :uploading(upload) if newer.tag() > upload.version.tag =>
-        return @enter(:ended(:overtaken(upload.version, newer.tag())))
-      :downloading(download) if newer.tag() > download.record.tag() =>
-        return @enter(:downloading(Download(newer, @own_holder_in(newer) else holder)))
-      else => {}
+    :superseded(newer) => if @phase is :uploading(upload) and newer.tag() > upload.version.tag {
+      return @enter(:ended(:overtaken(upload.version, newer.tag())))
+    } else if edit @phase is :downloading(download) and newer.tag() > download.record.tag() {
+      was_asked = holder == download.holder()
+      download.note_replaced(holder, newer)
+
+      // Another holder may have spared the version, which would save the pieces so far.
+      if not download.pieces.is_empty() and not download.is_gone_everywhere() {
+        return if was_asked { [download.request()] } else { [] }
+      }
+
+      if download.replacement is some(replacement) { return @enter(@start_again(replacement)) }
     }
   }
 
@@ -265,7 +273,7 @@ fn Client.hear_holder_in_repair(edit self, holder: Size, reply: HolderReply) -> 
 }
 
 // Nothing has been heard for a while, so it asks again. It's safe to call this at any time.
-pub fn Client.time_out(edit self) -> List<Message> {
+pub fn Client.time_out(edit self, is_out_of_patience: Bool = false) -> List<Message> {
   claim @id == old @id
   claim every world: World {
     if facts.client_is_sound(world, old self) {
@@ -282,6 +290,13 @@ pub fn Client.time_out(edit self) -> List<Message> {
     if @after_asking(poll) is some(next) { return @enter(next) }
   }
 
+  if @phase is :downloading(download) and download.replacement is some(replacement) {
+    would_give_up = is_out_of_patience and download.has_asked_every_holder()
+    if would_give_up or @timeouts >= timeouts_before_starting_again {
+      return @enter(@start_again(replacement))
+    }
+  }
+
   if edit @phase is :uploading(upload) | :copying(upload, _, _) { upload.note_timeout() }
   if edit @phase is :downloading(download) | :fetching(download, _) { download.note_timeout() }
   if edit @phase is :checking(survey) {
@@ -293,12 +308,13 @@ pub fn Client.time_out(edit self) -> List<Message> {
 }
 
 // However long it has waited, a job can't give up on a holder that it hasn't asked. That might be
-// the one that it needs.
+// the one that it needs. Nor does a read that knows of a newer version, as it can start on that.
 pub fn Client.may_give_up(self) -> Bool {
   match @phase {
     :asking(poll) => poll.may_give_up()
     :uploading(upload) | :copying(upload, _, _) => upload.has_asked_every_holder()
-    :downloading(download) | :fetching(download, _) => download.has_asked_every_holder()
+    :downloading(download) | :fetching(download, _) =>
+      download.has_asked_every_holder() and download.replacement is none
     :checking(_) => false  // A survey ends by itself.
     :confirming(_, _) | :advertising(_, _) | :extending(_, _, _) | :ended(_) => true
   }
@@ -316,6 +332,11 @@ fn Client.own_holder_in(self, record: Record) -> Size? {
   } else {
     none
   }
+}
+
+// The newer record is published already, so it needn't be advertised again.
+fn Client.start_again(self, newer: Replacement) -> Phase {
+  :downloading(Download(newer.record, @own_holder_in(newer.record) else newer.holder))
 }
 
 fn Client.enter(edit self, take phase: Phase) -> List<Message> {

@@ -90,15 +90,33 @@ test "a read before any write finds nothing" {
   expect client.outcome() == :read(no_version, [])
 }
 
-test "a read whose version is discarded starts again on the newer one" {
+test "a read whose version is discarded everywhere starts again on the newer one" {
   var client = Client(0, layout, :read(none))
   _ = client.hear_majority(:current(record(1)))
   _ = client.hear_majority(:noted(record(1)))
   _ = client.hear_holder(0, :piece(version(1), 0, piece(0)))
+  expect client.hear_holder(0, :superseded(record(2))) == [:to_holder(1, :fetch(version(1), 1))]
   expect client.hear_holder(1, :superseded(record(2))) == [:to_holder(1, :fetch(version(2), 0))]
   expect client.hear_holder(1, :superseded(record(2))).is_empty()
   expect client.hear_holder(0, :piece(version(1), 1, piece(1))).is_empty()
   expect client.outcome() is none
+}
+
+test "a read that knows of a newer version starts on it at its tenth timeout, or to avoid giving up" {
+  (is_out_of_patience, last_timeout) = each((false, 10), (true, 4))
+  var client = Client(0, Layout { ..layout, holders: 4 }, :read(none))
+  _ = client.hear_majority(:current(held_by(1, [0, 1, 2, 3])))
+  _ = client.hear_majority(:noted(held_by(1, [0, 1, 2, 3])))
+  _ = client.hear_holder(0, :piece(version(1), 0, piece(0)))
+  _ = client.hear_holder(0, :superseded(held_by(3, [1, 0])))
+  _ = client.hear_holder(1, :superseded(record(2)))
+  for timeout in 1..last_timeout {
+    asked = Size(2 + timeout / 3 % 2)
+    expect client.time_out(is_out_of_patience) == [:to_holder(asked, :fetch(version(1), 1))]
+    expect not client.may_give_up()
+  }
+
+  expect client.time_out(is_out_of_patience) == [:to_holder(0, :fetch(version(3), 0))]
 }
 
 test "a read that starts again prefers its own machine's copy, and then the holder that told it" {

@@ -221,8 +221,8 @@ pub fn Cluster.forget(edit self, number: Size) {
   if fetch_in(letter.message) is some((at, version)) { @holders[at].take_off_the_line(version) }
 }
 
-pub fn Cluster.time_out(edit self, client: Size) {
-  messages = @clients[client].time_out()
+pub fn Cluster.time_out(edit self, client: Size, is_out_of_patience: Bool = false) {
+  messages = @clients[client].time_out(is_out_of_patience)
   @send(client, messages)
 }
 

@@ -4,6 +4,9 @@ import ./protocol { Message, Piece, Record, Version }
 // The next holder carries on from the same piece, so a switch costs little.
 const timeouts_before_switch = 3
 
+// The newest version that any holder has named in place of this one, and the last to name it.
+pub data Replacement { record: Record, holder: Size }
+
 pub type Download {
   pub readonly record: Record,
   pub readonly pieces: List<Piece> = [],
@@ -12,6 +15,9 @@ pub type Download {
   timeouts: Size = 0,
   // The holders that have been asked for the next piece, and haven't sent it in time.
   pub readonly silent: Set<Size> = Set(),
+  // The holders that have said that this version is replaced. They aren't asked again.
+  pub readonly gone: Set<Size> = Set(),
+  pub readonly replacement: Replacement? = none,
 }
   claim @source < @record.holders.size
   // A holder counts as silent only if it was the one being asked, and only for that piece.
@@ -43,17 +49,41 @@ pub fn Download.note_piece(edit self, version: Version, index: Size, piece: Piec
 pub fn Download.note_timeout(edit self) {
   @silent.add(@holder())
   @timeouts += 1
-  if @timeouts >= timeouts_before_switch {
-    @source = (@source + 1) % @record.holders.size
-    @timeouts = 0
+  if @timeouts >= timeouts_before_switch { @switch() }
+}
+
+// The holder has this newer version instead.
+pub fn Download.note_replaced(edit self, holder: Size, newer: Record) {
+  @gone.add(holder)
+  if holder == @holder() { @switch() }
+  if edit @replacement is some(known) {
+    if newer.tag() >= known.record.tag() { known.holder = holder }
+    known.record.merge(newer)
+  } else {
+    @replacement = Replacement { record: newer, holder }
   }
+}
+
+// Turns to the next holder that may still have this version, if any may.
+fn Download.switch(edit self) {
+  @timeouts = 0
+  next = @source + 1
+  if @record.holders[next..].find_where(holder => not @gone.has(holder)) is some(skipped) {
+    @source = next + skipped
+  } else if @record.holders.find_where(holder => not @gone.has(holder)) is some(first) {
+    @source = first
+  }
+}
+
+pub fn Download.is_gone_everywhere(self) -> Bool {
+  @record.holders.all(holder => @gone.has(holder))
 }
 
 // The holder that's being asked.
 pub fn Download.holder(self) -> Size { @record.holders[@source] }
 
 pub fn Download.has_asked_every_holder(self) -> Bool {
-  @record.holders.all(holder => holder == @holder() or @silent.has(holder))
+  @record.holders.all(holder => holder == @holder() or @silent.has(holder) or @gone.has(holder))
 }
 
 pub fn Download.request(self) -> Message {

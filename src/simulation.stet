@@ -348,10 +348,11 @@ fn Simulation.restart(edit self, machine: Size) {
 fn Simulation.time_out(edit self, client: Size) {
   if @errands[client].ended is not none { return }
   waited = timeout * (@cluster.clients[client].timeouts + 1)
-  if waited > @scenario.conditions.patience and @cluster.clients[client].may_give_up() {
+  is_out_of_patience = waited > @scenario.conditions.patience
+  if is_out_of_patience and @cluster.clients[client].may_give_up() {
     @abandon(client, :gave_up(client, @cluster.clients[client].phase))
   } else {
-    @cluster.time_out(client)
+    @cluster.time_out(client, is_out_of_patience)
     @follow_up(client)
   }
 }

@@ -725,3 +725,19 @@ test "a few lost messages don't make a slow reader throw away her download" {
 
   expect simulation.reads() == ["e0"] and simulation.sent(:download) < 2_200_000_000
 }
+
+test "a read whose patience runs out starts on the newer version that it has heard of" {
+  (patience, waited) = each(("0s", 40s), ("59s", 60s), ("60s", 70s), ("1h", 100s))
+  simulation = play([
+    "latency 0s",
+    "patience {patience}",
+    "at 0s ann writes a 400MB",
+    "at 1h bob reads",
+    "at 3610s ann writes b 1MB",
+    "at 66m h1 crashes",
+  ])
+
+  // The piece that the crash loses takes up to 1s, and so does b.
+  expect simulation.reads() == ["b"]
+  expect simulation.errands[1].ended is some(time) and 1s < time - 66m - waited < 2100ms
+}
