@@ -1,0 +1,31 @@
+#!/bin/bash
+# Ann edits and reads the video every day, and the scenario is full of crashes.
+set -eu
+
+# Prints a scenario of $1 days, with videos of size $2. Each further argument is a step for the
+# start of each day. Only h1 and h2 are ever sent video.
+scenario() {
+  echo 'machine ann 2MB/s directory'
+  printf 'machine %s 2MB/s holder\n' h1 h2 h3 h4 h5
+  for ((day = 0; day < $1; day++)); do
+    for step in "${@:3}"; do echo "at ${day}d $step"; done
+    echo "at ${day}d ann writes e$day $2"
+    echo "at $((24 * day + 12))h ann reads"
+  done
+}
+
+# Plays standard input into the file $1, and prints the milliseconds of processor time that it took.
+play() {
+  local TIMEFORMAT=%3U
+  { time "$PROGRAM" run - > "$1"; } 2> seconds || { cat seconds >&2; exit 1; }
+  echo $((10#$(tr -d ., < seconds)))
+}
+
+without=$(scenario 3650 2GB h{1,2}' crashes during upload for 1m' | play without)
+with=$(scenario 3650 2GB h{1,2,3,4,5}' crashes during upload for 1m' | play with)
+echo "ten years take $with ms with crashes that never strike, and $without ms without"
+((with < 2 * without))
+grep -v '^ *never ' with | cmp - without
+
+# This is the report of a program that looked through all the waiting crashes at every piece.
+[ "$(cksum < with)" = "4170410926 2602155" ]
