@@ -29,3 +29,23 @@ grep -v '^ *never ' with | cmp - without
 
 # This is the report of a program that looked through all the waiting crashes at every piece.
 [ "$(cksum < with)" = "4170410926 2602155" ]
+
+# Whatever the crashes are, 8 times the days should take about 8 times as long, and not 64.
+grows_in_step() {
+  short=$(scenario 450 "$@" | play out)
+  long=$(scenario 3600 "$@" | play out)
+  echo "with '$2', 450 days take $short ms, and 3600 take $long ms"
+  ((long < 20 * short)) || failed=1
+}
+
+failed=0
+for stage in upload download advertising cleanup; do
+  grows_in_step 100MB h{3,4,5}" crashes during $stage"
+done
+
+# These wait on a busy machine, for a stage that it's never in.
+grows_in_step 100MB h2' crashes during '{download,download,advertising}
+
+# These all strike, and each has to find its machine's jobs among all that there have been.
+grows_in_step 1MB h{3,4,5}' crashes for '{1..8}m 'h1 '{reads,repairs,reads,reads,reads,reads}
+exit $failed
