@@ -186,7 +186,7 @@ Only tested:
 - That a crash stops its machine's jobs, and that the history leaves out no event.
 - That a crash during cleanup strikes just when there's something to discard, and that no step finds a
   machine down after its outages have ended.
-- That run time grows in step with a backlog of reads, and that ten years of repairs are quick.
+- That run time grows in step with a backlog of reads or with crashes, and that ten years of repairs are quick.
 - The clock, the scenario reader, each message's size and route, and which job its bytes count for.
 - The printed report. src/report.tests draws scenarios, with extreme speeds, latencies and patience,
   and checks the text against the scenario, against rules 1 to 8 in NOTES.md, and its byte totals
@@ -201,6 +201,6 @@ Only tested:
 | protocol, directory, holder, client (with votes, poll, survey, upload, download) | the rules that each node follows |
 | cluster | all the nodes and the messages between them, with no clock |
 | facts, rules | the proof |
-| scenario, network, simulation, report, invent, main | the simulator and its command |
+| scenario, network, traps, simulation, report, invent, main | the simulator and its command |
 | stories, printed (.tests) | draw scenarios and read reports back, for the report's tests |
 | cases (.tests) | whole reports that the owner has given |

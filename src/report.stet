@@ -36,7 +36,7 @@ fn timeline(run: Simulation) -> List<Row> {
   }
 
   // Say so, or the run could be taken for a test of something that it never tried.
-  for trap in run.traps {
+  for trap in run.traps.left() {
     rows.push(["never", name(run, trap.machine), describe_crash(trap.crash)])
   }
 

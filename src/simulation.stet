@@ -6,6 +6,7 @@ import ./cluster { Cluster, Letter }
 import ./network { Network, Trip }
 import ./protocol { Piece, Record, Version }
 import ./scenario { Crash, Machine, Mistake, Scenario, Stage, Step, VideoSize }
+import ./traps { Traps }
 
 const piece_bytes = 1_000_000
 
@@ -50,9 +51,6 @@ pub type Event =
 
 pub data Entry { time: Duration, event: Event }
 
-// A crash that's waiting for its machine to reach a stage.
-pub data Trap { machine: Size, crash: Crash }
-
 data Delivery { letter: Size, trip: Trip, is_repeat: Bool }
 
 type Task =
@@ -77,7 +75,7 @@ pub type Simulation {
   // One for each of the cluster's clients.
   pub readonly errands: List<Errand> = [],
   pub readonly history: List<Entry> = [],
-  pub readonly traps: List<Trap> = [],
+  pub readonly traps: Traps = Traps(),
   now: Duration = 0s,
   plans: Heap<Plan> = Heap(),
   plans_made: Size = 0,
@@ -86,6 +84,8 @@ pub type Simulation {
   letters_posted: Size = 0,
   // The holders that have a cleanup planned.
   cleaning: Set<Size> = Set(),
+  // The clients that each machine has started since its last crash.
+  since_crash: Map<Size, List<Size>> = Map(),
   // The client of each machine's latest repair.
   last_repair: Map<Size, Size> = Map(),
   // The versions that each holder has been reported to have no room for.
@@ -189,8 +189,8 @@ fn Simulation.take_step(edit self, step: Step) {
     :write(title, size) => @start(step.machine, title, :write(make_video(@errands.size, size)))
     :read => @start(step.machine, none, :read(@scenario.holders.find(step.machine)))
     :repair => @start_repair(step.machine)
-    :crash(crash) if crash.stage is none => @crash(step.machine, crash)
-    :crash(crash) => @traps.push(Trap { machine: step.machine, crash })
+    :crash(crash) if crash.stage is some(stage) => @traps.set(step.machine, stage, crash)
+    :crash(crash) => @crash(step.machine, crash)
   }
 }
 
@@ -206,6 +206,7 @@ fn Simulation.start(edit self, machine: Size, title: Text?, job: Job) {
   if not @network.is_up(machine) { return @note(:could_not_start(machine, title)) }
   client = @cluster.start(job)
   @errands.push(Errand { machine, title, started: @now })
+  @since_crash.get_or_insert(machine, []).push(client)
   @note(:started(client))
   @follow_up(client)
 }
@@ -320,17 +321,15 @@ fn Simulation.is_advertising(self, client: Size, letter: Size, record: Record) -
 
 fn Simulation.spring_trap(edit self, machine: Size, stage: Stage) {
   if not @network.is_up(machine) { return }
-  if @traps.find_where(trap => trap.machine == machine and trap.crash.stage == stage) is some(at) {
-    @crash(machine, @traps.remove(at).crash)
-  }
+  if @traps.spring(machine, stage) is some(crash) { @crash(machine, crash) }
 }
 
 // A crash loses the machine's clients, and the letters to and from it. Its disk is kept.
 fn Simulation.crash(edit self, machine: Size, crash: Crash) {
   @network.crash(machine)
   @note(:crashed(machine, crash))
-  for client in 0..@errands.size {
-    if @errands[client].machine == machine and @errands[client].ended is none {
+  for client in @since_crash.swap_remove(machine) else [] {
+    if @errands[client].ended is none {
       @abandon(client, :interrupted(client, @cluster.clients[client].phase))
     }
   }

@@ -479,7 +479,7 @@ test "a repair that only confirms the record sets off no crash during advertisin
     "at 1h {victim} crashes during advertising",
     "at 2h bob repairs",
   ])
-  expect simulation.verdicts() == [:safe([0, 1])] and simulation.traps.size == 1
+  expect simulation.verdicts() == [:safe([0, 1])] and simulation.traps.left().size == 1
 }
 
 test "a slow directory crashes during advertising at a repair's new record, and not before" {
@@ -498,7 +498,7 @@ test "a slow directory crashes during advertising at a repair's new record, and 
     at 2h ann repairs
     """))
 
-  expect simulation.verdicts() == [:repaired([1, 2])] and simulation.traps.is_empty()
+  expect simulation.verdicts() == [:repaired([1, 2])] and simulation.traps.left().is_empty()
   expect simulation.cluster.directories[2].record.holders == [0, 1, 2]
 }
 
@@ -512,7 +512,7 @@ test "a repair's news sets off a crash during cleanup" {
     "at 2h bob repairs",
   ])
 
-  expect simulation.verdicts() == [:repaired([2, 1])] and simulation.traps.is_empty()
+  expect simulation.verdicts() == [:repaired([2, 1])] and simulation.traps.left().is_empty()
   expect simulation.shelves() == ["b", "b", "b"]
 }
 
@@ -650,7 +650,7 @@ test "a piece that's turned away can set off a crash during upload" {
     "at 1h ann writes b 1MB",
   ])
 
-  expect simulation.room_events() == ["no room for b"] and simulation.traps.is_empty()
+  expect simulation.room_events() == ["no room for b"] and simulation.traps.left().is_empty()
 }
 
 // Only Ann's own directory takes the record of two. She's away while its holders die, and one is
