@@ -741,3 +741,28 @@ test "a read whose patience runs out starts on the newer version that it has hea
   expect simulation.reads() == ["b"]
   expect simulation.errands[1].ended is some(time) and 1s < time - 66m - waited < 2100ms
 }
+
+type Seconds = Size where it < 900
+
+// The holder h1 crashes at 1:00:01, just as it hears that it can discard version a. That cleanup is
+// still due 5 minutes later, if it's up by then.
+test "jobs that run while a holder is off don't change when it cleans up" (
+  downtime: Seconds,
+  jobs: List<(Seconds, Bool)>,
+) {
+  meanwhile = jobs.map(((start, reads)) => {
+    "at {3602 + start % (downtime + 1)}s bob {if reads { "reads" } else { "repairs" }}"
+  })
+
+  simulation = play([
+    "latency 0s",
+    "at 0s ann writes a 1B",
+    "at 1h h1 crashes during cleanup for {downtime + 3}s",
+    "at 3601s ann writes b 1B",
+    meanwhile.join("\n"),
+  ])
+
+  discards = simulation.history.filter(entry => entry.event is :discarded(3, _))
+  expect discards.map(entry => entry.time.seconds() - 3601)
+    == [if downtime + 3 < 300 { 300 } else { downtime + 3 + 300 }]
+}
