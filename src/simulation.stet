@@ -278,8 +278,9 @@ fn Simulation.deliver(edit self, delivery: Delivery) {
   }
 
   @follow_up(letter.client)
+  if not got_there { return }
   if letter.message is :to_holder(holder, :published(_)) { @plan_cleanup(holder) }
-  if got_there and @stage_of(delivery.letter, letter) is some(stage) {
+  if @stage_of(delivery.letter, letter) is some(stage) {
     for machine in [trip.from, trip.to] { @spring_trap(machine, stage) }
   }
 }
