@@ -120,6 +120,19 @@ spec fn asks_for_next_piece(phase: Phase, messages: [Message]) -> Bool {
     and index == download.pieces.size
 }
 
+// The same holder was being asked for the same piece before, so it needn't be asked again.
+spec fn awaits_same_answer(was: Phase, now: Phase) -> Bool {
+  was is :downloading(before) | :fetching(before, _)
+    and now is :downloading(after) | :fetching(after, _)
+    and before.holder() == after.holder()
+    and before.record.version == after.record.version
+    and before.pieces.size == after.pieces.size
+}
+
+spec fn has_lost_pieces(was: Download, now: Phase) -> Bool {
+  now is :downloading(download) and not was.pieces.is_prefix_of(download.pieces)
+}
+
 pub fn video_of(job: Job) -> [Piece] {
   match job {
     :write(video) => video[..]
@@ -165,6 +178,15 @@ pub fn Client.hear_directory(edit self, directory: Size, reply: DirectoryReply) 
 }
 
 fn Client.hear_record(edit self, directory: Size, before: Tag?, record: Record) -> List<Message> {
+  claim @id == old @id
+  claim every world: World {
+    if facts.client_is_sound(world, old self)
+        and facts.stays_stopped(world.starts, old self)
+        and facts.is_answer(world, world.starts[@id], directory, before, record) {
+      facts.client_is_sound(world, self) and facts.are_true(world, @id, result)
+    }
+  }
+
   :asking(poll) = edit @phase else return []
   if not poll.note_record(directory, before, record) { return [] }
   @timeouts = 0
@@ -180,14 +202,20 @@ pub fn Client.hear_holder(edit self, holder: Size, reply: HolderReply) -> List<M
   claim @id == old @id
   claim every world: World {
     if facts.client_is_sound(world, old self)
+        and facts.stays_stopped(world.starts, old self)
         and facts.is_true(world, @id, :from_holder(holder, reply)) {
       facts.client_is_sound(world, self) and facts.are_true(world, @id, result)
     }
   }
 
-  claim identical(@phase, old @phase) or asks_for_next_piece(@phase, result)
+  claim awaits_same_answer(old @phase, @phase) or asks_for_next_piece(@phase, result)
   claim every at: Size {
     awaits_same_piece(old @phase, @phase, at) or sends_next_piece(@phase, at, result)
+  }
+
+  // A download loses its pieces only when the last of its holders says that it's replaced.
+  claim if old @phase is :downloading(was) and has_lost_pieces(was, @phase) {
+    reply is :superseded(_) and every at in was.record.holders { at == holder or was.gone.has(at) }
   }
 
   if edit @phase is :asking(poll) and poll.note_holder(holder, reply) {
@@ -276,13 +304,19 @@ fn Client.hear_holder_in_repair(edit self, holder: Size, reply: HolderReply) -> 
 pub fn Client.time_out(edit self, is_out_of_patience: Bool = false) -> List<Message> {
   claim @id == old @id
   claim every world: World {
-    if facts.client_is_sound(world, old self) {
+    if facts.client_is_sound(world, old self) and facts.stays_stopped(world.starts, old self) {
       facts.client_is_sound(world, self) and facts.are_true(world, @id, result)
     }
   }
 
   claim asks_for_next_piece(@phase, result)
   claim every at: Size { sends_next_piece(@phase, at, result) }
+
+  // A download loses its pieces only for a newer version, after ten timeouts or all of its
+  // patience.
+  claim if old @phase is :downloading(was) and has_lost_pieces(was, @phase) {
+    was.replacement is not none and (old @timeouts >= 9 or is_out_of_patience)
+  }
 
   @timeouts += 1
   if edit @phase is :asking(poll) {
@@ -350,6 +384,7 @@ fn Client.enter(edit self, take phase: Phase) -> List<Message> {
 // A write that numbered itself from a record that only a minority has could outrank a later write,
 // which missed them both. So it skips confirming only if a majority all answered with that record.
 fn Client.after_asking(self, poll: Poll) -> Phase? {
+  proved require @phase is :asking(own) and identical(own, poll)
   claim every world: World {
     if facts.client_is_sound(world, self)
         and facts.stays_stopped(world.starts, self)

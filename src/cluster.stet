@@ -96,7 +96,7 @@ spec fn keeps_what_it_must(was: Holder, now: Holder) -> Bool {
   }
 }
 
-spec fn Cluster.world(self) -> World {
+pub spec fn Cluster.world(self) -> World {
   World { layout: @layout, directories: @directories, holders: @holders, starts: @starts }
 }
 
@@ -176,6 +176,7 @@ pub fn Cluster.deliver(edit self, number: Size) -> List<Version> {
 }
 
 fn Cluster.make_room(edit self, holder: Size, version: Version, news: Record) -> List<Version> {
+  proved require facts.is_settled(@world(), news)
   claim every older in result { older.tag < @holders[holder].published.tag }
 
   spec was = @world()

@@ -9,6 +9,32 @@ pub type Directory {
   // directory has noted, and what it hasn't.
   pub readonly noted: Map<Tag, Record> = Map.of_pairs([(no_version.tag, Record.blank())]),
 }
+  claim @noted.has(no_version.tag) and @noted.has(@record.version.tag)
+  claim every tag, record in @noted { record.version.tag == tag and tag <= @record.version.tag }
+  claim every holder: Size {
+    if @lists(@record.version.tag, holder) { @record.holders.has(holder) }
+  }
+
+pub spec fn Directory.lists(self, tag: Tag, holder: Size) -> Bool {
+  @noted.get(tag) is some(record) and record.holders.has(holder)
+}
+
+pub spec fn Directory.has_noted(self, record: Record) -> Bool {
+  @noted.has(record.version.tag)
+    and every holder in record.holders { @lists(record.version.tag, holder) }
+}
+
+// It has every version that it had, and every holder of each.
+pub spec fn Directory.remembers(self, was: Directory) -> Bool {
+  (every tag: Tag {
+    if was.noted.has(tag) { @noted.has(tag) }
+  })
+    and every tag: Tag {
+      every holder: Size {
+        if was.lists(tag, holder) { @lists(tag, holder) }
+      }
+    }
+}
 
 pub fn Directory.new() -> Directory { Directory {} }
 
@@ -20,6 +46,8 @@ pub fn Directory.answer(edit self, request: DirectoryRequest) -> DirectoryReply 
   claim if @record.tag() == (old @record).tag() {
     every holder in old @record.holders { @record.holders.has(holder) }
   }
+
+  claim @remembers(old self)
 
   match request {
     :ask => :current(@record)
@@ -33,6 +61,9 @@ pub fn Directory.answer(edit self, request: DirectoryRequest) -> DirectoryReply 
 }
 
 fn Directory.last_before(self, limit: Tag) -> Tag {
+  claim @noted.has(result)
+  claim every tag, _ in @noted { tag <= result or tag >= limit }
+
   var last = no_version.tag
   for tag, _ in @noted {
     if last < tag < limit { last = tag }

@@ -20,6 +20,14 @@ pub type Download {
   pub readonly replacement: Replacement? = none,
 }
   claim @source < @record.holders.size
+  claim if @replacement is some(newer) {
+    newer.record.tag() > @record.tag()
+  } else {
+    @gone.is_empty()
+  }
+  // It asks no holder that has said that the version is replaced, unless they all have.
+  claim not @gone.has(@record.holders[@source])
+    or every holder in @record.holders { @gone.has(holder) }
   // A holder counts as silent only if it was the one being asked, and only for that piece.
   claim every method {
     every holder in @silent {
@@ -49,13 +57,23 @@ pub fn Download.note_piece(edit self, version: Version, index: Size, piece: Piec
 pub fn Download.note_timeout(edit self) {
   @silent.add(@holder())
   @timeouts += 1
-  if @timeouts >= timeouts_before_switch { @switch() }
+  if @timeouts >= timeouts_before_switch {
+    @source = next_source(@record.holders, @gone, @source)
+    @timeouts = 0
+  }
 }
 
 // The holder has this newer version instead.
 pub fn Download.note_replaced(edit self, holder: Size, newer: Record) {
+  proved require newer.tag() > @record.tag()
+
+  was_asked = holder == @holder()
   @gone.add(holder)
-  if holder == @holder() { @switch() }
+  if was_asked {
+    @source = next_source(@record.holders, @gone, @source)
+    @timeouts = 0
+  }
+
   if edit @replacement is some(known) {
     if newer.tag() >= known.record.tag() { known.holder = holder }
     known.record.merge(newer)
@@ -64,15 +82,15 @@ pub fn Download.note_replaced(edit self, holder: Size, newer: Record) {
   }
 }
 
-// Turns to the next holder that may still have this version, if any may.
-fn Download.switch(edit self) {
-  @timeouts = 0
-  next = @source + 1
-  if @record.holders[next..].find_where(holder => not @gone.has(holder)) is some(skipped) {
-    @source = next + skipped
-  } else if @record.holders.find_where(holder => not @gone.has(holder)) is some(first) {
-    @source = first
-  }
+// The position of the next holder that isn't gone, going round. If they all are, it stays put.
+fn next_source(holders: [Size], gone: Set<Size>, source: Size) -> Size {
+  require source < holders.size
+  claim result < holders.size
+  claim not gone.has(holders[result]) or every holder in holders { gone.has(holder) }
+
+  later = holders[source + 1..].find_where(holder => not gone.has(holder))
+  if later is some(skipped) { return source + 1 + skipped }
+  holders.find_where(holder => not gone.has(holder)) else source
 }
 
 pub fn Download.is_gone_everywhere(self) -> Bool {

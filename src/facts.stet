@@ -28,6 +28,11 @@ pub spec fn result_of(client: Client) -> Tag? {
   }
 }
 
+// The same, unless it's a write that was replaced, and then the version that replaced it.
+pub spec fn last_known_to(client: Client) -> Tag? {
+  if client.phase is :ended(:overtaken(_, newer)) { newer } else { result_of(client) }
+}
+
 // The client `other` was over by this start, whether it finished, gave up or was interrupted.
 pub spec fn had_stopped(start: Start, other: Size) -> Bool {
   start.clients.get(other) is some(was) and was.phase is :ended(_)
@@ -43,19 +48,36 @@ pub spec fn is_published(directories: [Directory], tag: Tag) -> Bool {
   2 * directories.count(directory => tag <= directory.record.version.tag) > directories.size
 }
 
+// A majority of directories have noted this very version. No job ends with one before then, and
+// none that begins afterwards can pass over it.
+pub spec fn is_agreed(directories: [Directory], tag: Tag) -> Bool {
+  2 * directories.count(directory => directory.noted.has(tag)) > directories.size
+}
+
 // The record lists this holder for the version with this tag, or else is of a newer version.
 pub spec fn lists(record: Record, tag: Tag, holder: Size) -> Bool {
   tag < record.version.tag or (tag == record.version.tag and record.holders.has(holder))
 }
 
-// The record is newer than the other, or is of the same version and has all of its holders.
-pub spec fn includes(record: Record, other: Record) -> Bool {
-  other.version.tag <= record.version.tag
-    and every holder in other.holders { lists(record, other.version.tag, holder) }
+// A poll with this limit is about the version with this tag.
+pub spec fn is_before(tag: Tag, limit: Tag?) -> Bool {
+  if limit is some(newer) { tag < newer } else { true }
+}
+
+// Of what the directory has noted before the limit, nothing is newer than the record, or has a
+// holder of that version that the record lacks.
+pub spec fn includes(record: Record, directory: Directory, limit: Tag?) -> Bool {
+  every tag: Tag {
+    if directory.noted.has(tag) and is_before(tag, limit) {
+      tag <= record.version.tag and every holder: Size {
+        if directory.lists(tag, holder) { lists(record, tag, holder) }
+      }
+    }
+  }
 }
 
 pub spec fn is_listed(directories: [Directory], tag: Tag, holder: Size) -> Bool {
-  2 * directories.count(directory => lists(directory.record, tag, holder)) > directories.size
+  2 * directories.count(directory => directory.lists(tag, holder)) > directories.size
 }
 
 pub spec fn are_listed(directories: [Directory], tag: Tag, holders: [Size]) -> Bool {
@@ -77,11 +99,12 @@ pub spec fn named_are_listed(directories: [Directory], client: Client) -> Bool {
   are_listed(directories, version.tag, named)
 }
 
-// A majority of directories have reached the number before this tag's. So a write that asks them
+// A version with the number before this tag's is agreed, or a later one. So a write that begins now
 // gets at least this number.
 pub spec fn is_within_reach(directories: [Directory], tag: Tag) -> Bool {
-  2 * directories.count(directory => tag.number <= directory.record.version.tag.number + 1)
-    > directories.size
+  any last: Tag {
+    is_agreed(directories, last) and tag.number <= last.number + 1
+  }
 }
 
 // The tag is within reach, and was whenever a client began after its writer had stopped.
@@ -91,10 +114,11 @@ pub spec fn is_grounded(world: World, tag: Tag) -> Bool {
   }
 }
 
-// A majority of directories had no newer tag than this one when the client began.
+// No newer version was agreed when the client began.
 pub spec fn is_newest(start: Start, tag: Tag) -> Bool {
-  2 * start.directories.count(directory => directory.record.version.tag <= tag)
-    > start.directories.size
+  every other: Tag {
+    if is_agreed(start.directories, other) { other <= tag }
+  }
 }
 
 // A read or a repair keeps to the version that it finds, but a write has to go past its number.
@@ -102,10 +126,11 @@ pub spec fn may_follow(job: Job, found: Tag, tag: Tag) -> Bool {
   if job is :write(_) { found.number < tag.number } else { found <= tag }
 }
 
-// The tag may follow those that a majority of directories had when the client began.
+// The tag may follow each that was agreed when the client began.
 pub spec fn is_fresh(start: Start, tag: Tag) -> Bool {
-  2 * start.directories.count(directory => may_follow(start.job, directory.record.version.tag, tag))
-    > start.directories.size
+  every other: Tag {
+    if is_agreed(start.directories, other) { may_follow(start.job, other, tag) }
+  }
 }
 
 // The version's writer was given a video of this many pieces.
@@ -116,11 +141,14 @@ pub spec fn is_written(starts: [Start], version: Version) -> Bool {
     and version.tag.number > 0
 }
 
+// Some write made the version.
+pub spec fn is_made(world: World, version: Version) -> Bool {
+  is_written(world.starts, version) and is_grounded(world, version.tag)
+}
+
 // This client made the version.
 pub spec fn is_own(world: World, client: Size, version: Version) -> Bool {
-  version.tag.writer == client
-    and is_written(world.starts, version)
-    and is_grounded(world, version.tag)
+  version.tag.writer == client and is_made(world, version)
 }
 
 // The version's writer was given this piece, at this index.
@@ -154,31 +182,51 @@ pub spec fn are_enough(world: World, listed: [Size], version: Version) -> Bool {
 // Enough different holders cover the record's version.
 pub spec fn is_stored(world: World, record: Record) -> Bool {
   record.version == no_version
-    or (is_written(world.starts, record.version)
-      and is_grounded(world, record.version.tag)
-      and are_enough(world, record.holders, record.version))
+    or (is_made(world, record.version) and are_enough(world, record.holders, record.version))
 }
 
 pub spec fn is_settled(world: World, record: Record) -> Bool {
-  is_stored(world, record) and is_published(world.directories, record.version.tag)
+  is_stored(world, record) and is_agreed(world.directories, record.version.tag)
+}
+
+// It's settled, and no older than any version that was agreed when the client began.
+pub spec fn is_news(world: World, start: Start, record: Record) -> Bool {
+  is_settled(world, record) and is_newest(start, record.version.tag)
+}
+
+pub spec fn directory_is_sound(world: World, directory: Directory) -> Bool {
+  is_stored(world, directory.record)
+    and every _, record in directory.noted { is_stored(world, record) }
 }
 
 pub spec fn holder_is_sound(world: World, holder: Holder) -> Bool {
-  is_settled(world, holder.referral)
-    and every version, pieces in holder.copies { are_genuine(world.starts, version, pieces) }
+  is_settled(world, holder.referral) and every version, pieces in holder.copies {
+    is_made(world, version) and are_genuine(world.starts, version, pieces)
+  }
 }
 
-// No directory is behind where it was, or has forgotten a holder.
+// No directory has forgotten a version, or a holder.
 pub spec fn have_advanced(was: [Directory], now: [Directory]) -> Bool {
-  was.size == now.size and every at in 0..was.size { includes(now[at].record, was[at].record) }
+  was.size == now.size and every at in 0..was.size { now[at].remembers(was[at]) }
 }
 
 pub spec fn start_is_sound(world: World, start: Start) -> Bool {
   have_advanced(start.directories, world.directories)
     and (every earlier in start.clients {
-      if result_of(earlier) is some(tag) { is_published(start.directories, tag) }
+      if last_known_to(earlier) is some(tag) {
+        is_agreed(start.directories, tag) and result_of(earlier) is some(own) and own <= tag
+      }
     })
     and every earlier in start.clients { named_are_listed(start.directories, earlier) }
+}
+
+// The directory has noted this record, which is the newest that it had before the limit.
+pub spec fn is_answer(world: World, start: Start, at: Size, limit: Tag?, record: Record) -> Bool {
+  is_stored(world, record)
+    and start.directories.get(at) is some(was)
+    and includes(record, was, limit)
+    and at < world.directories.size
+    and world.directories[at].noted.has(record.version.tag)
 }
 
 // What a message to or from this client says is true.
@@ -186,17 +234,21 @@ pub spec fn is_true(world: World, client: Size, message: Message) -> Bool {
   client < world.starts.size and match message {
     :to_directory(_, :ask | :ask_before(_)) | :to_holder(_, :fetch(_, _) | :check(_)) => true
     :to_directory(_, :advertise(record)) => is_stored(world, record)
-    :from_directory(at, :current(record)) => is_stored(world, record)
-      and world.starts[client].directories.get(at) is some(was)
-      and includes(record, was.record)
-      and at < world.directories.size
-      and record.version.tag <= world.directories[at].record.version.tag
-    :from_directory(_, :earlier(_, record)) => is_stored(world, record)
+    :from_directory(at, :current(record)) =>
+      is_answer(world, world.starts[client], at, none, record)
+    :from_directory(at, :earlier(limit, record)) =>
+      is_answer(world, world.starts[client], at, limit, record)
     :from_directory(at, :noted(record)) =>
-      at < world.directories.size and includes(world.directories[at].record, record)
-    :to_holder(_, :store(version, index, piece, _))
-      | :from_holder(_, :piece(version, index, piece)) =>
-        is_genuine(world.starts, version, index, piece)
+      at < world.directories.size and world.directories[at].has_noted(record)
+    :to_holder(_, :store(version, index, piece, news)) => is_made(world, version)
+      and is_genuine(world.starts, version, index, piece)
+      and if news is some(record) {
+        is_news(world, world.starts[client], record)
+      } else {
+        index > 0
+      }
+    :from_holder(_, :piece(version, index, piece)) =>
+      is_genuine(world.starts, version, index, piece)
     :to_holder(_, :published(record)) | :from_holder(_, :superseded(record)) =>
       is_settled(world, record)
     :from_holder(at, :stored(version, count)) => at < world.holders.size
@@ -208,30 +260,41 @@ pub spec fn are_true(world: World, client: Size, messages: [Message]) -> Bool {
   every message in messages { is_true(world, client, message) }
 }
 
-// The directories that have voted had no newer tag than this one.
-pub spec fn voters_had_at_most(votes: Votes, directories: [Directory], tag: Tag) -> Bool {
+pub spec fn voters_have_noted(votes: Votes, directories: [Directory], record: Record) -> Bool {
   votes.heard.size == directories.size and every at, heard in votes.heard {
-    if heard { directories[at].record.version.tag <= tag }
+    if heard { directories[at].has_noted(record) }
   }
 }
 
-pub spec fn voters_have_at_least(votes: Votes, directories: [Directory], tag: Tag) -> Bool {
-  votes.heard.size == directories.size and every at, heard in votes.heard {
-    if heard { tag <= directories[at].record.version.tag }
+// The job has passed over no version that was agreed when it began.
+pub spec fn misses_nothing(start: Start, limit: Tag?) -> Bool {
+  every tag: Tag {
+    if is_agreed(start.directories, tag) { is_before(tag, limit) }
   }
 }
 
-// The record includes what each directory that has voted had.
-pub spec fn voters_are_included(votes: Votes, directories: [Directory], record: Record) -> Bool {
-  votes.heard.size == directories.size and every at, heard in votes.heard {
-    if heard { includes(record, directories[at].record) }
-  }
+// What this directory has told the poll, if anything, is true.
+pub spec fn vote_is_true(poll: Poll, at: Int, was: Directory, now: Directory) -> Bool {
+  tag = poll.newest.version.tag
+  heard = poll.votes.heard.get(at) == true
+  (not heard or includes(poll.newest, was, poll.before))
+    and if poll.backers.heard.get(at) == true {
+      heard and now.noted.has(tag)
+    } else {
+      not (heard and was.noted.has(tag) and is_before(tag, poll.before))
+    }
 }
 
-pub spec fn voters_include(votes: Votes, directories: [Directory], record: Record) -> Bool {
-  votes.heard.size == directories.size and every at, heard in votes.heard {
-    if heard { includes(directories[at].record, record) }
-  }
+pub spec fn poll_is_sound(world: World, start: Start, poll: Poll) -> Bool {
+  poll.layout.directories == world.directories.size
+    and start.directories.size == world.directories.size
+    and poll.votes.heard.size == world.directories.size
+    and poll.backers.heard.size == world.directories.size
+    and is_stored(world, poll.newest)
+    and misses_nothing(start, poll.before)
+    and every at in 0..world.directories.size {
+      vote_is_true(poll, at, start.directories[at], world.directories[at])
+    }
 }
 
 // A repair has confirmed this record.
@@ -256,7 +319,7 @@ pub spec fn verdict_is_true(world: World, version: Version, verdict: Verdict) ->
     :safe(named) | :repaired(named) => version != no_version
       and are_enough(world, named, version)
       and are_listed(world.directories, version.tag, named)
-    :replaced(newer) => version.tag < newer and is_published(world.directories, newer)
+    :replaced(newer) => version.tag < newer and is_agreed(world.directories, newer)
     :no_whole_copy | :too_few_holders => true
   }
 }
@@ -272,35 +335,32 @@ pub spec fn client_is_sound(world: World, client: Client) -> Bool {
 pub spec fn phase_is_sound(world: World, client: Size, phase: Phase) -> Bool {
   start = world.starts.get(client) else return false
   match phase {
-    :asking(Poll { votes, newest, backers, .. }) => is_stored(world, newest)
-      and voters_had_at_most(votes, start.directories, newest.version.tag)
-      and voters_are_included(votes, start.directories, newest)
-      and voters_have_at_least(backers, world.directories, newest.version.tag)
+    :asking(poll) => poll_is_sound(world, start, poll)
     :confirming(votes, record) => is_newest(start, record.version.tag)
       and is_informed(start, record)
       and is_stored(world, record)
-      and voters_have_at_least(votes, world.directories, record.version.tag)
-      and voters_include(votes, world.directories, record)
+      and voters_have_noted(votes, world.directories, record)
     :uploading(upload) => is_fresh(start, upload.version.tag)
       and is_own(world, client, upload.version)
+      and is_news(world, start, upload.news)
       and all_cover(world.holders, upload.complete, upload.version)
       and upload.stored.size == world.layout.holders
       and upload.complete.size <= world.layout.failures
     :advertising(votes, record) => is_fresh(start, record.version.tag)
       and is_stored(world, record)
       and is_own(world, client, record.version)
-      and voters_have_at_least(votes, world.directories, record.version.tag)
+      and voters_have_noted(votes, world.directories, record)
     :downloading(download) => start.job is :read(_)
       and is_fresh(start, download.record.version.tag)
       and is_informed(start, download.record)
       and is_settled(world, download.record)
+      and (if download.replacement is some(newer) { is_settled(world, newer.record) } else { true })
       and download.pieces.size < download.record.version.piece_count
       and are_genuine(world.starts, download.record.version, download.pieces)
     :ended(:read(version, pieces)) => start.job is :read(_)
       and is_fresh(start, version.tag)
-      and is_published(world.directories, version.tag)
-      and (version == no_version
-        or (is_written(world.starts, version) and is_grounded(world, version.tag)))
+      and is_agreed(world.directories, version.tag)
+      and (version == no_version or is_made(world, version))
       and pieces.size == version.piece_count
       and are_genuine(world.starts, version, pieces)
     :ended(:wrote(record)) => is_fresh(start, record.version.tag)
@@ -308,9 +368,8 @@ pub spec fn phase_is_sound(world: World, client: Size, phase: Phase) -> Bool {
       and is_settled(world, record)
     :ended(:overtaken(version, newer)) => is_fresh(start, version.tag)
       and is_own(world, client, version)
-      and is_published(world.directories, version.tag)
       and version.tag < newer
-      and is_published(world.directories, newer)
+      and is_agreed(world.directories, newer)
     :ended(:abandoned) => true
     :checking(survey) => is_under_repair(world, start, survey.record)
       and survey_is_true(world, survey)
@@ -323,6 +382,7 @@ pub spec fn phase_is_sound(world: World, client: Size, phase: Phase) -> Bool {
       and are_genuine(world.starts, download.record.version, download.pieces)
     :copying(upload, record, video) => is_under_repair(world, start, record)
       and upload.version == record.version
+      and upload.news == record
       and all_cover(world.holders, upload.complete, upload.version)
       and upload.stored.size == world.layout.holders
       and upload.complete.size <= world.layout.failures
@@ -330,12 +390,11 @@ pub spec fn phase_is_sound(world: World, client: Size, phase: Phase) -> Bool {
     :extending(votes, record, whole) => is_under_repair(world, start, record)
       and are_enough(world, whole, record.version)
       and (every holder in whole { record.holders.has(holder) })
-      and voters_include(votes, world.directories, record)
+      and voters_have_noted(votes, world.directories, record)
     :ended(:checked(version, verdict)) => start.job is :repair(_)
       and is_fresh(start, version.tag)
-      and is_published(world.directories, version.tag)
-      and (version == no_version
-        or (is_written(world.starts, version) and is_grounded(world, version.tag)))
+      and is_agreed(world.directories, version.tag)
+      and (version == no_version or is_made(world, version))
       and verdict_is_true(world, version, verdict)
   }
 }
@@ -343,7 +402,7 @@ pub spec fn phase_is_sound(world: World, client: Size, phase: Phase) -> Bool {
 pub spec fn world_is_sound(world: World) -> Bool {
   world.directories.size == world.layout.directories
     and world.holders.size == world.layout.holders
-    and (every directory in world.directories { is_stored(world, directory.record) })
+    and (every directory in world.directories { directory_is_sound(world, directory) })
     and (every holder in world.holders { holder_is_sound(world, holder) })
     and (every start in world.starts { start_is_sound(world, start) })
 }
@@ -373,9 +432,30 @@ proof fn count_grows<A: Exact, B: Exact>(xs: [A], ys: [B], f: fn(A) -> Bool, g: 
   claim xs.count(f) <= ys.count(g)
 }
 
-proof fn stays_published(was: [Directory], now: [Directory], tag: Tag) {
-  require have_advanced(was, now)
-  claim if is_published(was, tag) { is_published(now, tag) }
+proof fn stays_agreed(was: [Directory], now: [Directory], tag: Tag) {
+  about have_advanced(was, now), is_agreed(was, tag)
+
+  require have_advanced(was, now), is_agreed(was, tag)
+
+  claim is_agreed(now, tag)
+
+  count_grows(was, now, each => each.noted.has(tag), each => each.noted.has(tag))
+}
+
+// That holds for each older tag too.
+pub proof fn agreed_is_published(directories: [Directory], agreed: Tag, tag: Tag) {
+  about is_agreed(directories, agreed), is_published(directories, tag)
+
+  require is_agreed(directories, agreed), tag <= agreed
+
+  claim is_published(directories, tag)
+
+  count_grows(
+    directories,
+    directories,
+    each => each.noted.has(agreed),
+    each => tag <= each.record.version.tag,
+  )
 }
 
 proof fn stays_listed(was: [Directory], now: [Directory], tag: Tag, holder: Size) {
@@ -385,12 +465,7 @@ proof fn stays_listed(was: [Directory], now: [Directory], tag: Tag, holder: Size
 
   claim is_listed(now, tag, holder)
 
-  count_grows(
-    was,
-    now,
-    each => lists(each.record, tag, holder),
-    each => lists(each.record, tag, holder),
-  )
+  count_grows(was, now, each => each.lists(tag, holder), each => each.lists(tag, holder))
 }
 
 proof fn stays_within_reach(was: [Directory], now: [Directory], tag: Tag) {
@@ -448,16 +523,14 @@ pub proof fn client_stays_sound(was: World, now: World, client: Client) {
       | :ended(:wrote(record)) => stays_stored(was, now, record)
     :uploading(_) => {}
     :downloading(download) => stays_stored(was, now, download.record)
-    :ended(_) => if result_of(client) is some(tag) {
-      stays_published(was.directories, now.directories, tag)
-    }
+    :ended(_) => {}
   }
 }
 
 // All but the node that has just changed, which has to be shown sound by itself.
 pub proof fn all_stay_sound(was: World, now: World) {
   require grows(was, now), world_is_sound(was)
-  claim every directory in was.directories { is_stored(now, directory.record) }
+  claim every directory in was.directories { directory_is_sound(now, directory) }
   claim every holder in was.holders { holder_is_sound(now, holder) }
   claim every start in was.starts { start_is_sound(now, start) }
 
@@ -466,54 +539,98 @@ pub proof fn all_stay_sound(was: World, now: World) {
   }
 }
 
-proof fn majority_has(votes: Votes, directories: [Directory], tag: Tag) {
-  about voters_have_at_least(votes, directories, tag)
-  claim if votes.is_majority() and voters_have_at_least(votes, directories, tag) {
-    is_published(directories, tag)
-  }
+proof fn majority_has(votes: Votes, directories: [Directory], record: Record) {
+  about voters_have_noted(votes, directories, record)
 
-  if voters_have_at_least(votes, directories, tag) {
-    count_grows(votes.heard, directories, heard => heard, each => tag <= each.record.version.tag)
-  }
-}
+  require votes.is_majority(), voters_have_noted(votes, directories, record)
 
-proof fn majority_had(votes: Votes, start: Start, newest: Tag) {
-  about voters_had_at_most(votes, start.directories, newest), is_newest(start, newest)
-
-  require votes.is_majority(), voters_had_at_most(votes, start.directories, newest)
-
-  claim is_newest(start, newest)
-
-  count_grows(
-    votes.heard,
-    start.directories,
-    heard => heard,
-    each => each.record.version.tag <= newest,
-  )
-}
-
-proof fn majority_lists(votes: Votes, directories: [Directory], record: Record) {
-  about voters_include(votes, directories, record)
-
-  require votes.is_majority(), voters_include(votes, directories, record)
-
+  claim is_agreed(directories, record.version.tag)
   claim are_listed(directories, record.version.tag, record.holders)
 
+  count_grows(votes.heard, directories, heard => heard, each => each.noted.has(record.version.tag))
   prove every holder in record.holders { is_listed(directories, record.version.tag, holder) } by {
     count_grows(
       votes.heard,
       directories,
       heard => heard,
-      each => lists(each.record, record.version.tag, holder),
+      each => each.lists(record.version.tag, holder),
     )
   }
 }
 
-// The majority that lists a holder shares a directory with the one that answered.
-proof fn majority_informs(votes: Votes, start: Start, record: Record) {
-  about voters_are_included(votes, start.directories, record), is_informed(start, record)
+proof fn shares_a_directory(heard: [Bool], directories: [Directory], f: fn(Directory) -> Bool) {
+  require heard.size == directories.size
+  require heard.count(each => each) + directories.count(f) > heard.size
+  claim any at in 0..heard.size { heard[at] and f(directories[at]) }
+}
 
-  require votes.is_majority(), voters_are_included(votes, start.directories, record)
+// The majority that has noted a version, or listed a holder, shares a directory with the one that
+// answered.
+proof fn majority_informs(world: World, start: Start, poll: Poll) {
+  about poll_is_sound(world, start, poll)
 
-  claim is_informed(start, record)
+  require poll_is_sound(world, start, poll), poll.votes.is_majority()
+
+  claim is_newest(start, poll.newest.version.tag)
+  claim is_informed(start, poll.newest)
+  claim if poll.backers.is_majority() { is_agreed(world.directories, poll.newest.version.tag) }
+
+  prove every tag: Tag {
+    if is_agreed(start.directories, tag) { tag <= poll.newest.version.tag }
+  } by {
+    shares_a_directory(poll.votes.heard, start.directories, each => each.noted.has(tag))
+  }
+
+  prove every tag: Tag {
+    every holder: Size {
+      if is_listed(start.directories, tag, holder) { lists(poll.newest, tag, holder) }
+    }
+  } by {
+    count_grows(
+      start.directories,
+      start.directories,
+      each => each.lists(tag, holder),
+      each => each.noted.has(tag),
+    )
+    prove is_agreed(start.directories, tag)
+    shares_a_directory(poll.votes.heard, start.directories, each => each.lists(tag, holder))
+  }
+
+  count_grows(
+    poll.backers.heard,
+    world.directories,
+    heard => heard,
+    each => each.noted.has(poll.newest.version.tag),
+  )
+}
+
+// Only the backers and the silent can have noted it.
+proof fn few_have_noted(heard: [Bool], backs: [Bool], directories: [Directory], tag: Tag) {
+  require heard.size == directories.size, backs.size == directories.size
+  require every at in 0..heard.size {
+    if backs[at] { heard[at] } else { not (heard[at] and directories[at].noted.has(tag)) }
+  }
+
+  claim directories.count(each => each.noted.has(tag))
+    <= directories.size - heard.count(each => each) + backs.count(each => each)
+
+  if heard.size > 0 {
+    spec last = heard.size - 1
+    few_have_noted(heard[..last], backs[..last], directories[..last], tag)
+  }
+}
+
+// It's safe to pass over a version that half of the directories have never had.
+proof fn unread_is_not_agreed(world: World, start: Start, poll: Poll) {
+  about poll_is_sound(world, start, poll)
+
+  require poll_is_sound(world, start, poll), poll.votes.is_majority(), poll.is_unread()
+
+  claim misses_nothing(start, poll.newest.version.tag)
+
+  spec tag = poll.newest.version.tag
+  majority_informs(world, start, poll)
+  if is_before(tag, poll.before) {
+    few_have_noted(poll.votes.heard, poll.backers.heard, start.directories, tag)
+  }
 }

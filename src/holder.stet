@@ -141,6 +141,9 @@ pub fn Holder.answer(edit self, request: HolderRequest) -> HolderReply? {
 
 // It has all of this version, and the record, which is no older, is published.
 fn Holder.note_published(edit self, version: Version, record: Record) {
+  proved require version == @published or @has_all_of(version)
+  proved require version.tag <= record.tag()
+
   @referral.merge(record)
   if version.tag <= @published.tag { return }
   @published = version
@@ -150,6 +153,23 @@ fn Holder.note_published(edit self, version: Version, record: Record) {
 // It may have missed some notices. So before it makes room for a version, it takes in the published
 // record that came with the first piece. All that's older than that record is published too.
 pub fn Holder.catch_up(edit self, version: Version, news: Record) {
+  claim identical(self, Holder {
+    ..old self,
+    published: @published,
+    referral: @referral,
+    to_check: @to_check,
+  })
+
+  claim @published.tag >= old @published.tag
+  claim @referral == old @referral or protocol.is_merger(old @referral, news, @referral)
+
+  // It ends up knowing as much as if it had heard of every version up to the record's.
+  claim if @lacks_room_for(version) {
+    every other, _ in @copies {
+      if @has_all_of(other) and other.tag <= news.tag() { other.tag <= @published.tag }
+    }
+  }
+
   if not @lacks_room_for(version) or news.tag() <= @published.tag { return }
   var newest = @published
   for other, pieces in @copies {

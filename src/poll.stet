@@ -3,6 +3,7 @@
 // If they disagree, it may be an unfinished edit whose holders have died since. Confirming that
 // would replace the video with one that nobody can read, so the poll first asks the other
 // directories, and the edit's holders.
+import ./facts { Start, World }
 import ./protocol { HolderReply, Layout, Message, Record, Tag }
 import ./votes { Votes }
 
@@ -32,6 +33,15 @@ pub fn Poll.new(layout: Layout, before: Tag?) -> Poll {
 
 // Returns whether this is the directory's first answer to this poll's question.
 pub fn Poll.note_record(edit self, directory: Size, before: Tag?, record: Record) -> Bool {
+  claim every world: World {
+    every start: Start {
+      if facts.poll_is_sound(world, start, old self)
+          and facts.is_answer(world, start, directory, before, record) {
+        facts.poll_is_sound(world, start, self)
+      }
+    }
+  }
+
   if before != @before or not @votes.add(directory) { return false }
   @timeouts = 0
   if record.tag() > @newest.tag() {
@@ -64,7 +74,7 @@ pub fn Poll.note_timeout(edit self) { @timeouts += 1 }
 pub fn Poll.is_unanimous(self) -> Bool { @backers == @votes }
 
 // Too few directories are left for a majority to have had it, so nobody can have read it.
-fn Poll.is_unread(self) -> Bool {
+pub fn Poll.is_unread(self) -> Bool {
   2 * (@votes.count() - @backers.count()) >= @layout.directories
 }
 

@@ -1,6 +1,6 @@
-// Rules 1 to 4, 10, 11 and 13 in NOTES.md and parts of 5, 7 and 12, proved for every state that a
-// Cluster can reach. That covers any number of nodes and clients, and any order of delays, losses,
-// repeats and interruptions.
+// Rules 1 to 4, 10, 11 and 13 in NOTES.md and parts of 5, 7, 12 and 16, proved for every state that
+// a Cluster can reach. That covers any number of nodes and clients, and any order of delays,
+// losses, repeats and interruptions.
 import ./cluster { Cluster }
 import ./download { Download }
 import ./facts { had_stopped, is_published, result_of }
@@ -38,6 +38,16 @@ spec fn is_safe(cluster: Cluster, record: Record) -> Bool {
         and (holds(cluster, holder, record.version)
           or holds_newer_published(cluster, holder, record.version))
     }
+}
+
+proof fn stored_is_safe(cluster: Cluster, record: Record) {
+  about is_safe(cluster, record)
+
+  require facts.is_stored(cluster.world(), record), record.version != no_version
+
+  claim is_safe(cluster, record)
+
+  superseded_versions_are_replaced(cluster, record.version)
 }
 
 // Rule 1. A version is advertised only after enough holders have all of it.
@@ -81,15 +91,6 @@ pub proof fn nothing_goes_back(cluster: Cluster, client: Size, other: Size) {
   claim if result_of(earlier) is some(was) and result_of(later) is some(now) {
     if later.job is :write(_) { was < now } else { was <= now }
   }
-
-  // The majority that had the earlier version shares a directory with the one that was asked.
-  if result_of(earlier) is some(was) and result_of(later) is some(now) {
-    counts_overlap(
-      cluster.starts[client].directories,
-      directory => was <= directory.record.version.tag,
-      directory => facts.may_follow(cluster.starts[client].job, directory.record.version.tag, now),
-    )
-  }
 }
 
 // A directory advertises this version, a holder discards others for it, or a job has ended with it.
@@ -112,17 +113,17 @@ pub proof fn earlier_writes_are_older(cluster: Cluster, client: Size, earlier: T
     earlier < now
   }
 
-  // The majority that was one number short of the earlier tag shares a directory with the one that
-  // was asked. So the later write gets at least the same number, and it wins a tie.
-  if result_of(later) is some(now) {
+  // An agreed version was at most one number short of the earlier tag when the later write began.
+  // So that gets at least the same number, and it wins a tie.
+  if later.job is :write(_)
+      and result_of(later) is some(now)
+      and had_stopped(cluster.starts[client], earlier.writer)
+      and has_come_out(cluster, earlier) {
     spec start = cluster.starts[client]
-    if facts.is_within_reach(start.directories, earlier) {
-      counts_overlap(
-        start.directories,
-        directory => earlier.number <= directory.record.version.tag.number + 1,
-        directory => facts.may_follow(start.job, directory.record.version.tag, now),
-      )
-    }
+    prove facts.is_fresh(start, now) and now.writer == client
+    prove earlier == no_version.tag or facts.is_grounded(cluster.world(), earlier)
+    prove earlier == no_version.tag or facts.is_within_reach(start.directories, earlier)
+    prove earlier.writer < client
   }
 }
 
@@ -245,6 +246,20 @@ pub proof fn repairs_download_only_if_needed(cluster: Cluster, client: Size, eno
   if repair.phase is :fetching(download, _)
       and every at in enough { download.record.holders.has(at) } {
     pigeonhole(enough, at => at, download.record.holders)
+  }
+}
+
+// Rule 16. Each first piece brings a published record that's no older than any version which a
+// majority of directories had noted when its job began. Holder.catch_up claims what that tells a
+// holder.
+pub proof fn first_pieces_bring_the_news(cluster: Cluster, noted: Tag) {
+  claim every _, letter in cluster.letters {
+    if letter.message is :to_holder(_, :store(_, 0, _, news)) {
+      news is some(record)
+        and is_published(cluster.directories, record.version.tag)
+        and (noted <= record.version.tag
+          or not facts.is_agreed(cluster.starts[letter.client].directories, noted))
+    }
   }
 }
 
