@@ -449,13 +449,6 @@ pub proof fn agreed_is_published(directories: [Directory], agreed: Tag, tag: Tag
   require is_agreed(directories, agreed), tag <= agreed
 
   claim is_published(directories, tag)
-
-  count_grows(
-    directories,
-    directories,
-    each => each.noted.has(agreed),
-    each => tag <= each.record.version.tag,
-  )
 }
 
 proof fn stays_listed(was: [Directory], now: [Directory], tag: Tag, holder: Size) {
@@ -468,19 +461,12 @@ proof fn stays_listed(was: [Directory], now: [Directory], tag: Tag, holder: Size
   count_grows(was, now, each => each.lists(tag, holder), each => each.lists(tag, holder))
 }
 
-proof fn stays_within_reach(was: [Directory], now: [Directory], tag: Tag) {
-  require have_advanced(was, now), is_within_reach(was, tag)
-  claim is_within_reach(now, tag)
-}
-
 proof fn stays_grounded(was: World, now: World, tag: Tag) {
   about grows(was, now), is_grounded(was, tag)
 
   require grows(was, now), is_grounded(was, tag)
 
   claim is_grounded(now, tag)
-
-  stays_within_reach(was.directories, now.directories, tag)
 }
 
 // Two records with one tag are of one version, so their holders can be pooled.
@@ -534,9 +520,7 @@ pub proof fn all_stay_sound(was: World, now: World) {
   claim every holder in was.holders { holder_is_sound(now, holder) }
   claim every start in was.starts { start_is_sound(now, start) }
 
-  prove every holder in was.holders { is_settled(now, holder.referral) } by {
-    stays_stored(was, now, holder.referral)
-  }
+  prove every holder in was.holders { is_settled(now, holder.referral) }
 }
 
 proof fn majority_has(votes: Votes, directories: [Directory], record: Record) {
@@ -558,12 +542,6 @@ proof fn majority_has(votes: Votes, directories: [Directory], record: Record) {
   }
 }
 
-proof fn shares_a_directory(heard: [Bool], directories: [Directory], f: fn(Directory) -> Bool) {
-  require heard.size == directories.size
-  require heard.count(each => each) + directories.count(f) > heard.size
-  claim any at in 0..heard.size { heard[at] and f(directories[at]) }
-}
-
 // The majority that has noted a version, or listed a holder, shares a directory with the one that
 // answered.
 proof fn majority_informs(world: World, start: Start, poll: Poll) {
@@ -577,23 +555,12 @@ proof fn majority_informs(world: World, start: Start, poll: Poll) {
 
   prove every tag: Tag {
     if is_agreed(start.directories, tag) { tag <= poll.newest.version.tag }
-  } by {
-    shares_a_directory(poll.votes.heard, start.directories, each => each.noted.has(tag))
   }
 
   prove every tag: Tag {
     every holder: Size {
       if is_listed(start.directories, tag, holder) { lists(poll.newest, tag, holder) }
     }
-  } by {
-    count_grows(
-      start.directories,
-      start.directories,
-      each => each.lists(tag, holder),
-      each => each.noted.has(tag),
-    )
-    prove is_agreed(start.directories, tag)
-    shares_a_directory(poll.votes.heard, start.directories, each => each.lists(tag, holder))
   }
 
   count_grows(
@@ -629,7 +596,6 @@ proof fn unread_is_not_agreed(world: World, start: Start, poll: Poll) {
   claim misses_nothing(start, poll.newest.version.tag)
 
   spec tag = poll.newest.version.tag
-  majority_informs(world, start, poll)
   if is_before(tag, poll.before) {
     few_have_noted(poll.votes.heard, poll.backers.heard, start.directories, tag)
   }
