@@ -766,3 +766,38 @@ test "jobs that run while a holder is off don't change when it cleans up" (
   expect discards.map(entry => entry.time.seconds() - 3601)
     == [if downtime + 3 < 300 { 300 } else { downtime + 3 + 300 }]
 }
+
+// The directory d1 missed version b, and d2 is down, so a job can't tell that b was published.
+test "with no patience, jobs outlast a silent directory and a dead holder, and don't go back" {
+  job = each("bob reads", "bob repairs", "bob writes c 1MB")
+  simulation = play([
+    "patience 0s",
+    "at 0s ann writes a 5MB",
+    "at 1h d1 crashes for 1h",
+    "at 1h ann writes b 5MB",
+    "at 3h d2 crashes",
+    "at 3h h1 crashes",
+    "at 4h {job}",
+    "at 5h ann reads",
+  ])
+
+  expect simulation.history.all(entry => entry.event is not :gave_up(_, _))
+  expect simulation.reads().all(title => title == if job.contains("writes") { "c" } else { "b" })
+}
+
+test "with a directory down, a read waits out its patience for an edit that has no copy" {
+  (downtime, result) = each(("30m", "one"), ("2h", "failed"))
+  simulation = play_unfinished_edit([
+    "at 4d garage crashes",
+    "at 200h tim crashes for {downtime}",
+    "at 200h ann reads",
+  ])
+
+  expect simulation.reads() == [result, "one"]
+}
+
+test "with a directory down, a read takes up an edit that has one copy, and no later read goes back" {
+  (fate, result) = each(("", "two"), ("at 210h garage crashes", "failed"))
+  simulation = play_unfinished_edit(["at 200h tim crashes for 2h", "at 200h ann reads", fate])
+  expect simulation.reads() == ["two", result]
+}
