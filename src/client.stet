@@ -2,9 +2,9 @@
 //
 // Each asks the directories for the newest record, and confirms it with a majority, since its
 // writer may have told only a minority. It passes over an unfinished edit that has too few copies
-// left. A read then downloads the record's version. A write uploads a version with
-// the next number, and advertises that. Both tell their version's holders once a majority has noted
-// it, which lets them clean up.
+// left. A read then downloads the record's version. A write uploads a version with the next number,
+// and advertises that. Both tell their version's holders once a majority has noted it, which lets
+// them clean up.
 //
 // A repair begins as a read does, and then checks who has the version. If too few have, it fetches
 // it, copies it to others, and extends its record with those. It never makes a tag.
@@ -193,8 +193,7 @@ fn Client.hear_record(edit self, directory: Size, before: Tag?, record: Record) 
   has_heard_all = poll.votes.count() == @layout.directories
   if @after_asking(poll) is some(next) { return @enter(next) }
 
-  // Another directory's answer may settle it, so the holders are asked after the last, or a
-  // timeout.
+  // Another directory may yet settle it, so the holders wait for the last answer or for a timeout.
   if has_heard_all { @requests() } else { [] }
 }
 

@@ -19,9 +19,9 @@ pub type Poll {
   // The newest record so far, and who answered with its tag. The other voters have never had it.
   pub readonly newest: Record = Record.blank(),
   pub readonly backers: Votes,
-  // The holders that have said that they have all of it, or that a newer one is published.
-  pub readonly whole: Set<Size> = Set(),
-  pub readonly is_replaced: Bool = false,
+  // The holders that have said that they have all of it, and whether any has named a newer one.
+  whole: Set<Size> = Set(),
+  is_replaced: Bool = false,
   timeouts: Size = 0,
 }
 
