@@ -1,14 +1,12 @@
 # Notes
 
 ## Open questions about the spec
-- **May a holder that needs room discard just any older version?** The ticket says "older versions", but
-  doesn't lift rule 3 or rule 6, so we keep both. A holder discards only versions older than one that it
-  has all of and knows is published, and none that's on its way to a reader. That has a price:
-  - A holder needs room for an edit beside the current version. With `space 8MB` and a 5MB video, it
-    turns every 5MB edit away.
-  - An upload that was cut off keeps its full size until that holder has a newer published version. If
-    none fits beside it, that's for good.
-  - A write can give up while a slow reader keeps the room that it needs.
+- **Is an unfinished edit published just because later unfinished ones put a majority past it?** Say that Ann
+  has only `two`, Tim only `three`, and Gran `one`, and that both edits have lost their copies. By README.md's
+  words `two` is published, so rule 16 would have a full holder with all of `two` discard `one`. But that's the
+  video, so we put rule 15 first. Jobs pass over both edits, and that holder keeps `one`.
+- **Should an unfinished edit with too few copies be taken up if the video has no live copy at all?** Rule 15
+  says never, and the video's holders may only be switched off. So reads give up, though a holder has the edit.
 
 ## Rules that must always hold
 1. A version is advertised only after enough holders have all of it. To survive f failures, that's f + 1.

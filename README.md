@@ -88,8 +88,18 @@ the first piece of one that doesn't fit arrives, the holder does one of two thin
 
 A version may go only if the holder has all of a newer one that it knows is published, and no piece of
 it, or request for one, is on its way. The first piece brings it any news that it has missed, at no cost
-in time or bytes. So leave room for an edit beside the current version, and beside
-any upload that was cut off since.
+in time or bytes. So leave room for an edit beside the current version, and beside any upload that was
+cut off since. Beware that:
+- **An unfinished edit can fill a disk for good.** It keeps its full size until that holder has a newer
+  published version, and none may fit beside it. Two writes at once can do that with nothing failing.
+- **A slow reader can cost an edit.** A write can give up while she keeps the room that it needs.
+- **A repair can download in vain.** It learns that no spare has room only once it has the whole video,
+  and so does each later repair.
+- **A full holder is sent whole pieces,** one at each timeout, and they all count as uploaded.
+
+With or without limits, **a write can name a holder that has since died.** It doesn't look again at a
+copy that's finished, and nor does a repair. So until the next repair, a version can have fewer copies
+than the report says.
 
 `crashes` strikes at once, or with `during`, the next time that the machine is at either end of one of
 these stages:
@@ -108,7 +118,7 @@ arrive twice), `seed 0`, and `patience 1h` (how long a job waits without progres
 A job waits longer than that if it has to: a read until it has asked each of its version's holders, and
 an upload until each holder without a whole copy has been sent the piece that it needs, and hasn't
 answered. A repair does both, but first waits up to ten timeouts for the holders to say what they have,
-whatever its patience.
+whatever its patience. Any job waits out the timeouts under [Unfinished edits](#unfinished-edits).
 Videos can be up to 1TB, speeds from 1kB/s, times up to 3650d, latency up to 1h and patience up to 7d.
 Speeds are in bytes, so an 8 megabit line is `1MB/s`, and `8Mb/s` is refused. So is a scenario that
 would run for more than 30,000 years. A run's time grows with the video that moves and the years
@@ -119,9 +129,9 @@ years of daily repairs take under one.
 
 Here f is the `survive` number. A version is *published* once a majority of directories are at it or past
 it. A holder *knows that a version is replaced* once it has all of a newer one, and has heard that the newer
-one is published.
+one is published, or one that's newer still.
 
-These are proved of the nodes' real code (src/rules.stet, src/cluster.stet and src/holder.stet), for any
+These are proved of the nodes' real code (src/rules.stet, and the claims beside that code), for any
 number of nodes, reads, writes and repairs, however messages are delayed, reordered, repeated or lost,
 and wherever a job is cut off:
 
@@ -129,7 +139,8 @@ and wherever a job is cut off:
    had it and now has all of a newer published one.
 2. No read returns, and no repair ends with, an older version than a job that finished before it began.
    A write's version is newer than those. Nor can it be replaced by a write that gave up or crashed
-   before it began. No directory goes back to an older version. So a repair can't undo an edit.
+   before it began. No directory goes back to an older version. So a repair can't undo an edit, and
+   passing over an unfinished one never takes a read back.
 3. A holder loses no piece of a version unless it has all of a newer published one.
 4. A read returns exactly the pieces that its version's writer wrote, or nothing, which counts as the
    oldest version.
@@ -155,22 +166,29 @@ and wherever a job is cut off:
     a request on its way. If the new version doesn't fit and those would free enough, it discards them
     oldest first, and stops as soon as it fits. Otherwise it discards none. That a first piece sets this
     off, and the order in which the discards are printed, are only tested.
+12. Each first piece brings news of a published version, no older than any that a majority of directories
+    had taken when its job began. A holder that takes in that news and still lacks room knows that each
+    of its whole versions up to that one is published. That it does so before it decides is only tested.
+13. A read asks no holder that it has crossed off, unless it has crossed off them all. Once it has some
+    pieces, a holder's answer makes it start again only if all the others are crossed off. A timeout does
+    so only if it knows of a newer version, and is the tenth or has used up its patience. That it crosses
+    off just those that say that its version is replaced, and does start again then, is only tested.
 
 These are proved of the simulator (src/simulation.stet, src/network.stet and src/rules.stet):
 
-12. In the history that the timeline is printed from, if one job finishes before another starts, the
+14. In the history that the timeline is printed from, if one job finishes before another starts, the
     second one's version is no older. Whoever discards a version has all of a newer published one at
     the end of the run.
-13. The bytes that the machines sent add up to the totals by kind, and what they received adds up to
+15. The bytes that the machines sent add up to the totals by kind, and what they received adds up to
     that less what was lost. The video moved by all jobs adds up to what was uploaded and downloaded.
-14. Each holder's limit is the scenario's `space`, rounded down to whole megabytes, or else it has none.
+16. Each holder's limit is the scenario's `space`, rounded down to whole megabytes, or else it has none.
     That a video has one piece for each megabyte, rounded up, is only tested.
 
 Where the proofs stop:
 - They assume that disks survive crashes, so a holder "has" its copy even if it's down for good. A write
   or a repair can name a holder that died while the job ran.
 - They don't say that a holder ever learns that a version is replaced. One that misses the news keeps
-  its old versions, and can stay full for good. [REVIEWS.md](REVIEWS.md) has an example.
+  its old versions until a later job tells it.
 - They don't say that a job ever finishes, or that the program never panics: indexes and sums that
   aren't proved safe are checked as it runs.
 - They assume that jobs are numbered in the order that they begin.
@@ -178,12 +196,15 @@ Where the proofs stop:
 - They cover the history and the counts, but not the words that those are put into.
 
 Only tested:
+- That an unfinished edit with too few live copies never displaces the video while a majority of
+  directories that lack it keep answering, and how long a job waits for them and for its holders.
 - That jobs finish despite the failures allowed, and that old versions do get discarded.
 - That just enough copies move when nothing fails. 7 is only one part of the reason.
 - Which holders a repair picks, how long it waits for them, and when it says that it can't repair.
 - That a job moves on from a holder that has no room, that this is printed once for each version, and
   that space which is never used up changes nothing in the report.
 - That a crash stops its machine's jobs, and that the history leaves out no event.
+- When a holder cleans up.
 - That a crash during cleanup strikes just when there's something to discard, and that no step finds a
   machine down after its outages have ended.
 - That run time grows in step with a backlog of reads or with crashes, and that ten years of repairs are quick.
