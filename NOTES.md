@@ -1,13 +1,5 @@
 # Notes
 
-## Open questions about the spec
-- **Is an unfinished edit published just because later unfinished ones put a majority past it?** Say that Ann
-  has only `two`, Tim only `three`, and Gran `one`, and that both edits have lost their copies. By README.md's
-  words `two` is published, so rule 16 would have a full holder with all of `two` discard `one`. But that's the
-  video, so we put rule 15 first. Jobs pass over both edits, and that holder keeps `one`.
-- **Should an unfinished edit with too few copies be taken up if the video has no live copy at all?** Rule 15
-  says never, and the video's holders may only be switched off. So reads give up, though a holder has the edit.
-
 ## Rules that must always hold
 1. A version is advertised only after enough holders have all of it. To survive f failures, that's f + 1.
    One of them may have swapped it for a newer published version by then, and sends readers on to that.
@@ -35,8 +27,10 @@
 14. A holder with enough free space never turns a version away, and one that has taken a first piece has
     room for the rest.
 15. An unfinished edit with f or fewer live copies never displaces the video while a majority of
-    directories that lack it keep answering. A directory that has only a newer one lacks it.
-16. No holder turns a version away just because it missed earlier news.
+    directories that lack it keep answering. A directory that has only a newer one lacks it. That holds
+    even if the video has no live copy, as its holders may only be switched off.
+16. No holder turns a version away just because it missed earlier news of a version that a majority of
+    directories have each taken. Later unfinished edits don't make an earlier one count.
 17. A download under way doesn't start again while a holder has its version and keeps answering.
 
 ## Other rules that a user would notice
