@@ -1,0 +1,27 @@
+Directories: 1 of 1 must agree. Holders: each version goes to 1 of 1.
+
+What happened
+     time  machine  event
+  1:00:00  ann      crashes for 1h
+  2:00:00  ann      restarts
+  2:00:00  ann      starts to write picnic, 5.0 MB
+  2:00:05  ann      has published picnic (v1.0), held by attic
+  3:00:00  ann      starts to read
+  3:00:05  ann      has read picnic (v1.0)
+
+Versions read
+    began    ended  reader  version         moved
+  3:00:00  3:00:05  ann     picnic (v1.0)  5.0 MB
+
+Bytes moved
+  kind                         sent  of which lost
+  video uploaded          5,000,000              0
+  video downloaded        5,000,000              0
+  directory messages              0              0
+  other holder messages         584              0
+  total                  10,000,584              0
+
+Machines at the end
+  machine  state    sent  received  advertises     holds
+  ann      up     5.0 MB    5.0 MB  picnic (v1.0)  -
+  attic    up     5.0 MB    5.0 MB  -              picnic (v1.0)
