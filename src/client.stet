@@ -11,7 +11,9 @@
 import ./download { Download, Replacement }
 import ./facts { World }
 import ./poll { Poll }
-import ./protocol { DirectoryReply, HolderReply, Layout, Message, Piece, Record, Tag, Version }
+import ./protocol {
+  DirectoryReply, HolderReply, Layout, Message, Piece, Record, Tag, Version, Video,
+}
 import ./survey { Survey }
 import ./upload { Upload }
 import ./votes { Votes }
@@ -19,10 +21,8 @@ import ./votes { Votes }
 // How long a read holds out for its own version, once it knows of a newer one.
 const timeouts_before_starting_again = 10
 
-pub type Video = List<Piece> where it.size > 0
-
 pub type Job =
-  | write(Video)
+  | write(Frozen<Video>)
   | read(Size?)    // from this holder, if it has the version
   | repair(Size?)  // likewise
 
@@ -51,7 +51,7 @@ pub type Phase =
   // Only a repair has these four.
   | checking(Survey)
   | fetching(Download, Survey)
-  | copying(Upload, Record, List<Piece>)  // with the record that it confirmed, and the video
+  | copying(Upload)
   | extending(Votes, Record, List<Size>)  // with the whole copies that it found or made
   | ended(Outcome)
 
@@ -82,8 +82,7 @@ pub fn Client.requests(self) -> List<Message> {
 
   match @phase {
     :asking(poll) => poll.requests()
-    :uploading(upload) => upload.requests(video_of(@job))
-    :copying(upload, _, video) => upload.requests(video)
+    :uploading(upload) | :copying(upload) => upload.requests()
     :confirming(votes, record) | :advertising(votes, record) | :extending(votes, record, _) =>
       votes.requests(:advertise(record))
     :checking(survey) => survey.requests()
@@ -94,7 +93,7 @@ pub fn Client.requests(self) -> List<Message> {
 
 // In an upload, a holder that counts as being sent the piece that it needs really is.
 spec fn sends_next_piece(phase: Phase, holder: Size, messages: [Message]) -> Bool {
-  (:uploading(upload) | :copying(upload, _, _)) = phase else return true
+  (:uploading(upload) | :copying(upload)) = phase else return true
   not upload.is_target(holder) or any message in messages {
     message is :to_holder(at, :store(version, index, _, _))
       and at == holder
@@ -105,8 +104,8 @@ spec fn sends_next_piece(phase: Phase, holder: Size, messages: [Message]) -> Boo
 
 // The holder was being sent the same piece before, so it needn't be sent it again.
 spec fn awaits_same_piece(was: Phase, now: Phase, holder: Size) -> Bool {
-  was is :uploading(before) | :copying(before, _, _)
-    and now is :uploading(after) | :copying(after, _, _)
+  was is :uploading(before) | :copying(before)
+    and now is :uploading(after) | :copying(after)
     and before.is_target(holder)
     and before.stored.get(holder) == after.stored.get(holder)
 }
@@ -135,7 +134,7 @@ spec fn has_lost_pieces(was: Download, now: Phase) -> Bool {
 
 pub fn video_of(job: Job) -> [Piece] {
   match job {
-    :write(video) => video[..]
+    :write(video) => video.value[..]
     :read(_) | :repair(_) => []
   }
 }
@@ -231,7 +230,7 @@ pub fn Client.hear_holder(edit self, holder: Size, reply: HolderReply) -> List<M
         return @enter(:advertising(Votes(@layout), record))
       }
 
-      return upload.requests(video_of(@job), only: holder)
+      return upload.requests(only: holder)
     }
     :piece(version, index, piece) => if edit @phase is :downloading(download) {
       if not download.note_piece(version, index, piece) { return [] }
@@ -275,21 +274,24 @@ fn Client.hear_holder_in_repair(edit self, holder: Size, reply: HolderReply) -> 
     :stored(version, count) => if edit @phase is :checking(survey) {
       survey.note_stored(holder, version, count)
       if survey.is_over() { return @enter(@after_checking(survey)) }
-    } else if edit @phase is :copying(upload, record, video) {
+    } else if edit @phase is :copying(upload) {
       if version != upload.version or not upload.note_stored(holder, count) { return [] }
       @timeouts = 0
-      if upload.record(@layout) is some(whole) { return @enter(extend(@layout, record, whole)) }
-      return upload.requests(video, only: holder)
+      if upload.record(@layout) is some(whole) {
+        return @enter(extend(@layout, upload.news, whole))
+      }
+
+      return upload.requests(only: holder)
     }
     :piece(version, index, piece) => if edit @phase is :fetching(download, survey) {
       if not download.note_piece(version, index, piece) { return [] }
       @timeouts = 0
       if not download.is_complete() { return [download.request()] }
-      return @enter(:copying(Upload.resume(@layout, survey), survey.record, download.pieces))
+      return @enter(:copying(Upload.resume(@layout, survey, Frozen<Video>.of(download.pieces))))
     }
     :superseded(newer) => if @phase is :checking(Survey { record, .. })
           | :fetching(_, Survey { record, .. })
-          | :copying(_, record, _)
+          | :copying(Upload { news: record, .. })
           | :extending(_, record, _)
         and newer.tag() > record.tag() {
       return @enter(:ended(:checked(record.version, :replaced(newer.tag()))))
@@ -330,7 +332,7 @@ pub fn Client.time_out(edit self, is_out_of_patience: Bool = false) -> List<Mess
     }
   }
 
-  if edit @phase is :uploading(upload) | :copying(upload, _, _) { upload.note_timeout() }
+  if edit @phase is :uploading(upload) | :copying(upload) { upload.note_timeout() }
   if edit @phase is :downloading(download) | :fetching(download, _) { download.note_timeout() }
   if edit @phase is :checking(survey) {
     survey.note_timeout()
@@ -345,7 +347,7 @@ pub fn Client.time_out(edit self, is_out_of_patience: Bool = false) -> List<Mess
 pub fn Client.may_give_up(self) -> Bool {
   match @phase {
     :asking(poll) => poll.may_give_up()
-    :uploading(upload) | :copying(upload, _, _) => upload.has_asked_every_holder()
+    :uploading(upload) | :copying(upload) => upload.has_asked_every_holder()
     :downloading(download) | :fetching(download, _) =>
       download.has_asked_every_holder() and download.replacement is none
     :checking(_) => false  // A survey ends by itself.
@@ -436,7 +438,7 @@ fn Client.after_confirming(self, record: Record) -> Phase {
   match @job {
     :write(video) => {
       tag = Tag { number: record.tag().number + 1, writer: @id }
-      :uploading(Upload(@layout, Version { tag, piece_count: video.size }, record))
+      :uploading(Upload(@layout, Version { tag, piece_count: video.value.size }, video, record))
     }
     :read(_) if record.version.piece_count == 0 => :ended(:read(record.version, []))
     :read(nearby) => :downloading(Download(record, nearby))

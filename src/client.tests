@@ -1,6 +1,6 @@
 import random
 import ./protocol { DirectoryRequest, no_version }
-import ./samples { held_by, piece, record, version }
+import ./samples { held_by, piece, record, version, video }
 
 const layout = Layout { directories: 3, holders: 3, failures: 1 }
 
@@ -19,7 +19,7 @@ fn Client.hear_majority(edit self, reply: DirectoryReply) -> List<Message> {
 }
 
 test "a write uploads, then advertises, and only then tells the holders" {
-  var client = Client(0, layout, :write([piece(0), piece(1)]))
+  var client = Client(0, layout, :write(video()))
   expect client.requests() == to_directories(:ask)
   expect client.hear_majority(:current(record(4))) == [
     :to_holder(0, :store(version(5), 0, piece(0), record(4))),
@@ -35,7 +35,7 @@ test "a write uploads, then advertises, and only then tells the holders" {
 
 test "a write confirms a record that the directories disagreed on, before it uploads" {
   (first, second) = each((Size(3), Size(4)), (4, 3))
-  var client = Client(1, layout, :write([piece(0), piece(1)]))
+  var client = Client(1, layout, :write(video()))
   expect client.hear_directory(0, :current(record(first))).is_empty()
   expect client.hear_directory(1, :current(record(second))).is_empty()
   expect client.hear_directory(2, :current(record(4))) == to_directories(:advertise(record(4)))
@@ -128,7 +128,7 @@ test "a read that starts again prefers its own machine's copy, and then the hold
 }
 
 test "a write stops uploading once a newer version is published" {
-  var client = Client(0, layout, :write([piece(0), piece(1)]))
+  var client = Client(0, layout, :write(video()))
   _ = client.hear_majority(:current(Record.blank()))
   expect client.hear_holder(0, :superseded(record(2))).is_empty()
   expect client.outcome() == :overtaken(version(1), version(2).tag)
@@ -150,7 +150,7 @@ test "an upload may be given up just when each holder lacking it was sent the pi
   var rng = random.new(seed)
   holders = Size(rng.between(1, 6))
   drawn = Layout { directories: 3, holders, failures: rng.below(holders) }
-  var client = Client(0, drawn, :write([piece(0), piece(1)]))
+  var client = Client(0, drawn, :write(video()))
   var sent = client.hear_majority(:current(Record.blank()))
   var stored = List.filled(holders, Size(0))
   for _ in 0..200 {

@@ -1,7 +1,7 @@
 // An adversary schedules the cluster, and a watcher checks the rules in NOTES.md after every step.
 // The watcher looks only at what the nodes have and send, and calls none of their rules.
 import random
-import ./protocol { Piece, Record, Tag, no_version }
+import ./protocol { Piece, Record, Tag, Video, no_version }
 
 type Watched {
   cluster: Cluster,
@@ -48,7 +48,9 @@ fn video(writer: Size) -> List<Piece> {
 }
 
 fn Watched.start(edit self, writes: Bool) -> Size {
-  @start_job(if writes { :write(video(@cluster.clients.size)) } else { :read(none) })
+  @start_job(
+    if writes { :write(Frozen<Video>.of(video(@cluster.clients.size))) } else { :read(none) }
+  )
 }
 
 fn Watched.start_job(edit self, job: Job) -> Size {
@@ -489,7 +491,7 @@ fn play_with_unfinished_edits(seed: u32) -> Int {
     })
 
     job = watched.start_job(match rng.below(3) {
-      0 => :write(video(watched.cluster.clients.size))
+      0 => :write(Frozen<Video>.of(video(watched.cluster.clients.size)))
       1 => :read(none)
       else => :repair(none)
     })

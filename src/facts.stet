@@ -7,6 +7,7 @@ import ./holder { Holder }
 import ./poll { Poll }
 import ./protocol { Layout, Message, Piece, Record, Tag, Version, no_version }
 import ./survey { Survey }
+import ./upload { Upload }
 import ./votes { Votes }
 
 // A client's job, and how things stood when it began.
@@ -137,7 +138,7 @@ pub spec fn is_fresh(start: Start, tag: Tag) -> Bool {
 pub spec fn is_written(starts: [Start], version: Version) -> Bool {
   version.tag.writer < starts.size
     and starts[version.tag.writer].job is :write(video)
-    and video.size == version.piece_count
+    and video.value.size == version.piece_count
     and version.tag.number > 0
 }
 
@@ -155,8 +156,8 @@ pub spec fn is_own(world: World, client: Size, version: Version) -> Bool {
 pub spec fn is_genuine(starts: [Start], version: Version, index: Int, piece: Piece) -> Bool {
   version.tag.writer < starts.size
     and starts[version.tag.writer].job is :write(video)
-    and 0 <= index < video.size
-    and video[index] == piece
+    and 0 <= index < video.value.size
+    and video.value[index] == piece
 }
 
 pub spec fn are_genuine(starts: [Start], version: Version, pieces: [Piece]) -> Bool {
@@ -343,6 +344,7 @@ pub spec fn phase_is_sound(world: World, client: Size, phase: Phase) -> Bool {
     :uploading(upload) => is_fresh(start, upload.version.tag)
       and is_own(world, client, upload.version)
       and is_news(world, start, upload.news)
+      and are_genuine(world.starts, upload.version, upload.video.value)
       and all_cover(world.holders, upload.complete, upload.version)
       and upload.stored.size == world.layout.holders
       and upload.complete.size <= world.layout.failures
@@ -380,13 +382,12 @@ pub spec fn phase_is_sound(world: World, client: Size, phase: Phase) -> Bool {
       and download.record.holders.size <= world.layout.failures
       and survey.found_only(download.record.holders)
       and are_genuine(world.starts, download.record.version, download.pieces)
-    :copying(upload, record, video) => is_under_repair(world, start, record)
-      and upload.version == record.version
-      and upload.news == record
+    :copying(upload) => is_under_repair(world, start, upload.news)
+      and upload.version == upload.news.version
       and all_cover(world.holders, upload.complete, upload.version)
       and upload.stored.size == world.layout.holders
       and upload.complete.size <= world.layout.failures
-      and are_genuine(world.starts, record.version, video)
+      and are_genuine(world.starts, upload.version, upload.video.value)
     :extending(votes, record, whole) => is_under_repair(world, start, record)
       and are_enough(world, whole, record.version)
       and (every holder in whole { record.holders.has(holder) })
@@ -504,7 +505,7 @@ pub proof fn client_stays_sound(was: World, now: World, client: Client) {
       | :advertising(_, record)
       | :checking(Survey { record, .. })
       | :fetching(_, Survey { record, .. })
-      | :copying(_, record, _)
+      | :copying(Upload { news: record, .. })
       | :extending(_, record, _)
       | :ended(:wrote(record)) => stays_stored(was, now, record)
     :uploading(_) => {}

@@ -59,6 +59,8 @@ pub fn Record.blank() -> Record { Record { version: no_version, holders: [] } }
 // A slice of a video. The fingerprint stands in for its bytes, so that gigabytes can be simulated.
 pub data Piece { size: Size, fingerprint: u64 }
 
+pub type Video = List<Piece> where it.size > 0
+
 pub type DirectoryRequest =
   | ask                // Which version is current?
   | ask_before(Tag)    // Which is the newest that you've noted before this one?

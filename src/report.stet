@@ -100,7 +100,7 @@ fn doing(run: Simulation, phase: Phase) -> Text {
   match phase {
     :asking(_) => "asking the directories"
     :confirming(_, record) => "confirming {label(run, record.tag())}"
-    :uploading(upload) | :copying(upload, _, _) => "uploading {label(run, upload.version.tag)}"
+    :uploading(upload) | :copying(upload) => "uploading {label(run, upload.version.tag)}"
     :advertising(_, record) | :extending(_, record, _) => "advertising {label(run, record.tag())}"
     :checking(survey) => "checking {label(run, survey.record.tag())}"
     :downloading(download) | :fetching(download, _) =>

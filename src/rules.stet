@@ -12,7 +12,7 @@ import ./simulation { Simulation }
 spec fn is_whole(cluster: Cluster, version: Version, pieces: [Piece]) -> Bool {
   cluster.clients.get(version.tag.writer) is some(writer)
     and writer.job is :write(video)
-    and pieces == video
+    and pieces == video.value
 }
 
 spec fn holds(cluster: Cluster, holder: Holder, version: Version) -> Bool {
@@ -179,14 +179,14 @@ pub proof fn no_upload_gives_up_early(cluster: Cluster, client: Size, up: [Size]
   require up.all_distinct(at => at), every at in up { at < cluster.holders.size }
 
   spec writer = cluster.clients[client]
-  claim if writer.phase is :uploading(upload) | :copying(upload, _, _) and writer.may_give_up() {
+  claim if writer.phase is :uploading(upload) | :copying(upload) and writer.may_give_up() {
     any at in up {
       not upload.complete.has(at) and (upload.is_target(at) or upload.silent.has(at))
     }
   }
 
   // If they all had the whole version, the upload would be over.
-  if writer.phase is :uploading(upload) | :copying(upload, _, _)
+  if writer.phase is :uploading(upload) | :copying(upload)
       and every at in up { upload.complete.has(at) } {
     pigeonhole(up, at => at, upload.complete)
   }

@@ -1,5 +1,5 @@
 // Small values that several modules' tests share.
-import ./protocol { Piece, Record, Tag, Version }
+import ./protocol { Piece, Record, Tag, Version, Video }
 
 // A version of two pieces.
 pub fn version(number: Size) -> Version {
@@ -13,3 +13,6 @@ pub fn held_by(number: Size, holders: List<Size>) -> Record {
 }
 
 pub fn piece(fingerprint: u64) -> Piece { Piece { size: 10, fingerprint } }
+
+// A version's two pieces.
+pub fn video() -> Frozen<Video> { Frozen<Video>.of([piece(0), piece(1)]) }

@@ -1,10 +1,10 @@
 // Plays a scenario. It keeps the clock, carries the cluster's letters over the network, and writes
 // down what happens. The same scenario always plays out the same way.
 import random
-import ./client { Job, Phase, Video }
+import ./client { Job, Phase }
 import ./cluster { Cluster, Letter }
 import ./network { Network, Trip }
-import ./protocol { Piece, Record, Version }
+import ./protocol { Piece, Record, Version, Video }
 import ./scenario { Crash, Machine, Mistake, Scenario, Stage, Step, VideoSize }
 import ./traps { Traps }
 
@@ -115,7 +115,7 @@ spec fn is_true(scenario: Scenario, cluster: Cluster, earlier: [Entry], event: E
       if entry.event is :finished(other) { had_ended(cluster, other, client) }
     }
     :finished(client) => cluster.clients.get(client)?.phase is some(:ended(_))
-    :gave_up(_, :uploading(upload) | :copying(upload, _, _)) => upload.has_asked_every_holder()
+    :gave_up(_, :uploading(upload) | :copying(upload)) => upload.has_asked_every_holder()
     :gave_up(_, :downloading(download) | :fetching(download, _)) =>
       download.has_asked_every_holder()
     :gave_up(_, :checking(_)) => false
@@ -195,11 +195,11 @@ fn Simulation.take_step(edit self, step: Step) {
 }
 
 // Each client's video has different contents.
-fn make_video(client: Size, size: VideoSize) -> Video {
+fn make_video(client: Size, size: VideoSize) -> Frozen<Video> {
   var rng = random.new(client)
-  List.filled_by(size.ceil_div(piece_bytes), index => {
+  Frozen<Video>.of(List.filled_by(size.ceil_div(piece_bytes), index => {
     Piece { size: min(piece_bytes, size - index * piece_bytes), fingerprint: rng.next() }
-  })
+  }))
 }
 
 fn Simulation.start(edit self, machine: Size, title: Text?, job: Job) {

@@ -464,7 +464,7 @@ test "a crash at any stage interrupts a repair there, and the next one finishes 
 
   expect simulation.history.any(entry => {
     (stage, entry.event) is (:download, :interrupted(1, :fetching(_, _)))
-      | (:upload, :interrupted(1, :copying(_, _, _)))
+      | (:upload, :interrupted(1, :copying(_)))
       | (:advertising, :interrupted(1, :extending(_, _, _)))
   })
 

@@ -1,5 +1,5 @@
 // Copies one version to just enough holders, with one piece on its way to each at a time.
-import ./protocol { Layout, Message, Piece, Record, Version }
+import ./protocol { Layout, Message, Record, Version, Video }
 import ./survey { Survey }
 
 // A spare has to be sent the video from the start, so a few lost messages mustn't cause a switch.
@@ -9,6 +9,7 @@ type Target { holder: Size, timeouts: Size = 0 }
 
 pub type Upload {
   pub readonly version: Version,
+  pub readonly video: Frozen<Video>,
   // The record that the job has confirmed, for a full holder that hasn't heard of it.
   pub readonly news: Record,
   // How many pieces each holder has said that it has.
@@ -38,7 +39,7 @@ pub type Upload {
   }
 
 // The `last` version's holders are tried first, since only they can discard it.
-pub fn Upload.new(layout: Layout, version: Version, last: Record) -> Upload {
+pub fn Upload.new(layout: Layout, version: Version, video: Frozen<Video>, last: Record) -> Upload {
   claim result.silent.is_empty()
 
   var holders = List.filled_by(layout.holders, holder => Size(holder))
@@ -46,6 +47,7 @@ pub fn Upload.new(layout: Layout, version: Version, last: Record) -> Upload {
   spares = holders.split_off(layout.copies())
   Upload {
     version,
+    video,
     news: last,
     stored: List.filled(layout.holders, Size(0)),
     targets: holders.map(holder => Target { holder }),
@@ -55,7 +57,7 @@ pub fn Upload.new(layout: Layout, version: Version, last: Record) -> Upload {
 
 // Makes the copies that a survey found to be missing. The holders that answered are tried first,
 // each from the pieces that it has.
-pub fn Upload.resume(layout: Layout, survey: Survey) -> Upload {
+pub fn Upload.resume(layout: Layout, survey: Survey, video: Frozen<Video>) -> Upload {
   claim result.silent.is_empty()
   claim result.version == survey.record.version and result.stored.size == survey.stored.size
   claim every holder in result.complete {
@@ -79,6 +81,7 @@ pub fn Upload.resume(layout: Layout, survey: Survey) -> Upload {
   spares = holders.split_off(layout.copies() - complete.size)
   Upload {
     version: survey.record.version,
+    video,
     news: survey.record,
     stored: survey.stored.map(count => count else 0),
     complete,
@@ -140,10 +143,10 @@ pub fn Upload.has_asked_every_holder(self) -> Bool {
 }
 
 // The piece that each target needs next, or just the one for the holder `only`.
-pub fn Upload.requests(self, video: [Piece], only: Size? = none) -> List<Message> {
+pub fn Upload.requests(self, only: Size? = none) -> List<Message> {
   @targets.filter(target => only is none or only == target.holder).map(target => {
     index = @stored[target.holder]
     news = if index == 0 { some(@news) } else { none }
-    Message.to_holder(target.holder, :store(@version, index, video[index], news))
+    Message.to_holder(target.holder, :store(@version, index, @video.value[index], news))
   })
 }
