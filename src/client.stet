@@ -6,8 +6,9 @@
 // and advertises that. Both tell their version's holders once a majority has noted it, which lets
 // them clean up.
 //
-// A repair begins as a read does, and then checks who has the version. If too few have, it fetches
-// it, copies it to others, and extends its record with those. It never makes a tag.
+// A repair begins as a read does, and then checks who has the version. If too few have, it
+// downloads it as a read would, and then uploads and advertises it as a write would. It never makes
+// a tag.
 import ./download { Download, Replacement }
 import ./facts { World }
 import ./poll { Poll }
@@ -42,18 +43,26 @@ pub type Outcome =
   | checked(Version, Verdict)
   | abandoned
 
+// A job goes through these in order, and skips those that it has no use for.
 pub type Phase =
   | asking(Poll)
   | confirming(Votes, Record)
-  | uploading(Upload)
-  | advertising(Votes, Record)
-  | downloading(Download)
-  // Only a repair has these four.
   | checking(Survey)
-  | fetching(Download, Survey)
-  | copying(Upload)
-  | extending(Votes, Record, List<Size>)  // with the whole copies that it found or made
+  | downloading(Download, Survey?)  // with what a repair found when it checked
+  | uploading(Upload)
+  | advertising(Votes, Record, List<Size>)  // with the whole copies that the job found or made
   | ended(Outcome)
+
+// The version that the job works on, once it has confirmed a record.
+fn Phase.version(self) -> Version? {
+  match self {
+    :checking(survey) => survey.record.version
+    :downloading(download, _) => download.record.version
+    :uploading(upload) => upload.version
+    :advertising(_, record, _) => record.version
+    :asking(_) | :confirming(_, _) | :ended(_) => none
+  }
+}
 
 // None of this is on disk, so a crash abandons the job.
 pub type Client {
@@ -82,18 +91,18 @@ pub fn Client.requests(self) -> List<Message> {
 
   match @phase {
     :asking(poll) => poll.requests()
-    :uploading(upload) | :copying(upload) => upload.requests()
-    :confirming(votes, record) | :advertising(votes, record) | :extending(votes, record, _) =>
+    :confirming(votes, record) | :advertising(votes, record, _) =>
       votes.requests(:advertise(record))
     :checking(survey) => survey.requests()
-    :downloading(download) | :fetching(download, _) => [download.request()]
+    :downloading(download, _) => [download.request()]
+    :uploading(upload) => upload.requests()
     :ended(_) => []
   }
 }
 
 // In an upload, a holder that counts as being sent the piece that it needs really is.
 spec fn sends_next_piece(phase: Phase, holder: Size, messages: [Message]) -> Bool {
-  (:uploading(upload) | :copying(upload)) = phase else return true
+  :uploading(upload) = phase else return true
   not upload.is_target(holder) or any message in messages {
     message is :to_holder(at, :store(version, index, _, _))
       and at == holder
@@ -104,15 +113,15 @@ spec fn sends_next_piece(phase: Phase, holder: Size, messages: [Message]) -> Boo
 
 // The holder was being sent the same piece before, so it needn't be sent it again.
 spec fn awaits_same_piece(was: Phase, now: Phase, holder: Size) -> Bool {
-  was is :uploading(before) | :copying(before)
-    and now is :uploading(after) | :copying(after)
+  was is :uploading(before)
+    and now is :uploading(after)
     and before.is_target(holder)
     and before.stored.get(holder) == after.stored.get(holder)
 }
 
 // In a download, the holder that counts as being asked really is sent a request.
 spec fn asks_for_next_piece(phase: Phase, messages: [Message]) -> Bool {
-  (:downloading(download) | :fetching(download, _)) = phase else return true
+  :downloading(download, _) = phase else return true
   messages.last() is some(:to_holder(holder, :fetch(version, index)))
     and holder == download.holder()
     and version == download.record.version
@@ -121,15 +130,15 @@ spec fn asks_for_next_piece(phase: Phase, messages: [Message]) -> Bool {
 
 // The same holder was being asked for the same piece before, so it needn't be asked again.
 spec fn awaits_same_answer(was: Phase, now: Phase) -> Bool {
-  was is :downloading(before) | :fetching(before, _)
-    and now is :downloading(after) | :fetching(after, _)
+  was is :downloading(before, _)
+    and now is :downloading(after, _)
     and before.holder() == after.holder()
     and before.record.version == after.record.version
     and before.pieces.size == after.pieces.size
 }
 
 spec fn has_lost_pieces(was: Download, now: Phase) -> Bool {
-  now is :downloading(download) and not was.pieces.is_prefix_of(download.pieces)
+  now is :downloading(download, _) and not was.pieces.is_prefix_of(download.pieces)
 }
 
 pub fn video_of(job: Job) -> [Piece] {
@@ -158,9 +167,7 @@ pub fn Client.hear_directory(edit self, directory: Size, reply: DirectoryReply) 
     :current(record) => return @hear_record(directory, none, record)
     :earlier(before, record) => return @hear_record(directory, before, record)
     // The tag isn't enough, as a late answer may be about a record with fewer holders.
-    :noted(noted) => if edit @phase is :confirming(votes, record)
-          | :advertising(votes, record)
-          | :extending(votes, record, _)
+    :noted(noted) => if edit @phase is :confirming(votes, record) | :advertising(votes, record, _)
         and noted == record {
       if votes.add(directory) { @timeouts = 0 }
       if votes.is_majority() {
@@ -212,35 +219,62 @@ pub fn Client.hear_holder(edit self, holder: Size, reply: HolderReply) -> List<M
   }
 
   // A download loses its pieces only when the last of its holders says that it's replaced.
-  claim if old @phase is :downloading(was) and has_lost_pieces(was, @phase) {
+  claim if old @phase is :downloading(was, _) and has_lost_pieces(was, @phase) {
     reply is :superseded(_) and every at in was.record.holders { at == holder or was.gone.has(at) }
   }
 
-  if edit @phase is :asking(poll) and poll.note_holder(holder, reply) {
-    @timeouts = 0
-    return if @after_asking(poll) is some(next) { @enter(next) } else { [] }
+  match reply {
+    :stored(version, count) => @hear_stored(holder, version, count)
+    :piece(version, index, piece) => @hear_piece(version, index, piece)
+    :superseded(newer) => @hear_superseded(holder, newer)
+  }
+}
+
+fn Client.hear_stored(edit self, holder: Size, version: Version, count: Size) -> List<Message> {
+  match edit @phase {
+    :asking(poll) => if poll.note_stored(holder, version, count) {
+      @timeouts = 0
+      if @after_asking(poll) is some(next) { return @enter(next) }
+    }
+    :checking(survey) => {
+      survey.note_stored(holder, version, count)
+      if survey.is_over() { return @enter(@after_checking(survey)) }
+    }
+    :uploading(upload) => if version == upload.version and upload.note_stored(holder, count) {
+      @timeouts = 0
+      whole = upload.record(@layout) else return upload.requests(only: holder)
+      return @enter(advertise(@layout, upload.news, whole))
+    }
+    :confirming(_, _) | :downloading(_, _) | :advertising(_, _, _) | :ended(_) => {}
   }
 
-  if @job is :repair(_) { return @hear_holder_in_repair(holder, reply) }
-  match reply {
-    :stored(version, count) => if edit @phase is :uploading(upload) {
-      if version != upload.version or not upload.note_stored(holder, count) { return [] }
-      @timeouts = 0
-      if upload.record(@layout) is some(record) {
-        return @enter(:advertising(Votes(@layout), record))
-      }
+  []
+}
 
-      return upload.requests(only: holder)
+fn Client.hear_piece(edit self, version: Version, index: Size, piece: Piece) -> List<Message> {
+  :downloading(download, found) = edit @phase else return []
+  if not download.note_piece(version, index, piece) { return [] }
+  @timeouts = 0
+  if not download.is_complete() { return [download.request()] }
+  survey = found else return @enter(:ended(:read(version, download.pieces)))
+  @enter(:uploading(Upload.resume(@layout, survey, Frozen<Video>.of(download.pieces))))
+}
+
+fn Client.hear_superseded(edit self, holder: Size, newer: Record) -> List<Message> {
+  if edit @phase is :asking(poll) and poll.note_replaced(newer) {
+    @timeouts = 0
+    if @after_asking(poll) is some(next) { return @enter(next) }
+  }
+
+  version = @phase.version() else return []
+  if newer.tag() <= version.tag { return [] }
+  match @job {
+    :repair(_) => return @enter(:ended(:checked(version, :replaced(newer.tag()))))
+    // Once a write is advertising, it has nothing to save by stopping.
+    :write(_) => if @phase is :uploading(_) {
+      return @enter(:ended(:overtaken(version, newer.tag())))
     }
-    :piece(version, index, piece) => if edit @phase is :downloading(download) {
-      if not download.note_piece(version, index, piece) { return [] }
-      @timeouts = 0
-      if download.is_complete() { return @enter(:ended(:read(version, download.pieces))) }
-      return [download.request()]
-    }
-    :superseded(newer) => if @phase is :uploading(upload) and newer.tag() > upload.version.tag {
-      return @enter(:ended(:overtaken(upload.version, newer.tag())))
-    } else if edit @phase is :downloading(download) and newer.tag() > download.record.tag() {
+    :read(_) => if edit @phase is :downloading(download, _) {
       was_asked = holder == download.holder()
       download.note_replaced(holder, newer)
 
@@ -250,51 +284,6 @@ pub fn Client.hear_holder(edit self, holder: Size, reply: HolderReply) -> List<M
       }
 
       if download.replacement is some(replacement) { return @enter(@start_again(replacement)) }
-    }
-  }
-
-  []
-}
-
-fn Client.hear_holder_in_repair(edit self, holder: Size, reply: HolderReply) -> List<Message> {
-  claim @id == old @id
-  claim every world: World {
-    if facts.client_is_sound(world, old self)
-        and facts.is_true(world, @id, :from_holder(holder, reply)) {
-      facts.client_is_sound(world, self) and facts.are_true(world, @id, result)
-    }
-  }
-
-  claim identical(@phase, old @phase) or asks_for_next_piece(@phase, result)
-  claim every at: Size {
-    awaits_same_piece(old @phase, @phase, at) or sends_next_piece(@phase, at, result)
-  }
-
-  match reply {
-    :stored(version, count) => if edit @phase is :checking(survey) {
-      survey.note_stored(holder, version, count)
-      if survey.is_over() { return @enter(@after_checking(survey)) }
-    } else if edit @phase is :copying(upload) {
-      if version != upload.version or not upload.note_stored(holder, count) { return [] }
-      @timeouts = 0
-      if upload.record(@layout) is some(whole) {
-        return @enter(extend(@layout, upload.news, whole))
-      }
-
-      return upload.requests(only: holder)
-    }
-    :piece(version, index, piece) => if edit @phase is :fetching(download, survey) {
-      if not download.note_piece(version, index, piece) { return [] }
-      @timeouts = 0
-      if not download.is_complete() { return [download.request()] }
-      return @enter(:copying(Upload.resume(@layout, survey, Frozen<Video>.of(download.pieces))))
-    }
-    :superseded(newer) => if @phase is :checking(Survey { record, .. })
-          | :fetching(_, Survey { record, .. })
-          | :copying(Upload { news: record, .. })
-          | :extending(_, record, _)
-        and newer.tag() > record.tag() {
-      return @enter(:ended(:checked(record.version, :replaced(newer.tag()))))
     }
   }
 
@@ -315,7 +304,7 @@ pub fn Client.time_out(edit self, is_out_of_patience: Bool = false) -> List<Mess
 
   // A download loses its pieces only for a newer version, after ten timeouts or all of its
   // patience.
-  claim if old @phase is :downloading(was) and has_lost_pieces(was, @phase) {
+  claim if old @phase is :downloading(was, _) and has_lost_pieces(was, @phase) {
     was.replacement is not none and (old @timeouts >= 9 or is_out_of_patience)
   }
 
@@ -325,15 +314,15 @@ pub fn Client.time_out(edit self, is_out_of_patience: Bool = false) -> List<Mess
     if @after_asking(poll) is some(next) { return @enter(next) }
   }
 
-  if @phase is :downloading(download) and download.replacement is some(replacement) {
+  if @phase is :downloading(download, _) and download.replacement is some(replacement) {
     would_give_up = is_out_of_patience and download.has_asked_every_holder()
     if would_give_up or @timeouts >= timeouts_before_starting_again {
       return @enter(@start_again(replacement))
     }
   }
 
-  if edit @phase is :uploading(upload) | :copying(upload) { upload.note_timeout() }
-  if edit @phase is :downloading(download) | :fetching(download, _) { download.note_timeout() }
+  if edit @phase is :uploading(upload) { upload.note_timeout() }
+  if edit @phase is :downloading(download, _) { download.note_timeout() }
   if edit @phase is :checking(survey) {
     survey.note_timeout()
     if survey.is_over() { return @enter(@after_checking(survey)) }
@@ -347,11 +336,10 @@ pub fn Client.time_out(edit self, is_out_of_patience: Bool = false) -> List<Mess
 pub fn Client.may_give_up(self) -> Bool {
   match @phase {
     :asking(poll) => poll.may_give_up()
-    :uploading(upload) | :copying(upload) => upload.has_asked_every_holder()
-    :downloading(download) | :fetching(download, _) =>
-      download.has_asked_every_holder() and download.replacement is none
+    :uploading(upload) => upload.has_asked_every_holder()
+    :downloading(download, _) => download.has_asked_every_holder() and download.replacement is none
     :checking(_) => false  // A survey ends by itself.
-    :confirming(_, _) | :advertising(_, _) | :extending(_, _, _) | :ended(_) => true
+    :confirming(_, _) | :advertising(_, _, _) | :ended(_) => true
   }
 }
 
@@ -371,7 +359,7 @@ fn Client.own_holder_in(self, record: Record) -> Size? {
 
 // The newer record is published already, so it needn't be advertised again.
 fn Client.start_again(self, newer: Replacement) -> Phase {
-  :downloading(Download(newer.record, @own_holder_in(newer.record) else newer.holder))
+  :downloading(Download(newer.record, @own_holder_in(newer.record) else newer.holder), none)
 }
 
 fn Client.enter(edit self, take phase: Phase) -> List<Message> {
@@ -403,9 +391,7 @@ fn Client.after_asking(self, poll: Poll) -> Phase? {
 }
 
 fn Client.after_noted(self, record: Record) -> Phase {
-  proved require @phase is :confirming(votes, noted)
-      | :advertising(votes, noted)
-      | :extending(votes, noted, _)
+  proved require @phase is :confirming(votes, noted) | :advertising(votes, noted, _)
     and noted == record
     and votes.is_majority()
   claim every world: World {
@@ -414,11 +400,10 @@ fn Client.after_noted(self, record: Record) -> Phase {
     }
   }
 
-  match @phase {
-    :confirming(_, _) => @after_confirming(record)
-    :extending(_, _, whole) => :ended(:checked(record.version, :repaired(whole)))
-    else => :ended(:wrote(record))
-  }
+  :advertising(_, _, whole) = @phase else return @after_confirming(record)
+  :ended(
+    if @job is :repair(_) { :checked(record.version, :repaired(whole)) } else { :wrote(record) }
+  )
 }
 
 fn Client.after_confirming(self, record: Record) -> Phase {
@@ -441,7 +426,7 @@ fn Client.after_confirming(self, record: Record) -> Phase {
       :uploading(Upload(@layout, Version { tag, piece_count: video.value.size }, video, record))
     }
     :read(_) if record.version.piece_count == 0 => :ended(:read(record.version, []))
-    :read(nearby) => :downloading(Download(record, nearby))
+    :read(nearby) => :downloading(Download(record, nearby), none)
     :repair(_) if record.version.piece_count == 0 =>
       :ended(:checked(record.version, :nothing_written))
     :repair(_) => :checking(Survey(@layout, record))
@@ -465,12 +450,13 @@ fn Client.after_checking(self, survey: Survey) -> Phase {
     return :ended(:checked(version, :too_few_holders))
   }
 
-  if whole.holders.size > @layout.failures { return extend(@layout, survey.record, whole) }
-  :fetching(Download(whole, @own_holder_in(whole)), survey)
+  if whole.holders.size > @layout.failures { return advertise(@layout, survey.record, whole) }
+  :downloading(Download(whole, @own_holder_in(whole)), survey)
 }
 
-// The record keeps its silent holders, which may only be switched off.
-fn extend(layout: Layout, take record: Record, whole: Record) -> Phase {
-  record.merge(whole)
-  :extending(Votes(layout), record, whole.holders)
+// A write's `whole` copies are of a newer version, so they replace the record that it confirmed. A
+// repair's are added to it, and it keeps its silent holders, which may only be switched off.
+fn advertise(layout: Layout, take confirmed: Record, whole: Record) -> Phase {
+  confirmed.merge(whole)
+  :advertising(Votes(layout), confirmed, whole.holders)
 }

@@ -118,7 +118,7 @@ fn Watched.check(edit self) {
           expect 2 * informed > @cluster.directories.size
         }
       }
-      :downloading(download) => for (holder, tag) in @named_at_start[id] {
+      :downloading(download, none) => for (holder, tag) in @named_at_start[id] {
         if tag == download.record.version.tag { expect download.record.holders.has(holder) }
       }
       else => {}

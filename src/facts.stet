@@ -306,6 +306,14 @@ pub spec fn is_under_repair(world: World, start: Start, record: Record) -> Bool 
     and is_settled(world, record)
 }
 
+// The client may upload and advertise this version. Unless it's a repair, that has to be its own.
+pub spec fn may_spread(world: World, client: Size, version: Version) -> Bool {
+  start = world.starts.get(client) else return false
+  is_fresh(start, version.tag)
+    and is_made(world, version)
+    and (start.job is :repair(_) or version.tag.writer == client)
+}
+
 pub spec fn survey_is_true(world: World, survey: Survey) -> Bool {
   survey.stored.size == world.layout.holders and every at, count in survey.stored {
     if count == survey.record.version.piece_count {
@@ -341,24 +349,39 @@ pub spec fn phase_is_sound(world: World, client: Size, phase: Phase) -> Bool {
       and is_informed(start, record)
       and is_stored(world, record)
       and voters_have_noted(votes, world.directories, record)
-    :uploading(upload) => is_fresh(start, upload.version.tag)
-      and is_own(world, client, upload.version)
-      and is_news(world, start, upload.news)
-      and are_genuine(world.starts, upload.version, upload.video.value)
-      and all_cover(world.holders, upload.complete, upload.version)
-      and upload.stored.size == world.layout.holders
-      and upload.complete.size <= world.layout.failures
-    :advertising(votes, record) => is_fresh(start, record.version.tag)
-      and is_stored(world, record)
-      and is_own(world, client, record.version)
-      and voters_have_noted(votes, world.directories, record)
-    :downloading(download) => start.job is :read(_)
+    :checking(survey) => is_under_repair(world, start, survey.record)
+      and survey_is_true(world, survey)
+      and are_listed(world.directories, survey.record.version.tag, survey.record.holders)
+    :downloading(download, none) => start.job is :read(_)
       and is_fresh(start, download.record.version.tag)
       and is_informed(start, download.record)
       and is_settled(world, download.record)
       and (if download.replacement is some(newer) { is_settled(world, newer.record) } else { true })
       and download.pieces.size < download.record.version.piece_count
       and are_genuine(world.starts, download.record.version, download.pieces)
+    :downloading(download, some(survey)) => is_under_repair(world, start, survey.record)
+      and survey_is_true(world, survey)
+      and download.record.version == survey.record.version
+      and download.record.holders.size <= world.layout.failures
+      and survey.found_only(download.record.holders)
+      and download.replacement is none
+      and are_genuine(world.starts, download.record.version, download.pieces)
+    :uploading(upload) => is_news(world, start, upload.news)
+      and may_spread(world, client, upload.version)
+      and (if start.job is :repair(_) {
+        upload.news.version == upload.version
+      } else {
+        upload.news.version.tag < upload.version.tag
+      })
+      and all_cover(world.holders, upload.complete, upload.version)
+      and upload.stored.size == world.layout.holders
+      and upload.complete.size <= world.layout.failures
+      and are_genuine(world.starts, upload.version, upload.video.value)
+    :advertising(votes, record, whole) => may_spread(world, client, record.version)
+      and is_stored(world, record)
+      and are_enough(world, whole, record.version)
+      and (every holder in whole { record.holders.has(holder) })
+      and voters_have_noted(votes, world.directories, record)
     :ended(:read(version, pieces)) => start.job is :read(_)
       and is_fresh(start, version.tag)
       and is_agreed(world.directories, version.tag)
@@ -373,25 +396,6 @@ pub spec fn phase_is_sound(world: World, client: Size, phase: Phase) -> Bool {
       and version.tag < newer
       and is_agreed(world.directories, newer)
     :ended(:abandoned) => true
-    :checking(survey) => is_under_repair(world, start, survey.record)
-      and survey_is_true(world, survey)
-      and are_listed(world.directories, survey.record.version.tag, survey.record.holders)
-    :fetching(download, survey) => is_under_repair(world, start, survey.record)
-      and survey_is_true(world, survey)
-      and download.record.version == survey.record.version
-      and download.record.holders.size <= world.layout.failures
-      and survey.found_only(download.record.holders)
-      and are_genuine(world.starts, download.record.version, download.pieces)
-    :copying(upload) => is_under_repair(world, start, upload.news)
-      and upload.version == upload.news.version
-      and all_cover(world.holders, upload.complete, upload.version)
-      and upload.stored.size == world.layout.holders
-      and upload.complete.size <= world.layout.failures
-      and are_genuine(world.starts, upload.version, upload.video.value)
-    :extending(votes, record, whole) => is_under_repair(world, start, record)
-      and are_enough(world, whole, record.version)
-      and (every holder in whole { record.holders.has(holder) })
-      and voters_have_noted(votes, world.directories, record)
     :ended(:checked(version, verdict)) => start.job is :repair(_)
       and is_fresh(start, version.tag)
       and is_agreed(world.directories, version.tag)
@@ -502,14 +506,12 @@ pub proof fn client_stays_sound(was: World, now: World, client: Client) {
   match client.phase {
     :asking(Poll { newest: record, .. })
       | :confirming(_, record)
-      | :advertising(_, record)
       | :checking(Survey { record, .. })
-      | :fetching(_, Survey { record, .. })
-      | :copying(Upload { news: record, .. })
-      | :extending(_, record, _)
+      | :downloading(_, some(Survey { record, .. }))
+      | :uploading(Upload { news: record, .. })
+      | :advertising(_, record, _)
       | :ended(:wrote(record)) => stays_stored(was, now, record)
-    :uploading(_) => {}
-    :downloading(download) => stays_stored(was, now, download.record)
+    :downloading(download, none) => stays_stored(was, now, download.record)
     :ended(_) => {}
   }
 }

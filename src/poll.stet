@@ -4,7 +4,7 @@
 // would replace the video with one that nobody can read, so the poll first asks the other
 // directories, and the edit's holders.
 import ./facts { Start, World }
-import ./protocol { HolderReply, Layout, Message, Record, Tag }
+import ./protocol { Layout, Message, Record, Tag, Version }
 import ./votes { Votes }
 
 // These are counted since it last heard anything new. The job's patience has no say.
@@ -55,16 +55,21 @@ pub fn Poll.note_record(edit self, directory: Size, before: Tag?, record: Record
   true
 }
 
-// Returns whether the holder's answer is news.
-pub fn Poll.note_holder(edit self, holder: Size, reply: HolderReply) -> Bool {
-  match reply {
-    :stored(version, count)
-      if version == @newest.version and count == version.piece_count and not @whole.has(holder) =>
-        @whole.add(holder)
-    :superseded(newer) if newer.tag() > @newest.tag() => @is_replaced = true
-    else => return false
+// Returns whether this is the first that it has heard of that whole copy.
+pub fn Poll.note_stored(edit self, holder: Size, version: Version, count: Size) -> Bool {
+  if version != @newest.version or count != version.piece_count or @whole.has(holder) {
+    return false
   }
 
+  @whole.add(holder)
+  @timeouts = 0
+  true
+}
+
+// A holder has this version instead. Returns whether it's newer than the one in question.
+pub fn Poll.note_replaced(edit self, newer: Record) -> Bool {
+  if newer.tag() <= @newest.tag() { return false }
+  @is_replaced = true
   @timeouts = 0
   true
 }

@@ -13,7 +13,7 @@ fn poll_that_hears(numbers: [Size?]) -> Poll {
 // What it finds, and after how many timeouts, if these holders have all of version 2.
 fn Poll.wait_with(take self, holders: [Size], needs_copy: Bool = true) -> (Finding, Int) {
   var poll = self
-  for holder in holders { _ = poll.note_holder(holder, :stored(version(2), 2)) }
+  for holder in holders { _ = poll.note_stored(holder, version(2), 2) }
   for timeouts in 0..20 {
     if poll.finding(needs_copy) is not :wait { return (poll.finding(needs_copy), timeouts) }
     expect poll.may_give_up() == (timeouts >= 10)
@@ -44,16 +44,16 @@ test "if the edit may have been read, it takes one copy, and only a write goes o
 
 test "a holder that has swapped the edit for a newer published one settles it" {
   var poll = poll_that_hears([2, none, 1])
-  expect not poll.note_holder(0, :superseded(record(2)))
-  expect poll.note_holder(0, :superseded(record(3)))
+  expect not poll.note_replaced(record(2))
+  expect poll.note_replaced(record(3))
   expect poll.wait_with([]) == (:go_on, 0)
 }
 
 test "what it heard of one version, or in answer to another poll, doesn't count for the next" {
   var poll = poll_that_hears([2, 1, 1, none, none])
-  expect poll.note_holder(0, :stored(version(2), 2)) and poll.note_holder(1, :superseded(record(3)))
+  expect poll.note_stored(0, version(2), 2) and poll.note_replaced(record(3))
   expect not poll.note_record(3, version(5).tag, record(4))
   expect poll.note_record(3, none, record(4))
-  expect poll.note_holder(1, :stored(version(4), 2))
+  expect poll.note_stored(1, version(4), 2)
   expect poll.wait_with([0, 1]) == (:pass_over, 3)
 }

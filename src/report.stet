@@ -100,11 +100,10 @@ fn doing(run: Simulation, phase: Phase) -> Text {
   match phase {
     :asking(_) => "asking the directories"
     :confirming(_, record) => "confirming {label(run, record.tag())}"
-    :uploading(upload) | :copying(upload) => "uploading {label(run, upload.version.tag)}"
-    :advertising(_, record) | :extending(_, record, _) => "advertising {label(run, record.tag())}"
+    :uploading(upload) => "uploading {label(run, upload.version.tag)}"
+    :advertising(_, record, _) => "advertising {label(run, record.tag())}"
     :checking(survey) => "checking {label(run, survey.record.tag())}"
-    :downloading(download) | :fetching(download, _) =>
-      "downloading {label(run, download.record.tag())}"
+    :downloading(download, _) => "downloading {label(run, download.record.tag())}"
     :ended(_) => panic("a client that has ended can't be stopped")
   }
 }

@@ -159,14 +159,16 @@ pub proof fn no_download_gives_up_early(cluster: Cluster, client: Size, down: [S
   require client < cluster.clients.size, down.size <= cluster.layout.failures
 
   spec reader = cluster.clients[client]
-  claim if reader.phase is :downloading(download) and reader.may_give_up() {
+  claim if reader.job is :read(_)
+      and reader.phase is :downloading(download, _)
+      and reader.may_give_up() {
     any at in download.record.holders {
       not down.has(at) and was_asked_and_can_help(cluster, download, at)
     }
   }
 
   // There are more listed holders than could all be down.
-  if reader.phase is :downloading(download)
+  if reader.phase is :downloading(download, _)
       and every at in download.record.holders { down.has(at) } {
     pigeonhole(download.record.holders, at => at, down)
   }
@@ -179,15 +181,14 @@ pub proof fn no_upload_gives_up_early(cluster: Cluster, client: Size, up: [Size]
   require up.all_distinct(at => at), every at in up { at < cluster.holders.size }
 
   spec writer = cluster.clients[client]
-  claim if writer.phase is :uploading(upload) | :copying(upload) and writer.may_give_up() {
+  claim if writer.phase is :uploading(upload) and writer.may_give_up() {
     any at in up {
       not upload.complete.has(at) and (upload.is_target(at) or upload.silent.has(at))
     }
   }
 
   // If they all had the whole version, the upload would be over.
-  if writer.phase is :uploading(upload) | :copying(upload)
-      and every at in up { upload.complete.has(at) } {
+  if writer.phase is :uploading(upload) and every at in up { upload.complete.has(at) } {
     pigeonhole(up, at => at, upload.complete)
   }
 }
@@ -216,7 +217,8 @@ pub proof fn later_reads_know_of_repairs(cluster: Cluster, client: Size, other: 
   spec repair = cluster.starts[client].clients[other]
   spec reader = cluster.clients[client]
   claim if repair.phase is :ended(:checked(version, :safe(named) | :repaired(named)))
-      and reader.phase is :downloading(download) {
+      and reader.job is :read(_)
+      and reader.phase is :downloading(download, _) {
     every at in named {
       version.tag < download.record.version.tag
         or (version.tag == download.record.version.tag and download.record.holders.has(at))
@@ -224,7 +226,8 @@ pub proof fn later_reads_know_of_repairs(cluster: Cluster, client: Size, other: 
   }
 
   claim if repair.phase is :ended(:checked(version, :safe(named) | :repaired(named)))
-      and reader.phase is :downloading(download)
+      and reader.job is :read(_)
+      and reader.phase is :downloading(download, _)
       and download.record.version == version
       and reader.may_give_up() {
     every at in named { was_asked_and_can_help(cluster, download, at) }
@@ -238,12 +241,13 @@ pub proof fn repairs_download_only_if_needed(cluster: Cluster, client: Size, eno
   require enough.all_distinct(at => at), every at in enough { at < cluster.holders.size }
 
   spec repair = cluster.clients[client]
-  claim if repair.phase is :fetching(download, survey) {
-    any at in enough { survey.stored[at] != download.record.version.piece_count }
+  claim if repair.job is :repair(_) and repair.phase is :downloading(download, found) {
+    found is some(survey)
+      and any at in enough { survey.stored[at] != download.record.version.piece_count }
   }
 
   // It's downloading from all that did, and those are too few.
-  if repair.phase is :fetching(download, _)
+  if repair.phase is :downloading(download, _)
       and every at in enough { download.record.holders.has(at) } {
     pigeonhole(enough, at => at, download.record.holders)
   }

@@ -115,9 +115,8 @@ spec fn is_true(scenario: Scenario, cluster: Cluster, earlier: [Entry], event: E
       if entry.event is :finished(other) { had_ended(cluster, other, client) }
     }
     :finished(client) => cluster.clients.get(client)?.phase is some(:ended(_))
-    :gave_up(_, :uploading(upload) | :copying(upload)) => upload.has_asked_every_holder()
-    :gave_up(_, :downloading(download) | :fetching(download, _)) =>
-      download.has_asked_every_holder()
+    :gave_up(_, :uploading(upload)) => upload.has_asked_every_holder()
+    :gave_up(_, :downloading(download, _)) => download.has_asked_every_holder()
     :gave_up(_, :checking(_)) => false
     :discarded(machine, version)
       | :made_room(machine, version) => any at in 0..cluster.holders.size {
@@ -223,7 +222,7 @@ fn Simulation.start_repair(edit self, machine: Size) {
 
 // After each step that concerns a client: posts the new letters, and sees if it's done or stuck.
 fn Simulation.follow_up(edit self, client: Size) {
-  if @cluster.clients[client].phase is :extending(_, _, _)
+  if @cluster.clients[client].phase is :advertising(_, _, _)
       and @errands[client].extends_from is none {
     @errands[client].extends_from = @letters_posted
   }

@@ -181,7 +181,8 @@ test "a read with no patience gives up as soon as it has asked every holder" {
     "at 2h bob reads",
   ])
 
-  expect simulation.history.last() is some(Entry { time, event: :gave_up(1, :downloading(_)) })
+  expect simulation.history.last()
+      is some(Entry { time, event: :gave_up(1, :downloading(_, none)) })
     and 2h + 40s <= time < 2h + 41s
 }
 
@@ -275,7 +276,7 @@ test "a crash during advertising waits for a write's own version" {
     "at 1h d4 writes b 1MB",
   ])
 
-  expect simulation.history.last()?.event is some(:interrupted(1, :advertising(_, _)))
+  expect simulation.history.last()?.event is some(:interrupted(1, :advertising(_, _, _)))
 }
 
 test "a reader finishes the cleanup that a crashed writer began" {
@@ -463,9 +464,9 @@ test "a crash at any stage interrupts a repair there, and the next one finishes 
   ])
 
   expect simulation.history.any(entry => {
-    (stage, entry.event) is (:download, :interrupted(1, :fetching(_, _)))
-      | (:upload, :interrupted(1, :copying(_)))
-      | (:advertising, :interrupted(1, :extending(_, _, _)))
+    (stage, entry.event) is (:download, :interrupted(1, :downloading(_, some(_))))
+      | (:upload, :interrupted(1, :uploading(_)))
+      | (:advertising, :interrupted(1, :advertising(_, _, _)))
   })
 
   expect simulation.verdicts() is [:safe([1, 2]) | :repaired([1, 2])]
@@ -519,7 +520,8 @@ test "a repair's news sets off a crash during cleanup" {
 test "a repair checks for ten timeouts whatever its patience, and then needs patience as others do" {
   (patience, waited) = each(("0s", 110s), ("1h", 3710s))
   simulation = play_repair(["latency 0s", "patience {patience}", "at 2h1m h2 crashes"])
-  expect simulation.history.last() is some(Entry { time, event: :gave_up(1, :fetching(_, _)) })
+  expect simulation.history.last()
+      is some(Entry { time, event: :gave_up(1, :downloading(_, some(_))) })
     and waited <= time - 2h < waited + 1s
 }
 
