@@ -309,10 +309,7 @@ pub fn Client.time_out(edit self, is_out_of_patience: Bool = false) -> List<Mess
   }
 
   @timeouts += 1
-  if edit @phase is :asking(poll) {
-    poll.note_timeout()
-    if @after_asking(poll) is some(next) { return @enter(next) }
-  }
+  if @phase is :asking(poll) and @after_asking(poll) is some(next) { return @enter(next) }
 
   if @phase is :downloading(download, _) and download.replacement is some(replacement) {
     would_give_up = is_out_of_patience and download.has_asked_every_holder()
@@ -335,7 +332,7 @@ pub fn Client.time_out(edit self, is_out_of_patience: Bool = false) -> List<Mess
 // the one that it needs. Nor does a read that knows of a newer version, as it can start on that.
 pub fn Client.may_give_up(self) -> Bool {
   match @phase {
-    :asking(poll) => poll.may_give_up()
+    :asking(poll) => poll.may_give_up(@timeouts)
     :uploading(upload) => upload.has_asked_every_holder()
     :downloading(download, _) => download.has_asked_every_holder() and download.replacement is none
     :checking(_) => false  // A survey ends by itself.
@@ -382,7 +379,7 @@ fn Client.after_asking(self, poll: Poll) -> Phase? {
     }
   }
 
-  match poll.finding(needs_copy: @job is not :write(_)) {
+  match poll.finding(@timeouts, needs_copy: @job is not :write(_)) {
     :go_on if @job is :write(_) and poll.is_unanimous() => @after_confirming(poll.newest)
     :go_on => :confirming(Votes(@layout), poll.newest)
     :pass_over => :asking(Poll(@layout, before: poll.newest.tag()))

@@ -7,7 +7,7 @@ import ./facts { Start, World }
 import ./protocol { Layout, Message, Record, Tag, Version }
 import ./votes { Votes }
 
-// These are counted since it last heard anything new. The job's patience has no say.
+// The client counts its timeouts since it last heard anything new. Its patience has no say here.
 const timeouts_for_holders = 3
 const timeouts_for_directories = 10
 
@@ -22,7 +22,6 @@ pub type Poll {
   // The holders that have said that they have all of it, and whether any has named a newer one.
   whole: Set<Size> = Set(),
   is_replaced: Bool = false,
-  timeouts: Size = 0,
 }
 
 pub type Finding = go_on | pass_over | wait
@@ -43,7 +42,6 @@ pub fn Poll.note_record(edit self, directory: Size, before: Tag?, record: Record
   }
 
   if before != @before or not @votes.add(directory) { return false }
-  @timeouts = 0
   if record.tag() > @newest.tag() {
     @backers = Votes(@layout)
     @whole.clear()
@@ -62,7 +60,6 @@ pub fn Poll.note_stored(edit self, holder: Size, version: Version, count: Size) 
   }
 
   @whole.add(holder)
-  @timeouts = 0
   true
 }
 
@@ -70,11 +67,8 @@ pub fn Poll.note_stored(edit self, holder: Size, version: Version, count: Size) 
 pub fn Poll.note_replaced(edit self, newer: Record) -> Bool {
   if newer.tag() <= @newest.tag() { return false }
   @is_replaced = true
-  @timeouts = 0
   true
 }
-
-pub fn Poll.note_timeout(edit self) { @timeouts += 1 }
 
 pub fn Poll.is_unanimous(self) -> Bool { @backers == @votes }
 
@@ -84,22 +78,22 @@ pub fn Poll.is_unread(self) -> Bool {
 }
 
 // A write needs no copy of the version that it follows.
-pub fn Poll.finding(self, needs_copy: Bool) -> Finding {
+pub fn Poll.finding(self, timeouts: Size, needs_copy: Bool) -> Finding {
   if not @votes.is_majority() { return :wait }
   if @backers.is_majority() or @is_replaced or @whole.size > @layout.failures { return :go_on }
   if @is_unread() {
-    return if @timeouts >= timeouts_for_holders { :pass_over } else { :wait }
+    return if timeouts >= timeouts_for_holders { :pass_over } else { :wait }
   }
 
   // It may have been read, by way of a directory that's silent now, so nothing older will do. With
   // no copy, confirming it gains a reader nothing, and that directory may yet say that it lacks it.
   is_usable = not needs_copy or not @whole.is_empty()
-  if is_usable and @timeouts >= timeouts_for_directories { :go_on } else { :wait }
+  if is_usable and timeouts >= timeouts_for_directories { :go_on } else { :wait }
 }
 
 // Once a majority has answered, it can't be given up before it has had time for a finding.
-pub fn Poll.may_give_up(self) -> Bool {
-  not @votes.is_majority() or @timeouts >= timeouts_for_directories
+pub fn Poll.may_give_up(self, timeouts: Size) -> Bool {
+  not @votes.is_majority() or timeouts >= timeouts_for_directories
 }
 
 // The request for each directory that hasn't answered yet, and once a majority has, each holder.

@@ -15,9 +15,9 @@ fn Poll.wait_with(take self, holders: [Size], needs_copy: Bool = true) -> (Findi
   var poll = self
   for holder in holders { _ = poll.note_stored(holder, version(2), 2) }
   for timeouts in 0..20 {
-    if poll.finding(needs_copy) is not :wait { return (poll.finding(needs_copy), timeouts) }
-    expect poll.may_give_up() == (timeouts >= 10)
-    poll.note_timeout()
+    finding = poll.finding(timeouts, needs_copy)
+    if finding is not :wait { return (finding, timeouts) }
+    expect poll.may_give_up(timeouts) == (timeouts >= 10)
   }
 
   (:wait, 20)
