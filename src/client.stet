@@ -19,9 +19,6 @@ import ./survey { Survey }
 import ./upload { Upload }
 import ./votes { Votes }
 
-// How long a read holds out for its own version, once it knows of a newer one.
-const timeouts_before_starting_again = 10
-
 pub type Job =
   | write(Frozen<Video>)
   | read(Size?)    // from this holder, if it has the version
@@ -70,13 +67,14 @@ pub type Client {
   pub readonly layout: Layout,
   pub readonly job: Job,
   pub readonly phase: Phase,
-  // How many timeouts there have been since it last got anywhere.
-  pub readonly timeouts: Size = 0,
+  // How many timeouts there have been since it last got anywhere, and how many it will put up with.
+  timeouts: Size = 0,
+  patience: Size,
 }
 
 // A client's `id` has to be higher than that of any that began before it.
-pub fn Client.new(id: Size, layout: Layout, job: Job) -> Client {
-  Client { id, layout, job, phase: :asking(Poll(layout, before: none)) }
+pub fn Client.new(id: Size, layout: Layout, job: Job, patience: Size) -> Client {
+  Client { id, layout, job, phase: :asking(Poll(layout, before: none)), patience }
 }
 
 pub fn Client.outcome(self) -> Outcome? {
@@ -277,13 +275,8 @@ fn Client.hear_superseded(edit self, holder: Size, newer: Record) -> List<Messag
     :read(_) => if edit @phase is :downloading(download, _) {
       was_asked = holder == download.holder()
       download.note_replaced(holder, newer)
-
-      // Another holder may have spared the version, which would save the pieces so far.
-      if not download.pieces.is_empty() and not download.is_gone_everywhere() {
-        return if was_asked { [download.request()] } else { [] }
-      }
-
-      if download.replacement is some(replacement) { return @enter(@start_again(replacement)) }
+      if @start_again(:crossed_off_holder) is some(next) { return @enter(next) }
+      if was_asked { return @requests() }
     }
   }
 
@@ -291,7 +284,7 @@ fn Client.hear_superseded(edit self, holder: Size, newer: Record) -> List<Messag
 }
 
 // Nothing has been heard for a while, so it asks again. It's safe to call this at any time.
-pub fn Client.time_out(edit self, is_out_of_patience: Bool = false) -> List<Message> {
+pub fn Client.time_out(edit self) -> List<Message> {
   claim @id == old @id
   claim every world: World {
     if facts.client_is_sound(world, old self) and facts.stays_stopped(world.starts, old self) {
@@ -305,37 +298,59 @@ pub fn Client.time_out(edit self, is_out_of_patience: Bool = false) -> List<Mess
   // A download loses its pieces only for a newer version, after ten timeouts or all of its
   // patience.
   claim if old @phase is :downloading(was, _) and has_lost_pieces(was, @phase) {
-    was.replacement is not none and (old @timeouts >= 9 or is_out_of_patience)
+    was.replacement is not none and (old @timeouts >= 9 or old @timeouts >= old @patience)
   }
 
   @timeouts += 1
-  if @phase is :asking(poll) and @after_asking(poll) is some(next) { return @enter(next) }
-
-  if @phase is :downloading(download, _) and download.replacement is some(replacement) {
-    would_give_up = is_out_of_patience and download.has_asked_every_holder()
-    if would_give_up or @timeouts >= timeouts_before_starting_again {
-      return @enter(@start_again(replacement))
+  if @start_again(:timed_out) is some(next) { return @enter(next) }
+  match edit @phase {
+    :asking(poll) => if @after_asking(poll) is some(next) { return @enter(next) }
+    :checking(survey) => {
+      survey.note_timeout()
+      if survey.is_over() { return @enter(@after_checking(survey)) }
     }
-  }
-
-  if edit @phase is :uploading(upload) { upload.note_timeout() }
-  if edit @phase is :downloading(download, _) { download.note_timeout() }
-  if edit @phase is :checking(survey) {
-    survey.note_timeout()
-    if survey.is_over() { return @enter(@after_checking(survey)) }
+    :downloading(download, _) => download.note_timeout()
+    :uploading(upload) => upload.note_timeout()
+    :confirming(_, _) | :advertising(_, _, _) | :ended(_) => {}
   }
 
   @requests()
 }
+
+// How long a read holds out for its own version, once it knows of a newer one.
+const timeouts_before_starting_again = 10
+
+type Setback = crossed_off_holder | timed_out
+
+// A read starts again here and nowhere else, and only once a holder has named a newer version.
+// Another holder may have spared its own, which would save the pieces so far. So it holds out until
+// there's nothing to save, or nobody left to ask, or it has waited too long.
+fn Client.start_again(self, setback: Setback) -> Phase? {
+  :downloading(download, _) = @phase else return none
+  newer = try download.replacement
+  is_due = match setback {
+    :crossed_off_holder => download.pieces.is_empty() or download.is_gone_everywhere()
+    :timed_out => @timeouts >= timeouts_before_starting_again
+      or (@timeouts > @patience and download.has_asked_every_holder())
+  }
+
+  if not is_due { return none }
+
+  // The newer record is agreed already, so it needn't be confirmed.
+  :downloading(Download(newer.record, @own_holder_in(newer.record) else newer.holder), none)
+}
+
+// Whether it should be abandoned now, in place of another timeout.
+pub fn Client.gives_up(self) -> Bool { @timeouts >= @patience and @may_give_up() }
 
 // However long it has waited, a job can't give up on a holder that it hasn't asked. That might be
 // the one that it needs. Nor does a read that knows of a newer version, as it can start on that.
 pub fn Client.may_give_up(self) -> Bool {
   match @phase {
     :asking(poll) => poll.may_give_up(@timeouts)
-    :uploading(upload) => upload.has_asked_every_holder()
-    :downloading(download, _) => download.has_asked_every_holder() and download.replacement is none
     :checking(_) => false  // A survey ends by itself.
+    :downloading(download, _) => download.has_asked_every_holder() and download.replacement is none
+    :uploading(upload) => upload.has_asked_every_holder()
     :confirming(_, _) | :advertising(_, _, _) | :ended(_) => true
   }
 }
@@ -352,11 +367,6 @@ fn Client.own_holder_in(self, record: Record) -> Size? {
   } else {
     none
   }
-}
-
-// The newer record is published already, so it needn't be advertised again.
-fn Client.start_again(self, newer: Replacement) -> Phase {
-  :downloading(Download(newer.record, @own_holder_in(newer.record) else newer.holder), none)
 }
 
 fn Client.enter(edit self, take phase: Phase) -> List<Message> {

@@ -1,6 +1,6 @@
 import random
 import ./protocol { DirectoryRequest, no_version }
-import ./samples { held_by, piece, record, version, video }
+import ./samples { held_by, patience, piece, record, version, video }
 
 const layout = Layout { directories: 3, holders: 3, failures: 1 }
 
@@ -19,7 +19,7 @@ fn Client.hear_majority(edit self, reply: DirectoryReply) -> List<Message> {
 }
 
 test "a write uploads, then advertises, and only then tells the holders" {
-  var client = Client(0, layout, :write(video()))
+  var client = Client(0, layout, :write(video()), patience)
   expect client.requests() == to_directories(:ask)
   expect client.hear_majority(:current(record(4))) == [
     :to_holder(0, :store(version(5), 0, piece(0), record(4))),
@@ -35,7 +35,7 @@ test "a write uploads, then advertises, and only then tells the holders" {
 
 test "a write confirms a record that the directories disagreed on, before it uploads" {
   (first, second) = each((Size(3), Size(4)), (4, 3))
-  var client = Client(1, layout, :write(video()))
+  var client = Client(1, layout, :write(video()), patience)
   expect client.hear_directory(0, :current(record(first))).is_empty()
   expect client.hear_directory(1, :current(record(second))).is_empty()
   expect client.hear_directory(2, :current(record(4))) == to_directories(:advertise(record(4)))
@@ -47,7 +47,7 @@ test "a write confirms a record that the directories disagreed on, before it upl
 }
 
 test "a read confirms the newest record before it fetches" {
-  var client = Client(0, layout, :read(none))
+  var client = Client(0, layout, :read(none), patience)
   expect client.hear_directory(2, :current(record(2))).is_empty()
   expect client.hear_directory(0, :current(record(1))).is_empty()
   expect client.hear_directory(1, :current(record(1)))
@@ -63,7 +63,7 @@ test "a read confirms the newest record before it fetches" {
 }
 
 test "a job that passes over an edit asks the directories what came before it" {
-  var client = Client(0, layout, :read(none))
+  var client = Client(0, layout, :read(none), patience)
   _ = client.hear_directory(2, :current(record(2)))
   _ = client.hear_majority(:current(record(1)))
   for _ in 0..2 { expect client.time_out().size == 2 }
@@ -74,7 +74,7 @@ test "a job that passes over an edit asks the directories what came before it" {
 }
 
 test "a read confirms the holders that any directory gave for the newest version" {
-  var client = Client(0, layout, :read(none))
+  var client = Client(0, layout, :read(none), patience)
   both = held_by(1, [0, 1, 2, 3])
   expect client.hear_directory(0, :current(held_by(1, [0, 1, 2]))).is_empty()
   expect client.hear_directory(1, :current(held_by(1, [0, 1, 3])))
@@ -84,14 +84,14 @@ test "a read confirms the holders that any directory gave for the newest version
 }
 
 test "a read before any write finds nothing" {
-  var client = Client(0, layout, :read(none))
+  var client = Client(0, layout, :read(none), patience)
   _ = client.hear_majority(:current(Record.blank()))
   expect client.hear_majority(:noted(Record.blank())).is_empty()
   expect client.outcome() == :read(no_version, [])
 }
 
 test "a read whose version is discarded everywhere starts again on the newer one" {
-  var client = Client(0, layout, :read(none))
+  var client = Client(0, layout, :read(none), patience)
   _ = client.hear_majority(:current(record(1)))
   _ = client.hear_majority(:noted(record(1)))
   _ = client.hear_holder(0, :piece(version(1), 0, piece(0)))
@@ -103,8 +103,8 @@ test "a read whose version is discarded everywhere starts again on the newer one
 }
 
 test "a read that knows of a newer version starts on it at its tenth timeout, or to avoid giving up" {
-  (is_out_of_patience, last_timeout) = each((false, 10), (true, 4))
-  var client = Client(0, Layout { ..layout, holders: 4 }, :read(none))
+  (put_up_with, last_timeout) = each((Size(patience), 10), (0, 4))
+  var client = Client(0, Layout { ..layout, holders: 4 }, :read(none), put_up_with)
   _ = client.hear_majority(:current(held_by(1, [0, 1, 2, 3])))
   _ = client.hear_majority(:noted(held_by(1, [0, 1, 2, 3])))
   _ = client.hear_holder(0, :piece(version(1), 0, piece(0)))
@@ -112,30 +112,30 @@ test "a read that knows of a newer version starts on it at its tenth timeout, or
   _ = client.hear_holder(1, :superseded(record(2)))
   for timeout in 1..last_timeout {
     asked = Size(2 + timeout / 3 % 2)
-    expect client.time_out(is_out_of_patience) == [:to_holder(asked, :fetch(version(1), 1))]
+    expect client.time_out() == [:to_holder(asked, :fetch(version(1), 1))]
     expect not client.may_give_up()
   }
 
-  expect client.time_out(is_out_of_patience) == [:to_holder(0, :fetch(version(3), 0))]
+  expect client.time_out() == [:to_holder(0, :fetch(version(3), 0))]
 }
 
 test "a read that starts again prefers its own machine's copy, and then the holder that told it" {
   (nearby, asked) = each((Size(0), Size(0)), (2, 1))
-  var client = Client(0, layout, :read(nearby))
+  var client = Client(0, layout, :read(nearby), patience)
   _ = client.hear_majority(:current(record(1)))
   _ = client.hear_majority(:noted(record(1)))
   expect client.hear_holder(1, :superseded(record(2))) == [:to_holder(asked, :fetch(version(2), 0))]
 }
 
 test "a write stops uploading once a newer version is published" {
-  var client = Client(0, layout, :write(video()))
+  var client = Client(0, layout, :write(video()), patience)
   _ = client.hear_majority(:current(Record.blank()))
   expect client.hear_holder(0, :superseded(record(2))).is_empty()
   expect client.outcome() == :overtaken(version(1), version(2).tag)
 }
 
 test "a timeout repeats just the unanswered requests, until the job is abandoned" {
-  var client = Client(0, layout, :read(none))
+  var client = Client(0, layout, :read(none), patience)
   _ = client.hear_directory(1, :current(record(1)))
   expect client.time_out() == [:to_directory(0, :ask), :to_directory(2, :ask)]
   client.abandon()
@@ -150,7 +150,7 @@ test "an upload may be given up just when each holder lacking it was sent the pi
   var rng = random.new(seed)
   holders = Size(rng.between(1, 6))
   drawn = Layout { directories: 3, holders, failures: rng.below(holders) }
-  var client = Client(0, drawn, :write(video()))
+  var client = Client(0, drawn, :write(video()), patience)
   var sent = client.hear_majority(:current(Record.blank()))
   var stored = List.filled(holders, Size(0))
   for _ in 0..200 {
@@ -180,7 +180,7 @@ fn checks(holders: [Size]) -> List<Message> {
 // A repair of version 1, which is on record with holders 0 and 1. It has heard these counts from
 // the holders, and waited for the silent ones.
 fn repair_that_hears(counts: [Size?], nearby: Size? = none) -> Client {
-  var client = Client(1, Layout { ..layout, holders: counts.size }, :repair(nearby))
+  var client = Client(1, Layout { ..layout, holders: counts.size }, :repair(nearby), patience)
   expect client.hear_majority(:current(record(1))) == to_directories(:advertise(record(1)))
   expect client.hear_majority(:noted(record(1)))
     == notices(record(1)) + checks(List.filled_by(counts.size, holder => Size(holder)))
@@ -251,7 +251,7 @@ test "a download under way doesn't start again while a holder has it and keeps a
   holders = rng.sample([Size(0), 1, 2, 3, 4], rng.between(2, 5))
   keepers = holders[..1] + holders[1..].filter(_ => rng.chance(0.3))
   long = Record { version: Version { ..version(1), piece_count: 30 }, holders }
-  var client = Client(0, Layout { ..layout, holders: 5 }, :read(none))
+  var client = Client(0, Layout { ..layout, holders: 5 }, :read(none), patience)
   _ = client.hear_majority(:current(long))
   _ = client.hear_majority(:noted(long))
   var sent = client.hear_holder(holders[0], :piece(long.version, 0, piece(0)))

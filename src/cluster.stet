@@ -135,8 +135,8 @@ pub fn Cluster.new(layout: Layout, spaces: [Size?]) -> Cluster {
   }
 }
 
-// Starts a read or a write, and returns its client's number.
-pub fn Cluster.start(edit self, job: Job) -> Size {
+// Starts a read, a write or a repair, and returns its client's number. `patience` is in timeouts.
+pub fn Cluster.start(edit self, job: Job, patience: Size) -> Size {
   claim result == old @clients.size and @clients.size == result + 1 and @clients[result].job == job
   claim @starts[result].clients == old @clients
 
@@ -145,7 +145,7 @@ pub fn Cluster.start(edit self, job: Job) -> Size {
   @starts = proof_only(@starts + [Start { job, directories: @directories, clients: @clients }])
   spec now = @world()
   proof the_rest_stays_sound(was, now, @clients, @letters)
-  @clients.push(Client(id, @layout, job))
+  @clients.push(Client(id, @layout, job, patience))
   @send(id, @clients[id].requests())
   id
 }
@@ -222,8 +222,8 @@ pub fn Cluster.forget(edit self, number: Size) {
   if fetch_in(letter.message) is some((at, version)) { @holders[at].take_off_the_line(version) }
 }
 
-pub fn Cluster.time_out(edit self, client: Size, is_out_of_patience: Bool = false) {
-  messages = @clients[client].time_out(is_out_of_patience)
+pub fn Cluster.time_out(edit self, client: Size) {
+  messages = @clients[client].time_out()
   @send(client, messages)
 }
 

@@ -2,6 +2,7 @@
 // The watcher looks only at what the nodes have and send, and calls none of their rules.
 import random
 import ./protocol { Piece, Record, Tag, Video, no_version }
+import ./samples { patience }
 
 type Watched {
   cluster: Cluster,
@@ -58,7 +59,7 @@ fn Watched.start_job(edit self, job: Job) -> Size {
   @made_at_start.push(@newest_made)
   @named_at_start.push(@named)
   @video_at_start.push(@the_video())
-  @cluster.start(job)
+  @cluster.start(job, patience)
 }
 
 fn Watched.is_published(self, tag: Tag) -> Bool {

@@ -1,6 +1,9 @@
 // Small values that several modules' tests share.
 import ./protocol { Piece, Record, Tag, Version, Video }
 
+// More timeouts than any test waits for.
+pub const patience = 1_000_000
+
 // A version of two pieces.
 pub fn version(number: Size) -> Version {
   Version { tag: Tag { number, writer: 0 }, piece_count: 2 }

@@ -203,7 +203,7 @@ fn make_video(client: Size, size: VideoSize) -> Frozen<Video> {
 
 fn Simulation.start(edit self, machine: Size, title: Text?, job: Job) {
   if not @network.is_up(machine) { return @note(:could_not_start(machine, title)) }
-  client = @cluster.start(job)
+  client = @cluster.start(job, patience: @scenario.conditions.patience.micros() / timeout.micros())
   @errands.push(Errand { machine, title, started: @now })
   @since_crash.get_or_insert(machine, []).push(client)
   @note(:started(client))
@@ -346,12 +346,10 @@ fn Simulation.restart(edit self, machine: Size) {
 
 fn Simulation.time_out(edit self, client: Size) {
   if @errands[client].ended is not none { return }
-  waited = timeout * (@cluster.clients[client].timeouts + 1)
-  is_out_of_patience = waited > @scenario.conditions.patience
-  if is_out_of_patience and @cluster.clients[client].may_give_up() {
+  if @cluster.clients[client].gives_up() {
     @abandon(client, :gave_up(client, @cluster.clients[client].phase))
   } else {
-    @cluster.time_out(client, is_out_of_patience)
+    @cluster.time_out(client)
     @follow_up(client)
   }
 }
