@@ -63,7 +63,8 @@ fn Watched.start_job(edit self, job: Job) -> Size {
 }
 
 fn Watched.is_published(self, tag: Tag) -> Bool {
-  2 * @cluster.directories.count(each => each.record.version.tag >= tag) > @cluster.directories.size
+  2 * @cluster.directories.count(each => each.record().version.tag >= tag)
+    > @cluster.directories.size
 }
 
 fn Watched.check_advertised(self, record: Record) {
@@ -80,7 +81,7 @@ fn Watched.check(edit self) {
     }
   }
 
-  for directory in @cluster.directories { @check_advertised(directory.record) }
+  for directory in @cluster.directories { @check_advertised(directory.record()) }
   for _, letter in @cluster.letters {
     if letter.message is :to_directory(_, :advertise(record)) { @check_advertised(record) }
     if @cluster.clients[letter.client].job is :repair(_) {
@@ -111,9 +112,9 @@ fn Watched.check(edit self) {
           @check_advertised(Record { version, holders })
           for holder in holders { @named.add((holder, version.tag)) }
           informed = @cluster.directories.count(each => {
-            each.record.version.tag > version.tag
-              or (each.record.version == version
-                and Set.of(each.record.holders).has_all(Set.of(holders)))
+            each.record().version.tag > version.tag
+              or (each.record().version == version
+                and Set.of(each.record().holders).has_all(Set.of(holders)))
           })
 
           expect 2 * informed > @cluster.directories.size

@@ -3,17 +3,14 @@ import ./protocol { DirectoryReply, DirectoryRequest, Record, Tag, no_version }
 
 // The records are on disk, so they survive a crash.
 pub type Directory {
-  // The newest.
-  pub readonly record: Record = Record.blank(),
-  // Each version's. The newest may be an unfinished edit, and then a job has to know what else this
-  // directory has noted, and what it hasn't.
+  // Each version's record. The newest may be an unfinished edit, and then a job has to know what
+  // else this directory has noted, and what it hasn't.
   pub readonly noted: Map<Tag, Record> = Map.of_pairs([(no_version.tag, Record.blank())]),
+  // The highest of those tags, so that it needn't search for it.
+  pub readonly newest: Tag = no_version.tag,
 }
-  claim @noted.has(no_version.tag) and @noted.has(@record.version.tag)
-  claim every tag, record in @noted { record.version.tag == tag and tag <= @record.version.tag }
-  claim every holder: Size {
-    if @lists(@record.version.tag, holder) { @record.holders.has(holder) }
-  }
+  claim @noted.has(no_version.tag) and @noted.has(@newest)
+  claim every tag, record in @noted { record.version.tag == tag and tag <= @newest }
 
 pub spec fn Directory.lists(self, tag: Tag, holder: Size) -> Bool {
   @noted.get(tag) is some(record) and record.holders.has(holder)
@@ -38,22 +35,21 @@ pub spec fn Directory.remembers(self, was: Directory) -> Bool {
 
 pub fn Directory.new() -> Directory { Directory {} }
 
+// The record that it advertises.
+pub fn Directory.record(self) -> read Record { @noted[@newest] }
+
 pub fn Directory.answer(edit self, request: DirectoryRequest) -> DirectoryReply {
   // A directory never goes back to an older version, however late a message is.
-  claim @record.tag() >= (old @record).tag()
+  claim @newest >= old @newest
 
-  // Nor does it forget a holder of the version that it's at.
-  claim if @record.tag() == (old @record).tag() {
-    every holder in old @record.holders { @record.holders.has(holder) }
-  }
-
+  // Nor does it forget a version, or a holder of one.
   claim @remembers(old self)
 
   match request {
-    :ask => :current(@record)
+    :ask => :current(@record())
     :ask_before(tag) => :earlier(tag, @noted[@last_before(tag)])
     :advertise(record) => {
-      @record.merge(record)
+      @newest = max(@newest, record.tag())
       @noted.get_or_insert(record.tag(), record).merge(record)
       :noted(record)
     }

@@ -18,9 +18,9 @@ test "records of one version add up, and an older version's holders stay out" {
     expect directory.answer(:advertise(late)) == :noted(late)
   }
 
-  expect directory.record == held_by(2, [1, 0, 3, 2])
+  expect directory.record() == held_by(2, [1, 0, 3, 2])
   _ = directory.answer(:advertise(record(3)))
-  expect directory.record == record(3)
+  expect directory.record() == record(3)
 }
 
 test "it says what it has noted before a version, even if that came late" {

@@ -46,7 +46,7 @@ pub spec fn stays_stopped(starts: [Start], client: Client) -> Bool {
 
 // A majority of directories have this tag or a newer one.
 pub spec fn is_published(directories: [Directory], tag: Tag) -> Bool {
-  2 * directories.count(directory => tag <= directory.record.version.tag) > directories.size
+  2 * directories.count(directory => tag <= directory.newest) > directories.size
 }
 
 // A majority of directories have noted this very version. No job ends with one before then, and
@@ -196,8 +196,7 @@ pub spec fn is_news(world: World, start: Start, record: Record) -> Bool {
 }
 
 pub spec fn directory_is_sound(world: World, directory: Directory) -> Bool {
-  is_stored(world, directory.record)
-    and every _, record in directory.noted { is_stored(world, record) }
+  every _, record in directory.noted { is_stored(world, record) }
 }
 
 pub spec fn holder_is_sound(world: World, holder: Holder) -> Bool {

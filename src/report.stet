@@ -155,7 +155,7 @@ fn machines(run: Simulation) -> List<Row> {
       size(line.sent),
       size(line.received),
       run.scenario.directories.find(machine)
-          .map(at => label(run, run.cluster.directories[at].record.tag()))
+          .map(at => label(run, run.cluster.directories[at].newest))
         else "-",
       run.scenario.holders.find(machine).map(at => shelf(run, run.cluster.holders[at].copies))
         else "-",

@@ -53,7 +53,7 @@ proof fn stored_is_safe(cluster: Cluster, record: Record) {
 // Rule 1. A version is advertised only after enough holders have all of it.
 pub proof fn advertised_versions_are_safe(cluster: Cluster) {
   claim every directory in cluster.directories {
-    directory.record.version == no_version or is_safe(cluster, directory.record)
+    every _, record in directory.noted { record.version == no_version or is_safe(cluster, record) }
   }
 
   claim every _, letter in cluster.letters {
@@ -95,7 +95,7 @@ pub proof fn nothing_goes_back(cluster: Cluster, client: Size, other: Size) {
 
 // A directory advertises this version, a holder discards others for it, or a job has ended with it.
 spec fn has_come_out(cluster: Cluster, tag: Tag) -> Bool {
-  (any directory in cluster.directories { directory.record.version.tag == tag })
+  (any directory in cluster.directories { directory.newest == tag })
     or (any holder in cluster.holders { holder.published.tag == tag })
     or (any client in cluster.clients { result_of(client) == tag })
 }

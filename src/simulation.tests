@@ -500,7 +500,7 @@ test "a slow directory crashes during advertising at a repair's new record, and 
     """))
 
   expect simulation.verdicts() == [:repaired([1, 2])] and simulation.traps.left().is_empty()
-  expect simulation.cluster.directories[2].record.holders == [0, 1, 2]
+  expect simulation.cluster.directories[2].record().holders == [0, 1, 2]
 }
 
 test "a repair's news sets off a crash during cleanup" {
@@ -535,7 +535,7 @@ test "a repair moves to a silent holder of the record, which turns out to have i
   ])
 
   expect simulation.verdicts() == [:repaired([1, 0])] and simulation.sent(:upload) == 21_000_000
-  expect simulation.cluster.directories.all(directory => directory.record.holders == [0, 1])
+  expect simulation.cluster.directories.all(directory => directory.record().holders == [0, 1])
 }
 
 test "two repairs at once that pick different holders both count" (seed: Int) {
@@ -707,7 +707,7 @@ test "two interrupted edits on two of three directories don't cost the video" {
     "at 230h loft crashes",
   ])
 
-  expect simulation.cluster.directories.map(each => simulation.title_of(each.record.version))
+  expect simulation.cluster.directories.map(each => simulation.title_of(each.record().version))
     == ["two", "three", "one"]
   expect simulation.reads() == ["one"]
 }
