@@ -3,8 +3,8 @@
 // Each asks the directories for the newest record, and confirms it with a majority, since its
 // writer may have told only a minority. It passes over an unfinished edit that has too few copies
 // left. A read then downloads the record's version. A write uploads a version with the next number,
-// and advertises that. Both tell their version's holders once a majority has noted it, which lets
-// them clean up.
+// and advertises that. Both tell their version's holders once it's agreed, which lets them clean
+// up.
 //
 // A repair begins as a read does, and then checks who has the version. If too few have, it
 // downloads it as a read would, and then uploads and advertises it as a write would. It never makes
@@ -35,7 +35,7 @@ pub type Verdict =
 
 pub type Outcome =
   | wrote(Record)
-  | overtaken(Version, Tag)  // A newer version was published first, so this one isn't needed.
+  | overtaken(Version, Tag)  // A newer version was agreed first, so this one isn't needed.
   | read(Version, List<Piece>)
   | checked(Version, Verdict)
   | abandoned
@@ -169,10 +169,10 @@ pub fn Client.hear_directory(edit self, directory: Size, reply: DirectoryReply) 
         and noted == record {
       if votes.add(directory) { @timeouts = 0 }
       if votes.is_majority() {
-        // A write leaves the cleanup until its own version is published.
+        // A write leaves the cleanup until its own version is agreed.
         if @job is :write(_) and @phase is :confirming(_, _) { return @enter(@after_noted(record)) }
 
-        notices = record.holders.map(holder => Message.to_holder(holder, :published(record)))
+        notices = record.holders.map(holder => Message.to_holder(holder, :agreed(record)))
         return notices + @enter(@after_noted(record))
       }
     }
@@ -403,7 +403,7 @@ fn Client.after_noted(self, record: Record) -> Phase {
     and votes.is_majority()
   claim every world: World {
     if facts.client_is_sound(world, self) and facts.stays_stopped(world.starts, self) {
-      facts.phase_is_sound(world, @id, result) and facts.is_settled(world, record)
+      facts.phase_is_sound(world, @id, result) and facts.is_agreed_with_enough_copies(world, record)
     }
   }
 
@@ -418,9 +418,9 @@ fn Client.after_confirming(self, record: Record) -> Phase {
   claim every world: World {
     if facts.client_is_sound(world, self)
         and facts.stays_stopped(world.starts, self)
-        and facts.is_settled(world, record)
-        and facts.is_newest(world.starts[@id], record.version.tag)
-        and facts.is_informed(world.starts[@id], record)
+        and facts.is_agreed_with_enough_copies(world, record)
+        and facts.misses_no_agreed_version(world.starts[@id], record.version.tag)
+        and facts.misses_no_listed_holder(world.starts[@id], record)
         and (@job is :write(_)
           or facts.are_listed(world.directories, record.version.tag, record.holders)) {
       facts.phase_is_sound(world, @id, result)

@@ -8,8 +8,8 @@ fn to_directories(request: DirectoryRequest) -> List<Message> {
   List.filled_by(3, directory => Message.to_directory(directory, request))
 }
 
-fn notices(published: Record) -> List<Message> {
-  [:to_holder(0, :published(published)), :to_holder(1, :published(published))]
+fn notices(agreed: Record) -> List<Message> {
+  [:to_holder(0, :agreed(agreed)), :to_holder(1, :agreed(agreed))]
 }
 
 // Has directories 0 and 1 give the same reply, and returns what the client then sends.
@@ -127,7 +127,7 @@ test "a read that starts again prefers its own machine's copy, and then the hold
   expect client.hear_holder(1, :superseded(record(2))) == [:to_holder(asked, :fetch(version(2), 0))]
 }
 
-test "a write stops uploading once a newer version is published" {
+test "a write stops uploading once a newer version is agreed" {
   var client = Client(0, layout, :write(video()), patience)
   _ = client.hear_majority(:current(Record.blank()))
   expect client.hear_holder(0, :superseded(record(2))).is_empty()
@@ -215,7 +215,7 @@ test "a repair fetches, copies, extends the record, and only then tells the hold
   // These are late answers to the record that it confirmed.
   expect client.hear_majority(:noted(record(1))).is_empty()
   expect client.hear_majority(:noted(extended))
-    == notices(extended) + [:to_holder(2, :published(extended))]
+    == notices(extended) + [:to_holder(2, :agreed(extended))]
   expect client.outcome() == :checked(version(1), :repaired([1, 2]))
 }
 

@@ -176,7 +176,7 @@ pub fn Cluster.deliver(edit self, number: Size) -> List<Version> {
 }
 
 fn Cluster.make_room(edit self, holder: Size, version: Version, news: Record) -> List<Version> {
-  proved require facts.is_settled(@world(), news)
+  proved require facts.is_agreed_with_enough_copies(@world(), news)
   claim every older in result { older.tag < @holders[holder].published.tag }
 
   spec was = @world()

@@ -25,7 +25,7 @@ type Watched {
   taken: Set<(Size, Tag)> = Set(),
   // The holders that each version's writer named.
   first_holders: Map<Tag, List<Size>> = Map(),
-  // The newest version that was published when each client started.
+  // The newest version that was agreed when each client started.
   video_at_start: List<Tag> = [],
   // Each holder's limit, and how often a holder has made room or turned a piece away.
   spaces: List<Size?>,
@@ -177,12 +177,12 @@ fn Watched.deliver_piece(edit self, number: Size, holder: Size, version: Version
   for discarded in expected { @check_replaced(holder, discarded) }
 }
 
-// Whatever the holder has heard, there'd be no room even if it knew that this tag is published.
-fn Watched.check_is_full(self, holder: Size, version: Version, published: Tag) {
+// Whatever the holder has heard, there'd be no room even if it knew that this tag is agreed.
+fn Watched.check_is_full(self, holder: Size, version: Version, agreed: Tag) {
   held = @cluster.holders[holder].copies.keys()
   needed = held.filter(older => {
     @on_the_line(holder).has((holder, older)) or not held.any(newer => {
-      older.tag < newer.tag <= published and @had_all.has((holder, newer.tag))
+      older.tag < newer.tag <= agreed and @had_all.has((holder, newer.tag))
     })
   })
 

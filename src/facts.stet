@@ -1,6 +1,7 @@
 // What's true of every node and every letter, at every step. None of this is built.
 //
 // Each fact here stays true as the world grows, which is why a letter can be late or repeated.
+// They all rest on versions being agreed. Only rules.stet needs the weaker "published".
 import ./client { Client, Job, Phase, Verdict }
 import ./directory { Directory }
 import ./holder { Holder }
@@ -44,19 +45,13 @@ pub spec fn stays_stopped(starts: [Start], client: Client) -> Bool {
   client.phase is :ended(_) or every start in starts { not had_stopped(start, client.id) }
 }
 
-// A majority of directories have this tag or a newer one.
-pub spec fn is_published(directories: [Directory], tag: Tag) -> Bool {
-  2 * directories.count(directory => tag <= directory.newest) > directories.size
-}
-
 // A majority of directories have noted this very version. No job ends with one before then, and
 // none that begins afterwards can pass over it.
 pub spec fn is_agreed(directories: [Directory], tag: Tag) -> Bool {
   2 * directories.count(directory => directory.noted.has(tag)) > directories.size
 }
 
-// The record lists this holder for the version with this tag, or else is of a newer version.
-pub spec fn lists(record: Record, tag: Tag, holder: Size) -> Bool {
+pub spec fn lists_or_is_newer(record: Record, tag: Tag, holder: Size) -> Bool {
   tag < record.version.tag or (tag == record.version.tag and record.holders.has(holder))
 }
 
@@ -71,7 +66,7 @@ pub spec fn includes(record: Record, directory: Directory, limit: Tag?) -> Bool 
   every tag: Tag {
     if directory.noted.has(tag) and is_before(tag, limit) {
       tag <= record.version.tag and every holder: Size {
-        if directory.lists(tag, holder) { lists(record, tag, holder) }
+        if directory.lists(tag, holder) { lists_or_is_newer(record, tag, holder) }
       }
     }
   }
@@ -86,10 +81,10 @@ pub spec fn are_listed(directories: [Directory], tag: Tag, holders: [Size]) -> B
 }
 
 // The record lacks no holder that a majority of directories listed when the client began.
-pub spec fn is_informed(start: Start, record: Record) -> Bool {
+pub spec fn misses_no_listed_holder(start: Start, record: Record) -> Bool {
   every tag: Tag {
     every holder: Size {
-      if is_listed(start.directories, tag, holder) { lists(record, tag, holder) }
+      if is_listed(start.directories, tag, holder) { lists_or_is_newer(record, tag, holder) }
     }
   }
 }
@@ -116,7 +111,7 @@ pub spec fn is_grounded(world: World, tag: Tag) -> Bool {
 }
 
 // No newer version was agreed when the client began.
-pub spec fn is_newest(start: Start, tag: Tag) -> Bool {
+pub spec fn misses_no_agreed_version(start: Start, tag: Tag) -> Bool {
   every other: Tag {
     if is_agreed(start.directories, other) { other <= tag }
   }
@@ -127,29 +122,25 @@ pub spec fn may_follow(job: Job, found: Tag, tag: Tag) -> Bool {
   if job is :write(_) { found.number < tag.number } else { found <= tag }
 }
 
-// The tag may follow each that was agreed when the client began.
-pub spec fn is_fresh(start: Start, tag: Tag) -> Bool {
+// The job's result may have this tag, since it may follow each that was agreed when the job began.
+pub spec fn may_end_with(start: Start, tag: Tag) -> Bool {
   every other: Tag {
     if is_agreed(start.directories, other) { may_follow(start.job, other, tag) }
   }
 }
 
-// The version's writer was given a video of this many pieces.
-pub spec fn is_written(starts: [Start], version: Version) -> Bool {
-  version.tag.writer < starts.size
-    and starts[version.tag.writer].job is :write(video)
+// The version's writer was given a video of this many pieces, and numbered it from an agreed one.
+pub spec fn comes_from_a_write(world: World, version: Version) -> Bool {
+  version.tag.writer < world.starts.size
+    and world.starts[version.tag.writer].job is :write(video)
     and video.value.size == version.piece_count
     and version.tag.number > 0
-}
-
-// Some write made the version.
-pub spec fn is_made(world: World, version: Version) -> Bool {
-  is_written(world.starts, version) and is_grounded(world, version.tag)
+    and is_grounded(world, version.tag)
 }
 
 // This client made the version.
 pub spec fn is_own(world: World, client: Size, version: Version) -> Bool {
-  version.tag.writer == client and is_made(world, version)
+  version.tag.writer == client and comes_from_a_write(world, version)
 }
 
 // The version's writer was given this piece, at this index.
@@ -181,27 +172,29 @@ pub spec fn are_enough(world: World, listed: [Size], version: Version) -> Bool {
 }
 
 // Enough different holders cover the record's version.
-pub spec fn is_stored(world: World, record: Record) -> Bool {
+pub spec fn has_enough_copies(world: World, record: Record) -> Bool {
   record.version == no_version
-    or (is_made(world, record.version) and are_enough(world, record.holders, record.version))
+    or (comes_from_a_write(world, record.version)
+      and are_enough(world, record.holders, record.version))
 }
 
-pub spec fn is_settled(world: World, record: Record) -> Bool {
-  is_stored(world, record) and is_agreed(world.directories, record.version.tag)
+pub spec fn is_agreed_with_enough_copies(world: World, record: Record) -> Bool {
+  has_enough_copies(world, record) and is_agreed(world.directories, record.version.tag)
 }
 
-// It's settled, and no older than any version that was agreed when the client began.
-pub spec fn is_news(world: World, start: Start, record: Record) -> Bool {
-  is_settled(world, record) and is_newest(start, record.version.tag)
+// What a job knows of a record once it has confirmed it.
+pub spec fn is_confirmed(world: World, start: Start, record: Record) -> Bool {
+  is_agreed_with_enough_copies(world, record)
+    and misses_no_agreed_version(start, record.version.tag)
 }
 
 pub spec fn directory_is_sound(world: World, directory: Directory) -> Bool {
-  every _, record in directory.noted { is_stored(world, record) }
+  every _, record in directory.noted { has_enough_copies(world, record) }
 }
 
 pub spec fn holder_is_sound(world: World, holder: Holder) -> Bool {
-  is_settled(world, holder.referral) and every version, pieces in holder.copies {
-    is_made(world, version) and are_genuine(world.starts, version, pieces)
+  is_agreed_with_enough_copies(world, holder.referral) and every version, pieces in holder.copies {
+    comes_from_a_write(world, version) and are_genuine(world.starts, version, pieces)
   }
 }
 
@@ -222,7 +215,7 @@ pub spec fn start_is_sound(world: World, start: Start) -> Bool {
 
 // The directory has noted this record, which is the newest that it had before the limit.
 pub spec fn is_answer(world: World, start: Start, at: Size, limit: Tag?, record: Record) -> Bool {
-  is_stored(world, record)
+  has_enough_copies(world, record)
     and start.directories.get(at) is some(was)
     and includes(record, was, limit)
     and at < world.directories.size
@@ -233,24 +226,24 @@ pub spec fn is_answer(world: World, start: Start, at: Size, limit: Tag?, record:
 pub spec fn is_true(world: World, client: Size, message: Message) -> Bool {
   client < world.starts.size and match message {
     :to_directory(_, :ask | :ask_before(_)) | :to_holder(_, :fetch(_, _) | :check(_)) => true
-    :to_directory(_, :advertise(record)) => is_stored(world, record)
+    :to_directory(_, :advertise(record)) => has_enough_copies(world, record)
     :from_directory(at, :current(record)) =>
       is_answer(world, world.starts[client], at, none, record)
     :from_directory(at, :earlier(limit, record)) =>
       is_answer(world, world.starts[client], at, limit, record)
     :from_directory(at, :noted(record)) =>
       at < world.directories.size and world.directories[at].has_noted(record)
-    :to_holder(_, :store(version, index, piece, news)) => is_made(world, version)
+    :to_holder(_, :store(version, index, piece, news)) => comes_from_a_write(world, version)
       and is_genuine(world.starts, version, index, piece)
       and if news is some(record) {
-        is_news(world, world.starts[client], record)
+        is_confirmed(world, world.starts[client], record)
       } else {
         index > 0
       }
     :from_holder(_, :piece(version, index, piece)) =>
       is_genuine(world.starts, version, index, piece)
-    :to_holder(_, :published(record)) | :from_holder(_, :superseded(record)) =>
-      is_settled(world, record)
+    :to_holder(_, :agreed(record)) | :from_holder(_, :superseded(record)) =>
+      is_agreed_with_enough_copies(world, record)
     :from_holder(at, :stored(version, count)) => at < world.holders.size
       and (count == 0 or count != version.piece_count or has_had(world.holders[at], version))
   }
@@ -267,7 +260,7 @@ pub spec fn voters_have_noted(votes: Votes, directories: [Directory], record: Re
 }
 
 // The job has passed over no version that was agreed when it began.
-pub spec fn misses_nothing(start: Start, limit: Tag?) -> Bool {
+pub spec fn passes_over_no_agreed_version(start: Start, limit: Tag?) -> Bool {
   every tag: Tag {
     if is_agreed(start.directories, tag) { is_before(tag, limit) }
   }
@@ -290,8 +283,8 @@ pub spec fn poll_is_sound(world: World, start: Start, poll: Poll) -> Bool {
     and start.directories.size == world.directories.size
     and poll.votes.heard.size == world.directories.size
     and poll.backers.heard.size == world.directories.size
-    and is_stored(world, poll.newest)
-    and misses_nothing(start, poll.before)
+    and has_enough_copies(world, poll.newest)
+    and passes_over_no_agreed_version(start, poll.before)
     and every at in 0..world.directories.size {
       vote_is_true(poll, at, start.directories[at], world.directories[at])
     }
@@ -300,16 +293,16 @@ pub spec fn poll_is_sound(world: World, start: Start, poll: Poll) -> Bool {
 // A repair has confirmed this record.
 pub spec fn is_under_repair(world: World, start: Start, record: Record) -> Bool {
   start.job is :repair(_)
-    and is_fresh(start, record.version.tag)
+    and may_end_with(start, record.version.tag)
     and record.version != no_version
-    and is_settled(world, record)
+    and is_agreed_with_enough_copies(world, record)
 }
 
 // The client may upload and advertise this version. Unless it's a repair, that has to be its own.
 pub spec fn may_spread(world: World, client: Size, version: Version) -> Bool {
   start = world.starts.get(client) else return false
-  is_fresh(start, version.tag)
-    and is_made(world, version)
+  may_end_with(start, version.tag)
+    and comes_from_a_write(world, version)
     and (start.job is :repair(_) or version.tag.writer == client)
 }
 
@@ -344,18 +337,22 @@ pub spec fn phase_is_sound(world: World, client: Size, phase: Phase) -> Bool {
   start = world.starts.get(client) else return false
   match phase {
     :asking(poll) => poll_is_sound(world, start, poll)
-    :confirming(votes, record) => is_newest(start, record.version.tag)
-      and is_informed(start, record)
-      and is_stored(world, record)
+    :confirming(votes, record) => misses_no_agreed_version(start, record.version.tag)
+      and misses_no_listed_holder(start, record)
+      and has_enough_copies(world, record)
       and voters_have_noted(votes, world.directories, record)
     :checking(survey) => is_under_repair(world, start, survey.record)
       and survey_is_true(world, survey)
       and are_listed(world.directories, survey.record.version.tag, survey.record.holders)
     :downloading(download, none) => start.job is :read(_)
-      and is_fresh(start, download.record.version.tag)
-      and is_informed(start, download.record)
-      and is_settled(world, download.record)
-      and (if download.replacement is some(newer) { is_settled(world, newer.record) } else { true })
+      and may_end_with(start, download.record.version.tag)
+      and misses_no_listed_holder(start, download.record)
+      and is_agreed_with_enough_copies(world, download.record)
+      and (if download.replacement is some(newer) {
+        is_agreed_with_enough_copies(world, newer.record)
+      } else {
+        true
+      })
       and download.pieces.size < download.record.version.piece_count
       and are_genuine(world.starts, download.record.version, download.pieces)
     :downloading(download, some(survey)) => is_under_repair(world, start, survey.record)
@@ -365,7 +362,7 @@ pub spec fn phase_is_sound(world: World, client: Size, phase: Phase) -> Bool {
       and survey.found_only(download.record.holders)
       and download.replacement is none
       and are_genuine(world.starts, download.record.version, download.pieces)
-    :uploading(upload) => is_news(world, start, upload.news)
+    :uploading(upload) => is_confirmed(world, start, upload.news)
       and may_spread(world, client, upload.version)
       and (if start.job is :repair(_) {
         upload.news.version == upload.version
@@ -377,28 +374,28 @@ pub spec fn phase_is_sound(world: World, client: Size, phase: Phase) -> Bool {
       and upload.complete.size <= world.layout.failures
       and are_genuine(world.starts, upload.version, upload.video.value)
     :advertising(votes, record, whole) => may_spread(world, client, record.version)
-      and is_stored(world, record)
+      and has_enough_copies(world, record)
       and are_enough(world, whole, record.version)
       and (every holder in whole { record.holders.has(holder) })
       and voters_have_noted(votes, world.directories, record)
     :ended(:read(version, pieces)) => start.job is :read(_)
-      and is_fresh(start, version.tag)
+      and may_end_with(start, version.tag)
       and is_agreed(world.directories, version.tag)
-      and (version == no_version or is_made(world, version))
+      and (version == no_version or comes_from_a_write(world, version))
       and pieces.size == version.piece_count
       and are_genuine(world.starts, version, pieces)
-    :ended(:wrote(record)) => is_fresh(start, record.version.tag)
+    :ended(:wrote(record)) => may_end_with(start, record.version.tag)
       and is_own(world, client, record.version)
-      and is_settled(world, record)
-    :ended(:overtaken(version, newer)) => is_fresh(start, version.tag)
+      and is_agreed_with_enough_copies(world, record)
+    :ended(:overtaken(version, newer)) => may_end_with(start, version.tag)
       and is_own(world, client, version)
       and version.tag < newer
       and is_agreed(world.directories, newer)
     :ended(:abandoned) => true
     :ended(:checked(version, verdict)) => start.job is :repair(_)
-      and is_fresh(start, version.tag)
+      and may_end_with(start, version.tag)
       and is_agreed(world.directories, version.tag)
-      and (version == no_version or is_made(world, version))
+      and (version == no_version or comes_from_a_write(world, version))
       and verdict_is_true(world, version, verdict)
   }
 }
@@ -446,15 +443,6 @@ proof fn stays_agreed(was: [Directory], now: [Directory], tag: Tag) {
   count_grows(was, now, each => each.noted.has(tag), each => each.noted.has(tag))
 }
 
-// That holds for each older tag too.
-pub proof fn agreed_is_published(directories: [Directory], agreed: Tag, tag: Tag) {
-  about is_agreed(directories, agreed), is_published(directories, tag)
-
-  require is_agreed(directories, agreed), tag <= agreed
-
-  claim is_published(directories, tag)
-}
-
 proof fn stays_listed(was: [Directory], now: [Directory], tag: Tag, holder: Size) {
   about have_advanced(was, now), is_listed(was, tag, holder)
 
@@ -474,27 +462,29 @@ proof fn stays_grounded(was: World, now: World, tag: Tag) {
 }
 
 // Two records with one tag are of one version, so their holders can be pooled.
-pub proof fn merged_is_stored(world: World, first: Record, second: Record, merged: Record) {
-  about is_stored(world, first), is_stored(world, second), protocol.is_merger(first, second, merged)
-
-  require is_stored(world, first),
-    is_stored(world, second),
+pub proof fn merger_has_enough_copies(world: World, first: Record, second: Record, merged: Record) {
+  about has_enough_copies(world, first),
+    has_enough_copies(world, second),
     protocol.is_merger(first, second, merged)
 
-  claim is_stored(world, merged)
+  require has_enough_copies(world, first),
+    has_enough_copies(world, second),
+    protocol.is_merger(first, second, merged)
+
+  claim has_enough_copies(world, merged)
 }
 
-proof fn stays_stored(was: World, now: World, record: Record) {
+proof fn keeps_enough_copies(was: World, now: World, record: Record) {
   require grows(was, now)
-  claim if is_stored(was, record) { is_stored(now, record) }
-  claim if is_settled(was, record) { is_settled(now, record) }
+  claim if has_enough_copies(was, record) { has_enough_copies(now, record) }
+  claim if is_agreed_with_enough_copies(was, record) { is_agreed_with_enough_copies(now, record) }
 }
 
 pub proof fn message_stays_true(was: World, now: World, client: Size, message: Message) {
   require grows(was, now), is_true(was, client, message)
   claim is_true(now, client, message)
   prove every record: Record {
-    if is_stored(was, record) { is_stored(now, record) }
+    if has_enough_copies(was, record) { has_enough_copies(now, record) }
   }
 }
 
@@ -509,8 +499,8 @@ pub proof fn client_stays_sound(was: World, now: World, client: Client) {
       | :downloading(_, some(Survey { record, .. }))
       | :uploading(Upload { news: record, .. })
       | :advertising(_, record, _)
-      | :ended(:wrote(record)) => stays_stored(was, now, record)
-    :downloading(download, none) => stays_stored(was, now, download.record)
+      | :ended(:wrote(record)) => keeps_enough_copies(was, now, record)
+    :downloading(download, none) => keeps_enough_copies(was, now, download.record)
     :ended(_) => {}
   }
 }
@@ -522,7 +512,7 @@ pub proof fn all_stay_sound(was: World, now: World) {
   claim every holder in was.holders { holder_is_sound(now, holder) }
   claim every start in was.starts { start_is_sound(now, start) }
 
-  prove every holder in was.holders { is_settled(now, holder.referral) }
+  prove every holder in was.holders { is_agreed_with_enough_copies(now, holder.referral) }
 }
 
 proof fn majority_has(votes: Votes, directories: [Directory], record: Record) {
@@ -551,8 +541,8 @@ proof fn majority_informs(world: World, start: Start, poll: Poll) {
 
   require poll_is_sound(world, start, poll), poll.votes.is_majority()
 
-  claim is_newest(start, poll.newest.version.tag)
-  claim is_informed(start, poll.newest)
+  claim misses_no_agreed_version(start, poll.newest.version.tag)
+  claim misses_no_listed_holder(start, poll.newest)
   claim if poll.backers.is_majority() { is_agreed(world.directories, poll.newest.version.tag) }
 
   prove every tag: Tag {
@@ -561,7 +551,7 @@ proof fn majority_informs(world: World, start: Start, poll: Poll) {
 
   prove every tag: Tag {
     every holder: Size {
-      if is_listed(start.directories, tag, holder) { lists(poll.newest, tag, holder) }
+      if is_listed(start.directories, tag, holder) { lists_or_is_newer(poll.newest, tag, holder) }
     }
   }
 
@@ -595,7 +585,7 @@ proof fn unread_is_not_agreed(world: World, start: Start, poll: Poll) {
 
   require poll_is_sound(world, start, poll), poll.votes.is_majority(), poll.is_unread()
 
-  claim misses_nothing(start, poll.newest.version.tag)
+  claim passes_over_no_agreed_version(start, poll.newest.version.tag)
 
   spec tag = poll.newest.version.tag
   if is_before(tag, poll.before) {

@@ -1,7 +1,8 @@
 // A holder keeps copies of the video. It takes them and hands them out a piece at a time.
 import ./protocol { HolderReply, HolderRequest, Piece, Record, Version, no_version }
 
-// Its copies and its record are on disk, so an upload or a cleanup carries on after a crash.
+// Its copies, `published` and `referral` are on disk, so an upload or a cleanup carries on after a
+// crash.
 pub type Holder {
   // How many pieces its disk has room for, if there's a limit.
   pub readonly space: Size? = none,
@@ -9,9 +10,9 @@ pub type Holder {
   used: Size = 0,
   // The pieces that have arrived of each version, from the first on.
   pub readonly copies: Map<Version, List<Piece>> = Map(),
-  // The newest version that it has all of, and knows to be published.
+  // The newest version that it has all of, and knows to be published. It needn't be agreed itself.
   pub readonly published: Version = no_version,
-  // The published record that it sends readers on to. It's of that version, or of a newer one.
+  // The agreed record that it sends readers on to. It's of that version, or of a newer one.
   pub readonly referral: Record = Record.blank(),
   // For each version that it's in the middle of handing out, how many pieces are on their way to
   // readers, and requests on their way here. This stands for its open connections.
@@ -126,20 +127,20 @@ pub fn Holder.answer(edit self, request: HolderRequest) -> HolderReply? {
   }
 
   // News that could set off a crash during cleanup leaves it something to discard.
-  claim if request is :published(record) and @can_replace_with(record.version) { @needs_cleanup() }
+  claim if request is :agreed(record) and @can_replace_with(record.version) { @needs_cleanup() }
 
   match request {
     :store(version, index, piece, _) => @store(version, index, piece)
     :fetch(version, index) => @fetch(version, index)
     :check(version) => @check(version)
-    :published(record) => {
+    :agreed(record) => {
       if @has_all_of(record.version) { @note_published(record.version, record) }
       none
     }
   }
 }
 
-// It has all of this version, and the record, which is no older, is published.
+// It has all of this version, and the record, which is no older, is agreed.
 fn Holder.note_published(edit self, version: Version, record: Record) {
   proved require version == @published or @has_all_of(version)
   proved require version.tag <= record.tag()
@@ -150,8 +151,8 @@ fn Holder.note_published(edit self, version: Version, record: Record) {
   @to_check = Set.of(@copies.keys())
 }
 
-// It may have missed some notices. So before it makes room for a version, it takes in the published
-// record that came with the first piece. All that's older than that record is published too.
+// It may have missed some notices. So before it makes room for a version, it takes in the agreed
+// record that came with the first piece. Every version up to that one is published.
 pub fn Holder.catch_up(edit self, version: Version, news: Record) {
   claim identical(self, Holder {
     ..old self,

@@ -25,7 +25,7 @@ test "pieces are kept once each, and in order" {
 
 test "a newer version that isn't known to be published discards nothing" {
   var holder = holder_of([1, 2])
-  _ = holder.answer(:published(record(1)))
+  _ = holder.answer(:agreed(record(1)))
   expect not holder.needs_cleanup()
   expect holder.clean_up().is_empty()
 }
@@ -33,15 +33,15 @@ test "a newer version that isn't known to be published discards nothing" {
 test "a published version that it has only part of discards nothing" {
   var holder = holder_of([1])
   _ = holder.answer(:store(version(2), 0, piece(0), none))
-  _ = holder.answer(:published(record(2)))
-  _ = holder.answer(:published(record(3)))
+  _ = holder.answer(:agreed(record(2)))
+  _ = holder.answer(:agreed(record(3)))
   expect holder.clean_up().is_empty()
 }
 
 test "a published version replaces older ones, but not a newer one" {
   var holder = holder_of([1, 2, 3])
-  _ = holder.answer(:published(record(2)))
-  _ = holder.answer(:published(record(1)))
+  _ = holder.answer(:agreed(record(2)))
+  _ = holder.answer(:agreed(record(1)))
   expect holder.needs_cleanup()
   expect holder.clean_up() == [version(1)]
   expect holder.copies.keys() == [version(2), version(3)]
@@ -52,13 +52,13 @@ test "a published version replaces older ones, but not a newer one" {
 test "only a whole version can replace another, and only an older one" {
   var holder = holder_of([1, 2])
   _ = holder.answer(:store(version(3), 0, piece(0), none))
-  _ = holder.answer(:published(record(2)))
+  _ = holder.answer(:agreed(record(2)))
   expect [1, 2, 3, 4].filter(number => holder.can_replace_with(version(number))) == [2]
 }
 
 test "a version is spared for as long as someone keeps fetching it" {
   var holder = holder_of([1, 2])
-  _ = holder.answer(:published(record(2)))
+  _ = holder.answer(:agreed(record(2)))
   for index in 0..2 {
     expect holder.answer(:fetch(version(1), index)) == :piece(version(1), index, piece(u64(index)))
     expect holder.clean_up().is_empty()
@@ -69,7 +69,7 @@ test "a version is spared for as long as someone keeps fetching it" {
 
 test "a version is spared while it's on the line, and at the cleanup after that" {
   var holder = holder_of([1, 2, 3])
-  _ = holder.answer(:published(record(3)))
+  _ = holder.answer(:agreed(record(3)))
   holder.put_on_the_line(version(1))
   expect holder.clean_up() == [version(2)]
   expect holder.clean_up().is_empty()
@@ -80,7 +80,7 @@ test "a version is spared while it's on the line, and at the cleanup after that"
 
 test "a request that sets out and is lost between two cleanups spares nothing" {
   var holder = holder_of([1, 2])
-  _ = holder.answer(:published(record(2)))
+  _ = holder.answer(:agreed(record(2)))
   holder.put_on_the_line(version(1))
   holder.take_off_the_line(version(1))
   expect holder.clean_up() == [version(1)]
@@ -89,7 +89,7 @@ test "a request that sets out and is lost between two cleanups spares nothing" {
 test "it sends readers on to every holder that it has heard of" {
   var holder = holder_of([2])
   for news in [record(2), held_by(2, [0, 1, 3]), record(2), held_by(1, [0, 4])] {
-    _ = holder.answer(:published(news))
+    _ = holder.answer(:agreed(news))
   }
 
   expect holder.answer(:fetch(version(1), 0)) == :superseded(held_by(2, [0, 1, 3]))
@@ -102,7 +102,7 @@ test "it says how much it has of a version, unless a newer one is published" {
     expect holder.answer(:check(version(number))) == :stored(version(number), count)
   }
 
-  _ = holder.answer(:published(record(2)))
+  _ = holder.answer(:agreed(record(2)))
   expect holder.answer(:check(version(1))) == :superseded(record(2))
 
   // Being asked neither spares a version nor starts a copy.
@@ -127,7 +127,7 @@ test "a piece that comes before the first takes up no room" {
 
 test "a full holder still answers readers and repairs, and names a newer version" {
   var holder = holder_of([2], space: 2)
-  _ = holder.answer(:published(record(2)))
+  _ = holder.answer(:agreed(record(2)))
   expect holder.answer(:fetch(version(2), 0)) == :piece(version(2), 0, piece(0))
   expect holder.answer(:check(version(3))) == :stored(version(3), 0)
   expect holder.answer(:store(version(1), 0, piece(0), none)) == :superseded(record(2))
@@ -136,7 +136,7 @@ test "a full holder still answers readers and repairs, and names a newer version
 test "a cleanup frees the room of what it discards" {
   var holder = holder_of([1, 2], space: 4)
   expect holder.answer(:store(version(3), 0, piece(0), none)) is none
-  _ = holder.answer(:published(record(2)))
+  _ = holder.answer(:agreed(record(2)))
   expect holder.clean_up() == [version(1)]
   expect holder.answer(:store(version(3), 0, piece(0), none)) == :stored(version(3), 1)
 }
@@ -147,7 +147,7 @@ test "it makes room oldest first, whichever arrived first, and stops as soon as 
   (size, numbers) =
     each((Size(1), List<Size>()), (2, [1]), (3, [1]), (4, [1, 2]), (7, [1, 2, 3]), (8, []))
   var holder = holder_of([3, 1, 4, 2], space: 9)
-  _ = holder.answer(:published(record(4)))
+  _ = holder.answer(:agreed(record(4)))
   expect holder.make_room(sized(5, size)) == numbers.map(number => version(number))
   expect holder.copies.size == 4 - numbers.size
   expect (holder.answer(:store(sized(5, size), 0, piece(0), none)) is none) == (size == 8)
@@ -156,20 +156,20 @@ test "it makes room oldest first, whichever arrived first, and stops as soon as 
 test "it makes no room from a version, whole or not, that isn't known to be replaced" {
   var holder = holder_of([1, 2], space: 6)
   _ = holder.answer(:store(version(3), 0, piece(0), none))
-  _ = holder.answer(:published(record(each(Size(1), 3))))
+  _ = holder.answer(:agreed(record(each(Size(1), 3))))
   expect holder.make_room(version(4)).is_empty()
 }
 
 test "it makes no room for a version that it has begun, or that's replaced" {
   var holder = holder_of([1, 3], space: 6)
   _ = holder.answer(:store(version(4), 0, piece(0), none))
-  _ = holder.answer(:published(record(3)))
+  _ = holder.answer(:agreed(record(3)))
   expect holder.make_room(version(each(Size(2), 3, 4))).is_empty()
 }
 
 test "to make room, it passes over a version only while that's on the line" {
   var holder = holder_of([1, 2, 3], space: 6)
-  _ = holder.answer(:published(record(3)))
+  _ = holder.answer(:agreed(record(3)))
   holder.put_on_the_line(version(1))
   _ = holder.answer(:fetch(version(1), 0))
   expect holder.make_room(sized(4, 4)).is_empty()

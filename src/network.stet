@@ -150,7 +150,7 @@ fn weigh(message: Message) -> (Cargo, Size) {
         (:directory, record_bytes(record))
     :to_holder(_, :fetch(_, _) | :check(_)) | :from_holder(_, :stored(_, _)) =>
       (:holder, header_bytes)
-    :to_holder(_, :published(record)) | :from_holder(_, :superseded(record)) =>
+    :to_holder(_, :agreed(record)) | :from_holder(_, :superseded(record)) =>
       (:holder, record_bytes(record))
   }
 }

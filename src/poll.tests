@@ -42,7 +42,7 @@ test "if the edit may have been read, it takes one copy, and only a write goes o
   expect poll.wait_with([]) == (:wait, 20)
 }
 
-test "a holder that has swapped the edit for a newer published one settles it" {
+test "a holder that has swapped the edit for a newer agreed one settles it" {
   var poll = poll_that_hears([2, none, 1])
   expect not poll.note_replaced(record(2))
   expect poll.note_replaced(record(3))

@@ -2,6 +2,10 @@
 //
 // There are three kinds of node. Directories and holders only answer. A client, which is one read,
 // write or repair, does all the asking. Each kind is numbered from 0.
+//
+// A version is *agreed* once a majority of directories have each noted that very version. Jobs go
+// by that alone. It's *published* once a majority are at it or past it, so an agreed version is
+// published, and so is every older one, even an unfinished edit. A holder goes by that to discard.
 
 // How many nodes there are, and how many holders may fail without losing the video.
 pub data Layout { directories: Size, holders: Size, failures: Size }
@@ -76,12 +80,12 @@ pub type HolderRequest =
   | store(Version, Size, Piece, Record?)
   | fetch(Version, Size)  // Send me the piece at this index.
   | check(Version)        // How many pieces do you have?
-  | published(Record)     // A majority of directories have noted this record.
+  | agreed(Record)        // A majority of directories have noted this record.
 
 pub type HolderReply =
   | stored(Version, Size)        // I have this many pieces, counting from the first.
   | piece(Version, Size, Piece)  // Here's the piece at this index.
-  | superseded(Record)           // This newer version is published.
+  | superseded(Record)           // This newer version is agreed.
 
 // A message between a client and the directory or holder with this number.
 pub type Message =

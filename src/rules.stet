@@ -2,11 +2,26 @@
 // a Cluster can reach. That covers any number of nodes and clients, and any order of delays,
 // losses, repeats and interruptions.
 import ./cluster { Cluster }
+import ./directory { Directory }
 import ./download { Download }
-import ./facts { had_stopped, is_published, result_of }
+import ./facts { had_stopped, result_of }
 import ./holder { Holder }
 import ./protocol { Piece, Record, Tag, Version, no_version }
 import ./simulation { Simulation }
+
+// A majority of directories have this tag or a newer one.
+spec fn is_published(directories: [Directory], tag: Tag) -> Bool {
+  2 * directories.count(directory => tag <= directory.newest) > directories.size
+}
+
+// An agreed version is published, and so is each older one.
+proof fn agreed_is_published(directories: [Directory], agreed: Tag, tag: Tag) {
+  about facts.is_agreed(directories, agreed), is_published(directories, tag)
+
+  require facts.is_agreed(directories, agreed), tag <= agreed
+
+  claim is_published(directories, tag)
+}
 
 // These pieces are the whole video that the version's writer was given.
 spec fn is_whole(cluster: Cluster, version: Version, pieces: [Piece]) -> Bool {
@@ -40,10 +55,10 @@ spec fn is_safe(cluster: Cluster, record: Record) -> Bool {
     }
 }
 
-proof fn stored_is_safe(cluster: Cluster, record: Record) {
+proof fn enough_copies_are_safe(cluster: Cluster, record: Record) {
   about is_safe(cluster, record)
 
-  require facts.is_stored(cluster.world(), record), record.version != no_version
+  require facts.has_enough_copies(cluster.world(), record), record.version != no_version
 
   claim is_safe(cluster, record)
 
@@ -120,7 +135,7 @@ pub proof fn earlier_writes_are_older(cluster: Cluster, client: Size, earlier: T
       and had_stopped(cluster.starts[client], earlier.writer)
       and has_come_out(cluster, earlier) {
     spec start = cluster.starts[client]
-    prove facts.is_fresh(start, now) and now.writer == client
+    prove facts.may_end_with(start, now) and now.writer == client
     prove earlier == no_version.tag or facts.is_grounded(cluster.world(), earlier)
     prove earlier == no_version.tag or facts.is_within_reach(start.directories, earlier)
     prove earlier.writer < client

@@ -278,7 +278,7 @@ fn Simulation.deliver(edit self, delivery: Delivery) {
 
   @follow_up(letter.client)
   if not got_there { return }
-  if letter.message is :to_holder(holder, :published(_)) { @plan_cleanup(holder) }
+  if letter.message is :to_holder(holder, :agreed(_)) { @plan_cleanup(holder) }
   if @stage_of(delivery.letter, letter) is some(stage) {
     for machine in [trip.from, trip.to] { @spring_trap(machine, stage) }
   }
@@ -303,7 +303,7 @@ fn Simulation.stage_of(self, number: Size, letter: Letter) -> Stage? {
     :to_directory(_, :advertise(record)) if @is_advertising(letter.client, number, record) =>
       :advertising
     :from_holder(_, :piece(version, index, _)) if index >= version.piece_count / 2 => :download
-    :to_holder(at, :published(record)) if @cluster.holders[at].can_replace_with(record.version) =>
+    :to_holder(at, :agreed(record)) if @cluster.holders[at].can_replace_with(record.version) =>
       :cleanup
     else => none
   }

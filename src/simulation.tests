@@ -769,7 +769,7 @@ test "jobs that run while a holder is off don't change when it cleans up" (
     == [if downtime + 3 < 300 { 300 } else { downtime + 3 + 300 }]
 }
 
-// The directory d1 missed version b, and d2 is down, so a job can't tell that b was published.
+// The directory d1 missed version b, and d2 is down, so a job can't tell that b was agreed.
 test "with no patience, jobs outlast a silent directory and a dead holder, and don't go back" {
   job = each("bob reads", "bob repairs", "bob writes c 1MB")
   simulation = play([
