@@ -33,7 +33,7 @@ pub type Cluster {
   claim every number, _ in @letters { number < @letters_sent }
   claim every at, holder in @holders {
     every version: Version {
-      (holder.on_the_line.get(version) else 0) == fetches(@letters, at, version)
+      (holder.sparing.on_the_line.get(version) else 0) == fetches(@letters, at, version)
     }
   }
   claim every method {

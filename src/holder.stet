@@ -1,5 +1,6 @@
 // A holder keeps copies of the video. It takes them and hands them out a piece at a time.
 import ./protocol { HolderReply, HolderRequest, Piece, Record, Version, no_version }
+import ./sparing { Sparing }
 
 // Its copies, `published` and `referral` are on disk, so an upload or a cleanup carries on after a
 // crash.
@@ -14,17 +15,7 @@ pub type Holder {
   pub readonly published: Version = no_version,
   // The agreed record that it sends readers on to. It's of that version, or of a newer one.
   pub readonly referral: Record = Record.blank(),
-  // For each version that it's in the middle of handing out, how many pieces are on their way to
-  // readers, and requests on their way here. This stands for its open connections.
-  pub readonly on_the_line: Map<Version, Int> = Map(),
-  // The versions that have come on the line since the last cleanup.
-  newly_on_the_line: Set<Version> = Set(),
-  // Those that have been fetched since the last cleanup, or were on the line then and have come
-  // off.
-  in_use: Set<Version> = Set(),
-  // What the next cleanup has to look at. One piece can outlast many cleanups, and thousands of
-  // versions can be waiting on a slow line, so those are left out until they come off it.
-  to_check: Set<Version> = Set(),
+  pub readonly sparing: Sparing = Sparing(),
   // Each version that it has ever had all of, even if it has been discarded since.
   pub readonly had_all: ProofOnly<List<Version>> = proof_only([]),
 }
@@ -44,10 +35,9 @@ pub type Holder {
   claim if @space is some(space) { @room_taken() <= space }
   claim every version, pieces in @copies { pieces.size <= version.piece_count }
   claim every method { @space == old @space }
-  claim every _, count in @on_the_line { count > 0 }
   // No superseded version is overlooked for good.
   claim every version, _ in @copies {
-    if version.tag < @published.tag { @to_check.has(version) or @on_the_line.has(version) }
+    if version.tag < @published.tag { @sparing.will_check(version) }
   }
 
 // What versions take up, in pieces, counting those that haven't arrived yet.
@@ -148,7 +138,7 @@ fn Holder.note_published(edit self, version: Version, record: Record) {
   @referral.merge(record)
   if version.tag <= @published.tag { return }
   @published = version
-  @to_check = Set.of(@copies.keys())
+  @sparing.check_all(@copies.keys())
 }
 
 // It may have missed some notices. So before it makes room for a version, it takes in the agreed
@@ -158,9 +148,11 @@ pub fn Holder.catch_up(edit self, version: Version, news: Record) {
     ..old self,
     published: @published,
     referral: @referral,
-    to_check: @to_check,
+    sparing: @sparing,
   })
 
+  claim identical(@sparing.on_the_line, old @sparing.on_the_line)
+  claim identical(@sparing.in_use, old @sparing.in_use)
   claim @published.tag >= old @published.tag
   claim @referral == old @referral or protocol.is_merger(old @referral, news, @referral)
 
@@ -198,7 +190,7 @@ fn Holder.store(edit self, version: Version, index: Size, piece: Piece) -> Holde
 
 fn Holder.fetch(edit self, version: Version, index: Size) -> HolderReply? {
   if @copies.get(version)?.get(index) is some(piece) {
-    @in_use.add(version)
+    @sparing.note_fetch(version)
     return :piece(version, index, piece)
   }
 
@@ -211,27 +203,13 @@ fn Holder.check(self, version: Version) -> HolderReply {
   :stored(version, @copies.get(version)?.size else 0)
 }
 
-// A piece of this version, or a request for one, has set out.
-pub fn Holder.put_on_the_line(edit self, version: Version) {
-  edit count = @on_the_line.get_or_insert(version, 0)
-  count += 1
-  if count == 1 { @newly_on_the_line.add(version) }
-}
+pub fn Holder.put_on_the_line(edit self, version: Version) { @sparing.put_on_the_line(version) }
 
-// It has arrived, or been lost.
-pub fn Holder.take_off_the_line(edit self, version: Version) {
-  edit count = @on_the_line[version]
-  count -= 1
-  if count > 0 { return }
-  @on_the_line.swap_remove(version)
-  @to_check.add(version)
-  if not @newly_on_the_line.has(version) { @in_use.add(version) }
-}
+pub fn Holder.take_off_the_line(edit self, version: Version) { @sparing.take_off_the_line(version) }
 
 pub fn Holder.needs_cleanup(self) -> Bool { @copies.any((version, _) => @is_superseded(version)) }
 
-// Discards the superseded versions, and returns them. One that's being read is spared until the
-// next cleanup, or else a slow reader would have to start again after every edit.
+// Discards the superseded versions that aren't being spared, and returns them.
 pub fn Holder.clean_up(edit self) -> List<Version> {
   claim @published == old @published
   claim every version: Version {
@@ -239,30 +217,28 @@ pub fn Holder.clean_up(edit self) -> List<Version> {
   }
 
   claim every version in result { version.tag < @published.tag }
-  claim every version in result { not @on_the_line.has(version) }
+  claim every version in result { not @sparing.is_on_the_line(version) }
   claim every version, _ in @copies {
-    if version.tag < @published.tag { @on_the_line.has(version) or (old @in_use).has(version) }
+    if version.tag < @published.tag {
+      @sparing.is_on_the_line(version) or (old @sparing).in_use.has(version)
+    }
   }
 
-  idle = @idle_versions()
-  discarded = @discard(idle.difference(@in_use))
-  @to_check = idle.intersection(@in_use)
-  @in_use = Set()
-  @newly_on_the_line = Set()
-  discarded
+  unused = @sparing.release_before(@published.tag)
+  @discard(unused)
 }
 
 // Discards just enough versions for this one to fit, oldest first, and returns them. If all that
 // may go aren't enough, none does. A disk that's full is no reason to drop the current version, or
 // to make a reader start again.
 pub fn Holder.make_room(edit self, version: Version) -> List<Version> {
-  claim @published == old @published and @on_the_line == old @on_the_line
+  claim @published == old @published and @sparing.on_the_line == old @sparing.on_the_line
   claim every other: Version {
     @copies.get(other) == if result.has(other) { none } else { (old @copies).get(other) }
   }
 
   claim every other in result { other.tag < @published.tag and other.tag < version.tag }
-  claim every other in result { not @on_the_line.has(other) }
+  claim every other in result { not @sparing.is_on_the_line(other) }
 
   // It discards nothing without need, and nothing in vain.
   claim if not result.is_empty() {
@@ -273,14 +249,14 @@ pub fn Holder.make_room(edit self, version: Version) -> List<Version> {
 
   // It goes oldest first, and couldn't have done without the last that it discards.
   claim every gone in result {
-    every kept, _ in @copies { gone.tag <= kept.tag or @on_the_line.has(kept) }
+    every kept, _ in @copies { gone.tag <= kept.tag or @sparing.is_on_the_line(kept) }
   }
 
   claim if result.last() is some(last) { not @has_free(version.piece_count + last.piece_count) }
 
   // It's left without room only if all that may go wouldn't be enough.
   spec may_go = (old @copies).keys()
-    .filter(other => other.tag < (old @published).tag and not (old @on_the_line).has(other))
+    .filter(other => other.tag < (old @published).tag and not (old @sparing).is_on_the_line(other))
   claim if not @copies.has(version)
       and version.tag >= @published.tag
       and (old self).has_free(version.piece_count - room_for(may_go)) {
@@ -306,11 +282,11 @@ pub fn Holder.make_room(edit self, version: Version) -> List<Version> {
 // The versions that may go to make room, oldest first.
 fn Holder.discardable(self) -> List<Version> {
   claim every version in result {
-    @copies.has(version) and @is_superseded(version) and not @on_the_line.has(version)
+    @copies.has(version) and @is_superseded(version) and not @sparing.is_on_the_line(version)
   }
 
   claim every version, _ in @copies {
-    if @is_superseded(version) and not @on_the_line.has(version) { result.has(version) }
+    if @is_superseded(version) and not @sparing.is_on_the_line(version) { result.has(version) }
   }
 
   claim result.all_distinct(version => version)
@@ -318,7 +294,10 @@ fn Holder.discardable(self) -> List<Version> {
     every earlier in 0..later { result[earlier].tag <= result[later].tag }
   }
 
-  @idle_versions().keys().filter(version => @copies.has(version)).sorted_by(version => version.tag)
+  @sparing.idle_before(@published.tag)
+    .keys()
+    .filter(version => @copies.has(version))
+    .sorted_by(version => version.tag)
 }
 
 // How many of these versions, from the first on, it takes to free this many pieces.
@@ -340,11 +319,6 @@ fn count_to_free(versions: [Version], pieces: Int) -> Size? {
   }
 
   none
-}
-
-// The superseded versions that aren't on the line. Some of them may be gone already.
-fn Holder.idle_versions(self) -> Set<Version> {
-  @to_check.filter(version => @is_superseded(version) and not @on_the_line.has(version))
 }
 
 // Returns those of them that it had, in the order that they arrived.
