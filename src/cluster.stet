@@ -4,9 +4,9 @@
 // letters, and stop any client. What it can't do is forge a letter or reach into a node.
 import ./client { Client, Job }
 import ./directory { Directory }
-import ./holder { Holder }
+import ./holder { Answer, Holder, Shortage }
 import ./facts { Start, World }
-import ./protocol { DirectoryRequest, HolderRequest, Layout, Message, Record, Version }
+import ./protocol { DirectoryRequest, HolderRequest, Layout, Message, Version }
 
 // A message to or from this client.
 pub data Letter { client: Size, message: Message }
@@ -150,42 +150,27 @@ pub fn Cluster.start(edit self, job: Job, patience: Size) -> Size {
   id
 }
 
-// The letter stays until it's forgotten, so it can be delivered again. If it's a first piece, this
-// returns the versions that its holder discarded to make room.
-pub fn Cluster.deliver(edit self, number: Size) -> List<Version> {
-  claim every version in result {
-    (old @letters)[number].message is :to_holder(at, _) and version.tag < @holders[at].published.tag
+// The letter stays until it's forgotten, so it can be delivered again. If it leaves a holder short
+// of room, this returns which one, and what it did.
+pub fn Cluster.deliver(edit self, number: Size) -> (Size, Shortage)? {
+  claim if result is some((at, :made_room(discarded))) {
+    at < @holders.size and every version in discarded { version.tag < @holders[at].published.tag }
   }
 
-  letter = @letters[number]
-  client = letter.client
-  discarded = match letter.message {
-    :to_holder(at, :store(version, 0, _, some(news))) => @make_room(at, version, news)
-    else => []
-  }
-
-  messages = match letter.message {
+  Letter { client, message } = @letters[number]
+  messages = match message {
     :to_directory(at, request) => @ask_directory(client, at, request)
-    :to_holder(at, request) => @ask_holder(client, at, request)
+    :to_holder(at, request) => {
+      answer = @ask_holder(client, at, request)
+      if answer.reply is some(reply) { @send(client, [:from_holder(at, reply)]) }
+      return (at, try answer.shortage)
+    }
     :from_directory(at, reply) => @clients[client].hear_directory(at, reply)
     :from_holder(at, reply) => @clients[client].hear_holder(at, reply)
   }
 
   @send(client, messages)
-  discarded
-}
-
-fn Cluster.make_room(edit self, holder: Size, version: Version, news: Record) -> List<Version> {
-  proved require facts.is_agreed_with_enough_copies(@world(), news)
-  claim every older in result { older.tag < @holders[holder].published.tag }
-
-  spec was = @world()
-  @holders[holder].catch_up(version, news)
-  discarded = @holders[holder].make_room(version)
-  spec now = @world()
-  proof facts.all_stay_sound(was, now)
-  proof the_rest_stays_sound(was, now, @clients, @letters)
-  discarded
+  none
 }
 
 fn Cluster.ask_directory(
@@ -204,17 +189,20 @@ fn Cluster.ask_directory(
   [:from_directory(at, reply)]
 }
 
-fn Cluster.ask_holder(edit self, client: Size, at: Size, request: HolderRequest) -> List<Message> {
+fn Cluster.ask_holder(edit self, client: Size, at: Size, request: HolderRequest) -> Answer {
   proved require facts.is_true(@world(), client, :to_holder(at, request))
-  claim facts.are_true(@world(), client, result)
+  claim if result.reply is some(reply) { facts.is_true(@world(), client, :from_holder(at, reply)) }
+  claim if result.shortage is some(:made_room(discarded)) {
+    at < @holders.size and every version in discarded { version.tag < @holders[at].published.tag }
+  }
 
   spec was = @world()
-  reply = @holders[at].answer(request)
+  answer = @holders[at].answer(request)
   spec now = @world()
   proof facts.all_stay_sound(was, now)
   proof the_rest_stays_sound(was, now, @clients, @letters)
   proof facts.message_stays_true(was, now, client, :to_holder(at, request))
-  if reply is some(answer) { [:from_holder(at, answer)] } else { [] }
+  answer
 }
 
 pub fn Cluster.forget(edit self, number: Size) {

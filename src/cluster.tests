@@ -148,7 +148,7 @@ fn Watched.deliver(edit self, number: Size) {
   if letter.message is :to_holder(at, :store(version, _, _, news)) {
     @deliver_piece(number, at, version, news?.tag() else no_version.tag)
   } else {
-    expect @cluster.deliver(number).is_empty()
+    expect @cluster.deliver(number) is none
   }
 }
 
@@ -158,7 +158,12 @@ fn Watched.deliver_piece(edit self, number: Size, holder: Size, version: Version
   sent = @cluster.letters_sent
   room = @model_room(holder, version, news)
   expected = room else []
-  expect @cluster.deliver(number) == expected
+  expect @cluster.deliver(number) == match room {
+    none => (holder, :turned_away(version))
+    some([]) => none
+    some(discarded) => (holder, :made_room(discarded))
+  }
+
   expect @cluster.letters_sent - sent == if room is none { 0 } else { 1 }
 
   after = @cluster.holders[holder].copies.keys()

@@ -68,7 +68,7 @@ fn Holder.shortfall(self, piece_count: Size) -> Int {
 }
 
 // It would begin a copy of this version, but has too little free space.
-pub fn Holder.lacks_room_for(self, version: Version) -> Bool {
+fn Holder.lacks_room_for(self, version: Version) -> Bool {
   @shortfall(version.piece_count) > 0 and not @copies.has(version) and not @is_superseded(version)
 }
 
@@ -77,22 +77,37 @@ pub spec fn Holder.covers(self, version: Version) -> Bool {
   @has_all_of(version) or version.tag < @published.tag
 }
 
-pub fn Holder.answer(edit self, request: HolderRequest) -> HolderReply? {
+// What a holder did about a first piece that didn't fit.
+pub type Shortage =
+  | made_room(List<Version>)  // by discarding these
+  | turned_away(Version)
+
+// The reply is for the client, and the shortage is for the report.
+pub data Answer { reply: HolderReply?, shortage: Shortage? = none }
+
+pub fn Holder.answer(edit self, request: HolderRequest) -> Answer {
   claim every version: Version {
     if (old self).covers(version) { @covers(version) }
   }
 
-  // No request makes it lose a piece.
+  // No request makes it lose a piece, but for the versions that make room for a first piece.
   claim every version, pieces in old @copies {
-    @copies.get(version) is some(now) and pieces.is_prefix_of(now)
+    (result.shortage is some(:made_room(discarded)) and discarded.has(version))
+      or (@copies.get(version) is some(now) and pieces.is_prefix_of(now))
+  }
+
+  claim if result.shortage is some(:made_room(discarded)) {
+    request is :store(_, 0, _, _) and every version in discarded {
+      version.tag < @published.tag and not (old @sparing).is_on_the_line(version)
+    }
   }
 
   // A reader of a version that it covers gets the piece, or is sent on to a newer version.
   claim if request is :fetch(version, index) and @covers(version) and index < version.piece_count {
-    (result is some(:piece(sent_version, sent_index, _))
+    (result.reply is some(:piece(sent_version, sent_index, _))
         and sent_version == version
         and sent_index == index)
-      or (result is some(:superseded(newer)) and newer.tag() > version.tag)
+      or (result.reply is some(:superseded(newer)) and newer.tag() > version.tag)
   }
 
   // It takes a first piece if it has the free space, and then each next one whatever has come
@@ -102,32 +117,93 @@ pub fn Holder.answer(edit self, request: HolderRequest) -> HolderReply? {
       and index < version.piece_count
       and index == ((old @copies).get(version)?.size else 0)
       and (index > 0 or (old self).has_free(version.piece_count)) {
-    result is some(:stored(stored, count))
+    result.reply is some(:stored(stored, count))
       and stored == version
       and count == index + 1
       and @copies.get(version)?.get(index) == piece
   }
 
   // It leaves a piece unanswered only if that would begin a copy that doesn't fit.
-  claim if request is :store(version, _, _, _) and result is none {
-    identical(self, old self)
+  claim if request is :store(version, _, _, _) and result.reply is none {
+    result.shortage == :turned_away(version)
+      and @has_only_learned_since(old self)
       and not @has_free(version.piece_count)
       and not @copies.has(version)
       and version.tag >= @published.tag
   }
 
+  // It turns a version away only once it has taken in the news, and if all that may go is too
+  // little.
+  claim if result.shortage is some(:turned_away(version)) {
+    result.reply is none and not @has_free(version.piece_count - room_for(@may_go()))
+  }
+
+  claim if request is :store(_, _, _, some(news)) and result.reply is none { @has_caught_up(news) }
+
   // News that could set off a crash during cleanup leaves it something to discard.
   claim if request is :agreed(record) and @can_replace_with(record.version) { @needs_cleanup() }
 
   match request {
-    :store(version, index, piece, _) => @store(version, index, piece)
-    :fetch(version, index) => @fetch(version, index)
-    :check(version) => @check(version)
+    :store(version, index, piece, news) => @store(version, index, piece, news)
+    :fetch(version, index) => Answer { reply: @fetch(version, index) }
+    :check(version) => Answer { reply: @check(version) }
     :agreed(record) => {
       if @has_all_of(record.version) { @note_published(record.version, record) }
-      none
+      Answer { reply: none }
     }
   }
+}
+
+// The versions that it knows are replaced, and that aren't on the line.
+spec fn Holder.may_go(self) -> [Version] {
+  @copies.keys().filter(other => other.tag < @published.tag and not @sparing.is_on_the_line(other))
+}
+
+// Nothing has changed but what it knows to be published, and so what a cleanup has to check.
+spec fn Holder.has_only_learned_since(self, was: Holder) -> Bool {
+  identical(self, Holder { ..was, published: @published, referral: @referral, sparing: @sparing })
+    and identical(@sparing.on_the_line, was.sparing.on_the_line)
+    and identical(@sparing.in_use, was.sparing.in_use)
+}
+
+// It knows as much as if it had heard of every version up to the record's.
+spec fn Holder.has_caught_up(self, news: Record) -> Bool {
+  every version, _ in @copies {
+    if @has_all_of(version) and version.tag <= news.tag() { version.tag <= @published.tag }
+  }
+}
+
+// A first piece takes up the room for its whole version. The holder may have missed some notices,
+// so if it's short of room, it takes in the news that came with the piece before it decides.
+fn Holder.store(edit self, version: Version, index: Size, piece: Piece, news: Record?) -> Answer {
+  if index > 0 or not @lacks_room_for(version) {
+    return Answer { reply: @keep(version, index, piece) }
+  }
+
+  if news is some(record) { @catch_up(record) }
+  discarded = @make_room(version)
+  if @lacks_room_for(version) {
+    return Answer { reply: none, shortage: :turned_away(version) }
+  }
+
+  Answer { reply: @keep(version, index, piece), shortage: :made_room(discarded) }
+}
+
+// Keeps the piece only if it's the next one, so a repeated or early piece does no harm.
+fn Holder.keep(edit self, version: Version, index: Size, piece: Piece) -> HolderReply {
+  proved require index > 0 or not @lacks_room_for(version)
+
+  if @is_superseded(version) { return :superseded(@referral) }
+  if index == 0 and not @copies.has(version) {
+    @copies[version] = []
+    @used += version.piece_count
+  }
+
+  edit pieces = @copies.get(version) else return :stored(version, 0)
+  if index == pieces.size and index < version.piece_count { pieces.push(piece) }
+  count = pieces.size
+  if count == version.piece_count { @had_all = proof_only(@had_all + [version]) }
+  :stored(version, count)
 }
 
 // It has all of this version, and the record, which is no older, is agreed.
@@ -141,51 +217,20 @@ fn Holder.note_published(edit self, version: Version, record: Record) {
   @sparing.check_all(@copies.keys())
 }
 
-// It may have missed some notices. So before it makes room for a version, it takes in the agreed
-// record that came with the first piece. Every version up to that one is published.
-pub fn Holder.catch_up(edit self, version: Version, news: Record) {
-  claim identical(self, Holder {
-    ..old self,
-    published: @published,
-    referral: @referral,
-    sparing: @sparing,
-  })
-
-  claim identical(@sparing.on_the_line, old @sparing.on_the_line)
-  claim identical(@sparing.in_use, old @sparing.in_use)
+// The record is agreed, so every version up to that one is published.
+fn Holder.catch_up(edit self, news: Record) {
+  claim @has_only_learned_since(old self)
   claim @published.tag >= old @published.tag
   claim @referral == old @referral or protocol.is_merger(old @referral, news, @referral)
+  claim @has_caught_up(news)
 
-  // It ends up knowing as much as if it had heard of every version up to the record's.
-  claim if @lacks_room_for(version) {
-    every other, _ in @copies {
-      if @has_all_of(other) and other.tag <= news.tag() { other.tag <= @published.tag }
-    }
-  }
-
-  if not @lacks_room_for(version) or news.tag() <= @published.tag { return }
+  if news.tag() <= @published.tag { return }
   var newest = @published
   for other, pieces in @copies {
     if newest.tag < other.tag <= news.tag() and pieces.size == other.piece_count { newest = other }
   }
 
   @note_published(newest, news)
-}
-
-// Keeps the piece only if it's the next one, so a repeated or early piece does no harm.
-fn Holder.store(edit self, version: Version, index: Size, piece: Piece) -> HolderReply? {
-  if @is_superseded(version) { return :superseded(@referral) }
-  if index == 0 and not @copies.has(version) {
-    if @lacks_room_for(version) { return none }
-    @copies[version] = []
-    @used += version.piece_count
-  }
-
-  edit pieces = @copies.get(version) else return :stored(version, 0)
-  if index == pieces.size and index < version.piece_count { pieces.push(piece) }
-  count = pieces.size
-  if count == version.piece_count { @had_all = proof_only(@had_all + [version]) }
-  :stored(version, count)
 }
 
 fn Holder.fetch(edit self, version: Version, index: Size) -> HolderReply? {
@@ -231,7 +276,7 @@ pub fn Holder.clean_up(edit self) -> List<Version> {
 // Discards just enough versions for this one to fit, oldest first, and returns them. If all that
 // may go aren't enough, none does. A disk that's full is no reason to drop the current version, or
 // to make a reader start again.
-pub fn Holder.make_room(edit self, version: Version) -> List<Version> {
+fn Holder.make_room(edit self, version: Version) -> List<Version> {
   claim @published == old @published and @sparing.on_the_line == old @sparing.on_the_line
   claim every other: Version {
     @copies.get(other) == if result.has(other) { none } else { (old @copies).get(other) }
@@ -255,8 +300,7 @@ pub fn Holder.make_room(edit self, version: Version) -> List<Version> {
   claim if result.last() is some(last) { not @has_free(version.piece_count + last.piece_count) }
 
   // It's left without room only if all that may go wouldn't be enough.
-  spec may_go = (old @copies).keys()
-    .filter(other => other.tag < (old @published).tag and not (old @sparing).is_on_the_line(other))
+  spec may_go = (old self).may_go()
   claim if not @copies.has(version)
       and version.tag >= @published.tag
       and (old self).has_free(version.piece_count - room_for(may_go)) {

@@ -13,14 +13,14 @@ fn holder_of(numbers: [Size], space: Size? = none) -> Holder {
 
 test "pieces are kept once each, and in order" {
   var holder = Holder {}
-  expect holder.answer(:store(version(1), 1, piece(1), none)) == :stored(version(1), 0)
-  expect holder.answer(:store(version(1), 0, piece(0), none)) == :stored(version(1), 1)
-  expect holder.answer(:store(version(1), 0, piece(0), none)) == :stored(version(1), 1)
+  expect holder.answer(:store(version(1), 1, piece(1), none)).reply == :stored(version(1), 0)
+  expect holder.answer(:store(version(1), 0, piece(0), none)).reply == :stored(version(1), 1)
+  expect holder.answer(:store(version(1), 0, piece(0), none)).reply == :stored(version(1), 1)
   expect not holder.has_all_of(version(1))
-  expect holder.answer(:store(version(1), 1, piece(1), none)) == :stored(version(1), 2)
-  expect holder.answer(:store(version(1), 2, piece(2), none)) == :stored(version(1), 2)
+  expect holder.answer(:store(version(1), 1, piece(1), none)).reply == :stored(version(1), 2)
+  expect holder.answer(:store(version(1), 2, piece(2), none)).reply == :stored(version(1), 2)
   expect holder.has_all_of(version(1))
-  expect holder.answer(:fetch(version(1), 1)) == :piece(version(1), 1, piece(1))
+  expect holder.answer(:fetch(version(1), 1)).reply == :piece(version(1), 1, piece(1))
 }
 
 test "a newer version that isn't known to be published discards nothing" {
@@ -45,8 +45,8 @@ test "a published version replaces older ones, but not a newer one" {
   expect holder.needs_cleanup()
   expect holder.clean_up() == [version(1)]
   expect holder.copies.keys() == [version(2), version(3)]
-  expect holder.answer(:fetch(version(1), 0)) == :superseded(record(2))
-  expect holder.answer(:store(version(1), 0, piece(0), none)) == :superseded(record(2))
+  expect holder.answer(:fetch(version(1), 0)).reply == :superseded(record(2))
+  expect holder.answer(:store(version(1), 0, piece(0), none)).reply == :superseded(record(2))
 }
 
 test "only a whole version can replace another, and only an older one" {
@@ -60,7 +60,8 @@ test "a version is spared for as long as someone keeps fetching it" {
   var holder = holder_of([1, 2])
   _ = holder.answer(:agreed(record(2)))
   for index in 0..2 {
-    expect holder.answer(:fetch(version(1), index)) == :piece(version(1), index, piece(u64(index)))
+    expect holder.answer(:fetch(version(1), index)).reply
+      == :piece(version(1), index, piece(u64(index)))
     expect holder.clean_up().is_empty()
   }
 
@@ -92,18 +93,18 @@ test "it sends readers on to every holder that it has heard of" {
     _ = holder.answer(:agreed(news))
   }
 
-  expect holder.answer(:fetch(version(1), 0)) == :superseded(held_by(2, [0, 1, 3]))
+  expect holder.answer(:fetch(version(1), 0)).reply == :superseded(held_by(2, [0, 1, 3]))
 }
 
 test "it says how much it has of a version, unless a newer one is published" {
   var holder = holder_of([1, 2])
   _ = holder.answer(:store(version(3), 0, piece(0), none))
   for (number, count) in [(Size(1), Size(2)), (3, 1), (4, 0)] {
-    expect holder.answer(:check(version(number))) == :stored(version(number), count)
+    expect holder.answer(:check(version(number))).reply == :stored(version(number), count)
   }
 
   _ = holder.answer(:agreed(record(2)))
-  expect holder.answer(:check(version(1))) == :superseded(record(2))
+  expect holder.answer(:check(version(1))).reply == :superseded(record(2))
 
   // Being asked neither spares a version nor starts a copy.
   expect holder.clean_up() == [version(1)]
@@ -112,33 +113,33 @@ test "it says how much it has of a version, unless a newer one is published" {
 
 test "a version takes up its full size from its first piece, and an exact fit is allowed" {
   var holder = holder_of([1], space: each(Size(4), 5))
-  expect holder.answer(:store(version(2), 0, piece(0), none)) == :stored(version(2), 1)
-  expect holder.answer(:store(version(3), 0, piece(0), none)) is none
-  expect holder.answer(:store(version(2), 0, piece(0), none)) == :stored(version(2), 1)
-  expect holder.answer(:store(version(2), 1, piece(1), none)) == :stored(version(2), 2)
+  expect holder.answer(:store(version(2), 0, piece(0), none)).reply == :stored(version(2), 1)
+  expect holder.answer(:store(version(3), 0, piece(0), none)).reply is none
+  expect holder.answer(:store(version(2), 0, piece(0), none)).reply == :stored(version(2), 1)
+  expect holder.answer(:store(version(2), 1, piece(1), none)).reply == :stored(version(2), 2)
   expect holder.copies.keys() == [version(1), version(2)]
 }
 
 test "a piece that comes before the first takes up no room" {
   var holder = holder_of([], space: 2)
-  expect holder.answer(:store(version(1), 1, piece(1), none)) == :stored(version(1), 0)
-  expect holder.answer(:store(version(2), 0, piece(0), none)) == :stored(version(2), 1)
+  expect holder.answer(:store(version(1), 1, piece(1), none)).reply == :stored(version(1), 0)
+  expect holder.answer(:store(version(2), 0, piece(0), none)).reply == :stored(version(2), 1)
 }
 
 test "a full holder still answers readers and repairs, and names a newer version" {
   var holder = holder_of([2], space: 2)
   _ = holder.answer(:agreed(record(2)))
-  expect holder.answer(:fetch(version(2), 0)) == :piece(version(2), 0, piece(0))
-  expect holder.answer(:check(version(3))) == :stored(version(3), 0)
-  expect holder.answer(:store(version(1), 0, piece(0), none)) == :superseded(record(2))
+  expect holder.answer(:fetch(version(2), 0)).reply == :piece(version(2), 0, piece(0))
+  expect holder.answer(:check(version(3))).reply == :stored(version(3), 0)
+  expect holder.answer(:store(version(1), 0, piece(0), none)).reply == :superseded(record(2))
 }
 
 test "a cleanup frees the room of what it discards" {
   var holder = holder_of([1, 2], space: 4)
-  expect holder.answer(:store(version(3), 0, piece(0), none)) is none
+  expect holder.answer(:store(version(3), 0, piece(0), none)).reply is none
   _ = holder.answer(:agreed(record(2)))
   expect holder.clean_up() == [version(1)]
-  expect holder.answer(:store(version(3), 0, piece(0), none)) == :stored(version(3), 1)
+  expect holder.answer(:store(version(3), 0, piece(0), none)).reply == :stored(version(3), 1)
 }
 
 fn sized(number: Size, piece_count: Size) -> Version { Version { ..version(number), piece_count } }
@@ -150,7 +151,7 @@ test "it makes room oldest first, whichever arrived first, and stops as soon as 
   _ = holder.answer(:agreed(record(4)))
   expect holder.make_room(sized(5, size)) == numbers.map(number => version(number))
   expect holder.copies.size == 4 - numbers.size
-  expect (holder.answer(:store(sized(5, size), 0, piece(0), none)) is none) == (size == 8)
+  expect (holder.answer(:store(sized(5, size), 0, piece(0), none)).reply is none) == (size == 8)
 }
 
 test "it makes no room from a version, whole or not, that isn't known to be replaced" {
@@ -184,19 +185,19 @@ test "a full holder catches up as far as the newest version that it has all of" 
   (number, gone) = each((Size(1), List<Size>()), (2, [1]), (3, [1]), (4, [1, 2, 3]), (5, [1, 2, 3]))
   var holder = holder_of([4, 1, 2, 6], space: 10)
   _ = holder.answer(:store(version(3), 0, piece(0), none))
-  holder.catch_up(version(7), record(number))
+  expect holder.answer(:store(sized(7, 11), 0, piece(0), record(number))).reply is none
   expect holder.clean_up().sorted_by(each => each.tag) == gone.map(each => version(each))
 }
 
 test "it then sends readers on to the record that it was given, though it lacks that version" {
   var holder = holder_of([1, 2], space: 4)
-  holder.catch_up(version(4), held_by(3, [5, 6]))
-  expect holder.make_room(version(4)) == [version(1)]
-  expect holder.answer(:fetch(version(1), 0)) == :superseded(held_by(3, [5, 6]))
+  expect holder.answer(:store(version(4), 0, piece(0), held_by(3, [5, 6])))
+    == Answer { reply: :stored(version(4), 1), shortage: :made_room([version(1)]) }
+  expect holder.answer(:fetch(version(1), 0)).reply == :superseded(held_by(3, [5, 6]))
 }
 
 test "a holder that has room takes no news from a first piece" {
   var holder = holder_of([1, 2], space: each(none, some(Size(6))))
-  holder.catch_up(version(3), record(2))
+  expect holder.answer(:store(version(3), 0, piece(0), record(2))).shortage is none
   expect not holder.needs_cleanup()
 }

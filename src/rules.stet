@@ -269,7 +269,7 @@ pub proof fn repairs_download_only_if_needed(cluster: Cluster, client: Size, eno
 }
 
 // Rule 16. Each first piece brings a published record that's no older than any version which a
-// majority of directories had noted when its job began. Holder.catch_up claims what that tells a
+// majority of directories had noted when its job began. Holder.answer claims what that tells a
 // holder.
 pub proof fn first_pieces_bring_the_news(cluster: Cluster, noted: Tag) {
   claim every _, letter in cluster.letters {

@@ -3,6 +3,7 @@
 import random
 import ./client { Job, Phase }
 import ./cluster { Cluster, Letter }
+import ./holder { Shortage }
 import ./network { Network, Trip }
 import ./protocol { Piece, Record, Version, Video }
 import ./scenario { Crash, Machine, Mistake, Scenario, Stage, Step, VideoSize }
@@ -263,11 +264,8 @@ fn Simulation.deliver(edit self, delivery: Delivery) {
   @errands[letter.client].letters_on_the_way -= 1
   if trip.cargo is :upload | :download { @errands[letter.client].video_moved += trip.bytes }
   got_there = @network.arrive(trip)
-  if got_there {
-    match letter.message {
-      :to_holder(holder, :store(version, 0, _, _)) => @offer(delivery.letter, holder, version)
-      else => _ = @cluster.deliver(delivery.letter)
-    }
+  if got_there and @cluster.deliver(delivery.letter) is some((holder, shortage)) {
+    @note_shortage(holder, shortage)
   }
 
   if got_there and not delivery.is_repeat and @network.repeats(trip) {
@@ -284,15 +282,19 @@ fn Simulation.deliver(edit self, delivery: Delivery) {
   }
 }
 
-// Hands a version's first piece to a holder, and writes down what that means for its space.
-fn Simulation.offer(edit self, number: Size, holder: Size, version: Version) {
-  proved require @cluster.letters.get(number)?.message is some(:to_holder(at, _)) and at == holder
+fn Simulation.note_shortage(edit self, holder: Size, shortage: Shortage) {
+  proved require if shortage is :made_room(discarded) {
+    holder < @cluster.holders.size
+      and every version in discarded { version.tag < @cluster.holders[holder].published.tag }
+  }
 
   machine = @scenario.holders[holder]
-  for older in @cluster.deliver(number) { @note(:made_room(machine, older)) }
-  if @cluster.holders[holder].lacks_room_for(version) and not @turned_away.has((holder, version)) {
-    @turned_away.add((holder, version))
-    @note(:had_no_room(machine, version))
+  match shortage {
+    :made_room(discarded) => for version in discarded { @note(:made_room(machine, version)) }
+    :turned_away(version) => if not @turned_away.has((holder, version)) {
+      @turned_away.add((holder, version))
+      @note(:had_no_room(machine, version))
+    }
   }
 }
 
