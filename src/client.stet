@@ -139,13 +139,6 @@ spec fn has_lost_pieces(was: Download, now: Phase) -> Bool {
   now is :downloading(download, _) and not was.pieces.is_prefix_of(download.pieces)
 }
 
-pub fn video_of(job: Job) -> [Piece] {
-  match job {
-    :write(video) => video.value[..]
-    :read(_) | :repair(_) => []
-  }
-}
-
 pub fn Client.hear_directory(edit self, directory: Size, reply: DirectoryReply) -> List<Message> {
   claim @id == old @id
   claim every world: World {

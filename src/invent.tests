@@ -1,4 +1,3 @@
-import ./client { video_of }
 import ./protocol { no_version }
 import ./simulation
 
@@ -11,8 +10,12 @@ test "in an invented scenario, reads are whole and never go back, and the last o
   results = run.cluster.clients.map(client => match client.phase {
     :ended(:wrote(record)) => some(record.version.tag)
     :ended(:read(version, pieces)) => {
-      written = video_of(run.cluster.clients[version.tag.writer].job)
-      expect if version == no_version { pieces.is_empty() } else { pieces == written }
+      expect if version == no_version {
+        pieces.is_empty()
+      } else {
+        run.cluster.clients[version.tag.writer].job is :write(video) and pieces == video.value
+      }
+
       some(version.tag)
     }
     else => none

@@ -2,10 +2,10 @@
 import printf
 import time
 import unicode { Align }
-import ./client { Phase, Verdict, video_of }
+import ./client { Phase, Verdict }
 import ./network { Cargo }
 import ./protocol { Piece, Tag, Version, no_version }
-import ./scenario { Crash }
+import ./scenario { Crash, Work }
 import ./simulation { Event, Simulation }
 
 type Row = List<Text>
@@ -46,14 +46,12 @@ fn timeline(run: Simulation) -> List<Row> {
 // The machine that an event happened on, and what it did.
 fn describe(run: Simulation, event: Event) -> (Size, Text) {
   match event {
-    :started(client) => (run.errands[client].machine, describe_start(run, client))
+    :started(client) => (run.errands[client].machine, describe_start(run.errands[client].work))
     :finished(client) => (run.errands[client].machine, describe_finish(run, client))
     :gave_up(client, phase) => (run.errands[client].machine, "gives up {doing(run, phase)}")
     :interrupted(client, phase) =>
       (run.errands[client].machine, "is interrupted while {doing(run, phase)}")
-    :could_not_start(machine, some(title)) => (machine, "is down, and can't write {title}")
-    :could_not_start(machine, none) => (machine, "is down, and can't read")
-    :could_not_repair(machine) => (machine, "is down, and can't repair")
+    :could_not_start(machine, work) => (machine, "is down, and can't {describe_work(work)}")
     :still_repairing(machine) => (machine, "is still repairing")
     :crashed(machine, crash) => (machine, describe_crash(crash))
     :restarted(machine) => (machine, "restarts")
@@ -63,10 +61,17 @@ fn describe(run: Simulation, event: Event) -> (Size, Text) {
   }
 }
 
-fn describe_start(run: Simulation, client: Size) -> Text {
-  if run.cluster.clients[client].job is :repair(_) { return "starts to repair" }
-  title = run.errands[client].title else return "starts to read"
-  "starts to write {title}, {size(bytes_in(video_of(run.cluster.clients[client].job)))}"
+fn describe_work(work: Work) -> Text {
+  match work {
+    :write(title, _) => "write {title}"
+    :read => "read"
+    :repair => "repair"
+  }
+}
+
+fn describe_start(work: Work) -> Text {
+  words = "starts to {describe_work(work)}"
+  if work is :write(_, bytes) { "{words}, {size(bytes)}" } else { words }
 }
 
 fn describe_finish(run: Simulation, client: Size) -> Text {
@@ -117,7 +122,7 @@ fn describe_crash(crash: Crash) -> Text {
 fn reads(run: Simulation) -> List<Row> {
   var rows: List<Row> = [["began", "ended", "reader", "version", "moved"]]
   for client, errand in run.errands {
-    if run.cluster.clients[client].job is not :read(_) { continue }
+    if errand.work is not :read { continue }
     rows.push([
       clock(errand.started),
       clock(errand.ended else panic("every client ends before the run does")),
@@ -177,7 +182,7 @@ fn shelf(run: Simulation, copies: Map<Version, List<Piece>>) -> Text {
 
 fn label(run: Simulation, tag: Tag) -> Text {
   if tag == no_version.tag { return "nothing" }
-  title = run.errands[tag.writer].title else panic("only a write makes a tag")
+  :write(title, _) = run.errands[tag.writer].work else panic("only a write makes a tag")
   "{title} ({tag})"
 }
 

@@ -25,7 +25,9 @@ pub type Stage = upload | advertising | download | cleanup
 // With no stage it strikes at once, and with no downtime the machine never comes back.
 pub data Crash { stage: Stage? = none, downtime: Duration? = none }
 
-pub type Action = write(Text, VideoSize) | read | repair | crash(Crash)
+pub type Work = write(Text, VideoSize) | read | repair
+
+pub type Action = start(Work) | crash(Crash)
 
 pub data Step { time: Duration, machine: Size, action: Action }
 
@@ -125,17 +127,17 @@ fn Scenario.add_steps(edit self, when: Str, name: Str, action: [Str]) {
   end = parse_time(how_long, :any_time)
   if end < due { fail expected("an end no earlier than {when}", how_long) }
   while due <= end {
-    @steps.push(Step { time: due, machine, action: :repair })
+    @steps.push(Step { time: due, machine, action: :start(:repair) })
     due += period
   }
 }
 
 fn parse_action(words: [Str]) -> Action {
   match words {
-    ["reads"] => :read
-    ["repairs"] => :repair
+    ["reads"] => :start(:read)
+    ["repairs"] => :start(:repair)
     ["writes", title, size] =>
-      :write(title, parse_size(size) else fail expected("a size from 1B to 1TB", size))
+      :start(:write(title, parse_size(size) else fail expected("a size from 1B to 1TB", size)))
     ["crashes"] => :crash(Crash {})
     ["crashes", "for", downtime] => :crash(Crash { downtime: parse_time(downtime, :any_time) })
     ["crashes", "during", stage] => :crash(Crash { stage: parse_stage(stage) })

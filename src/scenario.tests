@@ -32,10 +32,10 @@ test "every kind of line is read" {
   expect scenario.conditions
     == Conditions { latency: 1s, loss: 0.25, repeats: 0.5, seed: -4, patience: 90m }
   expect scenario.steps[0]
-    == Step { time: 48h, machine: 1, action: :write("picnic", 1_500_000_000) }
+    == Step { time: 48h, machine: 1, action: :start(:write("picnic", 1_500_000_000)) }
   expect scenario.steps[1..].map(step => step.action) == [
-    :read,
-    :repair,
+    :start(:read),
+    :start(:repair),
     :crash(Crash {}),
     :crash(Crash { downtime: 5m }),
     :crash(Crash { stage: :upload }),

@@ -6,7 +6,7 @@ import ./cluster { Cluster, Letter }
 import ./holder { Shortage }
 import ./network { Network, Trip }
 import ./protocol { Piece, Record, Version, Video }
-import ./scenario { Crash, Machine, Mistake, Scenario, Stage, Step, VideoSize }
+import ./scenario { Crash, Machine, Mistake, Scenario, Stage, Step, VideoSize, Work }
 import ./traps { Traps }
 
 const piece_bytes = 1_000_000
@@ -22,10 +22,10 @@ const year = 365 * 24h
 // Not far past this, a Duration would stop growing, and the report's times would be wrong.
 const end_of_time = 30_000 * year
 
-// What's known of a client, beyond the protocol. Only a write has a title.
+// What's known of a client, beyond the protocol.
 pub data Errand {
   machine: Size,
-  title: Text?,
+  work: Work,
   started: Duration,
   ended: Duration? = none,
   video_moved: Int = 0,
@@ -41,8 +41,7 @@ pub type Event =
   | gave_up(Size, Phase)
   | interrupted(Size, Phase)
   // These name a machine.
-  | could_not_start(Size, Text?)  // a read, or a write with this title
-  | could_not_repair(Size)
+  | could_not_start(Size, Work)
   | still_repairing(Size)
   | crashed(Size, Crash)
   | restarted(Size)
@@ -186,11 +185,35 @@ fn Simulation.note(edit self, take event: Event) {
 fn Simulation.take_step(edit self, step: Step) {
   @steps_left[step.time] -= 1
   match step.action {
-    :write(title, size) => @start(step.machine, title, :write(make_video(@errands.size, size)))
-    :read => @start(step.machine, none, :read(@scenario.holders.find(step.machine)))
-    :repair => @start_repair(step.machine)
+    :start(work) => @start(step.machine, work)
     :crash(crash) if crash.stage is some(stage) => @traps.set(step.machine, stage, crash)
     :crash(crash) => @crash(step.machine, crash)
+  }
+}
+
+fn Simulation.start(edit self, machine: Size, work: Work) {
+  if not @network.is_up(machine) { return @note(:could_not_start(machine, work)) }
+  if work is :repair and @is_repairing(machine) { return @note(:still_repairing(machine)) }
+
+  patience = @scenario.conditions.patience.micros() / timeout.micros()
+  client = @cluster.start(@job_for(machine, work), patience)
+  @errands.push(Errand { machine, work, started: @now })
+  @since_crash.get_or_insert(machine, []).push(client)
+  if work is :repair { @last_repair[machine] = client }
+  @note(:started(client))
+  @follow_up(client)
+}
+
+fn Simulation.is_repairing(self, machine: Size) -> Bool {
+  @last_repair.get(machine) is some(client) and @errands[client].ended is none
+}
+
+// The next client's job.
+fn Simulation.job_for(self, machine: Size, work: Work) -> Job {
+  match work {
+    :write(_, size) => :write(make_video(@errands.size, size))
+    :read => :read(@scenario.holders.find(machine))
+    :repair => :repair(@scenario.holders.find(machine))
   }
 }
 
@@ -200,25 +223,6 @@ fn make_video(client: Size, size: VideoSize) -> Frozen<Video> {
   Frozen<Video>.of(List.filled_by(size.ceil_div(piece_bytes), index => {
     Piece { size: min(piece_bytes, size - index * piece_bytes), fingerprint: rng.next() }
   }))
-}
-
-fn Simulation.start(edit self, machine: Size, title: Text?, job: Job) {
-  if not @network.is_up(machine) { return @note(:could_not_start(machine, title)) }
-  client = @cluster.start(job, patience: @scenario.conditions.patience.micros() / timeout.micros())
-  @errands.push(Errand { machine, title, started: @now })
-  @since_crash.get_or_insert(machine, []).push(client)
-  @note(:started(client))
-  @follow_up(client)
-}
-
-fn Simulation.start_repair(edit self, machine: Size) {
-  if not @network.is_up(machine) { return @note(:could_not_repair(machine)) }
-  if @last_repair.get(machine) is some(client) and @errands[client].ended is none {
-    return @note(:still_repairing(machine))
-  }
-
-  @last_repair[machine] = @errands.size
-  @start(machine, none, :repair(@scenario.holders.find(machine)))
 }
 
 // After each step that concerns a client: posts the new letters, and sees if it's done or stuck.

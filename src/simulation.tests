@@ -1,5 +1,5 @@
 import random
-import ./client { Verdict, video_of }
+import ./client { Verdict }
 import ./network { Cargo }
 import ./scenario
 import ./stories
@@ -20,7 +20,8 @@ fn play(lines: [Str]) -> Simulation { run(scenario.parse("{family}\n{lines.join(
 
 fn Simulation.title_of(self, version: Version) -> Text {
   if version.piece_count == 0 { return "nothing" }
-  @errands[version.tag.writer].title else panic("a reader wrote a version")
+  :write(title, _) = @errands[version.tag.writer].work else panic("a reader wrote a version")
+  title
 }
 
 // The title that each read returned, once its contents have been compared with what was written.
@@ -28,7 +29,7 @@ fn Simulation.reads(self) -> List<Text> {
   @cluster.clients.filter(client => client.job is :read(_)).map(client => {
     :ended(:read(version, pieces)) = client.phase else return "failed"
     if pieces.size > 0 {
-      expect pieces == video_of(@cluster.clients[version.tag.writer].job)
+      expect @cluster.clients[version.tag.writer].job is :write(video) and pieces == video.value
     }
 
     @title_of(version)
@@ -341,7 +342,7 @@ test "a read waits for a majority of directories" {
 test "a machine is down until the last of its outages ends" {
   simulation = play(["at 0s bob crashes for 2h", "at 1m bob crashes for 1m", "at 1h bob reads"])
   expect simulation.history[2..] == [
-    Entry { time: 1h, event: :could_not_start(7, none) },
+    Entry { time: 1h, event: :could_not_start(7, :read) },
     Entry { time: 2h, event: :restarted(7) },
   ]
 }
