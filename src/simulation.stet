@@ -5,7 +5,7 @@ import ./client { Job, Phase }
 import ./cluster { Cluster, Letter }
 import ./holder { Shortage }
 import ./network { Network, Trip }
-import ./protocol { Piece, Record, Version, Video }
+import ./protocol { Piece, Version, Video }
 import ./scenario { Crash, Machine, Mistake, Scenario, Stage, Step, VideoSize, Work }
 import ./traps { Traps }
 
@@ -30,8 +30,6 @@ pub data Errand {
   ended: Duration? = none,
   video_moved: Int = 0,
   letters_on_the_way: Size = 0,
-  // The number of a repair's first letter since it began to extend the record.
-  extends_from: Size? = none,
 }
 
 pub type Event =
@@ -51,7 +49,9 @@ pub type Event =
 
 pub data Entry { time: Duration, event: Event }
 
-data Delivery { letter: Size, trip: Trip, is_repeat: Bool }
+// A client may have moved on by the time that its letter arrives, so this says whether it was
+// advertising when the letter was sent.
+data Delivery { letter: Size, trip: Trip, was_advertising: Bool, is_repeat: Bool }
 
 type Task =
   | take_step(Step)
@@ -227,12 +227,11 @@ fn make_video(client: Size, size: VideoSize) -> Frozen<Video> {
 
 // After each step that concerns a client: posts the new letters, and sees if it's done or stuck.
 fn Simulation.follow_up(edit self, client: Size) {
-  if @cluster.clients[client].phase is :advertising(_, _, _)
-      and @errands[client].extends_from is none {
-    @errands[client].extends_from = @letters_posted
+  was_advertising = @cluster.clients[client].phase is :advertising(_, _, _)
+  for letter in @letters_posted..@cluster.letters_sent {
+    @post(letter, was_advertising, is_repeat: false)
   }
 
-  for letter in @letters_posted..@cluster.letters_sent { @post(letter, is_repeat: false) }
   @letters_posted = @cluster.letters_sent
   if @errands[client].ended is not none { return }
   if @cluster.clients[client].phase is :ended(_) {
@@ -243,12 +242,12 @@ fn Simulation.follow_up(edit self, client: Size) {
   }
 }
 
-fn Simulation.post(edit self, number: Size, is_repeat: Bool) {
+fn Simulation.post(edit self, number: Size, was_advertising: Bool, is_repeat: Bool) {
   letter = @cluster.letters[number]
   (from, to) = @route(letter)
   trip = @network.send(@now, from, to, letter.message)
   @errands[letter.client].letters_on_the_way += 1
-  @plan(trip.arrives, :deliver(Delivery { letter: number, trip, is_repeat }))
+  @plan(trip.arrives, :deliver(Delivery { letter: number, trip, was_advertising, is_repeat }))
 }
 
 // The machines that a letter goes from and to.
@@ -273,7 +272,7 @@ fn Simulation.deliver(edit self, delivery: Delivery) {
   }
 
   if got_there and not delivery.is_repeat and @network.repeats(trip) {
-    @post(delivery.letter, is_repeat: true)
+    @post(delivery.letter, delivery.was_advertising, is_repeat: true)
   } else {
     @cluster.forget(delivery.letter)
   }
@@ -281,7 +280,7 @@ fn Simulation.deliver(edit self, delivery: Delivery) {
   @follow_up(letter.client)
   if not got_there { return }
   if letter.message is :to_holder(holder, :agreed(_)) { @plan_cleanup(holder) }
-  if @stage_of(delivery.letter, letter) is some(stage) {
+  if @stage_of(letter, delivery.was_advertising) is some(stage) {
     for machine in [trip.from, trip.to] { @spring_trap(machine, stage) }
   }
 }
@@ -303,25 +302,16 @@ fn Simulation.note_shortage(edit self, holder: Size, shortage: Shortage) {
 }
 
 // The stage that both ends are in the middle of, just after this letter has arrived.
-fn Simulation.stage_of(self, number: Size, letter: Letter) -> Stage? {
+fn Simulation.stage_of(self, letter: Letter, was_advertising: Bool) -> Stage? {
   match letter.message {
     :to_holder(_, :store(version, index, _, _)) if index >= version.piece_count / 2 => :upload
-    :to_directory(_, :advertise(record)) if @is_advertising(letter.client, number, record) =>
+    // Confirming counts only for a read, which has no record of its own to advertise later.
+    :to_directory(_, :advertise(_)) if was_advertising or @errands[letter.client].work is :read =>
       :advertising
     :from_holder(_, :piece(version, index, _)) if index >= version.piece_count / 2 => :download
     :to_holder(at, :agreed(record)) if @cluster.holders[at].can_replace_with(record.version) =>
       :cleanup
     else => none
-  }
-}
-
-// A write or a repair that's only confirming what it found hasn't got that far. The client's phase
-// can't tell, as the letter may arrive after it has moved on.
-fn Simulation.is_advertising(self, client: Size, letter: Size, record: Record) -> Bool {
-  match @cluster.clients[client].job {
-    :read(_) => true
-    :write(_) => record.tag().writer == client
-    :repair(_) => @errands[client].extends_from is some(first) and letter >= first
   }
 }
 
