@@ -269,8 +269,10 @@ pub fn Holder.clean_up(edit self) -> List<Version> {
     }
   }
 
-  unused = @sparing.release_before(@published.tag)
-  @discard(unused)
+  idle = @sparing.idle_before(@published.tag)
+  discarded = @discard(@sparing.unused_among(idle))
+  @sparing.note_cleanup(idle)
+  discarded
 }
 
 // Discards just enough versions for this one to fit, oldest first, and returns them. If all that

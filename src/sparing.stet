@@ -56,12 +56,12 @@ pub fn Sparing.idle_before(self, tag: Tag) -> Set<Version> {
   @to_check.filter(version => version.tag < tag and not @is_on_the_line(version))
 }
 
-// Returns those of them that a cleanup may discard now. The rest wait for the next one.
-pub fn Sparing.release_before(edit self, tag: Tag) -> Set<Version> {
-  idle = @idle_before(tag)
-  unused = idle.difference(@in_use)
+// Those of the `idle` versions that a cleanup may discard.
+pub fn Sparing.unused_among(self, idle: Set<Version>) -> Set<Version> { idle.difference(@in_use) }
+
+// A cleanup has discarded those. The rest wait for the next one.
+pub fn Sparing.note_cleanup(edit self, idle: Set<Version>) {
   @to_check = idle.intersection(@in_use)
   @in_use = Set()
   @newly_on_the_line = Set()
-  unused
 }
