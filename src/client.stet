@@ -252,6 +252,14 @@ fn Client.hear_piece(edit self, version: Version, index: Size, piece: Piece) -> 
 }
 
 fn Client.hear_superseded(edit self, holder: Size, newer: Record) -> List<Message> {
+  claim every world: World {
+    if facts.client_is_sound(world, old self)
+        and facts.stays_stopped(world.starts, old self)
+        and facts.is_agreed_with_enough_copies(world, newer) {
+      facts.client_is_sound(world, self) and facts.are_true(world, @id, result)
+    }
+  }
+
   if edit @phase is :asking(poll) and poll.note_replaced(newer) {
     @timeouts = 0
     if @after_asking(poll) is some(next) { return @enter(next) }

@@ -122,6 +122,22 @@ proof fn the_rest_stays_sound(
   }
 }
 
+proof fn fetched_versions_are_on_the_line(letters: Map<Size, Letter>, holders: [Holder]) {
+  require every at, holder in holders {
+    every version: Version {
+      (holder.sparing.on_the_line.get(version) else 0) == fetches(letters, at, version)
+    }
+  }
+
+  claim every _, letter in letters {
+    if letter.message is :to_holder(at, :fetch(version, _))
+          | :from_holder(at, :piece(version, _, _))
+        and holders.get(at) is some(holder) {
+      holder.sparing.is_on_the_line(version)
+    }
+  }
+}
+
 // `spaces` has each holder's limit, in pieces.
 pub fn Cluster.new(layout: Layout, spaces: [Size?]) -> Cluster {
   require spaces.size == layout.holders
@@ -153,6 +169,10 @@ pub fn Cluster.start(edit self, job: Job, patience: Size) -> Size {
 // The letter stays until it's forgotten, so it can be delivered again. If it leaves a holder short
 // of room, this returns which one, and what it did.
 pub fn Cluster.deliver(edit self, number: Size) -> (Size, Shortage)? {
+  claim if result is some((at, _)) {
+    (old @letters)[number].message is :to_holder(to, _) and to == at
+  }
+
   claim if result is some((at, :made_room(discarded))) {
     at < @holders.size and every version in discarded { version.tag < @holders[at].published.tag }
   }
@@ -197,7 +217,10 @@ fn Cluster.ask_holder(edit self, client: Size, at: Size, request: HolderRequest)
   }
 
   spec was = @world()
+  proof fetched_versions_are_on_the_line(@letters, @holders)
   answer = @holders[at].answer(request)
+  prove facts.is_agreed_with_enough_copies(was, @holders[at].referral)
+  prove facts.holder_is_sound(was, @holders[at])
   spec now = @world()
   proof facts.all_stay_sound(was, now)
   proof the_rest_stays_sound(was, now, @clients, @letters)

@@ -298,12 +298,16 @@ pub spec fn is_under_repair(world: World, start: Start, record: Record) -> Bool 
     and is_agreed_with_enough_copies(world, record)
 }
 
-// The client may upload and advertise this version. Unless it's a repair, that has to be its own.
+// The client may upload and advertise this version. A repair's is agreed, and a write's is its own.
 pub spec fn may_spread(world: World, client: Size, version: Version) -> Bool {
   start = world.starts.get(client) else return false
   may_end_with(start, version.tag)
     and comes_from_a_write(world, version)
-    and (start.job is :repair(_) or version.tag.writer == client)
+    and if start.job is :repair(_) {
+      is_agreed(world.directories, version.tag)
+    } else {
+      version.tag.writer == client
+    }
 }
 
 pub spec fn survey_is_true(world: World, survey: Survey) -> Bool {

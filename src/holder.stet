@@ -110,13 +110,15 @@ pub fn Holder.answer(edit self, request: HolderRequest) -> Answer {
       or (result.reply is some(:superseded(newer)) and newer.tag() > version.tag)
   }
 
-  // It takes a first piece if it has the free space, and then each next one whatever has come
-  // since.
+  // It takes a first piece if it has the free space or has made room, and then each next one
+  // whatever has come since.
   claim if request is :store(version, index, piece, _)
       and version.tag >= @published.tag
       and index < version.piece_count
       and index == ((old @copies).get(version)?.size else 0)
-      and (index > 0 or (old self).has_free(version.piece_count)) {
+      and (index > 0
+        or (old self).has_free(version.piece_count)
+        or result.shortage is some(:made_room(_))) {
     result.reply is some(:stored(stored, count))
       and stored == version
       and count == index + 1
@@ -176,6 +178,10 @@ spec fn Holder.has_caught_up(self, news: Record) -> Bool {
 // A first piece takes up the room for its whole version. The holder may have missed some notices,
 // so if it's short of room, it takes in the news that came with the piece before it decides.
 fn Holder.store(edit self, version: Version, index: Size, piece: Piece, news: Record?) -> Answer {
+  claim @referral == old @referral
+    or (news is some(record) and protocol.is_merger(old @referral, record, @referral))
+  claim every other, pieces in @copies { other == version or (old @copies).get(other) == pieces }
+
   if index > 0 or not @lacks_room_for(version) {
     return Answer { reply: @keep(version, index, piece) }
   }

@@ -183,7 +183,8 @@ pub proof fn no_download_gives_up_early(cluster: Cluster, client: Size, down: [S
   }
 
   // There are more listed holders than could all be down.
-  if reader.phase is :downloading(download, _)
+  if reader.job is :read(_)
+      and reader.phase is :downloading(download, _)
       and every at in download.record.holders { down.has(at) } {
     pigeonhole(download.record.holders, at => at, down)
   }
@@ -262,7 +263,7 @@ pub proof fn repairs_download_only_if_needed(cluster: Cluster, client: Size, eno
   }
 
   // It's downloading from all that did, and those are too few.
-  if repair.phase is :downloading(download, _)
+  if repair.phase is :downloading(download, some(_))
       and every at in enough { download.record.holders.has(at) } {
     pigeonhole(enough, at => at, download.record.holders)
   }
