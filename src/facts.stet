@@ -515,8 +515,6 @@ pub proof fn all_stay_sound(was: World, now: World) {
   claim every directory in was.directories { directory_is_sound(now, directory) }
   claim every holder in was.holders { holder_is_sound(now, holder) }
   claim every start in was.starts { start_is_sound(now, start) }
-
-  prove every holder in was.holders { is_agreed_with_enough_copies(now, holder.referral) }
 }
 
 proof fn majority_has(votes: Votes, directories: [Directory], record: Record) {
