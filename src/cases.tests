@@ -13,9 +13,8 @@ fn contents_of(name: Str) -> Text {
   bytes.utf8_lossy()
 }
 
-fn play(text: Str) -> Text { report.render(simulation.run(scenario.parse(text))) }
-
 test "each of the owner's scenarios prints its report" {
   name = each(Set.of(files.map(file => copy file.0.cut('.').0)).keys())
-  expect play(contents_of("{name}.txt")) == contents_of("{name}.report")
+  run = simulation.run(scenario.parse(contents_of("{name}.txt")))
+  expect report.render(run) == contents_of("{name}.report")
 }

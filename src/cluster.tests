@@ -364,7 +364,7 @@ test "those schedules have repairs that end in every way" {
 
 // Most holders have room for just a few versions. Jobs often run to their end between two
 // cleanups, so that the disks fill up.
-fn play_with_space(seed: u32) -> Watched {
+fn play_with_small_disks(seed: u32) -> Watched {
   var rng = random.new(seed)
   holders = Size(rng.between(1, 5))
   layout = Layout { directories: rng.between(1, 3), holders, failures: rng.below(min(holders, 2)) }
@@ -390,11 +390,11 @@ fn play_with_space(seed: u32) -> Watched {
 }
 
 test "the rules hold under any schedule when holders have little space" (seed: u32) {
-  _ = play_with_space(seed)
+  _ = play_with_small_disks(seed)
 }
 
 test "those schedules often have a holder make room, or turn a piece away" {
-  runs = List.filled_by(40, seed => play_with_space(u32(seed)))
+  runs = List.filled_by(40, seed => play_with_small_disks(u32(seed)))
   expect runs.sum(watched => watched.times_room_was_made) > 100
   expect runs.sum(watched => watched.times_turned_away) > 100
 }

@@ -4,36 +4,17 @@ import random
 import ./printed { Amount, Label, Line, Report, nothing }
 import ./scenario
 import ./simulation
-import ./stories { Story, Weather }
+import ./stories { Plot, Story, Weather }
+
+fn play(text: Str) -> Text { render(simulation.run(scenario.parse(text))) }
 
 // A check that fails shows its scenario in the log, with a semicolon for each line break.
-fn for_stories(seed: u32, weather: Weather, check: fn(Story, Report)) {
+fn for_stories(seed: u32, weather: Weather, plot: Plot, check: fn(Story, Report)) {
   var rng = random.new(seed)
   for _ in 0..50 {
-    story = stories.draw(edit rng, weather)
+    story = stories.draw(edit rng, weather, plot)
     Log.line("{story.text.lines().join("; ")}")
-    check(story, printed.parse(render(simulation.run(scenario.parse(story.text)))))
-  }
-}
-
-fn for_stories_with_repairs(seed: u32, weather: Weather, check: fn(Story, Report)) {
-  var rng = random.new(seed)
-  for _ in 0..50 {
-    var story = stories.draw(edit rng, weather)
-    story.add_repairs(edit rng, weather)
-    Log.line("{story.text.lines().join("; ")}")
-    check(story, printed.parse(render(simulation.run(scenario.parse(story.text)))))
-  }
-}
-
-fn for_stories_with_space(seed: u32, weather: Weather, check: fn(Story, Report)) {
-  var rng = random.new(seed)
-  for _ in 0..50 {
-    var story = stories.draw(edit rng, weather)
-    if rng.chance(0.5) { story.add_repairs(edit rng, weather) }
-    story.add_spaces(edit rng)
-    Log.line("{story.text.lines().join("; ")}")
-    check(story, printed.parse(render(simulation.run(scenario.parse(story.text)))))
+    check(story, printed.parse(play(story.text)))
   }
 }
 
@@ -112,7 +93,7 @@ test "the report's parts agree with each other, and with the scenario" (
   seed: u32,
   weather: Weather,
 ) {
-  for_stories(seed, weather, (story, report) => {
+  for_stories(seed, weather, :plain, (story, report) => {
     directories = story.directories().size
     expect report.heading
       == "Directories: {directories / 2 + 1} of {directories} must agree. "
@@ -241,16 +222,18 @@ fn check_reads_are_whole(story: Story, report: Report) {
   }
 }
 
+fn check_rules_1_to_4(story: Story, report: Report) {
+  check_enough_copies(story, report)
+  check_nothing_goes_back(report)
+  check_discards(report)
+  check_reads_are_whole(story, report)
+}
+
 test "whatever fails, the versions and holders in the report keep rules 1 to 4" (
   seed: u32,
   weather: Weather,
 ) {
-  for_stories(seed, weather, (story, report) => {
-    check_enough_copies(story, report)
-    check_nothing_goes_back(report)
-    check_discards(report)
-    check_reads_are_whole(story, report)
-  })
+  for_stories(seed, weather, :plain, check_rules_1_to_4)
 }
 
 // The machines that were down at any time from one second to another.
@@ -284,7 +267,7 @@ fn check_reads_finish(story: Story, report: Report) {
 test "rule 5: with any patience, a read finishes unless too much was down while it ran" (
   seed: u32,
 ) {
-  for_stories(seed, :stormy, check_reads_finish)
+  for_stories(seed, :stormy, :plain, check_reads_finish)
 }
 
 // When the first of a machine's jobs began, of those that never finished.
@@ -306,7 +289,7 @@ fn first_failure_began(report: Report, machine: Str) -> Int {
 test "rule 7: with any patience, a write doesn't give up while enough machines stay up" (
   seed: u32,
 ) {
-  for_stories(seed, :stormy, (story, report) => {
+  for_stories(seed, :stormy, :plain, (story, report) => {
     if story.loses_messages { return }
     for line in report.timeline {
       :gives_up(phase) = line.event else continue
@@ -330,7 +313,7 @@ fn had_something_to_discard(report: Report, holder: Str, at: Int) -> Bool {
 }
 
 test "rule 8: a crash during cleanup strikes only when there's something to discard" (seed: u32) {
-  for_stories(seed, :stormy, (story, report) => {
+  for_stories(seed, :stormy, :plain, (story, report) => {
     for at, line in report.timeline {
       if line.event != :crashes("cleanup") { continue }
 
@@ -356,7 +339,7 @@ fn shipments(story: Story, report: Report) -> List<Shipment> {
 }
 
 test "rule 6: when nothing fails, a read moves one copy, or none if it has its own" (seed: u32) {
-  for_stories(seed, :calm, (story, report) => {
+  for_stories(seed, :calm, :plain, (story, report) => {
     var downloaded = 0
     for row in report.reads {
       version = row.version else panic("a read didn't finish")
@@ -373,7 +356,7 @@ test "rule 6: when nothing fails, a read moves one copy, or none if it has its o
 test "rule 6: when nothing fails, a write moves just enough copies, and only the last is kept" (
   seed: u32,
 ) {
-  for_stories(seed, :calm, (story, report) => {
+  for_stories(seed, :calm, :plain, (story, report) => {
     expect report.timeline.all(line => line.event is not :gives_up(_))
     needed = shipments(story, report).sum(shipment => shipment.bytes)
     cut_short = report.timeline.sum(line => {
@@ -391,7 +374,7 @@ test "rule 6: when nothing fails, a write moves just enough copies, and only the
 }
 
 test "rule 6: when nothing fails, a directory gets only a few small messages" (seed: u32) {
-  for_stories(seed, :calm, (story, report) => {
+  for_stories(seed, :calm, :plain, (story, report) => {
     // A round is two messages, and one of them may name a holder for each copy.
     least = 2 * 48
     most = least + 4 * (story.failures + 1)
@@ -488,7 +471,7 @@ fn check_shelves(story: Story, report: Report) {
 }
 
 test "the byte counts agree by kind, by machine and by read" (seed: u32, weather: Weather) {
-  for_stories(seed, weather, (story, report) => {
+  for_stories(seed, weather, :plain, (story, report) => {
     check_totals(story, report)
     check_nothing_moves_free(story, report)
     check_shelves(story, report)
@@ -499,18 +482,15 @@ test "rule 11: repairs leave the report in order, and keep rules 1 to 4" (
   seed: u32,
   weather: Weather,
 ) {
-  for_stories_with_repairs(seed, weather, (story, report) => {
+  for_stories(seed, weather, :with_repairs, (story, report) => {
     check_timeline(story, report)
     check_table_of_reads(report)
-    check_enough_copies(story, report)
-    check_nothing_goes_back(report)
-    check_discards(report)
-    check_reads_are_whole(story, report)
+    check_rules_1_to_4(story, report)
   })
 }
 
 test "rule 10: a repair names enough holders, and a later read needs just one of them" (seed: u32) {
-  for_stories_with_repairs(seed, :stormy, (story, report) => {
+  for_stories(seed, :stormy, :with_repairs, (story, report) => {
     for line in report.timeline {
       (:finds_safe(version, named) | :has_repaired(version, named)) = line.event else continue
       if version == nothing { continue }
@@ -533,7 +513,7 @@ test "rule 10: a repair names enough holders, and a later read needs just one of
 }
 
 test "rule 12: when nothing fails, repairs move no video" (seed: u32) {
-  for_stories_with_repairs(seed, :calm, (story, report) => {
+  for_stories(seed, :calm, :with_repairs, (story, report) => {
     expect report.timeline.all(
       line => line.event is not :has_repaired(_, _) | :cannot_repair(_) | :gives_up(_)
     )
@@ -548,13 +528,10 @@ test "holders with little space leave the report in order, and keep rules 1 to 5
   seed: u32,
   weather: Weather,
 ) {
-  for_stories_with_space(seed, weather, (story, report) => {
+  for_stories(seed, weather, :with_limited_space, (story, report) => {
     check_timeline(story, report)
     check_table_of_reads(report)
-    check_enough_copies(story, report)
-    check_nothing_goes_back(report)
-    check_discards(report)
-    check_reads_are_whole(story, report)
+    check_rules_1_to_4(story, report)
     check_reads_finish(story, report)
   })
 }
@@ -562,7 +539,7 @@ test "holders with little space leave the report in order, and keep rules 1 to 5
 test "rule 6: when nothing fails, a read moves at most one copy, however full the holders are" (
   seed: u32,
 ) {
-  for_stories_with_space(seed, :calm, (story, report) => {
+  for_stories(seed, :calm, :with_limited_space, (story, report) => {
     for row in report.reads {
       version = row.version else panic("a read didn't finish")
       expect row.moved.allows(0) or row.moved.allows(story.size_of(version.title))
@@ -585,7 +562,7 @@ test "rules 13 and 14: what a holder has fits, and what it turns away might not"
   seed: u32,
   weather: Weather,
 ) {
-  for_stories_with_space(seed, weather, (story, report) => {
+  for_stories(seed, weather, :with_limited_space, (story, report) => {
     starts = starts_in(report)
     var named = Set<(Text, Label)>(), turned_away = Set<(Text, Label)>()
     for at, line in report.timeline {
@@ -615,22 +592,22 @@ test "rules 13 and 14: what a holder has fits, and what it turns away might not"
 test "space that's never used up changes nothing in the report" (seed: u32, weather: Weather) {
   var rng = random.new(seed)
   for _ in 0..20 {
-    var story = stories.draw(edit rng, weather)
-    story.add_repairs(edit rng, weather)
+    story = stories.draw(edit rng, weather, :with_repairs)
     enough = max(story.jobs.sum(job => job.size.round_up(1_000_000)), 1_000_000)
     limited = story.text.replace(" holder\n", " holder space {enough}B\n")
-    expect render(simulation.run(scenario.parse(limited)))
-      == render(simulation.run(scenario.parse(story.text)))
+    expect play(limited) == play(story.text)
   }
+}
+
+fn many_reports(weather: Weather, plot: Plot) -> Text {
+  var rng = random.new(0), text = ""
+  for _ in 0..1000 { text += play(stories.draw(edit rng, weather, plot).text) }
+  text
 }
 
 // Or else the tests above could pass because little happens in them.
 test "the drawn scenarios reach every kind of line" {
-  var rng = random.new(0), text = ""
-  for _ in 0..1000 {
-    text += render(simulation.run(scenario.parse(stories.draw(edit rng, :stormy).text)))
-  }
-
+  text = many_reports(:stormy, :plain)
   for phase in ["asking", "uploading", "advertising", "confirming", "downloading"] {
     expect text.contains("gives up {phase}") and text.contains("interrupted while {phase}")
   }
@@ -643,13 +620,7 @@ test "the drawn scenarios reach every kind of line" {
 }
 
 test "the drawn repairs reach every kind of line" {
-  var rng = random.new(0), text = ""
-  for _ in 0..1000 {
-    var story = stories.draw(edit rng, :stormy)
-    story.add_repairs(edit rng, :stormy)
-    text += render(simulation.run(scenario.parse(story.text)))
-  }
-
+  text = many_reports(:stormy, :with_repairs)
   for words in [
     "and can't repair",
     "is still repairing",
@@ -668,12 +639,6 @@ test "the drawn repairs reach every kind of line" {
 }
 
 test "the drawn spaces often have a holder make room, or have none" {
-  var rng = random.new(0), text = ""
-  for _ in 0..1000 {
-    var story = stories.draw(edit rng, :calm)
-    story.add_spaces(edit rng)
-    text += render(simulation.run(scenario.parse(story.text)))
-  }
-
+  text = many_reports(:calm, :with_limited_space)
   expect text.count("to make room") > 20 and text.count("has no room") > 20
 }

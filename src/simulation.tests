@@ -373,7 +373,7 @@ fn check_outages(history: [Entry]) {
 test "rule 9: no step finds a machine down whose outages have ended" (seed: u32) {
   var rng = random.new(seed)
   for _ in 0..20 {
-    check_outages(run(scenario.parse(stories.draw(edit rng, :stormy).text)).history)
+    check_outages(run(scenario.parse(stories.draw(edit rng, :stormy, :plain).text)).history)
   }
 }
 
@@ -435,7 +435,7 @@ test "a crash while a client waits for its timeout ends it just once" {
 
 test "a scenario is played in full if the clock lasts, and is refused if not" (seed: u32) {
   var rng = random.new(seed)
-  parsed = scenario.parse(stories.draw(edit rng, :stormy).text)
+  parsed = scenario.parse(stories.draw(edit rng, :stormy, :plain).text)
   whole = run(parsed)
   expect run(parsed, max_time: whole.now).history == whole.history
   if whole.now > 0s {
@@ -567,7 +567,7 @@ test "a repair that overlaps an edit never undoes it" {
 }
 
 // Ann's videos go to one holder with this much space.
-fn play_with_space(space: Str, lines: [Str]) -> Simulation {
+fn play_on_one_disk(space: Str, lines: [Str]) -> Simulation {
   run(scenario.parse("""
     survive 0
     latency 0s
@@ -596,17 +596,17 @@ test "a version is rounded up to whole megabytes, and the space isn't" {
     ("3MB", "2000001B", "a"),
   )
 
-  expect play_with_space(space, ["at 0s ann writes a {size}"]).shelves() == [shelf]
+  expect play_on_one_disk(space, ["at 0s ann writes a {size}"]).shelves() == [shelf]
 }
 
 test "an edit that doesn't fit beside the current version never costs the video" {
   simulation =
-    play_with_space("8MB", ["at 0s ann writes a 5MB", "at 1h ann writes b 5MB", "at 3h ann reads"])
+    play_on_one_disk("8MB", ["at 0s ann writes a 5MB", "at 1h ann writes b 5MB", "at 3h ann reads"])
   expect simulation.room_events() == ["no room for b"] and simulation.reads() == ["a"]
 }
 
 test "an upload that was cut off keeps its room until a newer version is published" {
-  simulation = play_with_space("8MB", [
+  simulation = play_on_one_disk("8MB", [
     "at 0s ann crashes during upload for 1m",
     "at 0s ann writes a 6MB",
     "at 1h ann writes b 3MB",
@@ -619,7 +619,7 @@ test "an upload that was cut off keeps its room until a newer version is publish
 }
 
 test "a write waits for the room that a slow reader keeps, and the read moves one copy" {
-  simulation = play_with_space("10MB", [
+  simulation = play_on_one_disk("10MB", [
     "at 0s ann writes a 5MB",
     "at 1m gran reads",
     "at 2m ann writes b 5MB",
@@ -632,12 +632,12 @@ test "a write waits for the room that a slow reader keeps, and the read moves on
 }
 
 test "two writers at once don't share the room that one needs" {
-  simulation = play_with_space("9MB", ["at 0s gran writes a 5MB", "at 2m ann writes b 5MB"])
+  simulation = play_on_one_disk("9MB", ["at 0s gran writes a 5MB", "at 2m ann writes b 5MB"])
   expect simulation.room_events() == ["no room for b"] and simulation.shelves() == ["a"]
 }
 
 test "a holder says just once that it has no room for a version, even if it restarts" {
-  simulation = play_with_space("1MB", [
+  simulation = play_on_one_disk("1MB", [
     "at 0s ann writes a 2MB",
     "at 1m attic crashes for 1m",
     "at 2h ann writes b 2MB",
@@ -647,7 +647,7 @@ test "a holder says just once that it has no room for a version, even if it rest
 }
 
 test "a piece that's turned away can set off a crash during upload" {
-  simulation = play_with_space("1MB", [
+  simulation = play_on_one_disk("1MB", [
     "at 0s ann writes a 1MB",
     "at 1h attic crashes during upload",
     "at 1h ann writes b 1MB",

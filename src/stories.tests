@@ -11,7 +11,6 @@ pub data Job { seconds: Int, machine: Text, title: Text?, size: Int }
 pub data Story {
   text: Text,
   failures: Int,
-  patience: Int,
   loses_messages: Bool,
   relatives: List<Relative>,
   jobs: List<Job>,
@@ -23,6 +22,9 @@ pub data Story {
 
 // In calm weather nothing fails: no machine crashes, and each message arrives once.
 pub type Weather = calm | stormy
+
+// What a story has besides reads and writes. Half of those with limited space have repairs too.
+pub type Plot = plain | with_repairs | with_limited_space
 
 pub fn Story.directories(self) -> List<Text> {
   @relatives.filter(each => each.is_directory).map(each => each.name)
@@ -36,7 +38,21 @@ pub fn Story.size_of(self, title: Str) -> Int {
   @jobs.first_where(job => job.title == title)?.size else panic("nobody wrote {title}")
 }
 
-pub fn draw(edit rng: random.Rng, weather: Weather) -> Story {
+pub fn draw(edit rng: random.Rng, weather: Weather, plot: Plot) -> Story {
+  var story = draw_plain(edit rng, weather)
+  match plot {
+    :plain => {}
+    :with_repairs => story.add_repairs(edit rng, weather)
+    :with_limited_space => {
+      if rng.chance(0.5) { story.add_repairs(edit rng, weather) }
+      story.add_spaces(edit rng)
+    }
+  }
+
+  story
+}
+
+fn draw_plain(edit rng: random.Rng, weather: Weather) -> Story {
   relatives = draw_relatives(edit rng)
   failures = rng.below(relatives.count(each => each.is_holder))
   patience = pick(edit rng, [0, 20, 100, 3600])
@@ -63,11 +79,11 @@ pub fn draw(edit rng: random.Rng, weather: Weather) -> Story {
     for _ in 0..rng.between(1, 4) { text += draw_crash(edit rng, relatives, tick) }
   }
 
-  Story { text, failures, patience, loses_messages: loss > 0, relatives, jobs }
+  Story { text, failures, loses_messages: loss > 0, relatives, jobs }
 }
 
 // Adds repairs to a story, some of which recur. In stormy weather, more holders fail too.
-pub fn Story.add_repairs(edit self, edit rng: random.Rng, weather: Weather) {
+fn Story.add_repairs(edit self, edit rng: random.Rng, weather: Weather) {
   tick = (@jobs.map(job => job.seconds).max() else 0) / 10 + pick(edit rng, [1, 60, 900])
   for _ in 0..rng.between(1, 4) {
     machine = pick(edit rng, @relatives).name
@@ -91,7 +107,7 @@ pub fn Story.add_repairs(edit self, edit rng: random.Rng, weather: Weather) {
 }
 
 // Limits most of the holders, to anything from no room for a video to room for a few.
-pub fn Story.add_spaces(edit self, edit rng: random.Rng) {
+fn Story.add_spaces(edit self, edit rng: random.Rng) {
   largest = (@jobs.map(job => job.size).max() else 1).round_up(1_000_000)
   var text = ""
   for line in @text.lines() {
