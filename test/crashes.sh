@@ -1,6 +1,7 @@
 #!/bin/bash
 # Ann edits and reads the video every day, and the scenario is full of crashes.
 set -eu
+source "$(dirname "$0")/helpers.bash"
 
 # Prints a scenario of $1 days, with videos of size $2. Each further argument is a step for the
 # start of each day. Only h1 and h2 are ever sent video.
@@ -12,13 +13,6 @@ scenario() {
     echo "at ${day}d ann writes e$day $2"
     echo "at $((24 * day + 12))h ann reads"
   done
-}
-
-# Plays standard input into the file $1, and prints the milliseconds of processor time that it took.
-play() {
-  local TIMEFORMAT=%3U
-  { time "$PROGRAM" run - > "$1"; } 2> seconds || { cat seconds >&2; exit 1; }
-  echo $((10#$(tr -d ., < seconds)))
 }
 
 without=$(scenario 3650 2GB h{1,2}' crashes during upload for 1m' | play without)

@@ -1,11 +1,7 @@
 #!/bin/bash
 # Repairs at their largest: for ten years, and of the largest video.
 set -eu
-
-expect_lines() {
-  local found=$(grep -cE -- "$2" out)
-  [ "$found" = "$1" ] || { echo "expected $1 lines like '$2', but got $found"; tail -n 30 out; exit 1; }
-}
+source "$(dirname "$0")/helpers.bash"
 
 # A holder dies each year, and Ann repairs every $1.
 ten_years() {

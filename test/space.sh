@@ -1,11 +1,7 @@
 #!/bin/bash
 # Limited disks at their largest: the largest video and space, and years of edits that barely fit.
 set -eu
-
-expect_lines() {
-  local found=$(grep -cE -- "$2" out)
-  [ "$found" = "$1" ] || { echo "expected $1 lines like '$2', but got $found"; tail -n 30 out; exit 1; }
-}
+source "$(dirname "$0")/helpers.bash"
 
 # The third video comes before the cleanup, and fits exactly once the first has gone.
 "$PROGRAM" run - > out <<'END'
