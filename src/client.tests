@@ -18,6 +18,30 @@ fn Client.hear_majority(edit self, reply: DirectoryReply) -> List<Message> {
   @hear_directory(1, reply)
 }
 
+// --- Asking the directories ---
+
+test "a job that passes over an edit asks the directories what came before it" {
+  var client = Client(0, layout, :read(none), patience)
+  _ = client.hear_directory(2, :current(record(2)))
+  _ = client.hear_majority(:current(record(1)))
+  for _ in 0..2 { expect client.time_out().size == 2 }
+  expect client.time_out() == to_directories(:ask_before(version(2).tag))
+  expect client.hear_directory(2, :current(record(2))).is_empty()
+  expect client.hear_majority(:earlier(version(2).tag, record(1)))
+    == to_directories(:advertise(record(1)))
+}
+
+test "a timeout repeats just the unanswered requests, until the job is abandoned" {
+  var client = Client(0, layout, :read(none), patience)
+  _ = client.hear_directory(1, :current(record(1)))
+  expect client.time_out() == [:to_directory(0, :ask), :to_directory(2, :ask)]
+  client.abandon()
+  expect client.time_out().is_empty() and client.hear_directory(0, :current(record(1))).is_empty()
+  expect client.outcome() == :abandoned
+}
+
+// --- Writes ---
+
 test "a write uploads, then advertises, and only then tells the holders" {
   var client = Client(0, layout, :write(video()), patience)
   expect client.requests() == to_directories(:ask)
@@ -46,6 +70,45 @@ test "a write confirms a record that the directories disagreed on, before it upl
   ]
 }
 
+test "a write stops uploading once a newer version is agreed" {
+  var client = Client(0, layout, :write(video()), patience)
+  _ = client.hear_majority(:current(Record.blank()))
+  expect client.hear_holder(0, :superseded(record(2))).is_empty()
+  expect client.outcome() == :overtaken(version(1), version(2).tag)
+}
+
+// The model knows only which pieces were sent where, and how many each holder has said that it has.
+test "an upload may be given up just when each holder lacking it was sent the piece that it needs" (
+  seed: u32,
+) {
+  var rng = random.new(seed)
+  holders = Size(rng.between(1, 6))
+  drawn = Layout { directories: 3, holders, failures: rng.below(holders) }
+  var client = Client(0, drawn, :write(video()), patience)
+  var sent = client.hear_majority(:current(Record.blank()))
+  var stored = List.filled(holders, Size(0))
+  for _ in 0..200 {
+    if client.phase is not :uploading(_) { break }
+    has_asked_all = List.filled_by(holders, at => Size(at)).all(at => {
+      next = stored[at]
+      news = if next == 0 { some(Record.blank()) } else { none }
+      next == 2 or sent.has(:to_holder(at, :store(version(1), next, piece(u64(next)), news)))
+    })
+
+    expect client.may_give_up() == has_asked_all
+
+    // Any request may be answered, however late, and more than once.
+    if rng.chance(0.15) and rng.choice(sent) is some(:to_holder(at, :store(_, index, _, _))) {
+      stored[at] = max(stored[at], index + 1)
+      sent += client.hear_holder(at, :stored(version(1), index + 1))
+    } else {
+      sent += client.time_out()
+    }
+  }
+}
+
+// --- Reads ---
+
 test "a read confirms the newest record before it fetches" {
   var client = Client(0, layout, :read(none), patience)
   expect client.hear_directory(2, :current(record(2))).is_empty()
@@ -60,17 +123,6 @@ test "a read confirms the newest record before it fetches" {
     == [:to_holder(0, :fetch(version(2), 1))]
   expect client.hear_holder(0, :piece(version(2), 1, piece(1))).is_empty()
   expect client.outcome() == :read(version(2), [piece(0), piece(1)])
-}
-
-test "a job that passes over an edit asks the directories what came before it" {
-  var client = Client(0, layout, :read(none), patience)
-  _ = client.hear_directory(2, :current(record(2)))
-  _ = client.hear_majority(:current(record(1)))
-  for _ in 0..2 { expect client.time_out().size == 2 }
-  expect client.time_out() == to_directories(:ask_before(version(2).tag))
-  expect client.hear_directory(2, :current(record(2))).is_empty()
-  expect client.hear_majority(:earlier(version(2).tag, record(1)))
-    == to_directories(:advertise(record(1)))
 }
 
 test "a read confirms the holders that any directory gave for the newest version" {
@@ -89,6 +141,8 @@ test "a read before any write finds nothing" {
   expect client.hear_majority(:noted(Record.blank())).is_empty()
   expect client.outcome() == :read(no_version, [])
 }
+
+// --- When a read starts again ---
 
 test "a read whose version is discarded everywhere starts again on the newer one" {
   var client = Client(0, layout, :read(none), patience)
@@ -127,51 +181,43 @@ test "a read that starts again prefers its own machine's copy, and then the hold
   expect client.hear_holder(1, :superseded(record(2))) == [:to_holder(asked, :fetch(version(2), 0))]
 }
 
-test "a write stops uploading once a newer version is agreed" {
-  var client = Client(0, layout, :write(video()), patience)
-  _ = client.hear_majority(:current(Record.blank()))
-  expect client.hear_holder(0, :superseded(record(2))).is_empty()
-  expect client.outcome() == :overtaken(version(1), version(2).tag)
-}
-
-test "a timeout repeats just the unanswered requests, until the job is abandoned" {
-  var client = Client(0, layout, :read(none), patience)
-  _ = client.hear_directory(1, :current(record(1)))
-  expect client.time_out() == [:to_directory(0, :ask), :to_directory(2, :ask)]
-  client.abandon()
-  expect client.time_out().is_empty() and client.hear_directory(0, :current(record(1))).is_empty()
-  expect client.outcome() == :abandoned
-}
-
-// The model knows only which pieces were sent where, and how many each holder has said that it has.
-test "an upload may be given up just when each holder lacking it was sent the piece that it needs" (
+// Some holders have kept version 1, and the others have swapped it for version 2. Many messages are
+// lost or repeated, but the reader never has ten timeouts between two pieces.
+test "a download under way doesn't start again while a holder has it and keeps answering" (
   seed: u32,
 ) {
   var rng = random.new(seed)
-  holders = Size(rng.between(1, 6))
-  drawn = Layout { directories: 3, holders, failures: rng.below(holders) }
-  var client = Client(0, drawn, :write(video()), patience)
-  var sent = client.hear_majority(:current(Record.blank()))
-  var stored = List.filled(holders, Size(0))
-  for _ in 0..200 {
-    if client.phase is not :uploading(_) { break }
-    has_asked_all = List.filled_by(holders, at => Size(at)).all(at => {
-      next = stored[at]
-      news = if next == 0 { some(Record.blank()) } else { none }
-      next == 2 or sent.has(:to_holder(at, :store(version(1), next, piece(u64(next)), news)))
-    })
-
-    expect client.may_give_up() == has_asked_all
-
-    // Any request may be answered, however late, and more than once.
-    if rng.chance(0.15) and rng.choice(sent) is some(:to_holder(at, :store(_, index, _, _))) {
-      stored[at] = max(stored[at], index + 1)
-      sent += client.hear_holder(at, :stored(version(1), index + 1))
-    } else {
-      sent += client.time_out()
+  holders = rng.sample([Size(0), 1, 2, 3, 4], rng.between(2, 5))
+  keepers = holders[..1] + holders[1..].filter(_ => rng.chance(0.3))
+  long = Record { version: Version { ..version(1), piece_count: 30 }, holders }
+  var client = Client(0, Layout { ..layout, holders: 5 }, :read(none), patience)
+  _ = client.hear_majority(:current(long))
+  _ = client.hear_majority(:noted(long))
+  var sent = client.hear_holder(holders[0], :piece(long.version, 0, piece(0)))
+  var timeouts = 0, have_said_so = List<Size>()
+  while sent.last() is some(:to_holder(at, :fetch(wanted, index))) {
+    expect wanted == long.version and not have_said_so.has(at)
+    if timeouts < 9 and rng.chance(0.7) {
+      timeouts += 1
+      sent = client.time_out()
+      continue
     }
+
+    if keepers.has(at) { timeouts = 0 } else { have_said_so.push(at) }
+    reply: HolderReply = if keepers.has(at) {
+      :piece(wanted, index, piece(0))
+    } else {
+      :superseded(held_by(2, holders))
+    }
+
+    sent = client.hear_holder(at, reply)
+    if rng.chance(0.3) { expect client.hear_holder(at, reply).is_empty() }
   }
+
+  expect client.outcome() == :read(long.version, List.filled(30, piece(0)))
 }
+
+// --- Repairs ---
 
 fn checks(holders: [Size]) -> List<Message> {
   holders.map(holder => Message.to_holder(holder, :check(version(1))))
@@ -240,40 +286,4 @@ test "news of a newer version ends a repair at any step" {
   for (holder, reply) in replies[..each(0, 2, 3)] { _ = client.hear_holder(holder, reply) }
   expect client.hear_holder(0, :superseded(record(2))).is_empty()
   expect client.outcome() == :checked(version(1), :replaced(version(2).tag))
-}
-
-// Some holders have kept version 1, and the others have swapped it for version 2. Many messages are
-// lost or repeated, but the reader never has ten timeouts between two pieces.
-test "a download under way doesn't start again while a holder has it and keeps answering" (
-  seed: u32,
-) {
-  var rng = random.new(seed)
-  holders = rng.sample([Size(0), 1, 2, 3, 4], rng.between(2, 5))
-  keepers = holders[..1] + holders[1..].filter(_ => rng.chance(0.3))
-  long = Record { version: Version { ..version(1), piece_count: 30 }, holders }
-  var client = Client(0, Layout { ..layout, holders: 5 }, :read(none), patience)
-  _ = client.hear_majority(:current(long))
-  _ = client.hear_majority(:noted(long))
-  var sent = client.hear_holder(holders[0], :piece(long.version, 0, piece(0)))
-  var timeouts = 0, have_said_so = List<Size>()
-  while sent.last() is some(:to_holder(at, :fetch(wanted, index))) {
-    expect wanted == long.version and not have_said_so.has(at)
-    if timeouts < 9 and rng.chance(0.7) {
-      timeouts += 1
-      sent = client.time_out()
-      continue
-    }
-
-    if keepers.has(at) { timeouts = 0 } else { have_said_so.push(at) }
-    reply: HolderReply = if keepers.has(at) {
-      :piece(wanted, index, piece(0))
-    } else {
-      :superseded(held_by(2, holders))
-    }
-
-    sent = client.hear_holder(at, reply)
-    if rng.chance(0.3) { expect client.hear_holder(at, reply).is_empty() }
-  }
-
-  expect client.outcome() == :read(long.version, List.filled(30, piece(0)))
 }

@@ -4,6 +4,8 @@ import random
 import ./protocol { Piece, Record, Tag, Video, no_version }
 import ./samples { patience }
 
+// --- The watcher, and its models ---
+
 type Watched {
   cluster: Cluster,
   // Each holder that has ever had all of a version.
@@ -66,6 +68,23 @@ fn Watched.is_published(self, tag: Tag) -> Bool {
   2 * @cluster.directories.count(each => each.record().version.tag >= tag)
     > @cluster.directories.size
 }
+
+fn Watched.lack(self, tag: Tag, directories: [Size]) -> Int {
+  directories.count(at => not @taken.has((at, tag)))
+}
+
+// The newest version whose record has reached a majority of directories.
+fn Watched.the_video(self) -> Tag {
+  all = numbers_below(@cluster.directories.size)
+  tags = @taken.keys().map(((_, tag)) => tag)
+  tags.filter(tag => 2 * @lack(tag, all) < all.size).max() else no_version.tag
+}
+
+fn Watched.copies_on(self, tag: Tag, holders: [Size]) -> Int {
+  holders.count(at => @had_all.has((at, tag)))
+}
+
+fn numbers_below(count: Size) -> List<Size> { List.filled_by(count, at => Size(at)) }
 
 fn Watched.check_advertised(self, record: Record) {
   if record.version == no_version { return }
@@ -251,6 +270,12 @@ fn Watched.check_replaced(self, holder: Size, version: Version) {
   })
 }
 
+fn Watched.read_tag(self, client: Size) -> Tag? {
+  if @cluster.clients[client].phase is :ended(:read(version, _)) { version.tag } else { none }
+}
+
+// --- Reads and writes ---
+
 // Delivers letters in order until there are none, and loses those that `gets_through` refuses.
 fn Watched.settle(edit self, gets_through: fn(Message) -> Bool) {
   while @cluster.letters.keys().min() is some(number) {
@@ -258,10 +283,6 @@ fn Watched.settle(edit self, gets_through: fn(Message) -> Bool) {
     @cluster.forget(number)
     @check()
   }
-}
-
-fn Watched.read_tag(self, client: Size) -> Tag? {
-  if @cluster.clients[client].phase is :ended(:read(version, _)) { version.tag } else { none }
 }
 
 fn Watched.take_random_step(edit self, edit rng: random.Rng) {
@@ -279,17 +300,6 @@ fn Watched.take_random_step(edit self, edit rng: random.Rng) {
   }
 
   @check()
-}
-
-test "the rules hold under any schedule, and the video can then be read despite failures" (
-  seed: u32,
-) {
-  var rng = random.new(seed)
-  holders = Size(rng.between(1, 5))
-  layout = Layout { directories: rng.between(1, 5), holders, failures: rng.below(holders) }
-  var watched = Watched(layout)
-  for _ in 0..1000 { watched.take_random_step(edit rng) }
-  watched.read_despite_failures(edit rng)
 }
 
 fn Watched.read_despite_failures(edit self, edit rng: random.Rng) {
@@ -310,96 +320,59 @@ fn Watched.read_despite_failures(edit self, edit rng: random.Rng) {
   expect @read_tag(reader) is not none
 }
 
-// Each repair is cut off from holders of its own, so that those that overlap make different copies.
-fn play_with_repairs(seed: u32) -> Watched {
-  var rng = random.new(seed)
-  holders = Size(rng.between(4, 6))
-  layout = Layout { directories: rng.between(1, 5), holders, failures: rng.below(3) }
-  var watched = Watched(layout), cut_off = Set<(Size, Size)>()
-  _ = watched.start(writes: true)
-  watched.settle(_ => true)
-  for _ in 0..2000 {
-    busy = watched.cluster.clients.filter(each => each.phase is not :ended(_)).map(each => each.id)
-    if busy.size < 3 and rng.chance(0.2) {
-      repair = watched.start_job(:repair(none))
-      for holder in 0..holders {
-        if rng.chance(0.3) { cut_off.add((repair, holder)) }
-      }
-    }
-
-    for number in watched.cluster.letters.keys() {
-      letter = watched.cluster.letters[number]
-      if letter.message is :to_holder(at, _) and cut_off.has((letter.client, at)) {
-        watched.cluster.forget(number)
-      }
-    }
-
-    for client in busy {
-      if not watched.cluster.letters.any((_, letter) => letter.client == client) {
-        watched.cluster.time_out(client)
-      }
-    }
-
-    watched.take_random_step(edit rng)
-  }
-
-  watched.read_despite_failures(edit rng)
-  watched
-}
-
-test "the rules hold under any schedule with repairs in it" (seed: u32) {
-  _ = play_with_repairs(seed)
-}
-
-test "those schedules have repairs that end in every way" {
-  phases = List
-    .filled_by(40, seed => play_with_repairs(u32(seed)))
-    .flat_map(watched => watched.cluster.clients.map(client => client.phase))
-  expect phases.count(phase => phase is :ended(:checked(_, :repaired(_)))) > 40
-  expect phases.any(phase => phase is :ended(:checked(_, :safe(_))))
-  expect phases.any(phase => phase is :ended(:checked(_, :no_whole_copy)))
-  expect phases.any(phase => phase is :ended(:checked(_, :too_few_holders)))
-  expect phases.any(phase => phase is :ended(:checked(_, :replaced(_))))
-}
-
-// Most holders have room for just a few versions. Jobs often run to their end between two
-// cleanups, so that the disks fill up.
-fn play_with_small_disks(seed: u32) -> Watched {
+test "the rules hold under any schedule, and the video can then be read despite failures" (
+  seed: u32,
+) {
   var rng = random.new(seed)
   holders = Size(rng.between(1, 5))
-  layout = Layout { directories: rng.between(1, 3), holders, failures: rng.below(min(holders, 2)) }
-  spaces = List<Size?>.filled_by(holders, _ => {
-    if rng.chance(0.9) { some(Size(rng.between(1, 10))) } else { none }
-  })
-
-  var watched = Watched.with_spaces(layout, spaces)
-  for _ in 0..50 {
-    job = if rng.chance(0.2) {
-      watched.start_job(:repair(none))
-    } else {
-      watched.start(writes: true)
-    }
-
-    for _ in 0..rng.below(40) { watched.take_random_step(edit rng) }
-    if rng.chance(0.7) { watched.settle(_ => true) }
-    if rng.chance(0.5) { watched.cluster.abandon(job) }
-  }
-
+  layout = Layout { directories: rng.between(1, 5), holders, failures: rng.below(holders) }
+  var watched = Watched(layout)
+  for _ in 0..1000 { watched.take_random_step(edit rng) }
   watched.read_despite_failures(edit rng)
-  watched
 }
 
-test "the rules hold under any schedule when holders have little space" (seed: u32) {
-  _ = play_with_small_disks(seed)
+test "two writers that pick the same number leave one version" {
+  var watched = Watched(Layout { directories: 3, holders: 2, failures: 1 })
+  _ = watched.start(writes: true)
+  second = watched.start(writes: true)
+  watched.settle(_ => true)
+  for holder in 0..2 {
+    watched.clean_up(holder)
+    expect watched.cluster.holders[holder].copies.keys().map(version => version.tag)
+      == [Tag { number: 1, writer: second }]
+  }
 }
 
-test "those schedules often have a holder make room, or turn a piece away" {
-  runs = List.filled_by(40, seed => play_with_small_disks(u32(seed)))
-  expect runs.sum(watched => watched.times_room_was_made) > 100
-  expect runs.sum(watched => watched.times_turned_away) > 100
+// --- Unfinished edits ---
+
+// The other directories disagree, so it takes a timeout.
+fn Watched.finish_without(edit self, job: Size, directory: Size) {
+  for _ in 0..2 {
+    @settle(message => not (message is :to_directory(at, _) and at == directory))
+    @cluster.time_out(job)
+  }
 }
 
-// The schedules above seldom cut off several jobs in a row. Here no two jobs overlap, so the order
+test "once a read has seen a half-advertised version, every later read sees it" {
+  var watched = Watched(Layout { directories: 3, holders: 2, failures: 1 })
+  writer = watched.start(writes: true)
+  watched.settle(message => message is not :to_directory(1 | 2, :advertise(_)))
+  watched.cluster.abandon(writer)
+
+  missed = watched.start(writes: false)
+  watched.settle(message => message is not :to_directory(0, _))
+  expect watched.read_tag(missed) == no_version.tag
+
+  found = watched.start(writes: false)
+  watched.finish_without(found, directory: 2)
+  expect watched.read_tag(found) == Tag { number: 1, writer }
+
+  later = watched.start(writes: false)
+  watched.finish_without(later, directory: 0)
+  expect watched.read_tag(later) == Tag { number: 1, writer }
+}
+
+// Random schedules seldom cut off several jobs in a row. Here no two jobs overlap, so the order
 // of the edits is plain without looking at their numbers.
 test "when jobs take turns and many are cut off, a read never goes back to an earlier edit" (
   seed: u32,
@@ -430,23 +403,6 @@ test "when jobs take turns and many are cut off, a read never goes back to an ea
     }
   }
 }
-
-fn Watched.lack(self, tag: Tag, directories: [Size]) -> Int {
-  directories.count(at => not @taken.has((at, tag)))
-}
-
-// The newest version whose record has reached a majority of directories.
-fn Watched.the_video(self) -> Tag {
-  all = numbers_below(@cluster.directories.size)
-  tags = @taken.keys().map(((_, tag)) => tag)
-  tags.filter(tag => 2 * @lack(tag, all) < all.size).max() else no_version.tag
-}
-
-fn Watched.copies_on(self, tag: Tag, holders: [Size]) -> Int {
-  holders.count(at => @had_all.has((at, tag)))
-}
-
-fn numbers_below(count: Size) -> List<Size> { List.filled_by(count, at => Size(at)) }
 
 // Runs a job that hears from just these nodes, in any order, until it ends or has waited long
 // enough. If it's a write, its own record reaches only the directories that are `told`.
@@ -527,41 +483,95 @@ test "those schedules often have such an edit" {
   expect List.filled_by(20, seed => play_with_unfinished_edits(u32(seed))).sum() > 50
 }
 
-// The other directories disagree, so it takes a timeout.
-fn Watched.finish_without(edit self, job: Size, directory: Size) {
-  for _ in 0..2 {
-    @settle(message => not (message is :to_directory(at, _) and at == directory))
-    @cluster.time_out(job)
-  }
-}
+// --- Repairs ---
 
-test "once a read has seen a half-advertised version, every later read sees it" {
-  var watched = Watched(Layout { directories: 3, holders: 2, failures: 1 })
-  writer = watched.start(writes: true)
-  watched.settle(message => message is not :to_directory(1 | 2, :advertise(_)))
-  watched.cluster.abandon(writer)
-
-  missed = watched.start(writes: false)
-  watched.settle(message => message is not :to_directory(0, _))
-  expect watched.read_tag(missed) == no_version.tag
-
-  found = watched.start(writes: false)
-  watched.finish_without(found, directory: 2)
-  expect watched.read_tag(found) == Tag { number: 1, writer }
-
-  later = watched.start(writes: false)
-  watched.finish_without(later, directory: 0)
-  expect watched.read_tag(later) == Tag { number: 1, writer }
-}
-
-test "two writers that pick the same number leave one version" {
-  var watched = Watched(Layout { directories: 3, holders: 2, failures: 1 })
+// Each repair is cut off from holders of its own, so that those that overlap make different copies.
+fn play_with_repairs(seed: u32) -> Watched {
+  var rng = random.new(seed)
+  holders = Size(rng.between(4, 6))
+  layout = Layout { directories: rng.between(1, 5), holders, failures: rng.below(3) }
+  var watched = Watched(layout), cut_off = Set<(Size, Size)>()
   _ = watched.start(writes: true)
-  second = watched.start(writes: true)
   watched.settle(_ => true)
-  for holder in 0..2 {
-    watched.clean_up(holder)
-    expect watched.cluster.holders[holder].copies.keys().map(version => version.tag)
-      == [Tag { number: 1, writer: second }]
+  for _ in 0..2000 {
+    busy = watched.cluster.clients.filter(each => each.phase is not :ended(_)).map(each => each.id)
+    if busy.size < 3 and rng.chance(0.2) {
+      repair = watched.start_job(:repair(none))
+      for holder in 0..holders {
+        if rng.chance(0.3) { cut_off.add((repair, holder)) }
+      }
+    }
+
+    for number in watched.cluster.letters.keys() {
+      letter = watched.cluster.letters[number]
+      if letter.message is :to_holder(at, _) and cut_off.has((letter.client, at)) {
+        watched.cluster.forget(number)
+      }
+    }
+
+    for client in busy {
+      if not watched.cluster.letters.any((_, letter) => letter.client == client) {
+        watched.cluster.time_out(client)
+      }
+    }
+
+    watched.take_random_step(edit rng)
   }
+
+  watched.read_despite_failures(edit rng)
+  watched
+}
+
+test "the rules hold under any schedule with repairs in it" (seed: u32) {
+  _ = play_with_repairs(seed)
+}
+
+test "those schedules have repairs that end in every way" {
+  phases = List
+    .filled_by(40, seed => play_with_repairs(u32(seed)))
+    .flat_map(watched => watched.cluster.clients.map(client => client.phase))
+  expect phases.count(phase => phase is :ended(:checked(_, :repaired(_)))) > 40
+  expect phases.any(phase => phase is :ended(:checked(_, :safe(_))))
+  expect phases.any(phase => phase is :ended(:checked(_, :no_whole_copy)))
+  expect phases.any(phase => phase is :ended(:checked(_, :too_few_holders)))
+  expect phases.any(phase => phase is :ended(:checked(_, :replaced(_))))
+}
+
+// --- Limited space ---
+
+// Most holders have room for just a few versions. Jobs often run to their end between two
+// cleanups, so that the disks fill up.
+fn play_with_small_disks(seed: u32) -> Watched {
+  var rng = random.new(seed)
+  holders = Size(rng.between(1, 5))
+  layout = Layout { directories: rng.between(1, 3), holders, failures: rng.below(min(holders, 2)) }
+  spaces = List<Size?>.filled_by(holders, _ => {
+    if rng.chance(0.9) { some(Size(rng.between(1, 10))) } else { none }
+  })
+
+  var watched = Watched.with_spaces(layout, spaces)
+  for _ in 0..50 {
+    job = if rng.chance(0.2) {
+      watched.start_job(:repair(none))
+    } else {
+      watched.start(writes: true)
+    }
+
+    for _ in 0..rng.below(40) { watched.take_random_step(edit rng) }
+    if rng.chance(0.7) { watched.settle(_ => true) }
+    if rng.chance(0.5) { watched.cluster.abandon(job) }
+  }
+
+  watched.read_despite_failures(edit rng)
+  watched
+}
+
+test "the rules hold under any schedule when holders have little space" (seed: u32) {
+  _ = play_with_small_disks(seed)
+}
+
+test "those schedules often have a holder make room, or turn a piece away" {
+  runs = List.filled_by(40, seed => play_with_small_disks(u32(seed)))
+  expect runs.sum(watched => watched.times_room_was_made) > 100
+  expect runs.sum(watched => watched.times_turned_away) > 100
 }

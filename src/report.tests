@@ -18,6 +18,8 @@ fn for_stories(seed: u32, weather: Weather, plot: Plot, check: fn(Story, Report)
   }
 }
 
+// --- The report agrees with itself, and with the scenario ---
+
 // Each job starts on time unless its machine is down, and ends once.
 fn check_timeline(story: Story, report: Report) {
   expect report.timeline.map(line => line.seconds).is_sorted()
@@ -102,6 +104,81 @@ test "the report's parts agree with each other, and with the scenario" (
     check_table_of_reads(report)
   })
 }
+
+fn add_up(amounts: [Amount]) -> Amount {
+  Amount { least: amounts.sum(each => each.least), most: amounts.sum(each => each.most) }
+}
+
+fn check_totals(story: Story, report: Report) {
+  expect report.bytes.keys() == [
+    "video uploaded",
+    "video downloaded",
+    "directory messages",
+    "other holder messages",
+    "total",
+  ]
+  kinds = report.bytes.values()[..4]
+  total = report.bytes["total"]
+  expect (kinds.sum(kind => kind.sent), kinds.sum(kind => kind.lost)) == (total.sent, total.lost)
+  expect kinds.all(kind => 0 <= kind.lost <= kind.sent)
+  if not story.loses_messages and report.timeline.all(line => line.event is not :crashes(_)) {
+    expect total.lost == 0
+  }
+
+  expect add_up(report.machines.map(each => each.sent)).allows(total.sent)
+  expect add_up(report.machines.map(each => each.received)).allows(total.sent - total.lost)
+  expect add_up(report.reads.map(row => row.moved)).allows(report.bytes["video downloaded"].sent)
+}
+
+// The totals could agree and all be too low, so they're also held to what must have moved.
+fn check_nothing_moves_free(story: Story, report: Report) {
+  shipped = shipments(story, report)
+  uploads = report.bytes["video uploaded"]
+  expect uploads.sent - uploads.lost >= shipped.sum(shipment => shipment.bytes)
+  for machine in report.machines {
+    fetched = report.reads
+      .filter(row => row.reader == machine.name)
+      .filter_map(row => row.version)
+      .filter(version => version != nothing and not kept_from(report, machine.name, 0).has(version))
+      .sum(version => story.size_of(version.title))
+    expect machine.received.most
+      >= fetched + shipped.filter(each => each.to == machine.name).sum(each => each.bytes)
+    expect machine.sent.most
+      >= shipped.filter(each => each.from == machine.name).sum(each => each.bytes)
+  }
+}
+
+// All that a holder shows was sent to it, unless it wrote that itself. A part is whole megabytes.
+fn check_shelves(story: Story, report: Report) {
+  starts = starts_in(report)
+  var all_held = 0
+  for machine in report.machines {
+    var held = machine.holds_whole.map(version => (version, story.size_of(version.title)))
+    for (version, part) in machine.holds_part {
+      bytes = part.least.round_up(1_000_000)
+      expect part.allows(bytes) and 0 < bytes < story.size_of(version.title)
+      held.push((version, bytes))
+    }
+
+    held.retain(((version, _)) => report.timeline[starts[version.job]].machine != machine.name)
+    sent_here = held.sum(((_, bytes)) => bytes)
+    expect machine.received.most >= sent_here
+    all_held += sent_here
+  }
+
+  uploads = report.bytes["video uploaded"]
+  expect uploads.sent - uploads.lost >= all_held
+}
+
+test "the byte counts agree by kind, by machine and by read" (seed: u32, weather: Weather) {
+  for_stories(seed, weather, :plain, (story, report) => {
+    check_totals(story, report)
+    check_nothing_moves_free(story, report)
+    check_shelves(story, report)
+  })
+}
+
+// --- Rules 1 to 4: versions and copies ---
 
 // The version that a job has just ended with.
 fn result_of(line: Line) -> Label? {
@@ -236,6 +313,31 @@ test "whatever fails, the versions and holders in the report keep rules 1 to 4" 
   for_stories(seed, weather, :plain, check_rules_1_to_4)
 }
 
+test "rule 11: repairs leave the report in order, and keep rules 1 to 4" (
+  seed: u32,
+  weather: Weather,
+) {
+  for_stories(seed, weather, :with_repairs, (story, report) => {
+    check_timeline(story, report)
+    check_table_of_reads(report)
+    check_rules_1_to_4(story, report)
+  })
+}
+
+test "holders with little space leave the report in order, and keep rules 1 to 5" (
+  seed: u32,
+  weather: Weather,
+) {
+  for_stories(seed, weather, :with_limited_space, (story, report) => {
+    check_timeline(story, report)
+    check_table_of_reads(report)
+    check_rules_1_to_4(story, report)
+    check_reads_finish(story, report)
+  })
+}
+
+// --- Rules 5 and 7: jobs finish ---
+
 // The machines that were down at any time from one second to another.
 fn down_between(report: Report, from: Int, to: Int) -> Set<Text> {
   var down = Set<Text>()
@@ -302,29 +404,7 @@ test "rule 7: with any patience, a write doesn't give up while enough machines s
   })
 }
 
-// At this line, the holder had some of one version, and came to have all of a newer published one
-// that had been begun by then.
-fn had_something_to_discard(report: Report, holder: Str, at: Int) -> Bool {
-  starts = starts_in(report)
-  had = (
-    kept_from(report, holder, at) + report.machine(holder).holds_part.map(((part, _)) => part)
-  ).filter(version => starts[version.job] < at)
-  had.any(newer => is_published(report, newer) and had.any(older => older < newer))
-}
-
-test "rule 8: a crash during cleanup strikes only when there's something to discard" (seed: u32) {
-  for_stories(seed, :stormy, :plain, (story, report) => {
-    for at, line in report.timeline {
-      if line.event != :crashes("cleanup") { continue }
-
-      // A machine that has started a job may be bringing the news to any holder.
-      has_job =
-        report.timeline[..at].any(each => each.machine == line.machine and each.event is :starts(_))
-      concerned = story.holders().filter(name => has_job or name == line.machine)
-      expect concerned.any(name => had_something_to_discard(report, name, at))
-    }
-  })
-}
+// --- Rule 6: just enough moves ---
 
 // A whole copy of a video that a write had to send from one machine to another.
 data Shipment { from: Text, to: Text, bytes: Int }
@@ -350,6 +430,17 @@ test "rule 6: when nothing fails, a read moves one copy, or none if it has its o
     }
 
     expect report.bytes["video downloaded"].sent == downloaded
+  })
+}
+
+test "rule 6: when nothing fails, a read moves at most one copy, however full the holders are" (
+  seed: u32,
+) {
+  for_stories(seed, :calm, :with_limited_space, (story, report) => {
+    for row in report.reads {
+      version = row.version else panic("a read didn't finish")
+      expect row.moved.allows(0) or row.moved.allows(story.size_of(version.title))
+    }
   })
 }
 
@@ -405,89 +496,45 @@ test "rule 6: when nothing fails, a directory gets only a few small messages" (s
   })
 }
 
-fn add_up(amounts: [Amount]) -> Amount {
-  Amount { least: amounts.sum(each => each.least), most: amounts.sum(each => each.most) }
-}
-
-fn check_totals(story: Story, report: Report) {
-  expect report.bytes.keys() == [
-    "video uploaded",
-    "video downloaded",
-    "directory messages",
-    "other holder messages",
-    "total",
-  ]
-  kinds = report.bytes.values()[..4]
-  total = report.bytes["total"]
-  expect (kinds.sum(kind => kind.sent), kinds.sum(kind => kind.lost)) == (total.sent, total.lost)
-  expect kinds.all(kind => 0 <= kind.lost <= kind.sent)
-  if not story.loses_messages and report.timeline.all(line => line.event is not :crashes(_)) {
-    expect total.lost == 0
-  }
-
-  expect add_up(report.machines.map(each => each.sent)).allows(total.sent)
-  expect add_up(report.machines.map(each => each.received)).allows(total.sent - total.lost)
-  expect add_up(report.reads.map(row => row.moved)).allows(report.bytes["video downloaded"].sent)
-}
-
-// The totals could agree and all be too low, so they're also held to what must have moved.
-fn check_nothing_moves_free(story: Story, report: Report) {
-  shipped = shipments(story, report)
-  uploads = report.bytes["video uploaded"]
-  expect uploads.sent - uploads.lost >= shipped.sum(shipment => shipment.bytes)
-  for machine in report.machines {
-    fetched = report.reads
-      .filter(row => row.reader == machine.name)
-      .filter_map(row => row.version)
-      .filter(version => version != nothing and not kept_from(report, machine.name, 0).has(version))
-      .sum(version => story.size_of(version.title))
-    expect machine.received.most
-      >= fetched + shipped.filter(each => each.to == machine.name).sum(each => each.bytes)
-    expect machine.sent.most
-      >= shipped.filter(each => each.from == machine.name).sum(each => each.bytes)
-  }
-}
-
-// All that a holder shows was sent to it, unless it wrote that itself. A part is whole megabytes.
-fn check_shelves(story: Story, report: Report) {
-  starts = starts_in(report)
-  var all_held = 0
-  for machine in report.machines {
-    var held = machine.holds_whole.map(version => (version, story.size_of(version.title)))
-    for (version, part) in machine.holds_part {
-      bytes = part.least.round_up(1_000_000)
-      expect part.allows(bytes) and 0 < bytes < story.size_of(version.title)
-      held.push((version, bytes))
-    }
-
-    held.retain(((version, _)) => report.timeline[starts[version.job]].machine != machine.name)
-    sent_here = held.sum(((_, bytes)) => bytes)
-    expect machine.received.most >= sent_here
-    all_held += sent_here
-  }
-
-  uploads = report.bytes["video uploaded"]
-  expect uploads.sent - uploads.lost >= all_held
-}
-
-test "the byte counts agree by kind, by machine and by read" (seed: u32, weather: Weather) {
-  for_stories(seed, weather, :plain, (story, report) => {
+test "rule 12: when nothing fails, repairs move no video" (seed: u32) {
+  for_stories(seed, :calm, :with_repairs, (story, report) => {
+    expect report.timeline.all(
+      line => line.event is not :has_repaired(_, _) | :cannot_repair(_) | :gives_up(_)
+    )
     check_totals(story, report)
-    check_nothing_moves_free(story, report)
-    check_shelves(story, report)
+    newest = report.timeline.filter_map(line => result_of(line)).max() else nothing
+    expect report.machines.flat_map(each => each.holds_whole)
+      == List.filled(if newest == nothing { 0 } else { Size(story.failures + 1) }, newest)
   })
 }
 
-test "rule 11: repairs leave the report in order, and keep rules 1 to 4" (
-  seed: u32,
-  weather: Weather,
-) {
-  for_stories(seed, weather, :with_repairs, (story, report) => {
-    check_timeline(story, report)
-    check_table_of_reads(report)
-    check_rules_1_to_4(story, report)
+// --- Rule 8: crashes during cleanup ---
+
+// At this line, the holder had some of one version, and came to have all of a newer published one
+// that had been begun by then.
+fn had_something_to_discard(report: Report, holder: Str, at: Int) -> Bool {
+  starts = starts_in(report)
+  had = (
+    kept_from(report, holder, at) + report.machine(holder).holds_part.map(((part, _)) => part)
+  ).filter(version => starts[version.job] < at)
+  had.any(newer => is_published(report, newer) and had.any(older => older < newer))
+}
+
+test "rule 8: a crash during cleanup strikes only when there's something to discard" (seed: u32) {
+  for_stories(seed, :stormy, :plain, (story, report) => {
+    for at, line in report.timeline {
+      if line.event != :crashes("cleanup") { continue }
+
+      // A machine that has started a job may be bringing the news to any holder.
+      has_job =
+        report.timeline[..at].any(each => each.machine == line.machine and each.event is :starts(_))
+      concerned = story.holders().filter(name => has_job or name == line.machine)
+      expect concerned.any(name => had_something_to_discard(report, name, at))
+    }
   })
 }
+
+// --- Rule 10: repairs ---
 
 test "rule 10: a repair names enough holders, and a later read needs just one of them" (seed: u32) {
   for_stories(seed, :stormy, :with_repairs, (story, report) => {
@@ -512,40 +559,7 @@ test "rule 10: a repair names enough holders, and a later read needs just one of
   })
 }
 
-test "rule 12: when nothing fails, repairs move no video" (seed: u32) {
-  for_stories(seed, :calm, :with_repairs, (story, report) => {
-    expect report.timeline.all(
-      line => line.event is not :has_repaired(_, _) | :cannot_repair(_) | :gives_up(_)
-    )
-    check_totals(story, report)
-    newest = report.timeline.filter_map(line => result_of(line)).max() else nothing
-    expect report.machines.flat_map(each => each.holds_whole)
-      == List.filled(if newest == nothing { 0 } else { Size(story.failures + 1) }, newest)
-  })
-}
-
-test "holders with little space leave the report in order, and keep rules 1 to 5" (
-  seed: u32,
-  weather: Weather,
-) {
-  for_stories(seed, weather, :with_limited_space, (story, report) => {
-    check_timeline(story, report)
-    check_table_of_reads(report)
-    check_rules_1_to_4(story, report)
-    check_reads_finish(story, report)
-  })
-}
-
-test "rule 6: when nothing fails, a read moves at most one copy, however full the holders are" (
-  seed: u32,
-) {
-  for_stories(seed, :calm, :with_limited_space, (story, report) => {
-    for row in report.reads {
-      version = row.version else panic("a read didn't finish")
-      expect row.moved.allows(0) or row.moved.allows(story.size_of(version.title))
-    }
-  })
-}
+// --- Rules 13 and 14: limited space ---
 
 fn room_for(story: Story, versions: [Label]) -> Int {
   Set.of(versions).keys().sum(version => story.size_of(version.title).round_up(1_000_000))
@@ -598,6 +612,8 @@ test "space that's never used up changes nothing in the report" (seed: u32, weat
     expect play(limited) == play(story.text)
   }
 }
+
+// --- The stories are eventful ---
 
 fn many_reports(weather: Weather, plot: Plot) -> Text {
   var rng = random.new(0), text = ""

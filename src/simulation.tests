@@ -18,6 +18,16 @@ const family = """
 
 fn play(lines: [Str]) -> Simulation { run(scenario.parse("{family}\n{lines.join("\n")}")) }
 
+// Version a is in place, and b is written at 1h, as these other steps happen.
+fn play_edit(lines: [Str]) -> Simulation {
+  play([
+    lines.join("\n")[..],
+    "at 0s ann writes a 10MB",
+    "at 1h ann writes b 10MB",
+    "at 3h bob reads",
+  ])
+}
+
 fn Simulation.title_of(self, version: Version) -> Text {
   if version.piece_count == 0 { return "nothing" }
   :write(title, _) = @errands[version.tag.writer].work else panic("a reader wrote a version")
@@ -49,6 +59,8 @@ fn Simulation.shelves(self) -> List<Text> {
 
 fn Simulation.sent(self, cargo: Cargo) -> Int { @network.traffic[Int(cargo)].sent }
 
+// --- Reads and writes ---
+
 test "with no failures, a write moves just enough copies and a read moves one" {
   failures = each(0, 1, 2)
   size = each(1, 999_999, 1_000_000, 1_000_001, 25_500_000)
@@ -76,6 +88,57 @@ test "a holder reads its own copy" {
   simulation = play(["at 0s ann writes a 5MB", "at 1h h2 reads"])
   expect simulation.reads() == ["a"] and simulation.sent(:download) == 0
 }
+
+test "a slow upload stops when it's overtaken" {
+  simulation = play(["at 0s gran writes a 100MB", "at 10m ann writes b 1MB", "at 9h bob reads"])
+  expect simulation.cluster.clients[0].phase is :ended(:overtaken(_, _))
+  expect simulation.sent(:upload) < 20_000_000
+  expect simulation.reads() == ["b"] and simulation.shelves() == ["b", "b", ""]
+}
+
+test "lost and repeated messages cost only a share more bytes" (seed: Int) {
+  simulation =
+    play(["seed {seed}", "loss 5%", "repeats 5%", "at 0s ann writes a 200MB", "at 9h bob reads"])
+  expect simulation.reads() == ["a"]
+  expect 400_000_000 < simulation.sent(:upload) < 520_000_000
+  expect 200_000_000 < simulation.sent(:download) < 280_000_000
+}
+
+test "an interrupted upload is never read, and the next version clears it away" {
+  crash = "at 1h ann crashes during upload for 1h"
+  interrupted = play_edit([crash])
+  expect interrupted.reads() == ["a"] and interrupted.shelves() == ["a b?", "a b?", ""]
+  expect play_edit([crash, "at 4h ann writes c 1MB"]).shelves() == ["c", "c", ""]
+}
+
+test "an upload carries on where it was if the holder is soon back" {
+  simulation = play_edit(["at 1h h1 crashes during upload for 30s"])
+  expect simulation.reads() == ["b"] and simulation.shelves() == ["b", "b", ""]
+  expect simulation.sent(:upload) == 41_000_000  // One piece is sent twice, as its answer was lost.
+}
+
+test "an upload moves to a spare if the holder stays down, which keeps its old version" {
+  simulation = play_edit(["at 1h h1 crashes during upload for 1h"])
+  expect simulation.reads() == ["b"] and simulation.shelves() == ["a b?", "b", "b"]
+}
+
+test "a write with too few holders is never advertised" {
+  simulation = play_edit(["at 1h h1 crashes", "at 1h h3 crashes"])
+  expect simulation.history.any(entry => entry.event is :gave_up(1, :uploading(_)))
+  expect simulation.reads() == ["a"] and simulation.shelves() == ["a", "a b", ""]
+}
+
+test "a download moves to the other holder without starting again" {
+  simulation = play_edit(["at 2h h1 crashes during download", "at 2h d2 crashes"])
+  expect simulation.reads() == ["b"] and simulation.sent(:download) == 10_000_000
+}
+
+test "a read waits for a majority of directories" {
+  expect play_edit(["at 2h d1 crashes", "at 2h d2 crashes for 90m"]).reads() == ["b"]
+  expect play_edit(["at 2h d1 crashes", "at 2h d2 crashes"]).reads() == ["failed"]
+}
+
+// --- Slow readers ---
 
 test "a slow read isn't made to start again by an edit" {
   simulation = play(["at 0s ann writes a 30MB", "at 1h gran reads", "at 1h5m ann writes b 1MB"])
@@ -113,34 +176,39 @@ test "a read moves one copy even if it queues behind reads of the next version" 
   expect simulation.sent(:download) == 50_000_000
 }
 
-test "a reader that dies doesn't keep an old version for good" {
+test "a few lost messages don't make a slow reader throw away her download" {
+  edits = List.filled_by(10, day => "at {day}d ann writes e{day} 2GB").join("\n")
+  simulation = run(scenario.parse("""
+    seed {each(0..5)}
+    loss 5%
+    machine ann 2MB/s directory
+    machine attic 2MB/s holder
+    machine garage 2MB/s holder
+    machine gran 10kB/s
+    at 20h gran reads
+    {edits}
+    """))
+
+  expect simulation.reads() == ["e0"] and simulation.sent(:download) < 2_200_000_000
+}
+
+test "a read whose patience runs out starts on the newer version that it has heard of" {
+  (patience, waited) = each(("0s", 40s), ("59s", 60s), ("60s", 70s), ("1h", 100s))
   simulation = play([
-    "machine snail 1kB/s",
-    "at 0s ann writes a 30MB",
-    "at 1h snail reads",
-    "at 2h ann writes b 1MB",
-    "at 3h snail crashes",
+    "latency 0s",
+    "patience {patience}",
+    "at 0s ann writes a 400MB",
+    "at 1h bob reads",
+    "at 3610s ann writes b 1MB",
+    "at 66m h1 crashes",
   ])
 
-  expect simulation.history.last() is some(Entry { time, event: :discarded(3, _) })
-    and 3h < time < 3h + 30m
-  expect simulation.shelves() == ["b", "b", ""]
+  // The piece that the crash loses takes up to 1s, and so does b.
+  expect simulation.reads() == ["b"]
+  expect simulation.errands[1].ended is some(time) and 1s < time - 66m - waited < 2100ms
 }
 
-test "a slow upload stops when it's overtaken" {
-  simulation = play(["at 0s gran writes a 100MB", "at 10m ann writes b 1MB", "at 9h bob reads"])
-  expect simulation.cluster.clients[0].phase is :ended(:overtaken(_, _))
-  expect simulation.sent(:upload) < 20_000_000
-  expect simulation.reads() == ["b"] and simulation.shelves() == ["b", "b", ""]
-}
-
-test "lost and repeated messages cost only a share more bytes" (seed: Int) {
-  simulation =
-    play(["seed {seed}", "loss 5%", "repeats 5%", "at 0s ann writes a 200MB", "at 9h bob reads"])
-  expect simulation.reads() == ["a"]
-  expect 400_000_000 < simulation.sent(:upload) < 520_000_000
-  expect 200_000_000 < simulation.sent(:download) < 280_000_000
-}
+// --- Patience ---
 
 test "a job gives up when its patience runs out" {
   simulation = play(["loss 100%", "latency 0s", "patience 1m", "at 0s bob reads"])
@@ -209,39 +277,7 @@ test "with too few holders, a write waits for its patience and for the last spar
     and waited + 5s <= time < waited + 6s
 }
 
-// Version a is in place, and b is written at 1h, as these other steps happen.
-fn play_edit(lines: [Str]) -> Simulation {
-  play([
-    lines.join("\n")[..],
-    "at 0s ann writes a 10MB",
-    "at 1h ann writes b 10MB",
-    "at 3h bob reads",
-  ])
-}
-
-test "an interrupted upload is never read, and the next version clears it away" {
-  crash = "at 1h ann crashes during upload for 1h"
-  interrupted = play_edit([crash])
-  expect interrupted.reads() == ["a"] and interrupted.shelves() == ["a b?", "a b?", ""]
-  expect play_edit([crash, "at 4h ann writes c 1MB"]).shelves() == ["c", "c", ""]
-}
-
-test "an upload carries on where it was if the holder is soon back" {
-  simulation = play_edit(["at 1h h1 crashes during upload for 30s"])
-  expect simulation.reads() == ["b"] and simulation.shelves() == ["b", "b", ""]
-  expect simulation.sent(:upload) == 41_000_000  // One piece is sent twice, as its answer was lost.
-}
-
-test "an upload moves to a spare if the holder stays down, which keeps its old version" {
-  simulation = play_edit(["at 1h h1 crashes during upload for 1h"])
-  expect simulation.reads() == ["b"] and simulation.shelves() == ["a b?", "b", "b"]
-}
-
-test "a write with too few holders is never advertised" {
-  simulation = play_edit(["at 1h h1 crashes", "at 1h h3 crashes"])
-  expect simulation.history.any(entry => entry.event is :gave_up(1, :uploading(_)))
-  expect simulation.reads() == ["a"] and simulation.shelves() == ["a", "a b", ""]
-}
+// --- Unfinished edits ---
 
 test "a half-advertised version may or may not be read, but reads never go back" (seed: Int) {
   rereads = List.filled_by(9, minute => "at 2h{minute}m bob reads").join("\n")
@@ -278,6 +314,114 @@ test "a crash during advertising waits for a write's own version" {
   ])
 
   expect simulation.history.last()?.event is some(:interrupted(1, :advertising(_, _, _)))
+}
+
+// Only Ann's own directory takes the record of two. She's away while its holders die, and one is
+// repaired after each death.
+fn play_unfinished_edit(lines: [Str]) -> Simulation {
+  run(scenario.parse("""
+    machine ann 1MB/s directory
+    machine tim 1MB/s directory
+    machine gran 1MB/s directory
+    machine attic 1MB/s holder
+    machine garage 1MB/s holder
+    machine cousin 1MB/s holder
+    machine shed 1MB/s holder
+    at 0d ann writes one 500MB
+    at 1d ann crashes during advertising for 7d
+    at 1d ann writes two 500MB
+    at 2d attic crashes
+    at 3d tim repairs
+    at 5d tim repairs
+    at 9d ann repairs
+    at 10d gran reads
+    {lines.join("\n")}
+    """))
+}
+
+test "an interrupted edit that comes back with no copies left doesn't cost the video" {
+  meanwhile = each(
+    "",
+    "at 200h tim crashes for 24h",
+    "at 200h ann crashes during upload for 1m\nat 200h ann writes three 500MB",
+  )
+
+  simulation = play_unfinished_edit(["seed {each(0..10)}", "at 4d garage crashes", meanwhile])
+  expect simulation.reads() == ["one"]
+}
+
+test "a read doesn't trade the video for an interrupted edit that has one copy left" {
+  simulation =
+    play_unfinished_edit(["seed {each(0..10)}", "at 200h ann reads", "at 210h garage crashes"])
+  expect simulation.reads() == ["one", "one"]
+}
+
+test "two interrupted edits on two of three directories don't cost the video" {
+  // The shed is off, so three goes to the cousin and the loft.
+  simulation = play_unfinished_edit([
+    "machine loft 1MB/s holder",
+    "at 4d garage crashes",
+    "at 220h shed crashes for 5h",
+    "at 220h tim crashes during advertising for 1m",
+    "at 220h tim writes three 500MB",
+    "at 230h cousin crashes",
+    "at 230h loft crashes",
+  ])
+
+  expect simulation.cluster.directories.map(each => simulation.title_of(each.record().version))
+    == ["two", "three", "one"]
+  expect simulation.reads() == ["one"]
+}
+
+// The directory d1 missed version b, and d2 is down, so a job can't tell that b was agreed.
+test "with no patience, jobs outlast a silent directory and a dead holder, and don't go back" {
+  job = each("bob reads", "bob repairs", "bob writes c 1MB")
+  simulation = play([
+    "patience 0s",
+    "at 0s ann writes a 5MB",
+    "at 1h d1 crashes for 1h",
+    "at 1h ann writes b 5MB",
+    "at 3h d2 crashes",
+    "at 3h h1 crashes",
+    "at 4h {job}",
+    "at 5h ann reads",
+  ])
+
+  expect simulation.history.all(entry => entry.event is not :gave_up(_, _))
+  expect simulation.reads().all(title => title == if job.contains("writes") { "c" } else { "b" })
+}
+
+test "with a directory down, a read waits out its patience for an edit that has no copy" {
+  (downtime, result) = each(("30m", "one"), ("2h", "failed"))
+  simulation = play_unfinished_edit([
+    "at 4d garage crashes",
+    "at 200h tim crashes for {downtime}",
+    "at 200h ann reads",
+  ])
+
+  expect simulation.reads() == [result, "one"]
+}
+
+test "with a directory down, a read takes up an edit that has one copy, and no later read goes back" {
+  (fate, result) = each(("", "two"), ("at 210h garage crashes", "failed"))
+  simulation = play_unfinished_edit(["at 200h tim crashes for 2h", "at 200h ann reads", fate])
+  expect simulation.reads() == ["two", result]
+}
+
+// --- Cleanups ---
+
+test "a reader that dies doesn't keep an old version for good" {
+  simulation = play([
+    "machine snail 1kB/s",
+    "at 0s ann writes a 30MB",
+    "at 1h snail reads",
+    "at 2h ann writes b 1MB",
+    "at 3h snail crashes",
+  ])
+
+  expect simulation.history.last() is some(Entry { time, event: :discarded(3, _) })
+    and 3h < time < 3h + 30m
+  expect simulation.shelves() == ["b", "b", ""]
 }
 
 test "a reader finishes the cleanup that a crashed writer began" {
@@ -329,120 +473,32 @@ test "a reader's news sets off a crash during cleanup, even if the old version i
   })
 }
 
-test "a download moves to the other holder without starting again" {
-  simulation = play_edit(["at 2h h1 crashes during download", "at 2h d2 crashes"])
-  expect simulation.reads() == ["b"] and simulation.sent(:download) == 10_000_000
-}
+type Seconds = Size where it < 900
 
-test "a read waits for a majority of directories" {
-  expect play_edit(["at 2h d1 crashes", "at 2h d2 crashes for 90m"]).reads() == ["b"]
-  expect play_edit(["at 2h d1 crashes", "at 2h d2 crashes"]).reads() == ["failed"]
-}
-
-test "a machine is down until the last of its outages ends" {
-  simulation = play(["at 0s bob crashes for 2h", "at 1m bob crashes for 1m", "at 1h bob reads"])
-  expect simulation.history[2..] == [
-    Entry { time: 1h, event: :could_not_start(7, :read) },
-    Entry { time: 2h, event: :restarted(7) },
-  ]
-}
-
-// Goes by the outages' lengths, and checks the restarts against those.
-fn check_outages(history: [Entry]) {
-  var down_until = Map<Size, Duration>(), not_restarted = Set<Size>()
-  for Entry { time, event } in history {
-    is_step = event is :started(_) | :could_not_start(_, _) | :crashed(_, Crash { stage: none, .. })
-    if is_step {
-      expect not_restarted.all(machine => down_until[machine] > time)
-    }
-
-    match event {
-      :could_not_start(machine, _) => expect down_until[machine] > time
-      :crashed(machine, crash) => {
-        edit until = down_until.get_or_insert(machine, time)
-        until = max(until, time + (crash.downtime else end_of_time))
-        not_restarted.add(machine)
-      }
-      :restarted(machine) =>
-        expect not_restarted.swap_remove(machine) and down_until[machine] == time
-      else => {}
-    }
-  }
-}
-
-test "rule 9: no step finds a machine down whose outages have ended" (seed: u32) {
-  var rng = random.new(seed)
-  for _ in 0..20 {
-    check_outages(run(scenario.parse(stories.draw(edit rng, :stormy, :plain).text)).history)
-  }
-}
-
-type Hours = Size where it < 4
-
-test "steps keep the file's order when outages end among them" (
-  steps: List<(Hours, Bool, Hours?)>,
+// The holder h1 crashes at 1:00:01, just as it hears that it can discard version a. That cleanup is
+// still due 5 minutes later, if it's up by then.
+test "jobs that run while a holder is off don't change when it cleans up" (
+  downtime: Seconds,
+  jobs: List<(Seconds, Bool)>,
 ) {
-  lines = steps.map(((hour, is_ann, downtime)) => {
-    action = if downtime is some(hours) { "crashes for {hours}h" } else { "reads" }
-    "at {hour}h {if is_ann { "ann" } else { "bob" }} {action}"
+  meanwhile = jobs.map(((start, reads)) => {
+    "at {3602 + start % (downtime + 1)}s bob {if reads { "reads" } else { "repairs" }}"
   })
 
-  simulation = play([lines.join("\n")[..]])
-  check_outages(simulation.history)
-  taken: List<(Duration, Size, Duration?)> = simulation.history.filter_map(
-    entry => match entry.event {
-      :started(client) => some((entry.time, simulation.errands[client].machine, none))
-      :could_not_start(machine, _) => some((entry.time, machine, none))
-      :crashed(machine, crash) => some((entry.time, machine, crash.downtime))
-      else => none
-    }
-  )
-
-  expect taken == steps.sorted_by(step => step.0).map(((hour, is_ann, downtime)) => {
-    (1h * hour, Size(if is_ann { 6 } else { 7 }), downtime.map(hours => 1h * hours))
-  })
-}
-
-test "with no step at that moment, a restart doesn't go ahead of a cleanup that was due" {
-  simulation = run(scenario.parse("""
-    survive 0
-    machine ann 1MB/s directory holder
-    at 0s ann writes a 1MB
-    at 1h ann writes b 1MB
-    at 1h4m ann crashes for 1m
-    """))
-
-  expect simulation.history.last() is some(Entry { time, event: :discarded(_, _) })
-    and time == 1h + 10m
-}
-
-test "a write after a restart doesn't wait for pieces that the crash lost" {
   simulation = play([
-    "machine snail 1kB/s",
-    "at 0s snail writes a 1MB",
-    "at 10s snail crashes for 1m",
-    "at 2m snail writes b 1MB",
+    "latency 0s",
+    "at 0s ann writes a 1B",
+    "at 1h h1 crashes during cleanup for {downtime + 3}s",
+    "at 3601s ann writes b 1B",
+    meanwhile.join("\n"),
   ])
 
-  // Each of the two copies takes 1000s.
-  expect simulation.errands[1].ended is some(time) and 2000s < time - 2m < 2002s
+  discards = simulation.history.filter(entry => entry.event is :discarded(3, _))
+  expect discards.map(entry => entry.time.seconds() - 3601)
+    == [if downtime + 3 < 300 { 300 } else { downtime + 3 + 300 }]
 }
 
-test "a crash while a client waits for its timeout ends it just once" {
-  simulation = play(["loss 100%", "patience 0s", "at 0s bob reads", "at 5s bob crashes"])
-  expect simulation.history.last()?.event is some(:interrupted(0, :asking(_)))
-}
-
-test "a scenario is played in full if the clock lasts, and is refused if not" (seed: u32) {
-  var rng = random.new(seed)
-  parsed = scenario.parse(stories.draw(edit rng, :stormy, :plain).text)
-  whole = run(parsed)
-  expect run(parsed, max_time: whole.now).history == whole.history
-  if whole.now > 0s {
-    short = each(0s, whole.now / 2, whole.now - 1us)
-    expect run(parsed, max_time: short) fails Mistake { .. }
-  }
-}
+// --- Repairs ---
 
 // Version a is on h1 and h2, h1 dies, and bob repairs at 2h, as these other steps happen.
 fn play_repair(lines: [Str]) -> Simulation {
@@ -566,6 +622,8 @@ test "a repair that overlaps an edit never undoes it" {
   expect simulation.reads() == ["b"] and simulation.shelves() == ["a", "b", "b"]
 }
 
+// --- Limited space ---
+
 // Ann's videos go to one holder with this much space.
 fn play_on_one_disk(space: Str, lines: [Str]) -> Simulation {
   run(scenario.parse("""
@@ -656,151 +714,109 @@ test "a piece that's turned away can set off a crash during upload" {
   expect simulation.room_events() == ["no room for b"] and simulation.traps.left().is_empty()
 }
 
-// Only Ann's own directory takes the record of two. She's away while its holders die, and one is
-// repaired after each death.
-fn play_unfinished_edit(lines: [Str]) -> Simulation {
-  run(scenario.parse("""
-    machine ann 1MB/s directory
-    machine tim 1MB/s directory
-    machine gran 1MB/s directory
-    machine attic 1MB/s holder
-    machine garage 1MB/s holder
-    machine cousin 1MB/s holder
-    machine shed 1MB/s holder
-    at 0d ann writes one 500MB
-    at 1d ann crashes during advertising for 7d
-    at 1d ann writes two 500MB
-    at 2d attic crashes
-    at 3d tim repairs
-    at 5d tim repairs
-    at 9d ann repairs
-    at 10d gran reads
-    {lines.join("\n")}
-    """))
+// --- Outages and the clock ---
+
+test "a machine is down until the last of its outages ends" {
+  simulation = play(["at 0s bob crashes for 2h", "at 1m bob crashes for 1m", "at 1h bob reads"])
+  expect simulation.history[2..] == [
+    Entry { time: 1h, event: :could_not_start(7, :read) },
+    Entry { time: 2h, event: :restarted(7) },
+  ]
 }
 
-test "an interrupted edit that comes back with no copies left doesn't cost the video" {
-  meanwhile = each(
-    "",
-    "at 200h tim crashes for 24h",
-    "at 200h ann crashes during upload for 1m\nat 200h ann writes three 500MB",
-  )
+// Goes by the outages' lengths, and checks the restarts against those.
+fn check_outages(history: [Entry]) {
+  var down_until = Map<Size, Duration>(), not_restarted = Set<Size>()
+  for Entry { time, event } in history {
+    is_step = event is :started(_) | :could_not_start(_, _) | :crashed(_, Crash { stage: none, .. })
+    if is_step {
+      expect not_restarted.all(machine => down_until[machine] > time)
+    }
 
-  simulation = play_unfinished_edit(["seed {each(0..10)}", "at 4d garage crashes", meanwhile])
-  expect simulation.reads() == ["one"]
+    match event {
+      :could_not_start(machine, _) => expect down_until[machine] > time
+      :crashed(machine, crash) => {
+        edit until = down_until.get_or_insert(machine, time)
+        until = max(until, time + (crash.downtime else end_of_time))
+        not_restarted.add(machine)
+      }
+      :restarted(machine) =>
+        expect not_restarted.swap_remove(machine) and down_until[machine] == time
+      else => {}
+    }
+  }
 }
 
-test "a read doesn't trade the video for an interrupted edit that has one copy left" {
-  simulation =
-    play_unfinished_edit(["seed {each(0..10)}", "at 200h ann reads", "at 210h garage crashes"])
-  expect simulation.reads() == ["one", "one"]
+test "rule 9: no step finds a machine down whose outages have ended" (seed: u32) {
+  var rng = random.new(seed)
+  for _ in 0..20 {
+    check_outages(run(scenario.parse(stories.draw(edit rng, :stormy, :plain).text)).history)
+  }
 }
 
-test "two interrupted edits on two of three directories don't cost the video" {
-  // The shed is off, so three goes to the cousin and the loft.
-  simulation = play_unfinished_edit([
-    "machine loft 1MB/s holder",
-    "at 4d garage crashes",
-    "at 220h shed crashes for 5h",
-    "at 220h tim crashes during advertising for 1m",
-    "at 220h tim writes three 500MB",
-    "at 230h cousin crashes",
-    "at 230h loft crashes",
-  ])
+type Hours = Size where it < 4
 
-  expect simulation.cluster.directories.map(each => simulation.title_of(each.record().version))
-    == ["two", "three", "one"]
-  expect simulation.reads() == ["one"]
-}
-
-test "a few lost messages don't make a slow reader throw away her download" {
-  edits = List.filled_by(10, day => "at {day}d ann writes e{day} 2GB").join("\n")
-  simulation = run(scenario.parse("""
-    seed {each(0..5)}
-    loss 5%
-    machine ann 2MB/s directory
-    machine attic 2MB/s holder
-    machine garage 2MB/s holder
-    machine gran 10kB/s
-    at 20h gran reads
-    {edits}
-    """))
-
-  expect simulation.reads() == ["e0"] and simulation.sent(:download) < 2_200_000_000
-}
-
-test "a read whose patience runs out starts on the newer version that it has heard of" {
-  (patience, waited) = each(("0s", 40s), ("59s", 60s), ("60s", 70s), ("1h", 100s))
-  simulation = play([
-    "latency 0s",
-    "patience {patience}",
-    "at 0s ann writes a 400MB",
-    "at 1h bob reads",
-    "at 3610s ann writes b 1MB",
-    "at 66m h1 crashes",
-  ])
-
-  // The piece that the crash loses takes up to 1s, and so does b.
-  expect simulation.reads() == ["b"]
-  expect simulation.errands[1].ended is some(time) and 1s < time - 66m - waited < 2100ms
-}
-
-type Seconds = Size where it < 900
-
-// The holder h1 crashes at 1:00:01, just as it hears that it can discard version a. That cleanup is
-// still due 5 minutes later, if it's up by then.
-test "jobs that run while a holder is off don't change when it cleans up" (
-  downtime: Seconds,
-  jobs: List<(Seconds, Bool)>,
+test "steps keep the file's order when outages end among them" (
+  steps: List<(Hours, Bool, Hours?)>,
 ) {
-  meanwhile = jobs.map(((start, reads)) => {
-    "at {3602 + start % (downtime + 1)}s bob {if reads { "reads" } else { "repairs" }}"
+  lines = steps.map(((hour, is_ann, downtime)) => {
+    action = if downtime is some(hours) { "crashes for {hours}h" } else { "reads" }
+    "at {hour}h {if is_ann { "ann" } else { "bob" }} {action}"
   })
 
+  simulation = play([lines.join("\n")[..]])
+  check_outages(simulation.history)
+  taken: List<(Duration, Size, Duration?)> = simulation.history.filter_map(
+    entry => match entry.event {
+      :started(client) => some((entry.time, simulation.errands[client].machine, none))
+      :could_not_start(machine, _) => some((entry.time, machine, none))
+      :crashed(machine, crash) => some((entry.time, machine, crash.downtime))
+      else => none
+    }
+  )
+
+  expect taken == steps.sorted_by(step => step.0).map(((hour, is_ann, downtime)) => {
+    (1h * hour, Size(if is_ann { 6 } else { 7 }), downtime.map(hours => 1h * hours))
+  })
+}
+
+test "with no step at that moment, a restart doesn't go ahead of a cleanup that was due" {
+  simulation = run(scenario.parse("""
+    survive 0
+    machine ann 1MB/s directory holder
+    at 0s ann writes a 1MB
+    at 1h ann writes b 1MB
+    at 1h4m ann crashes for 1m
+    """))
+
+  expect simulation.history.last() is some(Entry { time, event: :discarded(_, _) })
+    and time == 1h + 10m
+}
+
+test "a write after a restart doesn't wait for pieces that the crash lost" {
   simulation = play([
-    "latency 0s",
-    "at 0s ann writes a 1B",
-    "at 1h h1 crashes during cleanup for {downtime + 3}s",
-    "at 3601s ann writes b 1B",
-    meanwhile.join("\n"),
+    "machine snail 1kB/s",
+    "at 0s snail writes a 1MB",
+    "at 10s snail crashes for 1m",
+    "at 2m snail writes b 1MB",
   ])
 
-  discards = simulation.history.filter(entry => entry.event is :discarded(3, _))
-  expect discards.map(entry => entry.time.seconds() - 3601)
-    == [if downtime + 3 < 300 { 300 } else { downtime + 3 + 300 }]
+  // Each of the two copies takes 1000s.
+  expect simulation.errands[1].ended is some(time) and 2000s < time - 2m < 2002s
 }
 
-// The directory d1 missed version b, and d2 is down, so a job can't tell that b was agreed.
-test "with no patience, jobs outlast a silent directory and a dead holder, and don't go back" {
-  job = each("bob reads", "bob repairs", "bob writes c 1MB")
-  simulation = play([
-    "patience 0s",
-    "at 0s ann writes a 5MB",
-    "at 1h d1 crashes for 1h",
-    "at 1h ann writes b 5MB",
-    "at 3h d2 crashes",
-    "at 3h h1 crashes",
-    "at 4h {job}",
-    "at 5h ann reads",
-  ])
-
-  expect simulation.history.all(entry => entry.event is not :gave_up(_, _))
-  expect simulation.reads().all(title => title == if job.contains("writes") { "c" } else { "b" })
+test "a crash while a client waits for its timeout ends it just once" {
+  simulation = play(["loss 100%", "patience 0s", "at 0s bob reads", "at 5s bob crashes"])
+  expect simulation.history.last()?.event is some(:interrupted(0, :asking(_)))
 }
 
-test "with a directory down, a read waits out its patience for an edit that has no copy" {
-  (downtime, result) = each(("30m", "one"), ("2h", "failed"))
-  simulation = play_unfinished_edit([
-    "at 4d garage crashes",
-    "at 200h tim crashes for {downtime}",
-    "at 200h ann reads",
-  ])
-
-  expect simulation.reads() == [result, "one"]
-}
-
-test "with a directory down, a read takes up an edit that has one copy, and no later read goes back" {
-  (fate, result) = each(("", "two"), ("at 210h garage crashes", "failed"))
-  simulation = play_unfinished_edit(["at 200h tim crashes for 2h", "at 200h ann reads", fate])
-  expect simulation.reads() == ["two", result]
+test "a scenario is played in full if the clock lasts, and is refused if not" (seed: u32) {
+  var rng = random.new(seed)
+  parsed = scenario.parse(stories.draw(edit rng, :stormy, :plain).text)
+  whole = run(parsed)
+  expect run(parsed, max_time: whole.now).history == whole.history
+  if whole.now > 0s {
+    short = each(0s, whole.now / 2, whole.now - 1us)
+    expect run(parsed, max_time: short) fails Mistake { .. }
+  }
 }
