@@ -1,37 +1,38 @@
 # Notes
 
 ## Rules that must always hold
+README.md, the comments and the tests all use these numbers. Here f is the scenario's `survive` number.
+
 1. A version is advertised only after enough holders have all of it. To survive f failures, that's f + 1.
    One of them may have swapped it for a newer published version by then, and sends readers on to that.
-2. No read returns an older version than a read or a write that finished before it began. A write is
-   newer than every write that was over before it began, even one that didn't finish.
+2. No read or repair ends with an older version than a job that finished before it began. A write is newer
+   than every write that was over before it began, even one that didn't finish. So a repair never undoes an
+   edit or brings back an older version, however it overlaps other jobs or is cut off.
 3. A holder discards a version, whole or in part, only when it holds all of a newer one that it knows
    is published.
 4. A read returns exactly what one writer wrote: never part of a video, or a mix of two.
-5. With a majority of directories up, and no more than the chosen number of holders down, the video
-   can be read. That counts every machine that's down at any time during the read, and needs messages
-   that get through. Lost ones, or machines that take turns to be down, can outlast a short patience.
-6. When nothing fails, a write moves just enough copies, a read moves one, and directories get none.
-   A holder that has no room counts as a failure for the job that it turns away, but not for a read.
+5. With a majority of directories up, and no more than f holders down, the video can be read. That counts
+   every machine that's down at any time during the read, and needs messages that get through. Lost ones,
+   or machines that take turns to be down, can outlast a short patience.
+6. When nothing fails, a write moves just enough copies, a read moves one, and directories get none. A holder
+   that has no room counts as a failure for the job that it turns away, but not for a read. Whatever has
+   failed, a repair that finds enough whole copies moves no video.
 7. If a majority of directories, enough holders for all the copies, and the writer stay up, and no
    message is lost, a write finishes, whatever its patience. A holder that has no room for it counts as down.
 8. A crash reported "during cleanup" happened while the holder concerned had something older to discard.
 9. No job is turned away by an outage that has ended.
 10. Each holder that a repair names had all of that version, and every read that begins afterwards and
-    finds that version knows of it, even when repairs overlap. So the version outlives f more failures.
-11. A repair never undoes an edit or brings back an older version, however it overlaps other jobs or is
-    cut off.
-12. A repair that finds enough whole copies moves no video.
-13. A holder's versions never take up more than its space. Each takes up its full size, rounded up to
+    finds that version knows of it, even when repairs overlap. So the version outlives f more failures,
+    counted from each holder's answer.
+11. A holder's versions never take up more than its space. Each takes up its full size, rounded up to
     whole megabytes, from its first piece until it's discarded.
-14. A holder with enough free space never turns a version away, and one that has taken a first piece has
-    room for the rest.
-15. An unfinished edit with f or fewer live copies never displaces the video while a majority of
+12. A holder never turns a version away if it has enough free space, or has taken its first piece. Nor does
+    it do so just because it missed earlier news of a version that a majority of directories have each
+    taken. Later unfinished edits don't make an earlier one count.
+13. An unfinished edit with f or fewer live copies never displaces the video while a majority of
     directories that lack it keep answering. A directory that has only a newer one lacks it. That holds
     even if the video has no live copy, as its holders may only be switched off.
-16. No holder turns a version away just because it missed earlier news of a version that a majority of
-    directories have each taken. Later unfinished edits don't make an earlier one count.
-17. A download under way doesn't start again while a holder has its version and keeps answering.
+14. A download under way doesn't start again while a holder has its version and keeps answering.
 
 ## Other rules that a user would notice
 - There's one video. A title just names a version, and `v2.4` is version number 2, made by job 4,

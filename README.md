@@ -127,64 +127,80 @@ years of daily repairs take under one.
 
 ## What's proved, and what's tested
 
-Here f is the `survive` number. A version is *published* once a majority of directories are at it or past
-it. A holder *knows that a version is replaced* once it has all of a newer one, and has heard that the newer
-one is published, or one that's newer still.
+[NOTES.md](NOTES.md) gives the 14 rules that must always hold, and the list below goes by its numbers.
+The proofs are of the real code, and are in src/rules.stet and the claims beside that code. They cover any
+number of nodes and jobs, however messages are delayed, reordered, repeated or lost, and wherever a job is
+cut off. They use these words:
 
-These are proved of the nodes' real code (src/rules.stet, and the claims beside that code), for any
-number of nodes, reads, writes and repairs, however messages are delayed, reordered, repeated or lost,
-and wherever a job is cut off:
+- A version is *agreed* once a majority of directories have each taken it.
+- It's *published* once a majority of directories are at it or past it. So an agreed version is published,
+  and so is every older one.
+- A holder *knows that a version is replaced* once it has all of a newer one, and has heard that the newer
+  one is agreed, or one that's newer still.
 
-1. An advertised version's record names more holders than may fail. Each has all of that version, or
-   had it and now has all of a newer published one.
-2. No read returns, and no repair ends with, an older version than a job that finished before it began.
-   A write's version is newer than those. Nor can it be replaced by a write that gave up or crashed
-   before it began. No directory goes back to an older version. So a repair can't undo an edit, and
-   passing over an unfinished one never takes a read back.
-3. A holder loses no piece of a version unless it has all of a newer published one.
-4. A read returns exactly the pieces that its version's writer wrote, or nothing, which counts as the
-   oldest version.
-5. A write that ends as published has published its own version, and the holders that it names are as
-   in 1. If it ends as replaced, a newer version is published.
-6. With up to f holders down, a read doesn't give up its download until it has asked a live holder for
-   the piece that it needs. That holder answers with the piece, or names a newer version.
-   With f + 1 holders up, a write or a repair doesn't give up its upload unless one of them has been
-   sent its next piece, and hasn't been heard to have it. So a live holder with no room can make it fail.
-   Carrying the request there and the answer back, waiting for it and acting on it are only tested.
-7. A holder keeps a version while a piece of it, or a request for one, is on its way between that holder
-   and a reader. A cleanup discards every other version that the holder knows is replaced, except those
-   that it has marked as in use since the last cleanup. When it marks them is only tested.
-8. A repair that ends as safe or repaired names holders that are as in 1, for a published version. A read
-   that begins afterwards and downloads that version knows of each of them, and doesn't give up before
-   it has asked them all. If a repair ends as replaced, a newer version is published.
-9. A repair downloads only if it has noted f or fewer whole copies. That it notes every answer, and
-   uploads only after a download, is only tested.
-10. A holder's versions, each counted at its full size, never take up more than its space. It takes a
-    first piece if it has the free space, and then each next piece, unless it knows that the version is
-    replaced. It leaves a piece unanswered only if that would begin a copy that doesn't fit.
-11. To make room, a holder may discard only versions that it knows are replaced, and none with a piece or
-    a request on its way. If the new version doesn't fit and those would free enough, it discards them
-    oldest first, and stops as soon as it fits. Otherwise it discards none. That a first piece sets this
-    off, and the order in which the discards are printed, are only tested.
-12. Each first piece brings news of a published version, no older than any that a majority of directories
-    had taken when its job began. A holder that takes in that news and still lacks room knows that each
-    of its whole versions up to that one is published. That it does so before it decides is only tested.
-13. A read asks no holder that it has crossed off, unless it has crossed off them all. Once it has some
-    pieces, a holder's answer makes it start again only if all the others are crossed off. A timeout does
-    so only if it knows of a newer version, and is the tenth or has used up its patience. That it crosses
-    off just those that say that its version is replaced, and does start again then, is only tested.
+The rules stand as follows:
 
-These are proved of the simulator (src/simulation.stet, src/network.stet and src/rules.stet):
+1. **A version has enough copies.** It's proved that an advertised version's record names more holders than
+   may fail. Each has all of that version, or had it and now has all of a newer published one. A write that
+   ends as published has published its own version, and names such holders. If it ends as replaced, a newer
+   version is published.
+2. **Nothing goes back.** It's proved that no read returns, and no repair ends with, an older version than
+   a job that finished before it began. A write's version is newer than those. Nor can it be replaced by a
+   write that gave up or crashed before it began. No directory goes back to an older version. So a repair
+   can't undo an edit, and passing over an unfinished one never takes a read back. In the history that the
+   timeline is printed from, too, a job's version is no older than that of one which finished before it started.
+3. **Only replaced versions are discarded.** It's proved that a holder loses no piece of a version unless it
+   has all of a newer published one, and that whoever discards a version in the history has one at the end
+   of the run. A holder also keeps a version while a piece of it, or a request for one, is on its way between
+   that holder and a reader. A cleanup discards every other version that the holder knows is replaced, except
+   those that it has marked as in use since the last cleanup. When it marks them, when it cleans up, and that
+   old versions do get discarded are only tested.
+4. **Reads are whole.** It's proved that a read returns exactly the pieces that its version's writer wrote,
+   or nothing, which counts as the oldest version.
+5. **The video can be read.** It's proved that with up to f holders down, a read doesn't give up its download
+   until it has asked a live holder for the piece that it needs. That holder answers with the piece, or names
+   a newer version. Carrying the request there and the answer back, waiting for it and acting on it are only
+   tested, and so is that the read finishes.
+6. **Just enough video moves.** It's proved that a repair downloads only if it has noted f or fewer whole
+   copies. That it notes every answer, and uploads only after a download, is only tested. So is the number
+   of copies that reads and writes move.
+7. **Writes finish.** It's proved that with f + 1 holders up, a write or a repair doesn't give up its upload
+   unless one of them has been sent its next piece, and hasn't been heard to have it. So a live holder with no
+   room can make it fail. As with reads, the rest is only tested, including that a job moves on from such a holder.
+8. **A crash during cleanup has something to interrupt.** This is only tested.
+9. **An outage that has ended turns no job away.** This is only tested.
+10. **A repair tells the truth.** It's proved that a repair that ends as safe or repaired names holders that
+    are as in rule 1, for a published version. A read that begins afterwards and downloads that version knows
+    of each of them, and doesn't give up before it has asked them all. If a repair ends as replaced, a newer
+    version is published. Which holders it picks, how long it waits for them, and when it says that it can't
+    repair are only tested.
+11. **A holder's versions fit.** It's proved that they never take up more than its space, each counted at its
+    full size. Its limit is the scenario's `space`, rounded down to whole megabytes, or else it has none. That
+    a video has one piece for each megabyte, rounded up, is only tested.
+12. **No version is turned away without need.** These are proved:
+    - A holder takes a first piece if it has the free space or has made room, and then each next piece, unless
+      it knows that the version is replaced. It leaves a piece unanswered only if that would begin a copy that
+      doesn't fit.
+    - To make room, it may discard only versions that it knows are replaced, and none with a piece or a request
+      on its way. If those would free enough, it discards them oldest first, and stops as soon as the new one
+      fits. Otherwise it discards none, and only then does it turn the new one away.
+    - Each first piece brings news of a published version, no older than any that was agreed when its job began.
+      A holder that turns the piece away knows by then that each of its whole versions up to that one is published.
 
-14. In the history that the timeline is printed from, if one job finishes before another starts, the
-    second one's version is no older. Whoever discards a version has all of a newer published one at
-    the end of the run.
-15. The bytes that the machines sent add up to the totals by kind, and what they received adds up to
-    that less what was lost. The video moved by all jobs adds up to what was uploaded and downloaded.
-16. Each holder's limit is the scenario's `space`, rounded down to whole megabytes, or else it has none.
-    That a video has one piece for each megabyte, rounded up, is only tested.
+    The order in which discards are printed, that `has no room` is printed once for each version, and that space
+    which is never used up changes nothing in the report are only tested.
+13. **An unfinished edit with too few copies doesn't displace the video.** This is only tested, and so is how
+    long a job waits for the directories and for the edit's holders.
+14. **A download isn't thrown away lightly.** It's proved that a read asks no holder that it has crossed off,
+    unless it has crossed off them all. Once it has some pieces, a holder's answer makes it start again only if
+    all the others are crossed off. A timeout does so only if it knows of a newer version, and is the tenth or has
+    used up its patience. That it crosses off just those that say that its version is replaced, and does start
+    again then, is only tested.
 
-Where the proofs stop:
+The byte counts are proved to add up, too. What the machines sent equals the totals by kind, and what they
+received equals that less what was lost. The video moved by all jobs equals what was uploaded and downloaded.
+
+The proofs stop here:
 - They assume that disks survive crashes, so a holder "has" its copy even if it's down for good. A write
   or a repair can name a holder that died while the job ran.
 - They don't say that a holder ever learns that a version is replaced. One that misses the news keeps
@@ -195,33 +211,27 @@ Where the proofs stop:
 - A piece of video is a size and a fingerprint, not real bytes.
 - They cover the history and the counts, but not the words that those are put into.
 
-Only tested:
-- That an unfinished edit with too few live copies never displaces the video while a majority of
-  directories that lack it keep answering, and how long a job waits for them and for its holders.
-- That jobs finish despite the failures allowed, and that old versions do get discarded.
-- That just enough copies move when nothing fails. 7 is only one part of the reason.
-- Which holders a repair picks, how long it waits for them, and when it says that it can't repair.
-- That a job moves on from a holder that has no room, that this is printed once for each version, and
-  that space which is never used up changes nothing in the report.
-- That a crash stops its machine's jobs, and that the history leaves out no event.
-- When a holder cleans up.
-- That a crash during cleanup strikes just when there's something to discard, and that no step finds a
-  machine down after its outages have ended.
-- That run time grows in step with a backlog of reads or with crashes, and that ten years of repairs are quick.
-- The clock, the scenario reader, each message's size and route, and which job its bytes count for.
-- The printed report. src/report.tests draws scenarios, with extreme speeds, latencies and patience,
-  and checks the text against the scenario, against rules 1 to 8 in NOTES.md, and its byte totals
-  against each other. Rounded sizes are checked as far as their rounding allows. Scenarios with repairs
-  are checked against rules 1 to 4 and 10 to 12. Those with limited space are checked against rules
-  1 to 5, the reads' part of 6, and as much of 13 and 14 as the report shows.
+The rest of the simulator is only tested:
+- A crash stops its machine's jobs, and the history leaves out no event.
+- Run time grows in step with a backlog of reads or with crashes, and ten years of repairs are quick.
+- The clock, a job's patience, the scenario reader, each message's size and route, and the job that its
+  bytes count for all have tests.
+- For the printed report, src/report.tests draws scenarios with extreme speeds, latencies and patience.
+  It checks the text against the scenario and against rules 1 to 8, and its byte totals against each other.
+  Rounded sizes are checked as far as their rounding allows. Scenarios with repairs are checked against rules
+  1 to 4, 10 and the repairs' part of 6. Those with limited space are checked against rules 1 to 5, the reads'
+  part of 6, and as much of 11 and 12 as the report shows.
 
 ## The code
 
-| In src/ | |
+`stet prove` checks the proofs. `stet test --scripts` runs the tests, and the scripts in test/, which try the
+built program on its largest inputs.
+
+| In src/ | What's there |
 |-|-|
-| protocol, directory, holder, client (with votes, poll, survey, upload, download) | the rules that each node follows |
+| protocol, directory, holder (with sparing), client (with votes, poll, survey, upload, download) | the rules that each node follows |
 | cluster | all the nodes and the messages between them, with no clock |
 | facts, rules | the proof |
 | scenario, network, traps, simulation, report, invent, main | the simulator and its command |
-| stories, printed (.tests) | draw scenarios and read reports back, for the report's tests |
-| cases (.tests) | whole reports that the owner has given |
+| stories, printed (.tests) | helpers that draw scenarios and read reports back, for the report's tests |
+| cases/ | the scenarios and whole reports that the owner has given, which cases.tests plays |

@@ -313,10 +313,7 @@ test "whatever fails, the versions and holders in the report keep rules 1 to 4" 
   for_stories(seed, weather, :plain, check_rules_1_to_4)
 }
 
-test "rule 11: repairs leave the report in order, and keep rules 1 to 4" (
-  seed: u32,
-  weather: Weather,
-) {
+test "repairs leave the report in order, and keep rules 1 to 4" (seed: u32, weather: Weather) {
   for_stories(seed, weather, :with_repairs, (story, report) => {
     check_timeline(story, report)
     check_table_of_reads(report)
@@ -496,7 +493,7 @@ test "rule 6: when nothing fails, a directory gets only a few small messages" (s
   })
 }
 
-test "rule 12: when nothing fails, repairs move no video" (seed: u32) {
+test "rule 6: when nothing fails, repairs move no video" (seed: u32) {
   for_stories(seed, :calm, :with_repairs, (story, report) => {
     expect report.timeline.all(
       line => line.event is not :has_repaired(_, _) | :cannot_repair(_) | :gives_up(_)
@@ -559,7 +556,7 @@ test "rule 10: a repair names enough holders, and a later read needs just one of
   })
 }
 
-// --- Rules 13 and 14: limited space ---
+// --- Rules 11 and 12: limited space ---
 
 fn room_for(story: Story, versions: [Label]) -> Int {
   Set.of(versions).keys().sum(version => story.size_of(version.title).round_up(1_000_000))
@@ -572,7 +569,7 @@ fn had_from(report: Report, holder: Str, from: Int) -> List<Label> {
 
 // The report doesn't say when a first piece arrives. But a holder that a job has named has had
 // its version since then, and no holder has one whose write hasn't begun.
-test "rules 13 and 14: what a holder has fits, and what it turns away might not" (
+test "rules 11 and 12: what a holder has fits, and what it turns away might not" (
   seed: u32,
   weather: Weather,
 ) {

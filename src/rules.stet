@@ -1,6 +1,6 @@
-// Rules 1 to 4, 10, 11 and 13 in NOTES.md and parts of 5, 7, 12 and 16, proved for every state that
-// a Cluster can reach. That covers any number of nodes and clients, and any order of delays,
-// losses, repeats and interruptions.
+// Rules 1 to 4, 10 and 11 in NOTES.md and parts of 5, 6, 7 and 12, proved for every state that a
+// Cluster can reach. That covers any number of nodes and clients, and any order of delays, losses,
+// repeats and interruptions.
 import ./cluster { Cluster }
 import ./directory { Directory }
 import ./download { Download }
@@ -78,8 +78,8 @@ pub proof fn advertised_versions_are_safe(cluster: Cluster) {
   }
 }
 
-// What a write ends by telling its user is true, and stays true. The version is its own, and either
-// it's published and safe on the holders named, or a newer one is published.
+// Rule 1 again. What a write ends by telling its user is true, and stays true. The version is its
+// own, and either it's published and safe on the holders named, or a newer one is published.
 pub proof fn writes_tell_the_truth(cluster: Cluster) {
   claim every id, client in cluster.clients {
     if client.phase is :ended(:wrote(record)) {
@@ -96,7 +96,7 @@ pub proof fn writes_tell_the_truth(cluster: Cluster) {
   }
 }
 
-// Rules 2 and 11. A read's or a repair's version is no older than that of any job that had ended
+// Rule 2. A read's or a repair's version is no older than that of any job that had ended
 // when it began, and a write's is newer. `earlier` is the client `other` as it was at that moment.
 pub proof fn nothing_goes_back(cluster: Cluster, client: Size, other: Size) {
   require client < cluster.clients.size, other < cluster.starts[client].clients.size
@@ -250,8 +250,8 @@ pub proof fn later_reads_know_of_repairs(cluster: Cluster, client: Size, other: 
   }
 }
 
-// Rule 12. Take any holders that would be `enough`. If a repair is downloading, one of them didn't
-// answer with a whole copy.
+// Rule 6, as far as it's about repairs. Take any holders that would be `enough`. If a repair is
+// downloading, one of them didn't answer with a whole copy.
 pub proof fn repairs_download_only_if_needed(cluster: Cluster, client: Size, enough: [Size]) {
   require client < cluster.clients.size, enough.size > cluster.layout.failures
   require enough.all_distinct(at => at), every at in enough { at < cluster.holders.size }
@@ -269,16 +269,15 @@ pub proof fn repairs_download_only_if_needed(cluster: Cluster, client: Size, eno
   }
 }
 
-// Rule 16. Each first piece brings a published record that's no older than any version which a
-// majority of directories had noted when its job began. Holder.answer claims what that tells a
-// holder.
-pub proof fn first_pieces_bring_the_news(cluster: Cluster, noted: Tag) {
+// Rule 12. Each first piece brings a published record that's no older than any version that was
+// agreed when its job began. Holder.answer claims what that tells a holder.
+pub proof fn first_pieces_bring_the_news(cluster: Cluster, agreed: Tag) {
   claim every _, letter in cluster.letters {
     if letter.message is :to_holder(_, :store(_, 0, _, news)) {
       news is some(record)
         and is_published(cluster.directories, record.version.tag)
-        and (noted <= record.version.tag
-          or not facts.is_agreed(cluster.starts[letter.client].directories, noted))
+        and (agreed <= record.version.tag
+          or not facts.is_agreed(cluster.starts[letter.client].directories, agreed))
     }
   }
 }
@@ -313,7 +312,7 @@ pub proof fn discards_are_replaced(run: Simulation) {
   }
 }
 
-// Rule 13, in the scenario's own bytes. A megabyte for each piece of each version fits in the
+// Rule 11, in the scenario's own bytes. A megabyte for each piece of each version fits in the
 // space.
 pub proof fn versions_fit_their_space(run: Simulation) {
   claim every at, holder in run.cluster.holders {
