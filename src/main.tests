@@ -3,6 +3,7 @@ import server/scenarios { CommandResult, run_command }
 
 const wedding: [u8] = embed "../examples/wedding.txt"
 const wedding_report: [u8] = embed "../examples/wedding.report"
+const readme: [u8] = embed "../README.md"
 
 fn with_tool(scene: fn()) {
   scenarios.run(
@@ -16,6 +17,14 @@ fn with_tool(scene: fn()) {
 test "the example gives its report" with scenarios {
   with_tool(() => {
     expect run_command("run wedding") == CommandResult { stdout: wedding_report.utf8_lossy() }
+  })
+}
+
+test "README.md's first run prints what it shows" with scenarios {
+  [_, commands, _, shown, ..] = readme.utf8_lossy().split_text("```") else panic("no example")
+  [_, input] = commands.trim_suffix("END\n").split_text("run - <<'END'\n") else panic("no scenario")
+  with_tool(() => {
+    expect run_command("run -", input: input) == CommandResult { stdout: shown.trim_start() }
   })
 }
 
