@@ -35,68 +35,68 @@ README.md, the comments and the tests all use these numbers. Here f is the scena
 14. A download under way doesn't start again while a holder has its version and keeps answering.
 
 ## Other rules that a user would notice
-- There's one video. A title just names a version, and `v2.4` is version number 2, made by job 4,
-  counting reads, writes and repairs from 0. Of two writes with the same number, the later job wins.
+
+### Reads and writes
+- Jobs are numbered from 0, counting reads, writes and repairs. One that's due on a machine that's down, or a
+  repair on a machine that's still repairing, is dropped and takes no number.
+- Of two writes with the same version number, the later job wins. A write stops its upload early if a holder has
+  a newer published version, and counts as written and replaced.
 - Of two reads that overlap, the slow one may end later with the older version.
-- `survive` counts holders only. Directories need a majority up, whatever it's set to.
-- Only an edit or a repair replaces a dead holder's copy, and no repair runs unless the scenario has it.
-- A holder that later writes and repairs never pick keeps what it has, whole or not.
-- A write that's interrupted after one directory took its record may appear in a later read, or never.
-  It can't once a write that began after the interruption has finished. Passing it over doesn't erase it:
-  its directory still advertises it, and a later job takes it up if enough of its holders are back.
-- If the directories disagree, a job asks the newest record's holders once every directory has answered,
-  or at its first timeout. It passes over an edit at its third timeout since it heard anything new, and
-  stops waiting for a silent directory at its tenth, whatever its patience. All of that is reported as
-  `asking the directories`.
-- A write stops early if a holder has a newer published version. It counts as written and replaced.
+- A timeout comes 10 s after a job's last message has arrived or been lost. Only timeouts count against `patience`.
+- Video goes in 1 MB pieces, and a transfer carries on from the last one that arrived.
 - A write prefers the last version's holders, dead or not, and otherwise goes in the scenario's order. It
   moves to a spare after 10 timeouts in a row, so it takes 2f + 1 holders for writes to outlast f failures.
 - A read prefers its own machine's copy, and moves to the next holder after 3 timeouts in a row.
-  Video goes in 1 MB pieces, and a transfer carries on from the last one that arrived.
-- A timeout comes 10 s after a job's last message has arrived or been lost. Only timeouts count
-  against `patience`.
-- A holder cleans up 5 minutes after it hears that it can, or after it restarts, unless a cleanup is
-  due sooner. It spares a version that was being fetched at any time since its last cleanup, and looks
-  again in 5 minutes. A version is being fetched if a request for it arrives, or if a piece or a request
-  is on its way at this cleanup or was at the last. So a slow reader keeps it, and a dead one doesn't.
-- To make room, a holder passes over a version only while a piece of it, or a request for one, is on its
-  way, for a read or a repair. So a reader that's waiting for a timeout just then can lose its version.
-- "Oldest first" goes by the tags, and not by when the versions arrived.
-- A holder prints `has no room` once for each version, even if it restarts or another job brings it.
-- A piece that's turned away has still arrived. So a video of one piece can set off a crash `during upload`
-  at a holder that has no room for it.
 - A read with no pieces yet starts on the newer version as soon as it hears that its own is replaced. One
   that starts again takes the newest that any holder has named. It asks its own machine, if that's one of
   the holders, or else the last one to name it. If its tenth timeout has passed before it hears of a newer
   version, it asks one more holder, and starts again at the next timeout.
-- If a holder misses the news that a version is published, the next read or repair of that version
-  tells it. So does a first piece that doesn't fit. That sets off no cleanup, and no crash `during cleanup`,
-  but the holder remembers it for its next cleanup, even if it couldn't make room.
-- A repair asks the silent holders until its tenth timeout in all, even if it has heard enough, and
-  whatever its patience. So with any holder down, it takes at least 100 s.
+
+### Unfinished edits
+- A write that's interrupted after one directory took its record may appear in a later read, or never.
+  Passing it over doesn't erase it. Its directory still advertises it, and until a write that began after the
+  interruption has finished, a job takes it up if enough of its holders are back.
+- If the directories disagree, a job asks the newest record's holders once every directory has answered,
+  or at its first timeout. It passes over an edit at its third timeout since it heard anything new, and counts
+  its ten for a silent directory in the same way. All of that is reported as `asking the directories`.
+
+### Repairs
+- A repair asks the silent holders until its tenth timeout in all, even if it has heard enough. So with any
+  holder down, it takes at least 100 s.
 - A repair downloads from its own machine's copy, or else goes through the whole copies in the record's
   order, and then those that aren't on it. It uploads to the holders that answered, in the scenario's
   order, from the pieces that they have. Its spares are the rest of those, and then the silent ones.
-- A repair doesn't look again at the copies that it found, so rule 10's "f more failures" count from each
-  holder's answer. A holder that dies during a long upload is still named, until the next repair.
-- A repair adds to the record every whole copy that it found, in the scenario's order, and then those
-  that it made, as they were finished. Its line in the report names them in the scenario's order.
-- A version's record never loses a holder. Whoever hears of two records of one version keeps the holders
-  of both, in the order that it heard of them.
-- A repair stops as soon as a holder answers with a newer published version. If none does, it may end
-  `has repaired` for a version that was replaced meanwhile. The newer one stays current.
-- A repair that's due on a machine that's down, or is still repairing, is dropped and takes no number.
-- Each step that `repairs every` stands for has that line's place in the file's order.
-- A crash loses the machine's jobs and the messages on their way to or from it, and keeps its disk.
-  It restarts with nothing queued on its line. A job that's due on a machine that's down doesn't start.
-- The other end learns that a crash has lost a message only when it would have arrived. Until then it
-  takes up that end's line, and the job waits for it. At 1kB/s that's 17 minutes for each piece.
-- Steps at the same time go in the file's order. A restart comes before any step that's still to be taken
-  at that moment, on any machine, so a crash `for 0s` is over before the next step. With no step left,
-  it waits its turn behind any message, timeout or cleanup that was set for that moment before the crash.
-  So if an outage of 10 s or less ends just as a job asks again, that request can find the machine down.
+- A repair adds to the record every whole copy that it found, in the scenario's order, and then those that it
+  made, as they were finished. Whoever hears of two records of one version keeps the holders of both, in the
+  order that it heard of them. The report names them in the scenario's order.
+- A repair may end `has repaired` for a version that was replaced meanwhile, if no holder tells it so.
+
+### Discarding versions
+- A holder cleans up 5 minutes after it hears that it can, or after it restarts, unless a cleanup is
+  due sooner. It spares a version that was being fetched at any time since its last cleanup, and looks
+  again in 5 minutes. A version is being fetched if a request for it arrives, or if a piece or a request
+  is on its way at this cleanup or was at the last. So a slow reader keeps it, and a dead one doesn't.
+- Making room spares less than that, so a read or a repair that's waiting for a timeout just then can lose its
+  version. Its "oldest first" goes by the tags, and not by when the versions arrived.
+- If a holder misses the news that a version is agreed, the next read or repair of that version tells it. A first
+  piece brings it only if the piece doesn't fit. That sets off no cleanup, and no crash `during cleanup`, but the
+  holder remembers it for its next cleanup, even if it couldn't make room.
+
+### Crashes and the order of steps
+- A crash loses the machine's jobs and the messages on their way to or from it, and keeps its disk. It restarts
+  with nothing queued on its line. The other end learns of a lost message only when it would have arrived. Until
+  then it takes up that end's line, and the job waits for it. At 1kB/s that's 17 minutes for each piece.
 - A machine with overlapping outages is down until the last one ends.
+- A piece that's turned away has still arrived. So a video of one piece can set off a crash `during upload`
+  at a holder that has no room for it.
+- Steps at the same time go in the file's order, and each that `repairs every` stands for has that line's place.
+  A restart comes before any step that's still to be taken at that moment, on any machine, so a crash `for 0s` is
+  over before the next step. With no step left, it waits its turn behind any message, timeout or cleanup that was
+  set for that moment before the crash. So if an outage of 10 s or less ends just as a job asks again, that request
+  can find the machine down.
 - If a setting is given twice, the last one counts.
+
+### Messages
 - Each message takes from one to two times the latency, on top of its time on the slower line.
 - A piece counts as its video's bytes, and any other message as 48 bytes plus 4 for each holder that it
   names. A directory's acknowledgement names none. Lost messages count in full. Those within a machine,

@@ -93,10 +93,10 @@ and its holders.
   its tenth timeout since a piece arrived, or when it would otherwise give up.
 - **A repair** begins as a read does, and asks every holder how much of that version it has. If f or
   fewer have it all, it downloads it and uploads it to just enough others. It adds the new holders to
-  the record, with a majority. The version keeps its tag, and the record keeps its silent holders.
+  the record, with a majority. The version keeps its tag, and its record never loses a holder, even a silent one.
 - **A holder** discards older versions once it has all of a newer one, and hears that a majority of directories
   have taken that. If its space is limited, it does so early to make room, and turns away a version that still
-  wouldn't fit.
+  wouldn't fit. One that later writes and repairs never pick keeps what it has, whole or not.
 
 ## Writing a scenario
 
@@ -178,7 +178,7 @@ the first piece of one that doesn't fit arrives, the holder does one of two thin
 | It prints | When |
 |-|-|
 | `discards … to make room` | It can free enough. It goes oldest first, and stops as soon as the new one fits. |
-| `has no room for …` | It can't. It discards nothing and doesn't answer, so the job treats it as down. It decides afresh each time that it's asked, but prints this only once for each version. |
+| `has no room for …` | It can't. It discards nothing and doesn't answer, so the job treats it as down. It decides afresh each time that it's asked, but prints this only once for each version, even if it restarts or another job brings it. |
 
 A version may go only if the holder has all of a newer one that it knows is published, and no piece of
 it, or request for one, is on its way. The first piece brings it any news that it has missed, at no cost
