@@ -9,7 +9,7 @@
 // A repair begins as a read does, and then checks who has the version. If too few have, it
 // downloads it as a read would, and then uploads and advertises it as a write would. It never makes
 // a tag.
-import ./download { Download, Replacement }
+import ./download { Download }
 import ./facts { World }
 import ./poll { Poll }
 import ./protocol {
