@@ -206,6 +206,9 @@ fn Cluster.ask_directory(
   reply = @directories[at].answer(request)
   spec now = @world()
   proof the_rest_stays_sound(was, now, @clients, @letters)
+
+  // The proof is slow without this step.
+  prove facts.is_true(now, client, :from_directory(at, reply)) by { cases request }
   [:from_directory(at, reply)]
 }
 

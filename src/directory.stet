@@ -44,6 +44,7 @@ pub fn Directory.answer(edit self, request: DirectoryRequest) -> DirectoryReply 
 
   // Nor does it forget a version, or a holder of one.
   claim @remembers(old self)
+  claim if result is :noted(record) { @has_noted(record) }
 
   match request {
     :ask => :current(@record())
